@@ -1,0 +1,17 @@
+# Notes
+
+## Open questions
+- **Is memory that's in no buffer a buffer?** It's treated as one. So a line that a buffer shares with ordinary memory has byte masks too, since that's where a neighboring variable corrupts a transfer.
+- **What if a line's few bits can't tell?** Then the checker reports. If an invalidation discards a store in a line that has no masks, the whole line counts as discarded until a device writes it, or one store covers all of it. Refilling it a word at a time is still reported, though it may be harmless. Flushing before the invalidation mends it.
+- **Is a flush or an invalidation "touching" a buffer?** No, so that a whole cache can be flushed while transfers run. Loads, stores, other transfers and removing the buffer are.
+- **Is it a missing flush if a neighbor's flush wrote the line back?** It's reported, as a warning: the bytes did reach memory, but only because of the layout.
+- **Can a device write just part of a buffer?** The checker assumes that it wrote all of it. To receive into a part, make that part a buffer.
+
+## Rules that must always hold
+1. If I forget a flush, I'm told, even if the line happened to be written back in time.
+2. If I touch a buffer while a device is writing it, I'm told, every time.
+3. If I hand a buffer over correctly, I get no error.
+4. If I get no error, nobody read old bytes, whenever the cache chose to fetch or evict.
+5. A report names the operation that was missing.
+6. If a flush is called needless, I can delete it.
+7. A line costs a few bits, and has byte masks only while buffers share it.
