@@ -1,0 +1,85 @@
+// The rules, for one cache line.
+//
+// The machine's cache may fetch any line, and write back and drop any line, at any moment. So the
+// rules never ask what the cache holds, only what the driver's own operations have guaranteed.
+import ./problem { Problem }
+
+// A set of a line's bytes. Bit i stands for the byte at offset i.
+pub type Mask = u64
+
+pub data Line {
+  // Stored by the processor, and not yet flushed.
+  dirty: Mask = 0,
+  // Written by a device since the line was last invalidated.
+  stale: Mask = 0,
+  // Stored, and then invalidated without a flush.
+  discarded: Mask = 0,
+  // In a buffer that a device is reading, or writing.
+  reading: Mask = 0,
+  writing: Mask = 0,
+  // Stored, and then written back by a flush that only asked for other bytes of the line.
+  carried: Mask = 0,
+}
+
+// What can be done to some of a line's bytes. `start_read` only lends them to a device, and
+// `device_read` is the read itself, since a device may read less than it holds.
+pub type Action =
+  | load
+  | store
+  | flush
+  | invalidate
+  | device_read
+  | start_read
+  | end_read
+  | start_write
+  | end_write
+
+// Returns the bytes that have this problem if the action is done to `bytes`. They may be other
+// bytes of the line, since the cache moves whole lines.
+pub inline fn Line.at_risk(self, problem: Problem, action: Action, bytes: Mask) -> Mask {
+  is_read = action is :load | :device_read
+  is_change = action is :store | :start_write
+  match problem {
+    :unflushed_read if action is :device_read => @dirty & bytes
+    :discarded_read if is_read => @discarded & bytes
+    :flushed_by_neighbor if action is :device_read => @carried & bytes
+    :uninvalidated_load if action is :load => @stale & bytes
+    :touched_while_written if is_read or is_change => @writing & bytes
+    :changed_while_read if is_change => @reading & bytes
+    :store_beside_write if action is :store and @writing & bytes == 0 => @writing
+    :uninvalidated_store if action is :store => @stale & ~bytes
+    :write_under_dirty if action is :start_write => @dirty
+    else => 0
+  }
+}
+
+// A flush is only needless if this is false for every line that it covers.
+pub inline fn Line.needs_flush(self, bytes: Mask) -> Bool { @dirty | (@carried & bytes) != 0 }
+
+// Returns the line as it is after the action, whether or not that was a mistake.
+pub inline fn Line.after(self, action: Action, bytes: Mask) -> Line {
+  match action {
+    :load | :device_read => self
+    :store => Line { ..@overwritten(bytes), dirty: @dirty | bytes }
+    :flush => Line { ..self, dirty: 0, carried: (@carried | @dirty) & ~bytes }
+    :invalidate => {
+      // A store that a device has since overwritten is no loss.
+      discarded = @discarded | (@dirty & ~(@stale | @writing))
+      Line { ..self, dirty: 0, stale: 0, discarded }
+    }
+    :start_read => Line { ..self, reading: @reading | bytes }
+    :end_read => Line { ..self, reading: @reading & ~bytes }
+    :start_write => Line { ..@overwritten(bytes), writing: @writing | bytes }
+    // The line can be fetched until the last moment, so only a later invalidation counts.
+    :end_write => Line { ..self, writing: @writing & ~bytes, stale: @stale | bytes }
+  }
+}
+
+inline fn Line.overwritten(self, bytes: Mask) -> Line {
+  Line {
+    ..self,
+    stale: @stale & ~bytes,
+    discarded: @discarded & ~bytes,
+    carried: @carried & ~bytes,
+  }
+}

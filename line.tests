@@ -1,0 +1,55 @@
+// Two buffers that share a line.
+const left: Mask = 0x0f
+const right: Mask = 0xf0
+
+// Runs the steps on a clean line, and lists the problems in the order that they came up.
+fn problems(steps: [(Action, Mask)]) -> List<Problem> {
+  var line = Line {}, found = List<Problem>()
+  for (action, bytes) in steps {
+    found.append(Problem.all.filter(problem => line.at_risk(problem, action, bytes) != 0))
+    line = line.after(action, bytes)
+  }
+
+  found
+}
+
+test "a device may read a store only after a flush" {
+  expect problems([(:store, left), (:flush, left), (:device_read, left)]) == []
+  expect problems([(:store, left), (:device_read, left)]) == [:unflushed_read]
+  expect problems([(:store, left), (:invalidate, left), (:device_read, left)]) == [:discarded_read]
+  expect problems([(:store, left), (:flush, right), (:device_read, left)]) == [:flushed_by_neighbor]
+  expect problems([(:store, right), (:device_read, left)]) == []
+}
+
+test "only an invalidation after a device's write makes it safe to load" {
+  start = (Action.start_write, left)
+  end = (Action.end_write, left)
+  expect problems([start, end, (:invalidate, left), (:load, left)]) == []
+  expect problems([start, (:invalidate, left), end, (:load, left)]) == [:uninvalidated_load]
+  expect problems([start, (:load, left)]) == [:touched_while_written]
+}
+
+test "a buffer that's being read can be loaded, but not changed" {
+  expect problems([(:start_read, left), (:load, left), (:store, right)]) == []
+  expect problems([(:start_read, left), (:store, left)]) == [:changed_while_read]
+  expect problems([(:start_read, left), (:end_read, left), (:store, left)]) == []
+}
+
+test "a line can't be dirty around a device's write, even in another buffer" {
+  start = (Action.start_write, left)
+  expect problems([(:store, right), start]) == [:write_under_dirty]
+  expect problems([start, (:store, right)]) == [:store_beside_write]
+  expect problems([start, (:end_write, left), (:store, right)]) == [:uninvalidated_store]
+  expect problems([start, (:load, right)]) == []
+}
+
+test "an invalidation discards the stores of both buffers" {
+  expect problems([(:store, right), (:invalidate, left), (:load, right)]) == [:discarded_read]
+  expect problems([(:store, right), (:invalidate, left), (:store, right), (:load, right)]) == []
+}
+
+test "each of two buffers in a line needs its own flush, once" {
+  line = Line {}.after(:store, left | right).after(:flush, left)
+  expect not line.needs_flush(left) and line.needs_flush(right)
+  expect not line.after(:flush, right).needs_flush(left | right)
+}

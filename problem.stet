@@ -1,0 +1,29 @@
+// The mistakes that a driver can make, and the operation that each one lacks.
+
+pub table Kind   | title: Str {
+  stale_read     | "stale read"
+  early_reuse    | "early reuse"
+  needless_flush | "needless flush"
+}
+
+// `wait` stands for waiting until a transfer has finished.
+pub type Missing = flush | invalidate | wait
+
+// A problem that isn't an error is a warning: no bytes were wrong, or could have been.
+pub table Problem       | kind: Kind      | missing: Missing? | is_error: Bool {
+  // A device reads bytes that were stored and not flushed.
+  unflushed_read        | :stale_read     | :flush            | true
+  // Someone reads bytes whose last store was thrown away by an invalidation.
+  discarded_read        | :stale_read     | :flush            | true
+  // A device reads bytes that only reached memory because others in their line were flushed.
+  flushed_by_neighbor   | :stale_read     | :flush            | false
+  // The processor loads what a device wrote, from a line that may have been cached before that.
+  uninvalidated_load    | :stale_read     | :invalidate       | true
+  touched_while_written | :early_reuse    | :wait             | true
+  changed_while_read    | :early_reuse    | :wait             | true
+  // In the next three, writing back a dirty line would overwrite a device's bytes with old ones.
+  store_beside_write    | :early_reuse    | :wait             | true
+  uninvalidated_store   | :early_reuse    | :invalidate       | true
+  write_under_dirty     | :early_reuse    | :flush            | true
+  needless_flush        | :needless_flush | none              | false
+}
