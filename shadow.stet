@@ -1,0 +1,96 @@
+// The state of every line of memory: a byte each, and masks for the lines that buffers share.
+import ./line { Action, Line, Mask }
+import ./problem { Problem }
+import ./span { Span }
+import ./state
+
+// A mask has a bit for each byte of a line.
+pub const max_line_size = 64
+
+pub type Shadow {
+  pub readonly memory: Span,
+  pub readonly line_size: Int,
+  // The line size's logarithm.
+  shift: Int,
+  states: List<u8>,
+  // The lines whose state is `has_masks`, by their index in `states`.
+  shared_lines: Map<Int, SharedLine> = Map(),
+} where 1 <= line_size <= max_line_size and 0 <= shift <= 6
+
+// `edges` counts the starts and ends of buffers that fall inside the line.
+data SharedLine { line: Line, edges: Int }
+
+// The bytes of the line at `address` that an action was done to, and the line as it was before.
+pub data Touch { address: Int, line: Line, bytes: Mask }
+
+pub fn Shadow.new(memory: Span, line_size: Int) -> Shadow {
+  require 1 <= line_size <= max_line_size, line_size.is_power_of_two()
+  require memory.start % line_size == 0, memory.end % line_size == 0
+
+  states = List.filled(memory.size() / line_size, u8(0))
+  Shadow { memory, line_size, shift: line_size.trailing_zeros(), states }
+}
+
+pub fn Shadow.masked_lines(self) -> Size { @shared_lines.size }
+
+// Records that a buffer starts or ends at this address. If that's inside a line, it gets masks.
+pub fn Shadow.add_edge(edit self, address: Int) {
+  if address % @line_size == 0 { return }
+  index = @index_of(address)
+  if edit @shared_lines.get(index) is some(entry) {
+    entry.edges += 1
+    return
+  }
+
+  @shared_lines[index] = SharedLine { line: state.unpack(@states[index], @whole()), edges: 1 }
+  @states[index] = state.has_masks
+}
+
+// Does an action to a span of memory, and calls `on_problem` for each line where that's a mistake,
+// in order of address. Returns true if the action is a flush, and some line needed it.
+pub fn Shadow.apply(edit self, action: Action, span: Span, on_problem: fn(Touch)) -> Bool {
+  if span.size() == 0 { return false }
+  var was_needed = false
+  for index in @index_of(span.start)..=@index_of(span.end - 1) {
+    address = @memory.start + (index << @shift)
+    bytes = @mask_of(span, address)
+    line = @step(index, action, bytes)
+    if has_problem(line, action, bytes) { on_problem(Touch { address, line, bytes }) }
+    if action is :flush and line.needs_flush(bytes) { was_needed = true }
+  }
+
+  was_needed
+}
+
+// Does an action to one line, and returns the line as it was before.
+inline fn Shadow.step(edit self, index: Int, action: Action, bytes: Mask) -> Line {
+  if @states[index] == state.has_masks {
+    edit entry = @shared_lines.get(index) else panic("add_edge stores a line's masks")
+    return replace(edit entry.line, entry.line.after(action, bytes))
+  }
+
+  line = state.unpack(@states[index], @whole())
+  @states[index] = state.pack(line.after(action, bytes))
+  line
+}
+
+inline fn has_problem(line: Line, action: Action, bytes: Mask) -> Bool {
+  Problem.all.any(problem => line.at_risk(problem, action, bytes) != 0)
+}
+
+inline fn Shadow.index_of(self, address: Int) -> Int { (address - @memory.start) >> @shift }
+
+inline fn Shadow.whole(self) -> Mask { byte_mask(0, @line_size) }
+
+// Returns the bytes of the line at `address` that are in the span. There has to be at least one.
+inline fn Shadow.mask_of(self, span: Span, address: Int) -> Mask {
+  byte_mask(max(span.start - address, 0), min(span.end - address, @line_size))
+}
+
+// Returns the bytes at the offsets from `first` up to, but not including, `end`.
+pub inline fn byte_mask(first: Int, end: Int) -> Mask {
+  require 0 <= first < end <= max_line_size
+  claim every i in 0..64 { ((result >> i) & 1 == 1) == (first <= i < end) } by bits
+
+  (u64.max_value() >> (64 - (end - first))) <<% first
+}
