@@ -1,0 +1,51 @@
+// The driver's buffers, which never overlap.
+import idmap { Id, IdMap }
+import sorted { SortedMap }
+import ./refusal { Refusal }
+import ./span { Span }
+
+// Refers to a buffer. Use it only with the checker that it came from.
+pub type Buffer { id: Id<Entry>, pub readonly address: Size, pub readonly size: Size }
+
+pub data Entry { name: Text, span: Span }
+
+pub type Buffers {
+  entries: IdMap<Entry> = IdMap.new(),
+  by_start: SortedMap<Int, Id<Entry>> = SortedMap.new(),
+}
+
+// A whole buffer, or all of a gap between buffers.
+pub data Region { span: Span, owner: read Entry? }
+
+pub fn Buffers.new() -> Buffers { Buffers {} }
+
+pub fn Buffers.add(edit self, name: Str, span: Span) -> Buffer fails Refusal {
+  if span.size() == 0 { fail :empty_buffer }
+  if @last_starting_by(span.end - 1) is some(other) and other.span.end > span.start {
+    fail :overlaps(other.name)
+  }
+
+  id = @entries.add(Entry { name, span })
+  _ = @by_start.put(span.start, id)
+  Buffer { id, address: span.start, size: span.size() }
+}
+
+pub fn Buffers.get(self, buffer: Buffer) -> edit Entry? { @entries.get(buffer.id) }
+
+// Returns the region that has this address. The first and last gaps end where `memory` does.
+pub fn Buffers.region_at(self, address: Int, memory: Span) -> Region {
+  before = @last_starting_by(address)
+  if before is some(entry) and address < entry.span.end {
+    return Region { span: entry.span, owner: entry }
+  }
+
+  var later = @by_start.iter().greater_than(address)
+  start = before?.span.end else memory.start
+  end = later.next()?.key else memory.end
+  Region { span: Span { start, end }, owner: none }
+}
+
+fn Buffers.last_starting_by(self, address: Int) -> read Entry? {
+  var earlier = @by_start.iter().at_most(address).descending()
+  @entries.at((try earlier.next()).value)
+}
