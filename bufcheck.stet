@@ -1,4 +1,150 @@
 // Shadows memory that's shared by a simulated processor and devices, and catches missing cache
 // flushes and buffers that are touched during a transfer.
+//
+// A simulator tells a Checker of each load, store, flush, invalidation and transfer, and takes its
+// reports. It doesn't tell it of evictions, since a driver has to be right whenever they come.
 
 pub module
+
+import ./buffers { Buffers, Entry, Transfer }
+import ./monitor { Monitor }
+import ./problem
+import ./refusal
+import ./report
+import ./shadow { Shadow }
+import ./span
+
+pub type Buffer = buffers.Buffer
+pub type Direction = buffers.Direction
+pub type Kind = problem.Kind
+pub type Missing = problem.Missing
+pub type Operation = report.Operation
+pub type Problem = problem.Problem
+pub type Refusal = refusal.Refusal
+pub type Report = report.Report
+pub type Span = span.Span
+pub type Start = report.Start
+
+const address_space = Span { start: 0, end: 1 << 56 }
+
+pub type Checker { monitor: Monitor, buffers: Buffers = Buffers.new() }
+
+// Watches `size` bytes of memory at `address`, with nothing dirty in the cache. It allocates a byte
+// for each line.
+pub fn Checker.new(address: Int, size: Int, line_size: Int = 64) -> Checker fails Refusal {
+  if not (1 <= line_size <= shadow.max_line_size and line_size.is_power_of_two()) {
+    fail :bad_line_size
+  }
+
+  memory = address_space.part(address, size) else fail :bad_memory
+  if address % line_size != 0 or size % line_size != 0 { fail :bad_memory }
+  Checker { monitor: Monitor { shadow: Shadow.new(memory, line_size) } }
+}
+
+// Names some bytes that can be handed to devices. Add a buffer before you store in it: in a line
+// that it shares, an earlier store may have been to any of the bytes.
+pub fn Checker.add_buffer(edit self, name: Str, address: Int, size: Int) -> Buffer fails Refusal {
+  bytes = @span_of(address, size)
+  buffer = @buffers.add(name, bytes)
+  @monitor.shadow.add_edge(bytes.start)
+  @monitor.shadow.add_edge(bytes.end)
+  buffer
+}
+
+pub fn Checker.load(edit self, address: Int, size: Int) fails Refusal {
+  bytes = @span_of(address, size)
+  @monitor.step += 1
+  _ = @monitor.apply(:load, bytes, @buffers, () => :load(bytes))
+}
+
+pub fn Checker.store(edit self, address: Int, size: Int) fails Refusal {
+  bytes = @span_of(address, size)
+  @monitor.step += 1
+  _ = @monitor.apply(:store, bytes, @buffers, () => :store(bytes))
+}
+
+// Writes back each dirty line that has any of these bytes. The lines stay in the cache.
+pub fn Checker.flush(edit self, address: Int, size: Int) fails Refusal {
+  bytes = @span_of(address, size)
+  @monitor.step += 1
+  was_needed = @monitor.apply(:flush, bytes, @buffers, () => :flush(bytes))
+  if size > 0 and not was_needed { @monitor.report_needless_flush(bytes, @buffers) }
+}
+
+// Drops each line that has any of these bytes, without writing it back.
+pub fn Checker.invalidate(edit self, address: Int, size: Int) fails Refusal {
+  bytes = @span_of(address, size)
+  @monitor.step += 1
+  _ = @monitor.apply(:invalidate, bytes, @buffers, () => :invalidate(bytes))
+}
+
+// A device starts to read a buffer from memory. Until it finishes, the buffer may only be read.
+pub fn Checker.start_read(edit self, device: Str, buffer: Buffer) fails Refusal {
+  @start(device, :read, buffer)
+}
+
+// A device starts to write a buffer in memory. Until it finishes, nobody may touch the buffer.
+pub fn Checker.start_write(edit self, device: Str, buffer: Buffer) fails Refusal {
+  @start(device, :write, buffer)
+}
+
+// Ends the device's oldest transfer of the buffer. Call it when the driver learns of the end, and
+// not when the device happens to get there, or a missing wait could go unseen.
+pub fn Checker.finish(edit self, device: Str, buffer: Buffer) fails Refusal {
+  edit entry = @buffers.get(buffer) else fail :unknown_buffer
+  index = entry.transfers.find_where(transfer => transfer.device == device) else fail :no_transfer
+  @monitor.step += 1
+
+  Transfer { device: name, direction } = entry.transfers.remove(index)
+  if direction is :write { entry.last_writer = name }
+  if entry.holder(direction) is not none { return }
+  match direction {
+    :read => @monitor.mark(:end_read, entry.span)
+    :write => @monitor.mark(:end_write, entry.span)
+  }
+}
+
+// The reports that haven't been taken yet, oldest first.
+pub fn Checker.reports(self) -> [Report] { @monitor.reports }
+
+// Returns the reports so far, oldest first, and forgets them.
+pub fn Checker.take_reports(edit self) -> List<Report> { replace(edit @monitor.reports, []) }
+
+// The number of lines that have byte masks.
+pub fn Checker.masked_lines(self) -> Size { @monitor.shadow.masked_lines() }
+
+fn Checker.start(edit self, device: Str, direction: Direction, buffer: Buffer) fails Refusal {
+  entry = @buffers.get(buffer) else fail :unknown_buffer
+  @monitor.step += 1
+  match direction {
+    :read => {
+      _ = @monitor.apply(
+        :device_read,
+        entry.span,
+        @buffers,
+        () => started(device, direction, entry),
+      )
+      @monitor.mark(:start_read, entry.span)
+    }
+    :write => {
+      _ = @monitor.apply(
+        :start_write,
+        entry.span,
+        @buffers,
+        () => started(device, direction, entry),
+      )
+    }
+  }
+
+  // This comes last, so that a report names the device that had the buffer first.
+  edit held = @buffers.get(buffer) else panic("it was found above")
+  held.transfers.push(Transfer { device, direction })
+}
+
+fn started(device: Str, direction: Direction, entry: Entry) -> Operation {
+  :transfer(Start { device, direction, buffer: entry.name })
+}
+
+inline fn Checker.span_of(self, address: Int, size: Int) -> Span fails Refusal {
+  @monitor.shadow.memory.part(address, size) else fail :outside_memory
+}

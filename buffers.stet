@@ -7,7 +7,23 @@ import ./span { Span }
 // Refers to a buffer. Use it only with the checker that it came from.
 pub type Buffer { id: Id<Entry>, pub readonly address: Size, pub readonly size: Size }
 
-pub data Entry { name: Text, span: Span }
+// What a device does with a buffer's bytes.
+pub type Direction = read | write
+
+pub data Transfer { device: Text, direction: Direction }
+
+pub data Entry {
+  name: Text,
+  span: Span,
+  // Those that haven't finished, oldest first. Any number of devices may read at once.
+  transfers: List<Transfer> = [],
+  last_writer: Text? = none,
+}
+
+// Returns the device of the oldest running transfer that goes this way.
+pub fn Entry.holder(self, direction: Direction) -> Str? {
+  @transfers.first_where(transfer => transfer.direction == direction)?.device
+}
 
 pub type Buffers {
   entries: IdMap<Entry> = IdMap.new(),

@@ -20,8 +20,8 @@ pub type Shadow {
 // `edges` counts the starts and ends of buffers that fall inside the line.
 data SharedLine { line: Line, edges: Int }
 
-// The bytes of the line at `address` that an action was done to, and the line as it was before.
-pub data Touch { address: Int, line: Line, bytes: Mask }
+// Where a line is, how it was before an action, and the bytes of it that the action was done to.
+pub data Touch { span: Span, line: Line, bytes: Mask }
 
 pub fn Shadow.new(memory: Span, line_size: Int) -> Shadow {
   require 1 <= line_size <= max_line_size, line_size.is_power_of_two()
@@ -55,7 +55,10 @@ pub fn Shadow.apply(edit self, action: Action, span: Span, on_problem: fn(Touch)
     address = @memory.start + (index << @shift)
     bytes = @mask_of(span, address)
     line = @step(index, action, bytes)
-    if has_problem(line, action, bytes) { on_problem(Touch { address, line, bytes }) }
+    if has_problem(line, action, bytes) {
+      on_problem(Touch { span: Span { start: address, end: address + @line_size }, line, bytes })
+    }
+
     if action is :flush and line.needs_flush(bytes) { was_needed = true }
   }
 

@@ -3,7 +3,7 @@ fn small_shadow() -> Shadow { Shadow.new(Span { start: 0x100, end: 0x200 }, 16) 
 // Returns the address and the touched bytes of each line where the action is a mistake.
 fn Shadow.run(edit self, action: Action, start: Size, end: Size) -> List<(Int, Mask)> {
   var found = List<(Int, Mask)>()
-  _ = @apply(action, Span { start, end }, touch => found.push((touch.address, touch.bytes)))
+  _ = @apply(action, Span { start, end }, touch => found.push((touch.span.start, touch.bytes)))
   found
 }
 

@@ -1,0 +1,138 @@
+fn new_checker() -> Checker { Checker.new(0x1000, 0x1000) }
+
+// Takes the reports, and returns their problems.
+fn Checker.problems(edit self) -> List<Problem> { @take_reports().map(each => each.problem) }
+
+test "a correct handover, either way, gets no report" {
+  var checker = new_checker()
+  packet = checker.add_buffer("packet", 0x1010, 300)
+  for _ in 0..3 {
+    for offset in 0..300 by 4 { checker.store(0x1010 + offset, 4) }
+    checker.flush(0x1010, 300)
+    checker.start_read("nic", packet)
+    checker.load(0x1010, 300)
+    checker.finish("nic", packet)
+
+    checker.start_write("nic", packet)
+    checker.finish("nic", packet)
+    checker.invalidate(0x1010, 300)
+    checker.load(0x1010, 300)
+  }
+
+  expect checker.problems() == []
+}
+
+test "stores can be discarded before a device overwrites them" {
+  var checker = new_checker()
+  rx = checker.add_buffer("rx", 0x1000, 100)
+  checker.store(0x1000, 100)
+  checker.invalidate(0x1000, 100)
+  checker.start_write("nic", rx)
+  checker.finish("nic", rx)
+  checker.invalidate(0x1000, 100)
+  checker.load(0x1000, 128)
+  expect checker.problems() == []
+}
+
+test "a flush that stops short gets one report, of the bytes that it missed" {
+  var checker = new_checker()
+  tx = checker.add_buffer("tx", 0x1000, 200)
+  checker.store(0x1000, 200)
+  checker.flush(0x1000, 64)
+  checker.start_read("nic", tx)
+  expect checker.take_reports() == [
+    Report {
+      step: 3,
+      operation: :transfer(Start { device: "nic", direction: :read, buffer: "tx" }),
+      problem: :unflushed_read,
+      bytes: Span { start: 0x1040, end: 0x10c8 },
+      buffer: "tx",
+      device: none,
+    },
+  ]
+
+  expect checker.reports().is_empty()
+}
+
+test "every touch of every byte is reported while a device writes" {
+  var checker = new_checker()
+  rx = checker.add_buffer("rx", 0x1030, 100)
+  checker.start_write("nic", rx)
+  for address in 0x1030..0x1094 {
+    checker.flush(0x1000, 0x1000)
+    checker.invalidate(0x1000, 0x1000)
+    expect checker.take_reports().all(each => each.problem is :needless_flush)
+    checker.load(address, 1)
+    checker.store(address, 1)
+    expect checker.reports().all(each => each.buffer == "rx" and each.device == "nic")
+    expect checker.problems() == [:touched_while_written, :touched_while_written]
+  }
+}
+
+test "a buffer is held until its last reader finishes" {
+  var checker = new_checker()
+  frame = checker.add_buffer("frame", 0x1000, 64)
+  checker.start_read("screen", frame)
+  checker.start_read("encoder", frame)
+  checker.finish("screen", frame)
+  checker.store(0x1000, 1)
+  expect checker.reports()[0].device == "encoder"
+  expect checker.problems() == [:changed_while_read]
+  checker.finish("encoder", frame)
+  checker.store(0x1000, 1)
+  expect checker.problems() == []
+}
+
+test "one device can pass a buffer to another, but only once it has finished" {
+  var checker = new_checker()
+  frame = checker.add_buffer("frame", 0x1000, 256)
+  checker.start_write("camera", frame)
+  checker.start_read("screen", frame)
+  expect checker.problems() == [:touched_while_written]
+  checker.finish("camera", frame)
+  checker.start_read("encoder", frame)
+  expect checker.problems() == []
+  checker.start_write("camera", frame)
+  expect checker.problems() == [:changed_while_read]
+}
+
+test "a report names the neighbor whose bytes are at risk" {
+  var checker = new_checker()
+  _ = checker.add_buffer("count", 0x1000, 8)
+  rx = checker.add_buffer("rx", 0x1008, 56)
+  checker.store(0x1000, 8)
+  checker.start_write("nic", rx)
+  checker.store(0x1000, 8)
+  found = checker.reports().map(each => (each.problem, each.buffer else "none"))
+  expect found == [(:write_under_dirty, "count"), (:store_beside_write, "rx")]
+}
+
+test "a flush is needless only if it has nothing at all to write back" {
+  var checker = new_checker()
+  checker.store(0x1100, 1)
+  checker.flush(0x1000, 0x1000)
+  checker.flush(0x1100, 0)
+  expect checker.problems() == []
+  checker.flush(0x1100, 1)
+  expect checker.problems() == [:needless_flush]
+}
+
+test "a machine that can't exist is refused" {
+  expect Checker.new(0, 1024, each(-64, 0, 48, 128)) fails :bad_line_size
+  expect Checker.new(each(-64, 32, 1 << 56, Int.max_value()), 1024) fails :bad_memory
+  expect Checker.new(0, each(-64, 100, 1 << 57)) fails :bad_memory
+}
+
+test "a call that makes no sense is refused, and changes nothing" {
+  var checker = new_checker()
+  tx = checker.add_buffer("tx", 0x1000, 64)
+  (address, size) = each((0xfff, 2), (0x1fff, 2), (0x1100, -1), (0x1100, Int.max_value()))
+  expect checker.load(address, size) fails :outside_memory
+  expect checker.store(address, size) fails :outside_memory
+  expect checker.flush(address, size) fails :outside_memory
+  expect checker.invalidate(address, size) fails :outside_memory
+  expect checker.add_buffer("rx", address, size) fails :outside_memory
+  expect checker.add_buffer("rx", 0x103f, 8) fails :overlaps("tx")
+  expect checker.finish("nic", tx) fails :no_transfer
+  expect checker.monitor.step == 0 and checker.masked_lines() == 0
+}
