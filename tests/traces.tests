@@ -1,0 +1,87 @@
+// Random drivers, on machines small enough that buffers keep meeting in a line.
+import bufcheck { Buffer, Checker, Direction, Report }
+import random { Rng }
+
+// Memory doesn't start at 0, so that an address can't pass for an offset.
+pub const base = 0x4000
+
+// Some bytes, by their offset in memory.
+pub data Range { start: Int, end: Int }
+
+pub data Layout { line_size: Int, size: Int, buffers: List<Range> }
+
+// A buffer is given by its position in the layout.
+pub type Step =
+  | load(Range)
+  | store(Range)
+  | flush(Range)
+  | invalidate(Range)
+  | start(Int, Direction)
+  // Ends the buffer's oldest transfer, if it has one.
+  | finish(Int)
+
+// Buffers of less than a line or of many, with and without gaps between them.
+pub fn random_layout(edit rng: Rng) -> Layout {
+  line_size = [1, 2, 4, 4, 8, 64][rng.below(6)]
+  var buffers = List<Range>(), at = 0
+  for _ in 0..=rng.below(4) {
+    if rng.below(2) == 0 { at += rng.below(2 * line_size) }
+    longest = line_size * [1, 3, if line_size == 64 { 10 } else { 40 }][rng.below(3)]
+    var range = Range { start: at, end: at + 1 + rng.below(longest) }
+    if rng.below(3) == 0 {
+      range = Range { start: range.start.round_up(line_size), end: 0 }
+      range.end = range.start + (1 + rng.below(longest)).round_up(line_size)
+    }
+
+    buffers.push(range)
+    at = range.end
+  }
+
+  Layout { line_size, size: (at + rng.below(2 * line_size)).round_up(line_size), buffers }
+}
+
+pub fn random_step(edit rng: Rng, layout: Layout) -> Step {
+  buffer = rng.below(layout.buffers.size)
+  start = rng.below(layout.size)
+  range = match rng.below(4) {
+    0 => Range { start, end: start + rng.below(layout.size - start + 1) }
+    1 => Range { start, end: min(start + 1 + rng.below(8), layout.size) }
+    else => layout.buffers[buffer]
+  }
+
+  match rng.below(14) {
+    0 | 1 => :load(range)
+    2 | 3 => :store(range)
+    4 | 5 => :flush(range)
+    6 | 7 => :invalidate(range)
+    8 => :start(buffer, :read)
+    9 => :start(buffer, :write)
+    else => :finish(buffer)
+  }
+}
+
+// A checker that takes Steps. Each buffer's name is its position.
+pub type Driver { pub readonly checker: Checker, handles: List<Buffer> }
+
+pub fn Driver.new(layout: Layout) -> Driver {
+  var checker = Checker.new(base, layout.size, layout.line_size), handles = List<Buffer>()
+  for index, range in layout.buffers {
+    handles.push(checker.add_buffer("{index}", base + range.start, range.end - range.start))
+  }
+
+  Driver { checker, handles }
+}
+
+pub fn Driver.run(edit self, step: Step) -> List<Report> {
+  match step {
+    :load(range) => @checker.load(base + range.start, range.end - range.start)
+    :store(range) => @checker.store(base + range.start, range.end - range.start)
+    :flush(range) => @checker.flush(base + range.start, range.end - range.start)
+    :invalidate(range) => @checker.invalidate(base + range.start, range.end - range.start)
+    :start(buffer, :read) => @checker.start_read("device", @handles[buffer])
+    :start(buffer, :write) => @checker.start_write("device", @handles[buffer])
+    :finish(buffer) => @checker.finish("device", @handles[buffer]) catch :no_transfer {}
+  }
+
+  @checker.take_reports()
+}
