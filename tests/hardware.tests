@@ -1,0 +1,181 @@
+// Runs drivers on a machine with real bytes and a real cache, which fetches and evicts at random.
+// It knows none of the checker's rules, only what each byte should be.
+import bufcheck { Direction }
+import random { Rng }
+import ./traces { Driver, Layout, Range, Step }
+
+data CachedLine { values: List<Int>, is_dirty: Bool = false }
+
+type Machine {
+  layout: Layout,
+  // What each byte would be if there were no cache. Each write has a value of its own.
+  newest: List<Int>,
+  memory: List<Int>,
+  cache: Map<Int, CachedLine> = Map(),
+  transfers: List<List<Direction>>,
+  writes: Int = 0,
+}
+
+fn Machine.new(layout: Layout) -> Machine {
+  zeros = List.filled(layout.size, 0)
+  transfers = layout.buffers.map(_ => List<Direction>())
+  Machine { layout, newest: zeros, memory: zeros, transfers }
+}
+
+fn Machine.fetch(edit self, line: Int) {
+  size = @layout.line_size
+  if not @cache.has(line) {
+    @cache[line] = CachedLine { values: copy @memory[line * size..(line + 1) * size] }
+  }
+}
+
+fn Machine.write_back(edit self, line: Int) {
+  size = @layout.line_size
+  if edit @cache.get(line) is some(cached) and cached.is_dirty {
+    @memory[line * size..(line + 1) * size].copy_from(cached.values)
+    cached.is_dirty = false
+  }
+}
+
+fn Machine.lines(self, range: Range) -> List<Int> {
+  if range.start == range.end { return [] }
+  first = range.start / @layout.line_size
+  List.filled_by(range.end.ceil_div(@layout.line_size) - first, index => first + index)
+}
+
+// The cache leaves each line alone, fetches it or evicts it.
+fn Machine.meddle(edit self, edit rng: Rng) {
+  for line in 0..@layout.size / @layout.line_size {
+    match rng.below(4) {
+      0 => @fetch(line)
+      1 => {
+        @write_back(line)
+        _ = @cache.swap_remove(line)
+      }
+      else => {}
+    }
+  }
+}
+
+// A device moves its bytes both as its transfer starts and as it ends. Returns false if it read
+// an old one.
+fn Machine.move(edit self, buffer: Int, direction: Direction) -> Bool {
+  Range { start, end } = @layout.buffers[buffer]
+  if direction is :write {
+    @writes += 1
+    @newest[start..end].fill(@writes)
+    @memory[start..end].fill(@writes)
+  }
+
+  @memory[start..end] == @newest[start..end]
+}
+
+// Returns false if the processor or a device read an old byte.
+fn Machine.run(edit self, step: Step) -> Bool {
+  size = @layout.line_size
+  match step {
+    :load(range) => for at in range.start..range.end {
+      @fetch(at / size)
+      if @cache.get(at / size)?.values.get(at % size) != @newest[at] { return false }
+    }
+    :store(range) => for at in range.start..range.end {
+      @fetch(at / size)
+      @writes += 1
+      @newest[at] = @writes
+      edit cached = @cache.get(at / size) else panic("it was just fetched")
+      cached.values[at % size] = @writes
+      cached.is_dirty = true
+    }
+    :flush(range) => for line in @lines(range) { @write_back(line) }
+    :invalidate(range) => for line in @lines(range) { _ = @cache.swap_remove(line) }
+    :start(buffer, direction) => {
+      @transfers[buffer].push(direction)
+      return @move(buffer, direction)
+    }
+    :finish(buffer) => if not @transfers[buffer].is_empty() {
+      return @move(buffer, @transfers[buffer].remove(0))
+    }
+  }
+
+  true
+}
+
+test "a driver with no errors reads no old byte, even without its needless flushes" (seed: u64) {
+  set_time_limit(120s)
+  var rng = random.new(seed)
+  layout = traces.random_layout(edit rng)
+  var driver = Driver.new(layout), machine = Machine.new(layout)
+  for _ in 0..150 {
+    // The driver is whichever random steps the checker finds no error in.
+    step = traces.random_step(edit rng, layout)
+    var trial = copy driver
+    reports = trial.run(step)
+    if reports.any(report => report.problem.is_error) { continue }
+    if reports.any(report => report.problem is :needless_flush) { continue }
+    driver = trial
+
+    machine.meddle(edit rng)
+    expect machine.run(step)
+  }
+}
+
+// Some stores of a few bytes each, anywhere in the buffer.
+fn random_stores(edit rng: Rng, buffer: Range) -> List<Step> {
+  var steps = List<Step>()
+  for _ in 0..=rng.below(4) {
+    start = buffer.start + rng.below(buffer.end - buffer.start)
+    steps.push(:store(Range { start, end: min(start + 1 + rng.below(8), buffer.end) }))
+  }
+
+  steps
+}
+
+// The steps of one handover, by the book.
+fn random_handover(edit rng: Rng, buffer: Int, range: Range) -> List<Step> {
+  var steps = random_stores(edit rng, range)
+  if rng.below(2) == 0 {
+    steps.extend([:flush(range), :start(buffer, :read), :load(range), :finish(buffer)])
+  } else {
+    steps.push(if rng.below(2) == 0 { :flush(range) } else { :invalidate(range) })
+    steps.extend([:start(buffer, :write), :finish(buffer), :invalidate(range), :load(range)])
+  }
+
+  steps
+}
+
+test "correct handovers get no report, in any layout" (seed: u64) {
+  var rng = random.new(seed)
+  layout = traces.random_layout(edit rng)
+  var driver = Driver.new(layout)
+  for _ in 0..20 {
+    buffer = rng.below(layout.buffers.size)
+    for step in random_handover(edit rng, buffer, layout.buffers[buffer]) {
+      expect driver.run(step) == []
+    }
+  }
+}
+
+test "take one operation out of a handover, and the first error names it" (seed: u64) {
+  var rng = random.new(seed)
+  layout = traces.random_layout(edit rng)
+  buffer = rng.below(layout.buffers.size)
+  range = layout.buffers[buffer]
+  steps = random_handover(edit rng, buffer, range) + [:store(range)]
+  for left_out, removed in steps {
+    missing = match removed {
+      :flush(_) => "flush"
+      // An invalidation before the transfer only stands in for a flush.
+      :invalidate(_) => if steps[left_out - 1] is :finish(_) { "invalidate" } else { "flush" }
+      :finish(_) => "wait"
+      else => continue
+    }
+
+    var driver = Driver.new(layout), named = List<Text>()
+    for index, step in steps {
+      if index == left_out { continue }
+      for report in driver.run(step) { named.push(report.problem.missing?.name else "nothing") }
+    }
+
+    expect named.first() == missing
+  }
+}
