@@ -15,3 +15,9 @@
 5. A report names the operation that was missing.
 6. If a flush is called needless, I can delete it.
 7. A line costs a few bits, and has byte masks only while buffers share it.
+
+## Other rules
+- A flush or an invalidation of 0 bytes does nothing, and isn't reported. Nor is a needless invalidation.
+- An operation gets one report for each problem in each buffer, however many lines that covers. The next operation gets its own.
+- If one device has several transfers of a buffer, `finish` ends the oldest.
+- A buffer that's removed during a transfer keeps its bytes until its transfers finish, and no other can be added over them.

@@ -51,6 +51,17 @@ pub fn Checker.add_buffer(edit self, name: Str, address: Int, size: Int) -> Buff
   buffer
 }
 
+// Frees a buffer's bytes for another buffer. What the cache may hold of them isn't forgotten.
+// If a device still has the buffer, that's reported, and it stays until its transfers finish.
+pub fn Checker.remove_buffer(edit self, buffer: Buffer) fails Refusal {
+  edit entry = @buffers.get(buffer) else fail :unknown_buffer
+  if entry.is_removed { fail :unknown_buffer }
+  @monitor.step += 1
+  @monitor.report_removal(entry)
+  entry.is_removed = true
+  if entry.transfers.is_empty() { @forget(buffer) }
+}
+
 pub fn Checker.load(edit self, address: Int, size: Int) fails Refusal {
   bytes = @span_of(address, size)
   @monitor.step += 1
@@ -102,6 +113,8 @@ pub fn Checker.finish(edit self, device: Str, buffer: Buffer) fails Refusal {
     :read => @monitor.mark(:end_read, entry.span)
     :write => @monitor.mark(:end_write, entry.span)
   }
+
+  if entry.is_removed and entry.transfers.is_empty() { @forget(buffer) }
 }
 
 // The reports that haven't been taken yet, oldest first.
@@ -115,6 +128,7 @@ pub fn Checker.masked_lines(self) -> Size { @monitor.shadow.masked_lines() }
 
 fn Checker.start(edit self, device: Str, direction: Direction, buffer: Buffer) fails Refusal {
   entry = @buffers.get(buffer) else fail :unknown_buffer
+  if entry.is_removed { fail :unknown_buffer }
   @monitor.step += 1
   match direction {
     :read => {
@@ -139,6 +153,12 @@ fn Checker.start(edit self, device: Str, direction: Direction, buffer: Buffer) f
   // This comes last, so that a report names the device that had the buffer first.
   edit held = @buffers.get(buffer) else panic("it was found above")
   held.transfers.push(Transfer { device, direction })
+}
+
+fn Checker.forget(edit self, buffer: Buffer) {
+  entry = @buffers.remove(buffer) else panic("the caller found it")
+  @monitor.shadow.remove_edge(entry.span.start)
+  @monitor.shadow.remove_edge(entry.span.end)
 }
 
 fn started(device: Str, direction: Direction, entry: Entry) -> Operation {

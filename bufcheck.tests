@@ -117,6 +117,35 @@ test "a flush is needless only if it has nothing at all to write back" {
   expect checker.problems() == [:needless_flush]
 }
 
+test "a buffer's unflushed stores outlive it, and its masks and its handle don't" {
+  var checker = new_checker()
+  first = checker.add_buffer("first", 0x1010, 100)
+  checker.store(0x1010, 4)
+  checker.remove_buffer(first)
+  expect checker.masked_lines() == 0
+
+  second = checker.add_buffer("second", 0x1000, 128)
+  expect checker.start_read("nic", first) fails :unknown_buffer
+  expect checker.remove_buffer(first) fails :unknown_buffer
+  checker.start_write("nic", second)
+  expect checker.problems() == [:write_under_dirty]
+}
+
+test "a buffer that's removed during a transfer is watched until that ends" {
+  var checker = new_checker()
+  rx = checker.add_buffer("rx", 0x1000, 64)
+  checker.start_write("nic", rx)
+  checker.remove_buffer(rx)
+  expect "{checker.reports()[0]}".contains(
+    "the removal of rx touches rx (0x1000..0x1040) while nic"
+  )
+  checker.store(0x1000, 1)
+  expect checker.problems() == [:touched_while_written, :touched_while_written]
+  expect checker.add_buffer("next", 0x1000, 64) fails :overlaps("rx")
+  checker.finish("nic", rx)
+  expect checker.add_buffer("next", 0x1000, 64) succeeds
+}
+
 test "a machine that can't exist is refused" {
   expect Checker.new(0, 1024, each(-64, 0, 48, 128)) fails :bad_line_size
   expect Checker.new(each(-64, 32, 1 << 56, Int.max_value()), 1024) fails :bad_memory

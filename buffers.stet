@@ -18,6 +18,8 @@ pub data Entry {
   // Those that haven't finished, oldest first. Any number of devices may read at once.
   transfers: List<Transfer> = [],
   last_writer: Text? = none,
+  // The driver has removed it, and it only stays until its transfers finish.
+  is_removed: Bool = false,
 }
 
 // Returns the device of the oldest running transfer that goes this way.
@@ -47,6 +49,12 @@ pub fn Buffers.add(edit self, name: Str, span: Span) -> Buffer fails Refusal {
 }
 
 pub fn Buffers.get(self, buffer: Buffer) -> edit Entry? { @entries.get(buffer.id) }
+
+pub fn Buffers.remove(edit self, buffer: Buffer) -> Entry? {
+  entry = try @entries.remove(buffer.id)
+  _ = @by_start.remove(entry.span.start)
+  entry
+}
 
 // Returns the region that has this address. The first and last gaps end where `memory` does.
 pub fn Buffers.region_at(self, address: Int, memory: Span) -> Region {

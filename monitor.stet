@@ -1,5 +1,5 @@
 // Runs actions on the shadow, and turns the masks of bytes at risk into reports about buffers.
-import ./buffers { Buffers, Entry, Region }
+import ./buffers { Buffers, Direction, Entry, Region }
 import ./line { Action }
 import ./problem { Problem }
 import ./report { Operation, Report }
@@ -37,6 +37,21 @@ pub fn Monitor.report_needless_flush(edit self, bytes: Span, buffers: Buffers) {
   first = buffers.region_at(bytes.start, @shadow.memory)
   region = if bytes.end <= first.span.end { first } else { Region { span: bytes, owner: none } }
   @reports.push(new_report(@step, :flush(bytes), :needless_flush, bytes, region))
+}
+
+// Reports the transfers that are still running as a buffer is removed.
+pub fn Monitor.report_removal(edit self, entry: Entry) {
+  region = Region { span: entry.span, owner: entry }
+  for direction in Direction.all {
+    if entry.holder(direction) is none { continue }
+    problem: Problem = if direction is :write {
+      :touched_while_written
+    } else {
+      :changed_while_read
+    }
+
+    @reports.push(new_report(@step, :removal(entry.name), problem, entry.span, region))
+  }
 }
 
 // Visits each problem of each region in the touched line, in order of region, with the span from

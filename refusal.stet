@@ -18,7 +18,7 @@ pub Refusal is Shown {
       :outside_memory => "those bytes aren't all in the machine's memory"
       :empty_buffer => "a buffer needs at least one byte"
       :overlaps(name) => "those bytes overlap the buffer {name}"
-      :unknown_buffer => "that buffer isn't in this checker"
+      :unknown_buffer => "that buffer has been removed, or isn't this checker's"
       :no_transfer => "that device has no transfer of that buffer to finish"
     }
   }

@@ -4,7 +4,13 @@ import ./problem { Problem }
 import ./span { Span }
 
 // One of the driver's calls.
-pub type Operation = load(Span) | store(Span) | flush(Span) | invalidate(Span) | transfer(Start)
+pub type Operation =
+  | load(Span)
+  | store(Span)
+  | flush(Span)
+  | invalidate(Span)
+  | transfer(Start)
+  | removal(Text)
 
 pub data Start { device: Text, direction: Direction, buffer: Text }
 
@@ -30,6 +36,7 @@ pub Operation is Shown {
       :flush(bytes) => "the flush of {bytes}"
       :invalidate(bytes) => "the invalidation of {bytes}"
       :transfer(start) => "{start.device}'s {start.direction.name} of {start.buffer}"
+      :removal(buffer) => "the removal of {buffer}"
     }
   }
 }

@@ -46,6 +46,17 @@ pub fn Shadow.add_edge(edit self, address: Int) {
   @states[index] = state.has_masks
 }
 
+// Undoes `add_edge`. A line's masks go with its last edge.
+pub fn Shadow.remove_edge(edit self, address: Int) {
+  if address % @line_size == 0 { return }
+  index = @index_of(address)
+  edit entry = @shared_lines.get(index) else panic("the edge was added")
+  entry.edges -= 1
+  if entry.edges > 0 { return }
+  @states[index] = state.pack(entry.line)
+  _ = @shared_lines.swap_remove(index)
+}
+
 // Does an action to a span of memory, and calls `on_problem` for each line where that's a mistake,
 // in order of address. Returns true if the action is a flush, and some line needed it.
 pub fn Shadow.apply(edit self, action: Action, span: Span, on_problem: fn(Touch)) -> Bool {

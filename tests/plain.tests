@@ -11,7 +11,12 @@ data Byte {
 }
 
 // `transfers` has each buffer's running transfers.
-type Plain { layout: Layout, bytes: List<Byte>, transfers: List<List<Direction>> }
+type Plain {
+  layout: Layout,
+  bytes: List<Byte>,
+  transfers: List<List<Direction>>,
+  removed: Set<Int> = Set(),
+}
 
 fn Plain.new(layout: Layout) -> Plain {
   transfers = layout.buffers.map(_ => List<Direction>())
@@ -20,7 +25,23 @@ fn Plain.new(layout: Layout) -> Plain {
 
 fn has(range: Range, at: Int) -> Bool { range.start <= at < range.end }
 
-fn Plain.owner(self, at: Int) -> Int? { @layout.buffers.find_where(range => has(range, at)) }
+fn Plain.exists(self, buffer: Int) -> Bool {
+  not @removed.has(buffer) or not @transfers[buffer].is_empty()
+}
+
+fn Plain.owner(self, at: Int) -> Int? {
+  buffer = try @layout.buffers.find_where(range => has(range, at))
+  if @exists(buffer) { buffer } else { none }
+}
+
+fn Plain.refuses(self, step: Step) -> Bool {
+  match step {
+    :start(buffer, _) | :remove(buffer) => @removed.has(buffer)
+    :finish(buffer) => @transfers[buffer].is_empty()
+    :add(buffer) => @exists(buffer)
+    else => false
+  }
+}
 
 fn Plain.is_held(self, at: Int, direction: Direction) -> Bool {
   @owner(at) is some(buffer) and @transfers[buffer].has(direction)
@@ -43,7 +64,7 @@ fn Plain.is_shared(self, line: Range) -> Bool {
 fn Plain.range_of(self, step: Step) -> Range {
   match step {
     :load(range) | :store(range) | :flush(range) | :invalidate(range) => range
-    :start(buffer, _) | :finish(buffer) => @layout.buffers[buffer]
+    :start(buffer, _) | :finish(buffer) | :remove(buffer) | :add(buffer) => @layout.buffers[buffer]
   }
 }
 
@@ -53,7 +74,7 @@ fn Plain.problems_at(self, step: Step, at: Int) -> List<Problem> {
   byte = @bytes[at]
   is_device_read = step is :start(_, :read)
   reads = is_device_read or step is :load(_)
-  changes = step is :store(_) | :start(_, :write)
+  changes = step is :store(_) | :start(_, :write) | :remove(_)
 
   var found = List<Problem>()
   if has(range, at) {
@@ -88,7 +109,8 @@ fn Plain.reports(self, step: Step) -> List<Text> {
   for at in lines.start..lines.end {
     if @bytes[at].is_dirty or (@bytes[at].is_lucky and has(range, at)) { needs_flush = true }
     for problem in @problems_at(step, at) {
-      gap = @layout.buffers.count(buffer => buffer.end <= at)
+      var gap = 0
+      for index, buffer in @layout.buffers { gap += Int(@exists(index) and buffer.end <= at) }
       key = "{problem.name} {@owner(at) else -1}/{gap}"
       spans.get_or_insert(key, Range { start: at, end: at }).end = at + 1
     }
@@ -105,9 +127,9 @@ fn Plain.run(edit self, step: Step) {
   range = @range_of(step)
   was_written = @is_held(range.start, :write)
   if step is :start(buffer, direction) { @transfers[buffer].push(direction) }
-  if step is :finish(buffer) and not @transfers[buffer].is_empty() {
-    _ = @transfers[buffer].remove(0)
-  }
+  if step is :finish(buffer) { _ = @transfers[buffer].remove(0) }
+  if step is :remove(buffer) { _ = @removed.add(buffer) }
+  if step is :add(buffer) { _ = @removed.swap_remove(buffer) }
 
   lines = @lines(range)
   for at in lines.start..lines.end {
@@ -160,8 +182,13 @@ test "the checker gives the plain version's reports, and has masks just for shar
   var rng = random.new(seed)
   layout = traces.random_layout(edit rng)
   var driver = Driver.new(layout), plain = Plain.new(layout)
-  for _ in 0..60 {
+  for _ in 0..80 {
     step = traces.random_step(edit rng, layout)
+    if plain.refuses(step) {
+      expect driver.run(step) fails _
+      continue
+    }
+
     found = driver.run(step).map(report => {
       owner = if report.problem is :needless_flush { "" } else { " {report.buffer else "-1"}" }
       "{report.problem.name}{owner} {report.bytes.start - base}..{report.bytes.end - base}"

@@ -17,8 +17,11 @@ pub type Step =
   | flush(Range)
   | invalidate(Range)
   | start(Int, Direction)
-  // Ends the buffer's oldest transfer, if it has one.
+  // Ends the buffer's oldest transfer.
   | finish(Int)
+  | remove(Int)
+  // Adds it again, in the same place.
+  | add(Int)
 
 // Buffers of less than a line or of many, with and without gaps between them.
 pub fn random_layout(edit rng: Rng) -> Layout {
@@ -49,19 +52,21 @@ pub fn random_step(edit rng: Rng, layout: Layout) -> Step {
     else => layout.buffers[buffer]
   }
 
-  match rng.below(14) {
+  match rng.below(17) {
     0 | 1 => :load(range)
     2 | 3 => :store(range)
     4 | 5 => :flush(range)
     6 | 7 => :invalidate(range)
     8 => :start(buffer, :read)
     9 => :start(buffer, :write)
+    10 => :remove(buffer)
+    11 | 12 => :add(buffer)
     else => :finish(buffer)
   }
 }
 
 // A checker that takes Steps. Each buffer's name is its position.
-pub type Driver { pub readonly checker: Checker, handles: List<Buffer> }
+pub type Driver { pub readonly checker: Checker, layout: Layout, handles: List<Buffer> }
 
 pub fn Driver.new(layout: Layout) -> Driver {
   var checker = Checker.new(base, layout.size, layout.line_size), handles = List<Buffer>()
@@ -69,7 +74,7 @@ pub fn Driver.new(layout: Layout) -> Driver {
     handles.push(checker.add_buffer("{index}", base + range.start, range.end - range.start))
   }
 
-  Driver { checker, handles }
+  Driver { checker, layout, handles }
 }
 
 pub fn Driver.run(edit self, step: Step) -> List<Report> {
@@ -80,7 +85,12 @@ pub fn Driver.run(edit self, step: Step) -> List<Report> {
     :invalidate(range) => @checker.invalidate(base + range.start, range.end - range.start)
     :start(buffer, :read) => @checker.start_read("device", @handles[buffer])
     :start(buffer, :write) => @checker.start_write("device", @handles[buffer])
-    :finish(buffer) => @checker.finish("device", @handles[buffer]) catch :no_transfer {}
+    :finish(buffer) => @checker.finish("device", @handles[buffer])
+    :remove(buffer) => @checker.remove_buffer(@handles[buffer])
+    :add(buffer) => {
+      Range { start, end } = @layout.buffers[buffer]
+      @handles[buffer] = @checker.add_buffer("{buffer}", base + start, end - start)
+    }
   }
 
   @checker.take_reports()
