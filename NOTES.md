@@ -21,3 +21,4 @@
 - An operation gets one report for each problem in each buffer, however many lines that covers. The next operation gets its own.
 - If one device has several transfers of a buffer, `finish` ends the oldest.
 - A buffer that's removed during a transfer keeps its bytes until its transfers finish, and no other can be added over them.
+- A device that reads part of a buffer holds all of it. In a line with no masks, an unflushed store beside that part counts as one inside it.

@@ -6,7 +6,8 @@
 
 pub module
 
-import ./buffers { Buffers, Entry, Transfer }
+import ./buffers { Buffers, Transfer }
+import ./line { Action }
 import ./monitor { Monitor }
 import ./problem
 import ./refusal
@@ -91,12 +92,23 @@ pub fn Checker.invalidate(edit self, address: Int, size: Int) fails Refusal {
 
 // A device starts to read a buffer from memory. Until it finishes, the buffer may only be read.
 pub fn Checker.start_read(edit self, device: Str, buffer: Buffer) fails Refusal {
-  @start(device, :read, buffer)
+  @start(device, :read, buffer, 0, buffer.size)
+}
+
+// The same, but only the `size` bytes at `offset` in the buffer have to have been flushed.
+pub fn Checker.start_read_part(edit self, device: Str, buffer: Buffer, offset: Int, size: Int)
+    fails Refusal {
+  @start(device, :read, buffer, offset, size)
 }
 
 // A device starts to write a buffer in memory. Until it finishes, nobody may touch the buffer.
 pub fn Checker.start_write(edit self, device: Str, buffer: Buffer) fails Refusal {
-  @start(device, :write, buffer)
+  @start(device, :write, buffer, 0, buffer.size)
+}
+
+// A device starts to read a buffer and write it in place, so the rules for both apply.
+pub fn Checker.start_update(edit self, device: Str, buffer: Buffer) fails Refusal {
+  @start(device, :update, buffer, 0, buffer.size)
 }
 
 // Ends the device's oldest transfer of the buffer. Call it when the driver learns of the end, and
@@ -107,11 +119,11 @@ pub fn Checker.finish(edit self, device: Str, buffer: Buffer) fails Refusal {
   @monitor.step += 1
 
   Transfer { device: name, direction } = entry.transfers.remove(index)
-  if direction is :write { entry.last_writer = name }
-  if entry.holder(direction) is not none { return }
-  match direction {
-    :read => @monitor.mark(:end_read, entry.span)
-    :write => @monitor.mark(:end_write, entry.span)
+  if direction.writes {
+    entry.last_writer = name
+    if entry.writer() is none { @monitor.mark(:end_write, entry.span) }
+  } else if entry.reader() is none {
+    @monitor.mark(:end_read, entry.span)
   }
 
   if entry.is_removed and entry.transfers.is_empty() { @forget(buffer) }
@@ -126,29 +138,33 @@ pub fn Checker.take_reports(edit self) -> List<Report> { replace(edit @monitor.r
 // The number of lines that have byte masks.
 pub fn Checker.masked_lines(self) -> Size { @monitor.shadow.masked_lines() }
 
-fn Checker.start(edit self, device: Str, direction: Direction, buffer: Buffer) fails Refusal {
+fn Checker.start(
+  edit self,
+  device: Str,
+  direction: Direction,
+  buffer: Buffer,
+  offset: Int,
+  size: Int,
+) fails Refusal {
   entry = @buffers.get(buffer) else fail :unknown_buffer
   if entry.is_removed { fail :unknown_buffer }
+  if not 0 <= offset <= entry.span.size() { fail :outside_buffer }
+  bytes = entry.span.part(entry.span.start + offset, size) else fail :outside_buffer
   @monitor.step += 1
-  match direction {
-    :read => {
-      _ = @monitor.apply(
-        :device_read,
-        entry.span,
-        @buffers,
-        () => started(device, direction, entry),
-      )
-      @monitor.mark(:start_read, entry.span)
-    }
-    :write => {
-      _ = @monitor.apply(
-        :start_write,
-        entry.span,
-        @buffers,
-        () => started(device, direction, entry),
-      )
-    }
+
+  action: Action = match direction {
+    :read => :device_read
+    :write => :start_write
+    :update => :start_update
   }
+
+  _ = @monitor.apply(action, bytes, @buffers, () => :transfer(Start {
+    device,
+    direction,
+    buffer: entry.name,
+  }))
+
+  if direction is :read { @monitor.mark(:start_read, entry.span) }
 
   // This comes last, so that a report names the device that had the buffer first.
   edit held = @buffers.get(buffer) else panic("it was found above")
@@ -159,10 +175,6 @@ fn Checker.forget(edit self, buffer: Buffer) {
   entry = @buffers.remove(buffer) else panic("the caller found it")
   @monitor.shadow.remove_edge(entry.span.start)
   @monitor.shadow.remove_edge(entry.span.end)
-}
-
-fn started(device: Str, direction: Direction, entry: Entry) -> Operation {
-  :transfer(Start { device, direction, buffer: entry.name })
 }
 
 inline fn Checker.span_of(self, address: Int, size: Int) -> Span fails Refusal {

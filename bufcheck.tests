@@ -96,6 +96,51 @@ test "one device can pass a buffer to another, but only once it has finished" {
   expect checker.problems() == [:changed_while_read]
 }
 
+test "a device that reads part of a buffer needs just that flushed, but holds it all" {
+  var checker = new_checker()
+  tx = checker.add_buffer("tx", 0x1000, 2048)
+  checker.store(0x1000, 2048)
+  checker.flush(0x1040, 60)
+  checker.start_read_part("nic", tx, 0x40, 60)
+  expect checker.problems() == []
+  checker.store(0x1400, 4)
+  expect checker.problems() == [:changed_while_read]
+  checker.start_read_part("nic", tx, 0x40, 65)
+  expect checker.problems() == [:unflushed_read]
+
+  (offset, size) = each((-1, 2), (2047, 2), (0, -1), (Int.max_value(), 1), (1, Int.max_value()))
+  expect checker.start_read_part("nic", tx, offset, size) fails :outside_buffer
+}
+
+test "an update in place needs a flush before it, and an invalidation after it" {
+  var checker = new_checker()
+  block = checker.add_buffer("block", 0x1000, 512)
+  checker.store(0x1000, 512)
+  match each("flush", "invalidate", "nothing") {
+    "flush" => {
+      checker.flush(0x1000, 512)
+      checker.start_update("cipher", block)
+      expect checker.problems() == []
+    }
+    "invalidate" => {
+      checker.invalidate(0x1000, 512)
+      checker.start_update("cipher", block)
+      expect checker.problems() == [:discarded_read]
+    }
+    else => {
+      checker.start_update("cipher", block)
+      expect checker.problems() == [:unflushed_read]
+    }
+  }
+
+  checker.load(0x1000, 1)
+  checker.finish("cipher", block)
+  checker.load(0x1000, 1)
+  checker.invalidate(0x1000, 512)
+  checker.load(0x1000, 512)
+  expect checker.problems() == [:touched_while_written, :uninvalidated_load]
+}
+
 test "a report names the neighbor whose bytes are at risk" {
   var checker = new_checker()
   _ = checker.add_buffer("count", 0x1000, 8)

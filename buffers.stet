@@ -7,8 +7,12 @@ import ./span { Span }
 // Refers to a buffer. Use it only with the checker that it came from.
 pub type Buffer { id: Id<Entry>, pub readonly address: Size, pub readonly size: Size }
 
-// What a device does with a buffer's bytes.
-pub type Direction = read | write
+// What a device does with a buffer's bytes. An update reads them and writes them.
+pub table Direction | writes: Bool {
+  read              | false
+  write             | true
+  update            | true
+}
 
 pub data Transfer { device: Text, direction: Direction }
 
@@ -22,9 +26,14 @@ pub data Entry {
   is_removed: Bool = false,
 }
 
-// Returns the device of the oldest running transfer that goes this way.
-pub fn Entry.holder(self, direction: Direction) -> Str? {
-  @transfers.first_where(transfer => transfer.direction == direction)?.device
+// Returns the device of the oldest running transfer that only reads.
+pub fn Entry.reader(self) -> Str? {
+  @transfers.first_where(transfer => not transfer.direction.writes)?.device
+}
+
+// Returns the device of the oldest running transfer that writes.
+pub fn Entry.writer(self) -> Str? {
+  @transfers.first_where(transfer => transfer.direction.writes)?.device
 }
 
 pub type Buffers {

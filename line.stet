@@ -22,7 +22,8 @@ pub data Line {
 }
 
 // What can be done to some of a line's bytes. `start_read` only lends them to a device, and
-// `device_read` is the read itself, since a device may read less than it holds.
+// `device_read` is the read itself, since a device may read less than it holds. An update is
+// a write that also reads the bytes that it replaces.
 pub type Action =
   | load
   | store
@@ -32,23 +33,27 @@ pub type Action =
   | start_read
   | end_read
   | start_write
+  | start_update
   | end_write
 
 // Returns the bytes that have this problem if the action is done to `bytes`. They may be other
 // bytes of the line, since the cache moves whole lines.
 pub inline fn Line.at_risk(self, problem: Problem, action: Action, bytes: Mask) -> Mask {
-  is_read = action is :load | :device_read
-  is_change = action is :store | :start_write
+  is_device_read = action is :device_read | :start_update
+  is_read = is_device_read or action is :load
+  is_change = action is :store | :start_write | :start_update
   match problem {
-    :unflushed_read if action is :device_read => @dirty & bytes
+    :unflushed_read if is_device_read => @dirty & bytes
     :discarded_read if is_read => @discarded & bytes
-    :flushed_by_neighbor if action is :device_read => @carried & bytes
+    :flushed_by_neighbor if is_device_read => @carried & bytes
     :uninvalidated_load if action is :load => @stale & bytes
     :touched_while_written if is_read or is_change => @writing & bytes
     :changed_while_read if is_change => @reading & bytes
     :store_beside_write if action is :store and @writing & bytes == 0 => @writing
     :uninvalidated_store if action is :store => @stale & ~bytes
     :write_under_dirty if action is :start_write => @dirty
+    // An update's own dirty bytes are reported as an unflushed read.
+    :write_under_dirty if action is :start_update => @dirty & ~bytes
     else => 0
   }
 }
@@ -69,7 +74,7 @@ pub inline fn Line.after(self, action: Action, bytes: Mask) -> Line {
     }
     :start_read => Line { ..self, reading: @reading | bytes }
     :end_read => Line { ..self, reading: @reading & ~bytes }
-    :start_write => Line { ..@overwritten(bytes), writing: @writing | bytes }
+    :start_write | :start_update => Line { ..@overwritten(bytes), writing: @writing | bytes }
     // The line can be fetched until the last moment, so only a later invalidation counts.
     :end_write => Line { ..self, writing: @writing & ~bytes, stale: @stale | bytes }
   }

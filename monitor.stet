@@ -1,5 +1,5 @@
 // Runs actions on the shadow, and turns the masks of bytes at risk into reports about buffers.
-import ./buffers { Buffers, Direction, Entry, Region }
+import ./buffers { Buffers, Entry, Region }
 import ./line { Action }
 import ./problem { Problem }
 import ./report { Operation, Report }
@@ -42,15 +42,10 @@ pub fn Monitor.report_needless_flush(edit self, bytes: Span, buffers: Buffers) {
 // Reports the transfers that are still running as a buffer is removed.
 pub fn Monitor.report_removal(edit self, entry: Entry) {
   region = Region { span: entry.span, owner: entry }
-  for direction in Direction.all {
-    if entry.holder(direction) is none { continue }
-    problem: Problem = if direction is :write {
-      :touched_while_written
-    } else {
-      :changed_while_read
+  for problem in [Problem.touched_while_written, :changed_while_read] {
+    if device_involved(problem, entry) is not none {
+      @reports.push(new_report(@step, :removal(entry.name), problem, entry.span, region))
     }
-
-    @reports.push(new_report(@step, :removal(entry.name), problem, entry.span, region))
   }
 }
 
@@ -109,8 +104,8 @@ fn new_report(
 
 fn device_involved(problem: Problem, entry: Entry) -> Text? {
   match problem {
-    :touched_while_written | :store_beside_write => entry.holder(:write)
-    :changed_while_read => entry.holder(:read)
+    :touched_while_written | :store_beside_write => entry.writer()
+    :changed_while_read => entry.reader()
     :uninvalidated_load | :uninvalidated_store => entry.last_writer
     :unflushed_read | :discarded_read | :flushed_by_neighbor => none
     :write_under_dirty | :needless_flush => none

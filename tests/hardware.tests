@@ -12,13 +12,13 @@ type Machine {
   newest: List<Int>,
   memory: List<Int>,
   cache: Map<Int, CachedLine> = Map(),
-  transfers: List<List<Direction>>,
+  transfers: List<List<(Direction, Range)>>,
   writes: Int = 0,
 }
 
 fn Machine.new(layout: Layout) -> Machine {
   zeros = List.filled(layout.size, 0)
-  transfers = layout.buffers.map(_ => List<Direction>())
+  transfers = layout.buffers.map(_ => List<(Direction, Range)>())
   Machine { layout, newest: zeros, memory: zeros, transfers }
 }
 
@@ -59,15 +59,16 @@ fn Machine.meddle(edit self, edit rng: Rng) {
 
 // A device moves its bytes both as its transfer starts and as it ends. Returns false if it read
 // an old one.
-fn Machine.move(edit self, buffer: Int, direction: Direction) -> Bool {
-  Range { start, end } = @layout.buffers[buffer]
-  if direction is :write {
+fn Machine.move(edit self, direction: Direction, range: Range) -> Bool {
+  Range { start, end } = range
+  if direction is not :write and @memory[start..end] != @newest[start..end] { return false }
+  if direction is not :read {
     @writes += 1
     @newest[start..end].fill(@writes)
     @memory[start..end].fill(@writes)
   }
 
-  @memory[start..end] == @newest[start..end]
+  true
 }
 
 // Returns false if the processor or a device read an old byte.
@@ -88,11 +89,14 @@ fn Machine.run(edit self, step: Step) -> Bool {
     }
     :flush(range) => for line in @lines(range) { @write_back(line) }
     :invalidate(range) => for line in @lines(range) { _ = @cache.swap_remove(line) }
-    :start(buffer, direction) => {
-      @transfers[buffer].push(direction)
-      return @move(buffer, direction)
+    :start(buffer, direction, range) => {
+      @transfers[buffer].push((direction, range))
+      return @move(direction, range)
     }
-    :finish(buffer) => return @move(buffer, @transfers[buffer].remove(0))
+    :finish(buffer) => {
+      (direction, range) = @transfers[buffer].remove(0)
+      return @move(direction, range)
+    }
     :remove(_) | :add(_) => {}
   }
 
@@ -132,11 +136,19 @@ fn random_stores(edit rng: Rng, buffer: Range) -> List<Step> {
 // The steps of one handover, by the book.
 fn random_handover(edit rng: Rng, buffer: Int, range: Range) -> List<Step> {
   var steps = random_stores(edit rng, range)
-  if rng.below(2) == 0 {
-    steps.extend([:flush(range), :start(buffer, :read), :load(range), :finish(buffer)])
+  direction = Direction.all[rng.below(3)]
+  if direction is :read {
+    steps.extend([:flush(range), :start(buffer, :read, range), :load(range), :finish(buffer)])
   } else {
-    steps.push(if rng.below(2) == 0 { :flush(range) } else { :invalidate(range) })
-    steps.extend([:start(buffer, :write), :finish(buffer), :invalidate(range), :load(range)])
+    steps.push(
+      if direction is :write and rng.below(2) == 0 { :invalidate(range) } else { :flush(range) }
+    )
+    steps.extend([
+      :start(buffer, direction, range),
+      :finish(buffer),
+      :invalidate(range),
+      :load(range),
+    ])
   }
 
   steps

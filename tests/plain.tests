@@ -36,7 +36,7 @@ fn Plain.owner(self, at: Int) -> Int? {
 
 fn Plain.refuses(self, step: Step) -> Bool {
   match step {
-    :start(buffer, _) | :remove(buffer) => @removed.has(buffer)
+    :start(buffer, _, _) | :remove(buffer) => @removed.has(buffer)
     :finish(buffer) => @transfers[buffer].is_empty()
     :add(buffer) => @exists(buffer)
     else => false
@@ -64,7 +64,8 @@ fn Plain.is_shared(self, line: Range) -> Bool {
 fn Plain.range_of(self, step: Step) -> Range {
   match step {
     :load(range) | :store(range) | :flush(range) | :invalidate(range) => range
-    :start(buffer, _) | :finish(buffer) | :remove(buffer) | :add(buffer) => @layout.buffers[buffer]
+    :start(_, _, range) => range
+    :finish(buffer) | :remove(buffer) | :add(buffer) => @layout.buffers[buffer]
   }
 }
 
@@ -72,9 +73,9 @@ fn Plain.range_of(self, step: Step) -> Range {
 fn Plain.problems_at(self, step: Step, at: Int) -> List<Problem> {
   range = @range_of(step)
   byte = @bytes[at]
-  is_device_read = step is :start(_, :read)
+  is_device_read = step is :start(_, :read | :update, _)
   reads = is_device_read or step is :load(_)
-  changes = step is :store(_) | :start(_, :write) | :remove(_)
+  changes = step is :store(_) | :start(_, :write | :update, _) | :remove(_)
 
   var found = List<Problem>()
   if has(range, at) {
@@ -96,7 +97,10 @@ fn Plain.problems_at(self, step: Step, at: Int) -> List<Problem> {
     }
   }
 
-  if step is :start(_, :write) and byte.is_dirty { found.push(:write_under_dirty) }
+  if step is :start(_, :write | :update, _) and byte.is_dirty and not found.has(:unflushed_read) {
+    found.push(:write_under_dirty)
+  }
+
   found
 }
 
@@ -126,7 +130,10 @@ fn Plain.reports(self, step: Step) -> List<Text> {
 fn Plain.run(edit self, step: Step) {
   range = @range_of(step)
   was_written = @is_held(range.start, :write)
-  if step is :start(buffer, direction) { @transfers[buffer].push(direction) }
+  if step is :start(buffer, direction, _) {
+    @transfers[buffer].push(if direction is :read { :read } else { :write })
+  }
+
   if step is :finish(buffer) { _ = @transfers[buffer].remove(0) }
   if step is :remove(buffer) { _ = @removed.add(buffer) }
   if step is :add(buffer) { _ = @removed.swap_remove(buffer) }
@@ -138,7 +145,7 @@ fn Plain.run(edit self, step: Step) {
     edit byte = @bytes[at]
     match step {
       :store(_) if is_named => byte = Byte { is_dirty: true }
-      :start(_, :write) if is_named => byte = Byte { is_dirty: byte.is_dirty }
+      :start(_, :write | :update, _) if is_named => byte = Byte { is_dirty: byte.is_dirty }
       :finish(_) if is_named and was_written and not is_written => byte.is_stale = true
       :flush(_) => {
         byte.is_lucky = (byte.is_lucky or byte.is_dirty) and not is_named

@@ -16,7 +16,8 @@ pub type Step =
   | store(Range)
   | flush(Range)
   | invalidate(Range)
-  | start(Int, Direction)
+  // The range is what the device moves. That's the whole buffer, unless it only reads.
+  | start(Int, Direction, Range)
   // Ends the buffer's oldest transfer.
   | finish(Int)
   | remove(Int)
@@ -52,15 +53,21 @@ pub fn random_step(edit rng: Rng, layout: Layout) -> Step {
     else => layout.buffers[buffer]
   }
 
-  match rng.below(17) {
+  whole = layout.buffers[buffer]
+  match rng.below(20) {
     0 | 1 => :load(range)
     2 | 3 => :store(range)
     4 | 5 => :flush(range)
     6 | 7 => :invalidate(range)
-    8 => :start(buffer, :read)
-    9 => :start(buffer, :write)
-    10 => :remove(buffer)
-    11 | 12 => :add(buffer)
+    8 => :start(buffer, :read, whole)
+    9 => {
+      first = whole.start + rng.below(whole.end - whole.start)
+      :start(buffer, :read, Range { start: first, end: first + rng.below(whole.end - first + 1) })
+    }
+    10 => :start(buffer, :write, whole)
+    11 => :start(buffer, :update, whole)
+    12 => :remove(buffer)
+    13 | 14 => :add(buffer)
     else => :finish(buffer)
   }
 }
@@ -83,8 +90,14 @@ pub fn Driver.run(edit self, step: Step) -> List<Report> {
     :store(range) => @checker.store(base + range.start, range.end - range.start)
     :flush(range) => @checker.flush(base + range.start, range.end - range.start)
     :invalidate(range) => @checker.invalidate(base + range.start, range.end - range.start)
-    :start(buffer, :read) => @checker.start_read("device", @handles[buffer])
-    :start(buffer, :write) => @checker.start_write("device", @handles[buffer])
+    :start(buffer, :read, range) if range == @layout.buffers[buffer] =>
+      @checker.start_read("device", @handles[buffer])
+    :start(buffer, :read, range) => {
+      offset = range.start - @layout.buffers[buffer].start
+      @checker.start_read_part("device", @handles[buffer], offset, range.end - range.start)
+    }
+    :start(buffer, :update, _) => @checker.start_update("device", @handles[buffer])
+    :start(buffer, :write, _) => @checker.start_write("device", @handles[buffer])
     :finish(buffer) => @checker.finish("device", @handles[buffer])
     :remove(buffer) => @checker.remove_buffer(@handles[buffer])
     :add(buffer) => {
