@@ -1,0 +1,96 @@
+// Times the checker on a machine with 4 GiB of memory, and panics if it miscounts the reports.
+import bufcheck { Buffer, Checker }
+
+const memory_size = 4 << 30
+const packet_size = 1500
+const packet_count = 100_000
+
+// Runs some work that has to give this many reports, and prints its time for each of `count` units.
+fn measure(
+  edit checker: Checker,
+  title: Str,
+  count: Int,
+  reports: Int,
+  work: fn(edit Checker) fails bufcheck.Refusal,
+) {
+  start = Clock.monotonic()
+  work(edit checker)
+  nanoseconds = F64((Clock.monotonic() - start).micros()) * 1000.0 / F64(count)
+  found = checker.take_reports().size
+  if found != reports { panic("{title}: {found} reports, and not {reports}") }
+  Console.print("{nanoseconds.to_fixed(2).pad_start(8)} ns  {title}")
+}
+
+fn send_and_receive(edit checker: Checker, buffer: Buffer) {
+  checker.store(buffer.address, buffer.size)
+  checker.flush(buffer.address, buffer.size)
+  checker.start_read("nic", buffer)
+  checker.finish("nic", buffer)
+  checker.start_write("nic", buffer)
+  checker.finish("nic", buffer)
+  checker.invalidate(buffer.address, buffer.size)
+  checker.load(buffer.address, buffer.size)
+}
+
+fn time_words() {
+  var checker = Checker.new(0, memory_size)
+  count = 1 << 26
+  measure(edit checker, "a store or a load of 8 bytes, in order", 2 * count, 0, (edit each) => {
+    for word in 0..count {
+      each.store(8 * word, 8)
+      each.load(8 * word, 8)
+    }
+  })
+
+  measure(edit checker, "the same, all over memory", 2 * count, 0, (edit each) => {
+    for word in 0..count {
+      address = word * 0x9e37_79b8 % memory_size
+      each.store(address, 8)
+      each.load(address, 8)
+    }
+  })
+}
+
+fn time_packets() {
+  var checker = Checker.new(0, memory_size), packets = List<Buffer>()
+  for index in 0..packet_count {
+    packets.push(checker.add_buffer("packet {index}", index * packet_size, packet_size))
+  }
+
+  measure(edit checker, "sending and receiving 1,500 bytes", 10 * packet_count, 0, (edit each) => {
+    for _ in 0..10 {
+      for packet in packets { send_and_receive(edit each, packet) }
+    }
+  })
+
+  measure(edit checker, "a store in a shared line", 100 * packet_count, 0, (edit each) => {
+    for _ in 0..100 {
+      for packet in packets { each.store(packet.address, 1) }
+    }
+  })
+
+  measure(edit checker, "a transfer with a report", packet_count, packet_count, (edit each) => {
+    for packet in packets { each.start_read("nic", packet) }
+  })
+}
+
+fn time_whole_memory() {
+  var checker = Checker.new(0, memory_size)
+  all = checker.add_buffer("all", 0, memory_size)
+  lines = memory_size / 64
+  measure(edit checker, "sending and receiving 4 GiB, for each line", lines, 0, (edit each) => {
+    send_and_receive(edit each, all)
+  })
+
+  measure(edit checker, "a stale load of 4 GiB, for each line", lines, 1, (edit each) => {
+    each.start_write("disk", all)
+    each.finish("disk", all)
+    each.load(0, memory_size)
+  })
+}
+
+fn main() {
+  time_words()
+  time_packets()
+  time_whole_memory()
+}
