@@ -12,6 +12,7 @@ pub type Shadow {
   pub readonly line_size: Int,
   // The line size's logarithm.
   shift: Int,
+  // Padded to whole groups of eight.
   states: List<u8>,
   // The lines whose state is `has_masks`, by their index in `states`.
   shared_lines: Map<Int, SharedLine> = Map(),
@@ -27,7 +28,7 @@ pub fn Shadow.new(memory: Span, line_size: Int) -> Shadow {
   require 1 <= line_size <= max_line_size, line_size.is_power_of_two()
   require memory.start % line_size == 0, memory.end % line_size == 0
 
-  states = List.filled(memory.size() / line_size, u8(0))
+  states = List.filled((memory.size() / line_size).round_up(8), u8(0))
   Shadow { memory, line_size, shift: line_size.trailing_zeros(), states }
 }
 
@@ -59,24 +60,48 @@ pub fn Shadow.remove_edge(edit self, address: Int) {
 
 // Does an action to a span of memory, and calls `on_problem` for each line where that's a mistake,
 // in order of address. Returns true if the action is a flush, and some line needed it.
-pub fn Shadow.apply(edit self, action: Action, span: Span, on_problem: fn(Touch)) -> Bool {
+pub inline fn Shadow.apply(edit self, action: Action, span: Span, on_problem: fn(Touch)) -> Bool {
   if span.size() == 0 { return false }
-  var was_needed = false
-  for index in @index_of(span.start)..=@index_of(span.end - 1) {
-    address = @memory.start + (index << @shift)
-    bytes = @mask_of(span, address)
-    line = @step(index, action, bytes)
-    if has_problem(line, action, bytes) {
-      on_problem(Touch { span: Span { start: address, end: address + @line_size }, line, bytes })
-    }
+  first = @index_of(span.start)
+  last = @index_of(span.end - 1)
 
-    if action is :flush and line.needs_flush(bytes) { was_needed = true }
+  // Most calls are a load or a store in one calm line.
+  before = @states[first]
+  if first == last and before & state.alarms(action) == 0 {
+    after = u8.wrap(state.after_calm(before, action))
+    if after != before { @states[first] = after }
+    return action is :flush and state.has_dirty(before)
+  }
+
+  var was_needed = false
+  for at in (first & ~7)..=last by 8 {
+    group = @states.load_le64(at)
+    covered = byte_mask(8 * max(first - at, 0), 8 * min(last + 1 - at, 8))
+    var alarmed = state.alarmed(group, action) & covered
+    calm = covered & ~alarmed
+    @states.store_le64(at, (group & ~calm) | (state.after_calm(group, action) & calm))
+    if action is :flush and state.has_dirty(group & calm) { was_needed = true }
+
+    while alarmed != 0 {
+      decreases alarmed
+
+      place = alarmed.trailing_zeros()
+      alarmed &= ~(u64(0xff) <<% place)
+      index = at + place / 8
+      address = @memory.start + (index << @shift)
+      bytes = @mask_of(span, address)
+      line = @step(index, action, bytes)
+      if action is :flush and line.needs_flush(bytes) { was_needed = true }
+      if has_problem(line, action, bytes) {
+        on_problem(Touch { span: Span { start: address, end: address + @line_size }, line, bytes })
+      }
+    }
   }
 
   was_needed
 }
 
-// Does an action to one line, and returns the line as it was before.
+// Does an action to one line by the full rules, and returns the line as it was before.
 inline fn Shadow.step(edit self, index: Int, action: Action, bytes: Mask) -> Line {
   if @states[index] == state.has_masks {
     edit entry = @shared_lines.get(index) else panic("add_edge stores a line's masks")

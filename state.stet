@@ -1,5 +1,6 @@
-// The five bits that stand for a line when all of its bytes have the same owner.
-import ./line { Line, Mask }
+// The five bits that stand for a line when all of its bytes have the same owner, and shortcuts that
+// apply the rules of line.stet to those bits directly, for eight lines at once.
+import ./line { Action, Line, Mask }
 
 const dirty: u8 = 1
 const stale: u8 = 2
@@ -29,6 +30,51 @@ pub inline fn unpack(state: u8, whole: Mask) -> Line {
     writing: mask(state, writing, whole),
   }
 }
+
+// A line that has none of these bits is calm: the action is no mistake there, and `after_calm`
+// gives its next state. Any other line has to go through the full rules.
+pub table alarms(action: Action) -> u8 {
+  :load         => has_masks | stale | discarded | writing
+  :store        => has_masks | stale | discarded | reading | writing
+  :device_read  => has_masks | dirty | discarded | writing
+  :start_write  => has_masks | dirty | reading | writing
+  :start_update => has_masks | dirty | discarded | reading | writing
+  :flush or :invalidate or :start_read or :end_read or :end_write => has_masks
+}
+
+// Eight lines' states, with the first in the lowest byte.
+pub type Group = u64
+
+// Returns the next state of each calm line. An action that lends bytes or takes them back has to
+// cover the whole line, which it does, since a line with a buffer's edge in it has masks.
+pub inline fn after_calm(group: Group, action: Action) -> Group {
+  match action {
+    :load | :device_read => group
+    :store => group | in_each(dirty)
+    :flush => group & ~in_each(dirty)
+    :invalidate => {
+      // The shifts line up stale and writing with dirty, and then dirty with discarded.
+      lost = group & ~(group >> 1) & ~(group >> 4) & in_each(dirty)
+      (group & ~in_each(dirty | stale)) | (lost <<% 2)
+    }
+    :start_read => group | in_each(reading)
+    :end_read => group & ~in_each(reading)
+    :start_write | :start_update => (group & ~in_each(stale | discarded)) | in_each(writing)
+    :end_write => (group & ~in_each(writing)) | in_each(stale)
+  }
+}
+
+// Returns 0xff in the place of each line that isn't calm, and 0 in the others.
+pub inline fn alarmed(group: Group, action: Action) -> Group {
+  // No alarm is a byte's top bit, so the sum carries into that bit and no further.
+  tops = ((group & in_each(alarms(action))) +% in_each(0x7f)) & in_each(0x80)
+  (tops >> 7) *% 0xff
+}
+
+// Whether any of these lines, none of which has masks, is dirty.
+pub inline fn has_dirty(group: Group) -> Bool { group & in_each(dirty) != 0 }
+
+inline fn in_each(flags: u8) -> Group { u64(flags) * 0x0101_0101_0101_0101 }
 
 inline fn bit(bytes: Mask, flag: u8) -> u8 {
   if bytes != 0 { flag } else { 0 }
