@@ -58,6 +58,10 @@ pub inline fn Line.at_risk(self, problem: Problem, action: Action, bytes: Mask) 
   }
 }
 
+pub inline fn Line.has_problem(self, action: Action, bytes: Mask) -> Bool {
+  Problem.all.any(problem => @at_risk(problem, action, bytes) != 0)
+}
+
 // A flush is only needless if this is false for every line that it covers.
 pub inline fn Line.needs_flush(self, bytes: Mask) -> Bool { @dirty | (@carried & bytes) != 0 }
 

@@ -1,6 +1,5 @@
 // The state of every line of memory: a byte each, and masks for the lines that buffers share.
 import ./line { Action, Line, Mask }
-import ./problem { Problem }
 import ./span { Span }
 import ./state
 
@@ -92,7 +91,7 @@ pub inline fn Shadow.apply(edit self, action: Action, span: Span, on_problem: fn
       bytes = @mask_of(span, address)
       line = @step(index, action, bytes)
       if action is :flush and line.needs_flush(bytes) { was_needed = true }
-      if has_problem(line, action, bytes) {
+      if line.has_problem(action, bytes) {
         on_problem(Touch { span: Span { start: address, end: address + @line_size }, line, bytes })
       }
     }
@@ -111,10 +110,6 @@ inline fn Shadow.step(edit self, index: Int, action: Action, bytes: Mask) -> Lin
   line = state.unpack(@states[index], @whole())
   @states[index] = state.pack(line.after(action, bytes))
   line
-}
-
-inline fn has_problem(line: Line, action: Action, bytes: Mask) -> Bool {
-  Problem.all.any(problem => line.at_risk(problem, action, bytes) != 0)
 }
 
 inline fn Shadow.index_of(self, address: Int) -> Int { (address - @memory.start) >> @shift }

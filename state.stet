@@ -83,3 +83,27 @@ inline fn bit(bytes: Mask, flag: u8) -> u8 {
 inline fn mask(state: u8, flag: u8, whole: Mask) -> Mask {
   if state & flag != 0 { whole } else { 0 }
 }
+
+// For one calm line, the shortcuts give just what the full rules do.
+pub proof fn shortcuts_follow_the_rules(before: u8, action: Action, bytes: Mask, whole: Mask) {
+  require before <= has_masks, before & alarms(action) == 0
+  require bytes != 0, bytes & ~whole == 0
+  require bytes == whole or action is :load | :store | :flush | :invalidate | :device_read
+
+  claim not unpack(before, whole).has_problem(action, bytes)
+  claim u8.wrap(after_calm(before, action)) == pack(unpack(before, whole).after(action, bytes))
+  claim has_dirty(before) == unpack(before, whole).needs_flush(bytes)
+}
+
+// Each line of a group is treated as it would be alone.
+pub proof fn lines_of_a_group_are_apart(group: Group, action: Action) {
+  claim every i in 0..8 {
+    u8.wrap(after_calm(group, action) >> (8 * i))
+      == u8.wrap(after_calm(u8.wrap(group >> (8 * i)), action))
+  } by bits
+
+  claim every i in 0..8 {
+    u8.wrap(alarmed(group, action) >> (8 * i))
+      == if u8.wrap(group >> (8 * i)) & alarms(action) == 0 { 0 } else { 0xff }
+  } by bits
+}
