@@ -1,0 +1,106 @@
+// Laws about the life of one cache line, of any size, with masks or without. This file is only here
+// for its proofs, and the package's users can't import it.
+import ./line { Action, Line, Mask }
+import ./problem { Problem }
+import ./state
+
+// `lose_masks` packs the line into its five bits. That happens after each action in a line that
+// isn't shared, and when a shared line's last buffer is removed.
+pub type Step = act(Action, Mask) | lose_masks
+
+inline fn has_error(line: Line, action: Action, bytes: Mask) -> Bool {
+  Problem.all.any(problem => problem.is_error and line.at_risk(problem, action, bytes) != 0)
+}
+
+inline fn without_masks(line: Line, whole: Mask) -> Line { state.unpack(state.pack(line), whole) }
+
+// Stores some bytes, takes any steps but a flush or a device's write of them, and lets a device
+// read one of them. Returns whether that got an error.
+pub fn forget_to_flush(start: Line, whole: Mask, stored: Mask, steps: [Step], read: Mask) -> Bool {
+  require stored & read & whole != 0
+  claim result
+
+  if has_error(start, :store, stored) { return true }
+  var line = start.after(:store, stored)
+  for step in steps {
+    invariant stored & whole & ~(line.dirty | line.discarded) == 0
+    invariant line.dirty == 0 or line.stale | line.writing == 0
+
+    match step {
+      :act(:flush, _) => {}
+      :act(:start_write | :start_update, bytes) if bytes & stored != 0 => {}
+      // Only a write that has started can end.
+      :act(:end_write, bytes) => line = line.after(:end_write, bytes & line.writing)
+      :act(action, bytes) => {
+        if has_error(line, action, bytes) { return true }
+        line = line.after(action, bytes)
+      }
+      :lose_masks => line = without_masks(line, whole)
+    }
+  }
+
+  has_error(line, :device_read, read) and has_error(line, :start_update, read)
+}
+
+// Lets a device start to write some bytes, and takes any steps but the end of that write, mistakes
+// included. Returns the line, in which every kind of touch of those bytes is an error.
+pub fn leave_writing(
+  start: Line,
+  whole: Mask,
+  is_update: Bool,
+  written: Mask,
+  steps: [Step],
+  touched: Mask,
+) -> Line {
+  require written & touched & whole != 0
+  claim has_error(result, :load, touched) and has_error(result, :store, touched)
+  claim has_error(result, :device_read, touched)
+  claim has_error(result, :start_write, touched) and has_error(result, :start_update, touched)
+
+  var line = start.after(if is_update { :start_update } else { :start_write }, written)
+  for step in steps {
+    invariant written & whole & ~line.writing == 0
+
+    match step {
+      :act(:end_write, bytes) => line = line.after(:end_write, bytes & ~written)
+      :act(action, bytes) => line = line.after(action, bytes)
+      :lose_masks => line = without_masks(line, whole)
+    }
+  }
+
+  line
+}
+
+// The ways to hand a buffer to a device and take it back.
+pub type Handover = send | receive | discard_and_receive | update
+
+// Stores some of a buffer's bytes in a clean line, hands the buffer over, and loads it. Returns the
+// line, or none if a step had a problem. It's clean again, so any handover can follow. If the line
+// isn't shared, the buffer has all of it.
+pub fn hand_over(buffer: Mask, is_shared: Bool, stored: Mask, handover: Handover) -> Line? {
+  claim result == Line {}
+
+  filled = try act(Line {}, :store, stored & buffer, is_shared, buffer)
+  preparation: Action = if handover is :discard_and_receive { :invalidate } else { :flush }
+  var line = try act(filled, preparation, buffer, is_shared, buffer)
+  if handover is :send {
+    line = try act(line, :device_read, buffer, is_shared, buffer)
+    line = try act(line, :start_read, buffer, is_shared, buffer)
+    line = try act(line, :end_read, buffer, is_shared, buffer)
+  } else {
+    start: Action = if handover is :update { :start_update } else { :start_write }
+    line = try act(line, start, buffer, is_shared, buffer)
+    line = try act(line, :end_write, buffer, is_shared, buffer)
+    prove line == Line { stale: buffer }
+    line = try act(line, :invalidate, buffer, is_shared, buffer)
+  }
+
+  prove line == Line {}
+  act(line, :load, buffer, is_shared, buffer)
+}
+
+inline fn act(line: Line, action: Action, bytes: Mask, is_shared: Bool, whole: Mask) -> Line? {
+  if line.has_problem(action, bytes) { return none }
+  next = line.after(action, bytes)
+  if is_shared { next } else { without_masks(next, whole) }
+}
