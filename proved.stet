@@ -8,11 +8,13 @@ import ./state
 // isn't shared, and when a shared line's last buffer is removed.
 pub type Step = act(Action, Mask) | lose_masks
 
-inline fn has_error(line: Line, action: Action, bytes: Mask) -> Bool {
+pub inline fn has_error(line: Line, action: Action, bytes: Mask) -> Bool {
   Problem.all.any(problem => problem.is_error and line.at_risk(problem, action, bytes) != 0)
 }
 
-inline fn without_masks(line: Line, whole: Mask) -> Line { state.unpack(state.pack(line), whole) }
+pub inline fn without_masks(line: Line, whole: Mask) -> Line {
+  state.unpack(state.pack(line), whole)
+}
 
 // Stores some bytes, takes any steps but a flush or a device's write of them, and lets a device
 // read one of them. Returns whether that got an error.
