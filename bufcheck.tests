@@ -210,3 +210,11 @@ test "a call that makes no sense is refused, and changes nothing" {
   expect checker.finish("nic", tx) fails :no_transfer
   expect checker.monitor.step == 0 and checker.masked_lines() == 0
 }
+
+test "another checker's buffer isn't mistaken for one of this checker's" {
+  var checker = new_checker(), other = new_checker()
+  _ = checker.add_buffer("ours", 0x1000, 64)
+  theirs = other.add_buffer("theirs", 0x1100, 64)
+  expect checker.start_write("nic", theirs) fails :unknown_buffer
+  expect checker.remove_buffer(theirs) fails :unknown_buffer
+}

@@ -57,7 +57,12 @@ pub fn Buffers.add(edit self, name: Str, span: Span) -> Buffer fails Refusal {
   Buffer { id, address: span.start, size: span.size() }
 }
 
-pub fn Buffers.get(self, buffer: Buffer) -> edit Entry? { @entries.get(buffer.id) }
+pub fn Buffers.get(self, buffer: Buffer) -> edit Entry? {
+  edit entry = try @entries.get(buffer.id)
+
+  // Another checker's ids are the same as this one's, and mustn't lead to other bytes.
+  if entry.span.start == buffer.address and entry.span.size() == buffer.size { entry } else { none }
+}
 
 pub fn Buffers.remove(edit self, buffer: Buffer) -> Entry? {
   entry = try @entries.remove(buffer.id)
