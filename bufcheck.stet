@@ -83,11 +83,12 @@ pub fn Checker.flush(edit self, address: Int, size: Int) fails Refusal {
   if size > 0 and not was_needed { @monitor.report_needless_flush(bytes, @buffers) }
 }
 
-// Drops each line that has any of these bytes, without writing it back.
+// Drops each line that has any of these bytes, without writing it back. That's no mistake in
+// itself, but it's reported if someone later reads a store that it discarded.
 pub fn Checker.invalidate(edit self, address: Int, size: Int) fails Refusal {
   bytes = @span_of(address, size)
   @monitor.step += 1
-  _ = @monitor.apply(:invalidate, bytes, @buffers, () => :invalidate(bytes))
+  @monitor.mark(:invalidate, bytes)
 }
 
 // A device starts to read a buffer from memory. Until it finishes, the buffer may only be read.

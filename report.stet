@@ -3,14 +3,8 @@ import ./buffers { Direction }
 import ./problem { Problem }
 import ./span { Span }
 
-// One of the driver's calls.
-pub type Operation =
-  | load(Span)
-  | store(Span)
-  | flush(Span)
-  | invalidate(Span)
-  | transfer(Start)
-  | removal(Text)
+// One of the driver's calls that can get a report.
+pub type Operation = load(Span) | store(Span) | flush(Span) | transfer(Start) | removal(Text)
 
 pub data Start { device: Text, direction: Direction, buffer: Text }
 
@@ -34,7 +28,6 @@ pub Operation is Shown {
       :load(bytes) => "the load of {bytes}"
       :store(bytes) => "the store to {bytes}"
       :flush(bytes) => "the flush of {bytes}"
-      :invalidate(bytes) => "the invalidation of {bytes}"
       :transfer(start) => "{start.device}'s {start.direction.name} of {start.buffer}"
       :removal(buffer) => "the removal of {buffer}"
     }
