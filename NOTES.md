@@ -22,3 +22,4 @@
 - If one device has several transfers of a buffer, `finish` ends the oldest.
 - A buffer that's removed during a transfer keeps its bytes until its transfers finish, and no other can be added over them.
 - A device that reads part of a buffer holds all of it. In a line with no masks, an unflushed store beside that part counts as one inside it.
+- When adding a buffer gives a line masks, what was true of the line counts for each of its bytes. When removing one takes them away, what was true of any byte counts for all.
