@@ -1,4 +1,5 @@
-// Runs the checker at a size that the other tests don't reach.
+// Runs the checker at a size that the other tests don't reach. Most of its time goes on a check
+// that IdMap makes of all its slots at each change, and only in a development build.
 import bufcheck { Checker, Span }
 
 const memory_start = 0xe000_0000  // Memory crosses 2^32.
