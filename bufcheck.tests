@@ -83,6 +83,61 @@ test "a buffer is held until its last reader finishes" {
   expect checker.problems() == []
 }
 
+test "a finish ends that device's oldest transfer, and nobody else's" {
+  var checker = new_checker()
+  frame = checker.add_buffer("frame", 0x1000, 64)
+  checker.start_write("camera", frame)
+  checker.start_read("screen", frame)
+  checker.start_write("screen", frame)
+  expect checker.finish("disk", frame) fails :no_transfer
+  _ = checker.take_reports()
+
+  for _ in 0..2 {
+    checker.finish("screen", frame)
+    checker.store(0x1000, 1)
+    expect checker.reports()[0].device == "camera"
+    expect checker.problems() == [:touched_while_written]
+  }
+
+  expect checker.finish("screen", frame) fails :no_transfer
+}
+
+test "a stale load names the device that wrote last" {
+  var checker = new_checker()
+  block = checker.add_buffer("block", 0x1000, 64)
+  for device in ["disk", "cipher"] {
+    checker.start_write(device, block)
+    checker.finish(device, block)
+  }
+
+  checker.start_read("nic", block)
+  checker.finish("nic", block)
+  checker.load(0x1000, 1)
+  expect checker.reports()[0].device == "cipher"
+  expect checker.problems() == [:uninvalidated_load]
+}
+
+test "every call but add_buffer is a step" {
+  var checker = new_checker()
+  tx = checker.add_buffer("tx", 0x1000, 64)
+  checker.load(0x1000, 0)
+  checker.store(0x1000, 1)
+  checker.flush(0x1000, 1)
+  checker.invalidate(0x1000, 1)
+  checker.start_read("nic", tx)
+  checker.finish("nic", tx)
+  checker.remove_buffer(tx)
+  checker.flush(0x1000, 1)
+  expect checker.reports().map(each => each.step) == [8]
+}
+
+test "a needless flush names a buffer only if it stays inside it" {
+  var checker = new_checker()
+  _ = checker.add_buffer("tx", 0x1040, 64)
+  for (address, size) in [(0x1040, 64), (0x1040, 65), (0x103f, 65)] { checker.flush(address, size) }
+  expect checker.reports().map(each => each.buffer else "none") == ["tx", "none", "none"]
+}
+
 test "one device can pass a buffer to another, but only once it has finished" {
   var checker = new_checker()
   frame = checker.add_buffer("frame", 0x1000, 256)

@@ -2,7 +2,7 @@
 // It knows none of the checker's rules, only what each byte should be.
 import bufcheck { Direction }
 import random { Rng }
-import ./traces { Driver, Layout, Range, Step }
+import ./traces { Device, Driver, Layout, Range, Step, Transfer }
 
 data CachedLine { values: List<Int>, is_dirty: Bool = false }
 
@@ -12,14 +12,15 @@ type Machine {
   newest: List<Int>,
   memory: List<Int>,
   cache: Map<Int, CachedLine> = Map(),
-  transfers: List<List<(Direction, Range)>>,
+  // The running transfers, and the bytes that each one moves.
+  transfers: List<Transfer> = [],
+  ranges: List<Range> = [],
   writes: Int = 0,
 }
 
 fn Machine.new(layout: Layout) -> Machine {
   zeros = List.filled(layout.size, 0)
-  transfers = layout.buffers.map(_ => List<(Direction, Range)>())
-  Machine { layout, newest: zeros, memory: zeros, transfers }
+  Machine { layout, newest: zeros, memory: zeros }
 }
 
 fn Machine.fetch(edit self, line: Int) {
@@ -89,12 +90,15 @@ fn Machine.run(edit self, step: Step) -> Bool {
     }
     :flush(range) => for line in @lines(range) { @write_back(line) }
     :invalidate(range) => for line in @lines(range) { _ = @cache.swap_remove(line) }
-    :start(buffer, direction, range) => {
-      @transfers[buffer].push((direction, range))
-      return @move(direction, range)
+    :start(transfer, range) => {
+      @transfers.push(transfer)
+      @ranges.push(range)
+      return @move(transfer.direction, range)
     }
-    :finish(buffer) => {
-      (direction, range) = @transfers[buffer].remove(0)
+    :finish(buffer, device) => {
+      index = traces.oldest(@transfers, buffer, device) else panic("the checker accepted it")
+      direction = @transfers.remove(index).direction
+      range = @ranges.remove(index)
       return @move(direction, range)
     }
     :remove(_) | :add(_) => {}
@@ -110,7 +114,7 @@ test "a driver with no errors reads no old byte, even without its needless flush
   var driver = Driver.new(layout), machine = Machine.new(layout)
   for _ in 0..150 {
     // The driver is whichever random steps the checker finds no error in.
-    step = traces.random_step(edit rng, layout)
+    step = traces.random_step(edit rng, driver)
     var trial = copy driver
     reports = trial.run(step) catch _ { continue }
     if reports.any(report => report.problem.is_error) { continue }
@@ -137,18 +141,15 @@ fn random_stores(edit rng: Rng, buffer: Range) -> List<Step> {
 fn random_handover(edit rng: Rng, buffer: Int, range: Range) -> List<Step> {
   var steps = random_stores(edit rng, range)
   direction = Direction.all[rng.below(3)]
+  device = Device.all[rng.below(Device.all.size)]
+  start = Step.start(Transfer { buffer, device, direction }, range)
   if direction is :read {
-    steps.extend([:flush(range), :start(buffer, :read, range), :load(range), :finish(buffer)])
+    steps.extend([:flush(range), start, :load(range), :finish(buffer, device)])
   } else {
     steps.push(
       if direction is :write and rng.below(2) == 0 { :invalidate(range) } else { :flush(range) }
     )
-    steps.extend([
-      :start(buffer, direction, range),
-      :finish(buffer),
-      :invalidate(range),
-      :load(range),
-    ])
+    steps.extend([start, :finish(buffer, device), :invalidate(range), :load(range)])
   }
 
   steps
@@ -176,8 +177,8 @@ test "take one operation out of a handover, and the first error names it" (seed:
     missing = match removed {
       :flush(_) => "flush"
       // An invalidation before the transfer only stands in for a flush.
-      :invalidate(_) => if steps[left_out - 1] is :finish(_) { "invalidate" } else { "flush" }
-      :finish(_) => "wait"
+      :invalidate(_) => if steps[left_out - 1] is :finish(_, _) { "invalidate" } else { "flush" }
+      :finish(_, _) => "wait"
       else => continue
     }
 

@@ -1,7 +1,7 @@
 // Compares the checker with a plain version that has a record for every byte, and no masks.
-import bufcheck { Direction, Problem }
+import bufcheck { Operation, Problem, Refusal, Report, Span, Start }
 import random
-import ./traces { Driver, Layout, Range, Step, base }
+import ./traces { Device, Driver, Layout, Range, Step, Transfer, base }
 
 data Byte {
   is_dirty: Bool = false,
@@ -10,23 +10,29 @@ data Byte {
   is_lucky: Bool = false,
 }
 
-// `transfers` has each buffer's running transfers.
 type Plain {
   layout: Layout,
   bytes: List<Byte>,
-  transfers: List<List<Direction>>,
+  // Oldest first.
+  running: List<Transfer> = [],
   removed: Set<Int> = Set(),
+  // The device that last finished writing each buffer.
+  last_writers: Map<Int, Device> = Map(),
+  steps_taken: Int = 0,
 }
 
-fn Plain.new(layout: Layout) -> Plain {
-  transfers = layout.buffers.map(_ => List<Direction>())
-  Plain { layout, bytes: List.filled(layout.size, Byte {}), transfers }
-}
+fn Plain.new(layout: Layout) -> Plain { Plain { layout, bytes: List.filled(layout.size, Byte {}) } }
 
 fn has(range: Range, at: Int) -> Bool { range.start <= at < range.end }
 
+fn span_of(range: Range) -> Span { Span { start: base + range.start, end: base + range.end } }
+
+fn starts_write(step: Step) -> Bool {
+  step is :start(transfer, _) and transfer.direction is not :read
+}
+
 fn Plain.exists(self, buffer: Int) -> Bool {
-  not @removed.has(buffer) or not @transfers[buffer].is_empty()
+  not @removed.has(buffer) or @running.any(transfer => transfer.buffer == buffer)
 }
 
 fn Plain.owner(self, at: Int) -> Int? {
@@ -34,18 +40,31 @@ fn Plain.owner(self, at: Int) -> Int? {
   if @exists(buffer) { buffer } else { none }
 }
 
-fn Plain.refuses(self, step: Step) -> Bool {
+fn Plain.refusal(self, step: Step) -> Refusal? {
   match step {
-    :start(buffer, _, _) | :remove(buffer) => @removed.has(buffer)
-    :finish(buffer) => @transfers[buffer].is_empty()
-    :add(buffer) => @exists(buffer)
-    else => false
+    :start(transfer, _) if @removed.has(transfer.buffer) => :unknown_buffer
+    :remove(buffer) if @removed.has(buffer) => :unknown_buffer
+    :finish(buffer, _) if not @exists(buffer) => :unknown_buffer
+    :finish(buffer, device) if traces.oldest(@running, buffer, device) is none => :no_transfer
+    :add(buffer) if @exists(buffer) => :overlaps("{buffer}")
+    else => none
   }
 }
 
-fn Plain.is_held(self, at: Int, direction: Direction) -> Bool {
-  @owner(at) is some(buffer) and @transfers[buffer].has(direction)
+// The device that has been reading this byte's buffer the longest.
+fn Plain.reader(self, at: Int) -> Device? {
+  @running.first_where(
+    each => has(@layout.buffers[each.buffer], at) and each.direction is :read
+  )?.device
 }
+
+fn Plain.writer(self, at: Int) -> Device? {
+  @running.first_where(
+    each => has(@layout.buffers[each.buffer], at) and each.direction is not :read
+  )?.device
+}
+
+fn Plain.is_written(self, at: Int) -> Bool { @writer(at) is not none }
 
 // Widens a range to whole lines.
 fn Plain.lines(self, range: Range) -> Range {
@@ -64,8 +83,8 @@ fn Plain.is_shared(self, line: Range) -> Bool {
 fn Plain.range_of(self, step: Step) -> Range {
   match step {
     :load(range) | :store(range) | :flush(range) | :invalidate(range) => range
-    :start(_, _, range) => range
-    :finish(buffer) | :remove(buffer) | :add(buffer) => @layout.buffers[buffer]
+    :start(_, range) => range
+    :finish(buffer, _) | :remove(buffer) | :add(buffer) => @layout.buffers[buffer]
   }
 }
 
@@ -73,9 +92,9 @@ fn Plain.range_of(self, step: Step) -> Range {
 fn Plain.problems_at(self, step: Step, at: Int) -> List<Problem> {
   range = @range_of(step)
   byte = @bytes[at]
-  is_device_read = step is :start(_, :read | :update, _)
+  is_device_read = step is :start(transfer, _) and transfer.direction is :read | :update
   reads = is_device_read or step is :load(_)
-  changes = step is :store(_) | :start(_, :write | :update, _) | :remove(_)
+  changes = step is :store(_) | :remove(_) or starts_write(step)
 
   var found = List<Problem>()
   if has(range, at) {
@@ -83,70 +102,107 @@ fn Plain.problems_at(self, step: Step, at: Int) -> List<Problem> {
     if is_device_read and byte.is_lucky { found.push(:flushed_by_neighbor) }
     if reads and byte.is_lost { found.push(:discarded_read) }
     if step is :load(_) and byte.is_stale { found.push(:uninvalidated_load) }
-    if (reads or changes) and @is_held(at, :write) { found.push(:touched_while_written) }
-    if changes and @is_held(at, :read) { found.push(:changed_while_read) }
+    if (reads or changes) and @is_written(at) { found.push(:touched_while_written) }
+    if changes and @reader(at) is not none { found.push(:changed_while_read) }
   } else if step is :store(_) {
     if byte.is_stale { found.push(:uninvalidated_store) }
 
     // A store that touches such a buffer in this line has the graver report instead.
     line = @line_at(at)
-    if @is_held(at, :write) and not any other in line.start..line.end {
-      has(range, other) and @is_held(other, :write)
-    } {
+    if @is_written(at)
+        and not any other in line.start..line.end { has(range, other) and @is_written(other) } {
       found.push(:store_beside_write)
     }
   }
 
-  if step is :start(_, :write | :update, _) and byte.is_dirty and not found.has(:unflushed_read) {
+  if starts_write(step) and byte.is_dirty and not found.has(:unflushed_read) {
     found.push(:write_under_dirty)
   }
 
   found
 }
 
+fn operation_of(step: Step) -> Operation {
+  match step {
+    :load(range) => :load(span_of(range))
+    :store(range) => :store(span_of(range))
+    :flush(range) => :flush(span_of(range))
+    :start(Transfer { buffer, device, direction }, _) =>
+      :transfer(Start { device: device.name, direction, buffer: "{buffer}" })
+    :remove(buffer) => :removal("{buffer}")
+    :invalidate(_) | :finish(_, _) | :add(_) => panic("it's never a mistake")
+  }
+}
+
+fn Plain.report(self, step: Step, problem: Problem, range: Range) -> Report {
+  var owner = @owner(range.start)
+  if owner != @owner(range.end - 1) { owner = none }
+  device = match problem {
+    :touched_while_written | :store_beside_write => @writer(range.start)
+    :changed_while_read => @reader(range.start)
+    :uninvalidated_load | :uninvalidated_store if owner is some(buffer) => @last_writers.get(buffer)
+    else => none
+  }
+
+  Report {
+    step: @steps_taken + 1,
+    operation: operation_of(step),
+    problem,
+    bytes: span_of(range),
+    buffer: owner.map(buffer => "{buffer}"),
+    device: device.map(each => "{each.name}"),
+  }
+}
+
 // Gives each problem's first and last byte, for each buffer and each gap. A gap is known by the
 // number of buffers before it.
-fn Plain.reports(self, step: Step) -> List<Text> {
+fn Plain.reports(self, step: Step) -> List<Report> {
   range = @range_of(step)
   lines = @lines(range)
-  var spans = Map<Text, Range>(), needs_flush = false
+  var spans = Map<(Problem, Int?, Int), Range>(), needs_flush = false
   for at in lines.start..lines.end {
     if @bytes[at].is_dirty or (@bytes[at].is_lucky and has(range, at)) { needs_flush = true }
     for problem in @problems_at(step, at) {
       var gap = 0
       for index, buffer in @layout.buffers { gap += Int(@exists(index) and buffer.end <= at) }
-      key = "{problem.name} {@owner(at) else -1}/{gap}"
-      spans.get_or_insert(key, Range { start: at, end: at }).end = at + 1
+      spans.get_or_insert((problem, @owner(at), gap), Range { start: at, end: at }).end = at + 1
     }
   }
 
   if step is :flush(_) and range.end > range.start and not needs_flush {
-    return ["needless_flush {range.start}..{range.end}"]
+    return [@report(step, :needless_flush, range)]
   }
 
-  spans.map((key, span) => "{key.cut('/').0} {span.start}..{span.end}")
+  spans.map((key, span) => @report(step, key.0, span))
 }
 
 fn Plain.run(edit self, step: Step) {
   range = @range_of(step)
-  was_written = @is_held(range.start, :write)
-  if step is :start(buffer, direction, _) {
-    @transfers[buffer].push(if direction is :read { :read } else { :write })
+  was_written = @is_written(range.start)
+  if step is not :add(_) { @steps_taken += 1 }
+  match step {
+    :start(transfer, _) => @running.push(transfer)
+    :finish(buffer, device) => {
+      index = traces.oldest(@running, buffer, device) else panic("that's refused")
+      if @running.remove(index).direction is not :read { @last_writers[buffer] = device }
+    }
+    :remove(buffer) => _ = @removed.add(buffer)
+    :add(buffer) => {
+      _ = @removed.swap_remove(buffer)
+      _ = @last_writers.swap_remove(buffer)
+    }
+    :load(_) | :store(_) | :flush(_) | :invalidate(_) => {}
   }
-
-  if step is :finish(buffer) { _ = @transfers[buffer].remove(0) }
-  if step is :remove(buffer) { _ = @removed.add(buffer) }
-  if step is :add(buffer) { _ = @removed.swap_remove(buffer) }
 
   lines = @lines(range)
   for at in lines.start..lines.end {
     is_named = has(range, at)
-    is_written = @is_held(at, :write)
+    is_written = @is_written(at)
     edit byte = @bytes[at]
     match step {
       :store(_) if is_named => byte = Byte { is_dirty: true }
-      :start(_, :write | :update, _) if is_named => byte = Byte { is_dirty: byte.is_dirty }
-      :finish(_) if is_named and was_written and not is_written => byte.is_stale = true
+      :start(_, _) if is_named and starts_write(step) => byte = Byte { is_dirty: byte.is_dirty }
+      :finish(_, _) if is_named and was_written and not is_written => byte.is_stale = true
       :flush(_) => {
         byte.is_lucky = (byte.is_lucky or byte.is_dirty) and not is_named
         byte.is_dirty = false
@@ -182,6 +238,11 @@ fn Plain.shared_lines(self) -> Int {
   count
 }
 
+// The order of one step's reports isn't specified.
+fn in_order(reports: [Report]) -> List<Report> {
+  reports.sorted_by(report => (report.bytes.start, Int(report.problem)))
+}
+
 test "the checker gives the plain version's reports, and has masks just for shared lines" (
   seed: u64,
 ) {
@@ -190,18 +251,13 @@ test "the checker gives the plain version's reports, and has masks just for shar
   layout = traces.random_layout(edit rng)
   var driver = Driver.new(layout), plain = Plain.new(layout)
   for _ in 0..80 {
-    step = traces.random_step(edit rng, layout)
-    if plain.refuses(step) {
-      expect driver.run(step) fails _
+    step = traces.random_step(edit rng, driver)
+    if plain.refusal(step) is some(expected) {
+      expect driver.run(step) fails refusal and refusal == expected
       continue
     }
 
-    found = driver.run(step).map(report => {
-      owner = if report.problem is :needless_flush { "" } else { " {report.buffer else "-1"}" }
-      "{report.problem.name}{owner} {report.bytes.start - base}..{report.bytes.end - base}"
-    })
-
-    expect found.sorted() == plain.reports(step).sorted()
+    expect in_order(driver.run(step)) == in_order(plain.reports(step))
     plain.run(step)
   }
 

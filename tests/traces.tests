@@ -10,6 +10,10 @@ pub data Range { start: Int, end: Int }
 
 pub data Layout { line_size: Int, size: Int, buffers: List<Range> }
 
+pub type Device = nic | disk | gpu
+
+pub data Transfer { buffer: Int, device: Device, direction: Direction }
+
 // A buffer is given by its position in the layout.
 pub type Step =
   | load(Range)
@@ -17,9 +21,8 @@ pub type Step =
   | flush(Range)
   | invalidate(Range)
   // The range is what the device moves. That's the whole buffer, unless it only reads.
-  | start(Int, Direction, Range)
-  // Ends the buffer's oldest transfer.
-  | finish(Int)
+  | start(Transfer, Range)
+  | finish(Int, Device)
   | remove(Int)
   // Adds it again, in the same place.
   | add(Int)
@@ -44,7 +47,9 @@ pub fn random_layout(edit rng: Rng) -> Layout {
   Layout { line_size, size: (at + rng.below(2 * line_size)).round_up(line_size), buffers }
 }
 
-pub fn random_step(edit rng: Rng, layout: Layout) -> Step {
+pub fn random_step(edit rng: Rng, driver: Driver) -> Step {
+  layout = driver.layout
+  device = Device.all[rng.below(Device.all.size)]
   buffer = rng.below(layout.buffers.size)
   start = rng.below(layout.size)
   range = match rng.below(4) {
@@ -59,21 +64,32 @@ pub fn random_step(edit rng: Rng, layout: Layout) -> Step {
     2 | 3 => :store(range)
     4 | 5 => :flush(range)
     6 | 7 => :invalidate(range)
-    8 => :start(buffer, :read, whole)
+    8 => :start(Transfer { buffer, device, direction: :read }, whole)
     9 => {
       first = whole.start + rng.below(whole.end - whole.start)
-      :start(buffer, :read, Range { start: first, end: first + rng.below(whole.end - first + 1) })
+      part = Range { start: first, end: first + rng.below(whole.end - first + 1) }
+      :start(Transfer { buffer, device, direction: :read }, part)
     }
-    10 => :start(buffer, :write, whole)
-    11 => :start(buffer, :update, whole)
+    10 => :start(Transfer { buffer, device, direction: :write }, whole)
+    11 => :start(Transfer { buffer, device, direction: :update }, whole)
     12 => :remove(buffer)
     13 | 14 => :add(buffer)
-    else => :finish(buffer)
+    15 => :finish(buffer, device)
+    // Transfers end in any order.
+    else => {
+      running = rng.choice(driver.running) else return :load(range)
+      :finish(running.buffer, running.device)
+    }
   }
 }
 
 // A checker that takes Steps. Each buffer's name is its position.
-pub type Driver { pub readonly checker: Checker, layout: Layout, handles: List<Buffer> }
+pub type Driver {
+  pub readonly checker: Checker,
+  layout: Layout,
+  handles: List<Buffer>,
+  running: List<Transfer> = [],
+}
 
 pub fn Driver.new(layout: Layout) -> Driver {
   var checker = Checker.new(base, layout.size, layout.line_size), handles = List<Buffer>()
@@ -90,15 +106,11 @@ pub fn Driver.run(edit self, step: Step) -> List<Report> {
     :store(range) => @checker.store(base + range.start, range.end - range.start)
     :flush(range) => @checker.flush(base + range.start, range.end - range.start)
     :invalidate(range) => @checker.invalidate(base + range.start, range.end - range.start)
-    :start(buffer, :read, range) if range == @layout.buffers[buffer] =>
-      @checker.start_read("device", @handles[buffer])
-    :start(buffer, :read, range) => {
-      offset = range.start - @layout.buffers[buffer].start
-      @checker.start_read_part("device", @handles[buffer], offset, range.end - range.start)
+    :start(transfer, range) => @start(transfer, range)
+    :finish(buffer, device) => {
+      @checker.finish(device.name, @handles[buffer])
+      _ = @running.remove(oldest(@running, buffer, device) else panic("it wasn't refused"))
     }
-    :start(buffer, :update, _) => @checker.start_update("device", @handles[buffer])
-    :start(buffer, :write, _) => @checker.start_write("device", @handles[buffer])
-    :finish(buffer) => @checker.finish("device", @handles[buffer])
     :remove(buffer) => @checker.remove_buffer(@handles[buffer])
     :add(buffer) => {
       Range { start, end } = @layout.buffers[buffer]
@@ -107,4 +119,24 @@ pub fn Driver.run(edit self, step: Step) -> List<Report> {
   }
 
   @checker.take_reports()
+}
+
+fn Driver.start(edit self, transfer: Transfer, range: Range) {
+  whole = @layout.buffers[transfer.buffer]
+  device = transfer.device.name
+  buffer = @handles[transfer.buffer]
+  match transfer.direction {
+    :read if range == whole => @checker.start_read(device, buffer)
+    :read =>
+      @checker.start_read_part(device, buffer, range.start - whole.start, range.end - range.start)
+    :write => @checker.start_write(device, buffer)
+    :update => @checker.start_update(device, buffer)
+  }
+
+  @running.push(transfer)
+}
+
+// Returns the position of the transfer that `finish` should end.
+pub fn oldest(running: [Transfer], buffer: Int, device: Device) -> Int? {
+  running.find_where(transfer => transfer.buffer == buffer and transfer.device == device)
 }
