@@ -54,6 +54,16 @@ test "a flush that stops short gets one report, of the bytes that it missed" {
   expect checker.reports().is_empty()
 }
 
+test "a report covers the line that was stored in, whatever a line's size" {
+  line_size = each(1, 2, 4, 8, 16, 32, 64)
+  var checker = Checker.new(0x1000, 16 * line_size, line_size)
+  all = checker.add_buffer("all", 0x1000, 16 * line_size)
+  start = 0x1000 + 9 * line_size
+  checker.store(start + line_size - 1, 1)
+  checker.start_read("nic", all)
+  expect checker.reports().map(report => report.bytes) == [Span { start, end: start + line_size }]
+}
+
 test "every touch of every byte is reported while a device writes" {
   var checker = new_checker()
   rx = checker.add_buffer("rx", 0x1030, 100)

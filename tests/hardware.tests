@@ -110,7 +110,7 @@ fn Machine.run(edit self, step: Step) -> Bool {
 test "a driver with no errors reads no old byte, even without its needless flushes" (seed: u64) {
   set_time_limit(120s)
   var rng = random.new(seed)
-  layout = traces.random_layout(edit rng)
+  layout = traces.random_layout(edit rng, each(traces.line_sizes))
   var driver = Driver.new(layout), machine = Machine.new(layout)
   for _ in 0..150 {
     // The driver is whichever random steps the checker finds no error in.
@@ -157,7 +157,7 @@ fn random_handover(edit rng: Rng, buffer: Int, range: Range) -> List<Step> {
 
 test "correct handovers get no report, in any layout" (seed: u64) {
   var rng = random.new(seed)
-  layout = traces.random_layout(edit rng)
+  layout = traces.random_layout(edit rng, each(traces.line_sizes))
   var driver = Driver.new(layout)
   for _ in 0..20 {
     buffer = rng.below(layout.buffers.size)
@@ -169,7 +169,7 @@ test "correct handovers get no report, in any layout" (seed: u64) {
 
 test "take one operation out of a handover, and the first error names it" (seed: u64) {
   var rng = random.new(seed)
-  layout = traces.random_layout(edit rng)
+  layout = traces.random_layout(edit rng, each(traces.line_sizes))
   buffer = rng.below(layout.buffers.size)
   range = layout.buffers[buffer]
   steps = random_handover(edit rng, buffer, range) + [:store(range)]

@@ -36,8 +36,11 @@ fn Plain.exists(self, buffer: Int) -> Bool {
 }
 
 fn Plain.owner(self, at: Int) -> Int? {
-  buffer = try @layout.buffers.find_where(range => has(range, at))
-  if @exists(buffer) { buffer } else { none }
+  for buffer, range in @layout.buffers {
+    if has(range, at) and @exists(buffer) { return buffer }
+  }
+
+  none
 }
 
 fn Plain.refusal(self, step: Step) -> Refusal? {
@@ -46,7 +49,14 @@ fn Plain.refusal(self, step: Step) -> Refusal? {
     :remove(buffer) if @removed.has(buffer) => :unknown_buffer
     :finish(buffer, _) if not @exists(buffer) => :unknown_buffer
     :finish(buffer, device) if traces.oldest(@running, buffer, device) is none => :no_transfer
-    :add(buffer) if @exists(buffer) => :overlaps("{buffer}")
+    // Of several buffers that are in the way, it names the last.
+    :add(range) => {
+      for at in reverse range.start..range.end {
+        if @owner(at) is some(buffer) { return :overlaps("{buffer}") }
+      }
+
+      none
+    }
     else => none
   }
 }
@@ -83,8 +93,8 @@ fn Plain.is_shared(self, line: Range) -> Bool {
 fn Plain.range_of(self, step: Step) -> Range {
   match step {
     :load(range) | :store(range) | :flush(range) | :invalidate(range) => range
-    :start(_, range) => range
-    :finish(buffer, _) | :remove(buffer) | :add(buffer) => @layout.buffers[buffer]
+    :start(_, range) | :add(range) => range
+    :finish(buffer, _) | :remove(buffer) => @layout.buffers[buffer]
   }
 }
 
@@ -187,10 +197,7 @@ fn Plain.run(edit self, step: Step) {
       if @running.remove(index).direction is not :read { @last_writers[buffer] = device }
     }
     :remove(buffer) => _ = @removed.add(buffer)
-    :add(buffer) => {
-      _ = @removed.swap_remove(buffer)
-      _ = @last_writers.swap_remove(buffer)
-    }
+    :add(_) => @layout.buffers.push(range)
     :load(_) | :store(_) | :flush(_) | :invalidate(_) => {}
   }
 
@@ -248,7 +255,7 @@ test "the checker gives the plain version's reports, and has masks just for shar
 ) {
   set_time_limit(120s)
   var rng = random.new(seed)
-  layout = traces.random_layout(edit rng)
+  layout = traces.random_layout(edit rng, each(traces.line_sizes))
   var driver = Driver.new(layout), plain = Plain.new(layout)
   for _ in 0..80 {
     step = traces.random_step(edit rng, driver)
@@ -259,7 +266,6 @@ test "the checker gives the plain version's reports, and has masks just for shar
 
     expect in_order(driver.run(step)) == in_order(plain.reports(step))
     plain.run(step)
+    expect driver.checker.masked_lines() == plain.shared_lines()
   }
-
-  expect driver.checker.masked_lines() == plain.shared_lines()
 }

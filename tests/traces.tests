@@ -24,16 +24,17 @@ pub type Step =
   | start(Transfer, Range)
   | finish(Int, Device)
   | remove(Int)
-  // Adds it again, in the same place.
-  | add(Int)
+  // Adds a buffer at the end of the layout's list. Its bytes may have been other buffers'.
+  | add(Range)
+
+pub const line_sizes = [1, 2, 4, 8, 16, 32, 64]
 
 // Buffers of less than a line or of many, with and without gaps between them.
-pub fn random_layout(edit rng: Rng) -> Layout {
-  line_size = [1, 2, 4, 4, 8, 64][rng.below(6)]
+pub fn random_layout(edit rng: Rng, line_size: Int) -> Layout {
   var buffers = List<Range>(), at = 0
   for _ in 0..=rng.below(4) {
     if rng.below(2) == 0 { at += rng.below(2 * line_size) }
-    longest = line_size * [1, 3, if line_size == 64 { 10 } else { 40 }][rng.below(3)]
+    longest = line_size * [1, 3, if line_size > 8 { 10 } else { 40 }][rng.below(3)]
     var range = Range { start: at, end: at + 1 + rng.below(longest) }
     if rng.below(3) == 0 {
       range = Range { start: range.start.round_up(line_size), end: 0 }
@@ -50,7 +51,11 @@ pub fn random_layout(edit rng: Rng) -> Layout {
 pub fn random_step(edit rng: Rng, driver: Driver) -> Step {
   layout = driver.layout
   device = Device.all[rng.below(Device.all.size)]
-  buffer = rng.below(layout.buffers.size)
+
+  // Now and then it's one that has been removed.
+  var buffer = rng.below(layout.buffers.size)
+  if rng.below(8) > 0 { buffer = rng.choice(driver.kept) else buffer }
+
   start = rng.below(layout.size)
   range = match rng.below(4) {
     0 => Range { start, end: start + rng.below(layout.size - start + 1) }
@@ -73,7 +78,7 @@ pub fn random_step(edit rng: Rng, driver: Driver) -> Step {
     10 => :start(Transfer { buffer, device, direction: :write }, whole)
     11 => :start(Transfer { buffer, device, direction: :update }, whole)
     12 => :remove(buffer)
-    13 | 14 => :add(buffer)
+    13 | 14 => :add(random_place(edit rng, layout))
     15 => :finish(buffer, device)
     // Transfers end in any order.
     else => {
@@ -83,21 +88,34 @@ pub fn random_step(edit rng: Rng, driver: Driver) -> Step {
   }
 }
 
+// Where a buffer is or was, some of that, or anywhere.
+fn random_place(edit rng: Rng, layout: Layout) -> Range {
+  earlier = layout.buffers[rng.below(layout.buffers.size)]
+  start = match rng.below(3) {
+    0 => return earlier
+    1 => earlier.start + rng.below(earlier.end - earlier.start)
+    else => rng.below(layout.size)
+  }
+
+  longest = min(layout.line_size * [1, 3, 10][rng.below(3)], layout.size - start)
+  Range { start, end: start + 1 + rng.below(longest) }
+}
+
 // A checker that takes Steps. Each buffer's name is its position.
 pub type Driver {
   pub readonly checker: Checker,
   layout: Layout,
-  handles: List<Buffer>,
+  handles: List<Buffer> = [],
+  // The buffers that haven't been removed.
+  kept: List<Int> = [],
   running: List<Transfer> = [],
 }
 
 pub fn Driver.new(layout: Layout) -> Driver {
-  var checker = Checker.new(base, layout.size, layout.line_size), handles = List<Buffer>()
-  for index, range in layout.buffers {
-    handles.push(checker.add_buffer("{index}", base + range.start, range.end - range.start))
-  }
-
-  Driver { checker, layout, handles }
+  checker = Checker.new(base, layout.size, layout.line_size)
+  var driver = Driver { checker, layout: Layout { ..layout, buffers: [] } }
+  for range in layout.buffers { _ = driver.run(:add(range)) }
+  driver
 }
 
 pub fn Driver.run(edit self, step: Step) -> List<Report> {
@@ -111,10 +129,15 @@ pub fn Driver.run(edit self, step: Step) -> List<Report> {
       @checker.finish(device.name, @handles[buffer])
       _ = @running.remove(oldest(@running, buffer, device) else panic("it wasn't refused"))
     }
-    :remove(buffer) => @checker.remove_buffer(@handles[buffer])
-    :add(buffer) => {
-      Range { start, end } = @layout.buffers[buffer]
-      @handles[buffer] = @checker.add_buffer("{buffer}", base + start, end - start)
+    :remove(buffer) => {
+      @checker.remove_buffer(@handles[buffer])
+      @kept.retain(other => other != buffer)
+    }
+    :add(range) => {
+      buffer = @handles.size
+      @handles.push(@checker.add_buffer("{buffer}", base + range.start, range.end - range.start))
+      @layout.buffers.push(range)
+      @kept.push(buffer)
     }
   }
 
