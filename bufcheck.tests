@@ -148,6 +148,31 @@ test "a needless flush names a buffer only if it stays inside it" {
   expect checker.reports().map(each => each.buffer else "none") == ["tx", "none", "none"]
 }
 
+test "two devices can read neighbors in one line at once, or write them" {
+  var checker = new_checker()
+  left = checker.add_buffer("left", 0x1000, 24)
+  right = checker.add_buffer("right", 0x1018, 40)
+  checker.store(0x1000, 24)
+  checker.flush(0x1000, 24)
+  checker.start_read("nic", left)
+  checker.store(0x1018, 40)
+  checker.flush(0x1018, 40)
+  checker.start_read("disk", right)
+  checker.finish("nic", left)
+  checker.start_write("nic", left)
+  checker.finish("disk", right)
+  checker.start_write("disk", right)
+  checker.finish("nic", left)
+  checker.invalidate(0x1000, 24)
+  checker.load(0x1000, 24)
+  expect checker.problems() == []
+
+  // That load fetched the line while the disk was writing, so the invalidation didn't count for it.
+  checker.finish("disk", right)
+  checker.load(0x1018, 40)
+  expect checker.problems() == [:uninvalidated_load]
+}
+
 test "one device can pass a buffer to another, but only once it has finished" {
   var checker = new_checker()
   frame = checker.add_buffer("frame", 0x1000, 256)

@@ -2,7 +2,7 @@
 // It knows none of the checker's rules, only what each byte should be.
 import bufcheck { Direction }
 import random { Rng }
-import ./traces { Device, Driver, Layout, Range, Step, Transfer }
+import ./traces { Driver, Layout, Range, Step, Transfer }
 
 data CachedLine { values: List<Int>, is_dirty: Bool = false }
 
@@ -123,71 +123,5 @@ test "a driver with no errors reads no old byte, even without its needless flush
 
     machine.meddle(edit rng)
     expect machine.run(step)
-  }
-}
-
-// Some stores of a few bytes each, anywhere in the buffer.
-fn random_stores(edit rng: Rng, buffer: Range) -> List<Step> {
-  var steps = List<Step>()
-  for _ in 0..=rng.below(4) {
-    start = buffer.start + rng.below(buffer.end - buffer.start)
-    steps.push(:store(Range { start, end: min(start + 1 + rng.below(8), buffer.end) }))
-  }
-
-  steps
-}
-
-// The steps of one handover, by the book.
-fn random_handover(edit rng: Rng, buffer: Int, range: Range) -> List<Step> {
-  var steps = random_stores(edit rng, range)
-  direction = Direction.all[rng.below(3)]
-  device = Device.all[rng.below(Device.all.size)]
-  start = Step.start(Transfer { buffer, device, direction }, range)
-  if direction is :read {
-    steps.extend([:flush(range), start, :load(range), :finish(buffer, device)])
-  } else {
-    steps.push(
-      if direction is :write and rng.below(2) == 0 { :invalidate(range) } else { :flush(range) }
-    )
-    steps.extend([start, :finish(buffer, device), :invalidate(range), :load(range)])
-  }
-
-  steps
-}
-
-test "correct handovers get no report, in any layout" (seed: u64) {
-  var rng = random.new(seed)
-  layout = traces.random_layout(edit rng, each(traces.line_sizes))
-  var driver = Driver.new(layout)
-  for _ in 0..20 {
-    buffer = rng.below(layout.buffers.size)
-    for step in random_handover(edit rng, buffer, layout.buffers[buffer]) {
-      expect driver.run(step) == []
-    }
-  }
-}
-
-test "take one operation out of a handover, and the first error names it" (seed: u64) {
-  var rng = random.new(seed)
-  layout = traces.random_layout(edit rng, each(traces.line_sizes))
-  buffer = rng.below(layout.buffers.size)
-  range = layout.buffers[buffer]
-  steps = random_handover(edit rng, buffer, range) + [:store(range)]
-  for left_out, removed in steps {
-    missing = match removed {
-      :flush(_) => "flush"
-      // An invalidation before the transfer only stands in for a flush.
-      :invalidate(_) => if steps[left_out - 1] is :finish(_, _) { "invalidate" } else { "flush" }
-      :finish(_, _) => "wait"
-      else => continue
-    }
-
-    var driver = Driver.new(layout), named = List<Text>()
-    for index, step in steps {
-      if index == left_out { continue }
-      for report in driver.run(step) { named.push(report.problem.missing?.name else "nothing") }
-    }
-
-    expect named.first() == missing
   }
 }

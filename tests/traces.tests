@@ -104,11 +104,11 @@ fn random_place(edit rng: Rng, layout: Layout) -> Range {
 // A checker that takes Steps. Each buffer's name is its position.
 pub type Driver {
   pub readonly checker: Checker,
-  layout: Layout,
+  pub readonly layout: Layout,
   handles: List<Buffer> = [],
   // The buffers that haven't been removed.
-  kept: List<Int> = [],
-  running: List<Transfer> = [],
+  pub readonly kept: List<Int> = [],
+  pub readonly running: List<Transfer> = [],
 }
 
 pub fn Driver.new(layout: Layout) -> Driver {

@@ -1,0 +1,162 @@
+// Drivers that go by the book, which should get no report, and those that leave one thing out.
+import bufcheck { Direction }
+import random { Rng }
+import ./traces { Device, Driver, Layout, Range, Step, Transfer }
+
+// Some stores of a few bytes each, anywhere in the buffer.
+fn random_stores(edit rng: Rng, buffer: Range) -> List<Step> {
+  var steps = List<Step>()
+  for _ in 0..=rng.below(4) {
+    start = buffer.start + rng.below(buffer.end - buffer.start)
+    steps.push(:store(Range { start, end: min(start + 1 + rng.below(8), buffer.end) }))
+  }
+
+  steps
+}
+
+// The steps of one handover, by the book.
+fn random_handover(edit rng: Rng, buffer: Int, range: Range) -> List<Step> {
+  var steps = random_stores(edit rng, range)
+  direction = Direction.all[rng.below(3)]
+  device = Device.all[rng.below(Device.all.size)]
+  start = Step.start(Transfer { buffer, device, direction }, range)
+  if direction is :read {
+    steps.extend([:flush(range), start, :load(range), :finish(buffer, device)])
+  } else {
+    steps.push(
+      if direction is :write and rng.below(2) == 0 { :invalidate(range) } else { :flush(range) }
+    )
+    steps.extend([start, :finish(buffer, device), :invalidate(range), :load(range)])
+  }
+
+  steps
+}
+
+test "correct handovers get no report, in any layout" (seed: u64) {
+  var rng = random.new(seed)
+  layout = traces.random_layout(edit rng, each(traces.line_sizes))
+  var driver = Driver.new(layout)
+  for _ in 0..20 {
+    buffer = rng.below(layout.buffers.size)
+    for step in random_handover(edit rng, buffer, layout.buffers[buffer]) {
+      expect driver.run(step) == []
+    }
+  }
+}
+
+test "take one operation out of a handover, and the first error names it" (seed: u64) {
+  var rng = random.new(seed)
+  layout = traces.random_layout(edit rng, each(traces.line_sizes))
+  buffer = rng.below(layout.buffers.size)
+  range = layout.buffers[buffer]
+  steps = random_handover(edit rng, buffer, range) + [:store(range)]
+  for left_out, removed in steps {
+    missing = match removed {
+      :flush(_) => "flush"
+      // An invalidation before the transfer only stands in for a flush.
+      :invalidate(_) => if steps[left_out - 1] is :finish(_, _) { "invalidate" } else { "flush" }
+      :finish(_, _) => "wait"
+      else => continue
+    }
+
+    var driver = Driver.new(layout), named = List<Text>()
+    for index, step in steps {
+      if index == left_out { continue }
+      for report in driver.run(step) { named.push(report.problem.missing?.name else "nothing") }
+    }
+
+    expect named.first() == missing
+  }
+}
+
+// A handover that's under way.
+data Handover {
+  steps: List<Step> = [],
+  has_unflushed_stores: Bool = false,
+  // From the start of a device's write to the invalidation after it.
+  is_receiving: Bool = false,
+}
+
+fn Handover.next(edit self) -> Step {
+  step = @steps.remove(0)
+  match step {
+    :store(_) => @has_unflushed_stores = true
+    :flush(_) => @has_unflushed_stores = false
+    :invalidate(_) => (@has_unflushed_stores, @is_receiving) = (false, false)
+    :start(transfer, _) => @is_receiving = transfer.direction.writes
+    else => {}
+  }
+
+  step
+}
+
+// Whether a step has to wait for a neighbor in one of its lines, on any machine with a cache.
+fn has_to_wait(step: Step, neighbor: Handover) -> Bool {
+  match step {
+    :store(_) => neighbor.is_receiving
+    :invalidate(_) => neighbor.has_unflushed_stores
+    :start(transfer, _) => transfer.direction.writes and neighbor.has_unflushed_stores
+    else => false
+  }
+}
+
+fn share_a_line(a: Range, b: Range, line_size: Int) -> Bool {
+  a.start / line_size <= (b.end - 1) / line_size and b.start / line_size <= (a.end - 1) / line_size
+}
+
+test "correct handovers that overlap in time get no report" (seed: u64) {
+  var rng = random.new(seed)
+  layout = traces.random_layout(edit rng, each(traces.line_sizes))
+  var driver = Driver.new(layout), handovers = layout.buffers.map(_ => Handover {})
+  for _ in 0..200 {
+    buffer = rng.below(layout.buffers.size)
+    range = layout.buffers[buffer]
+    if handovers[buffer].steps.is_empty() {
+      handovers[buffer].steps = random_handover(edit rng, buffer, range)
+    }
+
+    is_blocked = any other in 0..handovers.size {
+      other != buffer
+        and share_a_line(range, layout.buffers[other], layout.line_size)
+        and has_to_wait(handovers[buffer].steps[0], handovers[other])
+    }
+
+    if not is_blocked {
+      expect driver.run(handovers[buffer].next()) == []
+    } else if handovers[buffer].has_unflushed_stores
+        and handovers[buffer].steps[0] is :invalidate(_) {
+      // Two neighbors that both meant to discard their stores would wait for each other for good.
+      handovers[buffer].steps[0] = :flush(range)
+    }
+  }
+}
+
+// Takes random steps, mistakes included, and then lets every transfer finish.
+fn driver_with_a_past(edit rng: Rng, line_size: Int) -> Driver {
+  var driver = Driver.new(traces.random_layout(edit rng, line_size))
+  for _ in 0..60 {
+    _ = driver.run(traces.random_step(edit rng, driver)) catch _ { continue }
+  }
+
+  for transfer in copy driver.running { _ = driver.run(:finish(transfer.buffer, transfer.device)) }
+  driver
+}
+
+test "whatever a buffer's past, it can be received into or refilled with no error" (seed: u64) {
+  var rng = random.new(seed)
+  var driver = driver_with_a_past(edit rng, each(traces.line_sizes))
+  for buffer in copy driver.kept {
+    range = driver.layout.buffers[buffer]
+    receive = Step.start(Transfer { buffer, device: :nic, direction: :write }, range)
+    var steps: List<Step> = match rng.below(3) {
+      0 => [:flush(range), receive, :finish(buffer, :nic), :invalidate(range), :load(range)]
+      1 => [:invalidate(range), receive, :finish(buffer, :nic), :invalidate(range), :load(range)]
+      else => [:invalidate(range), :store(range), :load(range)]
+    }
+
+    steps.append(random_handover(edit rng, buffer, range))
+    for step in steps {
+      expect not driver.run(step).any(report => report.problem.is_error)
+    }
+  }
+}
