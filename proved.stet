@@ -44,6 +44,34 @@ pub fn forget_to_flush(start: Line, whole: Mask, stored: Mask, steps: [Step], re
   has_error(line, :device_read, read) and has_error(line, :start_update, read)
 }
 
+// Stores some bytes of a shared line, and takes any steps but a flush or a device's write of those
+// bytes, mistakes included. So a neighbor may flush the line. Returns the line, in which a device's
+// read of one of them gets a report that a flush is missing.
+pub fn rely_on_neighbor(start: Line, stored: Mask, steps: [(Action, Mask)], read: Mask) -> Line {
+  require stored & read != 0, stored & start.writing == 0
+  claim lacks_flush(result, :device_read, read) and lacks_flush(result, :start_update, read)
+
+  var line = start.after(:store, stored)
+  for (action, bytes) in steps {
+    invariant stored & ~(line.dirty | line.discarded | line.carried) == 0
+    invariant stored & (line.stale | line.writing) == 0
+
+    match action {
+      :flush | :start_write | :start_update | :end_write =>
+        line = line.after(action, bytes & ~stored)
+      else => line = line.after(action, bytes)
+    }
+  }
+
+  line
+}
+
+inline fn lacks_flush(line: Line, action: Action, bytes: Mask) -> Bool {
+  Problem.all.any(
+    problem => problem.missing == :flush and line.at_risk(problem, action, bytes) != 0
+  )
+}
+
 // Lets a device start to write some bytes, and takes any steps but the end of that write, mistakes
 // included. Returns the line, in which every kind of touch of those bytes is an error.
 pub fn leave_writing(
