@@ -1,0 +1,182 @@
+// A correct handover gets no error, whatever the buffer's past and whatever its neighbors are doing
+// meanwhile. This file follows one buffer's bytes in one line, and is only here for its proof.
+import ./line { Action, Line, Mask }
+import ./proved { has_error, without_masks }
+
+// Where the buffer is in a handover.
+pub type Phase =
+  // No device has it, and nothing else is known.
+  | unknown
+  // It has been flushed or invalidated, but its bytes aren't worth reading.
+  | blank
+  | filled
+  | ready
+  | being_read
+  | being_written
+  // A device has finished writing it, and it hasn't been invalidated since.
+  | received
+
+// What the buffer's driver may do next, going by the book. `is_whole` says that the action is done
+// to all of the buffer. Only the last of several readers gets to `end_read`.
+pub table next_phase(phase: Phase, action: Action, is_whole: Bool) -> Phase? {
+  :filled or :ready                | :store        | _    => :filled
+  :unknown or :blank or :received  | :store        | true => :filled
+  :filled or :ready or :being_read | :load         | _    => phase
+  :filled                          | :flush        | true => :ready
+  :unknown                         | :flush        | true => :blank
+  _                                | :flush        | _    => phase
+  :unknown or :filled              | :invalidate   | _    => :blank
+  :received                        | :invalidate   | _    => :ready
+  _                                | :invalidate   | _    => phase
+  :ready or :being_read            | :device_read  | _    => phase
+  :ready or :being_read            | :start_read   | true => :being_read
+  :being_read                      | :end_read     | true => :ready
+  :blank or :ready or :received    | :start_write  | true => :being_written
+  :ready or :received              | :start_update | true => :being_written
+  :being_written                   | :end_write    | true => :received
+  _                                | _             | _    => none
+}
+
+// What a driver has to know of the rest of the line, since the cache moves whole lines.
+pub data Neighbors {
+  has_unflushed_stores: Bool,
+  being_written: Mask,
+  // A device has finished writing one, and the line hasn't been invalidated since.
+  has_received: Bool,
+}
+
+// These are the only times that a handover waits for a neighbor. Going ahead could lose bytes.
+pub inline fn Neighbors.hold_up(self, action: Action) -> Bool {
+  match action {
+    :store => @being_written != 0 or @has_received
+    :start_write | :start_update => @has_unflushed_stores
+    else => false
+  }
+}
+
+// `bytes` are those of the action's bytes that aren't the buffer's.
+inline fn Neighbors.after(self, action: Action, bytes: Mask) -> Neighbors {
+  match action {
+    :store if bytes != 0 => Neighbors { ..self, has_unflushed_stores: true }
+    :flush => Neighbors { ..self, has_unflushed_stores: false }
+    :invalidate => Neighbors { ..self, has_unflushed_stores: false, has_received: false }
+    :start_write | :start_update => Neighbors { ..self, being_written: @being_written | bytes }
+    :end_write if bytes != 0 => Neighbors {
+      ..self,
+      being_written: @being_written & ~bytes,
+      has_received: true,
+    }
+    else => self
+  }
+}
+
+// An action on some of the buffer's bytes, or on some of the line's other bytes.
+pub type Move = own(Action, Mask) | neighbor(Action, Mask)
+
+// What a phase means for the checker's line.
+inline fn describes(line: Line, buffer: Mask, phase: Phase, neighbors: Neighbors) -> Bool {
+  (phase is :unknown | :filled or line.dirty & buffer == 0)
+    and (phase is :unknown | :blank | :received or line.stale & buffer == 0)
+    and (phase is :unknown | :blank or line.discarded & buffer == 0)
+    and (phase is :being_read or line.reading & buffer == 0)
+    and (phase is :being_written or line.writing & buffer == 0)
+    and (neighbors.has_unflushed_stores or line.dirty & ~buffer == 0)
+    and (neighbors.has_received or line.stale & ~buffer == 0)
+    and line.writing & ~buffer == neighbors.being_written
+}
+
+// Starts from any line in which no device has the buffer. The buffer's driver takes those of its
+// moves that are by the book, and its neighbors take all of theirs, mistakes included. Returns
+// whether the driver got no error. If the line isn't shared, the buffer has all of it.
+pub fn go_by_the_book(past: Line, buffer: Mask, is_shared: Bool, moves: [Move]) -> Bool {
+  require (past.reading | past.writing) & buffer == 0
+  require is_shared or is_within(past, buffer)
+  claim result
+
+  var line = past, phase = Phase.unknown
+  var neighbors = Neighbors {
+    has_unflushed_stores: past.dirty & ~buffer != 0,
+    being_written: past.writing,
+    has_received: past.stale & ~buffer != 0,
+  }
+
+  for move in moves {
+    invariant describes(line, buffer, phase, neighbors)
+    invariant is_shared or is_within(line, buffer)
+
+    match move {
+      :own(action, asked) => {
+        bytes = asked & buffer
+        next = next_phase(phase, action, bytes == buffer) else continue
+        if neighbors.hold_up(action) { continue }
+        proof own_move_is_fine(line, buffer, phase, neighbors, action, bytes, next)
+        if has_error(line, action, bytes) { return false }
+        line = line.after(action, bytes)
+        phase = next
+        neighbors = neighbors.after(action, 0)
+        if not is_shared {
+          proof masks_can_go(line, buffer, phase, neighbors)
+          line = without_masks(line, buffer)
+        }
+      }
+      :neighbor(action, asked) => if is_shared {
+        proof neighbors_move_is_fine(line, buffer, phase, neighbors, action, asked & ~buffer)
+        line = line.after(action, asked & ~buffer)
+        neighbors = neighbors.after(action, asked & ~buffer)
+
+        // That throws the buffer's stores away, so they have to be made again.
+        if action is :invalidate and phase is :filled { phase = :blank }
+      }
+    }
+  }
+
+  true
+}
+
+inline fn is_within(line: Line, buffer: Mask) -> Bool {
+  (line.dirty | line.stale | line.discarded | line.reading | line.writing) & ~buffer == 0
+}
+
+proof fn own_move_is_fine(
+  line: Line,
+  buffer: Mask,
+  phase: Phase,
+  neighbors: Neighbors,
+  action: Action,
+  bytes: Mask,
+  next: Phase,
+) {
+  require describes(line, buffer, phase, neighbors), bytes & ~buffer == 0
+  require next_phase(phase, action, bytes == buffer) == next, not neighbors.hold_up(action)
+  claim not has_error(line, action, bytes) by { cases action }
+  claim describes(line.after(action, bytes), buffer, next, neighbors.after(action, 0)) by {
+    cases action
+  }
+
+  claim if is_within(line, buffer) { is_within(line.after(action, bytes), buffer) }
+}
+
+proof fn neighbors_move_is_fine(
+  line: Line,
+  buffer: Mask,
+  phase: Phase,
+  neighbors: Neighbors,
+  action: Action,
+  bytes: Mask,
+) {
+  require describes(line, buffer, phase, neighbors), bytes & buffer == 0
+  claim describes(
+    line.after(action, bytes),
+    buffer,
+    if action is :invalidate and phase is :filled { :blank } else { phase },
+    neighbors.after(action, bytes),
+  ) by {
+    cases action
+  }
+}
+
+proof fn masks_can_go(line: Line, buffer: Mask, phase: Phase, neighbors: Neighbors) {
+  require describes(line, buffer, phase, neighbors), is_within(line, buffer)
+  claim describes(without_masks(line, buffer), buffer, phase, neighbors)
+  claim is_within(without_masks(line, buffer), buffer)
+}

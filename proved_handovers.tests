@@ -1,0 +1,28 @@
+// The proof skips a move that isn't by the book, so it would say little if the book were too
+// strict.
+test "the book allows each handover in the README, one after another" {
+  send: List<Action> = [:store, :flush, :device_read, :start_read, :load, :end_read]
+  rest: List<Action> = [:end_write, :invalidate, :load]
+  handovers: List<List<Action>> = [
+    send,
+    [Action.flush, :start_write] + rest,
+    [Action.store, :invalidate, :start_write] + rest,
+    [Action.store, :flush, :start_update] + rest,
+  ]
+
+  var phase = Phase.unknown
+  for action in each(handovers) + each(handovers) {
+    phase = next_phase(phase, action, true) else panic("{action} isn't allowed")
+  }
+
+  expect phase is :ready
+}
+
+test "neighbors that are only being read hold nothing up" {
+  var neighbors = Neighbors { has_unflushed_stores: false, being_written: 0, has_received: false }
+  for action in [Action.store, :flush, :device_read, :start_read] {
+    neighbors = neighbors.after(action, 0xf0)
+  }
+
+  expect not neighbors.hold_up(each(Action.all))
+}
