@@ -1,7 +1,7 @@
 // Laws about the life of one cache line, of any size, with masks or without. This file is only here
 // for its proofs, and the package's users can't import it.
 import ./line { Action, Line, Mask }
-import ./problem { Problem }
+import ./problem { Missing, Problem }
 import ./state
 
 // `lose_masks` packs the line into its five bits. That happens after each action in a line that
@@ -133,4 +133,35 @@ inline fn act(line: Line, action: Action, bytes: Mask, is_shared: Bool, whole: M
   if line.has_problem(action, bytes) { return none }
   next = line.after(action, bytes)
   if is_shared { next } else { without_masks(next, whole) }
+}
+
+// Doing what a report names as missing, just before the operation, takes that problem away. For a
+// discarded store it's too late by then, and the flush has to come before the invalidation.
+pub proof fn the_missing_operation_helps(
+  line: Line,
+  problem: Problem,
+  action: Action,
+  bytes: Mask,
+) {
+  require problem is not :discarded_read
+  claim if problem.missing is some(missing) {
+    after_doing(line, missing, bytes).at_risk(problem, action, bytes) == 0
+  }
+}
+
+inline fn after_doing(line: Line, missing: Missing, bytes: Mask) -> Line {
+  match missing {
+    :flush => line.after(:flush, bytes)
+    :invalidate => line.after(:invalidate, bytes)
+    :wait => line.after(:end_read, line.reading).after(:end_write, line.writing)
+  }
+}
+
+pub proof fn a_flush_prevents_a_discard(line: Line, flushed: Mask, invalidated: Mask) {
+  claim line.after(:flush, flushed).after(:invalidate, invalidated).discarded == line.discarded
+}
+
+// Deleting a needless flush changes no later report, since the flush changes nothing.
+pub proof fn a_needless_flush_does_nothing(line: Line, bytes: Mask) {
+  claim line.needs_flush(bytes) == (line.after(:flush, bytes) != line)
 }
