@@ -12,7 +12,8 @@ pub type Event =
   | store(Mask, Values)
   | flush(Mask)
   | invalidate(Mask)
-  | start_read(Mask)
+  // A device is lent the first bytes, and reads those of them that are also in the second.
+  | start_read(Mask, Mask)
   | end_read(Mask)
   | start_write(Mask, Values)
   | start_update(Mask, Values)
@@ -74,7 +75,7 @@ inline fn Hardware.after(self, event: Event) -> Hardware {
     :flush(_) => @written_back()
     :invalidate(_) => Hardware { ..self, is_cached: false, is_dirty: false }
     :evict => Hardware { ..@written_back(), is_cached: false }
-    :start_read(bytes) => Hardware { ..self, being_read: @being_read | bytes }
+    :start_read(lent, read) => Hardware { ..self, being_read: @being_read | (lent & read) }
     :end_read(bytes) => Hardware { ..self, being_read: @being_read & ~bytes }
     :start_write(bytes, values) | :start_update(bytes, values) =>
       @after_device_writes(bytes, values)
@@ -97,7 +98,7 @@ inline fn is_error(line: Line, event: Event) -> Bool {
   match event {
     :load(bytes) => has_error(line, :load, bytes)
     :store(bytes, _) => has_error(line, :store, bytes)
-    :start_read(bytes) => has_error(line, :device_read, bytes)
+    :start_read(lent, read) => has_error(line, :device_read, lent & read)
     :start_write(bytes, _) => has_error(line, :start_write, bytes)
     :start_update(bytes, _) => has_error(line, :start_update, bytes)
     else => false
@@ -111,7 +112,7 @@ inline fn watch(line: Line, event: Event) -> Line {
     :store(bytes, _) => line.after(:store, bytes)
     :flush(bytes) => line.after(:flush, bytes)
     :invalidate(bytes) => line.after(:invalidate, bytes)
-    :start_read(bytes) => line.after(:device_read, bytes).after(:start_read, bytes)
+    :start_read(lent, read) => line.after(:device_read, lent & read).after(:start_read, lent)
     :end_read(bytes) => line.after(:end_read, bytes)
     :start_write(bytes, _) => line.after(:start_write, bytes)
     :start_update(bytes, _) => line.after(:start_update, bytes)
@@ -157,7 +158,7 @@ proof fn every_event_is_safe(line: Line, real: Hardware, event: Event) {
     :store(bytes, values) => { prove is_safe(line, real, :store(bytes, values)) by bits }
     :flush(bytes) => { prove is_safe(line, real, :flush(bytes)) by bits }
     :invalidate(bytes) => { prove is_safe(line, real, :invalidate(bytes)) by bits }
-    :start_read(bytes) => { prove is_safe(line, real, :start_read(bytes)) by bits }
+    :start_read(lent, read) => { prove is_safe(line, real, :start_read(lent, read)) by bits }
     :end_read(bytes) => { prove is_safe(line, real, :end_read(bytes)) by bits }
     :start_write(bytes, values) => {
       prove is_safe(line, real, :start_write(bytes, values)) by bits
