@@ -92,3 +92,17 @@ inline fn Line.overwritten(self, bytes: Mask) -> Line {
     carried: @carried & ~bytes,
   }
 }
+
+pub spec fn Line.is_within(self, whole: Mask) -> Bool {
+  (@dirty | @stale | @discarded | @reading | @writing | @carried) & ~whole == 0
+}
+
+pub spec fn Line.problems(self, action: Action, bytes: Mask) -> [Problem] {
+  opaque
+
+  claim every problem: Problem {
+    result.has(problem) == (@at_risk(problem, action, bytes) != 0)
+  }
+
+  Problem.all.filter(problem => @at_risk(problem, action, bytes) != 0)
+}
