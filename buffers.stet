@@ -36,6 +36,14 @@ pub fn Entry.writer(self) -> Str? {
   @transfers.first_where(transfer => transfer.direction.writes)?.device
 }
 
+pub spec fn Entry.is_read(self) -> Bool {
+  any transfer in @transfers { not transfer.direction.writes }
+}
+
+pub spec fn Entry.is_written(self) -> Bool {
+  any transfer in @transfers { transfer.direction.writes }
+}
+
 pub type Buffers {
   entries: IdMap<Entry> = IdMap.new(),
   by_start: SortedMap<Int, Id<Entry>> = SortedMap.new(),

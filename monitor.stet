@@ -1,9 +1,9 @@
 // Runs actions on the shadow, and turns the masks of bytes at risk into reports about buffers.
 import ./buffers { Buffers, Entry, Region }
-import ./line { Action }
+import ./line { Action, Line, Mask }
 import ./problem { Problem }
 import ./report { Operation, Report }
-import ./shadow { Shadow, Touch, byte_mask }
+import ./shadow { Found, Shadow, Touch, byte_mask }
 import ./span { Span }
 
 pub data Monitor { shadow: Shadow, step: Int = 0, reports: List<Report> = [] }
@@ -17,23 +17,47 @@ pub inline fn Monitor.apply(
   buffers: Buffers,
   operation: fn() -> Operation,
 ) -> Bool {
+  spec before = old @shadow
+  claim @step == old @step and @shadow.is_after(before, action, bytes)
+  claim result == (action is :flush and before.needs_flush(bytes))
+  claim every step: Int {
+    every problem: Problem {
+      has_report(@reports, step, problem)
+        == (has_report(old @reports, step, problem)
+          or (step == @step and before.finds(problem, action, bytes)))
+    }
+  }
+
   memory = @shadow.memory
-  @shadow.apply(action, bytes, touch => {
-    each_problem(touch, action, buffers, memory, (problem, at_risk, region) => {
-      if not widen(edit @reports, @step, problem, at_risk, region) {
-        @reports.push(new_report(@step, operation(), problem, at_risk, region))
-      }
-    })
+  var found: Found = proof_only([])
+  @shadow.apply(action, bytes, edit found, touch => {
+    invariant has_gained(@reports, old @reports, old @step, found)
+
+    prove touch.line.is_within(first_bytes(touch.span.size()))
+    report_line(edit @reports, @step, touch, action, buffers, memory, operation)
   })
 }
 
 // Does an action that's never a mistake.
 pub inline fn Monitor.mark(edit self, action: Action, bytes: Span) {
-  _ = @shadow.apply(action, bytes, _ => panic("{action} has no problems"))
+  claim @shadow.is_after(old @shadow, action, bytes)
+  claim @step == old @step and @reports == old @reports
+
+  var found: Found = proof_only([])
+  _ = @shadow.apply(action, bytes, edit found, _ => panic("{action} has no problems"))
 }
 
 // The report only names a buffer if the flush stayed inside it.
 pub fn Monitor.report_needless_flush(edit self, bytes: Span, buffers: Buffers) {
+  claim @step == old @step and identical(@shadow, old @shadow)
+  claim every step: Int {
+    every problem: Problem {
+      has_report(@reports, step, problem)
+        == (has_report(old @reports, step, problem)
+          or (step == @step and problem is :needless_flush))
+    }
+  }
+
   first = buffers.region_at(bytes.start, @shadow.memory)
   region = if bytes.end <= first.span.end { first } else { Region { span: bytes, owner: none } }
   @reports.push(new_report(@step, :flush(bytes), :needless_flush, bytes, region))
@@ -41,6 +65,17 @@ pub fn Monitor.report_needless_flush(edit self, bytes: Span, buffers: Buffers) {
 
 // Reports the transfers that are still running as a buffer is removed.
 pub fn Monitor.report_removal(edit self, entry: Entry) {
+  claim @step == old @step and identical(@shadow, old @shadow)
+  claim every step: Int {
+    every problem: Problem {
+      has_report(@reports, step, problem)
+        == (has_report(old @reports, step, problem)
+          or (step == @step
+            and (problem is :touched_while_written and entry.is_written()
+              or problem is :changed_while_read and entry.is_read())))
+    }
+  }
+
   region = Region { span: entry.span, owner: entry }
   for problem in [Problem.touched_while_written, :changed_while_read] {
     if device_involved(problem, entry) is not none {
@@ -49,36 +84,80 @@ pub fn Monitor.report_removal(edit self, entry: Entry) {
   }
 }
 
-// Visits each problem of each region in the touched line, in order of region, with the span from
+// Reports each problem of each region in the touched line, in order of region, with the span from
 // its first byte at risk to its last.
-fn each_problem(
+fn report_line(
+  edit reports: List<Report>,
+  step: Int,
   touch: Touch,
   action: Action,
   buffers: Buffers,
   memory: Span,
-  visit: fn(Problem, Span, Region),
+  operation: fn() -> Operation,
 ) {
+  claim if touch.line.is_within(first_bytes(touch.span.size())) {
+    has_gained(reports, old reports, step, touch.line.problems(action, touch.bytes))
+  }
+
   var at = touch.span.start
   while at < touch.span.end {
+    spec done = first_bytes(at - touch.span.start)
+
+    invariant touch.span.start <= at <= touch.span.end
+    invariant every any_step: Int {
+      every problem: Problem {
+        has_report(reports, any_step, problem)
+          == (has_report(old reports, any_step, problem)
+            or (any_step == step and touch.line.at_risk(problem, action, touch.bytes) & done != 0))
+      }
+    }
+
     decreases touch.span.end - at
 
     region = buffers.region_at(at, memory)
     end = min(region.span.end, touch.span.end)
     inside = byte_mask(at - touch.span.start, end - touch.span.start)
-    for problem in Problem.all {
+    prove first_bytes(end - touch.span.start) == first_bytes(at - touch.span.start) | inside by {
+      more_bytes(at - touch.span.start, end - touch.span.start)
+    }
+
+    spec earlier = reports
+    for index, problem in Problem.all {
+      invariant every any_step: Int {
+        every other: Problem {
+          has_report(reports, any_step, other)
+            == (has_report(earlier, any_step, other)
+              or (any_step == step
+                and Int(other) < index
+                and touch.line.at_risk(other, action, touch.bytes) & inside != 0))
+        }
+      }
+
       at_risk = touch.line.at_risk(problem, action, touch.bytes) & inside
       if at_risk == 0 { continue }
       start = touch.span.start + at_risk.trailing_zeros()
-      visit(problem, Span { start, end: touch.span.start + at_risk.bit_width() }, region)
+      bytes = Span { start, end: touch.span.start + at_risk.bit_width() }
+      if not widen(edit reports, step, problem, bytes, region) {
+        reports.push(new_report(step, operation(), problem, bytes, region))
+      }
     }
 
     at = end
   }
+
+  proof risks_are_within(touch.line, first_bytes(touch.span.size()), action, touch.bytes)
 }
 
 // If this step has already reported the problem in this region, extends that report over `bytes`.
 // A step's regions come in order of address, so only the last few reports can match.
 fn widen(edit reports: [Report], step: Int, problem: Problem, bytes: Span, region: Region) -> Bool {
+  claim if result { has_report(reports, step, problem) }
+  claim every any_step: Int {
+    every other: Problem {
+      has_report(reports, any_step, other) == has_report(old reports, any_step, other)
+    }
+  }
+
   for index in reverse 0..reports.size {
     edit earlier = reports[index]
     if earlier.step != step or earlier.bytes.start < region.span.start { break }
@@ -109,5 +188,36 @@ fn device_involved(problem: Problem, entry: Entry) -> Text? {
     :uninvalidated_load | :uninvalidated_store => entry.last_writer
     :unflushed_read | :discarded_read | :flushed_by_neighbor => none
     :write_under_dirty | :needless_flush => none
+  }
+}
+
+pub spec fn has_report(reports: [Report], step: Int, problem: Problem) -> Bool {
+  any report in reports { report.step == step and report.problem == problem }
+}
+
+spec fn first_bytes(count: Int) -> Mask {
+  if count <= 0 { 0 } else { byte_mask(0, min(count, 64)) }
+}
+
+proof fn more_bytes(first: Int, end: Int) {
+  require 0 <= first < end <= 64
+  claim first_bytes(end) == first_bytes(first) | byte_mask(first, end)
+}
+
+proof fn risks_are_within(line: Line, whole: Mask, action: Action, bytes: Mask) {
+  claim if line.is_within(whole) {
+    every problem: Problem {
+      line.at_risk(problem, action, bytes) & whole == line.at_risk(problem, action, bytes)
+    }
+  }
+}
+
+// Whether the problems that have reports are those that had, and these problems of this step.
+spec fn has_gained(reports: [Report], before: [Report], step: Int, problems: [Problem]) -> Bool {
+  every any_step: Int {
+    every problem: Problem {
+      has_report(reports, any_step, problem)
+        == (has_report(before, any_step, problem) or (any_step == step and problems.has(problem)))
+    }
   }
 }

@@ -18,8 +18,6 @@ pub type Shadow {
   states: List<u8>,
   // The lines whose state is `has_masks`, by their index in `states`.
   shared_lines: Map<Int, SharedLine> = Map(),
-  // The problems of the lines that the latest `apply` has passed to its callback.
-  pub readonly found: ProofOnly<List<Problem>> = proof_only([]),
 } where 1 <= line_size <= max_line_size and 0 <= shift <= 6
   claim @line_size == 1 << @shift and @states.size * @line_size >= @memory.size()
   claim @memory.start % @line_size == 0 and @memory.end % @line_size == 0
@@ -35,6 +33,9 @@ data SharedLine { line: Line, edges: Int }
 
 // Where a line is, how it was before an action, and the bytes of it that the action was done to.
 pub data Touch { span: Span, line: Line, bytes: Mask }
+
+// The problems of the lines that `apply` has passed to its callback so far. Only proofs see it.
+pub type Found = ProofOnly<List<Problem>>
 
 pub fn Shadow.new(memory: Span, line_size: Int) -> Shadow {
   require 1 <= line_size <= max_line_size, line_size.is_power_of_two()
@@ -99,17 +100,22 @@ pub fn Shadow.remove_edge(edit self, address: Int) {
 
 // Does an action to a span of memory, and calls `on_problem` for each line where that's a mistake,
 // in order of address. Returns true if the action is a flush, and some line needed it.
-pub inline fn Shadow.apply(edit self, action: Action, span: Span, on_problem: fn(Touch)) -> Bool {
-  claim @has_same_edges(old self)
-  claim every index: Int { @follows_rules(old self, index, action, span) }
+pub inline fn Shadow.apply(
+  edit self,
+  action: Action,
+  span: Span,
+  edit found: Found,
+  on_problem: fn(Touch),
+) -> Bool {
+  claim @is_after(old self, action, span)
 
   claim every problem: Problem {
-    @found.has(problem) == (old self).finds(problem, action, span)
+    found.has(problem) == (old self).finds(problem, action, span)
   }
 
   claim result == (action is :flush and (old self).needs_flush(span))
 
-  @found = proof_only([])
+  found = proof_only([])
   if span.size() == 0 { return false }
   first = @index_of(span.start)
   last = @index_of(span.end - 1)
@@ -129,13 +135,13 @@ pub inline fn Shadow.apply(edit self, action: Action, span: Span, on_problem: fn
     invariant @has_same_edges(old self)
     invariant every index: Int {
       if index < at {
-        @is_done(old self, index, action, span, was_needed)
+        @is_done(old self, index, action, span, found, was_needed)
       } else {
         @line_at(index) == (old self).line_at(index)
       }
     }
 
-    invariant every problem in @found { (old self).finds(problem, action, span) }
+    invariant every problem in found { (old self).finds(problem, action, span) }
     invariant not was_needed or (action is :flush and (old self).needs_flush(span))
 
     (to_visit, had_dirty) = @step_calm(at, first, last, action, span)
@@ -150,13 +156,13 @@ pub inline fn Shadow.apply(edit self, action: Action, span: Span, on_problem: fn
 
       invariant every index: Int {
         if index < at + 8 and not is_marked(alarmed, index - at) {
-          @is_done(old self, index, action, span, was_needed)
+          @is_done(old self, index, action, span, found, was_needed)
         } else {
           @line_at(index) == (old self).line_at(index)
         }
       }
 
-      invariant every problem in @found { (old self).finds(problem, action, span) }
+      invariant every problem in found { (old self).finds(problem, action, span) }
       invariant not was_needed or (action is :flush and (old self).needs_flush(span))
       decreases alarmed
 
@@ -173,10 +179,10 @@ pub inline fn Shadow.apply(edit self, action: Action, span: Span, on_problem: fn
       if action is :flush and line.needs_flush(bytes) { was_needed = true }
       if line.has_problem(action, bytes) {
         on_problem(Touch { span: Span { start: address, end: address + @line_size }, line, bytes })
-        @found = proof_only(@found + line.problems(action, bytes))
+        found = proof_only(found + line.problems(action, bytes))
       }
 
-      prove @is_done(old self, index, action, span, was_needed)
+      prove @is_done(old self, index, action, span, found, was_needed)
     }
   }
 
@@ -198,7 +204,7 @@ inline fn Shadow.step_calm(
     (@grid().bytes_in(_span, index) != 0) == (first <= index <= last)
   }
 
-  claim @has_same_edges(old self) and @found == old @found
+  claim @has_same_edges(old self)
   claim every k in 0..8 {
     byte_of(result.0, k) == 0 or (byte_of(result.0, k) == 0xff and first <= at + k <= last)
   }
@@ -260,8 +266,8 @@ inline fn Shadow.step_calm(
 // Does an action to one line by the full rules, and returns the line as it was before.
 inline fn Shadow.step(edit self, index: Int, action: Action, bytes: Mask) -> Line {
   proved require bytes & ~byte_mask(0, @line_size) == 0
-  claim @has_same_edges(old self) and @found == old @found
-  claim result == (old self).line_at(index)
+  claim @has_same_edges(old self)
+  claim result == (old self).line_at(index) and result.is_within(byte_mask(0, @line_size))
   claim @line_at(index) == (old self).kept(index, result.after(action, bytes))
   claim every other: Int {
     other == index or @line_at(other) == (old self).line_at(other)
@@ -398,4 +404,9 @@ pub spec fn Shadow.finds(self, problem: Problem, action: Action, span: Span) -> 
 
 pub spec fn Shadow.needs_flush(self, span: Span) -> Bool {
   any index: Int { @line_needs_flush(index, span) }
+}
+
+// Whether this is `before`, with an action done to a span by the rules.
+pub spec fn Shadow.is_after(self, before: Shadow, action: Action, span: Span) -> Bool {
+  @has_same_edges(before) and every index: Int { @follows_rules(before, index, action, span) }
 }

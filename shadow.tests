@@ -3,7 +3,13 @@ fn small_shadow() -> Shadow { Shadow.new(Span { start: 0x100, end: 0x200 }, 16) 
 // Returns the address and the touched bytes of each line where the action is a mistake.
 fn Shadow.run(edit self, action: Action, start: Size, end: Size) -> List<(Int, Mask)> {
   var found = List<(Int, Mask)>()
-  _ = @apply(action, Span { start, end }, touch => found.push((touch.span.start, touch.bytes)))
+  var problems: Found = proof_only([])
+  _ = @apply(
+    action,
+    Span { start, end },
+    edit problems,
+    touch => found.push((touch.span.start, touch.bytes)),
+  )
   found
 }
 
@@ -41,7 +47,8 @@ test "a store from before a line had masks may have been to any of its bytes" {
 test "a flush is needed if any of its lines is dirty" {
   var shadow = small_shadow()
   _ = shadow.run(:store, 0x150, 0x151)
-  expect not shadow.apply(:flush, Span { start: 0x100, end: 0x150 }, _ => {})
-  expect shadow.apply(:flush, shadow.memory, _ => {})
-  expect not shadow.apply(:flush, shadow.memory, _ => {})
+  var found: Found = proof_only([])
+  expect not shadow.apply(:flush, Span { start: 0x100, end: 0x150 }, edit found, _ => {})
+  expect shadow.apply(:flush, shadow.memory, edit found, _ => {})
+  expect not shadow.apply(:flush, shadow.memory, edit found, _ => {})
 }

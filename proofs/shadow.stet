@@ -14,12 +14,13 @@ spec fn Shadow.is_done(
   index: Int,
   action: Action,
   span: Span,
+  found: [Problem],
   was_needed: Bool,
 ) -> Bool {
   @follows_rules(before, index, action, span)
     and (was_needed or action is not :flush or not before.line_needs_flush(index, span))
     and every problem: Problem {
-      @found.has(problem) or not before.line_has(index, problem, action, span)
+      found.has(problem) or not before.line_has(index, problem, action, span)
     }
 }
 
