@@ -55,12 +55,11 @@ pub fn Checker.add_buffer(edit self, name: Str, address: Int, size: Int) -> Buff
 // Frees a buffer's bytes for another buffer. What the cache may hold of them isn't forgotten.
 // If a device still has the buffer, that's reported, and it stays until its transfers finish.
 pub fn Checker.remove_buffer(edit self, buffer: Buffer) fails Refusal {
-  edit entry = @buffers.get(buffer) else fail :unknown_buffer
+  entry = @buffers.get(buffer) else fail :unknown_buffer
   if entry.is_removed { fail :unknown_buffer }
   @monitor.step += 1
   @monitor.report_removal(entry)
-  entry.is_removed = true
-  if entry.transfers.is_empty() { @forget(buffer) }
+  if entry.transfers.is_empty() { @forget(buffer) } else { @buffers.mark_removed(buffer) }
 }
 
 pub fn Checker.load(edit self, address: Int, size: Int) fails Refusal {
@@ -115,13 +114,13 @@ pub fn Checker.start_update(edit self, device: Str, buffer: Buffer) fails Refusa
 // Ends the device's oldest transfer of the buffer. Call it when the driver learns of the end, and
 // not when the device happens to get there, or a missing wait could go unseen.
 pub fn Checker.finish(edit self, device: Str, buffer: Buffer) fails Refusal {
-  edit entry = @buffers.get(buffer) else fail :unknown_buffer
-  index = entry.transfers.find_where(transfer => transfer.device == device) else fail :no_transfer
+  held = @buffers.get(buffer) else fail :unknown_buffer
+  index = held.transfers.find_where(transfer => transfer.device == device) else fail :no_transfer
   @monitor.step += 1
 
-  Transfer { device: name, direction } = entry.transfers.remove(index)
+  direction = @buffers.end_transfer(buffer, index)
+  entry = @buffers.get(buffer) else panic("it was found above")
   if direction.writes {
-    entry.last_writer = name
     if entry.writer() is none { @monitor.mark(:end_write, entry.span) }
   } else if entry.reader() is none {
     @monitor.mark(:end_read, entry.span)
@@ -168,8 +167,7 @@ fn Checker.start(
   if direction is :read { @monitor.mark(:start_read, entry.span) }
 
   // This comes last, so that a report names the device that had the buffer first.
-  edit held = @buffers.get(buffer) else panic("it was found above")
-  held.transfers.push(Transfer { device, direction })
+  @buffers.start_transfer(buffer, Transfer { device, direction })
 }
 
 fn Checker.forget(edit self, buffer: Buffer) {

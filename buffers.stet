@@ -48,13 +48,55 @@ pub type Buffers {
   entries: IdMap<Entry> = IdMap.new(),
   by_start: SortedMap<Int, Id<Entry>> = SortedMap.new(),
 }
+  claim every id: Id<Entry> {
+    every other: Id<Entry> {
+      if id != other and @entries.get(id) is some(a) and @entries.get(other) is some(b) {
+        not a.span.overlaps(b.span)
+      }
+    }
+  }
+  // The index has just the buffers that there are.
+  claim @by_start.is_valid()
+  claim every id: Id<Entry> {
+    if @entries.get(id) is some(entry) {
+      entry.span.start < entry.span.end and @by_start.get(entry.span.start) == id
+    }
+  }
+  claim every item in @by_start.entries() { @entries.get(item.value)?.span.start == item.key }
 
 // A whole buffer, or all of a gap between buffers.
 pub data Region { span: Span, owner: read Entry? }
 
-pub fn Buffers.new() -> Buffers { Buffers {} }
+pub fn Buffers.new() -> Buffers {
+  claim every id: Id<Entry> { result.entry(id) is none }
+
+  Buffers {}
+}
 
 pub fn Buffers.add(edit self, name: Str, span: Span) -> Buffer fails Refusal {
+  claim fails
+    == (span.size() == 0 or any id: Id<Entry> {
+      (old self).entry(id) is some(entry) and entry.span.overlaps(span)
+    })
+
+  claim if fails { identical(self, old self) }
+  claim if succeeds {
+    (old self).entry(result.key()) is none
+      and @entry(result.key()) == Entry { name, span }
+      and result.address == span.start
+      and result.size == span.size()
+      and every id: Id<Entry> { id == result.key() or @entry(id) == (old self).entry(id) }
+  }
+
+  claim if succeeds {
+    every low: Int {
+      every high: Int {
+        @edges_between(low, high)
+          == (old self).edges_between(low, high) + span.edges_between(low, high)
+      }
+    }
+  }
+
   if span.size() == 0 { fail :empty_buffer }
   if @last_starting_by(span.end - 1) is some(other) and other.span.end > span.start {
     fail :overlaps(other.name)
@@ -65,14 +107,61 @@ pub fn Buffers.add(edit self, name: Str, span: Span) -> Buffer fails Refusal {
   Buffer { id, address: span.start, size: span.size() }
 }
 
-pub fn Buffers.get(self, buffer: Buffer) -> edit Entry? {
-  edit entry = try @entries.get(buffer.id)
+pub fn Buffers.get(self, buffer: Buffer) -> read Entry? {
+  entry = try @entries.get(buffer.id)
 
   // Another checker's ids are the same as this one's, and mustn't lead to other bytes.
   if entry.span.start == buffer.address and entry.span.size() == buffer.size { entry } else { none }
 }
 
+pub fn Buffers.start_transfer(edit self, buffer: Buffer, take transfer: Transfer) {
+  claim @only_changed(old self, buffer)
+  claim (old self).entry(buffer.key()) is some(was)
+    and @entry(buffer.key()) is some(now)
+    and now.transfers == was.transfers + [transfer]
+    and now.is_removed == was.is_removed
+
+  @entries.at(buffer.id).transfers.push(transfer)
+}
+
+// Ends the transfer at this index, and returns its direction.
+pub fn Buffers.end_transfer(edit self, buffer: Buffer, index: Size) -> Direction {
+  claim @only_changed(old self, buffer)
+  claim (old self).entry(buffer.key()) is some(was)
+    and @entry(buffer.key()) is some(now)
+    and index < was.transfers.size
+    and result == was.transfers[index].direction
+    and now.transfers == was.transfers.without(index)
+    and now.is_removed == was.is_removed
+
+  edit entry = @entries.at(buffer.id)
+  Transfer { device, direction } = entry.transfers.remove(index)
+  if direction.writes { entry.last_writer = device }
+  direction
+}
+
+pub fn Buffers.mark_removed(edit self, buffer: Buffer) {
+  claim @only_changed(old self, buffer)
+  claim (old self).entry(buffer.key()) is some(was)
+    and @entry(buffer.key()) is some(now)
+    and now.transfers == was.transfers
+    and now.is_removed
+
+  @entries.at(buffer.id).is_removed = true
+}
+
 pub fn Buffers.remove(edit self, buffer: Buffer) -> Entry? {
+  claim result == (old self).entry(buffer.key()) and @entry(buffer.key()) is none
+  claim every id: Id<Entry> { id == buffer.key() or @entry(id) == (old self).entry(id) }
+  claim if result is some(entry) {
+    every low: Int {
+      every high: Int {
+        @edges_between(low, high)
+          == (old self).edges_between(low, high) - entry.span.edges_between(low, high)
+      }
+    }
+  }
+
   entry = try @entries.remove(buffer.id)
   _ = @by_start.remove(entry.span.start)
   entry
@@ -92,6 +181,45 @@ pub fn Buffers.region_at(self, address: Int, memory: Span) -> Region {
 }
 
 fn Buffers.last_starting_by(self, address: Int) -> read Entry? {
+  claim if result is some(last) {
+    last.span.start <= address and any id: Id<Entry> { @entry(id) == last }
+  }
+
+  claim every id: Id<Entry> {
+    if @entry(id) is some(entry) and entry.span.start <= address {
+      result is some(last) and entry.span.start <= last.span.start
+    }
+  }
+
   var earlier = @by_start.iter().at_most(address).descending()
   @entries.at((try earlier.next()).value)
+}
+
+internal spec fn Buffer.key(self) -> Id<Entry> { @id }
+
+pub spec fn Buffers.entry(self, id: Id<Entry>) -> Entry? { @entries.get(id) }
+
+// The number of starts and ends of buffers that are strictly between two addresses.
+pub spec fn Buffers.edges_between(self, low: Int, high: Int) -> Int {
+  @entries.values.sum(entry => entry.span.edges_between(low, high))
+}
+
+// Whether every buffer is where it was, and the others haven't changed at all.
+pub spec fn Buffers.only_changed(self, before: Buffers, buffer: Buffer) -> Bool {
+  @entry(buffer.id)?.span == before.entry(buffer.id)?.span
+    and every id: Id<Entry> { id == buffer.id or @entry(id) == before.entry(id) }
+    and every low: Int {
+      every high: Int { @edges_between(low, high) == before.edges_between(low, high) }
+    }
+}
+
+pub proof fn edges_have_buffers(buffers: Buffers, low: Int, high: Int) {
+  claim buffers.edges_between(low, high) >= 0
+  claim (buffers.edges_between(low, high) > 0) == any id: Id<Entry> {
+    buffers.entry(id) is some(entry) and entry.span.edges_between(low, high) > 0
+  }
+
+  prove every at in 0..buffers.entries.values.size {
+    buffers.entry(buffers.entries.id_at(at)) == buffers.entries.values[at]
+  }
 }

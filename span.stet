@@ -15,3 +15,14 @@ pub inline fn Span.part(self, address: Int, size: Int) -> Span? {
   if not (@start <= address <= @end and 0 <= size <= @end - address) { return none }
   Span { start: address, end: address + size }
 }
+
+pub spec fn Span.has(self, address: Int) -> Bool { @start <= address < @end }
+
+pub spec fn Span.overlaps(self, other: Span) -> Bool {
+  max(@start, other.start) < min(@end, other.end)
+}
+
+// How many of its two ends are strictly between these addresses.
+pub spec fn Span.edges_between(self, low: Int, high: Int) -> Int {
+  Int(low < @start < high) + Int(low < @end < high)
+}
