@@ -6,6 +6,8 @@
 
 pub module
 
+part proofs/bufcheck
+
 import ./buffers { Buffers, Transfer }
 import ./line { Action }
 import ./monitor { Monitor }
@@ -29,6 +31,7 @@ pub type Start = report.Start
 const address_space = Span { start: 0, end: 1 << 56 }
 
 pub type Checker { monitor: Monitor, buffers: Buffers = Buffers.new() }
+  claim counts_edges(@monitor.shadow, @buffers)
 
 // Watches `size` bytes of memory at `address`, with nothing dirty in the cache. It allocates a byte
 // for each line.

@@ -69,6 +69,9 @@ pub data Region { span: Span, owner: read Entry? }
 
 pub fn Buffers.new() -> Buffers {
   claim every id: Id<Entry> { result.entry(id) is none }
+  claim every low: Int {
+    every high: Int { result.edges_between(low, high) == 0 }
+  }
 
   Buffers {}
 }

@@ -323,6 +323,8 @@ pub spec fn Grid.splits(self, address: Int, index: Int) -> Bool {
   @start_of(index) < address < @start_of(index) + @line_size
 }
 
+pub spec fn Shadow.has_masks(self, index: Int) -> Bool { @shared_lines.has(index) }
+
 pub spec fn Shadow.edges_in(self, index: Int) -> Int { @shared_lines.get(index)?.edges else 0 }
 
 // A line as the rules see it, however it's stored.
