@@ -8,8 +8,9 @@ pub module
 
 part proofs/bufcheck
 
+import idmap { Id }
 import ./buffers { Buffers, Transfer }
-import ./line { Action }
+import ./line { Action, Loan }
 import ./monitor { Monitor }
 import ./problem
 import ./refusal
@@ -32,6 +33,7 @@ const address_space = Span { start: 0, end: 1 << 56 }
 
 pub type Checker { monitor: Monitor, buffers: Buffers = Buffers.new() }
   claim counts_edges(@monitor.shadow, @buffers)
+  claim marks_loans(@monitor.shadow, @buffers)
 
 // Watches `size` bytes of memory at `address`, with nothing dirty in the cache. It allocates a byte
 // for each line.
@@ -52,6 +54,7 @@ pub fn Checker.add_buffer(edit self, name: Str, address: Int, size: Int) -> Buff
   buffer = @buffers.add(name, bytes)
   @monitor.shadow.add_edge(bytes.start)
   @monitor.shadow.add_edge(bytes.end)
+  proof shadow.loans_stay(old @monitor.shadow, @monitor.shadow)
   buffer
 }
 
@@ -69,12 +72,14 @@ pub fn Checker.load(edit self, address: Int, size: Int) fails Refusal {
   bytes = @span_of(address, size)
   @monitor.step += 1
   _ = @monitor.apply(:load, bytes, @buffers, () => :load(bytes))
+  proof shadow.loans_after(old @monitor.shadow, @monitor.shadow, :load, bytes)
 }
 
 pub fn Checker.store(edit self, address: Int, size: Int) fails Refusal {
   bytes = @span_of(address, size)
   @monitor.step += 1
   _ = @monitor.apply(:store, bytes, @buffers, () => :store(bytes))
+  proof shadow.loans_after(old @monitor.shadow, @monitor.shadow, :store, bytes)
 }
 
 // Writes back each dirty line that has any of these bytes. The lines stay in the cache.
@@ -82,6 +87,7 @@ pub fn Checker.flush(edit self, address: Int, size: Int) fails Refusal {
   bytes = @span_of(address, size)
   @monitor.step += 1
   was_needed = @monitor.apply(:flush, bytes, @buffers, () => :flush(bytes))
+  proof shadow.loans_after(old @monitor.shadow, @monitor.shadow, :flush, bytes)
   if size > 0 and not was_needed { @monitor.report_needless_flush(bytes, @buffers) }
 }
 
@@ -91,6 +97,7 @@ pub fn Checker.invalidate(edit self, address: Int, size: Int) fails Refusal {
   bytes = @span_of(address, size)
   @monitor.step += 1
   @monitor.mark(:invalidate, bytes)
+  proof shadow.loans_after(old @monitor.shadow, @monitor.shadow, :invalidate, bytes)
 }
 
 // A device starts to read a buffer from memory. Until it finishes, the buffer may only be read.
@@ -129,6 +136,7 @@ pub fn Checker.finish(edit self, device: Str, buffer: Buffer) fails Refusal {
     @monitor.mark(:end_read, entry.span)
   }
 
+  proof finish_keeps_loans(old self, @monitor.shadow, @buffers, buffer, direction)
   if entry.is_removed and entry.transfers.is_empty() { @forget(buffer) }
 }
 
@@ -149,6 +157,8 @@ fn Checker.start(
   offset: Int,
   size: Int,
 ) fails Refusal {
+  proved require direction is :read or (offset == 0 and size == buffer.size)
+
   entry = @buffers.get(buffer) else fail :unknown_buffer
   if entry.is_removed { fail :unknown_buffer }
   if not 0 <= offset <= entry.span.size() { fail :outside_buffer }
@@ -167,16 +177,26 @@ fn Checker.start(
     buffer: entry.name,
   }))
 
+  spec applied = @monitor.shadow
   if direction is :read { @monitor.mark(:start_read, entry.span) }
 
   // This comes last, so that a report names the device that had the buffer first.
   @buffers.start_transfer(buffer, Transfer { device, direction })
+  proof start_keeps_loans(old self, applied, @monitor.shadow, @buffers, buffer, action, bytes)
 }
 
 fn Checker.forget(edit self, buffer: Buffer) {
+  proved require @buffers.entry(buffer.key()) is some(entry) and entry.transfers.is_empty()
+  claim @monitor.step == old @monitor.step and @monitor.reports == old @monitor.reports
+  claim @buffers.entry(buffer.key()) is none
+  claim every id: Id<buffers.Entry> {
+    id == buffer.key() or @buffers.entry(id) == (old @buffers).entry(id)
+  }
+
   entry = @buffers.remove(buffer) else panic("the caller found it")
   @monitor.shadow.remove_edge(entry.span.start)
   @monitor.shadow.remove_edge(entry.span.end)
+  proof removal_keeps_loans(old self, @monitor.shadow, @buffers, buffer, entry.span)
 }
 
 inline fn Checker.span_of(self, address: Int, size: Int) -> Span fails Refusal {

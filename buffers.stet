@@ -1,6 +1,7 @@
 // The driver's buffers, which never overlap.
 import idmap { Id, IdMap }
 import sorted { SortedMap }
+import ./line { Loan }
 import ./refusal { Refusal }
 import ./span { Span }
 
@@ -42,6 +43,10 @@ pub spec fn Entry.is_read(self) -> Bool {
 
 pub spec fn Entry.is_written(self) -> Bool {
   any transfer in @transfers { transfer.direction.writes }
+}
+
+pub spec fn Entry.is_lent(self, loan: Loan) -> Bool {
+  if loan is :reading { @is_read() } else { @is_written() }
 }
 
 pub type Buffers {
@@ -224,5 +229,12 @@ pub proof fn edges_have_buffers(buffers: Buffers, low: Int, high: Int) {
 
   prove every at in 0..buffers.entries.values.size {
     buffers.entry(buffers.entries.id_at(at)) == buffers.entries.values[at]
+  }
+}
+
+// Whether the byte at this address is in a buffer that has a running transfer of this kind.
+pub spec fn Buffers.is_lent(self, loan: Loan, address: Int) -> Bool {
+  any id: Id<Entry> {
+    @entry(id) is some(entry) and entry.span.has(address) and entry.is_lent(loan)
   }
 }

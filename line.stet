@@ -106,3 +106,19 @@ pub spec fn Line.problems(self, action: Action, bytes: Mask) -> [Problem] {
 
   Problem.all.filter(problem => @at_risk(problem, action, bytes) != 0)
 }
+
+// The two ways in which a device can have a byte.
+pub type Loan = reading | writing
+
+pub spec fn Line.lent(self, loan: Loan) -> Mask {
+  if loan is :reading { @reading } else { @writing }
+}
+
+// Whether a byte is lent after an action is done to it.
+pub spec fn is_lent_after(action: Action, loan: Loan, was_lent: Bool) -> Bool {
+  match (action, loan) {
+    (:start_read, :reading) | (:start_write | :start_update, :writing) => true
+    (:end_read, :reading) | (:end_write, :writing) => false
+    else => was_lent
+  }
+}

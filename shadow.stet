@@ -1,7 +1,7 @@
 // The state of every line of memory: a byte each, and masks for the lines that buffers share.
 part proofs/shadow
 
-import ./line { Action, Line, Mask }
+import ./line { Action, Line, Loan, Mask, is_lent_after }
 import ./problem { Problem }
 import ./span { Span }
 import ./state
@@ -43,6 +43,12 @@ pub fn Shadow.new(memory: Span, line_size: Int) -> Shadow {
   claim result.memory == memory and result.line_size == line_size
   claim every index: Int {
     result.line_at(index) == Line {} and result.edges_in(index) == 0
+  }
+
+  claim every loan: Loan {
+    every address: Int { not result.is_lent(loan, address) }
+  } by {
+    unfold result.is_lent(loan, address)
   }
 
   states = List.filled((memory.size() / line_size).round_up(8), u8(0))
@@ -411,4 +417,20 @@ pub spec fn Shadow.needs_flush(self, span: Span) -> Bool {
 // Whether this is `before`, with an action done to a span by the rules.
 pub spec fn Shadow.is_after(self, before: Shadow, action: Action, span: Span) -> Bool {
   @has_same_edges(before) and every index: Int { @follows_rules(before, index, action, span) }
+}
+
+pub spec fn Grid.index_of(self, address: Int) -> Int {
+  opaque
+
+  require @line_size >= 1
+  claim @has(result, address)
+
+  (address - @memory.start).floor_div(@line_size)
+}
+
+// Whether the byte at this address is marked as one that a device has.
+pub spec fn Shadow.is_lent(self, loan: Loan, address: Int) -> Bool {
+  opaque
+  index = @grid().index_of(address)
+  has_bit(@line_at(index).lent(loan), address - @grid().start_of(index))
 }

@@ -2,14 +2,21 @@
 // bufcheck.stet.
 part of bufcheck
 
-import idmap { Id }
-
 spec fn counts_edges(shadow: Shadow, buffers: Buffers) -> Bool {
   every index: Int {
     shadow.edges_in(index) == buffers.edges_between(
       shadow.grid().start_of(index),
       shadow.grid().start_of(index) + shadow.line_size,
     )
+  }
+}
+
+// A byte is marked as being read, or written, just while its buffer has such a transfer.
+spec fn marks_loans(shadow: Shadow, buffers: Buffers) -> Bool {
+  every loan: Loan {
+    every address: Int {
+      shadow.is_lent(loan, address) == buffers.is_lent(loan, address)
+    }
   }
 }
 
@@ -26,4 +33,142 @@ pub proof fn masks_are_for_shared_lines(checker: Checker, index: Int) {
     grid.start_of(index),
     grid.start_of(index) + grid.line_size,
   )
+}
+
+// So a buffer can be lent and taken back without its neighbors.
+proof fn can_lend(checker: Checker, buffer: Buffer, bytes: Span, action: Action) {
+  require checker.buffers.entry(buffer.key())?.span == bytes
+  claim every index: Int { checker.monitor.shadow.can_apply(index, action, bytes) } by {
+    masks_are_for_shared_lines(checker, index)
+  }
+}
+
+proof fn start_keeps_loans(
+  before: Checker,
+  applied: Shadow,
+  now: Shadow,
+  buffers: Buffers,
+  buffer: Buffer,
+  action: Action,
+  bytes: Span,
+) {
+  require buffers.only_changed(before.buffers, buffer),
+    applied.is_after(before.monitor.shadow, action, bytes)
+  require before.buffers.entry(buffer.key()) is some(was)
+    and buffers.entry(buffer.key()) is some(entry)
+    and if action is :device_read {
+      now.is_after(applied, :start_read, entry.span)
+        and entry.is_read()
+        and entry.is_written() == was.is_written()
+    } else {
+      action is :start_write | :start_update
+        and identical(now, applied)
+        and bytes == entry.span
+        and entry.is_written()
+        and entry.is_read() == was.is_read()
+    }
+
+  claim marks_loans(now, buffers)
+
+  if buffers.entry(buffer.key()) is some(entry) {
+    can_lend(before, buffer, entry.span, :start_read)
+    shadow.loans_after(before.monitor.shadow, applied, action, bytes)
+    if action is :device_read { shadow.loans_after(applied, now, :start_read, entry.span) }
+    loans_follow(before.buffers, buffers, buffer, entry.span)
+  }
+}
+
+proof fn finish_keeps_loans(
+  before: Checker,
+  now: Shadow,
+  buffers: Buffers,
+  buffer: Buffer,
+  direction: Direction,
+) {
+  require buffers.only_changed(before.buffers, buffer)
+  require before.buffers.entry(buffer.key()) is some(was)
+    and buffers.entry(buffer.key()) is some(entry)
+    and if direction.writes and not entry.is_written() {
+      now.is_after(before.monitor.shadow, :end_write, entry.span)
+        and entry.is_read() == was.is_read()
+    } else if not direction.writes and not entry.is_read() {
+      now.is_after(before.monitor.shadow, :end_read, entry.span)
+        and entry.is_written() == was.is_written()
+    } else {
+      identical(now, before.monitor.shadow)
+        and entry.is_read() == was.is_read()
+        and entry.is_written() == was.is_written()
+    }
+
+  claim marks_loans(now, buffers)
+
+  if buffers.entry(buffer.key()) is some(entry) {
+    can_lend(before, buffer, entry.span, :end_read)
+    if direction.writes and not entry.is_written() {
+      shadow.loans_after(before.monitor.shadow, now, :end_write, entry.span)
+    }
+
+    if not direction.writes and not entry.is_read() {
+      shadow.loans_after(before.monitor.shadow, now, :end_read, entry.span)
+    }
+
+    loans_follow(before.buffers, buffers, buffer, entry.span)
+  }
+}
+
+// As buffers don't overlap, a byte's loans are those of the one buffer that it's in.
+proof fn loans_follow(before: Buffers, now: Buffers, buffer: Buffer, bytes: Span) {
+  require now.only_changed(before, buffer), now.entry(buffer.key())?.span == bytes
+  claim every loan: Loan {
+    every address: Int {
+      if bytes.has(address) {
+        now.entry(buffer.key())?.is_lent(loan) == now.is_lent(loan, address)
+          and before.entry(buffer.key())?.is_lent(loan) == before.is_lent(loan, address)
+      } else {
+        now.is_lent(loan, address) == before.is_lent(loan, address)
+      }
+    }
+  }
+}
+
+// A line only loses its masks with the last buffer in it, and no device has that one.
+proof fn removal_keeps_loans(
+  before: Checker,
+  now: Shadow,
+  rest: Buffers,
+  buffer: Buffer,
+  bytes: Span,
+) {
+  spec was = before.monitor.shadow
+  spec grid = was.grid()
+
+  require before.buffers.entry(buffer.key()) is some(entry)
+    and entry.span == bytes
+    and entry.transfers.is_empty()
+  require rest.entry(buffer.key()) is none,
+    every id: Id<buffers.Entry> {
+      id == buffer.key() or rest.entry(id) == before.buffers.entry(id)
+    }
+
+  require now.grid() == grid, counts_edges(now, rest)
+  require every index: Int {
+    now.line_at(index) == was.line_at(index)
+      or ((grid.splits(bytes.start, index) or grid.splits(bytes.end, index))
+        and now.edges_in(index) == 0
+        and now.line_at(index) == now.kept(index, was.line_at(index)))
+  }
+
+  claim marks_loans(now, rest)
+
+  prove every index: Int {
+    if (grid.splits(bytes.start, index) or grid.splits(bytes.end, index))
+        and now.edges_in(index) == 0 {
+      was.is_free(index)
+    }
+  } by {
+    buffers.edges_have_buffers(rest, grid.start_of(index), grid.start_of(index) + grid.line_size)
+    shadow.line_is_free(was, index)
+  }
+
+  shadow.loans_stay(was, now)
 }
