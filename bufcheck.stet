@@ -6,12 +6,12 @@
 
 pub module
 
-part proofs/bufcheck
+part claims, proofs/bufcheck
 
 import idmap { Id }
 import ./buffers { Buffers, Transfer }
-import ./line { Action, Loan }
-import ./monitor { Monitor }
+import ./line { Action, Line, Loan }
+import ./monitor { Monitor, has_report }
 import ./problem
 import ./refusal
 import ./report
@@ -34,10 +34,33 @@ const address_space = Span { start: 0, end: 1 << 56 }
 pub type Checker { monitor: Monitor, buffers: Buffers = Buffers.new() }
   claim counts_edges(@monitor.shadow, @buffers)
   claim marks_loans(@monitor.shadow, @buffers)
+  claim every step: Int {
+    every problem: Problem {
+      step <= @monitor.step or not has_report(@monitor.reports, step, problem)
+    }
+  }
+  // A call that's refused changes nothing.
+  claim every method except [take_reports, forget] {
+    if fails { identical(self, old self) }
+  }
+  // Only `take_reports` loses a report.
+  claim every method except [take_reports] {
+    every step: Int {
+      every problem: Problem {
+        has_report(@monitor.reports, step, problem)
+          or not has_report(old @monitor.reports, step, problem)
+      }
+    }
+  }
 
 // Watches `size` bytes of memory at `address`, with nothing dirty in the cache. It allocates a byte
 // for each line.
 pub fn Checker.new(address: Int, size: Int, line_size: Int = 64) -> Checker fails Refusal {
+  claim if succeeds {
+    every index: Int { result.lines().line_at(index) == Line {} }
+      and every buffer: Buffer { result.entry(buffer) is none }
+  }
+
   if not (1 <= line_size <= shadow.max_line_size and line_size.is_power_of_two()) {
     fail :bad_line_size
   }
@@ -50,6 +73,16 @@ pub fn Checker.new(address: Int, size: Int, line_size: Int = 64) -> Checker fail
 // Names some bytes that can be handed to devices. Add a buffer before you store in it: in a line
 // that it shares, an earlier store may have been to any of the bytes.
 pub fn Checker.add_buffer(edit self, name: Str, address: Int, size: Int) -> Buffer fails Refusal {
+  claim every index: Int { @lines().line_at(index) == (old self).lines().line_at(index) }
+  claim if succeeds {
+    result.address == address
+      and result.size == size
+      and (old self).entry(result) is none
+      and @entry(result) is some(entry)
+      and entry.transfers.is_empty()
+      and @only_changed(old self, result)
+  }
+
   bytes = @span_of(address, size)
   buffer = @buffers.add(name, bytes)
   @monitor.shadow.add_edge(bytes.start)
@@ -61,14 +94,23 @@ pub fn Checker.add_buffer(edit self, name: Str, address: Int, size: Int) -> Buff
 // Frees a buffer's bytes for another buffer. What the cache may hold of them isn't forgotten.
 // If a device still has the buffer, that's reported, and it stays until its transfers finish.
 pub fn Checker.remove_buffer(edit self, buffer: Buffer) fails Refusal {
+  claim succeeds == (old self).can_start(buffer, 0, 0)
+  claim if succeeds { @has_removed(old self, buffer) }
+
   entry = @buffers.get(buffer) else fail :unknown_buffer
   if entry.is_removed { fail :unknown_buffer }
   @monitor.step += 1
   @monitor.report_removal(entry)
+  proof shadow.lines_are_kept(@monitor.shadow)
   if entry.transfers.is_empty() { @forget(buffer) } else { @buffers.mark_removed(buffer) }
 }
 
 pub fn Checker.load(edit self, address: Int, size: Int) fails Refusal {
+  claim succeeds == (old self).has_bytes(address, size)
+  claim if succeeds {
+    @has_watched(old self, :load, Span { start: address, end: address + size })
+  }
+
   bytes = @span_of(address, size)
   @monitor.step += 1
   _ = @monitor.apply(:load, bytes, @buffers, () => :load(bytes))
@@ -76,6 +118,11 @@ pub fn Checker.load(edit self, address: Int, size: Int) fails Refusal {
 }
 
 pub fn Checker.store(edit self, address: Int, size: Int) fails Refusal {
+  claim succeeds == (old self).has_bytes(address, size)
+  claim if succeeds {
+    @has_watched(old self, :store, Span { start: address, end: address + size })
+  }
+
   bytes = @span_of(address, size)
   @monitor.step += 1
   _ = @monitor.apply(:store, bytes, @buffers, () => :store(bytes))
@@ -84,6 +131,11 @@ pub fn Checker.store(edit self, address: Int, size: Int) fails Refusal {
 
 // Writes back each dirty line that has any of these bytes. The lines stay in the cache.
 pub fn Checker.flush(edit self, address: Int, size: Int) fails Refusal {
+  claim succeeds == (old self).has_bytes(address, size)
+  claim if succeeds {
+    @has_watched(old self, :flush, Span { start: address, end: address + size })
+  }
+
   bytes = @span_of(address, size)
   @monitor.step += 1
   was_needed = @monitor.apply(:flush, bytes, @buffers, () => :flush(bytes))
@@ -94,6 +146,11 @@ pub fn Checker.flush(edit self, address: Int, size: Int) fails Refusal {
 // Drops each line that has any of these bytes, without writing it back. That's no mistake in
 // itself, but it's reported if someone later reads a store that it discarded.
 pub fn Checker.invalidate(edit self, address: Int, size: Int) fails Refusal {
+  claim succeeds == (old self).has_bytes(address, size)
+  claim if succeeds {
+    @has_watched(old self, :invalidate, Span { start: address, end: address + size })
+  }
+
   bytes = @span_of(address, size)
   @monitor.step += 1
   @monitor.mark(:invalidate, bytes)
@@ -102,28 +159,49 @@ pub fn Checker.invalidate(edit self, address: Int, size: Int) fails Refusal {
 
 // A device starts to read a buffer from memory. Until it finishes, the buffer may only be read.
 pub fn Checker.start_read(edit self, device: Str, buffer: Buffer) fails Refusal {
+  claim succeeds == (old self).can_start(buffer, 0, buffer.size)
+  claim if succeeds {
+    @has_started(old self, device, :read, buffer, 0, buffer.size)
+  }
+
   @start(device, :read, buffer, 0, buffer.size)
 }
 
 // The same, but only the `size` bytes at `offset` in the buffer have to have been flushed.
 pub fn Checker.start_read_part(edit self, device: Str, buffer: Buffer, offset: Int, size: Int)
     fails Refusal {
+  claim succeeds == (old self).can_start(buffer, offset, size)
+  claim if succeeds { @has_started(old self, device, :read, buffer, offset, size) }
+
   @start(device, :read, buffer, offset, size)
 }
 
 // A device starts to write a buffer in memory. Until it finishes, nobody may touch the buffer.
 pub fn Checker.start_write(edit self, device: Str, buffer: Buffer) fails Refusal {
+  claim succeeds == (old self).can_start(buffer, 0, buffer.size)
+  claim if succeeds {
+    @has_started(old self, device, :write, buffer, 0, buffer.size)
+  }
+
   @start(device, :write, buffer, 0, buffer.size)
 }
 
 // A device starts to read a buffer and write it in place, so the rules for both apply.
 pub fn Checker.start_update(edit self, device: Str, buffer: Buffer) fails Refusal {
+  claim succeeds == (old self).can_start(buffer, 0, buffer.size)
+  claim if succeeds {
+    @has_started(old self, device, :update, buffer, 0, buffer.size)
+  }
+
   @start(device, :update, buffer, 0, buffer.size)
 }
 
 // Ends the device's oldest transfer of the buffer. Call it when the driver learns of the end, and
 // not when the device happens to get there, or a missing wait could go unseen.
 pub fn Checker.finish(edit self, device: Str, buffer: Buffer) fails Refusal {
+  claim succeeds == (old self).transfers(buffer).any(transfer => transfer.device == device)
+  claim if succeeds { @has_finished(old self, device, buffer) }
+
   held = @buffers.get(buffer) else fail :unknown_buffer
   index = held.transfers.find_where(transfer => transfer.device == device) else fail :no_transfer
   @monitor.step += 1
@@ -136,7 +214,13 @@ pub fn Checker.finish(edit self, device: Str, buffer: Buffer) fails Refusal {
     @monitor.mark(:end_read, entry.span)
   }
 
-  proof finish_keeps_loans(old self, @monitor.shadow, @buffers, buffer, direction)
+  proof {
+    finish_keeps_loans(old self, @monitor.shadow, @buffers, buffer, direction)
+    shadow.lines_are_kept(@monitor.shadow)
+    can_lend(old self, buffer, entry.span, if direction.writes { :end_write } else { :end_read })
+    prove @has_finished(old self, device, buffer)
+  }
+
   if entry.is_removed and entry.transfers.is_empty() { @forget(buffer) }
 }
 
@@ -144,7 +228,12 @@ pub fn Checker.finish(edit self, device: Str, buffer: Buffer) fails Refusal {
 pub fn Checker.reports(self) -> [Report] { @monitor.reports }
 
 // Returns the reports so far, oldest first, and forgets them.
-pub fn Checker.take_reports(edit self) -> List<Report> { replace(edit @monitor.reports, []) }
+pub fn Checker.take_reports(edit self) -> List<Report> {
+  claim result == (old self).reports() and @reports().is_empty()
+  claim identical(@lines(), (old self).lines()) and identical(@buffers, old @buffers)
+
+  replace(edit @monitor.reports, [])
+}
 
 // The number of lines that have byte masks.
 pub fn Checker.masked_lines(self) -> Size { @monitor.shadow.masked_lines() }
@@ -158,6 +247,10 @@ fn Checker.start(
   size: Int,
 ) fails Refusal {
   proved require direction is :read or (offset == 0 and size == buffer.size)
+  claim succeeds == (old self).can_start(buffer, offset, size)
+  claim if succeeds {
+    @has_started(old self, device, direction, buffer, offset, size)
+  }
 
   entry = @buffers.get(buffer) else fail :unknown_buffer
   if entry.is_removed { fail :unknown_buffer }
@@ -178,16 +271,34 @@ fn Checker.start(
   }))
 
   spec applied = @monitor.shadow
+  spec whole = entry.span
   if direction is :read { @monitor.mark(:start_read, entry.span) }
 
   // This comes last, so that a report names the device that had the buffer first.
   @buffers.start_transfer(buffer, Transfer { device, direction })
-  proof start_keeps_loans(old self, applied, @monitor.shadow, @buffers, buffer, action, bytes)
+  proof {
+    start_keeps_loans(old self, applied, @monitor.shadow, @buffers, buffer, action, bytes)
+    can_lend(old self, buffer, whole, lent_by(direction))
+    if direction is :read {
+      shadow.read_then(old @monitor.shadow, applied, @monitor.shadow, bytes, :start_read, whole)
+    }
+
+    prove action == checked_as(direction)
+    prove @monitor.shadow.is_after(old @monitor.shadow, lent_by(direction), whole)
+    prove @has_applied(old self, lent_by(direction), whole)
+    prove @has_found(old self, checked_as(direction), bytes)
+    prove @only_changed(old self, buffer)
+  }
 }
 
 fn Checker.forget(edit self, buffer: Buffer) {
   proved require @buffers.entry(buffer.key()) is some(entry) and entry.transfers.is_empty()
   claim @monitor.step == old @monitor.step and @monitor.reports == old @monitor.reports
+  claim @lines().grid() == (old self).lines().grid()
+  claim every index: Int {
+    @lines().line_at(index) == @lines().kept(index, (old self).lines().line_at(index))
+  }
+
   claim @buffers.entry(buffer.key()) is none
   claim every id: Id<buffers.Entry> {
     id == buffer.key() or @buffers.entry(id) == (old @buffers).entry(id)
@@ -195,7 +306,9 @@ fn Checker.forget(edit self, buffer: Buffer) {
 
   entry = @buffers.remove(buffer) else panic("the caller found it")
   @monitor.shadow.remove_edge(entry.span.start)
+  proof shadow.lines_are_kept(@monitor.shadow)
   @monitor.shadow.remove_edge(entry.span.end)
+  proof shadow.lines_are_kept(old @monitor.shadow)
   proof removal_keeps_loans(old self, @monitor.shadow, @buffers, buffer, entry.span)
 }
 

@@ -259,3 +259,32 @@ proof fn one_line(grid: Grid, address: Int, index: Int, other: Int) {
   require grid.has(index, address), grid.has(other, address)
   claim index == other
 }
+
+// A line that has no masks loses nothing by being packed again.
+pub proof fn lines_are_kept(shadow: Shadow) {
+  claim every index: Int {
+    shadow.kept(index, shadow.line_at(index)) == shadow.line_at(index)
+  } by {
+    repacks(shadow.states.get(index) else 0, byte_mask(0, shadow.line_size))
+  }
+}
+
+proof fn repacks(bits: u8, whole: Mask) {
+  claim state.unpack(state.pack(state.unpack(bits, whole)), whole) == state.unpack(bits, whole)
+}
+
+// A device's read leaves the lines as they were, so the next action finds them that way.
+pub proof fn read_then(
+  before: Shadow,
+  applied: Shadow,
+  now: Shadow,
+  moved: Span,
+  action: Action,
+  span: Span,
+) {
+  require applied.is_after(before, :device_read, moved), now.is_after(applied, action, span)
+  claim now.is_after(before, action, span)
+
+  lines_are_kept(before)
+  prove every index: Int { applied.line_at(index) == before.line_at(index) }
+}

@@ -1,0 +1,137 @@
+// The words that the claims in bufcheck.stet use. Together they say which action each call does
+// to each line, with which bytes, and what it reports.
+part of bufcheck
+
+internal spec fn Checker.lines(self) -> Shadow { @monitor.shadow }
+
+internal spec fn Checker.entry(self, buffer: Buffer) -> buffers.Entry? { @buffers.get(buffer) }
+
+// The buffer's running transfers, oldest first.
+internal spec fn Checker.transfers(self, buffer: Buffer) -> [Transfer] {
+  if @entry(buffer) is some(entry) { entry.transfers } else { [] }
+}
+
+// Whether the latest step has a report of this problem.
+internal spec fn Checker.has_reported(self, problem: Problem) -> Bool {
+  has_report(@reports(), @monitor.step, problem)
+}
+
+internal spec fn Checker.has_bytes(self, address: Int, size: Int) -> Bool {
+  size >= 0 and @lines().memory.start <= address and address + size <= @lines().memory.end
+}
+
+internal spec fn Checker.can_start(self, buffer: Buffer, offset: Int, size: Int) -> Bool {
+  @entry(buffer) is some(entry)
+    and not entry.is_removed
+    and offset >= 0
+    and size >= 0
+    and offset + size <= buffer.size
+}
+
+spec fn Checker.is_next_step(self, before: Checker) -> Bool {
+  @monitor.step == before.monitor.step + 1 and @lines().grid() == before.lines().grid()
+}
+
+spec fn Checker.only_changed(self, before: Checker, buffer: Buffer) -> Bool {
+  @lines().grid() == before.lines().grid() and every id: Id<buffers.Entry> {
+    id == buffer.key() or @buffers.entry(id) == before.buffers.entry(id)
+  }
+}
+
+internal spec fn Checker.has_applied(self, before: Checker, action: Action, bytes: Span) -> Bool {
+  every index: Int {
+    @lines().line_at(index) == before.lines().line_after(index, action, bytes)
+  }
+}
+
+internal spec fn Checker.has_found(self, before: Checker, action: Action, bytes: Span) -> Bool {
+  every problem: Problem {
+    @has_reported(problem) == before.lines().finds(problem, action, bytes)
+  }
+}
+
+// After a load, a store, a flush or an invalidation.
+spec fn Checker.has_watched(self, before: Checker, action: Action, bytes: Span) -> Bool {
+  is_needless = action is :flush and bytes.size() > 0 and not before.lines().needs_flush(bytes)
+  @is_next_step(before)
+    and identical(@buffers, before.buffers)
+    and @has_applied(before, action, bytes)
+    and every problem: Problem {
+      @has_reported(problem)
+        == (before.lines().finds(problem, action, bytes)
+          or (problem is :needless_flush and is_needless))
+    }
+}
+
+// A read is checked for the bytes that it moves, and then holds the whole buffer.
+internal spec fn checked_as(direction: Direction) -> Action {
+  if direction is :read { :device_read } else { lent_by(direction) }
+}
+
+internal spec fn lent_by(direction: Direction) -> Action {
+  match direction {
+    :read => :start_read
+    :write => :start_write
+    :update => :start_update
+  }
+}
+
+spec fn Checker.has_started(
+  self,
+  before: Checker,
+  device: Str,
+  direction: Direction,
+  buffer: Buffer,
+  offset: Int,
+  size: Int,
+) -> Bool {
+  require before.can_start(buffer, offset, size)
+
+  entry = before.entry(buffer) else return false
+  moved = entry.span.part(entry.span.start + offset, size) else return false
+  @is_next_step(before)
+    and @only_changed(before, buffer)
+    and @transfers(buffer) == entry.transfers + [Transfer { device, direction }]
+    and @has_applied(before, lent_by(direction), entry.span)
+    and @has_found(before, checked_as(direction), moved)
+}
+
+// The device's oldest transfer ends. The lines only hear of it if it was the last of its kind.
+spec fn Checker.has_finished(self, before: Checker, device: Str, buffer: Buffer) -> Bool {
+  entry = before.entry(buffer) else return false
+  oldest = entry.transfers.find_where(transfer => transfer.device == device) else return false
+  writes = entry.transfers[oldest].direction.writes
+  is_last = not any transfer in @transfers(buffer) { transfer.direction.writes == writes }
+  ending: Action = if writes { :end_write } else { :end_read }
+  @is_next_step(before)
+    and @only_changed(before, buffer)
+    and @transfers(buffer) == entry.transfers.without(oldest)
+    and every index: Int {
+      @lines().line_at(index) == @lines().kept(
+        index,
+        if is_last {
+          before.lines().line_after(index, ending, entry.span)
+        } else {
+          before.lines().line_at(index)
+        },
+      )
+    }
+    and every problem: Problem { not @has_reported(problem) }
+}
+
+// The buffer's transfers go on, and a line may lose its masks.
+spec fn Checker.has_removed(self, before: Checker, buffer: Buffer) -> Bool {
+  entry = before.entry(buffer) else return false
+  @is_next_step(before)
+    and @only_changed(before, buffer)
+    and @transfers(buffer) == entry.transfers
+    and not @can_start(buffer, 0, 0)
+    and every index: Int {
+      @lines().line_at(index) == @lines().kept(index, before.lines().line_at(index))
+    }
+    and every problem: Problem {
+      @has_reported(problem)
+        == ((problem is :touched_while_written and entry.is_written())
+          or (problem is :changed_while_read and entry.is_read()))
+    }
+}
