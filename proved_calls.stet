@@ -1,0 +1,103 @@
+// Laws about a whole Checker, which hold for any calls of its public methods. This file is only
+// here for its proofs, and the package's users can't import it.
+import ./bufcheck { Buffer, Checker, Direction, Problem, Span }
+import ./shadow
+
+pub type Call =
+  | add_buffer(Text, Int, Int)
+  | remove_buffer(Buffer)
+  | load(Span)
+  | store(Span)
+  | flush(Span)
+  | invalidate(Span)
+  | start(Text, Direction, Buffer)
+  | start_read_part(Text, Buffer, Int, Int)
+  | finish(Text, Buffer)
+  | take_reports
+
+// Returns false if the call was refused.
+pub inline fn make(edit checker: Checker, call: Call) -> Bool {
+  {
+    match call {
+      :add_buffer(name, address, size) => _ = checker.add_buffer(name, address, size)
+      :remove_buffer(buffer) => checker.remove_buffer(buffer)
+      :load(bytes) => checker.load(bytes.start, bytes.size())
+      :store(bytes) => checker.store(bytes.start, bytes.size())
+      :flush(bytes) => checker.flush(bytes.start, bytes.size())
+      :invalidate(bytes) => checker.invalidate(bytes.start, bytes.size())
+      :start(device, :read, buffer) => checker.start_read(device, buffer)
+      :start(device, :write, buffer) => checker.start_write(device, buffer)
+      :start(device, :update, buffer) => checker.start_update(device, buffer)
+      :start_read_part(device, buffer, offset, size) =>
+        checker.start_read_part(device, buffer, offset, size)
+      :finish(device, buffer) => checker.finish(device, buffer)
+      :take_reports => _ = checker.take_reports()
+    }
+  } catch _ {
+    return false
+  }
+
+  true
+}
+
+// Lets a device start to write a buffer, and makes any calls but that device's `finish` of it,
+// mistakes included. Returns whether one more call, if it touches the buffer, is reported or
+// refused.
+pub fn touch_while_written(
+  take checker: Checker,
+  writer: Str,
+  is_update: Bool,
+  buffer: Buffer,
+  calls: [Call],
+  touch: Call,
+) -> ProofOnly<Bool> {
+  claim result
+
+  if not make(edit checker, :start(writer, if is_update { :update } else { :write }, buffer)) {
+    return proof_only(true)
+  }
+
+  for call in calls {
+    invariant is_writing(checker, writer, buffer)
+
+    if call is :finish(device, finished) and device == writer and finished == buffer { continue }
+    keep_writing(edit checker, call, writer, buffer)
+  }
+
+  touch_buffer(edit checker, touch, buffer)
+}
+
+spec fn touches(call: Call, buffer: Buffer) -> Bool {
+  match call {
+    :load(bytes) | :store(bytes) =>
+      max(bytes.start, buffer.address) < min(bytes.end, buffer.address + buffer.size)
+    :start(_, _, other) | :remove_buffer(other) => other == buffer
+    :start_read_part(_, other, _, size) => other == buffer and size > 0
+    :add_buffer(_, _, _) | :flush(_) | :invalidate(_) | :finish(_, _) | :take_reports => false
+  }
+}
+
+spec fn is_writing(checker: Checker, device: Str, buffer: Buffer) -> Bool {
+  any transfer in checker.transfers(buffer) {
+    transfer.device == device and transfer.direction.writes
+  }
+}
+
+fn keep_writing(edit checker: Checker, call: Call, _writer: Str, _buffer: Buffer) {
+  proved require is_writing(checker, _writer, _buffer)
+  proved require not (call is :finish(device, buffer) and device == _writer and buffer == _buffer)
+  claim is_writing(checker, _writer, _buffer)
+
+  _ = make(edit checker, call)
+}
+
+fn touch_buffer(edit checker: Checker, call: Call, _buffer: Buffer) -> ProofOnly<Bool> {
+  proved require checker.entry(_buffer) is some(entry) and entry.is_written()
+  claim result
+
+  proof bufcheck.touches_are_found(checker, _buffer)
+  was_made = make(edit checker, call)
+  proof_only(
+    not (was_made and touches(call, _buffer)) or checker.has_reported(:touched_while_written)
+  )
+}
