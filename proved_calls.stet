@@ -1,6 +1,7 @@
 // Laws about a whole Checker, which hold for any calls of its public methods. This file is only
 // here for its proofs, and the package's users can't import it.
 import ./bufcheck { Buffer, Checker, Direction, Problem, Span }
+import ./line { Action }
 import ./shadow
 
 pub type Call =
@@ -38,6 +39,116 @@ pub inline fn make(edit checker: Checker, call: Call) -> Bool {
   }
 
   true
+}
+
+pub spec data Access { action: Action, bytes: Span }
+
+const nothing = Span { start: 0, end: 0 }
+
+pub spec fn span_of(checker: Checker, buffer: Buffer) -> Span {
+  checker.entry(buffer)?.span else nothing
+}
+
+// What a call does to the lines, going by the buffers and transfers before and after it.
+pub spec fn effect(before: Checker, after: Checker, call: Call) -> Access {
+  match call {
+    :load(bytes) => Access { action: :load, bytes }
+    :store(bytes) => Access { action: :store, bytes }
+    :flush(bytes) => Access { action: :flush, bytes }
+    :invalidate(bytes) => Access { action: :invalidate, bytes }
+    :start(_, direction, buffer) => Access {
+      action: bufcheck.lent_by(direction),
+      bytes: span_of(before, buffer),
+    }
+    :start_read_part(_, buffer, _, _) => Access {
+      action: :start_read,
+      bytes: span_of(before, buffer),
+    }
+    :finish(_, buffer) if has(before, buffer, true) and not has(after, buffer, true) => Access {
+      action: :end_write,
+      bytes: span_of(before, buffer),
+    }
+    :finish(_, buffer) if has(before, buffer, false) and not has(after, buffer, false) => Access {
+      action: :end_read,
+      bytes: span_of(before, buffer),
+    }
+    :finish(_, _) | :add_buffer(_, _, _) | :remove_buffer(_) | :take_reports => Access {
+      action: :load,
+      bytes: nothing,
+    }
+  }
+}
+
+spec fn has(checker: Checker, buffer: Buffer, writes: Bool) -> Bool {
+  any transfer in checker.transfers(buffer) { transfer.direction.writes == writes }
+}
+
+// What a call is checked for.
+pub spec fn access(before: Checker, call: Call) -> Access {
+  match call {
+    :load(bytes) => Access { action: :load, bytes }
+    :store(bytes) => Access { action: :store, bytes }
+    :start(_, direction, buffer) => Access {
+      action: bufcheck.checked_as(direction),
+      bytes: span_of(before, buffer),
+    }
+    :start_read_part(_, buffer, offset, size) => {
+      whole = span_of(before, buffer)
+      Access {
+        action: :device_read,
+        bytes: if 0 <= offset <= whole.size() {
+          whole.part(whole.start + offset, size) else nothing
+        } else {
+          nothing
+        },
+      }
+    }
+    else => Access { action: :load, bytes: nothing }
+  }
+}
+
+// Says in one way, for every kind of call, what bufcheck.stet claims that it does.
+pub spec fn has_followed(before: Checker, now: Checker, call: Call) -> Bool {
+  done = effect(before, now, call)
+  checked = access(before, call)
+  now.lines().grid() == before.lines().grid()
+    and every index: Int {
+      now.lines().line_at(index)
+        == now.lines().kept(index, before.lines().line_after(index, done.action, done.bytes))
+    }
+    and every problem: Problem {
+      now.has_reported(problem) or not before.lines().finds(problem, checked.action, checked.bytes)
+    }
+    and not (call is :flush(bytes)
+      and now.has_reported(:needless_flush)
+      and before.lines().needs_flush(bytes))
+}
+
+pub fn follow(edit checker: Checker, call: Call) -> Bool {
+  claim if result {
+    has_followed(old checker, checker, call)
+  } else {
+    identical(checker, old checker)
+  }
+
+  was_made = make(edit checker, call)
+  proof if was_made {
+    before = old checker
+    done = effect(before, checker, call)
+    checked = access(before, call)
+    shadow.lines_are_kept(checker.lines())
+    prove every index: Int {
+      checker.lines().line_at(index)
+        == checker.lines().kept(index, before.lines().line_after(index, done.action, done.bytes))
+    }
+
+    prove every problem: Problem {
+      checker.has_reported(problem)
+        or not before.lines().finds(problem, checked.action, checked.bytes)
+    }
+  }
+
+  was_made
 }
 
 // Lets a device start to write a buffer, and makes any calls but that device's `finish` of it,

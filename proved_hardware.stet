@@ -27,7 +27,7 @@ pub type Event =
   | lose_masks(Mask)
 
 // It knows none of the rules.
-data Hardware {
+pub data Hardware {
   // What the bytes would be if there were no cache.
   newest: Values,
   memory: Values,
@@ -60,7 +60,7 @@ inline fn Hardware.after_device_writes(self, bytes: Mask, values: Values) -> Har
   }
 }
 
-inline fn Hardware.after(self, event: Event) -> Hardware {
+pub inline fn Hardware.after(self, event: Event) -> Hardware {
   match event {
     :load(_) | :fetch => Hardware { ..self, cached: @view(), is_cached: true }
     // A store of no bytes doesn't reach the cache.
@@ -85,7 +85,7 @@ inline fn Hardware.after(self, event: Event) -> Hardware {
   }
 }
 
-inline fn Hardware.reads_old_byte(self, event: Event) -> Bool {
+pub inline fn Hardware.reads_old_byte(self, event: Event) -> Bool {
   match event {
     :load(bytes) => (@view() ^ @newest) & bytes != 0
     :start_update(bytes, _) => (@memory ^ @newest) & bytes != 0
@@ -94,7 +94,7 @@ inline fn Hardware.reads_old_byte(self, event: Event) -> Bool {
   }
 }
 
-inline fn is_error(line: Line, event: Event) -> Bool {
+pub inline fn is_error(line: Line, event: Event) -> Bool {
   match event {
     :load(bytes) => has_error(line, :load, bytes)
     :store(bytes, _) => has_error(line, :store, bytes)
@@ -106,7 +106,7 @@ inline fn is_error(line: Line, event: Event) -> Bool {
 }
 
 // Returns the checker's line after the event.
-inline fn watch(line: Line, event: Event) -> Line {
+pub inline fn watch(line: Line, event: Event) -> Line {
   match event {
     :load(bytes) => line.after(:load, bytes)
     :store(bytes, _) => line.after(:store, bytes)
@@ -127,7 +127,7 @@ inline fn watch(line: Line, event: Event) -> Line {
 }
 
 // What the checker's line means for the hardware's, as long as there has been no error.
-inline fn describes(line: Line, real: Hardware) -> Bool {
+pub inline fn describes(line: Line, real: Hardware) -> Bool {
   written = line.stale | line.writing
   (real.view() ^ real.newest) & ~(written | line.discarded) == 0
     and (real.memory ^ real.newest) & ~(line.dirty | line.discarded) == 0
@@ -148,7 +148,7 @@ inline fn is_safe(line: Line, real: Hardware, event: Event) -> Bool {
     or (describes(watch(line, event), real.after(event)) and not real.reads_old_byte(event))
 }
 
-proof fn every_event_is_safe(line: Line, real: Hardware, event: Event) {
+pub proof fn every_event_is_safe(line: Line, real: Hardware, event: Event) {
   require describes(line, real)
   claim is_safe(line, real, event)
 

@@ -192,3 +192,19 @@ internal proof fn touches_are_found(checker: Checker, buffer: Buffer) {
     }
   }
 }
+
+// So only a write that has started can end, as the laws for one line assume.
+internal proof fn writes_are_marked(checker: Checker, buffer: Buffer, index: Int) {
+  claim if checker.entry(buffer) is some(entry) and entry.is_written() {
+    checker.lines().grid().bytes_in(entry.span, index) & ~checker.lines().line_at(index).writing
+      == 0
+  }
+
+  if checker.entry(buffer) is some(entry) and entry.is_written() {
+    prove every address in entry.span.start..entry.span.end {
+      checker.buffers.is_lent(:writing, address)
+    }
+
+    shadow.span_is_lent(checker.lines(), :writing, entry.span, index)
+  }
+}
