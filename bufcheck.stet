@@ -73,14 +73,9 @@ pub fn Checker.new(address: Int, size: Int, line_size: Int = 64) -> Checker fail
 // Names some bytes that can be handed to devices. Add a buffer before you store in it: in a line
 // that it shares, an earlier store may have been to any of the bytes.
 pub fn Checker.add_buffer(edit self, name: Str, address: Int, size: Int) -> Buffer fails Refusal {
-  claim every index: Int { @lines().line_at(index) == (old self).lines().line_at(index) }
+  claim succeeds == (old self).can_add(address, size)
   claim if succeeds {
-    result.address == address
-      and result.size == size
-      and (old self).entry(result) is none
-      and @entry(result) is some(entry)
-      and entry.transfers.is_empty()
-      and @only_changed(old self, result)
+    result.address == address and result.size == size and @has_added(old self, result)
   }
 
   bytes = @span_of(address, size)

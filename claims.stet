@@ -28,6 +28,13 @@ internal spec fn Checker.can_start(self, buffer: Buffer, offset: Int, size: Int)
     and offset + size <= buffer.size
 }
 
+spec fn Checker.can_add(self, address: Int, size: Int) -> Bool {
+  size > 0 and @has_bytes(address, size) and not any id: Id<buffers.Entry> {
+    @buffers.entry(id) is some(entry)
+      and entry.span.overlaps(Span { start: address, end: address + size })
+  }
+}
+
 spec fn Checker.is_next_step(self, before: Checker) -> Bool {
   @monitor.step == before.monitor.step + 1 and @lines().grid() == before.lines().grid()
 }
@@ -76,7 +83,7 @@ internal spec fn lent_by(direction: Direction) -> Action {
   }
 }
 
-spec fn Checker.has_started(
+internal spec fn Checker.has_started(
   self,
   before: Checker,
   device: Str,
@@ -92,12 +99,13 @@ spec fn Checker.has_started(
   @is_next_step(before)
     and @only_changed(before, buffer)
     and @transfers(buffer) == entry.transfers + [Transfer { device, direction }]
+    and @can_start(buffer, 0, 0)
     and @has_applied(before, lent_by(direction), entry.span)
     and @has_found(before, checked_as(direction), moved)
 }
 
 // The device's oldest transfer ends. The lines only hear of it if it was the last of its kind.
-spec fn Checker.has_finished(self, before: Checker, device: Str, buffer: Buffer) -> Bool {
+internal spec fn Checker.has_finished(self, before: Checker, device: Str, buffer: Buffer) -> Bool {
   entry = before.entry(buffer) else return false
   oldest = entry.transfers.find_where(transfer => transfer.device == device) else return false
   writes = entry.transfers[oldest].direction.writes
@@ -106,6 +114,7 @@ spec fn Checker.has_finished(self, before: Checker, device: Str, buffer: Buffer)
   @is_next_step(before)
     and @only_changed(before, buffer)
     and @transfers(buffer) == entry.transfers.without(oldest)
+    and @can_start(buffer, 0, 0) == before.can_start(buffer, 0, 0)
     and every index: Int {
       @lines().line_at(index) == @lines().kept(
         index,
@@ -117,6 +126,17 @@ spec fn Checker.has_finished(self, before: Checker, device: Str, buffer: Buffer)
       )
     }
     and every problem: Problem { not @has_reported(problem) }
+}
+
+// A line may get masks, but the rules see it as it was.
+spec fn Checker.has_added(self, before: Checker, buffer: Buffer) -> Bool {
+  @monitor.step == before.monitor.step
+    and @reports() == before.reports()
+    and @only_changed(before, buffer)
+    and before.buffers.entry(buffer.key()) is none
+    and @can_start(buffer, 0, 0)
+    and @transfers(buffer).is_empty()
+    and every index: Int { @lines().line_at(index) == before.lines().line_at(index) }
 }
 
 // The buffer's transfers go on, and a line may lose its masks.

@@ -119,6 +119,12 @@ pub spec fn has_followed(before: Checker, now: Checker, call: Call) -> Bool {
     and every problem: Problem {
       now.has_reported(problem) or not before.lines().finds(problem, checked.action, checked.bytes)
     }
+    and every buffer: Buffer {
+      not before.can_start(buffer, 0, buffer.size)
+        or call == :remove_buffer(buffer)
+        or (now.can_start(buffer, 0, buffer.size)
+          and span_of(now, buffer) == span_of(before, buffer))
+    }
     and not (call is :flush(bytes)
       and now.has_reported(:needless_flush)
       and before.lines().needs_flush(bytes))
@@ -131,24 +137,77 @@ pub fn follow(edit checker: Checker, call: Call) -> Bool {
     identical(checker, old checker)
   }
 
+  claim if call is :start(_, _, buffer) {
+    result == (old checker).can_start(buffer, 0, buffer.size)
+  }
+
   was_made = make(edit checker, call)
   proof if was_made {
-    before = old checker
-    done = effect(before, checker, call)
-    checked = access(before, call)
-    shadow.lines_are_kept(checker.lines())
-    prove every index: Int {
-      checker.lines().line_at(index)
-        == checker.lines().kept(index, before.lines().line_after(index, done.action, done.bytes))
-    }
+    match call {
+      :start(device, direction, buffer) =>
+        start_is_followed(old checker, checker, call, device, direction, buffer, 0, buffer.size)
+      :start_read_part(device, buffer, offset, size) =>
+        start_is_followed(old checker, checker, call, device, :read, buffer, offset, size)
+      :finish(device, buffer) => finish_is_followed(old checker, checker, device, buffer)
+      :add_buffer(_, _, _) => {
+        shadow.lines_are_kept(checker.lines())
+        prove every index: Int {
+          checker.lines().line_at(index) == (old checker).lines().line_after(index, :load, nothing)
+        }
 
-    prove every problem: Problem {
-      checker.has_reported(problem)
-        or not before.lines().finds(problem, checked.action, checked.bytes)
+        prove every problem: Problem { not (old checker).lines().finds(problem, :load, nothing) }
+        prove every buffer: Buffer {
+          if (old checker).entry(buffer) is some(entry) { checker.entry(buffer) == entry }
+        }
+
+        prove has_followed(old checker, checker, call)
+      }
+      else => {
+        shadow.lines_are_kept(checker.lines())
+        prove has_followed(old checker, checker, call) by { cases call }
+      }
     }
   }
 
   was_made
+}
+
+proof fn start_is_followed(
+  before: Checker,
+  now: Checker,
+  call: Call,
+  device: Str,
+  direction: Direction,
+  buffer: Buffer,
+  offset: Int,
+  size: Int,
+) {
+  require before.can_start(buffer, offset, size),
+    now.has_started(before, device, direction, buffer, offset, size)
+  require match call {
+    :start(_, its_direction, its_buffer) =>
+      (its_direction, its_buffer, 0, buffer.size) == (direction, buffer, offset, size)
+    :start_read_part(_, its_buffer, its_offset, its_size) =>
+      (Direction.read, its_buffer, its_offset, its_size) == (direction, buffer, offset, size)
+    else => false
+  }
+
+  claim has_followed(before, now, call)
+
+  done = effect(before, now, call)
+  checked = access(before, call)
+  shadow.lines_are_kept(now.lines())
+  prove done.action == bufcheck.lent_by(direction)
+    and checked.action == bufcheck.checked_as(direction)
+  prove done.bytes == span_of(before, buffer)
+    and done.bytes.part(done.bytes.start + offset, size) == checked.bytes
+  prove now.has_applied(before, done.action, done.bytes)
+    and now.has_found(before, checked.action, checked.bytes)
+}
+
+proof fn finish_is_followed(before: Checker, now: Checker, device: Text, buffer: Buffer) {
+  require now.has_finished(before, device, buffer)
+  claim has_followed(before, now, :finish(device, buffer))
 }
 
 // Lets a device start to write a buffer, and makes any calls but that device's `finish` of it,

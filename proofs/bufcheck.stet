@@ -36,9 +36,9 @@ pub proof fn masks_are_for_shared_lines(checker: Checker, index: Int) {
 }
 
 // So a buffer can be lent and taken back without its neighbors.
-proof fn can_lend(checker: Checker, buffer: Buffer, bytes: Span, action: Action) {
+internal proof fn can_lend(checker: Checker, buffer: Buffer, bytes: Span, action: Action) {
   require checker.buffers.entry(buffer.key())?.span == bytes
-  claim every index: Int { checker.monitor.shadow.can_apply(index, action, bytes) } by {
+  claim every index: Int { checker.lines().can_apply(index, action, bytes) } by {
     masks_are_for_shared_lines(checker, index)
   }
 }
@@ -206,5 +206,13 @@ internal proof fn writes_are_marked(checker: Checker, buffer: Buffer, index: Int
     }
 
     shadow.span_is_lent(checker.lines(), :writing, entry.span, index)
+  }
+}
+
+internal proof fn buffers_are_apart(checker: Checker, buffer: Buffer, other: Buffer) {
+  claim if buffer != other
+      and checker.entry(buffer) is some(a)
+      and checker.entry(other) is some(b) {
+    not a.span.overlaps(b.span)
   }
 }

@@ -328,3 +328,14 @@ pub proof fn span_is_lent(shadow: Shadow, loan: Loan, span: Span, index: Int) {
 pub proof fn line_is_within(shadow: Shadow, index: Int) {
   claim shadow.line_at(index).is_within(byte_mask(0, shadow.line_size))
 }
+
+pub proof fn compare_bytes(grid: Grid, a: Span, b: Span, index: Int) {
+  require 1 <= grid.line_size <= max_line_size
+  claim a.overlaps(b) or grid.bytes_in(a, index) & grid.bytes_in(b, index) == 0
+  claim if b.start <= a.start and a.end <= b.end {
+    grid.bytes_in(a, index) & ~grid.bytes_in(b, index) == 0
+  }
+
+  unfold grid.bytes_in(a, index)
+  unfold grid.bytes_in(b, index)
+}
