@@ -303,7 +303,6 @@ fn Checker.forget(edit self, buffer: Buffer) {
   @monitor.shadow.remove_edge(entry.span.start)
   proof shadow.lines_are_kept(@monitor.shadow)
   @monitor.shadow.remove_edge(entry.span.end)
-  proof shadow.lines_are_kept(old @monitor.shadow)
   proof removal_keeps_loans(old self, @monitor.shadow, @buffers, buffer, entry.span)
 }
 

@@ -103,7 +103,6 @@ fn report_line(
   while at < touch.span.end {
     spec done = first_bytes(at - touch.span.start)
 
-    invariant touch.span.start <= at <= touch.span.end
     invariant every any_step: Int {
       every problem: Problem {
         has_report(reports, any_step, problem)

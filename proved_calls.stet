@@ -151,20 +151,14 @@ pub fn follow(edit checker: Checker, call: Call) -> Bool {
       :finish(device, buffer) => finish_is_followed(old checker, checker, device, buffer)
       :add_buffer(_, _, _) => {
         shadow.lines_are_kept(checker.lines())
-        prove every index: Int {
-          checker.lines().line_at(index) == (old checker).lines().line_after(index, :load, nothing)
-        }
 
-        prove every problem: Problem { not (old checker).lines().finds(problem, :load, nothing) }
         prove every buffer: Buffer {
           if (old checker).entry(buffer) is some(entry) { checker.entry(buffer) == entry }
         }
-
-        prove has_followed(old checker, checker, call)
       }
       else => {
         shadow.lines_are_kept(checker.lines())
-        prove has_followed(old checker, checker, call) by { cases call }
+        prove has_followed(old checker, checker, call)
       }
     }
   }
@@ -258,7 +252,26 @@ fn keep_writing(edit checker: Checker, call: Call, _writer: Str, _buffer: Buffer
   proved require not (call is :finish(device, buffer) and device == _writer and buffer == _buffer)
   claim is_writing(checker, _writer, _buffer)
 
-  _ = make(edit checker, call)
+  was_made = make(edit checker, call)
+  proof if was_made and call is :finish(device, buffer) {
+    finish_leaves_others(old checker, checker, device, buffer, _writer, _buffer)
+  } else {
+    prove (old checker).transfers(_buffer).is_prefix_of(checker.transfers(_buffer)) by {
+      cases call
+    }
+  }
+}
+
+proof fn finish_leaves_others(
+  before: Checker,
+  now: Checker,
+  device: Str,
+  finished: Buffer,
+  writer: Str,
+  buffer: Buffer,
+) {
+  require now.has_finished(before, device, finished), device != writer or finished != buffer
+  claim if is_writing(before, writer, buffer) { is_writing(now, writer, buffer) }
 }
 
 fn touch_buffer(edit checker: Checker, call: Call, _buffer: Buffer) -> ProofOnly<Bool> {
@@ -267,7 +280,34 @@ fn touch_buffer(edit checker: Checker, call: Call, _buffer: Buffer) -> ProofOnly
 
   proof bufcheck.touches_are_found(checker, _buffer)
   was_made = make(edit checker, call)
+  proof if was_made and touches(call, _buffer) {
+    match call {
+      :start(device, direction, buffer) =>
+        start_is_reported(old checker, checker, device, direction, buffer, 0, buffer.size)
+      :start_read_part(device, buffer, offset, size) =>
+        start_is_reported(old checker, checker, device, :read, buffer, offset, size)
+      else => { prove checker.has_reported(:touched_while_written) }
+    }
+  }
+
   proof_only(
     not (was_made and touches(call, _buffer)) or checker.has_reported(:touched_while_written)
   )
+}
+
+proof fn start_is_reported(
+  before: Checker,
+  now: Checker,
+  device: Str,
+  direction: Direction,
+  buffer: Buffer,
+  offset: Int,
+  size: Int,
+) {
+  require before.can_start(buffer, offset, size),
+    now.has_started(before, device, direction, buffer, offset, size)
+  require before.entry(buffer) is some(entry) and entry.is_written(), size > 0
+  claim now.has_reported(:touched_while_written)
+
+  bufcheck.touches_are_found(before, buffer)
 }

@@ -27,6 +27,7 @@ pub fn forget_to_flush(
   if checker.reports().any(report => report.problem.is_error) { return proof_only(true) }
   proof store_is_owed(start, checker, buffer, stored, index)
   for call in calls {
+    // Some of the stored bytes are still dirty, discarded, or only flushed by a neighbor.
     invariant owes_flush(checker, buffer, stored, index)
 
     if not is_excuse(call, buffer) {
@@ -108,7 +109,7 @@ proof fn store_is_owed(before: Checker, now: Checker, buffer: Buffer, stored: Sp
 
   prove not has_error(line, :store, bytes)
   shadow.line_is_within(before.lines(), index)
-  prove is_owed(line.after(:store, bytes), bytes, own, whole)
+  store_makes_debt(line, bytes, own, whole)
   packing_keeps_debt(line.after(:store, bytes), bytes, own, whole)
   prove is_owed(before.lines().line_after(index, :store, stored), bytes, own, whole)
   packing_keeps_debt(before.lines().line_after(index, :store, stored), bytes, own, whole)
@@ -156,6 +157,12 @@ proof fn call_keeps_debt(
   packing_keeps_debt(before.lines().line_after(index, done.action, done.bytes), owed, own, whole)
 }
 
+proof fn store_makes_debt(line: Line, bytes: Mask, own: Mask, whole: Mask) {
+  require bytes != 0, bytes & ~own == 0, own & ~whole == 0, line.is_within(whole)
+  require not has_error(line, :store, bytes)
+  claim is_owed(line.after(:store, bytes), bytes, own, whole)
+}
+
 proof fn action_keeps_debt(
   line: Line,
   action: Action,
@@ -166,7 +173,7 @@ proof fn action_keeps_debt(
 ) {
   require is_owed(line, stored, own, whole), bytes != 0, bytes & ~whole == 0
   require bytes & own == 0 or action is not :flush | :start_write | :start_update | :end_write
-  claim is_owed(line.after(action, bytes), stored, own, whole) by { cases action }
+  claim is_owed(line.after(action, bytes), stored, own, whole)
 }
 
 proof fn packing_keeps_debt(line: Line, stored: Mask, own: Mask, whole: Mask) {

@@ -170,9 +170,7 @@ proof fn neighbors_move_is_fine(
     buffer,
     if action is :invalidate and phase is :filled { :blank } else { phase },
     neighbors.after(action, bytes),
-  ) by {
-    cases action
-  }
+  )
 }
 
 proof fn masks_can_go(line: Line, buffer: Mask, phase: Phase, neighbors: Neighbors) {

@@ -113,12 +113,7 @@ proof fn move_is_safe(before: Checker, now: Checker, move: Move, index: Int, rea
     read = grid.bytes_in(checked.bytes, index)
     shadow.line_is_within(before.lines(), index)
     if call is :finish(_, buffer) { bufcheck.writes_are_marked(before, buffer, index) }
-    prove every problem: Problem {
-      not (problem.is_error
-        and before.lines().line_has(index, problem, checked.action, checked.bytes))
-    }
 
-    prove read == 0 or not has_error(line, checked.action, read)
     if bytes != 0 {
       action_is_safe(line, real, done.action, bytes, checked.action, read, values, whole)
       prove if done.action is :flush and now.has_reported(:needless_flush) {
@@ -181,5 +176,5 @@ proof fn packing_is_safe(line: Line, real: Hardware, whole: Mask) {
 
 proof fn line_stays_within(line: Line, action: Action, bytes: Mask, whole: Mask) {
   require line.is_within(whole), bytes & ~whole == 0
-  claim line.after(action, bytes).is_within(whole) by { cases action }
+  claim line.after(action, bytes).is_within(whole)
 }

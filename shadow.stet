@@ -47,8 +47,6 @@ pub fn Shadow.new(memory: Span, line_size: Int) -> Shadow {
 
   claim every loan: Loan {
     every address: Int { not result.is_lent(loan, address) }
-  } by {
-    unfold result.is_lent(loan, address)
   }
 
   states = List.filled((memory.size() / line_size).round_up(8), u8(0))
@@ -290,7 +288,7 @@ inline fn Shadow.step(edit self, index: Int, action: Action, bytes: Mask) -> Lin
 }
 
 inline fn Shadow.index_of(self, address: Int) -> Int {
-  claim @grid().has(result, address) by { cases @shift }
+  claim @grid().has(result, address)
 
   (address - @memory.start) >> @shift
 }

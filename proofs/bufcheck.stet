@@ -74,7 +74,6 @@ proof fn start_keeps_loans(
     can_lend(before, buffer, entry.span, :start_read)
     shadow.loans_after(before.monitor.shadow, applied, action, bytes)
     if action is :device_read { shadow.loans_after(applied, now, :start_read, entry.span) }
-    loans_follow(before.buffers, buffers, buffer, entry.span)
   }
 }
 
