@@ -19,7 +19,9 @@ pub type Shadow {
   // The lines whose state is `has_masks`, by their index in `states`.
   shared_lines: Map<Int, SharedLine> = Map(),
 } where 1 <= line_size <= max_line_size and 0 <= shift <= 6
-  claim @line_size == 1 << @shift and @states.size * @line_size >= @memory.size()
+  claim @line_size == 1 << @shift
+  // There's a byte for each line, and no more than the padding besides.
+  claim (@states.size - 8) * @line_size < @memory.size() <= @states.size * @line_size
   claim @memory.start % @line_size == 0 and @memory.end % @line_size == 0
   claim every index, bits in @states {
     bits <= state.has_masks and (bits == state.has_masks) == @shared_lines.has(index)
