@@ -309,5 +309,9 @@ proof fn start_is_reported(
   require before.entry(buffer) is some(entry) and entry.is_written(), size > 0
   claim now.has_reported(:touched_while_written)
 
+  whole = span_of(before, buffer)
+  moved = whole.part(whole.start + offset, size) else nothing
   bufcheck.touches_are_found(before, buffer)
+  prove now.has_found(before, bufcheck.checked_as(direction), moved)
+  prove before.lines().finds(:touched_while_written, bufcheck.checked_as(direction), moved)
 }
