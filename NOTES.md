@@ -18,8 +18,9 @@
 
 ## Other rules
 - A flush or an invalidation of 0 bytes does nothing, and isn't reported. Nor is a needless invalidation.
+- A load, a store or a device's read of 0 bytes touches nothing, even while a device is writing the buffer. The read still holds the buffer.
 - An operation gets one report for each problem in each buffer, however many lines that covers. The next operation gets its own.
 - If one device has several transfers of a buffer, `finish` ends the oldest.
 - A buffer that's removed during a transfer keeps its bytes until its transfers finish, and no other can be added over them.
 - A device that reads part of a buffer holds all of it. In a line with no masks, an unflushed store beside that part counts as one inside it.
-- When adding a buffer gives a line masks, what was true of the line counts for each of its bytes. When removing one takes them away, what was true of any byte counts for all.
+- When adding a buffer gives a line masks, what was true of the line counts for each of its bytes. When removing one takes them away, what was true of any byte counts for all, except that a store which only a neighbor flushed now counts as flushed.
