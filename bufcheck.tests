@@ -34,6 +34,20 @@ test "stores can be discarded before a device overwrites them" {
   expect checker.problems() == []
 }
 
+test "a store in a received buffer that's invalidated, and not flushed, is reported when it's read" {
+  // The buffer has all of its line, or shares it.
+  size = each(64, 60)
+  var checker = new_checker()
+  packet = checker.add_buffer("packet", 0x1000, size)
+  checker.start_write("nic", packet)
+  checker.finish("nic", packet)
+  checker.store(0x1000, 4)
+  expect checker.problems() == [:uninvalidated_store]
+  checker.invalidate(0x1000, size)
+  checker.start_read("nic", packet)
+  expect checker.problems() == [:discarded_read]
+}
+
 test "a flush that stops short gets one report, of the bytes that it missed" {
   var checker = new_checker()
   tx = checker.add_buffer("tx", 0x1000, 200)
