@@ -2,13 +2,14 @@
 // is only here for its proof.
 import ./bufcheck { Buffer, Checker, Direction, Problem, Span }
 import ./line { Action, Line, Mask }
-import ./proved { has_error, without_masks }
+import ./proved { without_masks }
 import ./proved_calls { Call, effect, follow, has_followed, span_of }
 import ./shadow { byte_mask }
 
-// Stores some of a buffer's bytes with no error, and makes any calls, mistakes included, but those
-// that flush any of the buffer, remove it or have a device write it. Returns whether a device's
-// read or update of the buffer is then accepted, and gets a report that a flush is missing.
+// Stores some bytes of a buffer that no device is writing, and makes any calls but those that flush
+// any of the buffer, remove it or have a device write it. The store and the calls may be mistakes.
+// Returns whether a device's read or update of the buffer is then accepted, and gets a report that
+// a flush is missing.
 pub fn forget_to_flush(
   take checker: Checker,
   buffer: Buffer,
@@ -19,12 +20,12 @@ pub fn forget_to_flush(
 ) -> ProofOnly<Bool> {
   proved require checker.can_start(buffer, stored.start - buffer.address, stored.size()),
     stored.size() > 0
+  proved require checker.entry(buffer) is some(entry) and not entry.is_written()
   claim result
 
   spec start = checker
   spec index = checker.lines().grid().index_of(stored.start)
   if not follow(edit checker, :store(stored)) { return proof_only(true) }
-  if checker.reports().any(report => report.problem.is_error) { return proof_only(true) }
   proof store_is_owed(start, checker, buffer, stored, index)
   for call in calls {
     // Some of the stored bytes are still dirty, discarded, or only flushed by a neighbor.
@@ -58,7 +59,7 @@ spec fn is_owed(line: Line, stored: Mask, own: Mask, whole: Mask) -> Bool {
     and stored & ~own == 0
     and own & ~whole == 0
     and line.is_within(whole)
-    and own & (line.stale | line.writing) == 0
+    and own & line.writing == 0
     and stored & ~(line.dirty | line.discarded | if own == whole { 0 } else { line.carried }) == 0
 }
 
@@ -92,7 +93,7 @@ fn keep_owing(
 proof fn store_is_owed(before: Checker, now: Checker, buffer: Buffer, stored: Span, index: Int) {
   require before.can_start(buffer, stored.start - buffer.address, stored.size()), stored.size() > 0
   require before.lines().grid().has(index, stored.start), has_followed(before, now, :store(stored))
-  require not now.reports().any(report => report.problem.is_error)
+  require before.entry(buffer) is some(entry) and not entry.is_written()
   claim owes_flush(now, buffer, stored, index)
 
   grid = before.lines().grid()
@@ -103,11 +104,7 @@ proof fn store_is_owed(before: Checker, now: Checker, buffer: Buffer, stored: Sp
   bufcheck.can_lend(before, buffer, span_of(before, buffer), :start_read)
   bufcheck.can_lend(now, buffer, span_of(before, buffer), :start_read)
   shadow.compare_bytes(grid, stored, span_of(before, buffer), index)
-  prove every problem: Problem {
-    not (problem.is_error and before.lines().line_has(index, problem, :store, stored))
-  }
-
-  prove not has_error(line, :store, bytes)
+  bufcheck.only_writes_are_marked(before, buffer, index)
   shadow.line_is_within(before.lines(), index)
   store_makes_debt(line, bytes, own, whole)
   packing_keeps_debt(line.after(:store, bytes), bytes, own, whole)
@@ -159,7 +156,7 @@ proof fn call_keeps_debt(
 
 proof fn store_makes_debt(line: Line, bytes: Mask, own: Mask, whole: Mask) {
   require bytes != 0, bytes & ~own == 0, own & ~whole == 0, line.is_within(whole)
-  require not has_error(line, :store, bytes)
+  require own & line.writing == 0
   claim is_owed(line.after(:store, bytes), bytes, own, whole)
 }
 

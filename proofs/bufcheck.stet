@@ -208,6 +208,17 @@ internal proof fn writes_are_marked(checker: Checker, buffer: Buffer, index: Int
   }
 }
 
+internal proof fn only_writes_are_marked(checker: Checker, buffer: Buffer, index: Int) {
+  claim if checker.entry(buffer) is some(entry) and not entry.is_written() {
+    checker.lines().grid().bytes_in(entry.span, index) & checker.lines().line_at(index).writing == 0
+  }
+
+  if checker.entry(buffer) is some(entry) and not entry.is_written() {
+    loans_follow(checker.buffers, checker.buffers, buffer, entry.span)
+    shadow.span_is_not_lent(checker.lines(), :writing, entry.span, index)
+  }
+}
+
 internal proof fn buffers_are_apart(checker: Checker, buffer: Buffer, other: Buffer) {
   claim if buffer != other
       and checker.entry(buffer) is some(a)

@@ -19,6 +19,8 @@ type Plain {
   // The device that last finished writing each buffer.
   last_writers: Map<Int, Device> = Map(),
   steps_taken: Int = 0,
+  // It tells the bytes of every line apart, which the checker can't.
+  is_exact: Bool = false,
 }
 
 fn Plain.new(layout: Layout) -> Plain { Plain { layout, bytes: List.filled(layout.size, Byte {}) } }
@@ -223,6 +225,7 @@ fn Plain.run(edit self, step: Step) {
     }
   }
 
+  if @is_exact { return }
   for at in lines.start..lines.end by @layout.line_size { @blur(@line_at(at)) }
 }
 
@@ -267,5 +270,28 @@ test "the checker gives the plain version's reports, and has masks just for shar
     expect in_order(driver.run(step)) == in_order(plain.reports(step))
     plain.run(step)
     expect driver.checker.masked_lines() == plain.shared_lines()
+  }
+}
+
+fn covers(report: Report, exact: Report) -> Bool {
+  report.problem == exact.problem
+    and report.bytes.start <= exact.bytes.start
+    and exact.bytes.end <= report.bytes.end
+}
+
+test "a line's few bits hide no error, even after other errors" (seed: u64) {
+  set_time_limit(120s)
+  var rng = random.new(seed)
+  layout = traces.random_layout(edit rng, each(traces.line_sizes))
+  var driver = Driver.new(layout), plain = Plain { ..Plain.new(layout), is_exact: true }
+  for _ in 0..80 {
+    step = traces.random_step(edit rng, driver)
+    if plain.refusal(step) is not none { continue }
+    reports = driver.run(step)
+    for exact in plain.reports(step) {
+      expect not exact.problem.is_error or reports.any(report => covers(report, exact))
+    }
+
+    plain.run(step)
   }
 }
