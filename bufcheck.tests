@@ -48,6 +48,22 @@ test "a store in a received buffer that's invalidated, and not flushed, is repor
   expect checker.problems() == [:discarded_read]
 }
 
+test "a store that a device has overwritten is no loss, though it needed a flush" {
+  size = each(64, 60)
+  var checker = new_checker()
+  rx = checker.add_buffer("rx", 0x1000, size)
+  checker.store(0x1000, 4)
+  for _ in 0..2 {
+    checker.start_write("nic", rx)
+    checker.finish("nic", rx)
+    expect checker.problems() == [:write_under_dirty]
+  }
+
+  checker.invalidate(0x1000, size)
+  checker.load(0x1000, size)
+  expect checker.problems() == []
+}
+
 test "a flush that stops short gets one report, of the bytes that it missed" {
   var checker = new_checker()
   tx = checker.add_buffer("tx", 0x1000, 200)

@@ -10,6 +10,8 @@ pub type Mask = u64
 pub data Line {
   // Stored by the processor, and not yet flushed.
   dirty: Mask = 0,
+  // The same, but a device has since finished writing them, so discarding them is no loss.
+  overtaken: Mask = 0,
   // Written by a device since the line was last invalidated.
   stale: Mask = 0,
   // Stored, and then invalidated without a flush.
@@ -36,6 +38,8 @@ pub type Action =
   | start_update
   | end_write
 
+pub inline fn Line.unflushed(self) -> Mask { @dirty | @overtaken }
+
 // Returns the bytes that have this problem if the action is done to `bytes`. They may be other
 // bytes of the line, since the cache moves whole lines.
 pub inline fn Line.at_risk(self, problem: Problem, action: Action, bytes: Mask) -> Mask {
@@ -43,7 +47,7 @@ pub inline fn Line.at_risk(self, problem: Problem, action: Action, bytes: Mask) 
   is_read = is_device_read or action is :load
   is_change = action is :store | :start_write | :start_update
   match problem {
-    :unflushed_read if is_device_read => @dirty & bytes
+    :unflushed_read if is_device_read => @unflushed() & bytes
     :discarded_read if is_read => @discarded & bytes
     :flushed_by_neighbor if is_device_read => @carried & bytes
     :uninvalidated_load if action is :load => @stale & bytes
@@ -51,9 +55,9 @@ pub inline fn Line.at_risk(self, problem: Problem, action: Action, bytes: Mask) 
     :changed_while_read if is_change => @reading & bytes
     :store_beside_write if action is :store and @writing & bytes == 0 => @writing
     :uninvalidated_store if action is :store => @stale & ~bytes
-    :write_under_dirty if action is :start_write => @dirty
+    :write_under_dirty if action is :start_write => @unflushed()
     // An update's own dirty bytes are reported as an unflushed read.
-    :write_under_dirty if action is :start_update => @dirty & ~bytes
+    :write_under_dirty if action is :start_update => @unflushed() & ~bytes
     else => 0
   }
 }
@@ -63,24 +67,30 @@ pub inline fn Line.has_problem(self, action: Action, bytes: Mask) -> Bool {
 }
 
 // A flush is only needless if this is false for every line that it covers.
-pub inline fn Line.needs_flush(self, bytes: Mask) -> Bool { @dirty | (@carried & bytes) != 0 }
+pub inline fn Line.needs_flush(self, bytes: Mask) -> Bool { @unflushed() | (@carried & bytes) != 0 }
 
 // Returns the line as it is after the action, whether or not that was a mistake.
 pub inline fn Line.after(self, action: Action, bytes: Mask) -> Line {
   match action {
     :load | :device_read => self
     :store => Line { ..@overwritten(bytes), dirty: @dirty | bytes }
-    :flush => Line { ..self, dirty: 0, carried: (@carried | @dirty) & ~bytes }
+    :flush => Line { ..self, dirty: 0, overtaken: 0, carried: (@carried | @unflushed()) & ~bytes }
     :invalidate => {
-      // A store that a device has since overwritten is no loss.
-      discarded = @discarded | (@dirty & ~(@stale | @writing))
-      Line { ..self, dirty: 0, stale: 0, discarded }
+      // A store that a device is overwriting is no loss.
+      discarded = @discarded | (@dirty & ~@writing)
+      Line { ..self, dirty: 0, overtaken: 0, stale: 0, discarded }
     }
     :start_read => Line { ..self, reading: @reading | bytes }
     :end_read => Line { ..self, reading: @reading & ~bytes }
     :start_write | :start_update => Line { ..@overwritten(bytes), writing: @writing | bytes }
     // The line can be fetched until the last moment, so only a later invalidation counts.
-    :end_write => Line { ..self, writing: @writing & ~bytes, stale: @stale | bytes }
+    :end_write => Line {
+      ..self,
+      dirty: @dirty & ~bytes,
+      overtaken: @overtaken | (@dirty & bytes),
+      stale: @stale | bytes,
+      writing: @writing & ~bytes,
+    }
   }
 }
 
@@ -94,7 +104,7 @@ inline fn Line.overwritten(self, bytes: Mask) -> Line {
 }
 
 pub spec fn Line.is_within(self, whole: Mask) -> Bool {
-  (@dirty | @stale | @discarded | @reading | @writing | @carried) & ~whole == 0
+  (@unflushed() | @stale | @discarded | @reading | @writing | @carried) & ~whole == 0
 }
 
 pub spec fn Line.problems(self, action: Action, bytes: Mask) -> [Problem] {

@@ -30,12 +30,17 @@ pub inline fn Monitor.apply(
 
   memory = @shadow.memory
   var found: Found = proof_only([])
-  @shadow.apply(action, bytes, edit found, touch => {
+  was_needed = @shadow.apply(action, bytes, edit found, touch => {
     invariant has_gained(@reports, old @reports, old @step, found)
 
     prove touch.line.is_within(first_bytes(touch.span.size()))
     report_line(edit @reports, @step, touch, action, buffers, memory, operation)
   })
+
+  // Without these steps, the proof takes over a minute.
+  prove has_gained(@reports, old @reports, old @step, found)
+  prove every problem: Problem { found.has(problem) == before.finds(problem, action, bytes) }
+  was_needed
 }
 
 // Does an action that's never a mistake.

@@ -4,7 +4,7 @@ import ./line { Action, Line, Mask }
 import ./problem { Missing, Problem }
 import ./state
 
-// `lose_masks` packs the line into its five bits. That happens after each action in a line that
+// `lose_masks` packs the line into its few bits. That happens after each action in a line that
 // isn't shared, and when a shared line's last buffer is removed.
 pub type Step = act(Action, Mask) | lose_masks
 
@@ -26,7 +26,7 @@ pub fn forget_to_flush(start: Line, whole: Mask, stored: Mask, steps: [Step], re
   var line = start.after(:store, stored)
   for step in steps {
     invariant stored & whole & ~(line.dirty | line.discarded) == 0
-    invariant line.dirty == 0 or line.stale | line.writing == 0
+    invariant line.dirty == 0 or line.writing == 0
 
     match step {
       :act(:flush, _) => {}
@@ -54,7 +54,7 @@ pub fn rely_on_neighbor(start: Line, stored: Mask, steps: [(Action, Mask)], read
   var line = start.after(:store, stored)
   for (action, bytes) in steps {
     invariant stored & ~(line.dirty | line.discarded | line.carried) == 0
-    invariant stored & (line.stale | line.writing) == 0
+    invariant stored & line.writing == 0
 
     match action {
       :flush | :start_write | :start_update | :end_write =>

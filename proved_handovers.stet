@@ -75,12 +75,12 @@ pub type Move = own(Action, Mask) | neighbor(Action, Mask)
 
 // What a phase means for the checker's line.
 inline fn describes(line: Line, buffer: Mask, phase: Phase, neighbors: Neighbors) -> Bool {
-  (phase is :unknown | :filled or line.dirty & buffer == 0)
+  (phase is :unknown | :filled or line.unflushed() & buffer == 0)
     and (phase is :unknown | :blank | :received or line.stale & buffer == 0)
     and (phase is :unknown | :blank or line.discarded & buffer == 0)
     and (phase is :being_read or line.reading & buffer == 0)
     and (phase is :being_written or line.writing & buffer == 0)
-    and (neighbors.has_unflushed_stores or line.dirty & ~buffer == 0)
+    and (neighbors.has_unflushed_stores or line.unflushed() & ~buffer == 0)
     and (neighbors.has_received or line.stale & ~buffer == 0)
     and line.writing & ~buffer == neighbors.being_written
 }
@@ -95,7 +95,7 @@ pub fn go_by_the_book(past: Line, buffer: Mask, is_shared: Bool, moves: [Move]) 
 
   var line = past, phase = Phase.unknown
   var neighbors = Neighbors {
-    has_unflushed_stores: past.dirty & ~buffer != 0,
+    has_unflushed_stores: past.unflushed() & ~buffer != 0,
     being_written: past.writing,
     has_received: past.stale & ~buffer != 0,
   }
@@ -134,7 +134,7 @@ pub fn go_by_the_book(past: Line, buffer: Mask, is_shared: Bool, moves: [Move]) 
 }
 
 inline fn is_within(line: Line, buffer: Mask) -> Bool {
-  (line.dirty | line.stale | line.discarded | line.reading | line.writing) & ~buffer == 0
+  (line.unflushed() | line.stale | line.discarded | line.reading | line.writing) & ~buffer == 0
 }
 
 proof fn own_move_is_fine(

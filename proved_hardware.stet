@@ -23,7 +23,7 @@ pub type Event =
   | evict
   | device_reads
   | device_writes(Values)
-  // The checker packs the line into its five bits. The mask has all of the line's bytes.
+  // The checker packs the line into its few bits. The mask has all of the line's bytes.
   | lose_masks(Mask)
 
 // It knows none of the rules.
@@ -133,6 +133,7 @@ pub inline fn describes(line: Line, real: Hardware) -> Bool {
     and (real.memory ^ real.newest) & ~(line.dirty | line.discarded) == 0
     and (real.memory ^ real.newest) & real.being_read == 0
     and (line.dirty == 0 or written == 0)
+    and line.overtaken == 0
     and real.being_read & ~line.reading == 0
     and real.being_written & ~line.writing == 0
     and real.being_read & real.being_written == 0
@@ -180,7 +181,7 @@ proof fn rounding_is_safe(line: Line, rounded: Line, real: Hardware) {
   require describes(line, real), rounded.dirty == 0 or rounded.stale | rounded.writing == 0
   require line.dirty & ~rounded.dirty == 0, line.discarded & ~rounded.discarded == 0
   require line.stale & ~rounded.stale == 0, line.writing & ~rounded.writing == 0
-  require line.reading & ~rounded.reading == 0
+  require line.reading & ~rounded.reading == 0, rounded.overtaken == 0
   claim describes(rounded, real) by bits
 }
 

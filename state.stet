@@ -1,4 +1,4 @@
-// The five bits that stand for a line when all of its bytes have the same owner, and shortcuts that
+// The six bits that stand for a line when all of its bytes have the same owner, and shortcuts that
 // apply the rules of line.stet to those bits directly, for eight lines at once.
 import ./line { Action, Line, Mask }
 
@@ -7,9 +7,12 @@ const stale: u8 = 2
 const discarded: u8 = 4
 const reading: u8 = 8
 const writing: u8 = 16
+const overtaken: u8 = 32
+
+const unflushed: u8 = dirty | overtaken
 
 // The state of a line whose masks are kept elsewhere. No other bit is set with it.
-pub const has_masks: u8 = 32
+pub const has_masks: u8 = 64
 
 // Sets a bit if any of the line's bytes has it. That can add a report, but never hides an error.
 pub inline fn pack(line: Line) -> u8 {
@@ -18,6 +21,7 @@ pub inline fn pack(line: Line) -> u8 {
     | bit(line.discarded, discarded)
     | bit(line.reading, reading)
     | bit(line.writing, writing)
+    | bit(line.overtaken, overtaken)
 }
 
 // `whole` is the mask of all of a line's bytes.
@@ -28,6 +32,7 @@ pub inline fn unpack(state: u8, whole: Mask) -> Line {
     discarded: mask(state, discarded, whole),
     reading: mask(state, reading, whole),
     writing: mask(state, writing, whole),
+    overtaken: mask(state, overtaken, whole),
   }
 }
 
@@ -36,9 +41,9 @@ pub inline fn unpack(state: u8, whole: Mask) -> Line {
 pub table alarms(action: Action) -> u8 {
   :load         => has_masks | stale | discarded | writing
   :store        => has_masks | stale | discarded | reading | writing
-  :device_read  => has_masks | dirty | discarded | writing
-  :start_write  => has_masks | dirty | reading | writing
-  :start_update => has_masks | dirty | discarded | reading | writing
+  :device_read  => has_masks | unflushed | discarded | writing
+  :start_write  => has_masks | unflushed | reading | writing
+  :start_update => has_masks | unflushed | discarded | reading | writing
   :flush or :invalidate or :start_read or :end_read or :end_write => has_masks
 }
 
@@ -51,16 +56,20 @@ pub inline fn after_calm(group: Group, action: Action) -> Group {
   match action {
     :load | :device_read => group
     :store => group | in_each(dirty)
-    :flush => group & ~in_each(dirty)
+    :flush => group & ~in_each(unflushed)
     :invalidate => {
-      // The shifts line up stale and writing with dirty, and then dirty with discarded.
-      lost = group & ~(group >> 1) & ~(group >> 4) & in_each(dirty)
-      (group & ~in_each(dirty | stale)) | (lost <<% 2)
+      // The shifts line up writing with dirty, and then dirty with discarded.
+      lost = group & ~(group >> 4) & in_each(dirty)
+      (group & ~in_each(unflushed | stale)) | (lost <<% 2)
     }
     :start_read => group | in_each(reading)
     :end_read => group & ~in_each(reading)
     :start_write | :start_update => (group & ~in_each(stale | discarded)) | in_each(writing)
-    :end_write => (group & ~in_each(writing)) | in_each(stale)
+    :end_write => {
+      // The shift lines up dirty with overtaken.
+      replaced = (group & in_each(dirty)) <<% 5
+      (group & ~in_each(dirty | writing)) | replaced | in_each(stale)
+    }
   }
 }
 
@@ -72,7 +81,7 @@ pub inline fn alarmed(group: Group, action: Action) -> Group {
 }
 
 // Whether any of these lines, none of which has masks, is dirty.
-pub inline fn has_dirty(group: Group) -> Bool { group & in_each(dirty) != 0 }
+pub inline fn has_dirty(group: Group) -> Bool { group & in_each(unflushed) != 0 }
 
 inline fn in_each(flags: u8) -> Group { u64(flags) * 0x0101_0101_0101_0101 }
 

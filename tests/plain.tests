@@ -5,6 +5,8 @@ import ./traces { Device, Driver, Layout, Range, Step, Transfer, base }
 
 data Byte {
   is_dirty: Bool = false,
+  // It has a store that no device has overwritten, and that an invalidation would lose.
+  is_worth_keeping: Bool = false,
   is_stale: Bool = false,
   is_lost: Bool = false,
   is_lucky: Bool = false,
@@ -209,16 +211,21 @@ fn Plain.run(edit self, step: Step) {
     is_written = @is_written(at)
     edit byte = @bytes[at]
     match step {
-      :store(_) if is_named => byte = Byte { is_dirty: true }
+      :store(_) if is_named => byte = Byte { is_dirty: true, is_worth_keeping: true }
       :start(_, _) if is_named and starts_write(step) => byte = Byte { is_dirty: byte.is_dirty }
-      :finish(_, _) if is_named and was_written and not is_written => byte.is_stale = true
+      :finish(_, _) if is_named and was_written and not is_written => {
+        byte.is_stale = true
+        byte.is_worth_keeping = false
+      }
       :flush(_) => {
         byte.is_lucky = (byte.is_lucky or byte.is_dirty) and not is_named
         byte.is_dirty = false
+        byte.is_worth_keeping = false
       }
       :invalidate(_) => {
-        if byte.is_dirty and not byte.is_stale and not is_written { byte.is_lost = true }
+        if byte.is_worth_keeping and not is_written { byte.is_lost = true }
         byte.is_dirty = false
+        byte.is_worth_keeping = false
         byte.is_stale = false
       }
       else => {}
@@ -235,6 +242,7 @@ fn Plain.blur(edit self, line: Range) {
   bytes = @bytes[line.start..line.end]
   blurred = Byte {
     is_dirty: bytes.any(byte => byte.is_dirty),
+    is_worth_keeping: bytes.any(byte => byte.is_worth_keeping),
     is_stale: bytes.any(byte => byte.is_stale),
     is_lost: bytes.any(byte => byte.is_lost),
   }
