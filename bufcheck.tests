@@ -34,6 +34,36 @@ test "stores can be discarded before a device overwrites them" {
   expect checker.problems() == []
 }
 
+fn Checker.errors(edit self) -> List<Problem> { @problems().filter(problem => problem.is_error) }
+
+test "a buffer whose stores were discarded can be filled again a word at a time, and sent" {
+  var checker = new_checker()
+  tx = checker.add_buffer("tx", 0x1000, 100)
+  checker.store(0x1000, 100)
+  checker.invalidate(0x1000, 100)
+  for offset in 0..100 by 4 {
+    checker.store(0x1000 + offset, 4)
+    checker.load(0x1000 + offset, 4)
+  }
+
+  checker.flush(0x1000, 100)
+  checker.start_read("nic", tx)
+  expect checker.errors() == []
+}
+
+test "memory can be zeroed, made a buffer just to receive into, and then loaded" {
+  var checker = new_checker()
+  checker.store(0x1000, 100)
+  rx = checker.add_buffer("rx", 0x1000, 100)
+  checker.invalidate(0x1000, 100)
+  checker.start_write("nic", rx)
+  checker.finish("nic", rx)
+  checker.invalidate(0x1000, 100)
+  checker.remove_buffer(rx)
+  checker.load(0x1000, 100)
+  expect checker.errors() == []
+}
+
 test "a store in a received buffer that's invalidated, and not flushed, is reported when it's read" {
   // The buffer has all of its line, or shares it.
   size = each(64, 60)
