@@ -165,3 +165,10 @@ pub proof fn a_flush_prevents_a_discard(line: Line, flushed: Mask, invalidated: 
 pub proof fn a_needless_flush_does_nothing(line: Line, bytes: Mask) {
   claim line.needs_flush(bytes) == (line.after(:flush, bytes) != line)
 }
+
+// Bytes that were stored again, or never lost, aren't called discarded because others in their line
+// were.
+pub proof fn losing_masks_discards_nothing(line: Line, whole: Mask, action: Action, bytes: Mask) {
+  claim line.at_risk(:discarded_read, action, bytes) != 0
+    or without_masks(line, whole).at_risk(:discarded_read, action, bytes) == 0
+}

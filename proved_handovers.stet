@@ -7,8 +7,11 @@ import ./proved { has_error, without_masks }
 pub type Phase =
   // No device has it, and nothing else is known.
   | unknown
-  // It has been flushed or invalidated, but its bytes aren't worth reading.
+  // It has been flushed, but its bytes aren't worth reading.
   | blank
+  // The same, but it has been invalidated, so it can be stored in a piece at a time.
+  | emptied
+  | refilling
   | filled
   | ready
   | being_read
@@ -17,24 +20,29 @@ pub type Phase =
   | received
 
 // What the buffer's driver may do next, going by the book. `is_whole` says that the action is done
-// to all of the buffer. Only the last of several readers gets to `end_read`.
+// to all of the buffer, or is the store that completes a refill. Only the last of several readers
+// gets to `end_read`.
 pub table next_phase(phase: Phase, action: Action, is_whole: Bool) -> Phase? {
-  :filled or :ready                | :store        | _    => :filled
-  :unknown or :blank or :received  | :store        | true => :filled
-  :filled or :ready or :being_read | :load         | _    => phase
-  :filled                          | :flush        | true => :ready
-  :unknown                         | :flush        | true => :blank
-  _                                | :flush        | _    => phase
-  :unknown or :filled              | :invalidate   | _    => :blank
-  :received                        | :invalidate   | _    => :ready
-  _                                | :invalidate   | _    => phase
-  :ready or :being_read            | :device_read  | _    => phase
-  :ready or :being_read            | :start_read   | true => :being_read
-  :being_read                      | :end_read     | true => :ready
-  :blank or :ready or :received    | :start_write  | true => :being_written
-  :ready or :received              | :start_update | true => :being_written
-  :being_written                   | :end_write    | true => :received
-  _                                | _             | _    => none
+  :filled or :ready                | :store        | _     => :filled
+  :unknown or :blank or :received  | :store        | true  => :filled
+  :emptied or :refilling           | :store        | true  => :filled
+  :emptied or :refilling           | :store        | false => :refilling
+  :filled or :ready or :being_read | :load         | _     => phase
+  :filled                          | :flush        | true  => :ready
+  :unknown                         | :flush        | true  => :blank
+  _                                | :flush        | _     => phase
+  :unknown or :blank               | :invalidate   | _     => :emptied
+  :refilling or :filled            | :invalidate   | _     => :emptied
+  :received                        | :invalidate   | _     => :ready
+  _                                | :invalidate   | _     => phase
+  :ready or :being_read            | :device_read  | _     => phase
+  :ready or :being_read            | :start_read   | true  => :being_read
+  :being_read                      | :end_read     | true  => :ready
+  :blank or :emptied               | :start_write  | true  => :being_written
+  :ready or :received              | :start_write  | true  => :being_written
+  :ready or :received              | :start_update | true  => :being_written
+  :being_written                   | :end_write    | true  => :received
+  _                                | _             | _     => none
 }
 
 // What a driver has to know of the rest of the line, since the cache moves whole lines.
@@ -73,11 +81,30 @@ inline fn Neighbors.after(self, action: Action, bytes: Mask) -> Neighbors {
 // An action on some of the buffer's bytes, or on some of the line's other bytes.
 pub type Move = own(Action, Mask) | neighbor(Action, Mask)
 
+// The buffer's phase, and the bytes that it has stored so far if that's `refilling`.
+data Progress { phase: Phase, refilled: Mask = 0 }
+
+// Returns none if the move isn't by the book.
+inline fn Progress.after(self, action: Action, bytes: Mask, buffer: Mask) -> Progress? {
+  refilled = if action is :store { @refilled | bytes } else { @refilled }
+  phase = try next_phase(@phase, action, buffer == if action is :store { refilled } else { bytes })
+  Progress { phase, refilled: if phase is :refilling { refilled } else { 0 } }
+}
+
+// A neighbor's invalidation throws the buffer's stores away, so they have to be made again.
+inline fn Progress.after_neighbor(self, action: Action) -> Progress {
+  is_lost = action is :invalidate and @phase is :refilling | :filled
+  if is_lost { Progress { phase: :emptied } } else { self }
+}
+
 // What a phase means for the checker's line.
-inline fn describes(line: Line, buffer: Mask, phase: Phase, neighbors: Neighbors) -> Bool {
-  (phase is :unknown | :filled or line.unflushed() & buffer == 0)
+inline fn describes(line: Line, buffer: Mask, progress: Progress, neighbors: Neighbors) -> Bool {
+  Progress { phase, refilled } = progress
+  (phase is :refilling or refilled == 0)
+    and line.discarded & refilled == 0
+    and (phase is :unknown | :refilling | :filled or line.unflushed() & buffer == 0)
     and (phase is :unknown | :blank | :received or line.stale & buffer == 0)
-    and (phase is :unknown | :blank or line.discarded & buffer == 0)
+    and (phase is :unknown | :blank | :emptied | :refilling or line.discarded & buffer == 0)
     and (phase is :being_read or line.reading & buffer == 0)
     and (phase is :being_written or line.writing & buffer == 0)
     and (neighbors.has_unflushed_stores or line.unflushed() & ~buffer == 0)
@@ -93,7 +120,7 @@ pub fn go_by_the_book(past: Line, buffer: Mask, is_shared: Bool, moves: [Move]) 
   require is_shared or is_within(past, buffer)
   claim result
 
-  var line = past, phase = Phase.unknown
+  var line = past, progress = Progress { phase: :unknown }
   var neighbors = Neighbors {
     has_unflushed_stores: past.unflushed() & ~buffer != 0,
     being_written: past.writing,
@@ -101,31 +128,29 @@ pub fn go_by_the_book(past: Line, buffer: Mask, is_shared: Bool, moves: [Move]) 
   }
 
   for move in moves {
-    invariant describes(line, buffer, phase, neighbors)
+    invariant describes(line, buffer, progress, neighbors)
     invariant is_shared or is_within(line, buffer)
 
     match move {
       :own(action, asked) => {
         bytes = asked & buffer
-        next = next_phase(phase, action, bytes == buffer) else continue
+        next = progress.after(action, bytes, buffer) else continue
         if neighbors.hold_up(action) { continue }
-        proof own_move_is_fine(line, buffer, phase, neighbors, action, bytes, next)
+        proof own_move_is_fine(line, buffer, progress, neighbors, action, bytes, next)
         if has_error(line, action, bytes) { return false }
         line = line.after(action, bytes)
-        phase = next
+        progress = next
         neighbors = neighbors.after(action, 0)
         if not is_shared {
-          proof masks_can_go(line, buffer, phase, neighbors)
+          proof masks_can_go(line, buffer, progress, neighbors)
           line = without_masks(line, buffer)
         }
       }
       :neighbor(action, asked) => if is_shared {
-        proof neighbors_move_is_fine(line, buffer, phase, neighbors, action, asked & ~buffer)
+        proof neighbors_move_is_fine(line, buffer, progress, neighbors, action, asked & ~buffer)
         line = line.after(action, asked & ~buffer)
         neighbors = neighbors.after(action, asked & ~buffer)
-
-        // That throws the buffer's stores away, so they have to be made again.
-        if action is :invalidate and phase is :filled { phase = :blank }
+        progress = progress.after_neighbor(action)
       }
     }
   }
@@ -140,14 +165,14 @@ inline fn is_within(line: Line, buffer: Mask) -> Bool {
 proof fn own_move_is_fine(
   line: Line,
   buffer: Mask,
-  phase: Phase,
+  progress: Progress,
   neighbors: Neighbors,
   action: Action,
   bytes: Mask,
-  next: Phase,
+  next: Progress,
 ) {
-  require describes(line, buffer, phase, neighbors), bytes & ~buffer == 0
-  require next_phase(phase, action, bytes == buffer) == next, not neighbors.hold_up(action)
+  require describes(line, buffer, progress, neighbors), bytes & ~buffer == 0
+  require progress.after(action, bytes, buffer) == next, not neighbors.hold_up(action)
   claim not has_error(line, action, bytes) by { cases action }
   claim describes(line.after(action, bytes), buffer, next, neighbors.after(action, 0)) by {
     cases action
@@ -159,22 +184,22 @@ proof fn own_move_is_fine(
 proof fn neighbors_move_is_fine(
   line: Line,
   buffer: Mask,
-  phase: Phase,
+  progress: Progress,
   neighbors: Neighbors,
   action: Action,
   bytes: Mask,
 ) {
-  require describes(line, buffer, phase, neighbors), bytes & buffer == 0
+  require describes(line, buffer, progress, neighbors), bytes & buffer == 0
   claim describes(
     line.after(action, bytes),
     buffer,
-    if action is :invalidate and phase is :filled { :blank } else { phase },
+    progress.after_neighbor(action),
     neighbors.after(action, bytes),
   )
 }
 
-proof fn masks_can_go(line: Line, buffer: Mask, phase: Phase, neighbors: Neighbors) {
-  require describes(line, buffer, phase, neighbors), is_within(line, buffer)
-  claim describes(without_masks(line, buffer), buffer, phase, neighbors)
+proof fn masks_can_go(line: Line, buffer: Mask, progress: Progress, neighbors: Neighbors) {
+  require describes(line, buffer, progress, neighbors), is_within(line, buffer)
+  claim describes(without_masks(line, buffer), buffer, progress, neighbors)
   claim is_within(without_masks(line, buffer), buffer)
 }

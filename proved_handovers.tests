@@ -18,6 +18,22 @@ test "the book allows each handover in the README, one after another" {
   expect phase is :ready
 }
 
+test "the book allows a buffer with any past to be refilled a piece at a time" {
+  var progress = Progress { phase: :unknown }
+  moves: List<(Action, Mask)> = [
+    (:invalidate, 0xff),
+    (:store, 0xf0),
+    (:store, 0x03),
+    (:store, 0x0c),
+  ]
+  for (action, bytes) in moves {
+    expect progress.phase is not :filled
+    progress = progress.after(action, bytes, 0xff) else panic("{action} isn't allowed")
+  }
+
+  expect progress.phase is :filled
+}
+
 test "neighbors that are only being read hold nothing up" {
   var neighbors = Neighbors { has_unflushed_stores: false, being_written: 0, has_received: false }
   for action in [Action.store, :flush, :device_read, :start_read] {

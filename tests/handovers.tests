@@ -14,6 +14,19 @@ fn random_stores(edit rng: Rng, buffer: Range) -> List<Step> {
   steps
 }
 
+// Stores each of the buffer's bytes, a few at a time and in any order.
+fn random_refill(edit rng: Rng, buffer: Range) -> List<Step> {
+  var steps = List<Step>(), start = buffer.start
+  while start < buffer.end {
+    end = min(start + 1 + rng.below(8), buffer.end)
+    steps.push(:store(Range { start, end }))
+    start = end
+  }
+
+  rng.shuffle(edit steps)
+  steps
+}
+
 // The steps of one handover, by the book.
 fn random_handover(edit rng: Rng, buffer: Int, range: Range) -> List<Step> {
   var steps = random_stores(edit rng, range)
@@ -148,13 +161,15 @@ test "whatever a buffer's past, it can be received into or refilled with no erro
   for buffer in copy driver.kept {
     range = driver.layout.buffers[buffer]
     receive = Step.start(Transfer { buffer, device: :nic, direction: :write }, range)
-    var steps: List<Step> = match rng.below(3) {
+    var steps: List<Step> = match rng.below(4) {
       0 => [:flush(range), receive, :finish(buffer, :nic), :invalidate(range), :load(range)]
       1 => [:invalidate(range), receive, :finish(buffer, :nic), :invalidate(range), :load(range)]
-      else => [:invalidate(range), :store(range), :load(range)]
+      2 => [:invalidate(range), :store(range), :load(range)]
+      else => [Step.invalidate(range)] + random_refill(edit rng, range) + [:load(range)]
     }
 
     steps.append(random_handover(edit rng, buffer, range))
+    if rng.below(2) == 0 { steps.extend([:remove(buffer), :load(range)]) }
     for step in steps {
       expect not driver.run(step).any(report => report.problem.is_error)
     }
