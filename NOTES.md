@@ -2,7 +2,7 @@
 
 ## Open questions
 - **Is memory that's in no buffer a buffer?** It's treated as one. So a line that a buffer shares with ordinary memory has byte masks too, since that's where a neighboring variable corrupts a transfer.
-- **What if a line's few bits can't tell?** Then the checker reports. If an invalidation discards a store in a line that has no masks, the whole line counts as discarded until a device writes it, or one store covers all of it. Refilling it a word at a time is still reported, though it may be harmless. Flushing before the invalidation mends it.
+- **Is a warning enough where a line's few bits can't tell if a discarded store was made again?** If an invalidation discards a store in a line that has no masks, reading any of the line is an error. Once part of the line has been stored again, it's only the warning `maybe_discarded_read`, until a device writes the line or one store covers all of it. An error there would refuse a correct refill, and silence would hide a missing flush. Masks for such lines would settle most cases, but the spec keeps masks for shared lines.
 - **Is a flush or an invalidation "touching" a buffer?** No, so that a whole cache can be flushed while transfers run. Loads, stores, other transfers and removing the buffer are.
 - **Is it a missing flush if a neighbor's flush wrote the line back?** It's reported, as a warning: the bytes did reach memory, but only because of the layout.
 - **Can a device write just part of a buffer?** The checker assumes that it wrote all of it. To receive into a part, make that part a buffer.
@@ -11,7 +11,7 @@
 1. If I forget a flush, I'm told, even if the line happened to be written back in time.
 2. If I touch a buffer while a device is writing it, I'm told, every time.
 3. If I hand a buffer over correctly, I get no error.
-4. If I get no error, nobody read old bytes, whenever the cache chose to fetch or evict.
+4. If I get no error and no `maybe_discarded_read`, nobody read old bytes, whenever the cache chose to fetch or evict.
 5. A report names the operation that was missing.
 6. If a flush is called needless, I can delete it.
 7. A line costs a few bits, and has byte masks only while buffers share it.
@@ -23,4 +23,4 @@
 - If one device has several transfers of a buffer, `finish` ends the oldest.
 - A buffer that's removed during a transfer keeps its bytes until its transfers finish, and no other can be added over them.
 - A device that reads part of a buffer holds all of it. In a line with no masks, an unflushed store beside that part counts as one inside it.
-- When adding a buffer gives a line masks, what was true of the line counts for each of its bytes. When removing one takes them away, what was true of any byte counts for all, except that a store which only a neighbor flushed now counts as flushed.
+- When adding a buffer gives a line masks, what was true of the line counts for each of its bytes. When removing one takes them away, what was true of any byte counts for all, with two exceptions. A store which only a neighbor flushed now counts as flushed. And if only some bytes were discarded, reading any gets `maybe_discarded_read`.

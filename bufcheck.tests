@@ -51,6 +51,26 @@ test "a buffer whose stores were discarded can be filled again a word at a time,
   expect checker.errors() == []
 }
 
+test "a discarded store is an error until part of its line is stored again, and then a warning" {
+  var checker = new_checker()
+  tx = checker.add_buffer("tx", 0x1000, 64)
+  for _ in 0..2 {
+    checker.store(0x1000, 8)
+    checker.invalidate(0x1000, 64)
+    checker.load(0x1000, 8)
+    expect checker.problems() == [:discarded_read]
+    checker.store(0x1000, 4)
+    checker.flush(0x1000, 64)
+    checker.start_read("nic", tx)
+    checker.finish("nic", tx)
+    expect checker.problems() == [:maybe_discarded_read]
+  }
+
+  checker.store(0x1000, 64)
+  checker.load(0x1000, 64)
+  expect checker.problems() == []
+}
+
 test "memory can be zeroed, made a buffer just to receive into, and then loaded" {
   var checker = new_checker()
   checker.store(0x1000, 100)

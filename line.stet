@@ -16,6 +16,9 @@ pub data Line {
   stale: Mask = 0,
   // Stored, and then invalidated without a flush.
   discarded: Mask = 0,
+  // Some of these were discarded, but the line had no masks to say which, or whether all of those
+  // have been stored again.
+  maybe_discarded: Mask = 0,
   // In a buffer that a device is reading, or writing.
   reading: Mask = 0,
   writing: Mask = 0,
@@ -40,6 +43,8 @@ pub type Action =
 
 pub inline fn Line.unflushed(self) -> Mask { @dirty | @overtaken }
 
+pub inline fn Line.discarded_or_maybe(self) -> Mask { @discarded | @maybe_discarded }
+
 // Returns the bytes that have this problem if the action is done to `bytes`. They may be other
 // bytes of the line, since the cache moves whole lines.
 pub inline fn Line.at_risk(self, problem: Problem, action: Action, bytes: Mask) -> Mask {
@@ -49,6 +54,7 @@ pub inline fn Line.at_risk(self, problem: Problem, action: Action, bytes: Mask) 
   match problem {
     :unflushed_read if is_device_read => @unflushed() & bytes
     :discarded_read if is_read => @discarded & bytes
+    :maybe_discarded_read if is_read => @maybe_discarded & ~@discarded & bytes
     :flushed_by_neighbor if is_device_read => @carried & bytes
     :uninvalidated_load if action is :load => @stale & bytes
     :touched_while_written if is_read or is_change => @writing & bytes
@@ -99,12 +105,13 @@ inline fn Line.overwritten(self, bytes: Mask) -> Line {
     ..self,
     stale: @stale & ~bytes,
     discarded: @discarded & ~bytes,
+    maybe_discarded: @maybe_discarded & ~bytes,
     carried: @carried & ~bytes,
   }
 }
 
 pub spec fn Line.is_within(self, whole: Mask) -> Bool {
-  (@unflushed() | @stale | @discarded | @reading | @writing | @carried) & ~whole == 0
+  (@unflushed() | @stale | @discarded_or_maybe() | @reading | @writing | @carried) & ~whole == 0
 }
 
 pub spec fn Line.problems(self, action: Action, bytes: Mask) -> [Problem] {

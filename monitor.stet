@@ -190,7 +190,7 @@ fn device_involved(problem: Problem, entry: Entry) -> Text? {
     :touched_while_written | :store_beside_write => entry.writer()
     :changed_while_read => entry.reader()
     :uninvalidated_load | :uninvalidated_store => entry.last_writer
-    :unflushed_read | :discarded_read | :flushed_by_neighbor => none
+    :unflushed_read | :discarded_read | :maybe_discarded_read | :flushed_by_neighbor => none
     :write_under_dirty | :needless_flush => none
   }
 }

@@ -9,12 +9,15 @@ pub table Kind   | title: Str {
 // `wait` stands for waiting until a transfer has finished.
 pub type Missing = flush | invalidate | wait
 
-// A problem that isn't an error is a warning: no bytes were wrong, or could have been.
+// A problem that isn't an error is a warning. Apart from `maybe_discarded_read`, that means that no
+// bytes were wrong, or could have been.
 pub table Problem       | kind: Kind      | missing: Missing? | is_error: Bool {
   // A device reads bytes that were stored and not flushed.
   unflushed_read        | :stale_read     | :flush            | true
   // Someone reads bytes whose last store was thrown away by an invalidation.
   discarded_read        | :stale_read     | :flush            | true
+  // The same, unless those bytes were all stored again or never lost, which the line can't tell.
+  maybe_discarded_read  | :stale_read     | :flush            | false
   // A device reads bytes that only reached memory because others in their line were flushed.
   flushed_by_neighbor   | :stale_read     | :flush            | false
   // The processor loads what a device wrote, from a line that may have been cached before that.

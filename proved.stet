@@ -12,21 +12,30 @@ pub inline fn has_error(line: Line, action: Action, bytes: Mask) -> Bool {
   Problem.all.any(problem => problem.is_error and line.at_risk(problem, action, bytes) != 0)
 }
 
+// An error, or the one warning that may stand for wrong bytes.
+pub inline fn is_danger(problem: Problem) -> Bool {
+  problem.is_error or problem is :maybe_discarded_read
+}
+
+pub inline fn has_danger(line: Line, action: Action, bytes: Mask) -> Bool {
+  Problem.all.any(problem => is_danger(problem) and line.at_risk(problem, action, bytes) != 0)
+}
+
 pub inline fn without_masks(line: Line, whole: Mask) -> Line {
-  state.unpack(state.pack(line), whole)
+  state.unpack(state.pack(line, whole), whole)
 }
 
 // Stores some bytes, takes any steps but a flush or a device's write of them, and lets a device
-// read one of them. Returns whether that got an error.
+// read one of them. Returns whether that got an error. A warning only counts if the line had to
+// forget which of its bytes were discarded.
 pub fn forget_to_flush(start: Line, whole: Mask, stored: Mask, steps: [Step], read: Mask) -> Bool {
   require stored & read & whole != 0
   claim result
 
   if has_error(start, :store, stored) { return true }
-  var line = start.after(:store, stored)
+  var line = start.after(:store, stored), has_forgotten = false
   for step in steps {
-    invariant stored & whole & ~(line.dirty | line.discarded) == 0
-    invariant line.dirty == 0 or line.writing == 0
+    invariant remembers(line, stored & whole, has_forgotten)
 
     match step {
       :act(:flush, _) => {}
@@ -35,13 +44,54 @@ pub fn forget_to_flush(start: Line, whole: Mask, stored: Mask, steps: [Step], re
       :act(:end_write, bytes) => line = line.after(:end_write, bytes & line.writing)
       :act(action, bytes) => {
         if has_error(line, action, bytes) { return true }
+        proof action_remembers(line, stored & whole, has_forgotten, action, bytes)
         line = line.after(action, bytes)
       }
-      :lose_masks => line = without_masks(line, whole)
+      :lose_masks => {
+        if line.discarded != 0 and line.discarded != whole { has_forgotten = true }
+        proof packing_remembers(line, stored & whole, has_forgotten, whole)
+        line = without_masks(line, whole)
+      }
     }
   }
 
-  has_error(line, :device_read, read) and has_error(line, :start_update, read)
+  proof read_is_reported(line, stored & whole, has_forgotten, read)
+  if has_forgotten {
+    has_danger(line, :device_read, read) and has_danger(line, :start_update, read)
+  } else {
+    has_error(line, :device_read, read) and has_error(line, :start_update, read)
+  }
+}
+
+spec fn remembers(line: Line, stored: Mask, has_forgotten: Bool) -> Bool {
+  lost = if has_forgotten { line.discarded_or_maybe() } else { line.discarded }
+  stored & ~(line.dirty | lost) == 0 and (line.dirty == 0 or line.writing == 0)
+}
+
+proof fn action_remembers(
+  line: Line,
+  stored: Mask,
+  has_forgotten: Bool,
+  action: Action,
+  bytes: Mask,
+) {
+  require remembers(line, stored, has_forgotten), not has_error(line, action, bytes)
+  require action is not :flush | :end_write
+  require action is not :start_write | :start_update or bytes & stored == 0
+  claim remembers(line.after(action, bytes), stored, has_forgotten) by { cases action }
+}
+
+proof fn packing_remembers(line: Line, stored: Mask, has_forgotten: Bool, whole: Mask) {
+  require remembers(line, stored, has_forgotten), stored & ~whole == 0
+  require has_forgotten or line.discarded == 0 or line.discarded == whole
+  claim remembers(without_masks(line, whole), stored, has_forgotten) by bits
+}
+
+proof fn read_is_reported(line: Line, stored: Mask, has_forgotten: Bool, read: Mask) {
+  require remembers(line, stored, has_forgotten), stored & read != 0
+  claim has_danger(line, :device_read, read) and has_danger(line, :start_update, read) by bits
+  claim has_forgotten
+    or (has_error(line, :device_read, read) and has_error(line, :start_update, read)) by bits
 }
 
 // Stores some bytes of a shared line, and takes any steps but a flush or a device's write of those
@@ -111,15 +161,22 @@ pub fn hand_over(buffer: Mask, is_shared: Bool, stored: Mask, handover: Handover
   claim result == Line {}
 
   filled = try act(Line {}, :store, stored & buffer, is_shared, buffer)
+  prove filled == Line { dirty: filled.dirty } and filled.dirty & ~buffer == 0
   preparation: Action = if handover is :discard_and_receive { :invalidate } else { :flush }
   var line = try act(filled, preparation, buffer, is_shared, buffer)
+  prove line == Line { discarded: line.discarded, maybe_discarded: line.maybe_discarded }
+  prove line.discarded_or_maybe() & ~buffer == 0
+  prove handover is :discard_and_receive or line == Line {}
   if handover is :send {
     line = try act(line, :device_read, buffer, is_shared, buffer)
+    prove line == Line {}
     line = try act(line, :start_read, buffer, is_shared, buffer)
+    prove line == Line { reading: buffer }
     line = try act(line, :end_read, buffer, is_shared, buffer)
   } else {
     start: Action = if handover is :update { :start_update } else { :start_write }
     line = try act(line, start, buffer, is_shared, buffer)
+    prove line == Line { writing: buffer }
     line = try act(line, :end_write, buffer, is_shared, buffer)
     prove line == Line { stale: buffer }
     line = try act(line, :invalidate, buffer, is_shared, buffer)
@@ -143,7 +200,7 @@ pub proof fn the_missing_operation_helps(
   action: Action,
   bytes: Mask,
 ) {
-  require problem is not :discarded_read
+  require problem is not :discarded_read | :maybe_discarded_read
   claim if problem.missing is some(missing) {
     after_doing(line, missing, bytes).at_risk(problem, action, bytes) == 0
   }

@@ -55,12 +55,13 @@ inline fn is_excuse(call: Call, buffer: Buffer) -> Bool {
 
 // `own` has the buffer's bytes in the line. If that's all of them, the line has no masks.
 spec fn is_owed(line: Line, stored: Mask, own: Mask, whole: Mask) -> Bool {
+  carried = if own == whole { 0 } else { line.carried }
   stored != 0
     and stored & ~own == 0
     and own & ~whole == 0
     and line.is_within(whole)
     and own & line.writing == 0
-    and stored & ~(line.dirty | line.discarded | if own == whole { 0 } else { line.carried }) == 0
+    and stored & ~(line.dirty | line.discarded_or_maybe() | carried) == 0
 }
 
 spec fn owes_flush(checker: Checker, buffer: Buffer, stored: Span, index: Int) -> Bool {
@@ -170,7 +171,7 @@ proof fn action_keeps_debt(
 ) {
   require is_owed(line, stored, own, whole), bytes != 0, bytes & ~whole == 0
   require bytes & own == 0 or action is not :flush | :start_write | :start_update | :end_write
-  claim is_owed(line.after(action, bytes), stored, own, whole)
+  claim is_owed(line.after(action, bytes), stored, own, whole) by { cases action }
 }
 
 proof fn packing_keeps_debt(line: Line, stored: Mask, own: Mask, whole: Mask) {
@@ -184,5 +185,6 @@ proof fn debt_is_found(checker: Checker, buffer: Buffer, stored: Span, index: In
   spec bytes = span_of(checker, buffer)
   claim checker.lines().line_has(index, :unflushed_read, action, bytes)
     or checker.lines().line_has(index, :discarded_read, action, bytes)
+    or checker.lines().line_has(index, :maybe_discarded_read, action, bytes)
     or checker.lines().line_has(index, :flushed_by_neighbor, action, bytes)
 }

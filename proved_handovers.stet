@@ -138,6 +138,7 @@ pub fn go_by_the_book(past: Line, buffer: Mask, is_shared: Bool, moves: [Move]) 
         if neighbors.hold_up(action) { continue }
         proof own_move_is_fine(line, buffer, progress, neighbors, action, bytes, next)
         if has_error(line, action, bytes) { return false }
+        proof if not is_shared { stays_within(line, buffer, action, bytes) }
         line = line.after(action, bytes)
         progress = next
         neighbors = neighbors.after(action, 0)
@@ -159,7 +160,8 @@ pub fn go_by_the_book(past: Line, buffer: Mask, is_shared: Bool, moves: [Move]) 
 }
 
 inline fn is_within(line: Line, buffer: Mask) -> Bool {
-  (line.unflushed() | line.stale | line.discarded | line.reading | line.writing) & ~buffer == 0
+  used = line.unflushed() | line.stale | line.discarded_or_maybe() | line.reading | line.writing
+  used & ~buffer == 0
 }
 
 proof fn own_move_is_fine(
@@ -178,7 +180,35 @@ proof fn own_move_is_fine(
     cases action
   }
 
-  claim if is_within(line, buffer) { is_within(line.after(action, bytes), buffer) }
+  if action is :store {
+    own_store_is_fine(line, buffer, progress, neighbors, bytes, next)
+  }
+}
+
+proof fn own_store_is_fine(
+  line: Line,
+  buffer: Mask,
+  progress: Progress,
+  neighbors: Neighbors,
+  bytes: Mask,
+  next: Progress,
+) {
+  require describes(line, buffer, progress, neighbors), bytes & ~buffer == 0
+  require progress.after(:store, bytes, buffer) == next, not neighbors.hold_up(:store)
+  claim not has_error(line, :store, bytes)
+  claim describes(line.after(:store, bytes), buffer, next, neighbors)
+
+  stored = line.after(:store, bytes)
+  prove line.writing == 0 and line.reading & buffer == 0
+  prove line.stale & ~bytes == 0
+  prove stored.stale == 0 and stored.discarded & (progress.refilled | bytes) == 0
+  prove stored.unflushed() & ~buffer == line.unflushed() & ~buffer
+  prove next.phase is :refilling or stored.discarded & buffer == 0
+}
+
+proof fn stays_within(line: Line, buffer: Mask, action: Action, bytes: Mask) {
+  require is_within(line, buffer), bytes & ~buffer == 0
+  claim is_within(line.after(action, bytes), buffer) by { cases action }
 }
 
 proof fn neighbors_move_is_fine(

@@ -1,7 +1,7 @@
-// The harm that must never happen: someone reads an old byte, and no error was reported. This file
+// The harm that must never happen: someone reads an old byte, and no danger was reported. This file
 // runs one line's rules beside a real cache line, and is only here for its proof.
 import ./line { Action, Line, Mask }
-import ./proved { has_error, without_masks }
+import ./proved { has_danger, without_masks }
 
 // One bit stands for the value of each byte, since the machine treats all eight alike.
 pub type Values = u64
@@ -94,13 +94,13 @@ pub inline fn Hardware.reads_old_byte(self, event: Event) -> Bool {
   }
 }
 
-pub inline fn is_error(line: Line, event: Event) -> Bool {
+pub inline fn is_dangerous(line: Line, event: Event) -> Bool {
   match event {
-    :load(bytes) => has_error(line, :load, bytes)
-    :store(bytes, _) => has_error(line, :store, bytes)
-    :start_read(lent, read) => has_error(line, :device_read, lent & read)
-    :start_write(bytes, _) => has_error(line, :start_write, bytes)
-    :start_update(bytes, _) => has_error(line, :start_update, bytes)
+    :load(bytes) => has_danger(line, :load, bytes)
+    :store(bytes, _) => has_danger(line, :store, bytes)
+    :start_read(lent, read) => has_danger(line, :device_read, lent & read)
+    :start_write(bytes, _) => has_danger(line, :start_write, bytes)
+    :start_update(bytes, _) => has_danger(line, :start_update, bytes)
     else => false
   }
 }
@@ -119,18 +119,18 @@ pub inline fn watch(line: Line, event: Event) -> Line {
     // Only a write that has started can end.
     :end_write(bytes) => line.after(:end_write, bytes & line.writing)
     :lose_masks(whole) => {
-      used = line.dirty | line.stale | line.discarded | line.reading | line.writing
+      used = line.dirty | line.stale | line.discarded_or_maybe() | line.reading | line.writing
       if used & ~whole == 0 { without_masks(line, whole) } else { line }
     }
     :fetch | :evict | :device_reads | :device_writes(_) => line
   }
 }
 
-// What the checker's line means for the hardware's, as long as there has been no error.
+// What the checker's line means for the hardware's, as long as there has been no danger.
 pub inline fn describes(line: Line, real: Hardware) -> Bool {
   written = line.stale | line.writing
-  (real.view() ^ real.newest) & ~(written | line.discarded) == 0
-    and (real.memory ^ real.newest) & ~(line.dirty | line.discarded) == 0
+  (real.view() ^ real.newest) & ~(written | line.discarded_or_maybe()) == 0
+    and (real.memory ^ real.newest) & ~(line.dirty | line.discarded_or_maybe()) == 0
     and (real.memory ^ real.newest) & real.being_read == 0
     and (line.dirty == 0 or written == 0)
     and line.overtaken == 0
@@ -144,9 +144,12 @@ pub inline fn describes(line: Line, real: Hardware) -> Bool {
     }
 }
 
+inline fn is_harmless(line: Line, real: Hardware, event: Event) -> Bool {
+  describes(watch(line, event), real.after(event)) and not real.reads_old_byte(event)
+}
+
 inline fn is_safe(line: Line, real: Hardware, event: Event) -> Bool {
-  is_error(line, event)
-    or (describes(watch(line, event), real.after(event)) and not real.reads_old_byte(event))
+  is_dangerous(line, event) or is_harmless(line, real, event)
 }
 
 pub proof fn every_event_is_safe(line: Line, real: Hardware, event: Event) {
@@ -156,16 +159,25 @@ pub proof fn every_event_is_safe(line: Line, real: Hardware, event: Event) {
   // A proof by bits has to know which event it is.
   match event {
     :load(bytes) => { prove is_safe(line, real, :load(bytes)) by bits }
-    :store(bytes, values) => { prove is_safe(line, real, :store(bytes, values)) by bits }
+    :store(bytes, values) => if not is_dangerous(line, event) {
+      prove line.writing == 0 and line.reading & bytes == 0 and line.stale & ~bytes == 0
+      prove is_harmless(line, real, :store(bytes, values)) by bits
+    }
     :flush(bytes) => { prove is_safe(line, real, :flush(bytes)) by bits }
     :invalidate(bytes) => { prove is_safe(line, real, :invalidate(bytes)) by bits }
-    :start_read(lent, read) => { prove is_safe(line, real, :start_read(lent, read)) by bits }
-    :end_read(bytes) => { prove is_safe(line, real, :end_read(bytes)) by bits }
-    :start_write(bytes, values) => {
-      prove is_safe(line, real, :start_write(bytes, values)) by bits
+    :start_read(lent, read) => if not is_dangerous(line, event) {
+      prove (line.dirty | line.discarded_or_maybe() | line.writing) & lent & read == 0
+      prove is_harmless(line, real, :start_read(lent, read)) by bits
     }
-    :start_update(bytes, values) => {
-      prove is_safe(line, real, :start_update(bytes, values)) by bits
+    :end_read(bytes) => { prove is_safe(line, real, :end_read(bytes)) by bits }
+    :start_write(bytes, values) => if not is_dangerous(line, event) {
+      prove line.dirty == 0 and (line.reading | line.writing) & bytes == 0
+      prove is_harmless(line, real, :start_write(bytes, values)) by bits
+    }
+    :start_update(bytes, values) => if not is_dangerous(line, event) {
+      prove line.dirty == 0
+        and (line.reading | line.writing | line.discarded_or_maybe()) & bytes == 0
+      prove is_harmless(line, real, :start_update(bytes, values)) by bits
     }
     :end_write(bytes) => { prove is_safe(line, real, :end_write(bytes)) by bits }
     :fetch => { prove is_safe(line, real, :fetch) by bits }
@@ -179,15 +191,16 @@ pub proof fn every_event_is_safe(line: Line, real: Hardware, event: Event) {
 // Losing its masks only adds bytes to a line's sets.
 proof fn rounding_is_safe(line: Line, rounded: Line, real: Hardware) {
   require describes(line, real), rounded.dirty == 0 or rounded.stale | rounded.writing == 0
-  require line.dirty & ~rounded.dirty == 0, line.discarded & ~rounded.discarded == 0
+  require line.dirty & ~rounded.dirty == 0,
+    line.discarded_or_maybe() & ~rounded.discarded_or_maybe() == 0
   require line.stale & ~rounded.stale == 0, line.writing & ~rounded.writing == 0
   require line.reading & ~rounded.reading == 0, rounded.overtaken == 0
   claim describes(rounded, real) by bits
 }
 
-// Runs any events up to the first error. Returns whether every read got the newest bytes, and every
-// flush that the rules call needless had nothing to write back.
-pub fn run_until_error(contents: Values, events: [Event]) -> Bool {
+// Runs any events up to the first danger. Returns whether every read got the newest bytes, and
+// every flush that the rules call needless had nothing to write back.
+pub fn run_until_danger(contents: Values, events: [Event]) -> Bool {
   claim result
 
   var line = Line {}, real = Hardware { newest: contents, memory: contents }
@@ -196,7 +209,7 @@ pub fn run_until_error(contents: Values, events: [Event]) -> Bool {
 
     proof every_event_is_safe(line, real, event)
     if event is :flush(bytes) and not line.needs_flush(bytes) and real.is_dirty { return false }
-    if is_error(line, event) { break }
+    if is_dangerous(line, event) { break }
     if real.reads_old_byte(event) { return false }
     line = watch(line, event)
     real = real.after(event)

@@ -1,20 +1,20 @@
-// The harm that must never happen, for a whole Checker: someone reads an old byte, and no error was
-// reported. This file runs any calls beside the real cache line of proved_hardware.stet, which may
-// be any line of memory. It's only here for its proof.
+// The harm that must never happen, for a whole Checker: someone reads an old byte, and no danger
+// (an error or `maybe_discarded_read`) was reported. This file runs any calls beside the real cache
+// line of proved_hardware.stet, which may be any line of memory. It's only here for its proof.
 import ./bufcheck { Checker, Problem }
 import ./line { Action, Line, Mask }
-import ./proved { has_error, without_masks }
+import ./proved { has_danger, is_danger, without_masks }
 import ./proved_calls { Call, access, effect, follow }
-import ./proved_hardware { Event, Hardware, Values, describes, is_error, watch }
+import ./proved_hardware { Event, Hardware, Values, describes, is_dangerous, watch }
 import ./shadow { byte_mask }
 
 // A call comes with the values that it would write in the line.
 pub type Move = call(Call, Values) | fetch | evict | device_reads | device_writes(Values)
 
-// Runs any moves on a new checker, up to its first error. Returns whether every read of the line at
-// `index` got the newest bytes, and it had nothing to write back at each flush that's called
+// Runs any moves on a new checker, up to its first danger. Returns whether every read of the line
+// at `index` got the newest bytes, and it had nothing to write back at each flush that's called
 // needless.
-pub fn run_until_error(
+pub fn run_until_danger(
   address: Int,
   size: Int,
   line_size: Int,
@@ -33,7 +33,7 @@ pub fn run_until_error(
     spec before = checker
     if move is :call(call, _) {
       if not follow(edit checker, call) { continue }
-      if checker.reports().any(report => report.problem.is_error) { break }
+      if checker.reports().any(report => is_danger(report.problem)) { break }
     }
 
     spec event = event_of(before, checker, move, index)
@@ -95,7 +95,7 @@ proof fn move_is_safe(before: Checker, now: Checker, move: Move, index: Int, rea
   require describes(before.lines().line_at(index), real)
   require if move is :call(call, _) {
     proved_calls.has_followed(before, now, call)
-      and not now.reports().any(report => report.problem.is_error)
+      and not now.reports().any(report => is_danger(report.problem))
   } else {
     identical(now, before)
   }
@@ -144,7 +144,7 @@ proof fn action_is_safe(
   whole: Mask,
 ) {
   require describes(line, real), line.is_within(whole), bytes != 0, bytes & ~whole == 0
-  require read == 0 or not has_error(line, checked, read)
+  require read == 0 or not has_danger(line, checked, read)
   require match action {
     :load | :store | :start_write | :start_update => checked == action and read == bytes
     :start_read => checked is :device_read
@@ -161,7 +161,7 @@ proof fn action_is_safe(
 
   line_stays_within(line, action, bytes, whole)
   if event_for(action, bytes, read, values) is some(event) {
-    prove not is_error(line, event) by { cases action }
+    prove not is_dangerous(line, event) by { cases action }
     prove watch(line, event) == line.after(action, bytes) by { cases action }
     proved_hardware.every_event_is_safe(line, real, event)
   }
@@ -170,6 +170,9 @@ proof fn action_is_safe(
 proof fn packing_is_safe(line: Line, real: Hardware, whole: Mask) {
   require describes(line, real), line.is_within(whole)
   claim describes(without_masks(line, whole), real) and without_masks(line, whole).is_within(whole)
+
+  prove watch(line, :lose_masks(whole)) == without_masks(line, whole)
+  prove without_masks(line, whole).is_within(whole) by bits
 
   proved_hardware.every_event_is_safe(line, real, :lose_masks(whole))
 }

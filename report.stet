@@ -52,6 +52,10 @@ fn Report.explanation(self) -> Text {
     :unflushed_read => "may miss unflushed stores to {place}. {flush}"
     :discarded_read =>
       "may miss stores to {place} that an invalidation discarded. Missing: a flush before that."
+    :maybe_discarded_read => {
+      unless = "unless those bytes were all replaced. Missing: a flush before that."
+      "may miss stores in or beside {place} that an invalidation discarded, {unless}"
+    }
     :flushed_by_neighbor =>
       "only sees stores to {place} because they share a flushed line. Missing: their own flush."
     :uninvalidated_load => "may get {place} as it was before {device} wrote it. {invalidation}"

@@ -26,6 +26,9 @@ test "each problem has its own words, which name the operation that was missing"
   checker.load(0x40, 4)
   checker.store(0x60, 4)
 
+  checker.store(0x00, 4)
+  checker.load(0x00, 8)
+
   reports = checker.take_reports()
   expect Problem.all.all(problem => reports.any(each => each.problem == problem))
   expect reports.map(each => "{each}\n").join("") == expected_text.utf8_lossy()

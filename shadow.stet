@@ -97,10 +97,11 @@ pub fn Shadow.remove_edge(edit self, address: Int) {
   if address % @line_size == 0 { return }
   index = @index_of(address)
   proof only_splits(@grid(), address, index)
+  whole = @whole()
   edit entry = @shared_lines.get(index) else panic("the edge was added")
   entry.edges -= 1
   if entry.edges > 0 { return }
-  @states[index] = state.pack(entry.line)
+  @states[index] = state.pack(entry.line, whole)
   _ = @shared_lines.swap_remove(index)
 }
 
@@ -285,7 +286,7 @@ inline fn Shadow.step(edit self, index: Int, action: Action, bytes: Mask) -> Lin
   }
 
   line = state.unpack(@states[index], @whole())
-  @states[index] = state.pack(line.after(action, bytes))
+  @states[index] = state.pack(line.after(action, bytes), @whole())
   line
 }
 
@@ -341,7 +342,8 @@ pub spec fn Shadow.line_at(self, index: Int) -> Line {
 
 // What's left of a line once it's stored at this index.
 pub spec fn Shadow.kept(self, index: Int, line: Line) -> Line {
-  if @edges_in(index) > 0 { line } else { state.unpack(state.pack(line), byte_mask(0, @line_size)) }
+  whole = byte_mask(0, @line_size)
+  if @edges_in(index) > 0 { line } else { state.unpack(state.pack(line, whole), whole) }
 }
 
 pub spec fn Shadow.has_same_edges(self, other: Shadow) -> Bool {

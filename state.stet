@@ -1,5 +1,5 @@
-// The six bits that stand for a line when all of its bytes have the same owner, and shortcuts that
-// apply the rules of line.stet to those bits directly, for eight lines at once.
+// The seven bits that stand for a line when all of its bytes have the same owner, and shortcuts
+// that apply the rules of line.stet to those bits directly, for eight lines at once.
 import ./line { Action, Line, Mask }
 
 const dirty: u8 = 1
@@ -8,28 +8,34 @@ const discarded: u8 = 4
 const reading: u8 = 8
 const writing: u8 = 16
 const overtaken: u8 = 32
+const maybe_discarded: u8 = 64
 
 const unflushed: u8 = dirty | overtaken
+const discarded_or_maybe: u8 = discarded | maybe_discarded
 
 // The state of a line whose masks are kept elsewhere. No other bit is set with it.
-pub const has_masks: u8 = 64
+pub const has_masks: u8 = 128
 
-// Sets a bit if any of the line's bytes has it. That can add a report, but never hides an error.
-pub inline fn pack(line: Line) -> u8 {
+// Sets a bit if any of the line's bytes has it, so that no report is lost. But a correct driver may
+// leave just some bytes discarded, as it does while it refills the line, and that mustn't become an
+// error for the others. `whole` is the mask of all of a line's bytes.
+pub inline fn pack(line: Line, whole: Mask) -> u8 {
+  surely_discarded = if line.discarded == whole { whole } else { 0 }
   bit(line.dirty, dirty)
     | bit(line.stale, stale)
-    | bit(line.discarded, discarded)
+    | bit(surely_discarded, discarded)
+    | bit(line.maybe_discarded | (line.discarded & ~surely_discarded), maybe_discarded)
     | bit(line.reading, reading)
     | bit(line.writing, writing)
     | bit(line.overtaken, overtaken)
 }
 
-// `whole` is the mask of all of a line's bytes.
 pub inline fn unpack(state: u8, whole: Mask) -> Line {
   Line {
     dirty: mask(state, dirty, whole),
     stale: mask(state, stale, whole),
     discarded: mask(state, discarded, whole),
+    maybe_discarded: mask(state, maybe_discarded, whole),
     reading: mask(state, reading, whole),
     writing: mask(state, writing, whole),
     overtaken: mask(state, overtaken, whole),
@@ -39,11 +45,11 @@ pub inline fn unpack(state: u8, whole: Mask) -> Line {
 // A line that has none of these bits is calm: the action is no mistake there, and `after_calm`
 // gives its next state. Any other line has to go through the full rules.
 pub table alarms(action: Action) -> u8 {
-  :load         => has_masks | stale | discarded | writing
-  :store        => has_masks | stale | discarded | reading | writing
-  :device_read  => has_masks | unflushed | discarded | writing
+  :load         => has_masks | stale | discarded_or_maybe | writing
+  :store        => has_masks | stale | discarded_or_maybe | reading | writing
+  :device_read  => has_masks | unflushed | discarded_or_maybe | writing
   :start_write  => has_masks | unflushed | reading | writing
-  :start_update => has_masks | unflushed | discarded | reading | writing
+  :start_update => has_masks | unflushed | discarded_or_maybe | reading | writing
   :flush or :invalidate or :start_read or :end_read or :end_write => has_masks
 }
 
@@ -64,7 +70,8 @@ pub inline fn after_calm(group: Group, action: Action) -> Group {
     }
     :start_read => group | in_each(reading)
     :end_read => group & ~in_each(reading)
-    :start_write | :start_update => (group & ~in_each(stale | discarded)) | in_each(writing)
+    :start_write | :start_update =>
+      (group & ~in_each(stale | discarded_or_maybe)) | in_each(writing)
     :end_write => {
       // The shift lines up dirty with overtaken.
       replaced = (group & in_each(dirty)) <<% 5
@@ -75,8 +82,9 @@ pub inline fn after_calm(group: Group, action: Action) -> Group {
 
 // Returns 0xff in the place of each line that isn't calm, and 0 in the others.
 pub inline fn alarmed(group: Group, action: Action) -> Group {
-  // No alarm is a byte's top bit, so the sum carries into that bit and no further.
-  tops = ((group & in_each(alarms(action))) +% in_each(0x7f)) & in_each(0x80)
+  // The sum carries any of a byte's other bits into its top one, and no further.
+  raised = group & in_each(alarms(action))
+  tops = (((raised & in_each(0x7f)) +% in_each(0x7f)) | raised) & in_each(0x80)
   (tops >> 7) *% 0xff
 }
 
@@ -100,7 +108,8 @@ pub proof fn shortcuts_follow_the_rules(before: u8, action: Action, bytes: Mask,
   require bytes == whole or action is :load | :store | :flush | :invalidate | :device_read
 
   claim not unpack(before, whole).has_problem(action, bytes)
-  claim u8.wrap(after_calm(before, action)) == pack(unpack(before, whole).after(action, bytes))
+  claim u8.wrap(after_calm(before, action))
+    == pack(unpack(before, whole).after(action, bytes), whole)
   claim has_dirty(before) == unpack(before, whole).needs_flush(bytes)
 }
 

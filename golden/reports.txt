@@ -8,3 +8,4 @@ step 14: error: early reuse: the load of 0x5c..0x64 touches rx (0x5c..0x60) whil
 step 15: error: early reuse: the store to 0x60..0x64 dirties a line of rx (0x40..0x60) while disk is writing it. Missing: a wait for disk to finish.
 step 17: error: stale read: the load of 0x40..0x44 may get rx (0x40..0x44) as it was before disk wrote it. Missing: an invalidation after disk finished.
 step 18: error: early reuse: the store to 0x60..0x64 may write old bytes back over rx (0x40..0x60). Missing: an invalidation after disk finished.
+step 20: warning: stale read: the load of 0x0..0x8 may miss stores in or beside tx (0x0..0x8) that an invalidation discarded, unless those bytes were all replaced. Missing: a flush before that.

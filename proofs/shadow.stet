@@ -185,7 +185,15 @@ proof fn whole_after(line: Line, action: Action, bytes: Mask, loan: Loan, whole:
   require bytes == whole or action is :load | :store | :flush | :invalidate | :device_read
 
   spec next = line.after(action, bytes)
-  claim state.unpack(state.pack(next), whole).lent(loan) == next.lent(loan) by { cases action }
+  claim state.unpack(state.pack(next, whole), whole).lent(loan) == next.lent(loan)
+
+  prove next.lent(loan) == 0 or next.lent(loan) == whole by { cases action }
+  loan_is_packed(next, loan, whole)
+}
+
+proof fn loan_is_packed(line: Line, loan: Loan, whole: Mask) {
+  require line.lent(loan) == 0 or line.lent(loan) == whole
+  claim state.unpack(state.pack(line, whole), whole).lent(loan) == line.lent(loan)
 }
 
 // A line that has no loans gets none by losing its masks.
@@ -251,7 +259,8 @@ pub proof fn lines_are_kept(shadow: Shadow) {
 }
 
 proof fn repacks(bits: u8, whole: Mask) {
-  claim state.unpack(state.pack(state.unpack(bits, whole)), whole) == state.unpack(bits, whole)
+  claim state.unpack(state.pack(state.unpack(bits, whole), whole), whole)
+    == state.unpack(bits, whole)
 }
 
 // A device's read leaves the lines as they were, so the next action finds them that way.

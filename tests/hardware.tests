@@ -107,18 +107,18 @@ fn Machine.run(edit self, step: Step) -> Bool {
   true
 }
 
-test "a driver with no errors reads no old byte, even without its needless flushes" (seed: u64) {
+test "a driver in no danger reads no old byte, even without its needless flushes" (seed: u64) {
   set_time_limit(120s)
   var rng = random.new(seed)
   layout = traces.random_layout(edit rng, each(traces.line_sizes))
   var driver = Driver.new(layout), machine = Machine.new(layout)
   for _ in 0..150 {
-    // The driver is whichever random steps the checker finds no error in.
+    // The driver is whichever random steps the checker finds no danger in.
     step = traces.random_step(edit rng, driver)
     var trial = copy driver
     reports = trial.run(step) catch _ { continue }
     if reports.any(report => report.problem.is_error) { continue }
-    if reports.any(report => report.problem is :needless_flush) { continue }
+    if reports.any(report => report.problem is :maybe_discarded_read | :needless_flush) { continue }
     driver = trial
 
     machine.meddle(edit rng)

@@ -9,6 +9,7 @@ data Byte {
   is_worth_keeping: Bool = false,
   is_stale: Bool = false,
   is_lost: Bool = false,
+  may_be_lost: Bool = false,
   is_lucky: Bool = false,
 }
 
@@ -115,6 +116,7 @@ fn Plain.problems_at(self, step: Step, at: Int) -> List<Problem> {
     if is_device_read and byte.is_dirty { found.push(:unflushed_read) }
     if is_device_read and byte.is_lucky { found.push(:flushed_by_neighbor) }
     if reads and byte.is_lost { found.push(:discarded_read) }
+    if reads and byte.may_be_lost and not byte.is_lost { found.push(:maybe_discarded_read) }
     if step is :load(_) and byte.is_stale { found.push(:uninvalidated_load) }
     if (reads or changes) and @is_written(at) { found.push(:touched_while_written) }
     if changes and @reader(at) is not none { found.push(:changed_while_read) }
@@ -236,15 +238,18 @@ fn Plain.run(edit self, step: Step) {
   for at in lines.start..lines.end by @layout.line_size { @blur(@line_at(at)) }
 }
 
-// In a line that isn't shared, what's true of one byte counts as true of all.
+// In a line that isn't shared, what's true of one byte counts as true of all. But if only some are
+// lost, each of them only may be.
 fn Plain.blur(edit self, line: Range) {
   if @is_shared(line) { return }
   bytes = @bytes[line.start..line.end]
+  is_lost = bytes.all(byte => byte.is_lost)
   blurred = Byte {
     is_dirty: bytes.any(byte => byte.is_dirty),
     is_worth_keeping: bytes.any(byte => byte.is_worth_keeping),
     is_stale: bytes.any(byte => byte.is_stale),
-    is_lost: bytes.any(byte => byte.is_lost),
+    is_lost,
+    may_be_lost: bytes.any(byte => byte.may_be_lost or (byte.is_lost and not is_lost)),
   }
 
   @bytes[line.start..line.end].fill(blurred)
@@ -281,13 +286,13 @@ test "the checker gives the plain version's reports, and has masks just for shar
   }
 }
 
-fn covers(report: Report, exact: Report) -> Bool {
-  report.problem == exact.problem
-    and report.bytes.start <= exact.bytes.start
-    and exact.bytes.end <= report.bytes.end
+fn covers(report: Report, problem: Problem, at: Int) -> Bool {
+  is_same = report.problem == problem
+    or (problem is :discarded_read and report.problem is :maybe_discarded_read)
+  is_same and report.bytes.start <= base + at < report.bytes.end
 }
 
-test "a line's few bits hide no error, even after other errors" (seed: u64) {
+test "a line's few bits leave no error unreported, even after other errors" (seed: u64) {
   set_time_limit(120s)
   var rng = random.new(seed)
   layout = traces.random_layout(edit rng, each(traces.line_sizes))
@@ -296,8 +301,11 @@ test "a line's few bits hide no error, even after other errors" (seed: u64) {
     step = traces.random_step(edit rng, driver)
     if plain.refusal(step) is not none { continue }
     reports = driver.run(step)
-    for exact in plain.reports(step) {
-      expect not exact.problem.is_error or reports.any(report => covers(report, exact))
+    lines = plain.lines(plain.range_of(step))
+    for at in lines.start..lines.end {
+      for problem in plain.problems_at(step, at) {
+        expect not problem.is_error or reports.any(report => covers(report, problem, at))
+      }
     }
 
     plain.run(step)
