@@ -56,6 +56,13 @@ pub type Checker { monitor: Monitor, buffers: Buffers = Buffers.new() }
 // Watches `size` bytes of memory at `address`, with nothing dirty in the cache. It allocates a byte
 // for each line.
 pub fn Checker.new(address: Int, size: Int, line_size: Int = 64) -> Checker fails Refusal {
+  claim succeeds == can_exist(address, size, line_size)
+  claim if succeeds {
+    result.lines().memory == Span { start: address, end: address + size }
+      and result.lines().line_size == line_size
+      and result.reports().is_empty()
+  }
+
   claim if succeeds {
     every index: Int { result.lines().line_at(index) == Line {} }
       and every buffer: Buffer { result.entry(buffer) is none }

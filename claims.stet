@@ -16,6 +16,13 @@ internal spec fn Checker.has_reported(self, problem: Problem) -> Bool {
   has_report(@reports(), @monitor.step, problem)
 }
 
+spec fn can_exist(address: Int, size: Int, line_size: Int) -> Bool {
+  line_size is 1 | 2 | 4 | 8 | 16 | 32 | 64
+    and 0 <= address <= address + size <= 1 << 56
+    and address % line_size == 0
+    and size % line_size == 0
+}
+
 internal spec fn Checker.has_bytes(self, address: Int, size: Int) -> Bool {
   size >= 0 and @lines().memory.start <= address and address + size <= @lines().memory.end
 }
