@@ -120,7 +120,8 @@ pub fn go_by_the_book(past: Line, buffer: Mask, is_shared: Bool, moves: [Move]) 
   require is_shared or is_within(past, buffer)
   claim result
 
-  var line = past, progress = Progress { phase: :unknown }
+  is_clean = (past.unflushed() | past.stale | past.discarded) & buffer == 0
+  var line = past, progress = Progress { phase: if is_clean { :ready } else { :unknown } }
   var neighbors = Neighbors {
     has_unflushed_stores: past.unflushed() & ~buffer != 0,
     being_written: past.writing,
