@@ -4,7 +4,10 @@
 - **Is memory that's in no buffer a buffer?** It's treated as one. So a line that a buffer shares with ordinary memory has byte masks too, since that's where a neighboring variable corrupts a transfer.
 - **Is a warning enough where a line's few bits can't tell if a discarded store was made again?** If an invalidation discards a store in a line that has no masks, reading any of the line is an error. Once part of the line has been stored again, it's only the warning `maybe_discarded_read`, until a device writes the line or one store covers all of it. An error there would refuse a correct refill, and silence would hide a missing flush. Masks for such lines would settle most cases, but the spec keeps masks for shared lines.
 - **Is a flush or an invalidation "touching" a buffer?** No, so that a whole cache can be flushed while transfers run. Loads, stores, other transfers and removing the buffer are.
-- **Is it a missing flush if a neighbor's flush wrote the line back?** It's reported, as a warning: the bytes did reach memory, but only because of the layout.
+- **Is it a missing flush if a neighbor's flush wrote the line back?** It's reported, as a warning: the bytes did reach memory, but only because of the layout. A flush has to name the bytes to count as theirs, so a driver that flushes each line by one address gets that warning in a shared line.
+- **And if a device then writes the buffer, and doesn't read it?** Nothing is reported, since the line is no longer dirty. A warning there would have to tell whether the driver invalidated the buffer too, which takes another mask.
+- **May a device read part of a buffer while the rest of its line has unflushed stores?** In a line with no masks that's an error, though it may be harmless. A warning would also be all that a short packet with no flush got. To avoid it, make the part a buffer.
+- **Does a line need masks before its buffer is added, or after it's removed?** It has none then. So a store beside a buffer from before it was added counts as one inside it. And if a buffer is removed with no invalidation after a device's write, loading any of its lines' other bytes is an error. Exact answers would take masks for lines that aren't shared.
 - **Can a device write just part of a buffer?** The checker assumes that it wrote all of it. To receive into a part, make that part a buffer.
 
 ## Rules that must always hold
