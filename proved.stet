@@ -78,7 +78,7 @@ proof fn action_remembers(
   require remembers(line, stored, has_forgotten), not has_error(line, action, bytes)
   require action is not :flush | :end_write
   require action is not :start_write | :start_update or bytes & stored == 0
-  claim remembers(line.after(action, bytes), stored, has_forgotten) by { cases action }
+  claim remembers(line.after(action, bytes), stored, has_forgotten)
 }
 
 proof fn packing_remembers(line: Line, stored: Mask, has_forgotten: Bool, whole: Mask) {
@@ -228,4 +228,9 @@ pub proof fn a_needless_flush_does_nothing(line: Line, bytes: Mask) {
 pub proof fn losing_masks_discards_nothing(line: Line, whole: Mask, action: Action, bytes: Mask) {
   claim line.at_risk(:discarded_read, action, bytes) != 0
     or without_masks(line, whole).at_risk(:discarded_read, action, bytes) == 0
+}
+
+pub proof fn line_stays_within(line: Line, action: Action, bytes: Mask, whole: Mask) {
+  require line.is_within(whole), bytes & ~whole == 0
+  claim line.after(action, bytes).is_within(whole)
 }

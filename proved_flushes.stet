@@ -2,7 +2,7 @@
 // is only here for its proof.
 import ./bufcheck { Buffer, Checker, Direction, Problem, Span }
 import ./line { Action, Line, Mask }
-import ./proved { without_masks }
+import ./proved { line_stays_within, without_masks }
 import ./proved_calls { Call, effect, follow, has_followed, span_of }
 import ./shadow { byte_mask }
 
@@ -106,7 +106,6 @@ proof fn store_is_owed(before: Checker, now: Checker, buffer: Buffer, stored: Sp
   bufcheck.can_lend(now, buffer, span_of(before, buffer), :start_read)
   shadow.compare_bytes(grid, stored, span_of(before, buffer), index)
   bufcheck.only_writes_are_marked(before, buffer, index)
-  shadow.line_is_within(before.lines(), index)
   store_makes_debt(line, bytes, own, whole)
   packing_keeps_debt(line.after(:store, bytes), bytes, own, whole)
   prove is_owed(before.lines().line_after(index, :store, stored), bytes, own, whole)
@@ -171,7 +170,18 @@ proof fn action_keeps_debt(
 ) {
   require is_owed(line, stored, own, whole), bytes != 0, bytes & ~whole == 0
   require bytes & own == 0 or action is not :flush | :start_write | :start_update | :end_write
-  claim is_owed(line.after(action, bytes), stored, own, whole) by { cases action }
+  claim is_owed(line.after(action, bytes), stored, own, whole)
+
+  // Taking its parts one at a time keeps the search short.
+  proof {
+    next = line.after(action, bytes)
+    line_stays_within(line, action, bytes, whole)
+    prove own & next.writing == 0 by { cases action }
+    prove stored & ~(next.dirty | next.discarded_or_maybe() | next.carried) == 0 by { cases action }
+    prove own != whole or stored & ~(next.dirty | next.discarded_or_maybe()) == 0 by {
+      cases action
+    }
+  }
 }
 
 proof fn packing_keeps_debt(line: Line, stored: Mask, own: Mask, whole: Mask) {

@@ -130,6 +130,8 @@ pub fn go_by_the_book(past: Line, buffer: Mask, is_shared: Bool, moves: [Move]) 
 
   for move in moves {
     invariant describes(line, buffer, progress, neighbors)
+
+    // So packing a line that isn't shared only concerns the buffer's own bytes.
     invariant is_shared or is_within(line, buffer)
 
     match move {

@@ -3,7 +3,7 @@
 // line of proved_hardware.stet, which may be any line of memory. It's only here for its proof.
 import ./bufcheck { Checker, Problem }
 import ./line { Action, Line, Mask }
-import ./proved { has_danger, is_danger, without_masks }
+import ./proved { has_danger, is_danger, line_stays_within, without_masks }
 import ./proved_calls { Call, access, effect, follow }
 import ./proved_hardware { Event, Hardware, Values, describes, is_dangerous, watch }
 import ./shadow { byte_mask }
@@ -128,6 +128,13 @@ proof fn move_is_safe(before: Checker, now: Checker, move: Move, index: Int, rea
       after(real, event),
       whole,
     )
+
+    // Naming the line's new state keeps the search short.
+    prove now.lines().line_at(index)
+      == now.lines().kept(index, before.lines().line_after(index, done.action, done.bytes))
+    prove describes(now.lines().line_at(index), after(real, event)) by {
+      cases now.lines().edges_in(index) > 0
+    }
   } else if event is some(happened) {
     proved_hardware.every_event_is_safe(line, real, happened)
   }
@@ -172,12 +179,6 @@ proof fn packing_is_safe(line: Line, real: Hardware, whole: Mask) {
   claim describes(without_masks(line, whole), real) and without_masks(line, whole).is_within(whole)
 
   prove watch(line, :lose_masks(whole)) == without_masks(line, whole)
-  prove without_masks(line, whole).is_within(whole) by bits
 
   proved_hardware.every_event_is_safe(line, real, :lose_masks(whole))
-}
-
-proof fn line_stays_within(line: Line, action: Action, bytes: Mask, whole: Mask) {
-  require line.is_within(whole), bytes & ~whole == 0
-  claim line.after(action, bytes).is_within(whole)
 }
