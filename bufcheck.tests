@@ -322,6 +322,18 @@ test "a report names the neighbor whose bytes are at risk" {
   expect found == [(:write_under_dirty, "count"), (:store_beside_write, "rx")]
 }
 
+test "a flush that's missing before a device's write is reported, wherever the neighbor is" {
+  tx_address = each(64, 32)
+  var checker = Checker.new(0, 4096)
+  rx = checker.add_buffer("rx", 0, 32)
+  _ = checker.add_buffer("tx", tx_address, 32)
+  checker.store(0, 32)
+  checker.store(tx_address, 32)
+  checker.flush(tx_address, 32)
+  checker.start_write("nic", rx)
+  expect checker.problems().map(problem => problem.missing) == [Missing.flush]
+}
+
 test "a flush is needless only if it has nothing at all to write back" {
   var checker = new_checker()
   checker.store(0x1100, 1)
