@@ -318,9 +318,15 @@ pub proof fn line_is_within(shadow: Shadow, index: Int) {
 pub proof fn compare_bytes(grid: Grid, a: Span, b: Span, index: Int) {
   require 1 <= grid.line_size <= max_line_size
   claim a.overlaps(b) or grid.bytes_in(a, index) & grid.bytes_in(b, index) == 0
-  claim if b.start <= a.start and a.end <= b.end {
-    grid.bytes_in(a, index) & ~grid.bytes_in(b, index) == 0
-  }
 
   unfold grid.bytes_in(a, index)
+}
+
+pub proof fn spans_meet(grid: Grid, a: Span, b: Span, index: Int, address: Int) {
+  require 1 <= grid.line_size <= max_line_size
+  require grid.has(index, address), a.has(address), b.has(address)
+  claim grid.bytes_in(a, index) & grid.bytes_in(b, index) != 0
+
+  bytes_in_has(grid, a, index, address - grid.start_of(index))
+  bytes_in_has(grid, b, index, address - grid.start_of(index))
 }
