@@ -290,6 +290,11 @@ fn Checker.start(
     prove @has_applied(old self, lent_by(direction), whole)
     prove @has_found(old self, checked_as(direction), bytes)
     prove @only_changed(old self, buffer)
+
+    // Naming the bytes that `has_started` works out keeps the search short.
+    prove (old self).entry(buffer) is some(was)
+      and was.span == whole
+      and whole.part(whole.start + offset, size) == bytes
   }
 }
 

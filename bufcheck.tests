@@ -334,6 +334,124 @@ test "a flush that's missing before a device's write is reported, wherever the n
   expect checker.problems().map(problem => problem.missing) == [Missing.flush]
 }
 
+// Returns a checker in which rx, 32 bytes at 0, shares its line with tx, and rx.
+fn with_neighbors() -> (Checker, Buffer) {
+  var checker = Checker.new(0, 4096)
+  rx = checker.add_buffer("rx", 0, 32)
+  _ = checker.add_buffer("tx", 32, 32)
+  (checker, rx)
+}
+
+// The same, after stores in both buffers and a flush of just tx.
+fn with_tx_flushed() -> (Checker, Buffer) {
+  var (checker, rx) = with_neighbors()
+  checker.store(0, 32)
+  checker.store(32, 32)
+  checker.flush(32, 32)
+  (checker, rx)
+}
+
+// Takes the reports, and returns each one's step, its problem, and where its bytes start and end.
+fn Checker.findings(edit self) -> List<(Int, Problem, Int, Int)> {
+  @take_reports().map(each => (each.step, each.problem, Int(each.bytes.start), Int(each.bytes.end)))
+}
+
+test "a write that only a neighbor's flush saved gets a warning, once" {
+  var (checker, rx) = with_tx_flushed()
+  checker.start_write("nic", rx)
+  checker.finish("nic", rx)
+  checker.invalidate(0, 32)
+  checker.load(0, 32)
+  checker.start_write("nic", rx)
+  problem = Problem.cleaned_by_neighbor
+  expect checker.reports() == [
+    Report {
+      step: 4,
+      operation: :transfer(Start { device: "nic", direction: :write, buffer: "rx" }),
+      problem,
+      bytes: Span { start: 0, end: 32 },
+      buffer: "rx",
+      device: none,
+    },
+  ]
+
+  expect problem.kind is :early_reuse and problem.missing == :flush and not problem.is_error
+}
+
+test "a later flush or invalidation settles just the bytes that it names" {
+  var (checker, rx) = with_tx_flushed()
+  size = each(32, 8)
+  if each(true, false) { checker.flush(0, size) } else { checker.invalidate(0, size) }
+  checker.start_write("nic", rx)
+  expect checker.findings() == if size < 32 { [(5, :cleaned_by_neighbor, size, 32)] } else { [] }
+}
+
+test "a neighbor's invalidation settles nothing, and counts as its flush does" {
+  var (checker, rx) = with_tx_flushed()
+  checker.invalidate(32, 32)
+  checker.start_write("nic", rx)
+  expect checker.findings() == [(5, :cleaned_by_neighbor, 0, 32)]
+
+  (checker, rx) = with_neighbors()
+  checker.store(0, 32)
+  checker.invalidate(32, 32)
+  checker.start_write("nic", rx)
+  expect checker.findings() == [(3, :cleaned_by_neighbor, 0, 32)]
+}
+
+test "an update or a read gets the warning for reads, which an invalidation doesn't excuse" {
+  var (checker, rx) = with_tx_flushed()
+  checker.start_update("nic", rx)
+  checker.finish("nic", rx)
+  checker.start_write("nic", rx)
+  expect checker.findings() == [(4, :flushed_by_neighbor, 0, 32)]
+
+  (checker, rx) = with_tx_flushed()
+  checker.invalidate(0, 32)
+  checker.start_read("nic", rx)
+  expect checker.findings() == [(5, :flushed_by_neighbor, 0, 32)]
+}
+
+test "a write gets an error for a new store, and the warning for just the other bytes" {
+  var (checker, rx) = with_neighbors()
+  first = each(8, 4)
+  checker.store(0, 8)
+  checker.flush(32, 32)
+  checker.store(first, 16 - first)
+  checker.start_write("nic", rx)
+  expect checker.findings()
+    == [(4, :write_under_dirty, first, 16), (4, :cleaned_by_neighbor, 0, first)]
+}
+
+test "a write gets no warning for a neighbor's stores" {
+  var (checker, rx) = with_neighbors()
+  checker.store(32, 32)
+  checker.flush(0, 32)
+  checker.start_write("nic", rx)
+  expect checker.findings() == []
+}
+
+test "ordinary memory is a neighbor, and a buffer gets one warning for both of its ends" {
+  var checker = Checker.new(0, 4096)
+  big = checker.add_buffer("big", 16, 96)
+  checker.store(16, 96)
+  checker.flush(0, 16)
+  checker.flush(112, 16)
+  checker.start_write("nic", big)
+  expect checker.reports()[0].buffer == "big"
+  expect checker.findings() == [(4, :cleaned_by_neighbor, 16, 112)]
+}
+
+test "a flush that avoids the warning isn't needless, even if its stores were dropped" {
+  var (checker, rx) = with_neighbors()
+  checker.store(0, 32)
+  checker.invalidate(32, 32)
+  checker.flush(0, 32)
+  checker.flush(0, 32)
+  checker.start_write("nic", rx)
+  expect checker.findings() == [(4, :needless_flush, 0, 32)]
+}
+
 test "a flush is needless only if it has nothing at all to write back" {
   var checker = new_checker()
   checker.store(0x1100, 1)

@@ -24,6 +24,10 @@ pub data Line {
   writing: Mask = 0,
   // Stored, and then written back by a flush that only asked for other bytes of the line.
   carried: Mask = 0,
+  // Stored, and then written back or dropped by a flush or an invalidation of other bytes. A write
+  // only needs the line to be clean, so an invalidation of these bytes settles this, but not
+  // `carried`.
+  cleaned: Mask = 0,
 }
 
 // What can be done to some of a line's bytes. `start_read` only lends them to a device, and
@@ -64,6 +68,7 @@ pub inline fn Line.at_risk(self, problem: Problem, action: Action, bytes: Mask) 
     :write_under_dirty if action is :start_write => @unflushed()
     // An update's own dirty bytes are reported as an unflushed read.
     :write_under_dirty if action is :start_update => @unflushed() & ~bytes
+    :cleaned_by_neighbor if action is :start_write => @cleaned & bytes
     else => 0
   }
 }
@@ -73,18 +78,20 @@ pub inline fn Line.has_problem(self, action: Action, bytes: Mask) -> Bool {
 }
 
 // A flush is only needless if this is false for every line that it covers.
-pub inline fn Line.needs_flush(self, bytes: Mask) -> Bool { @unflushed() | (@carried & bytes) != 0 }
+pub inline fn Line.needs_flush(self, bytes: Mask) -> Bool {
+  @unflushed() | ((@carried | @cleaned) & bytes) != 0
+}
 
 // Returns the line as it is after the action, whether or not that was a mistake.
 pub inline fn Line.after(self, action: Action, bytes: Mask) -> Line {
   match action {
     :load | :device_read => self
     :store => Line { ..@overwritten(bytes), dirty: @dirty | bytes }
-    :flush => Line { ..self, dirty: 0, overtaken: 0, carried: (@carried | @unflushed()) & ~bytes }
+    :flush => Line { ..@made_clean(bytes), carried: (@carried | @unflushed()) & ~bytes }
     :invalidate => {
       // A store that a device is overwriting is no loss.
       discarded = @discarded | (@dirty & ~@writing)
-      Line { ..self, dirty: 0, overtaken: 0, stale: 0, discarded }
+      Line { ..@made_clean(bytes), stale: 0, discarded }
     }
     :start_read => Line { ..self, reading: @reading | bytes }
     :end_read => Line { ..self, reading: @reading & ~bytes }
@@ -100,6 +107,11 @@ pub inline fn Line.after(self, action: Action, bytes: Mask) -> Line {
   }
 }
 
+// A flush or an invalidation cleans the whole line, whichever of its bytes it names.
+inline fn Line.made_clean(self, named: Mask) -> Line {
+  Line { ..self, dirty: 0, overtaken: 0, cleaned: (@cleaned | @unflushed()) & ~named }
+}
+
 inline fn Line.overwritten(self, bytes: Mask) -> Line {
   Line {
     ..self,
@@ -107,11 +119,13 @@ inline fn Line.overwritten(self, bytes: Mask) -> Line {
     discarded: @discarded & ~bytes,
     maybe_discarded: @maybe_discarded & ~bytes,
     carried: @carried & ~bytes,
+    cleaned: @cleaned & ~bytes,
   }
 }
 
 pub spec fn Line.is_within(self, whole: Mask) -> Bool {
-  (@unflushed() | @stale | @discarded_or_maybe() | @reading | @writing | @carried) & ~whole == 0
+  used = @unflushed() | @stale | @discarded_or_maybe() | @reading | @writing | @carried | @cleaned
+  used & ~whole == 0
 }
 
 pub spec fn Line.problems(self, action: Action, bytes: Mask) -> [Problem] {

@@ -191,7 +191,7 @@ fn device_involved(problem: Problem, entry: Entry) -> Text? {
     :changed_while_read => entry.reader()
     :uninvalidated_load | :uninvalidated_store => entry.last_writer
     :unflushed_read | :discarded_read | :maybe_discarded_read | :flushed_by_neighbor => none
-    :write_under_dirty | :needless_flush => none
+    :write_under_dirty | :cleaned_by_neighbor | :needless_flush => none
   }
 }
 

@@ -28,5 +28,8 @@ pub table Problem       | kind: Kind      | missing: Missing? | is_error: Bool {
   store_beside_write    | :early_reuse    | :wait             | true
   uninvalidated_store   | :early_reuse    | :invalidate       | true
   write_under_dirty     | :early_reuse    | :flush            | true
+  // A device writes stored bytes whose line is only clean because others in it were flushed or
+  // invalidated.
+  cleaned_by_neighbor   | :early_reuse    | :flush            | false
   needless_flush        | :needless_flush | none              | false
 }

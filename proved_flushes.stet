@@ -57,8 +57,12 @@ inline fn is_excuse(call: Call, buffer: Buffer, direction: Direction) -> Bool {
 
 // The stores for which a transfer would be told that a flush is missing.
 spec fn debts(line: Line, is_shared: Bool, direction: Direction) -> Mask {
-  if direction is :write { return line.dirty }
-  line.dirty | line.discarded_or_maybe() | if is_shared { line.carried } else { 0 }
+  match (direction, is_shared) {
+    (:write, false) => line.dirty
+    (:write, true) => line.dirty | line.cleaned
+    (_, false) => line.dirty | line.discarded_or_maybe()
+    (_, true) => line.dirty | line.discarded_or_maybe() | line.carried
+  }
 }
 
 // `own` has the buffer's bytes in the line. If that's all of them, the line has no masks.
@@ -232,9 +236,24 @@ proof fn action_keeps_debt(
     next = line.after(action, bytes)
     line_stays_within(line, action, bytes, whole)
     prove own & next.writing == 0 by { cases action }
-    prove stored & ~debts(next, true, direction) == 0 by { cases action }
-    prove own != whole or stored & ~debts(next, false, direction) == 0 by { cases action }
+    if direction is :write {
+      write_stays_owed(line, action, bytes, stored, own != whole)
+    } else {
+      read_stays_owed(line, action, bytes, stored, own != whole)
+    }
   }
+}
+
+proof fn write_stays_owed(line: Line, action: Action, bytes: Mask, stored: Mask, is_shared: Bool) {
+  require stored & ~debts(line, is_shared, :write) == 0
+  require not settles(action, :write) or (is_shared and bytes & stored == 0)
+  claim stored & ~debts(line.after(action, bytes), is_shared, :write) == 0 by { cases action }
+}
+
+proof fn read_stays_owed(line: Line, action: Action, bytes: Mask, stored: Mask, is_shared: Bool) {
+  require stored & ~debts(line, is_shared, :read) == 0, stored & line.writing == 0
+  require not settles(action, :read) or (is_shared and bytes & stored == 0)
+  claim stored & ~debts(line.after(action, bytes), is_shared, :read) == 0 by { cases action }
 }
 
 proof fn packing_keeps_debt(
@@ -266,4 +285,5 @@ proof fn debt_is_found(
     or checker.lines().line_has(index, :maybe_discarded_read, action, bytes)
     or checker.lines().line_has(index, :flushed_by_neighbor, action, bytes)
     or checker.lines().line_has(index, :write_under_dirty, action, bytes)
+    or checker.lines().line_has(index, :cleaned_by_neighbor, action, bytes)
 }

@@ -178,6 +178,9 @@ proof fn packing_is_safe(line: Line, real: Hardware, whole: Mask) {
   require describes(line, real), line.is_within(whole)
   claim describes(without_masks(line, whole), real) and without_masks(line, whole).is_within(whole)
 
+  // The first step keeps the search for the second short.
+  prove (line.dirty | line.stale | line.discarded_or_maybe() | line.reading | line.writing) & ~whole
+    == 0
   prove watch(line, :lose_masks(whole)) == without_masks(line, whole)
 
   proved_hardware.every_event_is_safe(line, real, :lose_masks(whole))

@@ -64,6 +64,10 @@ fn Report.explanation(self) -> Text {
     :store_beside_write => "dirties a line of {place} while {device} is writing it. {wait}"
     :uninvalidated_store => "may write old bytes back over {place}. {invalidation}"
     :write_under_dirty => "may be overwritten when {place} is written back. {flush}"
+    :cleaned_by_neighbor => {
+      rescue = "only by a flush or an invalidation of other bytes"
+      "was saved from stores to {place} {rescue}. {flush}"
+    }
     :needless_flush => "has nothing to write back."
   }
 }

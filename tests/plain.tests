@@ -11,6 +11,8 @@ data Byte {
   is_lost: Bool = false,
   may_be_lost: Bool = false,
   is_lucky: Bool = false,
+  // A flush or an invalidation took away its store, and none has named it since.
+  is_unsettled: Bool = false,
 }
 
 type Plain {
@@ -115,6 +117,10 @@ fn Plain.problems_at(self, step: Step, at: Int) -> List<Problem> {
   if has(range, at) {
     if is_device_read and byte.is_dirty { found.push(:unflushed_read) }
     if is_device_read and byte.is_lucky { found.push(:flushed_by_neighbor) }
+    if starts_write(step) and not is_device_read and byte.is_unsettled {
+      found.push(:cleaned_by_neighbor)
+    }
+
     if reads and byte.is_lost { found.push(:discarded_read) }
     if reads and byte.may_be_lost and not byte.is_lost { found.push(:maybe_discarded_read) }
     if step is :load(_) and byte.is_stale { found.push(:uninvalidated_load) }
@@ -177,7 +183,11 @@ fn Plain.reports(self, step: Step) -> List<Report> {
   lines = @lines(range)
   var spans = Map<(Problem, Int?, Int), Range>(), needs_flush = false
   for at in lines.start..lines.end {
-    if @bytes[at].is_dirty or (@bytes[at].is_lucky and has(range, at)) { needs_flush = true }
+    byte = @bytes[at]
+    if byte.is_dirty or (has(range, at) and (byte.is_lucky or byte.is_unsettled)) {
+      needs_flush = true
+    }
+
     for problem in @problems_at(step, at) {
       var gap = 0
       for index, buffer in @layout.buffers { gap += Int(@exists(index) and buffer.end <= at) }
@@ -212,6 +222,11 @@ fn Plain.run(edit self, step: Step) {
     is_named = has(range, at)
     is_written = @is_written(at)
     edit byte = @bytes[at]
+    if step is :flush(_) | :invalidate(_) {
+      if byte.is_dirty { byte.is_unsettled = true }
+      if is_named { byte.is_unsettled = false }
+    }
+
     match step {
       :store(_) if is_named => byte = Byte { is_dirty: true, is_worth_keeping: true }
       :start(_, _) if is_named and starts_write(step) => byte = Byte { is_dirty: byte.is_dirty }
