@@ -122,6 +122,26 @@ inline fn lacks_flush(line: Line, action: Action, bytes: Mask) -> Bool {
   )
 }
 
+// Takes any steps, mistakes included, but never stores some bytes that were clean. Returns the
+// line, in which a write of them isn't blamed for what their neighbors stored.
+pub fn leave_alone(start: Line, own: Mask, steps: [(Action, Mask)]) -> Line {
+  require (start.unflushed() | start.cleaned) & own == 0
+  claim result.at_risk(:cleaned_by_neighbor, :start_write, own) == 0
+
+  var line = start
+  for (action, bytes) in steps {
+    invariant (line.unflushed() | line.cleaned) & own == 0
+
+    line = line.after(action, if action is :store { bytes & ~own } else { bytes })
+  }
+
+  line
+}
+
+pub proof fn only_a_write_is_warned_of_cleaning(line: Line, action: Action, bytes: Mask) {
+  claim action is :start_write or line.at_risk(:cleaned_by_neighbor, action, bytes) == 0
+}
+
 // Lets a device start to write some bytes, and takes any steps but the end of that write, mistakes
 // included. Returns the line, in which every kind of touch of those bytes is an error.
 pub fn leave_writing(

@@ -1,6 +1,6 @@
-// A forgotten flush is reported by a whole Checker, whatever else is flushed meanwhile. This file
-// is only here for its proof.
-import ./bufcheck { Buffer, Checker, Direction, Problem, Span }
+// A forgotten flush is reported by a whole Checker, whatever else is flushed meanwhile, and one
+// that was made isn't. This file is only here for its proofs.
+import ./bufcheck { Buffer, Checker, Direction, Problem, Refusal, Span }
 import ./line { Action, Line, Mask }
 import ./proved { line_stays_within, without_masks }
 import ./proved_calls { Call, effect, follow, has_followed, span_of }
@@ -40,6 +40,42 @@ pub fn forget_to_flush(
     was_made
       and any problem: Problem { problem.missing == :flush and checker.has_reported(problem) }
   )
+}
+
+// Flushes or invalidates all of a buffer, whatever its past, and lets a device start to write it.
+// Returns whether that write is spared the warning about a neighbor. It fails if a call is refused.
+pub fn clean_and_write(
+  take checker: Checker,
+  buffer: Buffer,
+  is_flush: Bool,
+  device: Str,
+) -> ProofOnly<Bool> fails Refusal {
+  claim if succeeds { result }
+
+  spec start = checker
+  if is_flush {
+    checker.flush(buffer.address, buffer.size)
+  } else {
+    checker.invalidate(buffer.address, buffer.size)
+  }
+
+  spec cleaned = checker
+  checker.start_write(device, buffer)
+  proof {
+    bytes = span_of(cleaned, buffer)
+    nothing_is_left(start, cleaned, if is_flush { :flush } else { :invalidate }, bytes)
+    prove checker.has_found(cleaned, :start_write, bytes)
+  }
+
+  proof_only(not checker.has_reported(:cleaned_by_neighbor))
+}
+
+proof fn nothing_is_left(before: Checker, now: Checker, action: Action, bytes: Span) {
+  require action is :flush | :invalidate, now.has_applied(before, action, bytes)
+  require now.lines().grid() == before.lines().grid()
+  claim every index: Int {
+    not now.lines().line_has(index, :cleaned_by_neighbor, :start_write, bytes)
+  }
 }
 
 inline fn reaches(bytes: Span, buffer: Buffer) -> Bool {

@@ -171,7 +171,9 @@ test "whatever a buffer's past, it can be received into or refilled with no erro
     steps.append(random_handover(edit rng, buffer, range))
     if rng.below(2) == 0 { steps.extend([:remove(buffer), :load(range)]) }
     for step in steps {
-      expect not driver.run(step).any(report => report.problem.is_error)
+      for report in driver.run(step) {
+        expect not report.problem.is_error and report.problem is not :cleaned_by_neighbor
+      }
     }
   }
 }
