@@ -13,7 +13,7 @@
 1. If I forget a flush, I'm told, even if the line happened to be written back in time. So if I store in a buffer that no device is writing, and neither flush nor invalidate any of it before a device next starts to write it, I'm told that a flush is missing, whatever its neighbors do.
 2. If I touch a buffer while a device is writing it, I'm told, every time.
 3. If I hand a buffer over correctly, I get no error. And flushing or invalidating all of it just before a device's write always avoids `cleaned_by_neighbor`.
-4. If I get no error and no `maybe_discarded_read`, nobody read old bytes, whenever the cache chose to fetch or evict.
+4. If no report is a danger (`is_danger`), nobody read old bytes, whenever the cache chose to fetch or evict.
 5. A report names the operation that was missing.
 6. If a flush is called needless, I can delete it.
 7. A line costs a few bits, and has byte masks only while buffers share it.

@@ -71,6 +71,19 @@ test "a discarded store is an error until part of its line is stored again, and 
   expect checker.problems() == []
 }
 
+test "a device's read of a lost store is a danger, even where it's only a warning" {
+  var checker = Checker.new(0, 4096)
+  d = checker.add_buffer("d", 0, 64)
+  checker.store(0, 8)
+  checker.invalidate(0, 64)
+  checker.store(8, 4)
+  checker.flush(0, 64)
+  checker.start_read("nic", d)
+  report = checker.reports()[0]
+  expect report.buffer == "d" and report.problem.is_danger and not report.problem.is_error
+  expect checker.findings() == [(5, :maybe_discarded_read, 0, 64)]
+}
+
 test "memory can be zeroed, made a buffer just to receive into, and then loaded" {
   var checker = new_checker()
   checker.store(0x1000, 100)
@@ -375,7 +388,8 @@ test "a write that only a neighbor's flush saved gets a warning, once" {
     },
   ]
 
-  expect problem.kind is :early_reuse and problem.missing == :flush and not problem.is_error
+  expect problem.kind is :early_reuse and problem.missing == :flush
+  expect not problem.is_error and not problem.is_danger
 }
 
 test "a later flush or invalidation settles just the bytes that it names" {

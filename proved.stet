@@ -12,13 +12,8 @@ pub inline fn has_error(line: Line, action: Action, bytes: Mask) -> Bool {
   Problem.all.any(problem => problem.is_error and line.at_risk(problem, action, bytes) != 0)
 }
 
-// An error, or the one warning that may stand for wrong bytes.
-pub inline fn is_danger(problem: Problem) -> Bool {
-  problem.is_error or problem is :maybe_discarded_read
-}
-
 pub inline fn has_danger(line: Line, action: Action, bytes: Mask) -> Bool {
-  Problem.all.any(problem => is_danger(problem) and line.at_risk(problem, action, bytes) != 0)
+  Problem.all.any(problem => problem.is_danger and line.at_risk(problem, action, bytes) != 0)
 }
 
 pub inline fn without_masks(line: Line, whole: Mask) -> Line {

@@ -1,9 +1,9 @@
-// The harm that must never happen, for a whole Checker: someone reads an old byte, and no danger
-// (an error or `maybe_discarded_read`) was reported. This file runs any calls beside the real cache
-// line of proved_hardware.stet, which may be any line of memory. It's only here for its proof.
+// The harm that must never happen, for a whole Checker: someone reads an old byte, and no report
+// was a danger. This file runs any calls beside the real cache line of proved_hardware.stet, which
+// may be any line of memory. It's only here for its proof.
 import ./bufcheck { Checker, Problem }
 import ./line { Action, Line, Mask }
-import ./proved { has_danger, is_danger, line_stays_within, without_masks }
+import ./proved { has_danger, line_stays_within, without_masks }
 import ./proved_calls { Call, access, effect, follow }
 import ./proved_hardware { Event, Hardware, Values, describes, is_dangerous, watch }
 import ./shadow { byte_mask }
@@ -33,7 +33,7 @@ pub fn run_until_danger(
     spec before = checker
     if move is :call(call, _) {
       if not follow(edit checker, call) { continue }
-      if checker.reports().any(report => is_danger(report.problem)) { break }
+      if checker.reports().any(report => report.problem.is_danger) { break }
     }
 
     spec event = event_of(before, checker, move, index)
@@ -95,7 +95,7 @@ proof fn move_is_safe(before: Checker, now: Checker, move: Move, index: Int, rea
   require describes(before.lines().line_at(index), real)
   require if move is :call(call, _) {
     proved_calls.has_followed(before, now, call)
-      and not now.reports().any(report => is_danger(report.problem))
+      and not now.reports().any(report => report.problem.is_danger)
   } else {
     identical(now, before)
   }

@@ -117,8 +117,8 @@ test "a driver in no danger reads no old byte, even without its needless flushes
     step = traces.random_step(edit rng, driver)
     var trial = copy driver
     reports = trial.run(step) catch _ { continue }
-    if reports.any(report => report.problem.is_error) { continue }
-    if reports.any(report => report.problem is :maybe_discarded_read | :needless_flush) { continue }
+    if reports.any(report => report.problem.is_danger) { continue }
+    if reports.any(report => report.problem is :needless_flush) { continue }
     driver = trial
 
     machine.meddle(edit rng)
