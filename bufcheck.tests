@@ -456,6 +456,22 @@ test "ordinary memory is a neighbor, and a buffer gets one warning for both of i
   expect checker.findings() == [(4, :cleaned_by_neighbor, 16, 112)]
 }
 
+test "a forgotten flush is still reported after a write that got an error for it" {
+  var (checker, rx) = with_neighbors()
+  checker.store(0, 32)
+  checker.start_write("nic", rx)
+  checker.finish("nic", rx)
+  checker.flush(32, 32)
+  checker.start_read("disk", rx)
+  checker.finish("disk", rx)
+  checker.start_write("disk", rx)
+  expect checker.findings() == [
+    (2, :write_under_dirty, 0, 32),
+    (5, :flushed_by_neighbor, 0, 32),
+    (7, :cleaned_by_neighbor, 0, 32),
+  ]
+}
+
 test "a flush that avoids the warning isn't needless, even if its stores were dropped" {
   var (checker, rx) = with_neighbors()
   checker.store(0, 32)

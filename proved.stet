@@ -94,7 +94,8 @@ proof fn read_is_reported(line: Line, stored: Mask, has_forgotten: Bool, read: M
 // read of one of them gets a report that a flush is missing.
 pub fn rely_on_neighbor(start: Line, stored: Mask, steps: [(Action, Mask)], read: Mask) -> Line {
   require stored & read != 0, stored & start.writing == 0
-  claim lacks_flush(result, :device_read, read) and lacks_flush(result, :start_update, read)
+  claim lacking_flush(result, :device_read, read) != 0
+  claim lacking_flush(result, :start_update, read) != 0
 
   var line = start.after(:store, stored)
   for (action, bytes) in steps {
@@ -111,10 +112,23 @@ pub fn rely_on_neighbor(start: Line, stored: Mask, steps: [(Action, Mask)], read
   line
 }
 
-inline fn lacks_flush(line: Line, action: Action, bytes: Mask) -> Bool {
-  Problem.all.any(
-    problem => problem.missing == :flush and line.at_risk(problem, action, bytes) != 0
-  )
+// Returns those of the bytes for which the action gets a report that a flush is missing.
+inline fn lacking_flush(line: Line, action: Action, bytes: Mask) -> Mask {
+  var lacking: Mask = 0
+  for problem in Problem.all {
+    if problem.missing == :flush { lacking |= line.at_risk(problem, action, bytes) }
+  }
+
+  lacking & bytes
+}
+
+// Whatever mistakes led to the line, a flush of other bytes doesn't change which of a buffer's
+// bytes are reported as missing a flush. Nor, for a write, does an invalidation of other bytes.
+pub proof fn a_neighbor_hides_nothing(line: Line, own: Mask, others: Mask, action: Action) {
+  require own & others == 0
+  claim lacking_flush(line.after(:flush, others), action, own) == lacking_flush(line, action, own)
+  claim lacking_flush(line.after(:invalidate, others), :start_write, own)
+    == lacking_flush(line, :start_write, own)
 }
 
 // Takes any steps, mistakes included, but never stores some bytes that were clean. Returns the

@@ -281,6 +281,17 @@ fn in_order(reports: [Report]) -> List<Report> {
   reports.sorted_by(report => (report.bytes.start, Int(report.problem)))
 }
 
+fn compare(edit driver: Driver, edit plain: Plain, step: Step) {
+  if plain.refusal(step) is some(expected) {
+    expect driver.run(step) fails refusal and refusal == expected
+    return
+  }
+
+  expect in_order(driver.run(step)) == in_order(plain.reports(step))
+  plain.run(step)
+  expect driver.checker.masked_lines() == plain.shared_lines()
+}
+
 test "the checker gives the plain version's reports, and has masks just for shared lines" (
   seed: u64,
 ) {
@@ -289,15 +300,21 @@ test "the checker gives the plain version's reports, and has masks just for shar
   layout = traces.random_layout(edit rng, each(traces.line_sizes))
   var driver = Driver.new(layout), plain = Plain.new(layout)
   for _ in 0..80 {
-    step = traces.random_step(edit rng, driver)
-    if plain.refusal(step) is some(expected) {
-      expect driver.run(step) fails refusal and refusal == expected
-      continue
-    }
+    compare(edit driver, edit plain, traces.random_step(edit rng, driver))
+  }
+}
 
-    expect in_order(driver.run(step)) == in_order(plain.reports(step))
-    plain.run(step)
-    expect driver.checker.masked_lines() == plain.shared_lines()
+// The random layouts are too roomy, and their buffers too short-lived, for one mistake to meet
+// another very often.
+test "it does so too when one mistake follows another in the same few bytes" (seed: u64) {
+  set_time_limit(120s)
+  var rng = random.new(seed)
+  buffers = each([(0, 4)], [(0, 2), (2, 4)], [(1, 3)]).map(((start, end)) => Range { start, end })
+  layout = Layout { line_size: 4, size: 4, buffers }
+  var driver = Driver.new(layout), plain = Plain.new(layout)
+  for _ in 0..500 {
+    step = traces.random_step(edit rng, driver)
+    if step is not :add(_) | :remove(_) { compare(edit driver, edit plain, step) }
   }
 }
 
