@@ -220,6 +220,20 @@ test "a stale load names the device that wrote last" {
   expect checker.problems() == [:uninvalidated_load]
 }
 
+test "a store that may have been discarded isn't blamed on the device that wrote before it" {
+  var checker = Checker.new(0, 4096)
+  d = checker.add_buffer("d", 0, 64)
+  checker.start_write("nic", d)
+  checker.finish("nic", d)
+  checker.invalidate(0, 64)
+  checker.store(0, 8)
+  checker.invalidate(0, 64)
+  checker.store(8, 8)
+  checker.load(0, 8)
+  expect checker.reports()[0].buffer == "d" and checker.reports()[0].device is none
+  expect checker.findings() == [(7, :maybe_discarded_read, 0, 8)]
+}
+
 test "every call but add_buffer is a step" {
   var checker = new_checker()
   tx = checker.add_buffer("tx", 0x1000, 64)

@@ -181,6 +181,9 @@ fn new_report(
   bytes: Span,
   region: Region,
 ) -> Report {
+  // A device only matters if the driver had to wait for it, or to invalidate after it.
+  claim result.device is none or result.problem.missing is some(:wait | :invalidate)
+
   device = if region.owner is some(entry) { device_involved(problem, entry) } else { none }
   Report { step, operation, problem, bytes, buffer: region.owner?.name, device }
 }
