@@ -1,0 +1,54 @@
+// The limits that README.md gives, each with the ways to avoid it.
+import bufcheck { Checker, Problem }
+
+fn problems(checker: Checker) -> List<Problem> { checker.reports().map(report => report.problem) }
+
+test "a partial read beside an unflushed store is an error, unless it's flushed or a buffer" {
+  remedy = each("none", "flush", "buffer")
+  var checker = Checker.new(0, 4096)
+  tx = checker.add_buffer("tx", 0, if remedy == "buffer" { 8 } else { 64 })
+  checker.store(8, 4)
+  if remedy == "flush" { checker.flush(0, 8) }
+  checker.start_read_part("nic", tx, 0, 8)
+  expect problems(checker) == if remedy == "none" { [:unflushed_read] } else { [] }
+}
+
+test "a read of a buffer added beside an earlier store is an error, unless it's flushed" {
+  remedy = each("none", "flush", "add first")
+  var checker = Checker.new(0, 4096)
+  if remedy != "add first" { checker.store(32, 8) }
+  tx = checker.add_buffer("tx", 0, 32)
+  if remedy == "add first" { checker.store(32, 8) }
+  if remedy == "flush" { checker.flush(0, 32) }
+  checker.start_read("nic", tx)
+  expect problems(checker) == if remedy == "none" { [:unflushed_read] } else { [] }
+}
+
+test "a load beside a removed buffer is an error, unless that was invalidated" {
+  is_invalidated = each(false, true)
+  var checker = Checker.new(0, 4096)
+  rx = checker.add_buffer("rx", 0, 32)
+  checker.start_write("nic", rx)
+  checker.finish("nic", rx)
+  if is_invalidated { checker.invalidate(0, 32) }
+  checker.remove_buffer(rx)
+  checker.load(32, 8)
+  expect problems(checker) == if is_invalidated { [] } else { [:uninvalidated_load] }
+}
+
+test "a line that loses its masks forgets both warnings about a neighbor" {
+  keeps_masks = each(false, true)
+  var checker = Checker.new(0, 4096)
+  if keeps_masks { _ = checker.add_buffer("neighbor", 32, 32) }
+  first = checker.add_buffer("first", 0, 32)
+  checker.store(0, 32)
+  checker.flush(32, 32)
+  checker.remove_buffer(first)
+
+  second = checker.add_buffer("second", 0, 32)
+  checker.start_read("nic", second)
+  checker.finish("nic", second)
+  checker.start_write("nic", second)
+  expect problems(checker)
+    == if keeps_masks { [:flushed_by_neighbor, :cleaned_by_neighbor] } else { [] }
+}
