@@ -286,7 +286,7 @@ fn touch_buffer(edit checker: Checker, call: Call, _buffer: Buffer) -> ProofOnly
         start_is_reported(old checker, checker, device, direction, buffer, 0, buffer.size)
       :start_read_part(device, buffer, offset, size) =>
         start_is_reported(old checker, checker, device, :read, buffer, offset, size)
-      else => { prove checker.has_reported(:touched_while_written) }
+      else => {}
     }
   }
 

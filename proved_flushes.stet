@@ -27,6 +27,7 @@ pub fn forget_to_flush(
   if not follow(edit checker, :store(stored)) { return proof_only(true) }
   proof store_is_owed(start, checker, buffer, stored, index, direction)
   for call in calls {
+    // Some of the stored bytes are still dirty, discarded, or only cleaned by a neighbor.
     invariant owes_flush(checker, buffer, stored, index, direction)
 
     if not is_excuse(call, buffer, direction) {
@@ -283,13 +284,13 @@ proof fn action_keeps_debt(
 proof fn write_stays_owed(line: Line, action: Action, bytes: Mask, stored: Mask, is_shared: Bool) {
   require stored & ~debts(line, is_shared, :write) == 0
   require not settles(action, :write) or (is_shared and bytes & stored == 0)
-  claim stored & ~debts(line.after(action, bytes), is_shared, :write) == 0 by { cases action }
+  claim stored & ~debts(line.after(action, bytes), is_shared, :write) == 0
 }
 
 proof fn read_stays_owed(line: Line, action: Action, bytes: Mask, stored: Mask, is_shared: Bool) {
   require stored & ~debts(line, is_shared, :read) == 0, stored & line.writing == 0
   require not settles(action, :read) or (is_shared and bytes & stored == 0)
-  claim stored & ~debts(line.after(action, bytes), is_shared, :read) == 0 by { cases action }
+  claim stored & ~debts(line.after(action, bytes), is_shared, :read) == 0
 }
 
 proof fn packing_keeps_debt(

@@ -211,7 +211,7 @@ proof fn own_store_is_fine(
 
 proof fn stays_within(line: Line, buffer: Mask, action: Action, bytes: Mask) {
   require is_within(line, buffer), bytes & ~buffer == 0
-  claim is_within(line.after(action, bytes), buffer) by { cases action }
+  claim is_within(line.after(action, bytes), buffer)
 }
 
 proof fn neighbors_move_is_fine(

@@ -318,8 +318,6 @@ pub proof fn line_is_within(shadow: Shadow, index: Int) {
 pub proof fn compare_bytes(grid: Grid, a: Span, b: Span, index: Int) {
   require 1 <= grid.line_size <= max_line_size
   claim a.overlaps(b) or grid.bytes_in(a, index) & grid.bytes_in(b, index) == 0
-
-  unfold grid.bytes_in(a, index)
 }
 
 pub proof fn spans_meet(grid: Grid, a: Span, b: Span, index: Int, address: Int) {
@@ -327,6 +325,7 @@ pub proof fn spans_meet(grid: Grid, a: Span, b: Span, index: Int, address: Int) 
   require grid.has(index, address), a.has(address), b.has(address)
   claim grid.bytes_in(a, index) & grid.bytes_in(b, index) != 0
 
+  // Both masks have that address's bit.
   bytes_in_has(grid, a, index, address - grid.start_of(index))
   bytes_in_has(grid, b, index, address - grid.start_of(index))
 }
