@@ -291,10 +291,13 @@ fn Checker.start(
     prove @has_found(old self, checked_as(direction), bytes)
     prove @only_changed(old self, buffer)
 
-    // Naming the bytes that `has_started` works out keeps the search short.
+    // Proving the rest of `has_started` a part at a time keeps the search short.
     prove (old self).entry(buffer) is some(was)
+      and was.span.part(was.span.start + offset, size) is some(moved)
       and was.span == whole
-      and whole.part(whole.start + offset, size) == bytes
+      and moved == bytes
+    prove @transfers(buffer) == (old self).transfers(buffer) + [Transfer { device, direction }]
+    prove @is_next_step(old self) and @can_start(buffer, 0, 0)
   }
 }
 

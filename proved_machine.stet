@@ -111,6 +111,11 @@ proof fn move_is_safe(before: Checker, now: Checker, move: Move, index: Int, rea
     checked = access(before, call)
     bytes = grid.bytes_in(done.bytes, index)
     read = grid.bytes_in(checked.bytes, index)
+
+    // Naming the line's new state first keeps the search short.
+    prove now.lines().line_at(index)
+      == now.lines().kept(index, before.lines().line_after(index, done.action, done.bytes))
+
     shadow.line_is_within(before.lines(), index)
     if call is :finish(_, buffer) { bufcheck.writes_are_marked(before, buffer, index) }
 
@@ -129,9 +134,6 @@ proof fn move_is_safe(before: Checker, now: Checker, move: Move, index: Int, rea
       whole,
     )
 
-    // Naming the line's new state keeps the search short.
-    prove now.lines().line_at(index)
-      == now.lines().kept(index, before.lines().line_after(index, done.action, done.bytes))
     prove describes(now.lines().line_at(index), after(real, event)) by {
       cases now.lines().edges_in(index) > 0
     }
