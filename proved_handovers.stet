@@ -81,27 +81,42 @@ inline fn Neighbors.after(self, action: Action, bytes: Mask) -> Neighbors {
 // An action on some of the buffer's bytes, or on some of the line's other bytes.
 pub type Move = own(Action, Mask) | neighbor(Action, Mask)
 
-// The buffer's phase, and the bytes that it has stored so far if that's `refilling`.
-data Progress { phase: Phase, refilled: Mask = 0 }
+data Progress {
+  phase: Phase,
+  // The bytes that have been stored so far, if the phase is `refilling`.
+  refilled: Mask = 0,
+  // A neighbor has flushed or invalidated the line since the buffer's last store.
+  is_cleaned: Bool = false,
+}
 
 // Returns none if the move isn't by the book.
 inline fn Progress.after(self, action: Action, bytes: Mask, buffer: Mask) -> Progress? {
   refilled = if action is :store { @refilled | bytes } else { @refilled }
-  phase = try next_phase(@phase, action, buffer == if action is :store { refilled } else { bytes })
-  Progress { phase, refilled: if phase is :refilling { refilled } else { 0 } }
+
+  // A write only needs a clean line, whoever cleaned it.
+  is_spared = action is :start_write and @is_cleaned and @phase is :unknown | :refilling | :filled
+  from: Phase = if is_spared { :blank } else { @phase }
+  phase = try next_phase(from, action, buffer == if action is :store { refilled } else { bytes })
+  Progress {
+    phase,
+    refilled: if phase is :refilling { refilled } else { 0 },
+    is_cleaned: @is_cleaned and action is not :store,
+  }
 }
 
 // A neighbor's invalidation throws the buffer's stores away, so they have to be made again.
 inline fn Progress.after_neighbor(self, action: Action) -> Progress {
   is_lost = action is :invalidate and @phase is :refilling | :filled
-  if is_lost { Progress { phase: :emptied } } else { self }
+  next = if is_lost { Progress { phase: :emptied } } else { self }
+  Progress { ..next, is_cleaned: @is_cleaned or action is :flush | :invalidate }
 }
 
 // What a phase means for the checker's line.
 inline fn describes(line: Line, buffer: Mask, progress: Progress, neighbors: Neighbors) -> Bool {
-  Progress { phase, refilled } = progress
+  Progress { phase, refilled, is_cleaned } = progress
   (phase is :refilling or refilled == 0)
     and line.discarded & refilled == 0
+    and (not is_cleaned or line.unflushed() & buffer == 0)
     and (phase is :unknown | :refilling | :filled or line.unflushed() & buffer == 0)
     and (phase is :unknown | :blank | :received or line.stale & buffer == 0)
     and (phase is :unknown | :blank | :emptied | :refilling or line.discarded & buffer == 0)

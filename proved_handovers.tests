@@ -34,6 +34,13 @@ test "the book allows a buffer with any past to be refilled a piece at a time" {
   expect progress.phase is :filled
 }
 
+test "the book allows a write once a neighbor has cleaned the line" {
+  progress = Progress { phase: each(Phase.unknown, :refilling, :filled) }
+  expect progress.after(:start_write, 0xff, 0xff) is none
+  cleaned = progress.after_neighbor(each(Action.flush, :invalidate))
+  expect cleaned.after(:start_write, 0xff, 0xff)?.phase == :being_written
+}
+
 test "neighbors that are only being read hold nothing up" {
   var neighbors = Neighbors { has_unflushed_stores: false, being_written: 0, has_received: false }
   for action in [Action.store, :flush, :device_read, :start_read] {
