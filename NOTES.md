@@ -1,16 +1,19 @@
 # Notes
 
 ## Open questions
-None.
+- Does a running part of 0 bytes, or a write that finished with 0, "start or end inside a line"? It has no bytes to tell apart, so for now it gives no line masks.
 
 ## Rules that must always hold
+What these say of a transfer's buffer goes for its part, within the limits that README.md gives for a line with no masks.
+
 1. If I forget a flush, I'm told, even if the line happened to be written back in time. So if I store in a buffer that no device is writing, and neither flush nor invalidate any of it before a device next starts to write it, I'm told that a flush is missing, whatever its neighbors do.
-2. If I touch a buffer while a device is writing it, I'm told, every time.
-3. If I hand a buffer over correctly, I get no error. And flushing or invalidating all of it just before a device's write always avoids `cleaned_by_neighbor`.
-4. If no report is a danger (`is_danger`), nobody read old bytes, whenever the cache chose to fetch or evict.
+2. If I touch a byte that a running write or update holds, I'm told every time, whatever other parts start or finish.
+3. If I hand a buffer or a part over correctly, I get no error, even from what's correctly done with other parts. And flushing or invalidating all of it just before a device's write always avoids `cleaned_by_neighbor`.
+4. If no report is a danger (`is_danger`), nobody read old bytes, whenever the cache chose to fetch or evict, and even after a write that stopped short.
 5. A report names the operation that was missing.
 6. If a flush is called needless, I can delete it.
-7. A line costs a few bits, and has byte masks only while buffers share it.
+7. A line costs a few bits. It has byte masks only while a buffer or a running part starts or ends inside it, or from the end of a write whose bytes did, other than at an end of their buffer, until it's next invalidated.
+8. A call on a part takes time for that part, and not for the rest of its buffer.
 
 ## Other rules
 - Memory that's in no buffer counts as a neighbor, so a lone buffer that ends inside a line gives it masks.
@@ -19,11 +22,13 @@ None.
 - A flush that names bytes which would get either of those warnings isn't needless, even with nothing to write back, since deleting it would bring the warning.
 - A flush or an invalidation of 0 bytes does nothing, and isn't reported. Nor is a needless invalidation.
 - A flush or an invalidation doesn't touch a buffer, so a whole cache can be flushed while transfers run. Loads, stores, other transfers and removing the buffer do.
-- A load, a store or a device's read of 0 bytes touches nothing, even while a device is writing the buffer. The read still holds the buffer.
-- A device's write covers its whole buffer. To receive into a part, make that part a buffer.
+- A load, a store or a part of 0 bytes touches nothing, even while a device is writing the buffer. Such a part holds nothing, so removing its buffer gets no report, but the buffer stays until it's finished.
+- Parts may overlap. Reads may share bytes, and any other overlap is reported for just the common bytes. A byte is held until the last transfer that has it finishes.
+- A missing wait names the device of the oldest read, or of the oldest write or update, that holds the report's first byte. A removal's report runs from the first byte that's held in that way to the last.
+- A missing invalidation names no device if several have written the buffer since it was last written whole, counting that write. A write counts once it finishes, and for just the bytes that it moved, so one of 0 bytes doesn't count.
+- While a write holds a byte, touching it gets `touched_while_written`, and nothing about what it held before. If the write stops short of it, a missing invalidation, a discarded store and `flushed_by_neighbor` are reported again. A flush during the write doesn't excuse the last.
 - If an invalidation discards a store in a line that has no masks, reading any of the line is an error. Once part of the line has been stored again, it's the warning `maybe_discarded_read`, until a device writes the line or one store covers all of it.
 - An operation gets one report for each problem in each buffer, however many lines that covers. The next operation gets its own.
-- If one device has several transfers of a buffer, `finish` ends the oldest.
+- If one device has several transfers of a buffer, `finish` ends the oldest, and `finish_part` the oldest that starts at its offset. If its size is more than that one's, it's refused, even if a later one there is long enough.
 - A buffer that's removed during a transfer keeps its bytes until its transfers finish, and no other can be added over them.
-- A device that reads part of a buffer holds all of it.
-- When adding a buffer gives a line masks, what was true of the line counts for each of its bytes. When removing one takes them away, what was true of any byte counts for all, with two exceptions. What the two warnings about neighbors need is forgotten. And if only some bytes were discarded, reading any gets `maybe_discarded_read`.
+- When a line gets masks, what was true of the line counts for each of its bytes. When it loses them, what was true of any byte counts for all, with two exceptions. What the two warnings about neighbors need is forgotten. And if only some bytes were discarded, reading any gets `maybe_discarded_read`.
