@@ -12,7 +12,8 @@ pub data Line {
   dirty: Mask = 0,
   // The same, but a device has since finished writing them, so discarding them is no loss.
   overtaken: Mask = 0,
-  // Written by a device since the line was last invalidated.
+  // Written by a device since the line was last invalidated. A write may stop short, so this and
+  // the next two outlast its start, but they aren't reported while it holds the bytes.
   stale: Mask = 0,
   // Stored, and then invalidated without a flush.
   discarded: Mask = 0,
@@ -24,6 +25,8 @@ pub data Line {
   writing: Mask = 0,
   // Stored, and then written back by a flush that only asked for other bytes of the line.
   carried: Mask = 0,
+  // These were `carried` when a running write started, and will be again if it stops short of them.
+  shelved: Mask = 0,
   // Stored, and then written back or dropped by a flush or an invalidation of other bytes. A write
   // only needs the line to be clean, so an invalidation of these bytes settles this, but not
   // `carried`.
@@ -32,7 +35,8 @@ pub data Line {
 
 // What can be done to some of a line's bytes. `start_read` only lends them to a device, and
 // `device_read` is the read itself, since a device may read less than it holds. An update is
-// a write that also reads the bytes that it replaces.
+// a write that also reads the bytes that it replaces. `end_write` is `mark_written` and then
+// `release_write`, which are done apart if a write stops short, or another still has its bytes.
 pub type Action =
   | load
   | store
@@ -44,6 +48,8 @@ pub type Action =
   | start_write
   | start_update
   | end_write
+  | mark_written
+  | release_write
 
 pub inline fn Line.unflushed(self) -> Mask { @dirty | @overtaken }
 
@@ -57,14 +63,14 @@ pub inline fn Line.at_risk(self, problem: Problem, action: Action, bytes: Mask) 
   is_change = action is :store | :start_write | :start_update
   match problem {
     :unflushed_read if is_device_read => @unflushed() & bytes
-    :discarded_read if is_read => @discarded & bytes
-    :maybe_discarded_read if is_read => @maybe_discarded & ~@discarded & bytes
+    :discarded_read if is_read => @discarded & ~@writing & bytes
+    :maybe_discarded_read if is_read => @maybe_discarded & ~(@discarded | @writing) & bytes
     :flushed_by_neighbor if is_device_read => @carried & bytes
-    :uninvalidated_load if action is :load => @stale & bytes
+    :uninvalidated_load if action is :load => @stale & ~@writing & bytes
     :touched_while_written if is_read or is_change => @writing & bytes
     :changed_while_read if is_change => @reading & bytes
     :store_beside_write if action is :store and @writing & bytes == 0 => @writing
-    :uninvalidated_store if action is :store => @stale & ~bytes
+    :uninvalidated_store if action is :store => @stale & ~@writing & ~bytes
     :write_under_dirty if action is :start_write => @unflushed()
     // An update's own dirty bytes are reported as an unflushed read.
     :write_under_dirty if action is :start_update => @unflushed() & ~bytes
@@ -86,24 +92,27 @@ pub inline fn Line.needs_flush(self, bytes: Mask) -> Bool {
 pub inline fn Line.after(self, action: Action, bytes: Mask) -> Line {
   match action {
     :load | :device_read => self
-    :store => Line { ..@overwritten(bytes), dirty: @dirty | bytes }
-    :flush => Line { ..@made_clean(bytes), carried: (@carried | @unflushed()) & ~bytes }
-    :invalidate => {
-      // A store that a device is overwriting is no loss.
-      discarded = @discarded | (@dirty & ~@writing)
-      Line { ..@made_clean(bytes), stale: 0, discarded }
+    :store => Line {
+      ..@replaced(bytes),
+      dirty: @dirty | bytes,
+      stale: @stale & ~bytes,
+      carried: @carried & ~bytes,
+      cleaned: @cleaned & ~bytes,
     }
+    :flush => Line { ..@made_clean(bytes), carried: (@carried | @unflushed()) & ~bytes }
+    :invalidate => Line { ..@made_clean(bytes), stale: 0, discarded: @discarded | @dirty }
     :start_read => Line { ..self, reading: @reading | bytes }
     :end_read => Line { ..self, reading: @reading & ~bytes }
-    :start_write | :start_update => Line { ..@overwritten(bytes), writing: @writing | bytes }
-    // The line can be fetched until the last moment, so only a later invalidation counts.
-    :end_write => Line {
+    :start_write | :start_update => Line {
       ..self,
-      dirty: @dirty & ~bytes,
-      overtaken: @overtaken | (@dirty & bytes),
-      stale: @stale | bytes,
-      writing: @writing & ~bytes,
+      writing: @writing | bytes,
+      carried: @carried & ~bytes,
+      shelved: @shelved | (@carried & bytes),
+      cleaned: @cleaned & ~bytes,
     }
+    :end_write => @written(bytes).released(bytes)
+    :mark_written => @written(bytes)
+    :release_write => @released(bytes)
   }
 }
 
@@ -112,20 +121,39 @@ inline fn Line.made_clean(self, named: Mask) -> Line {
   Line { ..self, dirty: 0, overtaken: 0, cleaned: (@cleaned | @unflushed()) & ~named }
 }
 
-inline fn Line.overwritten(self, bytes: Mask) -> Line {
+// The line can be fetched until the write's last moment, so only a later invalidation counts.
+inline fn Line.written(self, bytes: Mask) -> Line {
+  Line {
+    ..@replaced(bytes),
+    dirty: @dirty & ~bytes,
+    overtaken: @overtaken | (@dirty & bytes),
+    stale: @stale | bytes,
+  }
+}
+
+inline fn Line.released(self, bytes: Mask) -> Line {
+  freed = @writing & bytes
   Line {
     ..self,
-    stale: @stale & ~bytes,
+    writing: @writing & ~freed,
+    carried: @carried | (@shelved & freed),
+    shelved: @shelved & ~freed,
+  }
+}
+
+// Once bytes have new values, it no longer matters what became of the earlier stores to them.
+inline fn Line.replaced(self, bytes: Mask) -> Line {
+  Line {
+    ..self,
     discarded: @discarded & ~bytes,
     maybe_discarded: @maybe_discarded & ~bytes,
-    carried: @carried & ~bytes,
-    cleaned: @cleaned & ~bytes,
+    shelved: @shelved & ~bytes,
   }
 }
 
 pub spec fn Line.is_within(self, whole: Mask) -> Bool {
-  used = @unflushed() | @stale | @discarded_or_maybe() | @reading | @writing | @carried | @cleaned
-  used & ~whole == 0
+  used = @unflushed() | @stale | @discarded_or_maybe() | @reading | @writing
+  (used | @carried | @shelved | @cleaned) & ~whole == 0
 }
 
 pub spec fn Line.problems(self, action: Action, bytes: Mask) -> [Problem] {
@@ -149,7 +177,7 @@ pub spec fn Line.lent(self, loan: Loan) -> Mask {
 pub spec fn is_lent_after(action: Action, loan: Loan, was_lent: Bool) -> Bool {
   match (action, loan) {
     (:start_read, :reading) | (:start_write | :start_update, :writing) => true
-    (:end_read, :reading) | (:end_write, :writing) => false
+    (:end_read, :reading) | (:end_write | :release_write, :writing) => false
     else => was_lent
   }
 }

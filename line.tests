@@ -53,3 +53,25 @@ test "each of two buffers in a line needs its own flush, once" {
   expect not line.needs_flush(left) and line.needs_flush(right)
   expect not line.after(:flush, right).needs_flush(left | right)
 }
+
+test "a write hides what its bytes lacked, and only ends that for those that it moves" {
+  (past, touch, problem): (List<(Action, Mask)>, Action, Problem) = each(
+    ([(:start_write, left), (:end_write, left)], :load, :uninvalidated_load),
+    ([(:store, left), (:invalidate, left)], :device_read, :discarded_read),
+    ([(:store, left), (:flush, right), (:invalidate, left)], :device_read, :flushed_by_neighbor),
+  )
+
+  started = past + [(:start_write, left)]
+  expect problems(started + [(touch, left)]) == [:touched_while_written]
+  stopped = started + [(:mark_written, 0x03), (:release_write, left)]
+  expect problems(stopped + [(touch, 0x0c)]) == [problem]
+  expect problems(stopped + [(:invalidate, left), (touch, 0x03)]) == []
+}
+
+test "a store that's discarded during a write is lost if the write stops short of it" {
+  steps: List<(Action, Mask)> = [(:store, left), (:start_write, left), (:invalidate, left)]
+  expect problems(steps + [(:release_write, left), (:load, left)])
+    == [:write_under_dirty, :discarded_read]
+  expect problems(steps + [(:end_write, left), (:invalidate, left), (:load, left)])
+    == [:write_under_dirty]
+}

@@ -87,7 +87,7 @@ spec fn event_for(action: Action, bytes: Mask, read: Mask, values: Values) -> Ev
     :start_write => :start_write(bytes, values)
     :start_update => :start_update(bytes, values)
     :end_write => :end_write(bytes)
-    :device_read => none
+    :device_read | :mark_written | :release_write => none
   }
 }
 
@@ -159,7 +159,7 @@ proof fn action_is_safe(
     :start_read => checked is :device_read
     :end_write => bytes & ~line.writing == 0
     :flush | :invalidate | :end_read => true
-    :device_read => false
+    :device_read | :mark_written | :release_write => false
   }
 
   claim event_for(action, bytes, read, values) is some(event)

@@ -45,12 +45,13 @@ pub inline fn unpack(state: u8, whole: Mask) -> Line {
 // A line that has none of these bits is calm: the action is no mistake there, and `after_calm`
 // gives its next state. Any other line has to go through the full rules.
 pub table alarms(action: Action) -> u8 {
-  :load         => has_masks | stale | discarded_or_maybe | writing
-  :store        => has_masks | stale | discarded_or_maybe | reading | writing
-  :device_read  => has_masks | unflushed | discarded_or_maybe | writing
-  :start_write  => has_masks | unflushed | reading | writing
-  :start_update => has_masks | unflushed | discarded_or_maybe | reading | writing
-  :flush or :invalidate or :start_read or :end_read or :end_write => has_masks
+  :load                                         => has_masks | stale | discarded_or_maybe | writing
+  :store                                        => has_masks | stale | discarded_or_maybe | reading | writing
+  :device_read                                  => has_masks | unflushed | discarded_or_maybe | writing
+  :start_write                                  => has_masks | unflushed | reading | writing
+  :start_update                                 => has_masks | unflushed | discarded_or_maybe | reading | writing
+  :flush or :invalidate or :start_read or :end_read => has_masks
+  :end_write or :mark_written or :release_write => has_masks
 }
 
 // Eight lines' states, with the first in the lowest byte.
@@ -63,21 +64,21 @@ pub inline fn after_calm(group: Group, action: Action) -> Group {
     :load | :device_read => group
     :store => group | in_each(dirty)
     :flush => group & ~in_each(unflushed)
-    :invalidate => {
-      // The shifts line up writing with dirty, and then dirty with discarded.
-      lost = group & ~(group >> 4) & in_each(dirty)
-      (group & ~in_each(unflushed | stale)) | (lost <<% 2)
-    }
+    // The shift lines up dirty with discarded.
+    :invalidate => (group & ~in_each(unflushed | stale)) | ((group & in_each(dirty)) <<% 2)
     :start_read => group | in_each(reading)
     :end_read => group & ~in_each(reading)
-    :start_write | :start_update =>
-      (group & ~in_each(stale | discarded_or_maybe)) | in_each(writing)
-    :end_write => {
-      // The shift lines up dirty with overtaken.
-      replaced = (group & in_each(dirty)) <<% 5
-      (group & ~in_each(dirty | writing)) | replaced | in_each(stale)
-    }
+    :start_write | :start_update => group | in_each(writing)
+    :end_write => written(group) & ~in_each(writing)
+    :mark_written => written(group)
+    :release_write => group & ~in_each(writing)
   }
+}
+
+inline fn written(group: Group) -> Group {
+  // The shift lines up dirty with overtaken.
+  replaced = (group & in_each(dirty)) <<% 5
+  (group & ~in_each(dirty | discarded_or_maybe)) | replaced | in_each(stale)
 }
 
 // Returns 0xff in the place of each line that isn't calm, and 0 in the others.
