@@ -17,9 +17,10 @@ import ./refusal
 import ./report
 import ./shadow { Shadow }
 import ./span
+import ./transfers
 
 pub type Buffer = buffers.Buffer
-pub type Direction = buffers.Direction
+pub type Direction = transfers.Direction
 pub type Kind = problem.Kind
 pub type Missing = problem.Missing
 pub type Operation = report.Operation

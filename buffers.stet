@@ -4,16 +4,10 @@ import sorted { SortedMap }
 import ./line { Loan }
 import ./refusal { Refusal }
 import ./span { Span }
+import ./transfers { Direction }
 
 // Refers to a buffer. Use it only with the checker that it came from.
 pub type Buffer { id: Id<Entry>, pub readonly address: Size, pub readonly size: Size }
-
-// What a device does with a buffer's bytes. An update reads them and writes them.
-pub table Direction | writes: Bool {
-  read              | false
-  write             | true
-  update            | true
-}
 
 pub data Transfer { device: Text, direction: Direction }
 

@@ -18,9 +18,7 @@ pub inline fn Span.part(self, address: Int, size: Int) -> Span? {
 
 pub spec fn Span.has(self, address: Int) -> Bool { @start <= address < @end }
 
-pub spec fn Span.overlaps(self, other: Span) -> Bool {
-  max(@start, other.start) < min(@end, other.end)
-}
+pub fn Span.overlaps(self, other: Span) -> Bool { max(@start, other.start) < min(@end, other.end) }
 
 // How many of its two ends are strictly between these addresses.
 pub spec fn Span.edges_between(self, low: Int, high: Int) -> Int {

@@ -1,0 +1,69 @@
+import random { Rng }
+
+const whole = Span { start: 100, end: 140 }
+const devices: List<Text> = ["nic", "disk"]
+
+// It's often the whole buffer, or has the start or all of the span of a running transfer.
+fn random_span(edit rng: Rng, running: [Transfer]) -> Span {
+  other = rng.choice(running)?.span else whole
+  start = match rng.below(6) {
+    0 => return whole
+    1 => return other
+    2 => other.start
+    else => whole.start + rng.below(whole.size() + 1)
+  }
+
+  Span { start, end: start + rng.below(whole.end - start + 1) }
+}
+
+fn holds(transfer: Transfer, loan: Loan, address: Int) -> Bool {
+  transfer.direction.writes == (loan is :writing)
+    and transfer.span.start <= address < transfer.span.end
+}
+
+fn addresses(span: Span) -> List<Size> { List.filled_by(span.size(), at => span.start + at) }
+
+fn compare(transfers: Transfers, plain: [Transfer], device: Str, loan: Loan, bytes: Span) {
+  expect transfers.is_empty() == plain.is_empty()
+  expect transfers.oldest(device) == plain.first_where(each => each.device == device)
+  expect transfers.oldest_at(device, bytes.start)
+    == plain.first_where(each => each.device == device and each.span.start == bytes.start)
+  expect transfers.holder(loan, bytes.start)
+    == plain.first_where(each => holds(each, loan, bytes.start))?.device
+
+  held = addresses(whole).filter(address => plain.any(each => holds(each, loan, address)))
+  expect transfers.held(loan)?.start == held.first()
+  expect transfers.held(loan).map(span => span.end - 1) == held.last()
+  expect transfers.gaps(loan, bytes).flat_map(gap => addresses(gap))
+    == addresses(bytes).filter(address => not held.has(address))
+}
+
+test "the indexes give the answers that one list of the transfers does" (seed: u64) {
+  var rng = random.new(seed), transfers = Transfers.new(whole), plain = List<Transfer>()
+  var started = 0
+  for _ in 0..60 {
+    if rng.below(10) < plain.size {
+      ended = plain.remove(rng.below(plain.size))
+      expect transfers.remove(ended.span, ended.number) == ended
+    } else {
+      device = devices[rng.below(2)]
+      direction = Direction.all[rng.below(3)]
+      span = random_span(edit rng, plain)
+      transfers.add(device, direction, span)
+      plain.push(Transfer { device, direction, span, number: started })
+      started += 1
+    }
+
+    bytes = random_span(edit rng, plain)
+    compare(transfers, plain, devices[rng.below(2)], Loan.all[rng.below(2)], bytes)
+  }
+}
+
+test "nothing is kept of a part that has finished" {
+  var transfers = Transfers.new(whole)
+  part = Span { start: 110, end: 120 }
+  for device in devices { transfers.add(device, :read, part) }
+  for number in 0..2 { _ = transfers.remove(part, number) }
+  expect transfers.parts.is_empty() and transfers.by_device.is_empty()
+  expect transfers.spans.search(whole.end, whole.start) == []
+}
