@@ -9,7 +9,7 @@ pub module
 part claims, proofs/bufcheck
 
 import idmap { Id }
-import ./buffers { Buffers, Transfer }
+import ./buffers { Buffers }
 import ./line { Action, Line, Loan }
 import ./monitor { Monitor, has_report }
 import ./problem
@@ -17,7 +17,7 @@ import ./refusal
 import ./report
 import ./shadow { Shadow }
 import ./span
-import ./transfers
+import ./transfers { Transfer, start_of }
 
 pub type Buffer = buffers.Buffer
 pub type Direction = transfers.Direction
@@ -170,7 +170,7 @@ pub fn Checker.start_read(edit self, device: Str, buffer: Buffer) fails Refusal 
   @start(device, :read, buffer, 0, buffer.size)
 }
 
-// The same, but only the `size` bytes at `offset` in the buffer have to have been flushed.
+// The same, but the device has just the `size` bytes at `offset` in the buffer.
 pub fn Checker.start_read_part(edit self, device: Str, buffer: Buffer, offset: Int, size: Int)
     fails Refusal {
   claim succeeds == (old self).can_start(buffer, offset, size)
@@ -189,6 +189,15 @@ pub fn Checker.start_write(edit self, device: Str, buffer: Buffer) fails Refusal
   @start(device, :write, buffer, 0, buffer.size)
 }
 
+// The same, but the device has just the `size` bytes at `offset` in the buffer.
+pub fn Checker.start_write_part(edit self, device: Str, buffer: Buffer, offset: Int, size: Int)
+    fails Refusal {
+  claim succeeds == (old self).can_start(buffer, offset, size)
+  claim if succeeds { @has_started(old self, device, :write, buffer, offset, size) }
+
+  @start(device, :write, buffer, offset, size)
+}
+
 // A device starts to read a buffer and write it in place, so the rules for both apply.
 pub fn Checker.start_update(edit self, device: Str, buffer: Buffer) fails Refusal {
   claim succeeds == (old self).can_start(buffer, 0, buffer.size)
@@ -199,32 +208,26 @@ pub fn Checker.start_update(edit self, device: Str, buffer: Buffer) fails Refusa
   @start(device, :update, buffer, 0, buffer.size)
 }
 
+// The same, but the device has just the `size` bytes at `offset` in the buffer.
+pub fn Checker.start_update_part(edit self, device: Str, buffer: Buffer, offset: Int, size: Int)
+    fails Refusal {
+  claim succeeds == (old self).can_start(buffer, offset, size)
+  claim if succeeds {
+    @has_started(old self, device, :update, buffer, offset, size)
+  }
+
+  @start(device, :update, buffer, offset, size)
+}
+
 // Ends the device's oldest transfer of the buffer. Call it when the driver learns of the end, and
 // not when the device happens to get there, or a missing wait could go unseen.
 pub fn Checker.finish(edit self, device: Str, buffer: Buffer) fails Refusal {
   claim succeeds == (old self).transfers(buffer).any(transfer => transfer.device == device)
   claim if succeeds { @has_finished(old self, device, buffer) }
 
-  held = @buffers.get(buffer) else fail :unknown_buffer
-  index = held.transfers.find_where(transfer => transfer.device == device) else fail :no_transfer
-  @monitor.step += 1
-
-  direction = @buffers.end_transfer(buffer, index)
-  entry = @buffers.get(buffer) else panic("it was found above")
-  if direction.writes {
-    if entry.writer() is none { @monitor.mark(:end_write, entry.span) }
-  } else if entry.reader() is none {
-    @monitor.mark(:end_read, entry.span)
-  }
-
-  proof {
-    finish_keeps_loans(old self, @monitor.shadow, @buffers, buffer, direction)
-    shadow.lines_are_kept(@monitor.shadow)
-    can_lend(old self, buffer, entry.span, if direction.writes { :end_write } else { :end_read })
-    prove @has_finished(old self, device, buffer)
-  }
-
-  if entry.is_removed and entry.transfers.is_empty() { @forget(buffer) }
+  entry = @buffers.get(buffer) else fail :unknown_buffer
+  transfer = entry.transfers.oldest(device) else fail :no_transfer
+  @end(buffer, transfer.span, transfer.number)
 }
 
 // The reports that haven't been taken yet, oldest first.
@@ -249,7 +252,6 @@ fn Checker.start(
   offset: Int,
   size: Int,
 ) fails Refusal {
-  proved require direction is :read or (offset == 0 and size == buffer.size)
   claim succeeds == (old self).can_start(buffer, offset, size)
   claim if succeeds {
     @has_started(old self, device, direction, buffer, offset, size)
@@ -261,49 +263,31 @@ fn Checker.start(
   bytes = entry.span.part(entry.span.start + offset, size) else fail :outside_buffer
   @monitor.step += 1
 
-  action: Action = match direction {
-    :read => :device_read
-    :write => :start_write
-    :update => :start_update
+  if entry.transfers.has_edges(bytes) {
+    @monitor.shadow.add_edge(bytes.start)
+    @monitor.shadow.add_edge(bytes.end)
   }
 
-  _ = @monitor.apply(action, bytes, @buffers, () => :transfer(Start {
+  _ = @monitor.apply(start_of(direction), bytes, @buffers, () => :transfer(Start {
     device,
     direction,
     buffer: entry.name,
   }))
 
-  spec applied = @monitor.shadow
-  spec whole = entry.span
-  if direction is :read { @monitor.mark(:start_read, entry.span) }
+  // This comes last, so that a report names a device that had the bytes first.
+  @buffers.start_transfer(buffer, device, direction, bytes)
+}
 
-  // This comes last, so that a report names the device that had the buffer first.
-  @buffers.start_transfer(buffer, Transfer { device, direction })
-  proof {
-    start_keeps_loans(old self, applied, @monitor.shadow, @buffers, buffer, action, bytes)
-    can_lend(old self, buffer, whole, lent_by(direction))
-    if direction is :read {
-      shadow.read_then(old @monitor.shadow, applied, @monitor.shadow, bytes, :start_read, whole)
-    }
-
-    prove action == checked_as(direction)
-    prove @monitor.shadow.is_after(old @monitor.shadow, lent_by(direction), whole)
-    prove @has_applied(old self, lent_by(direction), whole)
-    prove @has_found(old self, checked_as(direction), bytes)
-    prove @only_changed(old self, buffer)
-
-    // Proving the rest of `has_started` a part at a time keeps the search short.
-    prove (old self).entry(buffer) is some(was)
-      and was.span.part(was.span.start + offset, size) is some(moved)
-      and was.span == whole
-      and moved == bytes
-    prove @transfers(buffer) == (old self).transfers(buffer) + [Transfer { device, direction }]
-    prove @is_next_step(old self) and @can_start(buffer, 0, 0)
-  }
+fn Checker.end(edit self, buffer: Buffer, span: Span, number: Int) {
+  @monitor.step += 1
+  direction = @buffers.end_transfer(buffer, span, number)
+  entry = @buffers.get(buffer) else panic("the caller found it")
+  @monitor.end_transfer(direction, span, entry.transfers)
+  if entry.is_removed and entry.transfers.is_empty() { @forget(buffer) }
 }
 
 fn Checker.forget(edit self, buffer: Buffer) {
-  proved require @buffers.entry(buffer.key()) is some(entry) and entry.transfers.is_empty()
+  proved require @buffers.entry(buffer.key()) is some(entry) and entry.transfers.all.is_empty()
   claim @monitor.step == old @monitor.step and @monitor.reports == old @monitor.reports
   claim @lines().grid() == (old self).lines().grid()
   claim every index: Int {

@@ -293,7 +293,7 @@ test "one device can pass a buffer to another, but only once it has finished" {
   expect checker.problems() == [:changed_while_read]
 }
 
-test "a device that reads part of a buffer needs just that flushed, but holds it all" {
+test "a device that reads part of a buffer needs just that flushed, and holds just that" {
   var checker = new_checker()
   tx = checker.add_buffer("tx", 0x1000, 2048)
   checker.store(0x1000, 2048)
@@ -301,12 +301,17 @@ test "a device that reads part of a buffer needs just that flushed, but holds it
   checker.start_read_part("nic", tx, 0x40, 60)
   expect checker.problems() == []
   checker.store(0x1400, 4)
+  expect checker.problems() == []
+  checker.store(0x1078, 4)
   expect checker.problems() == [:changed_while_read]
+  checker.flush(0x1040, 60)
   checker.start_read_part("nic", tx, 0x40, 65)
   expect checker.problems() == [:unflushed_read]
 
   (offset, size) = each((-1, 2), (2047, 2), (0, -1), (Int.max_value(), 1), (1, Int.max_value()))
   expect checker.start_read_part("nic", tx, offset, size) fails :outside_buffer
+  expect checker.start_write_part("nic", tx, offset, size) fails :outside_buffer
+  expect checker.start_update_part("nic", tx, offset, size) fails :outside_buffer
 }
 
 test "an update in place needs a flush before it, and an invalidation after it" {

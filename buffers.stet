@@ -4,43 +4,38 @@ import sorted { SortedMap }
 import ./line { Loan }
 import ./refusal { Refusal }
 import ./span { Span }
-import ./transfers { Direction }
+import ./transfers { Direction, Transfer, Transfers, loan_for }
 
 // Refers to a buffer. Use it only with the checker that it came from.
 pub type Buffer { id: Id<Entry>, pub readonly address: Size, pub readonly size: Size }
 
-pub data Transfer { device: Text, direction: Direction }
+// The devices that have written a buffer since it was last written whole, counting that write.
+pub type Writers = nobody | one(Text) | several
 
 pub data Entry {
   name: Text,
   span: Span,
-  // Those that haven't finished, oldest first. Any number of devices may read at once.
-  transfers: List<Transfer> = [],
-  last_writer: Text? = none,
+  transfers: Transfers,
+  writers: Writers = :nobody,
   // The driver has removed it, and it only stays until its transfers finish.
   is_removed: Bool = false,
 }
 
-// Returns the device of the oldest running transfer that only reads.
-pub fn Entry.reader(self) -> Str? {
-  @transfers.first_where(transfer => not transfer.direction.writes)?.device
-}
-
-// Returns the device of the oldest running transfer that writes.
-pub fn Entry.writer(self) -> Str? {
-  @transfers.first_where(transfer => transfer.direction.writes)?.device
-}
-
-pub spec fn Entry.is_read(self) -> Bool {
-  any transfer in @transfers { not transfer.direction.writes }
-}
-
-pub spec fn Entry.is_written(self) -> Bool {
-  any transfer in @transfers { transfer.direction.writes }
-}
-
+// Whether any of its bytes is held in this way.
 pub spec fn Entry.is_lent(self, loan: Loan) -> Bool {
-  if loan is :reading { @is_read() } else { @is_written() }
+  any transfer in @transfers.all {
+    loan_for(transfer.direction) == loan and transfer.span.size() > 0
+  }
+}
+
+fn Writers.add(edit self, take device: Text, is_whole: Bool) {
+  is_alone = match self {
+    :nobody => true
+    :one(other) => is_whole or other == device
+    :several => is_whole
+  }
+
+  self = if is_alone { :one(device) } else { :several }
 }
 
 pub type Buffers {
@@ -84,7 +79,10 @@ pub fn Buffers.add(edit self, name: Str, span: Span) -> Buffer fails Refusal {
   claim if fails { identical(self, old self) }
   claim if succeeds {
     (old self).entry(result.key()) is none
-      and @entry(result.key()) == Entry { name, span }
+      and @entry(result.key()) is some(added)
+      and added.span == span
+      and added.transfers.all.is_empty()
+      and not added.is_removed
       and result.address == span.start
       and result.size == span.size()
       and every id: Id<Entry> { id == result.key() or @entry(id) == (old self).entry(id) }
@@ -104,7 +102,7 @@ pub fn Buffers.add(edit self, name: Str, span: Span) -> Buffer fails Refusal {
     fail :overlaps(other.name)
   }
 
-  id = @entries.add(Entry { name, span })
+  id = @entries.add(Entry { name, span, transfers: Transfers.new(span) })
   _ = @by_start.put(span.start, id)
   Buffer { id, address: span.start, size: span.size() }
 }
@@ -116,29 +114,33 @@ pub fn Buffers.get(self, buffer: Buffer) -> read Entry? {
   if entry.span.start == buffer.address and entry.span.size() == buffer.size { entry } else { none }
 }
 
-pub fn Buffers.start_transfer(edit self, buffer: Buffer, take transfer: Transfer) {
+pub fn Buffers.start_transfer(
+  edit self,
+  buffer: Buffer,
+  device: Str,
+  direction: Direction,
+  span: Span,
+) {
   claim @only_changed(old self, buffer)
   claim (old self).entry(buffer.key()) is some(was)
     and @entry(buffer.key()) is some(now)
-    and now.transfers == was.transfers + [transfer]
+    and now.transfers.has_started(was.transfers, device, direction, span)
     and now.is_removed == was.is_removed
 
-  @entries.at(buffer.id).transfers.push(transfer)
+  @entries.at(buffer.id).transfers.add(device, direction, span)
 }
 
-// Ends the transfer at this index, and returns its direction.
-pub fn Buffers.end_transfer(edit self, buffer: Buffer, index: Size) -> Direction {
+// Ends the transfer of this span that has this number, and returns its direction.
+pub fn Buffers.end_transfer(edit self, buffer: Buffer, span: Span, number: Int) -> Direction {
   claim @only_changed(old self, buffer)
   claim (old self).entry(buffer.key()) is some(was)
     and @entry(buffer.key()) is some(now)
-    and index < was.transfers.size
-    and result == was.transfers[index].direction
-    and now.transfers == was.transfers.without(index)
+    and now.transfers.has_ended(was.transfers, number)
     and now.is_removed == was.is_removed
 
   edit entry = @entries.at(buffer.id)
-  Transfer { device, direction } = entry.transfers.remove(index)
-  if direction.writes { entry.last_writer = device }
+  Transfer { device, direction, .. } = entry.transfers.remove(span, number)
+  if direction.writes and span.size() > 0 { entry.writers.add(device, span == entry.span) }
   direction
 }
 
@@ -146,7 +148,7 @@ pub fn Buffers.mark_removed(edit self, buffer: Buffer) {
   claim @only_changed(old self, buffer)
   claim (old self).entry(buffer.key()) is some(was)
     and @entry(buffer.key()) is some(now)
-    and now.transfers == was.transfers
+    and identical(now.transfers, was.transfers)
     and now.is_removed
 
   @entries.at(buffer.id).is_removed = true
@@ -226,9 +228,9 @@ pub proof fn edges_have_buffers(buffers: Buffers, low: Int, high: Int) {
   }
 }
 
-// Whether the byte at this address is in a buffer that has a running transfer of this kind.
+// Whether a running transfer holds the byte at this address in this way.
 pub spec fn Buffers.is_lent(self, loan: Loan, address: Int) -> Bool {
   any id: Id<Entry> {
-    @entry(id) is some(entry) and entry.span.has(address) and entry.is_lent(loan)
+    @entry(id) is some(entry) and entry.transfers.is_lent(loan, address)
   }
 }

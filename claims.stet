@@ -8,7 +8,7 @@ internal spec fn Checker.entry(self, buffer: Buffer) -> buffers.Entry? { @buffer
 
 // The buffer's running transfers, oldest first.
 internal spec fn Checker.transfers(self, buffer: Buffer) -> [Transfer] {
-  if @entry(buffer) is some(entry) { entry.transfers } else { [] }
+  if @entry(buffer) is some(entry) { entry.transfers.all } else { [] }
 }
 
 // Whether the latest step has a report of this problem.
@@ -77,19 +77,6 @@ spec fn Checker.has_watched(self, before: Checker, action: Action, bytes: Span) 
     }
 }
 
-// A read is checked for the bytes that it moves, and then holds the whole buffer.
-internal spec fn checked_as(direction: Direction) -> Action {
-  if direction is :read { :device_read } else { lent_by(direction) }
-}
-
-internal spec fn lent_by(direction: Direction) -> Action {
-  match direction {
-    :read => :start_read
-    :write => :start_write
-    :update => :start_update
-  }
-}
-
 internal spec fn Checker.has_started(
   self,
   before: Checker,
@@ -105,22 +92,23 @@ internal spec fn Checker.has_started(
   moved = entry.span.part(entry.span.start + offset, size) else return false
   @is_next_step(before)
     and @only_changed(before, buffer)
-    and @transfers(buffer) == entry.transfers + [Transfer { device, direction }]
+    and @entry(buffer) is some(now)
+    and now.transfers.has_started(entry.transfers, device, direction, moved)
     and @can_start(buffer, 0, 0)
-    and @has_applied(before, lent_by(direction), entry.span)
-    and @has_found(before, checked_as(direction), moved)
+    and @has_applied(before, start_of(direction), moved)
+    and @has_found(before, start_of(direction), moved)
 }
 
 // The device's oldest transfer ends. The lines only hear of it if it was the last of its kind.
 internal spec fn Checker.has_finished(self, before: Checker, device: Str, buffer: Buffer) -> Bool {
   entry = before.entry(buffer) else return false
-  oldest = entry.transfers.find_where(transfer => transfer.device == device) else return false
-  writes = entry.transfers[oldest].direction.writes
+  oldest = entry.transfers.all.find_where(transfer => transfer.device == device) else return false
+  writes = entry.transfers.all[oldest].direction.writes
   is_last = not any transfer in @transfers(buffer) { transfer.direction.writes == writes }
   ending: Action = if writes { :end_write } else { :end_read }
   @is_next_step(before)
     and @only_changed(before, buffer)
-    and @transfers(buffer) == entry.transfers.without(oldest)
+    and @transfers(buffer) == entry.transfers.all.without(oldest)
     and @can_start(buffer, 0, 0) == before.can_start(buffer, 0, 0)
     and every index: Int {
       @lines().line_at(index) == @lines().kept(
@@ -151,14 +139,14 @@ spec fn Checker.has_removed(self, before: Checker, buffer: Buffer) -> Bool {
   entry = before.entry(buffer) else return false
   @is_next_step(before)
     and @only_changed(before, buffer)
-    and @transfers(buffer) == entry.transfers
+    and @transfers(buffer) == entry.transfers.all
     and not @can_start(buffer, 0, 0)
     and every index: Int {
       @lines().line_at(index) == @lines().kept(index, before.lines().line_at(index))
     }
     and every problem: Problem {
       @has_reported(problem)
-        == ((problem is :touched_while_written and entry.is_written())
-          or (problem is :changed_while_read and entry.is_read()))
+        == ((problem is :touched_while_written and entry.is_lent(:writing))
+          or (problem is :changed_while_read and entry.is_lent(:reading)))
     }
 }

@@ -20,7 +20,7 @@ pub data Line {
   // Some of these were discarded, but the line had no masks to say which, or whether all of those
   // have been stored again.
   maybe_discarded: Mask = 0,
-  // In a buffer that a device is reading, or writing.
+  // Held by a device that's reading them, or writing them.
   reading: Mask = 0,
   writing: Mask = 0,
   // Stored, and then written back by a flush that only asked for other bytes of the line.
@@ -31,18 +31,19 @@ pub data Line {
   // only needs the line to be clean, so an invalidation of these bytes settles this, but not
   // `carried`.
   cleaned: Mask = 0,
+  // A finished write's bytes start or end inside the line, so it keeps its masks to tell them from
+  // the rest of their buffer.
+  is_pinned: Bool = false,
 }
 
-// What can be done to some of a line's bytes. `start_read` only lends them to a device, and
-// `device_read` is the read itself, since a device may read less than it holds. An update is
-// a write that also reads the bytes that it replaces. `end_write` is `mark_written` and then
-// `release_write`, which are done apart if a write stops short, or another still has its bytes.
+// What can be done to some of a line's bytes. An update is a write that also reads the bytes that
+// it replaces. `end_write` is `mark_written` and then `release_write`, which are done apart if a
+// write stops short, or another may still have its bytes.
 pub type Action =
   | load
   | store
   | flush
   | invalidate
-  | device_read
   | start_read
   | end_read
   | start_write
@@ -58,7 +59,7 @@ pub inline fn Line.discarded_or_maybe(self) -> Mask { @discarded | @maybe_discar
 // Returns the bytes that have this problem if the action is done to `bytes`. They may be other
 // bytes of the line, since the cache moves whole lines.
 pub inline fn Line.at_risk(self, problem: Problem, action: Action, bytes: Mask) -> Mask {
-  is_device_read = action is :device_read | :start_update
+  is_device_read = action is :start_read | :start_update
   is_read = is_device_read or action is :load
   is_change = action is :store | :start_write | :start_update
   match problem {
@@ -91,7 +92,7 @@ pub inline fn Line.needs_flush(self, bytes: Mask) -> Bool {
 // Returns the line as it is after the action, whether or not that was a mistake.
 pub inline fn Line.after(self, action: Action, bytes: Mask) -> Line {
   match action {
-    :load | :device_read => self
+    :load => self
     :store => Line {
       ..@replaced(bytes),
       dirty: @dirty | bytes,
@@ -100,7 +101,12 @@ pub inline fn Line.after(self, action: Action, bytes: Mask) -> Line {
       cleaned: @cleaned & ~bytes,
     }
     :flush => Line { ..@made_clean(bytes), carried: (@carried | @unflushed()) & ~bytes }
-    :invalidate => Line { ..@made_clean(bytes), stale: 0, discarded: @discarded | @dirty }
+    :invalidate => Line {
+      ..@made_clean(bytes),
+      stale: 0,
+      discarded: @discarded | @dirty,
+      is_pinned: false,
+    }
     :start_read => Line { ..self, reading: @reading | bytes }
     :end_read => Line { ..self, reading: @reading & ~bytes }
     :start_write | :start_update => Line {
@@ -154,6 +160,10 @@ inline fn Line.replaced(self, bytes: Mask) -> Line {
 pub spec fn Line.is_within(self, whole: Mask) -> Bool {
   used = @unflushed() | @stale | @discarded_or_maybe() | @reading | @writing
   (used | @carried | @shelved | @cleaned) & ~whole == 0
+}
+
+pub spec fn Line.pinned_if(self, is_split: Bool) -> Line {
+  Line { ..self, is_pinned: @is_pinned or is_split }
 }
 
 pub spec fn Line.problems(self, action: Action, bytes: Mask) -> [Problem] {

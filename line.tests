@@ -14,11 +14,11 @@ fn problems(steps: [(Action, Mask)]) -> List<Problem> {
 }
 
 test "a device may read a store only after a flush" {
-  expect problems([(:store, left), (:flush, left), (:device_read, left)]) == []
-  expect problems([(:store, left), (:device_read, left)]) == [:unflushed_read]
-  expect problems([(:store, left), (:invalidate, left), (:device_read, left)]) == [:discarded_read]
-  expect problems([(:store, left), (:flush, right), (:device_read, left)]) == [:flushed_by_neighbor]
-  expect problems([(:store, right), (:device_read, left)]) == []
+  expect problems([(:store, left), (:flush, left), (:start_read, left)]) == []
+  expect problems([(:store, left), (:start_read, left)]) == [:unflushed_read]
+  expect problems([(:store, left), (:invalidate, left), (:start_read, left)]) == [:discarded_read]
+  expect problems([(:store, left), (:flush, right), (:start_read, left)]) == [:flushed_by_neighbor]
+  expect problems([(:store, right), (:start_read, left)]) == []
 }
 
 test "only an invalidation after a device's write makes it safe to load" {
@@ -57,8 +57,8 @@ test "each of two buffers in a line needs its own flush, once" {
 test "a write hides what its bytes lacked, and only ends that for those that it moves" {
   (past, touch, problem): (List<(Action, Mask)>, Action, Problem) = each(
     ([(:start_write, left), (:end_write, left)], :load, :uninvalidated_load),
-    ([(:store, left), (:invalidate, left)], :device_read, :discarded_read),
-    ([(:store, left), (:flush, right), (:invalidate, left)], :device_read, :flushed_by_neighbor),
+    ([(:store, left), (:invalidate, left)], :start_read, :discarded_read),
+    ([(:store, left), (:flush, right), (:invalidate, left)], :start_read, :flushed_by_neighbor),
   )
 
   started = past + [(:start_write, left)]

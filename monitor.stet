@@ -1,10 +1,11 @@
 // Runs actions on the shadow, and turns the masks of bytes at risk into reports about buffers.
 import ./buffers { Buffers, Entry, Region }
-import ./line { Action, Line, Mask }
+import ./line { Action, Line, Loan, Mask }
 import ./problem { Problem }
 import ./report { Operation, Report }
 import ./shadow { Found, Shadow, Touch, byte_mask }
 import ./span { Span }
+import ./transfers { Direction, Transfers, loan_for }
 
 pub data Monitor { shadow: Shadow, step: Int = 0, reports: List<Report> = [] }
 
@@ -52,6 +53,28 @@ pub inline fn Monitor.mark(edit self, action: Action, bytes: Span) {
   _ = @shadow.apply(action, bytes, edit found, _ => panic("{action} has no problems"))
 }
 
+// Takes a finished transfer's bytes back, apart from those that one of the `others` still holds.
+pub fn Monitor.end_transfer(edit self, direction: Direction, span: Span, others: Transfers) {
+  if direction.writes and span.size() > 0 {
+    if span.start != others.whole.start { @shadow.pin(span.start) }
+    if span.end != others.whole.end { @shadow.pin(span.end) }
+  }
+
+  // The usual case takes one pass over the lines.
+  if others.is_empty() {
+    if direction.writes { @mark(:end_write, span) } else { @mark(:end_read, span) }
+  } else {
+    if direction.writes { @mark(:mark_written, span) }
+    release: Action = if direction.writes { :release_write } else { :end_read }
+    for gap in others.gaps(loan_for(direction), span) { @mark(release, gap) }
+  }
+
+  if others.has_edges(span) {
+    @shadow.remove_edge(span.start)
+    @shadow.remove_edge(span.end)
+  }
+}
+
 // The report only names a buffer if the flush stayed inside it.
 pub fn Monitor.report_needless_flush(edit self, bytes: Span, buffers: Buffers) {
   claim @step == old @step and identical(@shadow, old @shadow)
@@ -68,7 +91,7 @@ pub fn Monitor.report_needless_flush(edit self, bytes: Span, buffers: Buffers) {
   @reports.push(new_report(@step, :flush(bytes), :needless_flush, bytes, region))
 }
 
-// Reports the transfers that are still running as a buffer is removed.
+// Reports the bytes that are still held as a buffer is removed.
 pub fn Monitor.report_removal(edit self, entry: Entry) {
   claim @step == old @step and identical(@shadow, old @shadow)
   claim every step: Int {
@@ -76,15 +99,18 @@ pub fn Monitor.report_removal(edit self, entry: Entry) {
       has_report(@reports, step, problem)
         == (has_report(old @reports, step, problem)
           or (step == @step
-            and (problem is :touched_while_written and entry.is_written()
-              or problem is :changed_while_read and entry.is_read())))
+            and (problem is :touched_while_written and entry.is_lent(:writing)
+              or problem is :changed_while_read and entry.is_lent(:reading))))
     }
   }
 
   region = Region { span: entry.span, owner: entry }
-  for problem in [Problem.touched_while_written, :changed_while_read] {
-    if device_involved(problem, entry) is not none {
-      @reports.push(new_report(@step, :removal(entry.name), problem, entry.span, region))
+  for (loan, problem) in [
+    (Loan.writing, Problem.touched_while_written),
+    (:reading, :changed_while_read),
+  ] {
+    if entry.transfers.held(loan) is some(bytes) {
+      @reports.push(new_report(@step, :removal(entry.name), problem, bytes, region))
     }
   }
 }
@@ -184,15 +210,24 @@ fn new_report(
   // A device only matters if the driver had to wait for it, or to invalidate after it.
   claim result.device is none or result.problem.missing is some(:wait | :invalidate)
 
-  device = if region.owner is some(entry) { device_involved(problem, entry) } else { none }
+  device = if region.owner is some(entry) {
+    device_involved(problem, entry, bytes.start)
+  } else {
+    none
+  }
+
   Report { step, operation, problem, bytes, buffer: region.owner?.name, device }
 }
 
-fn device_involved(problem: Problem, entry: Entry) -> Text? {
+fn device_involved(problem: Problem, entry: Entry, first_byte: Size) -> Text? {
   match problem {
-    :touched_while_written | :store_beside_write => entry.writer()
-    :changed_while_read => entry.reader()
-    :uninvalidated_load | :uninvalidated_store => entry.last_writer
+    :touched_while_written | :store_beside_write => entry.transfers.holder(:writing, first_byte)
+    :changed_while_read => entry.transfers.holder(:reading, first_byte)
+    :uninvalidated_load | :uninvalidated_store => if entry.writers is :one(device) {
+      device
+    } else {
+      none
+    }
     :unflushed_read | :discarded_read | :maybe_discarded_read | :flushed_by_neighbor => none
     :write_under_dirty | :cleaned_by_neighbor | :needless_flush => none
   }

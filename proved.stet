@@ -52,9 +52,9 @@ pub fn forget_to_flush(start: Line, whole: Mask, stored: Mask, steps: [Step], re
 
   proof read_is_reported(line, stored & whole, has_forgotten, read)
   if has_forgotten {
-    has_danger(line, :device_read, read) and has_danger(line, :start_update, read)
+    has_danger(line, :start_read, read) and has_danger(line, :start_update, read)
   } else {
-    has_error(line, :device_read, read) and has_error(line, :start_update, read)
+    has_error(line, :start_read, read) and has_error(line, :start_update, read)
   }
 }
 
@@ -84,9 +84,9 @@ proof fn packing_remembers(line: Line, stored: Mask, has_forgotten: Bool, whole:
 
 proof fn read_is_reported(line: Line, stored: Mask, has_forgotten: Bool, read: Mask) {
   require remembers(line, stored, has_forgotten), stored & read != 0
-  claim has_danger(line, :device_read, read) and has_danger(line, :start_update, read) by bits
+  claim has_danger(line, :start_read, read) and has_danger(line, :start_update, read) by bits
   claim has_forgotten
-    or (has_error(line, :device_read, read) and has_error(line, :start_update, read)) by bits
+    or (has_error(line, :start_read, read) and has_error(line, :start_update, read)) by bits
 }
 
 // Stores some bytes of a shared line, and takes any steps but a flush or a device's write of those
@@ -94,7 +94,7 @@ proof fn read_is_reported(line: Line, stored: Mask, has_forgotten: Bool, read: M
 // read of one of them gets a report that a flush is missing.
 pub fn rely_on_neighbor(start: Line, stored: Mask, steps: [(Action, Mask)], read: Mask) -> Line {
   require stored & read != 0, stored & start.writing == 0
-  claim lacking_flush(result, :device_read, read) != 0
+  claim lacking_flush(result, :start_read, read) != 0
   claim lacking_flush(result, :start_update, read) != 0
 
   var line = start.after(:store, stored)
@@ -163,7 +163,7 @@ pub fn leave_writing(
 ) -> Line {
   require written & touched & whole != 0
   claim has_error(result, :load, touched) and has_error(result, :store, touched)
-  claim has_error(result, :device_read, touched)
+  claim has_error(result, :start_read, touched)
   claim has_error(result, :start_write, touched) and has_error(result, :start_update, touched)
 
   var line = start.after(if is_update { :start_update } else { :start_write }, written)
@@ -197,8 +197,6 @@ pub fn hand_over(buffer: Mask, is_shared: Bool, stored: Mask, handover: Handover
   prove line.discarded_or_maybe() & ~buffer == 0
   prove handover is :discard_and_receive or line == Line {}
   if handover is :send {
-    line = try act(line, :device_read, buffer, is_shared, buffer)
-    prove line == Line {}
     line = try act(line, :start_read, buffer, is_shared, buffer)
     prove line == Line { reading: buffer }
     line = try act(line, :end_read, buffer, is_shared, buffer)

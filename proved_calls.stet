@@ -3,6 +3,7 @@
 import ./bufcheck { Buffer, Checker, Direction, Problem, Span }
 import ./line { Action }
 import ./shadow
+import ./transfers
 
 pub type Call =
   | add_buffer(Text, Int, Int)
@@ -57,7 +58,7 @@ pub spec fn effect(before: Checker, after: Checker, call: Call) -> Access {
     :flush(bytes) => Access { action: :flush, bytes }
     :invalidate(bytes) => Access { action: :invalidate, bytes }
     :start(_, direction, buffer) => Access {
-      action: bufcheck.lent_by(direction),
+      action: transfers.start_of(direction),
       bytes: span_of(before, buffer),
     }
     :start_read_part(_, buffer, _, _) => Access {
@@ -89,13 +90,13 @@ pub spec fn access(before: Checker, call: Call) -> Access {
     :load(bytes) => Access { action: :load, bytes }
     :store(bytes) => Access { action: :store, bytes }
     :start(_, direction, buffer) => Access {
-      action: bufcheck.checked_as(direction),
+      action: transfers.start_of(direction),
       bytes: span_of(before, buffer),
     }
     :start_read_part(_, buffer, offset, size) => {
       whole = span_of(before, buffer)
       Access {
-        action: :device_read,
+        action: :start_read,
         bytes: if 0 <= offset <= whole.size() {
           whole.part(whole.start + offset, size) else nothing
         } else {
@@ -191,8 +192,8 @@ proof fn start_is_followed(
   done = effect(before, now, call)
   checked = access(before, call)
   shadow.lines_are_kept(now.lines())
-  prove done.action == bufcheck.lent_by(direction)
-    and checked.action == bufcheck.checked_as(direction)
+  prove done.action == transfers.start_of(direction)
+    and checked.action == transfers.start_of(direction)
   prove done.bytes == span_of(before, buffer)
     and done.bytes.part(done.bytes.start + offset, size) == checked.bytes
   prove now.has_applied(before, done.action, done.bytes)
@@ -275,7 +276,7 @@ proof fn finish_leaves_others(
 }
 
 fn touch_buffer(edit checker: Checker, call: Call, _buffer: Buffer) -> ProofOnly<Bool> {
-  proved require checker.entry(_buffer) is some(entry) and entry.is_written()
+  proved require checker.entry(_buffer) is some(entry) and entry.is_lent(:writing)
   claim result
 
   proof bufcheck.touches_are_found(checker, _buffer)
@@ -306,12 +307,12 @@ proof fn start_is_reported(
 ) {
   require before.can_start(buffer, offset, size),
     now.has_started(before, device, direction, buffer, offset, size)
-  require before.entry(buffer) is some(entry) and entry.is_written(), size > 0
+  require before.entry(buffer) is some(entry) and entry.is_lent(:writing), size > 0
   claim now.has_reported(:touched_while_written)
 
   whole = span_of(before, buffer)
   moved = whole.part(whole.start + offset, size) else nothing
   bufcheck.touches_are_found(before, buffer)
-  prove now.has_found(before, bufcheck.checked_as(direction), moved)
-  prove before.lines().finds(:touched_while_written, bufcheck.checked_as(direction), moved)
+  prove now.has_found(before, transfers.start_of(direction), moved)
+  prove before.lines().finds(:touched_while_written, transfers.start_of(direction), moved)
 }

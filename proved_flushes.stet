@@ -5,6 +5,7 @@ import ./line { Action, Line, Mask }
 import ./proved { line_stays_within, without_masks }
 import ./proved_calls { Call, effect, follow, has_followed, span_of }
 import ./shadow { byte_mask }
+import ./transfers
 
 // Stores some bytes, of which some are in a buffer that no device is writing. Then makes any calls
 // but those that flush any of the buffer, remove it or have a device write it, or that invalidate
@@ -19,7 +20,7 @@ pub fn forget_to_flush(
   direction: Direction,
 ) -> ProofOnly<Bool> {
   proved require checker.can_start(buffer, 0, buffer.size), reaches(stored, buffer)
-  proved require checker.entry(buffer) is some(entry) and not entry.is_written()
+  proved require checker.entry(buffer) is some(entry) and not entry.is_lent(:writing)
   claim result
 
   spec start = checker
@@ -160,7 +161,7 @@ proof fn store_is_owed(
   require before.can_start(buffer, 0, buffer.size), reaches(stored, buffer)
   require before.lines().grid().has(index, max(stored.start, buffer.address))
   require has_followed(before, now, :store(stored))
-  require before.entry(buffer) is some(entry) and not entry.is_written()
+  require before.entry(buffer) is some(entry) and not entry.is_lent(:writing)
   claim owes_flush(now, buffer, stored, index, direction)
 
   grid = before.lines().grid()
@@ -214,7 +215,7 @@ proof fn call_keeps_debt(
   bufcheck.can_lend(before, buffer, span_of(before, buffer), :start_read)
   bufcheck.can_lend(now, buffer, span_of(before, buffer), :start_read)
   bufcheck.writes_are_marked(before, buffer, index)
-  prove own != 0 and not (before.entry(buffer) is some(entry) and entry.is_written())
+  prove own != 0 and not (before.entry(buffer) is some(entry) and entry.is_lent(:writing))
   if call is :start(_, _, other) { bufcheck.buffers_are_apart(before, buffer, other) }
   if call is :finish(_, other) { bufcheck.buffers_are_apart(before, buffer, other) }
   prove if settles(done.action, direction) { not done.bytes.overlaps(span_of(before, buffer)) } by {
@@ -315,7 +316,7 @@ proof fn debt_is_found(
 ) {
   require owes_flush(checker, buffer, stored, index, direction)
 
-  spec action = bufcheck.checked_as(direction)
+  spec action = transfers.start_of(direction)
   spec bytes = span_of(checker, buffer)
   claim checker.lines().line_has(index, :unflushed_read, action, bytes)
     or checker.lines().line_has(index, :discarded_read, action, bytes)

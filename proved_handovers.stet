@@ -35,7 +35,6 @@ pub table next_phase(phase: Phase, action: Action, is_whole: Bool) -> Phase? {
   :refilling or :filled            | :invalidate   | _     => :emptied
   :received                        | :invalidate   | _     => :ready
   _                                | :invalidate   | _     => phase
-  :ready or :being_read            | :device_read  | _     => phase
   :ready or :being_read            | :start_read   | true  => :being_read
   :being_read                      | :end_read     | true  => :ready
   :blank or :emptied               | :start_write  | true  => :being_written

@@ -1,7 +1,7 @@
 // The proof skips a move that isn't by the book, so it would say little if the book were too
 // strict.
 test "the book allows each handover in the README, one after another" {
-  send: List<Action> = [:store, :flush, :device_read, :start_read, :load, :end_read]
+  send: List<Action> = [:store, :flush, :start_read, :load, :end_read]
   rest: List<Action> = [:end_write, :invalidate, :load]
   handovers: List<List<Action>> = [
     send,
@@ -43,9 +43,7 @@ test "the book allows a write once a neighbor has cleaned the line" {
 
 test "neighbors that are only being read hold nothing up" {
   var neighbors = Neighbors { has_unflushed_stores: false, being_written: 0, has_received: false }
-  for action in [Action.store, :flush, :device_read, :start_read] {
-    neighbors = neighbors.after(action, 0xf0)
-  }
+  for action in [Action.store, :flush, :start_read] { neighbors = neighbors.after(action, 0xf0) }
 
   expect not neighbors.hold_up(each(Action.all))
 }

@@ -12,8 +12,7 @@ pub type Event =
   | store(Mask, Values)
   | flush(Mask)
   | invalidate(Mask)
-  // A device is lent the first bytes, and reads those of them that are also in the second.
-  | start_read(Mask, Mask)
+  | start_read(Mask)
   | end_read(Mask)
   | start_write(Mask, Values)
   | start_update(Mask, Values)
@@ -75,7 +74,7 @@ pub inline fn Hardware.after(self, event: Event) -> Hardware {
     :flush(_) => @written_back()
     :invalidate(_) => Hardware { ..self, is_cached: false, is_dirty: false }
     :evict => Hardware { ..@written_back(), is_cached: false }
-    :start_read(lent, read) => Hardware { ..self, being_read: @being_read | (lent & read) }
+    :start_read(bytes) => Hardware { ..self, being_read: @being_read | bytes }
     :end_read(bytes) => Hardware { ..self, being_read: @being_read & ~bytes }
     :start_write(bytes, values) | :start_update(bytes, values) =>
       @after_device_writes(bytes, values)
@@ -98,7 +97,7 @@ pub inline fn is_dangerous(line: Line, event: Event) -> Bool {
   match event {
     :load(bytes) => has_danger(line, :load, bytes)
     :store(bytes, _) => has_danger(line, :store, bytes)
-    :start_read(lent, read) => has_danger(line, :device_read, lent & read)
+    :start_read(bytes) => has_danger(line, :start_read, bytes)
     :start_write(bytes, _) => has_danger(line, :start_write, bytes)
     :start_update(bytes, _) => has_danger(line, :start_update, bytes)
     else => false
@@ -112,7 +111,7 @@ pub inline fn watch(line: Line, event: Event) -> Line {
     :store(bytes, _) => line.after(:store, bytes)
     :flush(bytes) => line.after(:flush, bytes)
     :invalidate(bytes) => line.after(:invalidate, bytes)
-    :start_read(lent, read) => line.after(:device_read, lent & read).after(:start_read, lent)
+    :start_read(bytes) => line.after(:start_read, bytes)
     :end_read(bytes) => line.after(:end_read, bytes)
     :start_write(bytes, _) => line.after(:start_write, bytes)
     :start_update(bytes, _) => line.after(:start_update, bytes)
@@ -165,9 +164,9 @@ pub proof fn every_event_is_safe(line: Line, real: Hardware, event: Event) {
     }
     :flush(bytes) => { prove is_safe(line, real, :flush(bytes)) by bits }
     :invalidate(bytes) => { prove is_safe(line, real, :invalidate(bytes)) by bits }
-    :start_read(lent, read) => if not is_dangerous(line, event) {
-      prove (line.dirty | line.discarded_or_maybe() | line.writing) & lent & read == 0
-      prove is_harmless(line, real, :start_read(lent, read)) by bits
+    :start_read(bytes) => if not is_dangerous(line, event) {
+      prove (line.dirty | line.discarded_or_maybe() | line.writing) & bytes == 0
+      prove is_harmless(line, real, :start_read(bytes)) by bits
     }
     :end_read(bytes) => { prove is_safe(line, real, :end_read(bytes)) by bits }
     :start_write(bytes, values) => if not is_dangerous(line, event) {

@@ -61,12 +61,7 @@ spec fn event_of(before: Checker, now: Checker, move: Move, index: Int) -> Event
     :call(call, values) => {
       grid = before.lines().grid()
       done = effect(before, now, call)
-      event_for(
-        done.action,
-        grid.bytes_in(done.bytes, index),
-        grid.bytes_in(access(before, call).bytes, index),
-        values,
-      )
+      event_for(done.action, grid.bytes_in(done.bytes, index), values)
     }
     :fetch => :fetch
     :evict => :evict
@@ -75,19 +70,19 @@ spec fn event_of(before: Checker, now: Checker, move: Move, index: Int) -> Event
   }
 }
 
-spec fn event_for(action: Action, bytes: Mask, read: Mask, values: Values) -> Event? {
+spec fn event_for(action: Action, bytes: Mask, values: Values) -> Event? {
   if bytes == 0 { return none }
   match action {
     :load => :load(bytes)
     :store => :store(bytes, values)
     :flush => :flush(bytes)
     :invalidate => :invalidate(bytes)
-    :start_read => :start_read(bytes, read)
+    :start_read => :start_read(bytes)
     :end_read => :end_read(bytes)
     :start_write => :start_write(bytes, values)
     :start_update => :start_update(bytes, values)
     :end_write => :end_write(bytes)
-    :device_read | :mark_written | :release_write => none
+    :mark_written | :release_write => none
   }
 }
 
@@ -155,21 +150,21 @@ proof fn action_is_safe(
   require describes(line, real), line.is_within(whole), bytes != 0, bytes & ~whole == 0
   require read == 0 or not has_danger(line, checked, read)
   require match action {
-    :load | :store | :start_write | :start_update => checked == action and read == bytes
-    :start_read => checked is :device_read
+    :load | :store | :start_read | :start_write | :start_update =>
+      checked == action and read == bytes
     :end_write => bytes & ~line.writing == 0
     :flush | :invalidate | :end_read => true
-    :device_read | :mark_written | :release_write => false
+    :mark_written | :release_write => false
   }
 
-  claim event_for(action, bytes, read, values) is some(event)
+  claim event_for(action, bytes, values) is some(event)
     and not real.reads_old_byte(event)
     and describes(line.after(action, bytes), real.after(event))
   claim line.after(action, bytes).is_within(whole)
   claim line.needs_flush(bytes) or not real.is_dirty
 
   line_stays_within(line, action, bytes, whole)
-  if event_for(action, bytes, read, values) is some(event) {
+  if event_for(action, bytes, values) is some(event) {
     prove not is_dangerous(line, event) by { cases action }
     prove watch(line, event) == line.after(action, bytes) by { cases action }
     proved_hardware.every_event_is_safe(line, real, event)

@@ -18,7 +18,7 @@ pub data Report {
   bytes: Span,
   // The buffer that those bytes are in. It may be a neighbor of the one that was touched.
   buffer: Text?,
-  // The device that has that buffer, or whose bytes the cache may hide.
+  // The device that holds the first of those bytes, or whose bytes the cache may hide.
   device: Text?,
 }
 

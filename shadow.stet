@@ -1,4 +1,5 @@
-// The state of every line of memory: a byte each, and masks for the lines that buffers share.
+// The state of every line of memory: a byte each, and masks for the lines that buffers or parts
+// share.
 part proofs/shadow
 
 import ./line { Action, Line, Loan, Mask, is_lent_after }
@@ -27,10 +28,12 @@ pub type Shadow {
     bits <= state.has_masks and (bits == state.has_masks) == @shared_lines.has(index)
   }
   claim every index, entry in @shared_lines {
-    0 <= index < @states.size and entry.edges > 0 and entry.line.is_within(byte_mask(0, @line_size))
+    0 <= index < @states.size
+      and (entry.edges > 0 or entry.line.is_pinned)
+      and entry.line.is_within(byte_mask(0, @line_size))
   }
 
-// `edges` counts the starts and ends of buffers that fall inside the line.
+// `edges` counts the starts and ends of buffers and running parts that fall inside the line.
 data SharedLine { line: Line, edges: Int }
 
 // Where a line is, how it was before an action, and the bytes of it that the action was done to.
@@ -57,7 +60,8 @@ pub fn Shadow.new(memory: Span, line_size: Int) -> Shadow {
 
 pub fn Shadow.masked_lines(self) -> Size { @shared_lines.size }
 
-// Records that a buffer starts or ends at this address. If that's inside a line, it gets masks.
+// Records that a buffer or a running part starts or ends at this address. If that's inside a line,
+// it gets masks.
 pub fn Shadow.add_edge(edit self, address: Int) {
   claim @grid() == (old self).grid()
   claim every index: Int {
@@ -78,7 +82,7 @@ pub fn Shadow.add_edge(edit self, address: Int) {
   @states[index] = state.has_masks
 }
 
-// Undoes `add_edge`. A line's masks go with its last edge.
+// Undoes `add_edge`. A line's masks go with its last edge, unless it's pinned.
 pub fn Shadow.remove_edge(edit self, address: Int) {
   claim @grid() == (old self).grid()
   claim every index: Int {
@@ -100,9 +104,29 @@ pub fn Shadow.remove_edge(edit self, address: Int) {
   whole = @whole()
   edit entry = @shared_lines.get(index) else panic("the edge was added")
   entry.edges -= 1
-  if entry.edges > 0 { return }
+  if entry.edges > 0 or entry.line.is_pinned { return }
   @states[index] = state.pack(entry.line, whole)
   _ = @shared_lines.swap_remove(index)
+}
+
+// If this address is inside a line, gives that masks until it's next invalidated.
+pub fn Shadow.pin(edit self, address: Int) {
+  claim @has_same_edges(old self)
+  claim every index: Int {
+    @line_at(index) == (old self).line_at(index).pinned_if(@grid().splits(address, index))
+  }
+
+  if address % @line_size == 0 { return }
+  index = @index_of(address)
+  proof only_splits(@grid(), address, index)
+  if edit @shared_lines.get(index) is some(entry) {
+    entry.line.is_pinned = true
+    return
+  }
+
+  line = Line { ..state.unpack(@states[index], @whole()), is_pinned: true }
+  @shared_lines[index] = SharedLine { line, edges: 0 }
+  @states[index] = state.has_masks
 }
 
 // Does an action to a span of memory, and calls `on_problem` for each line where that's a mistake,
@@ -281,8 +305,14 @@ inline fn Shadow.step(edit self, index: Int, action: Action, bytes: Mask) -> Lin
   }
 
   if @states[index] == state.has_masks {
-    edit entry = @shared_lines.get(index) else panic("add_edge stores a line's masks")
-    return replace(edit entry.line, entry.line.after(action, bytes))
+    edit entry = @shared_lines.get(index) else panic("a line that has masks is listed")
+    line = replace(edit entry.line, entry.line.after(action, bytes))
+    if action is :invalidate and entry.edges <= 0 {
+      @states[index] = state.pack(entry.line, @whole())
+      _ = @shared_lines.swap_remove(index)
+    }
+
+    return line
   }
 
   line = state.unpack(@states[index], @whole())
@@ -343,7 +373,11 @@ pub spec fn Shadow.line_at(self, index: Int) -> Line {
 // What's left of a line once it's stored at this index.
 pub spec fn Shadow.kept(self, index: Int, line: Line) -> Line {
   whole = byte_mask(0, @line_size)
-  if @edges_in(index) > 0 { line } else { state.unpack(state.pack(line, whole), whole) }
+  if @edges_in(index) > 0 or line.is_pinned {
+    line
+  } else {
+    state.unpack(state.pack(line, whole), whole)
+  }
 }
 
 pub spec fn Shadow.has_same_edges(self, other: Shadow) -> Bool {
@@ -369,8 +403,9 @@ pub spec fn Grid.bytes_in(self, span: Span, index: Int) -> Mask {
 
 // An action that lends bytes or takes them back can only have part of a line that has masks.
 pub spec fn Shadow.can_apply(self, index: Int, action: Action, span: Span) -> Bool {
-  action is :load | :store | :flush | :invalidate | :device_read
+  action is :load | :store | :flush | :invalidate
     or @edges_in(index) > 0
+    or @line_at(index).is_pinned
     or not (@grid().splits(span.start, index) or @grid().splits(span.end, index))
 }
 

@@ -17,8 +17,8 @@ test "an action reaches each line that its span overlaps, and no other" {
   var shadow = small_shadow()
   expect shadow.run(:store, 0x11f, 0x130) == []
   expect shadow.run(:store, 0x145, 0x145) == []
-  expect shadow.run(:device_read, 0x100, 0x200) == [(0x110, 0xffff), (0x120, 0xffff)]
-  expect shadow.run(:device_read, 0x11c, 0x121) == [(0x110, 0xf000), (0x120, 0x0001)]
+  expect shadow.run(:start_read, 0x100, 0x200) == [(0x110, 0xffff), (0x120, 0xffff)]
+  expect shadow.run(:start_read, 0x11c, 0x121) == [(0x110, 0xf000), (0x120, 0x0001)]
 }
 
 test "only an edge inside a line gives it masks" {
@@ -33,15 +33,15 @@ test "a line with masks tells its bytes apart" {
   var shadow = small_shadow()
   shadow.add_edge(0x118)
   _ = shadow.run(:store, 0x118, 0x120)
-  expect shadow.run(:device_read, 0x110, 0x118) == []
-  expect shadow.run(:device_read, 0x110, 0x119) == [(0x110, 0x01ff)]
+  expect shadow.run(:start_read, 0x110, 0x118) == []
+  expect shadow.run(:start_read, 0x110, 0x119) == [(0x110, 0x01ff)]
 }
 
 test "a store from before a line had masks may have been to any of its bytes" {
   var shadow = small_shadow()
   _ = shadow.run(:store, 0x118, 0x120)
   shadow.add_edge(0x118)
-  expect shadow.run(:device_read, 0x110, 0x118) == [(0x110, 0x00ff)]
+  expect shadow.run(:start_read, 0x110, 0x118) == [(0x110, 0x00ff)]
 }
 
 test "a flush is needed if any of its lines is dirty" {

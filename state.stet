@@ -1,4 +1,4 @@
-// The seven bits that stand for a line when all of its bytes have the same owner, and shortcuts
+// The seven bits that stand for a line when no buffer or part ends inside it, and shortcuts
 // that apply the rules of line.stet to those bits directly, for eight lines at once.
 import ./line { Action, Line, Mask }
 
@@ -47,10 +47,10 @@ pub inline fn unpack(state: u8, whole: Mask) -> Line {
 pub table alarms(action: Action) -> u8 {
   :load                                         => has_masks | stale | discarded_or_maybe | writing
   :store                                        => has_masks | stale | discarded_or_maybe | reading | writing
-  :device_read                                  => has_masks | unflushed | discarded_or_maybe | writing
+  :start_read                                   => has_masks | unflushed | discarded_or_maybe | writing
   :start_write                                  => has_masks | unflushed | reading | writing
   :start_update                                 => has_masks | unflushed | discarded_or_maybe | reading | writing
-  :flush or :invalidate or :start_read or :end_read => has_masks
+  :flush or :invalidate or :end_read            => has_masks
   :end_write or :mark_written or :release_write => has_masks
 }
 
@@ -58,10 +58,10 @@ pub table alarms(action: Action) -> u8 {
 pub type Group = u64
 
 // Returns the next state of each calm line. An action that lends bytes or takes them back has to
-// cover the whole line, which it does, since a line with a buffer's edge in it has masks.
+// cover the whole line, which it does, since one that a buffer or a part ends in has masks.
 pub inline fn after_calm(group: Group, action: Action) -> Group {
   match action {
-    :load | :device_read => group
+    :load => group
     :store => group | in_each(dirty)
     :flush => group & ~in_each(unflushed)
     // The shift lines up dirty with discarded.
@@ -106,7 +106,7 @@ inline fn mask(state: u8, flag: u8, whole: Mask) -> Mask {
 pub proof fn shortcuts_follow_the_rules(before: u8, action: Action, bytes: Mask, whole: Mask) {
   require before <= has_masks, before & alarms(action) == 0
   require bytes != 0, bytes & ~whole == 0
-  require bytes == whole or action is :load | :store | :flush | :invalidate | :device_read
+  require bytes == whole or action is :load | :store | :flush | :invalidate
 
   claim not unpack(before, whole).has_problem(action, bytes)
   claim u8.wrap(after_calm(before, action))

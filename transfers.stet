@@ -1,7 +1,7 @@
 // The running transfers of one buffer. No call visits a part that's far from the bytes that it's
 // about.
 import sorted { SortedMap }
-import ./line { Loan }
+import ./line { Action, Loan }
 import ./span { Span }
 import ./span_set { SpanSet }
 
@@ -12,12 +12,19 @@ pub table Direction | writes: Bool {
   update            | true
 }
 
+internal table loan_for(direction: Direction) -> Loan {
+  :read             => :reading
+  :write or :update => :writing
+}
+
+internal table start_of(direction: Direction) -> Action {
+  :read   => :start_read
+  :write  => :start_write
+  :update => :start_update
+}
+
 // A transfer holds the bytes of its span. An older one has a lower number.
 pub data Transfer { device: Text, direction: Direction, span: Span, number: Int }
-
-pub fn Transfer.loan(self) -> Loan {
-  if @direction.writes { :writing } else { :reading }
-}
 
 pub type Transfers {
   // All of the buffer's bytes.
@@ -38,6 +45,9 @@ pub type Transfers {
 pub fn Transfers.new(whole: Span) -> Transfers { Transfers { whole } }
 
 pub fn Transfers.is_empty(self) -> Bool { @wholes.is_empty() and @parts.is_empty() }
+
+// Whether a transfer of this span adds edges to the shadow. The buffer's own are there already.
+pub fn Transfers.has_edges(self, span: Span) -> Bool { span != @whole and span.size() > 0 }
 
 pub fn Transfers.add(edit self, device: Str, direction: Direction, span: Span) {
   number = @next_number
@@ -99,7 +109,7 @@ pub fn Transfers.holders(self, loan: Loan, bytes: Span) -> List<read Transfer> {
   if @is_empty() { return holders }
   for span in @spans.search(bytes.end - 1, bytes.start + 1) + [@whole] {
     if span.overlaps(bytes)
-        and @queue(span).first_where(each => each.loan() == loan) is some(holder) {
+        and @queue(span).first_where(each => loan_for(each.direction) == loan) is some(holder) {
       holders.push(holder)
     }
   }
@@ -157,4 +167,29 @@ fn older(a: read Transfer?, b: read Transfer?) -> read Transfer? {
 
 fn take_out(edit queue: List<Transfer>, number: Int) -> Transfer {
   queue.remove(queue.find_where(transfer => transfer.number == number) else panic("it's running"))
+}
+
+// The rest of this file defines the words that the claims use.
+
+pub spec fn Transfer.holds(self, loan: Loan, address: Int) -> Bool {
+  loan_for(@direction) == loan and @span.has(address)
+}
+
+pub spec fn Transfers.is_lent(self, loan: Loan, address: Int) -> Bool {
+  any transfer in @all { transfer.holds(loan, address) }
+}
+
+pub spec fn Transfers.has_started(
+  self,
+  before: Transfers,
+  device: Str,
+  direction: Direction,
+  span: Span,
+) -> Bool {
+  @all == before.all + [Transfer { device, direction, span, number: before.next_number }]
+}
+
+pub spec fn Transfers.has_ended(self, before: Transfers, number: Int) -> Bool {
+  before.all.find_where(transfer => transfer.number == number) is some(index)
+    and @all == before.all.without(index)
 }

@@ -32,7 +32,7 @@ fn random_handover(edit rng: Rng, buffer: Int, range: Range) -> List<Step> {
   var steps = random_stores(edit rng, range)
   direction = Direction.all[rng.below(3)]
   device = Device.all[rng.below(Device.all.size)]
-  start = Step.start(Transfer { buffer, device, direction }, range)
+  start = Step.start(Transfer { buffer, device, direction, range })
   if direction is :read {
     steps.extend([:flush(range), start, :load(range), :finish(buffer, device)])
   } else {
@@ -96,7 +96,7 @@ fn Handover.next(edit self) -> Step {
     :store(_) => @has_unflushed_stores = true
     :flush(_) => @has_unflushed_stores = false
     :invalidate(_) => (@has_unflushed_stores, @is_receiving) = (false, false)
-    :start(transfer, _) => @is_receiving = transfer.direction.writes
+    :start(transfer) => @is_receiving = transfer.direction.writes
     else => {}
   }
 
@@ -108,7 +108,7 @@ fn has_to_wait(step: Step, neighbor: Handover) -> Bool {
   match step {
     :store(_) => neighbor.is_receiving
     :invalidate(_) => neighbor.has_unflushed_stores
-    :start(transfer, _) => transfer.direction.writes and neighbor.has_unflushed_stores
+    :start(transfer) => transfer.direction.writes and neighbor.has_unflushed_stores
     else => false
   }
 }
@@ -160,7 +160,7 @@ test "whatever a buffer's past, it can be received into or refilled with no erro
   var driver = driver_with_a_past(edit rng, each(traces.line_sizes))
   for buffer in copy driver.kept {
     range = driver.layout.buffers[buffer]
-    receive = Step.start(Transfer { buffer, device: :nic, direction: :write }, range)
+    receive = Step.start(Transfer { buffer, device: :nic, direction: :write, range })
     var steps: List<Step> = match rng.below(4) {
       0 => [:flush(range), receive, :finish(buffer, :nic), :invalidate(range), :load(range)]
       1 => [:invalidate(range), receive, :finish(buffer, :nic), :invalidate(range), :load(range)]

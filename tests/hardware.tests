@@ -12,9 +12,7 @@ type Machine {
   newest: List<Int>,
   memory: List<Int>,
   cache: Map<Int, CachedLine> = Map(),
-  // The running transfers, and the bytes that each one moves.
   transfers: List<Transfer> = [],
-  ranges: List<Range> = [],
   writes: Int = 0,
 }
 
@@ -90,16 +88,14 @@ fn Machine.run(edit self, step: Step) -> Bool {
     }
     :flush(range) => for line in @lines(range) { @write_back(line) }
     :invalidate(range) => for line in @lines(range) { _ = @cache.swap_remove(line) }
-    :start(transfer, range) => {
+    :start(transfer) => {
       @transfers.push(transfer)
-      @ranges.push(range)
-      return @move(transfer.direction, range)
+      return @move(transfer.direction, transfer.range)
     }
     :finish(buffer, device) => {
       index = traces.oldest(@transfers, buffer, device) else panic("the checker accepted it")
-      direction = @transfers.remove(index).direction
-      range = @ranges.remove(index)
-      return @move(direction, range)
+      transfer = @transfers.remove(index)
+      return @move(transfer.direction, transfer.range)
     }
     :remove(_) | :add(_) => {}
   }

@@ -11,6 +11,8 @@ data Byte {
   is_lost: Bool = false,
   may_be_lost: Bool = false,
   is_lucky: Bool = false,
+  // It was lucky when a running write started.
+  was_lucky: Bool = false,
   // A flush or an invalidation took away its store, and none has named it since.
   is_unsettled: Bool = false,
 }
@@ -21,8 +23,10 @@ type Plain {
   // Oldest first.
   running: List<Transfer> = [],
   removed: Set<Int> = Set(),
-  // The device that last finished writing each buffer.
-  last_writers: Map<Int, Device> = Map(),
+  // The devices that have written each buffer since it was last written whole, counting that write.
+  writers: Map<Int, Set<Device>> = Map(),
+  // Where finished writes started or ended, in lines that haven't been invalidated since.
+  seams: List<Int> = [],
   steps_taken: Int = 0,
   // It tells the bytes of every line apart, which the checker can't.
   is_exact: Bool = false,
@@ -34,9 +38,7 @@ fn has(range: Range, at: Int) -> Bool { range.start <= at < range.end }
 
 fn span_of(range: Range) -> Span { Span { start: base + range.start, end: base + range.end } }
 
-fn starts_write(step: Step) -> Bool {
-  step is :start(transfer, _) and transfer.direction is not :read
-}
+fn starts_write(step: Step) -> Bool { step is :start(transfer) and transfer.direction is not :read }
 
 fn Plain.exists(self, buffer: Int) -> Bool {
   not @removed.has(buffer) or @running.any(transfer => transfer.buffer == buffer)
@@ -52,7 +54,7 @@ fn Plain.owner(self, at: Int) -> Int? {
 
 fn Plain.refusal(self, step: Step) -> Refusal? {
   match step {
-    :start(transfer, _) if @removed.has(transfer.buffer) => :unknown_buffer
+    :start(transfer) if @removed.has(transfer.buffer) => :unknown_buffer
     :remove(buffer) if @removed.has(buffer) => :unknown_buffer
     :finish(buffer, _) if not @exists(buffer) => :unknown_buffer
     :finish(buffer, device) if traces.oldest(@running, buffer, device) is none => :no_transfer
@@ -68,17 +70,13 @@ fn Plain.refusal(self, step: Step) -> Refusal? {
   }
 }
 
-// The device that has been reading this byte's buffer the longest.
+// The device that has been reading this byte the longest.
 fn Plain.reader(self, at: Int) -> Device? {
-  @running.first_where(
-    each => has(@layout.buffers[each.buffer], at) and each.direction is :read
-  )?.device
+  @running.first_where(each => has(each.range, at) and each.direction is :read)?.device
 }
 
 fn Plain.writer(self, at: Int) -> Device? {
-  @running.first_where(
-    each => has(@layout.buffers[each.buffer], at) and each.direction is not :read
-  )?.device
+  @running.first_where(each => has(each.range, at) and each.direction is not :read)?.device
 }
 
 fn Plain.is_written(self, at: Int) -> Bool { @writer(at) is not none }
@@ -93,23 +91,40 @@ fn Plain.lines(self, range: Range) -> Range {
 fn Plain.line_at(self, at: Int) -> Range { @lines(Range { start: at, end: at + 1 }) }
 
 fn Plain.is_shared(self, line: Range) -> Bool {
+  var cuts = copy @seams
+  for Transfer { range, .. } in @running {
+    if range.start < range.end { cuts.extend([range.start, range.end]) }
+  }
+
   owner = @owner(line.start)
-  any at in line.start..line.end { @owner(at) != owner }
+  cuts.any(at => line.start < at < line.end)
+    or any at in line.start..line.end { @owner(at) != owner }
+}
+
+// The position of the transfer that a step ends.
+fn Plain.ended_by(self, step: Step) -> Int? {
+  :finish(buffer, device) = step else return none
+  traces.oldest(@running, buffer, device)
 }
 
 fn Plain.range_of(self, step: Step) -> Range {
   match step {
-    :load(range) | :store(range) | :flush(range) | :invalidate(range) => range
-    :start(_, range) | :add(range) => range
-    :finish(buffer, _) | :remove(buffer) => @layout.buffers[buffer]
+    :load(range) | :store(range) | :flush(range) | :invalidate(range) | :add(range) => range
+    :start(transfer) => transfer.range
+    :finish(_, _) => @running[@ended_by(step) else panic("that's refused")].range
+    :remove(buffer) => @layout.buffers[buffer]
   }
 }
 
 // Lists what a step would put at risk in one byte of the lines that it reaches.
 fn Plain.problems_at(self, step: Step, at: Int) -> List<Problem> {
   range = @range_of(step)
-  byte = @bytes[at]
-  is_device_read = step is :start(transfer, _) and transfer.direction is :read | :update
+  var byte = copy @bytes[at]
+  if @is_written(at) {
+    (byte.is_stale, byte.is_lost, byte.may_be_lost) = (false, false, false)
+  }
+
+  is_device_read = step is :start(transfer) and transfer.direction is :read | :update
   reads = is_device_read or step is :load(_)
   changes = step is :store(_) | :remove(_) or starts_write(step)
 
@@ -149,11 +164,16 @@ fn operation_of(step: Step) -> Operation {
     :load(range) => :load(span_of(range))
     :store(range) => :store(span_of(range))
     :flush(range) => :flush(span_of(range))
-    :start(Transfer { buffer, device, direction }, _) =>
+    :start(Transfer { buffer, device, direction, .. }) =>
       :transfer(Start { device: device.name, direction, buffer: "{buffer}" })
     :remove(buffer) => :removal("{buffer}")
     :invalidate(_) | :finish(_, _) | :add(_) => panic("it's never a mistake")
   }
+}
+
+fn Plain.only_writer(self, buffer: Int) -> Device? {
+  [device] = (try @writers.get(buffer)).keys() else return none
+  device
 }
 
 fn Plain.report(self, step: Step, problem: Problem, range: Range) -> Report {
@@ -162,7 +182,7 @@ fn Plain.report(self, step: Step, problem: Problem, range: Range) -> Report {
   device = match problem {
     :touched_while_written | :store_beside_write => @writer(range.start)
     :changed_while_read => @reader(range.start)
-    :uninvalidated_load | :uninvalidated_store if owner is some(buffer) => @last_writers.get(buffer)
+    :uninvalidated_load | :uninvalidated_store if owner is some(buffer) => @only_writer(buffer)
     else => none
   }
 
@@ -202,25 +222,37 @@ fn Plain.reports(self, step: Step) -> List<Report> {
   spans.map((key, span) => @report(step, key.0, span))
 }
 
+// Records who wrote some of a buffer's bytes, and where those start and end.
+fn Plain.note_write(edit self, transfer: Transfer, written: Range) {
+  if written.start == written.end { return }
+  whole = @layout.buffers[transfer.buffer]
+  if written == whole { @writers[transfer.buffer] = Set() }
+  _ = @writers.get_or_insert(transfer.buffer, Set()).add(transfer.device)
+  for at in [written.start, written.end] {
+    if at != whole.start and at != whole.end { @seams.push(at) }
+  }
+}
+
 fn Plain.run(edit self, step: Step) {
   range = @range_of(step)
-  was_written = @is_written(range.start)
+  lines = @lines(range)
+  var written = Range { start: 0, end: 0 }
   if step is not :add(_) { @steps_taken += 1 }
   match step {
-    :start(transfer, _) => @running.push(transfer)
-    :finish(buffer, device) => {
-      index = traces.oldest(@running, buffer, device) else panic("that's refused")
-      if @running.remove(index).direction is not :read { @last_writers[buffer] = device }
+    :start(transfer) => @running.push(transfer)
+    :finish(_, _) => {
+      transfer = @running.remove(@ended_by(step) else panic("that's refused"))
+      if transfer.direction is not :read { written = range }
+      @note_write(transfer, written)
     }
+    :invalidate(_) => @seams.retain(at => not has(lines, at))
     :remove(buffer) => _ = @removed.add(buffer)
     :add(_) => @layout.buffers.push(range)
-    :load(_) | :store(_) | :flush(_) | :invalidate(_) => {}
+    :load(_) | :store(_) | :flush(_) => {}
   }
 
-  lines = @lines(range)
   for at in lines.start..lines.end {
     is_named = has(range, at)
-    is_written = @is_written(at)
     edit byte = @bytes[at]
     if step is :flush(_) | :invalidate(_) {
       if byte.is_dirty { byte.is_unsettled = true }
@@ -229,10 +261,16 @@ fn Plain.run(edit self, step: Step) {
 
     match step {
       :store(_) if is_named => byte = Byte { is_dirty: true, is_worth_keeping: true }
-      :start(_, _) if is_named and starts_write(step) => byte = Byte { is_dirty: byte.is_dirty }
-      :finish(_, _) if is_named and was_written and not is_written => {
-        byte.is_stale = true
-        byte.is_worth_keeping = false
+      :start(_) if is_named and starts_write(step) => {
+        byte.was_lucky = byte.was_lucky or byte.is_lucky
+        byte.is_lucky = false
+        byte.is_unsettled = false
+      }
+      :finish(_, _) if has(written, at) => byte = Byte {
+        is_dirty: byte.is_dirty,
+        is_stale: true,
+        is_lucky: byte.is_lucky,
+        is_unsettled: byte.is_unsettled,
       }
       :flush(_) => {
         byte.is_lucky = (byte.is_lucky or byte.is_dirty) and not is_named
@@ -240,7 +278,7 @@ fn Plain.run(edit self, step: Step) {
         byte.is_worth_keeping = false
       }
       :invalidate(_) => {
-        if byte.is_worth_keeping and not is_written { byte.is_lost = true }
+        if byte.is_worth_keeping { byte.is_lost = true }
         byte.is_dirty = false
         byte.is_worth_keeping = false
         byte.is_stale = false
@@ -250,7 +288,10 @@ fn Plain.run(edit self, step: Step) {
   }
 
   if @is_exact { return }
-  for at in lines.start..lines.end by @layout.line_size { @blur(@line_at(at)) }
+
+  // The last finish of a buffer that was removed can take masks from lines outside its part.
+  reached = if step is :finish(buffer, _) { @lines(@layout.buffers[buffer]) } else { lines }
+  for at in reached.start..reached.end by @layout.line_size { @blur(@line_at(at)) }
 }
 
 // In a line that isn't shared, what's true of one byte counts as true of all. But if only some are
@@ -309,8 +350,9 @@ test "the checker gives the plain version's reports, and has masks just for shar
 test "it does so too when one mistake follows another in the same few bytes" (seed: u64) {
   set_time_limit(120s)
   var rng = random.new(seed)
-  buffers = each([(0, 4)], [(0, 2), (2, 4)], [(1, 3)]).map(((start, end)) => Range { start, end })
-  layout = Layout { line_size: 4, size: 4, buffers }
+  ends: List<(Int, Int)> = each([(0, 4)], [(0, 2), (2, 4)], [(1, 3)], [(0, 8)])
+  buffers = ends.map(((start, end)) => Range { start, end })
+  layout = Layout { line_size: 4, size: buffers[0].end.round_up(4), buffers }
   var driver = Driver.new(layout), plain = Plain.new(layout)
   for _ in 0..500 {
     step = traces.random_step(edit rng, driver)

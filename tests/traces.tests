@@ -12,7 +12,8 @@ pub data Layout { line_size: Int, size: Int, buffers: List<Range> }
 
 pub type Device = nic | disk | gpu
 
-pub data Transfer { buffer: Int, device: Device, direction: Direction }
+// The range is all of the buffer, or a part.
+pub data Transfer { buffer: Int, device: Device, direction: Direction, range: Range }
 
 // A buffer is given by its position in the layout.
 pub type Step =
@@ -20,8 +21,7 @@ pub type Step =
   | store(Range)
   | flush(Range)
   | invalidate(Range)
-  // The range is what the device moves. That's the whole buffer, unless it only reads.
-  | start(Transfer, Range)
+  | start(Transfer)
   | finish(Int, Device)
   | remove(Int)
   // Adds a buffer at the end of the layout's list. Its bytes may have been other buffers'.
@@ -48,6 +48,23 @@ pub fn random_layout(edit rng: Rng, line_size: Int) -> Layout {
   Layout { line_size, size: (at + rng.below(2 * line_size)).round_up(line_size), buffers }
 }
 
+// Some of a range's bytes, or none. Its ends are often the range's own, or between lines.
+pub fn random_part(edit rng: Rng, whole: Range, line_size: Int) -> Range {
+  a = random_cut(edit rng, whole, line_size)
+  b = random_cut(edit rng, whole, line_size)
+  Range { start: min(a, b), end: max(a, b) }
+}
+
+fn random_cut(edit rng: Rng, whole: Range, line_size: Int) -> Int {
+  at = whole.start + rng.below(whole.end - whole.start + 1)
+  match rng.below(8) {
+    0 => whole.start
+    1 => whole.end
+    2 | 3 => min(at.round_up(line_size), whole.end)
+    else => at
+  }
+}
+
 pub fn random_step(edit rng: Rng, driver: Driver) -> Step {
   layout = driver.layout
   device = Device.all[rng.below(Device.all.size)]
@@ -64,22 +81,20 @@ pub fn random_step(edit rng: Rng, driver: Driver) -> Step {
   }
 
   whole = layout.buffers[buffer]
-  match rng.below(20) {
+  direction = Direction.all[rng.below(Direction.all.size)]
+  match rng.below(25) {
     0 | 1 => :load(range)
     2 | 3 => :store(range)
     4 | 5 => :flush(range)
     6 | 7 => :invalidate(range)
-    8 => :start(Transfer { buffer, device, direction: :read }, whole)
-    9 => {
-      first = whole.start + rng.below(whole.end - whole.start)
-      part = Range { start: first, end: first + rng.below(whole.end - first + 1) }
-      :start(Transfer { buffer, device, direction: :read }, part)
+    8..=10 => :start(Transfer { buffer, device, direction, range: whole })
+    11..=14 => {
+      part = random_part(edit rng, whole, layout.line_size)
+      :start(Transfer { buffer, device, direction, range: part })
     }
-    10 => :start(Transfer { buffer, device, direction: :write }, whole)
-    11 => :start(Transfer { buffer, device, direction: :update }, whole)
-    12 => :remove(buffer)
-    13 | 14 => :add(random_place(edit rng, layout))
-    15 => :finish(buffer, device)
+    15 => :remove(buffer)
+    16 | 17 => :add(random_place(edit rng, layout))
+    18 => :finish(buffer, device)
     // Transfers end in any order.
     else => {
       running = rng.choice(driver.running) else return :load(range)
@@ -124,7 +139,7 @@ pub fn Driver.run(edit self, step: Step) -> List<Report> {
     :store(range) => @checker.store(base + range.start, range.end - range.start)
     :flush(range) => @checker.flush(base + range.start, range.end - range.start)
     :invalidate(range) => @checker.invalidate(base + range.start, range.end - range.start)
-    :start(transfer, range) => @start(transfer, range)
+    :start(transfer) => @start(transfer)
     :finish(buffer, device) => {
       @checker.finish(device.name, @handles[buffer])
       _ = @running.remove(oldest(@running, buffer, device) else panic("it wasn't refused"))
@@ -144,16 +159,19 @@ pub fn Driver.run(edit self, step: Step) -> List<Report> {
   @checker.take_reports()
 }
 
-fn Driver.start(edit self, transfer: Transfer, range: Range) {
+fn Driver.start(edit self, transfer: Transfer) {
   whole = @layout.buffers[transfer.buffer]
   device = transfer.device.name
   buffer = @handles[transfer.buffer]
-  match transfer.direction {
-    :read if range == whole => @checker.start_read(device, buffer)
-    :read =>
-      @checker.start_read_part(device, buffer, range.start - whole.start, range.end - range.start)
-    :write => @checker.start_write(device, buffer)
-    :update => @checker.start_update(device, buffer)
+  offset = transfer.range.start - whole.start
+  size = transfer.range.end - transfer.range.start
+  match (transfer.direction, transfer.range == whole) {
+    (:read, true) => @checker.start_read(device, buffer)
+    (:write, true) => @checker.start_write(device, buffer)
+    (:update, true) => @checker.start_update(device, buffer)
+    (:read, false) => @checker.start_read_part(device, buffer, offset, size)
+    (:write, false) => @checker.start_write_part(device, buffer, offset, size)
+    (:update, false) => @checker.start_update_part(device, buffer, offset, size)
   }
 
   @running.push(transfer)
