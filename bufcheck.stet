@@ -219,15 +219,27 @@ pub fn Checker.start_update_part(edit self, device: Str, buffer: Buffer, offset:
   @start(device, :update, buffer, offset, size)
 }
 
-// Ends the device's oldest transfer of the buffer. Call it when the driver learns of the end, and
-// not when the device happens to get there, or a missing wait could go unseen.
+// Ends the device's oldest transfer of the buffer, in full. Call it when the driver learns of the
+// end, and not when the device happens to get there, or a missing wait could go unseen.
 pub fn Checker.finish(edit self, device: Str, buffer: Buffer) fails Refusal {
   claim succeeds == (old self).transfers(buffer).any(transfer => transfer.device == device)
   claim if succeeds { @has_finished(old self, device, buffer) }
 
   entry = @buffers.get(buffer) else fail :unknown_buffer
   transfer = entry.transfers.oldest(device) else fail :no_transfer
-  @end(buffer, transfer.span, transfer.number)
+  @end(buffer, transfer.span, transfer.number, transfer.span)
+}
+
+// Ends the device's oldest transfer that starts at `offset` in the buffer, and says that it only
+// moved its first `size` bytes. All of its bytes are released, but only those need an invalidation.
+pub fn Checker.finish_part(edit self, device: Str, buffer: Buffer, offset: Int, size: Int)
+    fails Refusal {
+  entry = @buffers.get(buffer) else fail :unknown_buffer
+  if not 0 <= offset <= entry.span.size() { fail :no_transfer }
+  start = entry.span.start + offset
+  transfer = entry.transfers.oldest_at(device, start) else fail :no_transfer
+  moved = transfer.span.part(start, size) else fail :outside_transfer
+  @end(buffer, transfer.span, transfer.number, moved)
 }
 
 // The reports that haven't been taken yet, oldest first.
@@ -278,11 +290,11 @@ fn Checker.start(
   @buffers.start_transfer(buffer, device, direction, bytes)
 }
 
-fn Checker.end(edit self, buffer: Buffer, span: Span, number: Int) {
+fn Checker.end(edit self, buffer: Buffer, span: Span, number: Int, moved: Span) {
   @monitor.step += 1
-  direction = @buffers.end_transfer(buffer, span, number)
+  direction = @buffers.end_transfer(buffer, span, number, moved)
   entry = @buffers.get(buffer) else panic("the caller found it")
-  @monitor.end_transfer(direction, span, entry.transfers)
+  @monitor.end_transfer(direction, span, moved, entry.transfers)
   if entry.is_removed and entry.transfers.is_empty() { @forget(buffer) }
 }
 

@@ -130,8 +130,15 @@ pub fn Buffers.start_transfer(
   @entries.at(buffer.id).transfers.add(device, direction, span)
 }
 
-// Ends the transfer of this span that has this number, and returns its direction.
-pub fn Buffers.end_transfer(edit self, buffer: Buffer, span: Span, number: Int) -> Direction {
+// Ends the transfer of this span that has this number, which has moved some of its bytes. Returns
+// its direction.
+pub fn Buffers.end_transfer(
+  edit self,
+  buffer: Buffer,
+  span: Span,
+  number: Int,
+  moved: Span,
+) -> Direction {
   claim @only_changed(old self, buffer)
   claim (old self).entry(buffer.key()) is some(was)
     and @entry(buffer.key()) is some(now)
@@ -140,7 +147,7 @@ pub fn Buffers.end_transfer(edit self, buffer: Buffer, span: Span, number: Int) 
 
   edit entry = @entries.at(buffer.id)
   Transfer { device, direction, .. } = entry.transfers.remove(span, number)
-  if direction.writes and span.size() > 0 { entry.writers.add(device, span == entry.span) }
+  if direction.writes and moved.size() > 0 { entry.writers.add(device, moved == entry.span) }
   direction
 }
 

@@ -54,17 +54,24 @@ pub inline fn Monitor.mark(edit self, action: Action, bytes: Span) {
 }
 
 // Takes a finished transfer's bytes back, apart from those that one of the `others` still holds.
-pub fn Monitor.end_transfer(edit self, direction: Direction, span: Span, others: Transfers) {
-  if direction.writes and span.size() > 0 {
-    if span.start != others.whole.start { @shadow.pin(span.start) }
-    if span.end != others.whole.end { @shadow.pin(span.end) }
+// `moved` are those that it got to.
+pub fn Monitor.end_transfer(
+  edit self,
+  direction: Direction,
+  span: Span,
+  moved: Span,
+  others: Transfers,
+) {
+  if direction.writes and moved.size() > 0 {
+    if moved.start != others.whole.start { @shadow.pin(moved.start) }
+    if moved.end != others.whole.end { @shadow.pin(moved.end) }
   }
 
   // The usual case takes one pass over the lines.
-  if others.is_empty() {
+  if moved == span and others.is_empty() {
     if direction.writes { @mark(:end_write, span) } else { @mark(:end_read, span) }
   } else {
-    if direction.writes { @mark(:mark_written, span) }
+    if direction.writes { @mark(:mark_written, moved) }
     release: Action = if direction.writes { :release_write } else { :end_read }
     for gap in others.gaps(loan_for(direction), span) { @mark(release, gap) }
   }

@@ -10,6 +10,7 @@ pub type Refusal =
   | overlaps(Text)
   | unknown_buffer
   | no_transfer
+  | outside_transfer
 
 pub Refusal is Shown {
   fn text(self) -> Text {
@@ -22,6 +23,8 @@ pub Refusal is Shown {
       :overlaps(name) => "those bytes overlap the buffer {name}"
       :unknown_buffer => "that buffer has been removed, or isn't this checker's"
       :no_transfer => "that device has no transfer of that buffer to finish"
+      :outside_transfer =>
+        "a transfer can't move fewer than 0 bytes, or more than it was started with"
     }
   }
 }

@@ -1,6 +1,5 @@
 // Runs drivers on a machine with real bytes and a real cache, which fetches and evicts at random.
 // It knows none of the checker's rules, only what each byte should be.
-import bufcheck { Direction }
 import random { Rng }
 import ./traces { Driver, Layout, Range, Step, Transfer }
 
@@ -12,7 +11,9 @@ type Machine {
   newest: List<Int>,
   memory: List<Int>,
   cache: Map<Int, CachedLine> = Map(),
+  // The running transfers, and how far each has got.
   transfers: List<Transfer> = [],
+  written_to: List<Int> = [],
   writes: Int = 0,
 }
 
@@ -56,22 +57,22 @@ fn Machine.meddle(edit self, edit rng: Rng) {
   }
 }
 
-// A device moves its bytes both as its transfer starts and as it ends. Returns false if it read
-// an old one.
-fn Machine.move(edit self, direction: Direction, range: Range) -> Bool {
+// Returns false if the device read an old byte.
+fn Machine.read(self, transfer: Transfer, range: Range) -> Bool {
   Range { start, end } = range
-  if direction is not :write and @memory[start..end] != @newest[start..end] { return false }
-  if direction is not :read {
-    @writes += 1
-    @newest[start..end].fill(@writes)
-    @memory[start..end].fill(@writes)
-  }
-
-  true
+  transfer.direction is :write or @memory[start..end] == @newest[start..end]
 }
 
-// Returns false if the processor or a device read an old byte.
-fn Machine.run(edit self, step: Step) -> Bool {
+fn Machine.write(edit self, transfer: Transfer, range: Range) {
+  if transfer.direction is :read { return }
+  @writes += 1
+  @newest[range.start..range.end].fill(@writes)
+  @memory[range.start..range.end].fill(@writes)
+}
+
+// Returns false if the processor or a device read an old byte. A device moves its bytes both as its
+// transfer starts and as it ends, but at the start it only writes the first `early` of them.
+fn Machine.run(edit self, step: Step, early: Int) -> Bool {
   size = @layout.line_size
   match step {
     :load(range) => for at in range.start..range.end {
@@ -89,18 +90,31 @@ fn Machine.run(edit self, step: Step) -> Bool {
     :flush(range) => for line in @lines(range) { @write_back(line) }
     :invalidate(range) => for line in @lines(range) { _ = @cache.swap_remove(line) }
     :start(transfer) => {
+      if not @read(transfer, transfer.range) { return false }
+      written_to = transfer.range.start + early
+      @write(transfer, Range { start: transfer.range.start, end: written_to })
       @transfers.push(transfer)
-      return @move(transfer.direction, transfer.range)
+      @written_to.push(written_to)
     }
-    :finish(buffer, device) => {
-      index = traces.oldest(@transfers, buffer, device) else panic("the checker accepted it")
+    :finish(_, _) | :finish_part(_, _, _) => {
+      index = traces.ended_by(step, @transfers) else panic("the checker accepted it")
       transfer = @transfers.remove(index)
-      return @move(transfer.direction, transfer.range)
+      _ = @written_to.remove(index)
+      moved = if step is :finish_part(_, _, range) { range } else { transfer.range }
+      if not @read(transfer, moved) { return false }
+      @write(transfer, moved)
     }
     :remove(_) | :add(_) => {}
   }
 
   true
+}
+
+// Whether a step says that a device stopped short of bytes that it has already moved.
+fn Machine.is_untrue(self, step: Step) -> Bool {
+  step is :finish_part(_, _, moved)
+    and traces.ended_by(step, @transfers) is some(index)
+    and moved.end < @written_to[index]
 }
 
 test "a driver in no danger reads no old byte, even without its needless flushes" (seed: u64) {
@@ -111,6 +125,7 @@ test "a driver in no danger reads no old byte, even without its needless flushes
   for _ in 0..150 {
     // The driver is whichever random steps the checker finds no danger in.
     step = traces.random_step(edit rng, driver)
+    if machine.is_untrue(step) { continue }
     var trial = copy driver
     reports = trial.run(step) catch _ { continue }
     if reports.any(report => report.problem.is_danger) { continue }
@@ -118,6 +133,7 @@ test "a driver in no danger reads no old byte, even without its needless flushes
     driver = trial
 
     machine.meddle(edit rng)
-    expect machine.run(step)
+    size = if step is :start(Transfer { range, .. }) { range.end - range.start } else { 0 }
+    expect machine.run(step, [0, rng.below(size + 1), size][rng.below(3)])
   }
 }

@@ -103,3 +103,119 @@ test "a part of 0 bytes holds nothing, but still has to be finished" {
   expect checker.add_buffer("next", 1024, 4096) succeeds
   expect checker.masked_lines() == 0 and findings(checker) == []
 }
+
+test "a device's parts can finish in any order" {
+  var (checker, ring) = with_ring()
+  checker.start_write_part("disk", ring, 0, 512)
+  checker.start_write_part("disk", ring, 512, 512)
+  expect checker.finish_part("disk", ring, 256, 256) fails :no_transfer
+  expect checker.finish_part("disk", ring, 512, 513) fails :outside_transfer
+  expect checker.start_write_part("disk", ring, 4000, 97) fails :outside_buffer
+  checker.finish_part("disk", ring, 512, 512)
+  checker.invalidate(1536, 512)
+  checker.load(1536, 512)
+  checker.load(1024, 4)
+  expect findings(checker) == [(6, :touched_while_written, 1024, 1028, "disk")]
+}
+
+test "a finish of a part is refused for any other device, offset or size" {
+  var (checker, ring) = with_ring()
+  checker.start_read_part("nic", ring, 0, 8)
+  checker.start_read("nic", ring)
+  expect checker.finish_part("disk", ring, 0, 8) fails :no_transfer
+  expect checker.finish_part(
+    "nic",
+    ring,
+    each(-1, 4097, Int.min_value(), Int.max_value()),
+    0,
+  ) fails :no_transfer
+  expect checker.finish_part(
+    "nic",
+    ring,
+    0,
+    each(-1, 9, Int.min_value(), Int.max_value()),
+  ) fails :outside_transfer
+
+  checker.finish_part("nic", ring, 0, 8)
+  checker.finish_part("nic", ring, 0, 9)
+  checker.remove_buffer(ring)
+  expect checker.finish_part("nic", ring, 0, 0) fails :unknown_buffer
+  expect findings(checker) == []
+}
+
+test "a short receive only needs what came invalidated, and two writers get no name" {
+  var (checker, ring) = with_ring()
+  checker.start_write("nic", ring)
+  checker.finish_part("nic", ring, 0, 60)
+  checker.load(1024, 128)
+  checker.invalidate(1024, 60)
+  checker.load(1024, 4096)
+  checker.store(3000, 8)
+  checker.start_write_part("disk", ring, 512, 512)
+  checker.finish("disk", ring)
+  checker.load(1536, 4)
+  expect findings(checker)
+    == [(3, :uninvalidated_load, 1024, 1084, "nic"), (9, :uninvalidated_load, 1536, 1540, "none")]
+}
+
+test "a write only takes another's place in a report if it moved the whole buffer" {
+  (size, named) = each((0, "nic"), (4095, "none"), (4096, "disk"))
+  var (checker, ring) = with_ring()
+  checker.start_write("nic", ring)
+  checker.finish("nic", ring)
+  checker.start_write_part("disk", ring, 0, 4096)
+  checker.finish_part("disk", ring, 0, size)
+  checker.load(1024, 4)
+  expect findings(checker) == [(5, :uninvalidated_load, 1024, 1028, named)]
+}
+
+test "bytes that a write stops short of still lack their invalidation" {
+  var (checker, ring) = with_ring()
+  checker.start_write("nic", ring)
+  checker.finish("nic", ring)
+  checker.start_write("nic", ring)
+  checker.finish_part("nic", ring, 0, 64)
+  checker.invalidate(1024, 64)
+  checker.load(1024, 128)
+  expect findings(checker) == [(6, :uninvalidated_load, 1088, 1152, "nic")]
+}
+
+test "a discarded store is still lost if a write stops short of it" {
+  is_short = each(true, false)
+  var (checker, ring) = with_ring()
+  checker.store(1152, 64)
+  checker.invalidate(1024, 4096)
+  checker.start_write("nic", ring)
+  if is_short { checker.finish_part("nic", ring, 0, 64) } else { checker.finish("nic", ring) }
+  checker.invalidate(1024, 4096)
+  checker.load(1024, 256)
+  expect findings(checker) == if is_short { [(6, :discarded_read, 1152, 1216, "none")] } else { [] }
+}
+
+test "a store that only a neighbor flushed still lacks its flush if a write stops short of it" {
+  var checker = Checker.new(0, 8192)
+  ring = checker.add_buffer("ring", 1024, 32)
+  checker.store(1024, 32)
+  checker.flush(1056, 32)
+  checker.invalidate(1024, 32)
+  checker.start_write("nic", ring)
+  checker.finish_part("nic", ring, 0, 8)
+  checker.invalidate(1024, 8)
+  checker.start_read("disk", ring)
+  expect findings(checker) == [(7, :flushed_by_neighbor, 1032, 1056, "none")]
+}
+
+test "a write that stops short doesn't undo what another wrote in its bytes" {
+  var (checker, ring) = with_ring()
+  checker.start_write_part("nic", ring, 0, 64)
+  checker.start_write_part("disk", ring, 0, 64)
+  checker.finish("nic", ring)
+  checker.load(1024, 4)
+  checker.finish_part("disk", ring, 0, 0)
+  checker.load(1024, 4)
+  expect findings(checker) == [
+    (2, :touched_while_written, 1024, 1088, "nic"),
+    (4, :touched_while_written, 1024, 1028, "disk"),
+    (6, :uninvalidated_load, 1024, 1028, "nic"),
+  ]
+}

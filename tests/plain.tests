@@ -56,8 +56,15 @@ fn Plain.refusal(self, step: Step) -> Refusal? {
   match step {
     :start(transfer) if @removed.has(transfer.buffer) => :unknown_buffer
     :remove(buffer) if @removed.has(buffer) => :unknown_buffer
-    :finish(buffer, _) if not @exists(buffer) => :unknown_buffer
-    :finish(buffer, device) if traces.oldest(@running, buffer, device) is none => :no_transfer
+    :finish(buffer, _) | :finish_part(buffer, _, _) => {
+      if not @exists(buffer) { return :unknown_buffer }
+      transfer = @running[traces.ended_by(step, @running) else return :no_transfer]
+      if step is :finish_part(_, _, moved) and moved.end > transfer.range.end {
+        return :outside_transfer
+      }
+
+      none
+    }
     // Of several buffers that are in the way, it names the last.
     :add(range) => {
       for at in reverse range.start..range.end {
@@ -102,16 +109,15 @@ fn Plain.is_shared(self, line: Range) -> Bool {
 }
 
 // The position of the transfer that a step ends.
-fn Plain.ended_by(self, step: Step) -> Int? {
-  :finish(buffer, device) = step else return none
-  traces.oldest(@running, buffer, device)
+fn Plain.ended_by(self, step: Step) -> Int {
+  traces.ended_by(step, @running) else panic("that's refused")
 }
 
 fn Plain.range_of(self, step: Step) -> Range {
   match step {
     :load(range) | :store(range) | :flush(range) | :invalidate(range) | :add(range) => range
     :start(transfer) => transfer.range
-    :finish(_, _) => @running[@ended_by(step) else panic("that's refused")].range
+    :finish(_, _) | :finish_part(_, _, _) => @running[@ended_by(step)].range
     :remove(buffer) => @layout.buffers[buffer]
   }
 }
@@ -167,7 +173,8 @@ fn operation_of(step: Step) -> Operation {
     :start(Transfer { buffer, device, direction, .. }) =>
       :transfer(Start { device: device.name, direction, buffer: "{buffer}" })
     :remove(buffer) => :removal("{buffer}")
-    :invalidate(_) | :finish(_, _) | :add(_) => panic("it's never a mistake")
+    :invalidate(_) | :finish(_, _) | :finish_part(_, _, _) | :add(_) =>
+      panic("it's never a mistake")
   }
 }
 
@@ -240,9 +247,12 @@ fn Plain.run(edit self, step: Step) {
   if step is not :add(_) { @steps_taken += 1 }
   match step {
     :start(transfer) => @running.push(transfer)
-    :finish(_, _) => {
-      transfer = @running.remove(@ended_by(step) else panic("that's refused"))
-      if transfer.direction is not :read { written = range }
+    :finish(_, _) | :finish_part(_, _, _) => {
+      transfer = @running.remove(@ended_by(step))
+      if transfer.direction is not :read {
+        written = if step is :finish_part(_, _, moved) { moved } else { range }
+      }
+
       @note_write(transfer, written)
     }
     :invalidate(_) => @seams.retain(at => not has(lines, at))
@@ -253,6 +263,7 @@ fn Plain.run(edit self, step: Step) {
 
   for at in lines.start..lines.end {
     is_named = has(range, at)
+    is_written = @is_written(at)
     edit byte = @bytes[at]
     if step is :flush(_) | :invalidate(_) {
       if byte.is_dirty { byte.is_unsettled = true }
@@ -266,12 +277,14 @@ fn Plain.run(edit self, step: Step) {
         byte.is_lucky = false
         byte.is_unsettled = false
       }
-      :finish(_, _) if has(written, at) => byte = Byte {
+      :finish(_, _) | :finish_part(_, _, _) if has(written, at) => byte = Byte {
         is_dirty: byte.is_dirty,
         is_stale: true,
         is_lucky: byte.is_lucky,
         is_unsettled: byte.is_unsettled,
       }
+      :finish_part(_, _, _) if byte.was_lucky and not is_written =>
+        (byte.is_lucky, byte.was_lucky) = (true, false)
       :flush(_) => {
         byte.is_lucky = (byte.is_lucky or byte.is_dirty) and not is_named
         byte.is_dirty = false
@@ -290,7 +303,12 @@ fn Plain.run(edit self, step: Step) {
   if @is_exact { return }
 
   // The last finish of a buffer that was removed can take masks from lines outside its part.
-  reached = if step is :finish(buffer, _) { @lines(@layout.buffers[buffer]) } else { lines }
+  reached = if step is :finish(buffer, _) | :finish_part(buffer, _, _) {
+    @lines(@layout.buffers[buffer])
+  } else {
+    lines
+  }
+
   for at in reached.start..reached.end by @layout.line_size { @blur(@line_at(at)) }
 }
 

@@ -23,6 +23,8 @@ pub type Step =
   | invalidate(Range)
   | start(Transfer)
   | finish(Int, Device)
+  // The range is what the device moved.
+  | finish_part(Int, Device, Range)
   | remove(Int)
   // Adds a buffer at the end of the layout's list. Its bytes may have been other buffers'.
   | add(Range)
@@ -94,11 +96,21 @@ pub fn random_step(edit rng: Rng, driver: Driver) -> Step {
     }
     15 => :remove(buffer)
     16 | 17 => :add(random_place(edit rng, layout))
-    18 => :finish(buffer, device)
+    18 => if rng.below(2) == 0 {
+      :finish(buffer, device)
+    } else {
+      :finish_part(buffer, device, range)
+    }
     // Transfers end in any order.
     else => {
       running = rng.choice(driver.running) else return :load(range)
-      :finish(running.buffer, running.device)
+      end = match rng.below(4) {
+        0 | 1 => return :finish(running.buffer, running.device)
+        2 => running.range.end
+        else => random_cut(edit rng, running.range, layout.line_size)
+      }
+
+      :finish_part(running.buffer, running.device, Range { start: running.range.start, end })
     }
   }
 }
@@ -140,9 +152,10 @@ pub fn Driver.run(edit self, step: Step) -> List<Report> {
     :flush(range) => @checker.flush(base + range.start, range.end - range.start)
     :invalidate(range) => @checker.invalidate(base + range.start, range.end - range.start)
     :start(transfer) => @start(transfer)
-    :finish(buffer, device) => {
-      @checker.finish(device.name, @handles[buffer])
-      _ = @running.remove(oldest(@running, buffer, device) else panic("it wasn't refused"))
+    :finish(buffer, device) => @checker.finish(device.name, @handles[buffer])
+    :finish_part(buffer, device, Range { start, end }) => {
+      offset = start - @layout.buffers[buffer].start
+      @checker.finish_part(device.name, @handles[buffer], offset, end - start)
     }
     :remove(buffer) => {
       @checker.remove_buffer(@handles[buffer])
@@ -156,6 +169,7 @@ pub fn Driver.run(edit self, step: Step) -> List<Report> {
     }
   }
 
+  if ended_by(step, @running) is some(index) { _ = @running.remove(index) }
   @checker.take_reports()
 }
 
@@ -177,7 +191,13 @@ fn Driver.start(edit self, transfer: Transfer) {
   @running.push(transfer)
 }
 
-// Returns the position of the transfer that `finish` should end.
-pub fn oldest(running: [Transfer], buffer: Int, device: Device) -> Int? {
-  running.find_where(transfer => transfer.buffer == buffer and transfer.device == device)
+// Returns the position of the transfer that a step should end.
+pub fn ended_by(step: Step, running: [Transfer]) -> Int? {
+  running.find_where(transfer => match step {
+    :finish(buffer, device) => transfer.buffer == buffer and transfer.device == device
+    :finish_part(buffer, device, moved) => transfer.buffer == buffer
+      and transfer.device == device
+      and transfer.range.start == moved.start
+    else => false
+  })
 }
