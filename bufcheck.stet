@@ -17,10 +17,10 @@ import ./refusal
 import ./report
 import ./shadow { Shadow }
 import ./span
-import ./transfers { Transfer, start_of }
+import ./transfer { Transfer, start_of }
 
 pub type Buffer = buffers.Buffer
-pub type Direction = transfers.Direction
+pub type Direction = transfer.Direction
 pub type Kind = problem.Kind
 pub type Missing = problem.Missing
 pub type Operation = report.Operation

@@ -4,7 +4,8 @@ import sorted { SortedMap }
 import ./line { Loan }
 import ./refusal { Refusal }
 import ./span { Span }
-import ./transfers { Direction, Transfer, Transfers, loan_for }
+import ./transfer { Direction, Transfer, loan_for }
+import ./transfers { Transfers }
 
 // Refers to a buffer. Use it only with the checker that it came from.
 pub type Buffer { id: Id<Entry>, pub readonly address: Size, pub readonly size: Size }
@@ -107,14 +108,14 @@ pub fn Buffers.add(edit self, name: Str, span: Span) -> Buffer fails Refusal {
   Buffer { id, address: span.start, size: span.size() }
 }
 
-pub fn Buffers.get(self, buffer: Buffer) -> read Entry? {
+pub inline fn Buffers.get(self, buffer: Buffer) -> read Entry? {
   entry = try @entries.get(buffer.id)
 
   // Another checker's ids are the same as this one's, and mustn't lead to other bytes.
   if entry.span.start == buffer.address and entry.span.size() == buffer.size { entry } else { none }
 }
 
-pub fn Buffers.start_transfer(
+pub inline fn Buffers.start_transfer(
   edit self,
   buffer: Buffer,
   device: Str,
@@ -132,7 +133,7 @@ pub fn Buffers.start_transfer(
 
 // Ends the transfer of this span that has this number, which has moved some of its bytes. Returns
 // its direction.
-pub fn Buffers.end_transfer(
+pub inline fn Buffers.end_transfer(
   edit self,
   buffer: Buffer,
   span: Span,

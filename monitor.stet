@@ -5,7 +5,8 @@ import ./problem { Problem }
 import ./report { Operation, Report }
 import ./shadow { Found, Shadow, Touch, byte_mask }
 import ./span { Span }
-import ./transfers { Direction, Transfers, loan_for }
+import ./transfer { Direction, loan_for }
+import ./transfers { Transfers }
 
 pub data Monitor { shadow: Shadow, step: Int = 0, reports: List<Report> = [] }
 
@@ -55,7 +56,7 @@ pub inline fn Monitor.mark(edit self, action: Action, bytes: Span) {
 
 // Takes a finished transfer's bytes back, apart from those that one of the `others` still holds.
 // `moved` are those that it got to.
-pub fn Monitor.end_transfer(
+pub inline fn Monitor.end_transfer(
   edit self,
   direction: Direction,
   span: Span,

@@ -3,7 +3,7 @@
 import ./bufcheck { Buffer, Checker, Direction, Problem, Span }
 import ./line { Action }
 import ./shadow
-import ./transfers
+import ./transfer { start_of }
 
 pub type Call =
   | add_buffer(Text, Int, Int)
@@ -58,7 +58,7 @@ pub spec fn effect(before: Checker, after: Checker, call: Call) -> Access {
     :flush(bytes) => Access { action: :flush, bytes }
     :invalidate(bytes) => Access { action: :invalidate, bytes }
     :start(_, direction, buffer) => Access {
-      action: transfers.start_of(direction),
+      action: start_of(direction),
       bytes: span_of(before, buffer),
     }
     :start_read_part(_, buffer, _, _) => Access {
@@ -90,7 +90,7 @@ pub spec fn access(before: Checker, call: Call) -> Access {
     :load(bytes) => Access { action: :load, bytes }
     :store(bytes) => Access { action: :store, bytes }
     :start(_, direction, buffer) => Access {
-      action: transfers.start_of(direction),
+      action: start_of(direction),
       bytes: span_of(before, buffer),
     }
     :start_read_part(_, buffer, offset, size) => {
@@ -192,8 +192,7 @@ proof fn start_is_followed(
   done = effect(before, now, call)
   checked = access(before, call)
   shadow.lines_are_kept(now.lines())
-  prove done.action == transfers.start_of(direction)
-    and checked.action == transfers.start_of(direction)
+  prove done.action == start_of(direction) and checked.action == start_of(direction)
   prove done.bytes == span_of(before, buffer)
     and done.bytes.part(done.bytes.start + offset, size) == checked.bytes
   prove now.has_applied(before, done.action, done.bytes)
@@ -313,6 +312,6 @@ proof fn start_is_reported(
   whole = span_of(before, buffer)
   moved = whole.part(whole.start + offset, size) else nothing
   bufcheck.touches_are_found(before, buffer)
-  prove now.has_found(before, transfers.start_of(direction), moved)
-  prove before.lines().finds(:touched_while_written, transfers.start_of(direction), moved)
+  prove now.has_found(before, start_of(direction), moved)
+  prove before.lines().finds(:touched_while_written, start_of(direction), moved)
 }

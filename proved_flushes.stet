@@ -5,7 +5,7 @@ import ./line { Action, Line, Mask }
 import ./proved { line_stays_within, without_masks }
 import ./proved_calls { Call, effect, follow, has_followed, span_of }
 import ./shadow { byte_mask }
-import ./transfers
+import ./transfer { start_of }
 
 // Stores some bytes, of which some are in a buffer that no device is writing. Then makes any calls
 // but those that flush any of the buffer, remove it or have a device write it, or that invalidate
@@ -316,7 +316,7 @@ proof fn debt_is_found(
 ) {
   require owes_flush(checker, buffer, stored, index, direction)
 
-  spec action = transfers.start_of(direction)
+  spec action = start_of(direction)
   spec bytes = span_of(checker, buffer)
   claim checker.lines().line_has(index, :unflushed_read, action, bytes)
     or checker.lines().line_has(index, :discarded_read, action, bytes)

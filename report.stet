@@ -1,7 +1,7 @@
 // What the checker tells its user.
 import ./problem { Problem }
 import ./span { Span }
-import ./transfers { Direction }
+import ./transfer { Direction }
 
 // One of the driver's calls that can get a report.
 pub type Operation = load(Span) | store(Span) | flush(Span) | transfer(Start) | removal(Text)

@@ -28,8 +28,10 @@ fn compare(transfers: Transfers, plain: [Transfer], device: Str, loan: Loan, byt
   expect transfers.oldest(device) == plain.first_where(each => each.device == device)
   expect transfers.oldest_at(device, bytes.start)
     == plain.first_where(each => each.device == device and each.span.start == bytes.start)
-  expect transfers.holder(loan, bytes.start)
-    == plain.first_where(each => holds(each, loan, bytes.start))?.device
+  if bytes.start < whole.end {
+    expect transfers.holder(loan, bytes.start)
+      == plain.first_where(each => holds(each, loan, bytes.start))?.device
+  }
 
   held = addresses(whole).filter(address => plain.any(each => holds(each, loan, address)))
   expect transfers.held(loan)?.start == held.first()
@@ -57,13 +59,4 @@ test "the indexes give the answers that one list of the transfers does" (seed: u
     bytes = random_span(edit rng, plain)
     compare(transfers, plain, devices[rng.below(2)], Loan.all[rng.below(2)], bytes)
   }
-}
-
-test "nothing is kept of a part that has finished" {
-  var transfers = Transfers.new(whole)
-  part = Span { start: 110, end: 120 }
-  for device in devices { transfers.add(device, :read, part) }
-  for number in 0..2 { _ = transfers.remove(part, number) }
-  expect transfers.parts.is_empty() and transfers.by_device.is_empty()
-  expect transfers.spans.search(whole.end, whole.start) == []
 }

@@ -1,5 +1,6 @@
 // Times the checker on a machine with 4 GiB of memory, and panics if it miscounts the reports.
 import bufcheck { Buffer, Checker }
+import random
 
 const memory_size = 4 << 30
 const packet_size = 1500
@@ -74,6 +75,52 @@ fn time_packets() {
   })
 }
 
+// Starts a transfer of each slot of a pool of 256 MiB, and finishes them in a random order.
+fn time_pool(are_parts: Bool) {
+  slot_size = (256 << 20) / packet_count
+  var checker = Checker.new(0, memory_size), order = List.filled_by(packet_count, index => index)
+  var rng = random.new(1)
+  rng.shuffle(edit order)
+  if are_parts {
+    pool = checker.add_buffer("pool", 0, 256 << 20)
+    measure(edit checker, "a write of one of 100,000 parts", packet_count, 0, (edit each) => {
+      for slot in 0..packet_count {
+        each.start_write_part("nic", pool, slot * slot_size, slot_size)
+      }
+
+      for slot in order { each.finish_part("nic", pool, slot * slot_size, slot_size) }
+    })
+  } else {
+    measure(
+      edit checker,
+      "adding and writing one of 100,000 buffers",
+      packet_count,
+      0,
+      (edit each) => {
+        slots =
+          List.filled_by(packet_count, slot => each.add_buffer("slot", slot * slot_size, slot_size))
+        for slot in slots { each.start_write("nic", slot) }
+        for slot in order { each.finish("nic", slots[slot]) }
+      },
+    )
+  }
+}
+
+fn time_ring() {
+  var checker = Checker.new(0, memory_size)
+  ring = checker.add_buffer("ring", 0, 64 << 20)
+  count = 10 * packet_count
+  measure(edit checker, "sending 1,500 bytes from a ring of 64 MiB", count, 0, (edit each) => {
+    for packet in 0..count {
+      offset = packet % (ring.size / packet_size) * packet_size
+      each.store(offset, packet_size)
+      each.flush(offset, packet_size)
+      each.start_read_part("nic", ring, offset, packet_size)
+      each.finish("nic", ring)
+    }
+  })
+}
+
 fn time_whole_memory() {
   var checker = Checker.new(0, memory_size)
   all = checker.add_buffer("all", 0, memory_size)
@@ -92,5 +139,7 @@ fn time_whole_memory() {
 fn main() {
   time_words()
   time_packets()
+  for are_parts in [false, true] { time_pool(are_parts) }
+  time_ring()
   time_whole_memory()
 }
