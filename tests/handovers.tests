@@ -144,6 +144,85 @@ test "correct handovers that overlap in time get no report" (seed: u64) {
   }
 }
 
+data Slot { buffer: Int, range: Range, handover: Handover = Handover {} }
+
+// Cuts each buffer into parts that don't overlap.
+fn random_slots(edit rng: Rng, layout: Layout) -> List<Slot> {
+  var slots = List<Slot>()
+  for buffer, whole in layout.buffers {
+    var cuts: List<Int> = [whole.start, whole.end]
+    for _ in 0..rng.below(3) {
+      part = traces.random_part(edit rng, whole, layout.line_size)
+      cuts.extend([part.start, part.end])
+    }
+
+    cuts.sort()
+    cuts.dedup()
+    for index in 1..cuts.size {
+      slots.push(Slot { buffer, range: Range { start: cuts[index - 1], end: cuts[index] } })
+    }
+  }
+
+  slots
+}
+
+// The steps of a part's handover, which may stop short. Its stores are only discarded where that
+// can't count for another part's bytes.
+fn random_part_handover(edit rng: Rng, slot: Slot, may_discard: Bool) -> List<Step> {
+  var steps = List<Step>(), range = slot.range, has_finished = false, has_discarded = false
+  for step in random_handover(edit rng, slot.buffer, slot.range) {
+    steps.push(match step {
+      :finish(buffer, device) => {
+        has_finished = true
+        if not has_discarded and rng.below(2) == 0 {
+          range.end -= rng.below(range.end - range.start + 1)
+        }
+
+        :finish_part(buffer, device, range)
+      }
+      :invalidate(_) if not has_finished => {
+        has_discarded = may_discard
+        if may_discard { step } else { :flush(range) }
+      }
+      // After a short write, just the bytes that came are invalidated, and all may be loaded.
+      :invalidate(_) => :invalidate(range)
+      else => step
+    })
+  }
+
+  steps
+}
+
+test "correct handovers of parts get no error, within the limits of a line with no masks" (
+  seed: u64,
+) {
+  set_time_limit(120s)
+  var rng = random.new(seed)
+  layout = traces.random_layout(edit rng, each(traces.line_sizes))
+  var driver = Driver.new(layout), slots = random_slots(edit rng, layout)
+  for _ in 0..300 {
+    index = rng.below(slots.size)
+    slot = copy slots[index]
+    neighbors = slots.filter(
+      other => other != slot and share_a_line(slot.range, other.range, layout.line_size)
+    )
+    siblings = neighbors.filter(other => other.buffer == slot.buffer)
+    edit handover = slots[index].handover
+    if handover.steps.is_empty() {
+      handover.steps = random_part_handover(edit rng, slot, neighbors.is_empty())
+    }
+
+    step = handover.steps[0]
+    if neighbors.any(other => has_to_wait(step, other.handover)) { continue }
+    if step is :start(_) and siblings.any(other => other.handover.has_unflushed_stores) { continue }
+
+    // Another part's flush may have counted for this one.
+    for report in driver.run(handover.next()) {
+      expect report.problem is :needless_flush and not siblings.is_empty()
+    }
+  }
+}
+
 // Takes random steps, mistakes included, and then lets every transfer finish.
 fn driver_with_a_past(edit rng: Rng, line_size: Int) -> Driver {
   var driver = Driver.new(traces.random_layout(edit rng, line_size))

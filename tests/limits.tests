@@ -3,14 +3,45 @@ import bufcheck { Checker, Problem }
 
 fn problems(checker: Checker) -> List<Problem> { checker.reports().map(report => report.problem) }
 
-test "a partial read beside an unflushed store is an error, unless it's flushed or a buffer" {
-  remedy = each("none", "flush", "buffer")
+test "a part's read beside an unflushed store is an error, unless it's flushed, aligned or a buffer" {
+  remedy = each("none", "flush", "align", "buffer")
   var checker = Checker.new(0, 4096)
-  tx = checker.add_buffer("tx", 0, if remedy == "buffer" { 8 } else { 64 })
-  checker.store(8, 4)
+  tx = checker.add_buffer("tx", 0, if remedy == "buffer" { 8 } else { 128 })
+  checker.store(if remedy == "align" { 64 } else { 8 }, 4)
   if remedy == "flush" { checker.flush(0, 8) }
   checker.start_read_part("nic", tx, 0, 8)
   expect problems(checker) == if remedy == "none" { [:unflushed_read] } else { [] }
+}
+
+test "discarding a part's stores counts for its whole line, unless it's aligned or a buffer" {
+  remedy = each("none", "flush", "align", "buffer")
+  var checker = Checker.new(0, 4096)
+  rx = checker.add_buffer("rx", 0, if remedy == "buffer" { 32 } else { 128 })
+  checker.store(0, 32)
+  if remedy == "flush" { checker.flush(0, 32) } else { checker.invalidate(0, 32) }
+  checker.load(if remedy == "align" { 64 } else { 32 }, 8)
+  checker.start_write_part("nic", rx, 0, if remedy == "align" { 64 } else { 32 })
+  checker.finish("nic", rx)
+  checker.invalidate(0, 32)
+  checker.load(0, 32)
+  expect problems(checker)
+    == if remedy == "none" { [:discarded_read, :maybe_discarded_read] } else { [] }
+}
+
+test "another part's flush hides one that's missing, unless the part is aligned or a buffer" {
+  remedy = each("none", "align", "buffer")
+  var checker = Checker.new(0, 4096)
+  tx = checker.add_buffer("tx", 0, if remedy == "buffer" { 32 } else { 128 })
+  other = if remedy == "align" { 64 } else { 32 }
+  checker.store(0, 32)
+  checker.store(other, 32)
+  checker.flush(other, 32)
+  checker.start_read_part("nic", tx, 0, 32)
+  expect problems(checker) == match remedy {
+    "align" => [:unflushed_read]
+    "buffer" => [:flushed_by_neighbor]
+    else => []
+  }
 }
 
 test "a read of a buffer added beside an earlier store is an error, unless it's flushed" {
