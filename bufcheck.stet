@@ -9,15 +9,16 @@ pub module
 part claims, proofs/bufcheck
 
 import idmap { Id }
-import ./buffers { Buffers }
+import ./buffers { Buffers, Entry, edges_have_buffers }
 import ./line { Action, Line, Loan }
-import ./monitor { Monitor, has_report }
+import ./monitor { Monitor, has_report, line_once_ended }
 import ./problem
 import ./refusal
 import ./report
 import ./shadow { Shadow }
 import ./span
 import ./transfer { Transfer, start_of }
+import ./transfers { Transfers }
 
 pub type Buffer = buffers.Buffer
 pub type Direction = transfer.Direction
@@ -88,9 +89,8 @@ pub fn Checker.add_buffer(edit self, name: Str, address: Int, size: Int) -> Buff
 
   bytes = @span_of(address, size)
   buffer = @buffers.add(name, bytes)
-  @monitor.shadow.add_edge(bytes.start)
-  @monitor.shadow.add_edge(bytes.end)
-  proof shadow.loans_stay(old @monitor.shadow, @monitor.shadow)
+  @monitor.shadow.add_edges(bytes)
+  proof shadow.same_loans(old @monitor.shadow, @monitor.shadow)
   buffer
 }
 
@@ -157,7 +157,10 @@ pub fn Checker.invalidate(edit self, address: Int, size: Int) fails Refusal {
   bytes = @span_of(address, size)
   @monitor.step += 1
   @monitor.mark(:invalidate, bytes)
-  proof shadow.loans_after(old @monitor.shadow, @monitor.shadow, :invalidate, bytes)
+  proof {
+    lines_are_even(old @monitor.shadow, old @monitor.shadow, @buffers)
+    shadow.loans_after(old @monitor.shadow, @monitor.shadow, :invalidate, bytes)
+  }
 }
 
 // A device starts to read a buffer from memory. Until it finishes, the buffer may only be read.
@@ -223,7 +226,10 @@ pub fn Checker.start_update_part(edit self, device: Str, buffer: Buffer, offset:
 // end, and not when the device happens to get there, or a missing wait could go unseen.
 pub fn Checker.finish(edit self, device: Str, buffer: Buffer) fails Refusal {
   claim succeeds == (old self).transfers(buffer).any(transfer => transfer.device == device)
-  claim if succeeds { @has_finished(old self, device, buffer) }
+  claim if succeeds {
+    (old self).oldest(device, buffer) is some(ended)
+      and @has_finished(old self, buffer, ended, ended.span)
+  }
 
   entry = @buffers.get(buffer) else fail :unknown_buffer
   transfer = entry.transfers.oldest(device) else fail :no_transfer
@@ -234,6 +240,14 @@ pub fn Checker.finish(edit self, device: Str, buffer: Buffer) fails Refusal {
 // moved its first `size` bytes. All of its bytes are released, but only those need an invalidation.
 pub fn Checker.finish_part(edit self, device: Str, buffer: Buffer, offset: Int, size: Int)
     fails Refusal {
+  spec oldest = (old self).oldest_at(device, buffer, offset)
+  claim succeeds == (oldest is some(ended) and 0 <= size <= ended.span.size())
+  claim if succeeds {
+    oldest is some(ended)
+      and ended.span.part(ended.span.start, size) is some(moved)
+      and @has_finished(old self, buffer, ended, moved)
+  }
+
   entry = @buffers.get(buffer) else fail :unknown_buffer
   if not 0 <= offset <= entry.span.size() { fail :no_transfer }
   start = entry.span.start + offset
@@ -275,11 +289,8 @@ fn Checker.start(
   bytes = entry.span.part(entry.span.start + offset, size) else fail :outside_buffer
   @monitor.step += 1
 
-  if entry.transfers.has_edges(bytes) {
-    @monitor.shadow.add_edge(bytes.start)
-    @monitor.shadow.add_edge(bytes.end)
-  }
-
+  if entry.transfers.has_edges(bytes) { @monitor.shadow.add_edges(bytes) }
+  spec edged = @monitor.shadow
   _ = @monitor.apply(start_of(direction), bytes, @buffers, () => :transfer(Start {
     device,
     direction,
@@ -288,34 +299,71 @@ fn Checker.start(
 
   // This comes last, so that a report names a device that had the bytes first.
   @buffers.start_transfer(buffer, device, direction, bytes)
+  proof {
+    prove counts_edges(edged, @buffers)
+    start_keeps_loans(old self, edged, @monitor.shadow, @buffers, buffer, device, direction, bytes)
+    start_is_complete(old self, self, device, direction, buffer, offset, size, bytes)
+  }
 }
 
+// Ends the running transfer of this span that has this number.
 fn Checker.end(edit self, buffer: Buffer, span: Span, number: Int, moved: Span) {
+  proved require @entry(buffer) is not none, moved.start == span.start, moved.end <= span.end
+  claim every ended: Transfer {
+    if (old self).transfers(buffer).has(ended) and ended.number == number {
+      @has_finished(old self, buffer, ended, moved)
+    }
+  }
+
+  claim every step: Int {
+    every problem: Problem {
+      has_report(@monitor.reports, step, problem) == has_report(old @monitor.reports, step, problem)
+    }
+  }
+
   @monitor.step += 1
-  direction = @buffers.end_transfer(buffer, span, number, moved)
+  ended = @buffers.end_transfer(buffer, span, number, moved)
   entry = @buffers.get(buffer) else panic("the caller found it")
-  @monitor.end_transfer(direction, span, moved, entry.transfers)
-  if entry.is_removed and entry.transfers.is_empty() { @forget(buffer) }
+  proof end_can_release(old self, buffer, entry.transfers, ended, moved)
+  @monitor.release(ended, moved, entry.transfers)
+
+  spec released = @monitor.shadow
+  proof end_keeps_loans(old self, released, @buffers, buffer, ended)
+  proof shadow.lines_are_kept(released)
+  if entry.transfers.has_edges(span) { @monitor.shadow.remove_edges(span) }
+  proof {
+    prove counts_edges(@monitor.shadow, @buffers)
+    packing_keeps_loans(released, @monitor.shadow, @buffers)
+    prove @has_released(old self, buffer, ended, moved)
+  }
+
+  spec kept = self
+  if entry.is_removed and entry.transfers.is_empty() {
+    @forget(buffer)
+    proof forgetting_keeps_release(old self, kept, self, buffer, ended, moved)
+  }
+
+  prove @has_finished(old self, buffer, ended, moved)
 }
 
 fn Checker.forget(edit self, buffer: Buffer) {
   proved require @buffers.entry(buffer.key()) is some(entry) and entry.transfers.all.is_empty()
   claim @monitor.step == old @monitor.step and @monitor.reports == old @monitor.reports
-  claim @lines().grid() == (old self).lines().grid()
+  claim @lines().has_same_loans((old self).lines())
   claim every index: Int {
     @lines().line_at(index) == @lines().kept(index, (old self).lines().line_at(index))
+      and @lines().edges_in(index) <= (old self).lines().edges_in(index)
   }
 
   claim @buffers.entry(buffer.key()) is none
   claim every id: Id<buffers.Entry> {
-    id == buffer.key() or @buffers.entry(id) == (old @buffers).entry(id)
+    id == buffer.key() or identical(@buffers.entry(id), (old @buffers).entry(id))
   }
 
   entry = @buffers.remove(buffer) else panic("the caller found it")
-  @monitor.shadow.remove_edge(entry.span.start)
-  proof shadow.lines_are_kept(@monitor.shadow)
-  @monitor.shadow.remove_edge(entry.span.end)
-  proof removal_keeps_loans(old self, @monitor.shadow, @buffers, buffer, entry.span)
+  @monitor.shadow.remove_edges(entry.span)
+  prove marks_loans(old @monitor.shadow, @buffers)
+  proof packing_keeps_loans(old @monitor.shadow, @monitor.shadow, @buffers)
 }
 
 inline fn Checker.span_of(self, address: Int, size: Int) -> Span fails Refusal {

@@ -3,9 +3,9 @@ import idmap { Id, IdMap }
 import sorted { SortedMap }
 import ./line { Loan }
 import ./refusal { Refusal }
-import ./span { Span }
-import ./transfer { Direction, Transfer, loan_for }
-import ./transfers { Transfers }
+import ./span { Span, Window }
+import ./transfer { Direction, Transfer }
+import ./transfers { Transfers, part_edges }
 
 // Refers to a buffer. Use it only with the checker that it came from.
 pub type Buffer { id: Id<Entry>, pub readonly address: Size, pub readonly size: Size }
@@ -22,21 +22,12 @@ pub data Entry {
   is_removed: Bool = false,
 }
 
-// Whether any of its bytes is held in this way.
-pub spec fn Entry.is_lent(self, loan: Loan) -> Bool {
-  any transfer in @transfers.all {
-    loan_for(transfer.direction) == loan and transfer.span.size() > 0
+fn Writers.add(edit self, device: Str, is_whole: Bool) {
+  match self {
+    :one(other) if other == device => {}
+    :one(_) | :several if not is_whole => self = :several
+    else => self = :one(device)
   }
-}
-
-fn Writers.add(edit self, take device: Text, is_whole: Bool) {
-  is_alone = match self {
-    :nobody => true
-    :one(other) => is_whole or other == device
-    :several => is_whole
-  }
-
-  self = if is_alone { :one(device) } else { :several }
 }
 
 pub type Buffers {
@@ -54,7 +45,9 @@ pub type Buffers {
   claim @by_start.is_valid()
   claim every id: Id<Entry> {
     if @entries.get(id) is some(entry) {
-      entry.span.start < entry.span.end and @by_start.get(entry.span.start) == id
+      entry.span.start < entry.span.end
+        and entry.transfers.whole == entry.span
+        and @by_start.get(entry.span.start) == id
     }
   }
   claim every item in @by_start.entries() { @entries.get(item.value)?.span.start == item.key }
@@ -64,9 +57,7 @@ pub data Region { span: Span, owner: read Entry? }
 
 pub fn Buffers.new() -> Buffers {
   claim every id: Id<Entry> { result.entry(id) is none }
-  claim every low: Int {
-    every high: Int { result.edges_between(low, high) == 0 }
-  }
+  claim every window: Window { result.edges_in(window) == 0 }
 
   Buffers {}
 }
@@ -86,15 +77,14 @@ pub fn Buffers.add(edit self, name: Str, span: Span) -> Buffer fails Refusal {
       and not added.is_removed
       and result.address == span.start
       and result.size == span.size()
-      and every id: Id<Entry> { id == result.key() or @entry(id) == (old self).entry(id) }
+      and every id: Id<Entry> {
+        id == result.key() or identical(@entry(id), (old self).entry(id))
+      }
   }
 
   claim if succeeds {
-    every low: Int {
-      every high: Int {
-        @edges_between(low, high)
-          == (old self).edges_between(low, high) + span.edges_between(low, high)
-      }
+    every window: Window {
+      @edges_in(window) == (old self).edges_in(window) + span.edges_in(window)
     }
   }
 
@@ -122,7 +112,8 @@ pub inline fn Buffers.start_transfer(
   direction: Direction,
   span: Span,
 ) {
-  claim @only_changed(old self, buffer)
+  proved require @entry(buffer.key()) is some(entry) and span.is_within(entry.span)
+  claim @only_changed(old self, buffer, span, 1)
   claim (old self).entry(buffer.key()) is some(was)
     and @entry(buffer.key()) is some(now)
     and now.transfers.has_started(was.transfers, device, direction, span)
@@ -131,29 +122,34 @@ pub inline fn Buffers.start_transfer(
   @entries.at(buffer.id).transfers.add(device, direction, span)
 }
 
-// Ends the transfer of this span that has this number, which has moved some of its bytes. Returns
-// its direction.
+// Ends and returns the transfer of this span that has this number, which has moved some of its
+// bytes.
 pub inline fn Buffers.end_transfer(
   edit self,
   buffer: Buffer,
   span: Span,
   number: Int,
   moved: Span,
-) -> Direction {
-  claim @only_changed(old self, buffer)
+) -> Transfer {
+  claim result.span == span
+    and result.number == number
+    and @only_changed(old self, buffer, span, -1)
   claim (old self).entry(buffer.key()) is some(was)
     and @entry(buffer.key()) is some(now)
-    and now.transfers.has_ended(was.transfers, number)
+    and now.transfers.has_ended(was.transfers, result)
     and now.is_removed == was.is_removed
 
   edit entry = @entries.at(buffer.id)
-  Transfer { device, direction, .. } = entry.transfers.remove(span, number)
-  if direction.writes and moved.size() > 0 { entry.writers.add(device, moved == entry.span) }
-  direction
+  ended = entry.transfers.remove(span, number)
+  if ended.direction.writes and moved.size() > 0 {
+    entry.writers.add(ended.device, moved == entry.span)
+  }
+
+  ended
 }
 
 pub fn Buffers.mark_removed(edit self, buffer: Buffer) {
-  claim @only_changed(old self, buffer)
+  claim @only_changed(old self, buffer, Span { start: 0, end: 0 }, 0)
   claim (old self).entry(buffer.key()) is some(was)
     and @entry(buffer.key()) is some(now)
     and identical(now.transfers, was.transfers)
@@ -163,14 +159,14 @@ pub fn Buffers.mark_removed(edit self, buffer: Buffer) {
 }
 
 pub fn Buffers.remove(edit self, buffer: Buffer) -> Entry? {
-  claim result == (old self).entry(buffer.key()) and @entry(buffer.key()) is none
-  claim every id: Id<Entry> { id == buffer.key() or @entry(id) == (old self).entry(id) }
+  claim identical(result, (old self).entry(buffer.key())) and @entry(buffer.key()) is none
+  claim every id: Id<Entry> {
+    id == buffer.key() or identical(@entry(id), (old self).entry(id))
+  }
+
   claim if result is some(entry) {
-    every low: Int {
-      every high: Int {
-        @edges_between(low, high)
-          == (old self).edges_between(low, high) - entry.span.edges_between(low, high)
-      }
+    every window: Window {
+      @edges_in(window) == (old self).edges_in(window) - entry.edges_in(window)
     }
   }
 
@@ -194,7 +190,7 @@ pub fn Buffers.region_at(self, address: Int, memory: Span) -> Region {
 
 fn Buffers.last_starting_by(self, address: Int) -> read Entry? {
   claim if result is some(last) {
-    last.span.start <= address and any id: Id<Entry> { @entry(id) == last }
+    last.span.start <= address and any id: Id<Entry> { identical(@entry(id), some(last)) }
   }
 
   claim every id: Id<Entry> {
@@ -211,28 +207,58 @@ internal spec fn Buffer.key(self) -> Id<Entry> { @id }
 
 pub spec fn Buffers.entry(self, id: Id<Entry>) -> Entry? { @entries.get(id) }
 
-// The number of starts and ends of buffers that are strictly between two addresses.
-pub spec fn Buffers.edges_between(self, low: Int, high: Int) -> Int {
-  @entries.values.sum(entry => entry.span.edges_between(low, high))
+pub spec fn Entry.edges_in(self, window: Window) -> Int {
+  @span.edges_in(window) + @transfers.edges_in(window)
 }
 
-// Whether every buffer is where it was, and the others haven't changed at all.
-pub spec fn Buffers.only_changed(self, before: Buffers, buffer: Buffer) -> Bool {
-  @entry(buffer.id)?.span == before.entry(buffer.id)?.span
-    and every id: Id<Entry> { id == buffer.id or @entry(id) == before.entry(id) }
-    and every low: Int {
-      every high: Int { @edges_between(low, high) == before.edges_between(low, high) }
+// The number of starts and ends of buffers and running parts that are strictly between two
+// addresses.
+pub spec fn Buffers.edges_in(self, window: Window) -> Int {
+  @entries.values.sum(entry => entry.edges_in(window))
+}
+
+pub spec fn Entry.has_edge_at(self, address: Int) -> Bool {
+  address == @span.start or address == @span.end or @transfers.has_end_at(address)
+}
+
+// Whether a buffer, or a running part that has any bytes, starts or ends at this address.
+pub spec fn Buffers.has_edge_at(self, address: Int) -> Bool {
+  any id: Id<Entry> { @entry(id) is some(entry) and entry.has_edge_at(address) }
+}
+
+// Whether every buffer is where it was, the others haven't changed at all, and this one has `more`
+// transfers of the span than it had.
+pub spec fn Buffers.only_changed(
+  self,
+  before: Buffers,
+  buffer: Buffer,
+  span: Span,
+  more: Int,
+) -> Bool {
+  whole = before.entry(buffer.id)?.span else return false
+  @entry(buffer.id)?.span == whole
+    and every id: Id<Entry> { id == buffer.id or identical(@entry(id), before.entry(id)) }
+    and every window: Window {
+      @edges_in(window) == before.edges_in(window) + more * part_edges(whole, span, window)
     }
 }
 
-pub proof fn edges_have_buffers(buffers: Buffers, low: Int, high: Int) {
-  claim buffers.edges_between(low, high) >= 0
-  claim (buffers.edges_between(low, high) > 0) == any id: Id<Entry> {
-    buffers.entry(id) is some(entry) and entry.span.edges_between(low, high) > 0
-  }
+pub proof fn edges_have_buffers(buffers: Buffers, window: Window) {
+  claim buffers.edges_in(window) >= 0
+  claim (buffers.edges_in(window) > 0)
+    == any address: Int { window.splits(address) and buffers.has_edge_at(address) }
 
   prove every at in 0..buffers.entries.values.size {
-    buffers.entry(buffers.entries.id_at(at)) == buffers.entries.values[at]
+    identical(buffers.entry(buffers.entries.id_at(at)), some(buffers.entries.values[at]))
+  }
+
+  prove every entry in buffers.entries.values {
+    entry.edges_in(window) >= 0
+      and (entry.edges_in(window) > 0)
+        == any address: Int { window.splits(address) and entry.has_edge_at(address) }
+  } by {
+    transfers.edges_have_parts(entry.transfers, window)
+    prove entry.has_edge_at(entry.span.start) and entry.has_edge_at(entry.span.end)
   }
 }
 

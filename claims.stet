@@ -48,13 +48,14 @@ spec fn Checker.is_next_step(self, before: Checker) -> Bool {
 
 spec fn Checker.only_changed(self, before: Checker, buffer: Buffer) -> Bool {
   @lines().grid() == before.lines().grid() and every id: Id<buffers.Entry> {
-    id == buffer.key() or @buffers.entry(id) == before.buffers.entry(id)
+    id == buffer.key() or identical(@buffers.entry(id), before.buffers.entry(id))
   }
 }
 
 internal spec fn Checker.has_applied(self, before: Checker, action: Action, bytes: Span) -> Bool {
   every index: Int {
-    @lines().line_at(index) == before.lines().line_after(index, action, bytes)
+    @lines().line_at(index)
+      == @lines().kept(index, before.lines().line_by_rules(index, action, bytes))
   }
 }
 
@@ -99,28 +100,46 @@ internal spec fn Checker.has_started(
     and @has_found(before, start_of(direction), moved)
 }
 
-// The device's oldest transfer ends. The lines only hear of it if it was the last of its kind.
-internal spec fn Checker.has_finished(self, before: Checker, device: Str, buffer: Buffer) -> Bool {
-  entry = before.entry(buffer) else return false
-  oldest = entry.transfers.all.find_where(transfer => transfer.device == device) else return false
-  writes = entry.transfers.all[oldest].direction.writes
-  is_last = not any transfer in @transfers(buffer) { transfer.direction.writes == writes }
-  ending: Action = if writes { :end_write } else { :end_read }
+internal spec fn Checker.oldest(self, device: Str, buffer: Buffer) -> Transfer? {
+  @transfers(buffer).first_where(transfer => transfer.device == device)
+}
+
+internal spec fn Checker.oldest_at(self, device: Str, buffer: Buffer, offset: Int) -> Transfer? {
+  @transfers(buffer).first_where(
+    transfer => transfer.device == device and transfer.span.start == buffer.address + offset
+  )
+}
+
+// Just that transfer ends, having moved these of its bytes.
+internal spec fn Checker.has_finished(
+  self,
+  before: Checker,
+  buffer: Buffer,
+  ended: Transfer,
+  moved: Span,
+) -> Bool {
   @is_next_step(before)
     and @only_changed(before, buffer)
-    and @transfers(buffer) == entry.transfers.all.without(oldest)
-    and @can_start(buffer, 0, 0) == before.can_start(buffer, 0, 0)
-    and every index: Int {
-      @lines().line_at(index) == @lines().kept(
-        index,
-        if is_last {
-          before.lines().line_after(index, ending, entry.span)
-        } else {
-          before.lines().line_at(index)
-        },
-      )
+    and every other: Transfer {
+      @transfers(buffer).has(other) == (other != ended and before.transfers(buffer).has(other))
     }
+    and @can_start(buffer, 0, 0) == before.can_start(buffer, 0, 0)
+    and @has_released(before, buffer, ended, moved)
     and every problem: Problem { not @has_reported(problem) }
+}
+
+internal spec fn Checker.has_released(
+  self,
+  before: Checker,
+  buffer: Buffer,
+  ended: Transfer,
+  moved: Span,
+) -> Bool {
+  whole = before.entry(buffer)?.span else return false
+  every index: Int {
+    now = @lines().line_at(index)
+    now == @lines().kept(index, line_once_ended(before.lines(), index, ended, moved, whole, now))
+  }
 }
 
 // A line may get masks, but the rules see it as it was.
@@ -146,7 +165,7 @@ spec fn Checker.has_removed(self, before: Checker, buffer: Buffer) -> Bool {
     }
     and every problem: Problem {
       @has_reported(problem)
-        == ((problem is :touched_while_written and entry.is_lent(:writing))
-          or (problem is :changed_while_read and entry.is_lent(:reading)))
+        == ((problem is :touched_while_written and entry.transfers.has_lent(:writing))
+          or (problem is :changed_while_read and entry.transfers.has_lent(:reading)))
     }
 }

@@ -162,6 +162,11 @@ pub spec fn Line.is_within(self, whole: Mask) -> Bool {
   (used | @carried | @shelved | @cleaned) & ~whole == 0
 }
 
+pub proof fn line_stays_within(line: Line, action: Action, bytes: Mask, whole: Mask) {
+  require line.is_within(whole), bytes & ~whole == 0
+  claim line.after(action, bytes).is_within(whole)
+}
+
 pub spec fn Line.pinned_if(self, is_split: Bool) -> Line {
   Line { ..self, is_pinned: @is_pinned or is_split }
 }

@@ -1,11 +1,11 @@
 // Runs actions on the shadow, and turns the masks of bytes at risk into reports about buffers.
 import ./buffers { Buffers, Entry, Region }
-import ./line { Action, Line, Loan, Mask }
+import ./line { Action, Line, Loan, Mask, is_lent_after }
 import ./problem { Problem }
 import ./report { Operation, Report }
-import ./shadow { Found, Shadow, Touch, byte_mask }
+import ./shadow { Found, Grid, Shadow, Touch, byte_mask }
 import ./span { Span }
-import ./transfer { Direction, loan_for }
+import ./transfer { Direction, Transfer, loan_for, release_of }
 import ./transfers { Transfers }
 
 pub data Monitor { shadow: Shadow, step: Int = 0, reports: List<Report> = [] }
@@ -56,31 +56,93 @@ pub inline fn Monitor.mark(edit self, action: Action, bytes: Span) {
 
 // Takes a finished transfer's bytes back, apart from those that one of the `others` still holds.
 // `moved` are those that it got to.
-pub inline fn Monitor.end_transfer(
-  edit self,
-  direction: Direction,
-  span: Span,
-  moved: Span,
-  others: Transfers,
-) {
+pub inline fn Monitor.release(edit self, ended: Transfer, moved: Span, others: Transfers) {
+  proved require can_release(@shadow, ended, moved, others)
+  claim @step == old @step and @reports == old @reports and @shadow.has_same_edges(old @shadow)
+  claim is_released(@shadow, old @shadow, ended, moved, others.whole)
+  claim every loan: Loan {
+    every address: Int {
+      @shadow.is_lent(loan, address)
+        == ((old @shadow).is_lent(loan, address)
+          and (others.is_lent(loan, address) or not ended.holds(loan, address)))
+    }
+  }
+
+  Transfer { direction, span, .. } = ended
   if direction.writes and moved.size() > 0 {
     if moved.start != others.whole.start { @shadow.pin(moved.start) }
     if moved.end != others.whole.end { @shadow.pin(moved.end) }
   }
 
-  // The usual case takes one pass over the lines.
-  if moved == span and others.is_empty() {
-    if direction.writes { @mark(:end_write, span) } else { @mark(:end_read, span) }
-  } else {
-    if direction.writes { @mark(:mark_written, moved) }
-    release: Action = if direction.writes { :release_write } else { :end_read }
-    for gap in others.gaps(loan_for(direction), span) { @mark(release, gap) }
+  spec pinned = @shadow
+  prove every index: Int {
+    pinned.line_at(index) == (old @shadow).line_at(index)
+      .pinned_if(pins(pinned.grid(), index, ended, moved, others.whole))
   }
 
-  if others.has_edges(span) {
-    @shadow.remove_edge(span.start)
-    @shadow.remove_edge(span.end)
+  proof shadow.same_loans(pinned, old @shadow)
+
+  // The usual case takes one pass over the lines.
+  if moved == span and others.is_empty() {
+    if direction.writes { @end(:end_write, span) } else { @end(:end_read, span) }
+    prove every index: Int {
+      @shadow.line_at(index)
+        == line_once_ended(old @shadow, index, ended, moved, others.whole, @shadow.line_at(index))
+    } by {
+      one_pass(pinned.line_at(index), direction, pinned.grid().bytes_in(span, index))
+    }
+
+    return
   }
+
+  if direction.writes { @end(:mark_written, moved) }
+  prove every index: Int {
+    @shadow.line_at(index) == line_once_written(old @shadow, index, ended, moved, others.whole)
+  }
+
+  proof nothing_is_released(old @shadow, @shadow, ended, moved, others.whole)
+  gaps = others.gaps(loan_for(direction), span)
+  for done, gap in gaps {
+    invariant @step == old @step
+      and @reports == old @reports
+      and @shadow.has_same_edges(old @shadow)
+    invariant is_released(@shadow, old @shadow, ended, moved, others.whole)
+    invariant every loan: Loan {
+      every address: Int {
+        @shadow.is_lent(loan, address)
+          == ((old @shadow).is_lent(loan, address)
+            and not (loan == loan_for(direction) and gaps[..done].any(each => each.has(address))))
+      }
+    }
+
+    spec before = @shadow
+    prove gap.size() == 0 or (before.can_cut(gap.start) and before.can_cut(gap.end))
+    @end(release_of(direction), gap)
+    proof gap_is_released(old @shadow, before, @shadow, ended, moved, others.whole, gap)
+  }
+}
+
+// Does an action that ends a transfer.
+inline fn Monitor.end(edit self, action: Action, bytes: Span) {
+  proved require action is :end_read | :end_write | :mark_written | :release_write
+  proved require every index: Int { @shadow.can_apply(index, action, bytes) }
+  claim @step == old @step and @reports == old @reports and @shadow.has_same_edges(old @shadow)
+  claim every index: Int {
+    @shadow.line_at(index)
+      == (old @shadow).line_at(index).after(action, @shadow.grid().bytes_in(bytes, index))
+  }
+
+  claim every loan: Loan {
+    every address: Int {
+      was_lent = (old @shadow).is_lent(loan, address)
+      @shadow.is_lent(loan, address)
+        == if bytes.has(address) { is_lent_after(action, loan, was_lent) } else { was_lent }
+    }
+  }
+
+  @mark(action, bytes)
+  proof shadow.ends_exactly(old @shadow, @shadow, action, bytes)
+  proof shadow.loans_after(old @shadow, @shadow, action, bytes)
 }
 
 // The report only names a buffer if the flush stayed inside it.
@@ -101,14 +163,15 @@ pub fn Monitor.report_needless_flush(edit self, bytes: Span, buffers: Buffers) {
 
 // Reports the bytes that are still held as a buffer is removed.
 pub fn Monitor.report_removal(edit self, entry: Entry) {
+  proved require entry.transfers.whole.size() > 0
   claim @step == old @step and identical(@shadow, old @shadow)
   claim every step: Int {
     every problem: Problem {
       has_report(@reports, step, problem)
         == (has_report(old @reports, step, problem)
           or (step == @step
-            and (problem is :touched_while_written and entry.is_lent(:writing)
-              or problem is :changed_while_read and entry.is_lent(:reading))))
+            and (problem is :touched_while_written and entry.transfers.has_lent(:writing)
+              or problem is :changed_while_read and entry.transfers.has_lent(:reading))))
     }
   }
 
@@ -243,6 +306,153 @@ fn device_involved(problem: Problem, entry: Entry, first_byte: Size) -> Text? {
 
 pub spec fn has_report(reports: [Report], step: Int, problem: Problem) -> Bool {
   any report in reports { report.step == step and report.problem == problem }
+}
+
+// The lines have masks wherever the transfer or one of the others starts or ends.
+pub spec fn can_release(shadow: Shadow, ended: Transfer, moved: Span, others: Transfers) -> Bool {
+  ended.span.is_within(others.whole)
+    and moved.start == ended.span.start
+    and moved.end <= ended.span.end
+    and (ended.span.size() == 0
+      or (shadow.can_cut(ended.span.start) and shadow.can_cut(ended.span.end)))
+    and every address: Int { not others.has_end_at(address) or shadow.can_cut(address) }
+}
+
+// Whether a finished write's bytes start or end inside this line, other than at an end of their
+// buffer.
+pub spec fn pins(grid: Grid, index: Int, ended: Transfer, moved: Span, whole: Span) -> Bool {
+  ended.direction.writes
+    and moved.size() > 0
+    and ((moved.start != whole.start and grid.splits(moved.start, index))
+      or (moved.end != whole.end and grid.splits(moved.end, index)))
+}
+
+pub spec fn line_once_written(
+  before: Shadow,
+  index: Int,
+  ended: Transfer,
+  moved: Span,
+  whole: Span,
+) -> Line {
+  grid = before.grid()
+  pinned = before.line_at(index).pinned_if(pins(grid, index, ended, moved, whole))
+  if ended.direction.writes {
+    pinned.after(:mark_written, grid.bytes_in(moved, index))
+  } else {
+    pinned
+  }
+}
+
+// What the rules make of a line when a transfer finishes. The bytes that it moved have been
+// written, and its bytes are released, apart from those that are still lent in the line as it is
+// `now`.
+pub spec fn line_once_ended(
+  before: Shadow,
+  index: Int,
+  ended: Transfer,
+  moved: Span,
+  whole: Span,
+  now: Line,
+) -> Line {
+  freed = before.grid().bytes_in(ended.span, index) & ~now.lent(loan_for(ended.direction))
+  line_once_written(before, index, ended, moved, whole).after(release_of(ended.direction), freed)
+}
+
+pub spec fn is_released(
+  now: Shadow,
+  before: Shadow,
+  ended: Transfer,
+  moved: Span,
+  whole: Span,
+) -> Bool {
+  every index: Int {
+    now.line_at(index) == line_once_ended(before, index, ended, moved, whole, now.line_at(index))
+  }
+}
+
+proof fn one_pass(line: Line, direction: Direction, bytes: Mask) {
+  spec now = line.after(if direction.writes { :end_write } else { :end_read }, bytes)
+  spec written = if direction.writes { line.after(:mark_written, bytes) } else { line }
+  claim now == written.after(release_of(direction), bytes & ~now.lent(loan_for(direction)))
+}
+
+proof fn nothing_is_released(
+  start: Shadow,
+  now: Shadow,
+  ended: Transfer,
+  moved: Span,
+  whole: Span,
+) {
+  require every index: Int {
+    now.line_at(index) == line_once_written(start, index, ended, moved, whole)
+  }
+
+  claim every index: Int {
+    now.line_at(index) == line_once_ended(start, index, ended, moved, whole, now.line_at(index))
+  } by {
+    only_loans_are_released(
+      now.line_at(index),
+      ended.direction,
+      start.grid().bytes_in(ended.span, index),
+    )
+  }
+}
+
+proof fn only_loans_are_released(line: Line, direction: Direction, bytes: Mask) {
+  claim line == line.after(release_of(direction), bytes & ~line.lent(loan_for(direction)))
+
+  prove line == line.after(:end_read, bytes & ~line.reading) by bits
+  prove line == line.after(:release_write, bytes & ~line.writing) by bits
+}
+
+proof fn gap_is_released(
+  start: Shadow,
+  before: Shadow,
+  now: Shadow,
+  ended: Transfer,
+  moved: Span,
+  whole: Span,
+  gap: Span,
+) {
+  require is_released(before, start, ended, moved, whole), gap.is_within(ended.span)
+  require every index: Int {
+    now.line_at(index)
+      == before.line_at(index).after(release_of(ended.direction), start.grid().bytes_in(gap, index))
+  }
+
+  claim every index: Int {
+    now.line_at(index) == line_once_ended(start, index, ended, moved, whole, now.line_at(index))
+  } by {
+    grid = start.grid()
+    shadow.bytes_are_within(grid, gap, ended.span)
+    written = line_once_written(start, index, ended, moved, whole)
+    releases_add_up(
+      written,
+      before.line_at(index),
+      ended.direction,
+      grid.bytes_in(ended.span, index),
+      grid.bytes_in(gap, index),
+    )
+  }
+}
+
+proof fn releases_add_up(start: Line, before: Line, direction: Direction, bytes: Mask, gap: Mask) {
+  spec release = release_of(direction)
+  spec now = before.after(release, gap)
+
+  require before == start.after(release, bytes & ~before.lent(loan_for(direction))),
+    gap & ~bytes == 0
+
+  claim now == start.after(release, bytes & ~now.lent(loan_for(direction)))
+
+  if direction.writes { writes_add_up(start, bytes & ~before.writing, bytes, gap) }
+}
+
+proof fn writes_add_up(start: Line, freed: Mask, bytes: Mask, gap: Mask) {
+  require freed == bytes & ~(start.writing & ~freed), gap & ~bytes == 0
+
+  spec now = start.after(:release_write, freed).after(:release_write, gap)
+  claim now == start.after(:release_write, bytes & ~now.writing) by bits
 }
 
 spec fn first_bytes(count: Int) -> Mask {

@@ -6,6 +6,6 @@ test "nothing is kept of a part that has finished" {
   }
 
   for number in 0..2 { _ = parts.remove(span, number) }
-  expect parts.queues.is_empty() and parts.by_device.is_empty()
+  expect parts.queues.is_empty() and parts.by_device.devices.is_empty()
   expect parts.spans.search(span.end, span.start) == []
 }

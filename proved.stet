@@ -35,9 +35,10 @@ pub fn forget_to_flush(start: Line, whole: Mask, stored: Mask, steps: [Step], re
     match step {
       :act(:flush, _) => {}
       :act(:start_write | :start_update, bytes) if bytes & stored != 0 => {}
-      // Only a write that has started can end.
-      :act(:end_write, bytes) => line = line.after(:end_write, bytes & line.writing)
-      :act(action, bytes) => {
+      :act(action, asked) => {
+        // Only a write that has started can end.
+        is_end = action is :end_write | :mark_written
+        bytes = if is_end { asked & line.writing & ~stored } else { asked }
         if has_error(line, action, bytes) { return true }
         proof action_remembers(line, stored & whole, has_forgotten, action, bytes)
         line = line.after(action, bytes)
@@ -71,8 +72,9 @@ proof fn action_remembers(
   bytes: Mask,
 ) {
   require remembers(line, stored, has_forgotten), not has_error(line, action, bytes)
-  require action is not :flush | :end_write
-  require action is not :start_write | :start_update or bytes & stored == 0
+  require action is not :flush
+  require action is not :start_write | :start_update | :end_write | :mark_written
+    or bytes & stored == 0
   claim remembers(line.after(action, bytes), stored, has_forgotten)
 }
 
@@ -103,7 +105,7 @@ pub fn rely_on_neighbor(start: Line, stored: Mask, steps: [(Action, Mask)], read
     invariant stored & line.writing == 0
 
     match action {
-      :flush | :start_write | :start_update | :end_write =>
+      :flush | :start_write | :start_update | :end_write | :mark_written =>
         line = line.after(action, bytes & ~stored)
       else => line = line.after(action, bytes)
     }
@@ -172,6 +174,7 @@ pub fn leave_writing(
 
     match step {
       :act(:end_write, bytes) => line = line.after(:end_write, bytes & ~written)
+      :act(:release_write, bytes) => line = line.after(:release_write, bytes & ~written)
       :act(action, bytes) => line = line.after(action, bytes)
       :lose_masks => line = without_masks(line, whole)
     }
@@ -203,7 +206,9 @@ pub fn hand_over(buffer: Mask, is_shared: Bool, stored: Mask, handover: Handover
   } else {
     start: Action = if handover is :update { :start_update } else { :start_write }
     line = try act(line, start, buffer, is_shared, buffer)
-    prove line == Line { writing: buffer }
+    prove line
+      == Line { writing: buffer, discarded: line.discarded, maybe_discarded: line.maybe_discarded }
+    prove line.discarded_or_maybe() & ~buffer == 0
     line = try act(line, :end_write, buffer, is_shared, buffer)
     prove line == Line { stale: buffer }
     line = try act(line, :invalidate, buffer, is_shared, buffer)
@@ -255,9 +260,4 @@ pub proof fn a_needless_flush_does_nothing(line: Line, bytes: Mask) {
 pub proof fn losing_masks_discards_nothing(line: Line, whole: Mask, action: Action, bytes: Mask) {
   claim line.at_risk(:discarded_read, action, bytes) != 0
     or without_masks(line, whole).at_risk(:discarded_read, action, bytes) == 0
-}
-
-pub proof fn line_stays_within(line: Line, action: Action, bytes: Mask, whole: Mask) {
-  require line.is_within(whole), bytes & ~whole == 0
-  claim line.after(action, bytes).is_within(whole)
 }

@@ -1,9 +1,12 @@
 // Laws about a whole Checker, which hold for any calls of its public methods. This file is only
 // here for its proofs, and the package's users can't import it.
 import ./bufcheck { Buffer, Checker, Direction, Problem, Span }
-import ./line { Action }
+import ./line { Action, Line }
+import ./monitor { line_once_ended }
 import ./shadow
-import ./transfer { start_of }
+import ./transfer { Transfer, start_of }
+
+pub data Part { offset: Int, size: Int }
 
 pub type Call =
   | add_buffer(Text, Int, Int)
@@ -12,9 +15,8 @@ pub type Call =
   | store(Span)
   | flush(Span)
   | invalidate(Span)
-  | start(Text, Direction, Buffer)
-  | start_read_part(Text, Buffer, Int, Int)
-  | finish(Text, Buffer)
+  | start(Text, Direction, Buffer, Part?)
+  | finish(Text, Buffer, Part?)
   | take_reports
 
 // Returns false if the call was refused.
@@ -27,12 +29,18 @@ pub inline fn make(edit checker: Checker, call: Call) -> Bool {
       :store(bytes) => checker.store(bytes.start, bytes.size())
       :flush(bytes) => checker.flush(bytes.start, bytes.size())
       :invalidate(bytes) => checker.invalidate(bytes.start, bytes.size())
-      :start(device, :read, buffer) => checker.start_read(device, buffer)
-      :start(device, :write, buffer) => checker.start_write(device, buffer)
-      :start(device, :update, buffer) => checker.start_update(device, buffer)
-      :start_read_part(device, buffer, offset, size) =>
-        checker.start_read_part(device, buffer, offset, size)
-      :finish(device, buffer) => checker.finish(device, buffer)
+      :start(device, :read, buffer, none) => checker.start_read(device, buffer)
+      :start(device, :write, buffer, none) => checker.start_write(device, buffer)
+      :start(device, :update, buffer, none) => checker.start_update(device, buffer)
+      :start(device, :read, buffer, some(part)) =>
+        checker.start_read_part(device, buffer, part.offset, part.size)
+      :start(device, :write, buffer, some(part)) =>
+        checker.start_write_part(device, buffer, part.offset, part.size)
+      :start(device, :update, buffer, some(part)) =>
+        checker.start_update_part(device, buffer, part.offset, part.size)
+      :finish(device, buffer, none) => checker.finish(device, buffer)
+      :finish(device, buffer, some(part)) =>
+        checker.finish_part(device, buffer, part.offset, part.size)
       :take_reports => _ = checker.take_reports()
     }
   } catch _ {
@@ -50,76 +58,76 @@ pub spec fn span_of(checker: Checker, buffer: Buffer) -> Span {
   checker.entry(buffer)?.span else nothing
 }
 
-// What a call does to the lines, going by the buffers and transfers before and after it.
-pub spec fn effect(before: Checker, after: Checker, call: Call) -> Access {
+pub spec fn part_or_all(part: Part?, buffer: Buffer) -> Part {
+  part else Part { offset: 0, size: buffer.size }
+}
+
+// What a call other than a finish does to the lines, and is checked for.
+pub spec fn access(before: Checker, call: Call) -> Access {
   match call {
     :load(bytes) => Access { action: :load, bytes }
     :store(bytes) => Access { action: :store, bytes }
     :flush(bytes) => Access { action: :flush, bytes }
     :invalidate(bytes) => Access { action: :invalidate, bytes }
-    :start(_, direction, buffer) => Access {
-      action: start_of(direction),
-      bytes: span_of(before, buffer),
+    :start(_, direction, buffer, part) => {
+      whole = span_of(before, buffer)
+      Part { offset, size } = part_or_all(part, buffer)
+      bytes = if 0 <= offset <= whole.size() {
+        whole.part(whole.start + offset, size) else nothing
+      } else {
+        nothing
+      }
+
+      Access { action: start_of(direction), bytes }
     }
-    :start_read_part(_, buffer, _, _) => Access {
-      action: :start_read,
-      bytes: span_of(before, buffer),
-    }
-    :finish(_, buffer) if has(before, buffer, true) and not has(after, buffer, true) => Access {
-      action: :end_write,
-      bytes: span_of(before, buffer),
-    }
-    :finish(_, buffer) if has(before, buffer, false) and not has(after, buffer, false) => Access {
-      action: :end_read,
-      bytes: span_of(before, buffer),
-    }
-    :finish(_, _) | :add_buffer(_, _, _) | :remove_buffer(_) | :take_reports => Access {
+    :finish(_, _, _) | :add_buffer(_, _, _) | :remove_buffer(_) | :take_reports => Access {
       action: :load,
       bytes: nothing,
     }
   }
 }
 
-spec fn has(checker: Checker, buffer: Buffer, writes: Bool) -> Bool {
-  any transfer in checker.transfers(buffer) { transfer.direction.writes == writes }
+// The transfer that a call ends, and the bytes that it says were moved.
+pub spec data Ending { buffer: Buffer, transfer: Transfer, moved: Span }
+
+pub spec fn ending(before: Checker, call: Call) -> Ending? {
+  :finish(device, buffer, part) = call else return none
+  if part is some(Part { offset, size }) {
+    ended = try before.oldest_at(device, buffer, offset)
+    Ending { buffer, transfer: ended, moved: try ended.span.part(ended.span.start, size) }
+  } else {
+    ended = try before.oldest(device, buffer)
+    Ending { buffer, transfer: ended, moved: ended.span }
+  }
 }
 
-// What a call is checked for.
-pub spec fn access(before: Checker, call: Call) -> Access {
-  match call {
-    :load(bytes) => Access { action: :load, bytes }
-    :store(bytes) => Access { action: :store, bytes }
-    :start(_, direction, buffer) => Access {
-      action: start_of(direction),
-      bytes: span_of(before, buffer),
-    }
-    :start_read_part(_, buffer, offset, size) => {
-      whole = span_of(before, buffer)
-      Access {
-        action: :start_read,
-        bytes: if 0 <= offset <= whole.size() {
-          whole.part(whole.start + offset, size) else nothing
-        } else {
-          nothing
-        },
-      }
-    }
-    else => Access { action: :load, bytes: nothing }
+// What the rules make of a line in a call, before it's stored.
+pub spec fn next_line(before: Checker, now: Checker, call: Call, index: Int) -> Line {
+  if ending(before, call) is some(Ending { buffer, transfer, moved }) {
+    line_once_ended(
+      before.lines(),
+      index,
+      transfer,
+      moved,
+      span_of(before, buffer),
+      now.lines().line_at(index),
+    )
+  } else {
+    before.lines().line_by_rules(index, access(before, call).action, access(before, call).bytes)
   }
 }
 
 // Says in one way, for every kind of call, what bufcheck.stet claims that it does.
 pub spec fn has_followed(before: Checker, now: Checker, call: Call) -> Bool {
-  done = effect(before, now, call)
   checked = access(before, call)
   now.lines().grid() == before.lines().grid()
     and every index: Int {
-      now.lines().line_at(index)
-        == now.lines().kept(index, before.lines().line_after(index, done.action, done.bytes))
+      now.lines().line_at(index) == now.lines().kept(index, next_line(before, now, call, index))
     }
     and every problem: Problem {
       now.has_reported(problem) or not before.lines().finds(problem, checked.action, checked.bytes)
     }
+    and (call is not :start(_, _, _, _) or now.has_found(before, checked.action, checked.bytes))
     and every buffer: Buffer {
       not before.can_start(buffer, 0, buffer.size)
         or call == :remove_buffer(buffer)
@@ -138,23 +146,24 @@ pub fn follow(edit checker: Checker, call: Call) -> Bool {
     identical(checker, old checker)
   }
 
-  claim if call is :start(_, _, buffer) {
-    result == (old checker).can_start(buffer, 0, buffer.size)
+  claim if call is :start(_, _, buffer, part) {
+    Part { offset, size } = part_or_all(part, buffer)
+    result == (old checker).can_start(buffer, offset, size)
   }
 
   was_made = make(edit checker, call)
   proof if was_made {
     match call {
-      :start(device, direction, buffer) =>
-        start_is_followed(old checker, checker, call, device, direction, buffer, 0, buffer.size)
-      :start_read_part(device, buffer, offset, size) =>
-        start_is_followed(old checker, checker, call, device, :read, buffer, offset, size)
-      :finish(device, buffer) => finish_is_followed(old checker, checker, device, buffer)
+      :start(device, direction, buffer, part) =>
+        start_is_followed(old checker, checker, device, direction, buffer, part)
+      :finish(_, _, _) => finish_is_followed(old checker, checker, call)
       :add_buffer(_, _, _) => {
         shadow.lines_are_kept(checker.lines())
 
         prove every buffer: Buffer {
-          if (old checker).entry(buffer) is some(entry) { checker.entry(buffer) == entry }
+          if (old checker).entry(buffer) is some(entry) {
+            identical(checker.entry(buffer), some(entry))
+          }
         }
       }
       else => {
@@ -167,94 +176,118 @@ pub fn follow(edit checker: Checker, call: Call) -> Bool {
   was_made
 }
 
-proof fn start_is_followed(
+spec fn has_started(
   before: Checker,
   now: Checker,
-  call: Call,
   device: Str,
   direction: Direction,
   buffer: Buffer,
-  offset: Int,
-  size: Int,
+  part: Part?,
+) -> Bool {
+  Part { offset, size } = part_or_all(part, buffer)
+  before.can_start(buffer, offset, size)
+    and now.has_started(before, device, direction, buffer, offset, size)
+}
+
+proof fn start_is_followed(
+  before: Checker,
+  now: Checker,
+  device: Text,
+  direction: Direction,
+  buffer: Buffer,
+  part: Part?,
 ) {
-  require before.can_start(buffer, offset, size),
-    now.has_started(before, device, direction, buffer, offset, size)
-  require match call {
-    :start(_, its_direction, its_buffer) =>
-      (its_direction, its_buffer, 0, buffer.size) == (direction, buffer, offset, size)
-    :start_read_part(_, its_buffer, its_offset, its_size) =>
-      (Direction.read, its_buffer, its_offset, its_size) == (direction, buffer, offset, size)
-    else => false
-  }
+  spec call = Call.start(device, direction, buffer, part)
+  spec bytes = access(before, call).bytes
+
+  require has_started(before, now, device, direction, buffer, part)
 
   claim has_followed(before, now, call)
+  claim now.transfers(buffer).last() is some(started)
+    and started.direction == direction
+    and started.span == bytes
 
-  done = effect(before, now, call)
-  checked = access(before, call)
-  shadow.lines_are_kept(now.lines())
-  prove done.action == start_of(direction) and checked.action == start_of(direction)
-  prove done.bytes == span_of(before, buffer)
-    and done.bytes.part(done.bytes.start + offset, size) == checked.bytes
-  prove now.has_applied(before, done.action, done.bytes)
-    and now.has_found(before, checked.action, checked.bytes)
+  Part { offset, size } = part_or_all(part, buffer)
+  whole = span_of(before, buffer)
+  prove whole.part(whole.start + offset, size) == bytes
+  prove now.has_applied(before, start_of(direction), bytes)
+    and now.has_found(before, start_of(direction), bytes)
 }
 
-proof fn finish_is_followed(before: Checker, now: Checker, device: Text, buffer: Buffer) {
-  require now.has_finished(before, device, buffer)
-  claim has_followed(before, now, :finish(device, buffer))
+spec fn has_finished(before: Checker, now: Checker, call: Call) -> Bool {
+  ending(before, call) is some(Ending { buffer, transfer, moved })
+    and now.has_finished(before, buffer, transfer, moved)
 }
 
-// Lets a device start to write a buffer, and makes any calls but that device's `finish` of it,
-// mistakes included. Returns whether one more call, if it touches the buffer, is reported or
-// refused.
+proof fn finish_is_followed(before: Checker, now: Checker, call: Call) {
+  require has_finished(before, now, call)
+  claim has_followed(before, now, call)
+}
+
+// A transfer that ends was running, and moved some of its first bytes.
+pub proof fn ending_was_running(before: Checker, call: Call) {
+  claim if ending(before, call) is some(Ending { buffer, transfer, moved }) {
+    before.transfers(buffer).has(transfer) and moved.is_within(transfer.span)
+  }
+}
+
+// Lets a device start to write a buffer or a part, and makes any calls, mistakes included. Returns
+// whether one more call, if it touches those bytes, is reported or refused, unless a call finished
+// that very write.
 pub fn touch_while_written(
   take checker: Checker,
   writer: Str,
   is_update: Bool,
   buffer: Buffer,
+  part: Part?,
   calls: [Call],
   touch: Call,
 ) -> ProofOnly<Bool> {
   claim result
 
-  if not make(edit checker, :start(writer, if is_update { :update } else { :write }, buffer)) {
-    return proof_only(true)
-  }
+  spec fresh = checker
+  direction: Direction = if is_update { :update } else { :write }
+  start = Call.start(writer, direction, buffer, part)
+  if not make(edit checker, start) { return proof_only(true) }
+  proof start_is_followed(fresh, checker, writer, direction, buffer, part)
 
+  spec write = checker.transfers(buffer)[checker.transfers(buffer).size - 1]
+  spec var has_ended = false
   for call in calls {
-    invariant is_writing(checker, writer, buffer)
+    invariant has_ended or checker.transfers(buffer).has(write)
 
-    if call is :finish(device, finished) and device == writer and finished == buffer { continue }
-    keep_writing(edit checker, call, writer, buffer)
+    spec has_ended = has_ended or ends(checker, call, buffer, write)
+    keep_writing(edit checker, call, buffer, proof_only(write))
   }
 
-  touch_buffer(edit checker, touch, buffer)
+  spec touched = touches(checker, touch, buffer, access(fresh, start).bytes)
+  was_made = touch_bytes(edit checker, touch, buffer, proof_only(write))
+  proof_only(
+    has_ended or not (was_made and touched) or checker.has_reported(:touched_while_written)
+  )
 }
 
-spec fn touches(call: Call, buffer: Buffer) -> Bool {
+spec fn ends(checker: Checker, call: Call, buffer: Buffer, write: Transfer) -> Bool {
+  ending(checker, call) is some(ended) and ended.buffer == buffer and ended.transfer == write
+}
+
+spec fn touches(checker: Checker, call: Call, buffer: Buffer, written: Span) -> Bool {
   match call {
-    :load(bytes) | :store(bytes) =>
-      max(bytes.start, buffer.address) < min(bytes.end, buffer.address + buffer.size)
-    :start(_, _, other) | :remove_buffer(other) => other == buffer
-    :start_read_part(_, other, _, size) => other == buffer and size > 0
-    :add_buffer(_, _, _) | :flush(_) | :invalidate(_) | :finish(_, _) | :take_reports => false
+    :load(_) | :store(_) | :start(_, _, _, _) => access(checker, call).bytes.overlaps(written)
+    :remove_buffer(other) => other == buffer and written.size() > 0
+    :add_buffer(_, _, _) | :flush(_) | :invalidate(_) | :finish(_, _, _) | :take_reports => false
   }
 }
 
-spec fn is_writing(checker: Checker, device: Str, buffer: Buffer) -> Bool {
-  any transfer in checker.transfers(buffer) {
-    transfer.device == device and transfer.direction.writes
+fn keep_writing(edit checker: Checker, call: Call, _buffer: Buffer, _write: ProofOnly<Transfer>) {
+  claim if (old checker).transfers(_buffer).has(_write)
+      and not ends(old checker, call, _buffer, _write) {
+    checker.transfers(_buffer).has(_write)
   }
-}
-
-fn keep_writing(edit checker: Checker, call: Call, _writer: Str, _buffer: Buffer) {
-  proved require is_writing(checker, _writer, _buffer)
-  proved require not (call is :finish(device, buffer) and device == _writer and buffer == _buffer)
-  claim is_writing(checker, _writer, _buffer)
 
   was_made = make(edit checker, call)
-  proof if was_made and call is :finish(device, buffer) {
-    finish_leaves_others(old checker, checker, device, buffer, _writer, _buffer)
+  proof if was_made and call is :finish(_, _, _) {
+    finish_leaves_others(old checker, checker, call, _buffer, _write)
   } else {
     prove (old checker).transfers(_buffer).is_prefix_of(checker.transfers(_buffer)) by {
       cases call
@@ -265,53 +298,27 @@ fn keep_writing(edit checker: Checker, call: Call, _writer: Str, _buffer: Buffer
 proof fn finish_leaves_others(
   before: Checker,
   now: Checker,
-  device: Str,
-  finished: Buffer,
-  writer: Str,
+  call: Call,
   buffer: Buffer,
+  write: Transfer,
 ) {
-  require now.has_finished(before, device, finished), device != writer or finished != buffer
-  claim if is_writing(before, writer, buffer) { is_writing(now, writer, buffer) }
+  require has_finished(before, now, call)
+  claim if before.transfers(buffer).has(write) and not ends(before, call, buffer, write) {
+    now.transfers(buffer).has(write)
+  }
 }
 
-fn touch_buffer(edit checker: Checker, call: Call, _buffer: Buffer) -> ProofOnly<Bool> {
-  proved require checker.entry(_buffer) is some(entry) and entry.is_lent(:writing)
-  claim result
-
-  proof bufcheck.touches_are_found(checker, _buffer)
-  was_made = make(edit checker, call)
-  proof if was_made and touches(call, _buffer) {
-    match call {
-      :start(device, direction, buffer) =>
-        start_is_reported(old checker, checker, device, direction, buffer, 0, buffer.size)
-      :start_read_part(device, buffer, offset, size) =>
-        start_is_reported(old checker, checker, device, :read, buffer, offset, size)
-      else => {}
-    }
+fn touch_bytes(
+  edit checker: Checker,
+  call: Call,
+  _buffer: Buffer,
+  _write: ProofOnly<Transfer>,
+) -> Bool {
+  spec is_running = (old checker).transfers(_buffer).has(_write) and _write.direction.writes
+  claim if result and is_running and touches(old checker, call, _buffer, _write.span) {
+    checker.has_reported(:touched_while_written)
   }
 
-  proof_only(
-    not (was_made and touches(call, _buffer)) or checker.has_reported(:touched_while_written)
-  )
-}
-
-proof fn start_is_reported(
-  before: Checker,
-  now: Checker,
-  device: Str,
-  direction: Direction,
-  buffer: Buffer,
-  offset: Int,
-  size: Int,
-) {
-  require before.can_start(buffer, offset, size),
-    now.has_started(before, device, direction, buffer, offset, size)
-  require before.entry(buffer) is some(entry) and entry.is_lent(:writing), size > 0
-  claim now.has_reported(:touched_while_written)
-
-  whole = span_of(before, buffer)
-  moved = whole.part(whole.start + offset, size) else nothing
-  bufcheck.touches_are_found(before, buffer)
-  prove now.has_found(before, start_of(direction), moved)
-  prove before.lines().finds(:touched_while_written, start_of(direction), moved)
+  proof if is_running { bufcheck.touches_are_found(checker, _buffer, _write) }
+  if call is :remove_buffer(_) { make(edit checker, call) } else { follow(edit checker, call) }
 }

@@ -1,5 +1,6 @@
 // A correct handover gets no error, whatever the buffer's past and whatever its neighbors are doing
-// meanwhile. This file follows one buffer's bytes in one line, and is only here for its proof.
+// meanwhile. This file follows one buffer's bytes in one line, and is only here for its proof. A
+// part is followed in the same way, but its line may lose its masks.
 import ./line { Action, Line, Mask }
 import ./proved { has_error, without_masks }
 
@@ -50,6 +51,8 @@ pub data Neighbors {
   being_written: Mask,
   // A device has finished writing one, and the line hasn't been invalidated since.
   has_received: Bool,
+  // The line has been without masks since an unflushed store, which so counts for all of its bytes.
+  is_blurred: Bool = false,
 }
 
 // These are the only times that a handover waits for a neighbor. Going ahead could lose bytes.
@@ -61,11 +64,16 @@ pub inline fn Neighbors.hold_up(self, action: Action) -> Bool {
   }
 }
 
+// The limits of a line with no masks, which hold for every part in it.
+inline fn Neighbors.is_past_limits(self, action: Action) -> Bool {
+  @is_blurred and action is :start_read | :invalidate
+}
+
 // `bytes` are those of the action's bytes that aren't the buffer's.
 inline fn Neighbors.after(self, action: Action, bytes: Mask) -> Neighbors {
   match action {
     :store if bytes != 0 => Neighbors { ..self, has_unflushed_stores: true }
-    :flush => Neighbors { ..self, has_unflushed_stores: false }
+    :flush => Neighbors { ..self, has_unflushed_stores: false, is_blurred: false }
     :invalidate => Neighbors { ..self, has_unflushed_stores: false, has_received: false }
     :start_write | :start_update => Neighbors { ..self, being_written: @being_written | bytes }
     :end_write if bytes != 0 => Neighbors {
@@ -73,12 +81,23 @@ inline fn Neighbors.after(self, action: Action, bytes: Mask) -> Neighbors {
       being_written: @being_written & ~bytes,
       has_received: true,
     }
+    :mark_written if bytes != 0 => Neighbors { ..self, has_received: true }
+    :release_write => Neighbors { ..self, being_written: @being_written & ~bytes }
     else => self
   }
 }
 
-// An action on some of the buffer's bytes, or on some of the line's other bytes.
-pub type Move = own(Action, Mask) | neighbor(Action, Mask)
+inline fn Neighbors.after_losing_masks(self, line: Line) -> Neighbors {
+  if line.unflushed() == 0 {
+    self
+  } else {
+    Neighbors { ..self, has_unflushed_stores: true, is_blurred: true }
+  }
+}
+
+// An action on some of the buffer's bytes, or on some of the line's other bytes. `lose_masks` has
+// all of the line's bytes, and only happens while no transfer or finished write splits it.
+pub type Move = own(Action, Mask) | neighbor(Action, Mask) | lose_masks(Mask)
 
 data Progress {
   phase: Phase,
@@ -113,12 +132,15 @@ inline fn Progress.after_neighbor(self, action: Action) -> Progress {
 // What a phase means for the checker's line.
 inline fn describes(line: Line, buffer: Mask, progress: Progress, neighbors: Neighbors) -> Bool {
   Progress { phase, refilled, is_cleaned } = progress
+  is_flushed = line.unflushed() & buffer == 0 or neighbors.is_blurred
   (phase is :refilling or refilled == 0)
     and line.discarded & refilled == 0
-    and (not is_cleaned or line.unflushed() & buffer == 0)
-    and (phase is :unknown | :refilling | :filled or line.unflushed() & buffer == 0)
-    and (phase is :unknown | :blank | :received or line.stale & buffer == 0)
-    and (phase is :unknown | :blank | :emptied | :refilling or line.discarded & buffer == 0)
+    and (not is_cleaned or is_flushed)
+    and (phase is :unknown | :refilling | :filled or is_flushed)
+    and (neighbors.has_unflushed_stores or not neighbors.is_blurred)
+    and (phase is :unknown | :blank | :being_written | :received or line.stale & buffer == 0)
+    and (phase is :unknown | :blank | :emptied | :refilling | :being_written
+      or line.discarded & buffer == 0)
     and (phase is :being_read or line.reading & buffer == 0)
     and (phase is :being_written or line.writing & buffer == 0)
     and (neighbors.has_unflushed_stores or line.unflushed() & ~buffer == 0)
@@ -152,7 +174,7 @@ pub fn go_by_the_book(past: Line, buffer: Mask, is_shared: Bool, moves: [Move]) 
       :own(action, asked) => {
         bytes = asked & buffer
         next = progress.after(action, bytes, buffer) else continue
-        if neighbors.hold_up(action) { continue }
+        if neighbors.hold_up(action) or neighbors.is_past_limits(action) { continue }
         proof own_move_is_fine(line, buffer, progress, neighbors, action, bytes, next)
         if has_error(line, action, bytes) { return false }
         proof if not is_shared { stays_within(line, buffer, action, bytes) }
@@ -164,11 +186,16 @@ pub fn go_by_the_book(past: Line, buffer: Mask, is_shared: Bool, moves: [Move]) 
           line = without_masks(line, buffer)
         }
       }
-      :neighbor(action, asked) => if is_shared {
+      :neighbor(action, asked) => if is_shared and not neighbors.is_past_limits(action) {
         proof neighbors_move_is_fine(line, buffer, progress, neighbors, action, asked & ~buffer)
         line = line.after(action, asked & ~buffer)
         neighbors = neighbors.after(action, asked & ~buffer)
         progress = progress.after_neighbor(action)
+      }
+      :lose_masks(whole) => if is_shared and is_unsplit(line, buffer, whole) {
+        proof shared_masks_can_go(line, buffer, progress, neighbors, whole)
+        neighbors = neighbors.after_losing_masks(line)
+        line = without_masks(line, whole)
       }
     }
   }
@@ -179,6 +206,14 @@ pub fn go_by_the_book(past: Line, buffer: Mask, is_shared: Bool, moves: [Move]) 
 inline fn is_within(line: Line, buffer: Mask) -> Bool {
   used = line.unflushed() | line.stale | line.discarded_or_maybe() | line.reading | line.writing
   used & ~buffer == 0
+}
+
+inline fn is_unsplit(line: Line, buffer: Mask, whole: Mask) -> Bool {
+  buffer & ~whole == 0
+    and is_within(line, whole)
+    and (line.reading == 0 or line.reading == whole)
+    and (line.writing == 0 or line.writing == whole)
+    and (line.stale == 0 or line.stale == whole)
 }
 
 proof fn own_move_is_fine(
@@ -192,6 +227,7 @@ proof fn own_move_is_fine(
 ) {
   require describes(line, buffer, progress, neighbors), bytes & ~buffer == 0
   require progress.after(action, bytes, buffer) == next, not neighbors.hold_up(action)
+  require not neighbors.is_past_limits(action)
   claim not has_error(line, action, bytes) by { cases action }
   claim describes(line.after(action, bytes), buffer, next, neighbors.after(action, 0)) by {
     cases action
@@ -237,6 +273,7 @@ proof fn neighbors_move_is_fine(
   bytes: Mask,
 ) {
   require describes(line, buffer, progress, neighbors), bytes & buffer == 0
+  require not neighbors.is_past_limits(action)
   claim describes(
     line.after(action, bytes),
     buffer,
@@ -249,4 +286,15 @@ proof fn masks_can_go(line: Line, buffer: Mask, progress: Progress, neighbors: N
   require describes(line, buffer, progress, neighbors), is_within(line, buffer)
   claim describes(without_masks(line, buffer), buffer, progress, neighbors)
   claim is_within(without_masks(line, buffer), buffer)
+}
+
+proof fn shared_masks_can_go(
+  line: Line,
+  buffer: Mask,
+  progress: Progress,
+  neighbors: Neighbors,
+  whole: Mask,
+) {
+  require describes(line, buffer, progress, neighbors), is_unsplit(line, buffer, whole)
+  claim describes(without_masks(line, whole), buffer, progress, neighbors.after_losing_masks(line))
 }

@@ -47,3 +47,12 @@ test "neighbors that are only being read hold nothing up" {
 
   expect not neighbors.hold_up(each(Action.all))
 }
+
+test "a flush takes a line that lost its masks back within the limits" {
+  clean = Neighbors { has_unflushed_stores: false, being_written: 0, has_received: false }
+  expect clean.after_losing_masks(Line {}) == clean
+  blurred = clean.after_losing_masks(Line { dirty: 0x0f })
+  expect blurred.is_past_limits(:start_read)
+    and not blurred.is_past_limits(each(Action.store, :flush))
+  expect blurred.after(:flush, 0) == clean
+}

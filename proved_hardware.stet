@@ -14,14 +14,15 @@ pub type Event =
   | invalidate(Mask)
   | start_read(Mask)
   | end_read(Mask)
-  | start_write(Mask, Values)
-  | start_update(Mask, Values)
-  | end_write(Mask)
+  | start_write(Mask)
+  | start_update(Mask)
+  // A device has written the first bytes, with these last values, and no longer has the second.
+  | end_write(Mask, Values, Mask)
   // What can happen at any moment, without the checker being told.
   | fetch
   | evict
   | device_reads
-  | device_writes(Values)
+  | device_writes(Mask, Values)
   // The checker packs the line into its few bits. The mask has all of the line's bytes.
   | lose_masks(Mask)
 
@@ -35,6 +36,8 @@ pub data Hardware {
   is_dirty: Bool = false,
   being_read: Mask = 0,
   being_written: Mask = 0,
+  // Those of them that a device has got to so far.
+  changed: Mask = 0,
 }
 
 inline fn mixed(before: Values, bytes: Mask, values: Values) -> Values {
@@ -55,7 +58,7 @@ inline fn Hardware.after_device_writes(self, bytes: Mask, values: Values) -> Har
     ..self,
     newest: mixed(@newest, bytes, values),
     memory: mixed(@memory, bytes, values),
-    being_written: @being_written | bytes,
+    changed: @changed | bytes,
   }
 }
 
@@ -76,10 +79,16 @@ pub inline fn Hardware.after(self, event: Event) -> Hardware {
     :evict => Hardware { ..@written_back(), is_cached: false }
     :start_read(bytes) => Hardware { ..self, being_read: @being_read | bytes }
     :end_read(bytes) => Hardware { ..self, being_read: @being_read & ~bytes }
-    :start_write(bytes, values) | :start_update(bytes, values) =>
-      @after_device_writes(bytes, values)
-    :device_writes(values) => @after_device_writes(@being_written, values)
-    :end_write(bytes) => Hardware { ..self, being_written: @being_written & ~bytes }
+    :start_write(bytes) | :start_update(bytes) => Hardware {
+      ..self,
+      being_written: @being_written | bytes,
+    }
+    :device_writes(bytes, values) => @after_device_writes(bytes & @being_written, values)
+    :end_write(moved, values, freed) => Hardware {
+      ..@after_device_writes(moved, values),
+      being_written: @being_written & ~freed,
+      changed: @changed & ~moved,
+    }
     :device_reads | :lose_masks(_) => self
   }
 }
@@ -87,7 +96,7 @@ pub inline fn Hardware.after(self, event: Event) -> Hardware {
 pub inline fn Hardware.reads_old_byte(self, event: Event) -> Bool {
   match event {
     :load(bytes) => (@view() ^ @newest) & bytes != 0
-    :start_update(bytes, _) => (@memory ^ @newest) & bytes != 0
+    :start_update(bytes) => (@memory ^ @newest) & bytes != 0
     :device_reads => (@memory ^ @newest) & @being_read != 0
     else => false
   }
@@ -98,10 +107,16 @@ pub inline fn is_dangerous(line: Line, event: Event) -> Bool {
     :load(bytes) => has_danger(line, :load, bytes)
     :store(bytes, _) => has_danger(line, :store, bytes)
     :start_read(bytes) => has_danger(line, :start_read, bytes)
-    :start_write(bytes, _) => has_danger(line, :start_write, bytes)
-    :start_update(bytes, _) => has_danger(line, :start_update, bytes)
+    :start_write(bytes) => has_danger(line, :start_write, bytes)
+    :start_update(bytes) => has_danger(line, :start_update, bytes)
     else => false
   }
+}
+
+// Only a write that has started can end, and it can't stop short of a byte that it has written.
+pub inline fn is_impossible(line: Line, real: Hardware, event: Event) -> Bool {
+  event is :end_write(moved, _, freed)
+    and (moved & ~line.writing) | (real.changed & freed & ~moved) != 0
 }
 
 // Returns the checker's line after the event.
@@ -113,25 +128,25 @@ pub inline fn watch(line: Line, event: Event) -> Line {
     :invalidate(bytes) => line.after(:invalidate, bytes)
     :start_read(bytes) => line.after(:start_read, bytes)
     :end_read(bytes) => line.after(:end_read, bytes)
-    :start_write(bytes, _) => line.after(:start_write, bytes)
-    :start_update(bytes, _) => line.after(:start_update, bytes)
-    // Only a write that has started can end.
-    :end_write(bytes) => line.after(:end_write, bytes & line.writing)
+    :start_write(bytes) => line.after(:start_write, bytes)
+    :start_update(bytes) => line.after(:start_update, bytes)
+    :end_write(moved, _, freed) => line.after(:mark_written, moved).after(:release_write, freed)
     :lose_masks(whole) => {
       used = line.dirty | line.stale | line.discarded_or_maybe() | line.reading | line.writing
       if used & ~whole == 0 { without_masks(line, whole) } else { line }
     }
-    :fetch | :evict | :device_reads | :device_writes(_) => line
+    :fetch | :evict | :device_reads | :device_writes(_, _) => line
   }
 }
 
 // What the checker's line means for the hardware's, as long as there has been no danger.
 pub inline fn describes(line: Line, real: Hardware) -> Bool {
-  written = line.stale | line.writing
+  written = line.stale | real.changed
   (real.view() ^ real.newest) & ~(written | line.discarded_or_maybe()) == 0
     and (real.memory ^ real.newest) & ~(line.dirty | line.discarded_or_maybe()) == 0
     and (real.memory ^ real.newest) & real.being_read == 0
-    and (line.dirty == 0 or written == 0)
+    and (line.dirty == 0 or line.stale | line.writing == 0)
+    and real.changed & ~real.being_written == 0
     and line.overtaken == 0
     and real.being_read & ~line.reading == 0
     and real.being_written & ~line.writing == 0
@@ -148,7 +163,7 @@ inline fn is_harmless(line: Line, real: Hardware, event: Event) -> Bool {
 }
 
 inline fn is_safe(line: Line, real: Hardware, event: Event) -> Bool {
-  is_dangerous(line, event) or is_harmless(line, real, event)
+  is_impossible(line, real, event) or is_dangerous(line, event) or is_harmless(line, real, event)
 }
 
 pub proof fn every_event_is_safe(line: Line, real: Hardware, event: Event) {
@@ -169,20 +184,24 @@ pub proof fn every_event_is_safe(line: Line, real: Hardware, event: Event) {
       prove is_harmless(line, real, :start_read(bytes)) by bits
     }
     :end_read(bytes) => { prove is_safe(line, real, :end_read(bytes)) by bits }
-    :start_write(bytes, values) => if not is_dangerous(line, event) {
+    :start_write(bytes) => if not is_dangerous(line, event) {
       prove line.dirty == 0 and (line.reading | line.writing) & bytes == 0
-      prove is_harmless(line, real, :start_write(bytes, values)) by bits
+      prove is_harmless(line, real, :start_write(bytes)) by bits
     }
-    :start_update(bytes, values) => if not is_dangerous(line, event) {
+    :start_update(bytes) => if not is_dangerous(line, event) {
       prove line.dirty == 0
         and (line.reading | line.writing | line.discarded_or_maybe()) & bytes == 0
-      prove is_harmless(line, real, :start_update(bytes, values)) by bits
+      prove is_harmless(line, real, :start_update(bytes)) by bits
     }
-    :end_write(bytes) => { prove is_safe(line, real, :end_write(bytes)) by bits }
+    :end_write(moved, values, freed) => {
+      prove is_safe(line, real, :end_write(moved, values, freed)) by bits
+    }
     :fetch => { prove is_safe(line, real, :fetch) by bits }
     :evict => { prove is_safe(line, real, :evict) by bits }
     :device_reads => { prove is_safe(line, real, :device_reads) by bits }
-    :device_writes(values) => { prove is_safe(line, real, :device_writes(values)) by bits }
+    :device_writes(bytes, values) => {
+      prove is_safe(line, real, :device_writes(bytes, values)) by bits
+    }
     :lose_masks(whole) => rounding_is_safe(line, watch(line, :lose_masks(whole)), real)
   }
 }
@@ -206,6 +225,7 @@ pub fn run_until_danger(contents: Values, events: [Event]) -> Bool {
   for event in events {
     invariant describes(line, real)
 
+    if is_impossible(line, real, event) { continue }
     proof every_event_is_safe(line, real, event)
     if event is :flush(bytes) and not line.needs_flush(bytes) and real.is_dirty { return false }
     if is_dangerous(line, event) { break }

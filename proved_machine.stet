@@ -2,18 +2,20 @@
 // was a danger. This file runs any calls beside the real cache line of proved_hardware.stet, which
 // may be any line of memory. It's only here for its proof.
 import ./bufcheck { Checker, Problem }
-import ./line { Action, Line, Mask }
-import ./proved { has_danger, line_stays_within, without_masks }
-import ./proved_calls { Call, access, effect, follow }
-import ./proved_hardware { Event, Hardware, Values, describes, is_dangerous, watch }
+import ./line { Action, Line, Mask, line_stays_within }
+import ./monitor
+import ./proved { has_danger, without_masks }
+import ./proved_calls { Call, Ending, access, ending, follow, has_followed, next_line, span_of }
+import ./proved_hardware { Event, Hardware, Values, describes, is_dangerous, is_impossible, watch }
 import ./shadow { byte_mask }
 
 // A call comes with the values that it would write in the line.
-pub type Move = call(Call, Values) | fetch | evict | device_reads | device_writes(Values)
+pub type Move = call(Call, Values) | fetch | evict | device_reads | device_writes(Mask, Values)
 
 // Runs any moves on a new checker, up to its first danger. Returns whether every read of the line
 // at `index` got the newest bytes, and it had nothing to write back at each flush that's called
-// needless.
+// needless. Nothing is promised once the driver says that a write stopped short of a byte that the
+// device has written.
 pub fn run_until_danger(
   address: Int,
   size: Int,
@@ -27,8 +29,9 @@ pub fn run_until_danger(
   var checker = Checker.new(address, size, line_size) catch _ { return proof_only(true) }
   spec var real = Hardware { newest: contents, memory: contents }
   spec var is_fine = true
+  spec var is_truthful = true
   for move in moves {
-    invariant is_fine and describes(checker.lines().line_at(index), real)
+    invariant is_fine and (not is_truthful or describes(checker.lines().line_at(index), real))
 
     spec before = checker
     if move is :call(call, _) {
@@ -37,12 +40,22 @@ pub fn run_until_danger(
     }
 
     spec event = event_of(before, checker, move, index)
-    proof move_is_safe(before, checker, move, index, real)
-    spec is_fine = is_fine and is_harmless(checker, real, event)
+    spec is_truthful = is_truthful and not is_untrue(before, move, index, real)
+    proof if is_truthful { move_is_safe(before, checker, move, index, real) }
+    spec is_fine = is_fine and (not is_truthful or is_harmless(checker, real, event))
     spec real = after(real, event)
   }
 
   proof_only(is_fine)
+}
+
+// A finish in full is never untrue.
+spec fn is_untrue(before: Checker, move: Move, index: Int, real: Hardware) -> Bool {
+  grid = before.lines().grid()
+  move is :call(call, _)
+    and ending(before, call) is some(Ending { transfer, moved, .. })
+    and transfer.direction.writes
+    and real.changed & grid.bytes_in(transfer.span, index) & ~grid.bytes_in(moved, index) != 0
 }
 
 spec fn is_harmless(checker: Checker, real: Hardware, event: Event?) -> Bool {
@@ -60,13 +73,23 @@ spec fn event_of(before: Checker, now: Checker, move: Move, index: Int) -> Event
   match move {
     :call(call, values) => {
       grid = before.lines().grid()
-      done = effect(before, now, call)
-      event_for(done.action, grid.bytes_in(done.bytes, index), values)
+      done = access(before, call)
+      Ending { transfer, moved, .. } = ending(before, call)
+        else return event_for(done.action, grid.bytes_in(done.bytes, index), values)
+
+      // A line's marks say which bytes another transfer still holds, by the claims on Checker.
+      line = now.lines().line_at(index)
+      held = grid.bytes_in(transfer.span, index)
+      if transfer.direction.writes {
+        :end_write(grid.bytes_in(moved, index), values, held & ~line.writing)
+      } else {
+        :end_read(held & ~line.reading)
+      }
     }
     :fetch => :fetch
     :evict => :evict
     :device_reads => :device_reads
-    :device_writes(values) => :device_writes(values)
+    :device_writes(bytes, values) => :device_writes(bytes, values)
   }
 }
 
@@ -78,19 +101,16 @@ spec fn event_for(action: Action, bytes: Mask, values: Values) -> Event? {
     :flush => :flush(bytes)
     :invalidate => :invalidate(bytes)
     :start_read => :start_read(bytes)
-    :end_read => :end_read(bytes)
-    :start_write => :start_write(bytes, values)
-    :start_update => :start_update(bytes, values)
-    :end_write => :end_write(bytes)
-    :mark_written | :release_write => none
+    :start_write => :start_write(bytes)
+    :start_update => :start_update(bytes)
+    :end_read | :end_write | :mark_written | :release_write => none
   }
 }
 
 proof fn move_is_safe(before: Checker, now: Checker, move: Move, index: Int, real: Hardware) {
-  require describes(before.lines().line_at(index), real)
+  require describes(before.lines().line_at(index), real), not is_untrue(before, move, index, real)
   require if move is :call(call, _) {
-    proved_calls.has_followed(before, now, call)
-      and not now.reports().any(report => report.problem.is_danger)
+    has_followed(before, now, call) and not now.reports().any(report => report.problem.is_danger)
   } else {
     identical(now, before)
   }
@@ -98,42 +118,63 @@ proof fn move_is_safe(before: Checker, now: Checker, move: Move, index: Int, rea
   spec event = event_of(before, now, move, index)
   claim is_harmless(now, real, event) and describes(now.lines().line_at(index), after(real, event))
 
-  line = before.lines().line_at(index)
   if move is :call(call, values) {
-    grid = before.lines().grid()
-    whole = byte_mask(0, grid.line_size)
-    done = effect(before, now, call)
-    checked = access(before, call)
-    bytes = grid.bytes_in(done.bytes, index)
-    read = grid.bytes_in(checked.bytes, index)
+    next = next_line(before, now, call, index)
+    if ending(before, call) is none {
+      access_is_safe(before, now, call, values, index, real)
+    } else {
+      finish_is_safe(before, now, call, values, index, real)
+    }
 
     // Naming the line's new state first keeps the search short.
-    prove now.lines().line_at(index)
-      == now.lines().kept(index, before.lines().line_after(index, done.action, done.bytes))
-
-    shadow.line_is_within(before.lines(), index)
-    if call is :finish(_, buffer) { bufcheck.writes_are_marked(before, buffer, index) }
-
-    if bytes != 0 {
-      action_is_safe(line, real, done.action, bytes, checked.action, read, values, whole)
-      prove if done.action is :flush and now.has_reported(:needless_flush) {
-        not before.lines().line_needs_flush(index, done.bytes)
-      }
-
-      packing_is_safe(line.after(done.action, bytes), after(real, event), whole)
-    }
-
-    packing_is_safe(
-      before.lines().line_after(index, done.action, done.bytes),
-      after(real, event),
-      whole,
-    )
-
-    prove describes(now.lines().line_at(index), after(real, event)) by {
-      cases now.lines().edges_in(index) > 0
-    }
+    prove now.lines().line_at(index) == now.lines().kept(index, next)
+    packing_is_safe(next, after(real, event), byte_mask(0, before.lines().line_size))
   } else if event is some(happened) {
-    proved_hardware.every_event_is_safe(line, real, happened)
+    proved_hardware.every_event_is_safe(before.lines().line_at(index), real, happened)
+  }
+}
+
+// Whether a call is harmless, and leaves a line that describes the hardware's until it's stored.
+spec fn is_safe(
+  before: Checker,
+  now: Checker,
+  call: Call,
+  values: Values,
+  index: Int,
+  real: Hardware,
+) -> Bool {
+  event = event_of(before, now, :call(call, values), index)
+  next = next_line(before, now, call, index)
+  is_harmless(now, real, event)
+    and describes(next, after(real, event))
+    and next.is_within(byte_mask(0, before.lines().line_size))
+}
+
+proof fn access_is_safe(
+  before: Checker,
+  now: Checker,
+  call: Call,
+  values: Values,
+  index: Int,
+  real: Hardware,
+) {
+  require describes(before.lines().line_at(index), real), ending(before, call) is none
+  require has_followed(before, now, call), not now.reports().any(report => report.problem.is_danger)
+  claim is_safe(before, now, call, values, index, real)
+
+  line = before.lines().line_at(index)
+  done = access(before, call)
+  bytes = before.lines().grid().bytes_in(done.bytes, index)
+  shadow.line_is_within(before.lines(), index)
+  if bytes != 0 {
+    prove every problem: Problem {
+      not (problem.is_danger and before.lines().line_has(index, problem, done.action, done.bytes))
+    }
+
+    action_is_safe(line, real, done.action, bytes, values, byte_mask(0, before.lines().line_size))
+    prove if done.action is :flush and now.has_reported(:needless_flush) {
+      not before.lines().line_needs_flush(index, done.bytes)
+    }
   }
 }
 
@@ -142,20 +183,12 @@ proof fn action_is_safe(
   real: Hardware,
   action: Action,
   bytes: Mask,
-  checked: Action,
-  read: Mask,
   values: Values,
   whole: Mask,
 ) {
   require describes(line, real), line.is_within(whole), bytes != 0, bytes & ~whole == 0
-  require read == 0 or not has_danger(line, checked, read)
-  require match action {
-    :load | :store | :start_read | :start_write | :start_update =>
-      checked == action and read == bytes
-    :end_write => bytes & ~line.writing == 0
-    :flush | :invalidate | :end_read => true
-    :mark_written | :release_write => false
-  }
+  require not has_danger(line, action, bytes)
+  require action is not :end_read | :end_write | :mark_written | :release_write
 
   claim event_for(action, bytes, values) is some(event)
     and not real.reads_old_byte(event)
@@ -169,6 +202,68 @@ proof fn action_is_safe(
     prove watch(line, event) == line.after(action, bytes) by { cases action }
     proved_hardware.every_event_is_safe(line, real, event)
   }
+}
+
+proof fn finish_is_safe(
+  before: Checker,
+  now: Checker,
+  call: Call,
+  values: Values,
+  index: Int,
+  real: Hardware,
+) {
+  require describes(before.lines().line_at(index), real), ending(before, call) is not none
+  require not is_untrue(before, :call(call, values), index, real)
+  claim is_safe(before, now, call, values, index, real)
+
+  grid = before.lines().grid()
+  whole = byte_mask(0, grid.line_size)
+  line = before.lines().line_at(index)
+  lent = now.lines().line_at(index)
+  shadow.line_is_within(before.lines(), index)
+  proved_calls.ending_was_running(before, call)
+  if ending(before, call) is some(Ending { buffer, transfer, moved }) {
+    held = grid.bytes_in(transfer.span, index)
+    pinned = line.pinned_if(monitor.pins(grid, index, transfer, moved, span_of(before, buffer)))
+    if transfer.direction.writes {
+      bufcheck.writes_are_marked(before, buffer, transfer, index)
+      shadow.bytes_are_within(grid, moved, transfer.span)
+      write_ends_safely(
+        pinned,
+        real,
+        held,
+        grid.bytes_in(moved, index),
+        values,
+        lent.writing,
+        whole,
+      )
+    } else {
+      line_stays_within(pinned, :end_read, held & ~lent.reading, whole)
+      proved_hardware.every_event_is_safe(pinned, real, :end_read(held & ~lent.reading))
+    }
+  }
+}
+
+proof fn write_ends_safely(
+  line: Line,
+  real: Hardware,
+  held: Mask,
+  moved: Mask,
+  values: Values,
+  still_lent: Mask,
+  whole: Mask,
+) {
+  spec event = Event.end_write(moved, values, held & ~still_lent)
+
+  require describes(line, real), line.is_within(whole), held & ~whole == 0
+  require moved & ~held == 0, held & ~line.writing == 0, real.changed & held & ~moved == 0
+
+  claim describes(watch(line, event), real.after(event)) and watch(line, event).is_within(whole)
+
+  prove not is_impossible(line, real, event) by bits
+  proved_hardware.every_event_is_safe(line, real, event)
+  line_stays_within(line, :mark_written, moved, whole)
+  line_stays_within(line.after(:mark_written, moved), :release_write, held & ~still_lent, whole)
 }
 
 proof fn packing_is_safe(line: Line, real: Hardware, whole: Mask) {

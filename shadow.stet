@@ -2,9 +2,9 @@
 // share.
 part proofs/shadow
 
-import ./line { Action, Line, Loan, Mask, is_lent_after }
+import ./line { Action, Line, Loan, Mask, is_lent_after, line_stays_within }
 import ./problem { Problem }
-import ./span { Span }
+import ./span { Span, Window }
 import ./state
 
 // A mask has a bit for each byte of a line.
@@ -34,7 +34,7 @@ pub type Shadow {
   }
 
 // `edges` counts the starts and ends of buffers and running parts that fall inside the line.
-data SharedLine { line: Line, edges: Int }
+data SharedLine { line: Line, edges: Size }
 
 // Where a line is, how it was before an action, and the bytes of it that the action was done to.
 pub data Touch { span: Span, line: Line, bytes: Mask }
@@ -60,9 +60,28 @@ pub fn Shadow.new(memory: Span, line_size: Int) -> Shadow {
 
 pub fn Shadow.masked_lines(self) -> Size { @shared_lines.size }
 
-// Records that a buffer or a running part starts or ends at this address. If that's inside a line,
-// it gets masks.
-pub fn Shadow.add_edge(edit self, address: Int) {
+// Records the two ends of a buffer or a running part.
+pub fn Shadow.add_edges(edit self, span: Span) {
+  claim @has_more_edges(old self, span, 1)
+  claim every index: Int { @line_at(index) == (old self).line_at(index) }
+
+  @add_edge(span.start)
+  @add_edge(span.end)
+}
+
+// Undoes `add_edges`.
+pub fn Shadow.remove_edges(edit self, span: Span) {
+  claim @has_more_edges(old self, span, -1)
+  claim every index: Int { @line_at(index) == @kept(index, (old self).line_at(index)) }
+
+  proof lines_are_kept(self)
+  @remove_edge(span.start)
+  proof lines_are_kept(self)
+  @remove_edge(span.end)
+}
+
+// If this address is inside a line, that gets masks.
+fn Shadow.add_edge(edit self, address: Int) {
   claim @grid() == (old self).grid()
   claim every index: Int {
     @edges_in(index) == (old self).edges_in(index) + Int(@grid().splits(address, index))
@@ -83,7 +102,7 @@ pub fn Shadow.add_edge(edit self, address: Int) {
 }
 
 // Undoes `add_edge`. A line's masks go with its last edge, unless it's pinned.
-pub fn Shadow.remove_edge(edit self, address: Int) {
+fn Shadow.remove_edge(edit self, address: Int) {
   claim @grid() == (old self).grid()
   claim every index: Int {
     @edges_in(index) == (old self).edges_in(index) - Int(@grid().splits(address, index))
@@ -305,10 +324,12 @@ inline fn Shadow.step(edit self, index: Int, action: Action, bytes: Mask) -> Lin
   }
 
   if @states[index] == state.has_masks {
+    whole = @whole()
+    proof line_stays_within(@line_at(index), action, bytes, whole)
     edit entry = @shared_lines.get(index) else panic("a line that has masks is listed")
     line = replace(edit entry.line, entry.line.after(action, bytes))
-    if action is :invalidate and entry.edges <= 0 {
-      @states[index] = state.pack(entry.line, @whole())
+    if action is :invalidate and entry.edges == 0 {
+      @states[index] = state.pack(entry.line, whole)
       _ = @shared_lines.swap_remove(index)
     }
 
@@ -355,6 +376,10 @@ pub spec fn Grid.has(self, index: Int, address: Int) -> Bool {
   @start_of(index) <= address < @start_of(index) + @line_size
 }
 
+pub spec fn Grid.window(self, index: Int) -> Window {
+  Window { low: @start_of(index), high: @start_of(index) + @line_size }
+}
+
 // Whether a buffer that starts or ends at this address would have only part of this line.
 pub spec fn Grid.splits(self, address: Int, index: Int) -> Bool {
   @start_of(index) < address < @start_of(index) + @line_size
@@ -384,6 +409,18 @@ pub spec fn Shadow.has_same_edges(self, other: Shadow) -> Bool {
   @grid() == other.grid() and every index: Int { @edges_in(index) == other.edges_in(index) }
 }
 
+// Whether this is `before`, with the span's two ends added `more` times.
+pub spec fn Shadow.has_more_edges(self, before: Shadow, span: Span, more: Int) -> Bool {
+  @grid() == before.grid() and every index: Int {
+    @edges_in(index) == before.edges_in(index) + more * span.edges_in(@grid().window(index))
+  }
+}
+
+// Whether this address is between lines, or is inside one that has an edge.
+pub spec fn Shadow.can_cut(self, address: Int) -> Bool {
+  every index: Int { not @grid().splits(address, index) or @edges_in(index) > 0 }
+}
+
 // The bytes of this line that are in the span.
 pub spec fn Grid.bytes_in(self, span: Span, index: Int) -> Mask {
   opaque
@@ -406,6 +443,7 @@ pub spec fn Shadow.can_apply(self, index: Int, action: Action, span: Span) -> Bo
   action is :load | :store | :flush | :invalidate
     or @edges_in(index) > 0
     or @line_at(index).is_pinned
+    or span.size() == 0
     or not (@grid().splits(span.start, index) or @grid().splits(span.end, index))
 }
 
@@ -413,6 +451,12 @@ pub spec fn Shadow.can_apply(self, index: Int, action: Action, span: Span) -> Bo
 pub spec fn Shadow.line_after(self, index: Int, action: Action, span: Span) -> Line {
   bytes = @grid().bytes_in(span, index)
   if bytes == 0 { @line_at(index) } else { @kept(index, @line_at(index).after(action, bytes)) }
+}
+
+// The same, before the line is stored.
+pub spec fn Shadow.line_by_rules(self, index: Int, action: Action, span: Span) -> Line {
+  bytes = @grid().bytes_in(span, index)
+  if bytes == 0 { @line_at(index) } else { @line_at(index).after(action, bytes) }
 }
 
 pub spec fn Shadow.follows_rules(

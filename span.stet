@@ -16,11 +16,60 @@ pub inline fn Span.part(self, address: Int, size: Int) -> Span? {
   Span { start: address, end: address + size }
 }
 
+// Returns the runs of this span's bytes that are in none of the others, in order. Each of those has
+// to overlap it.
+internal fn Span.without(self, take others: List<Span>) -> List<Span> {
+  proved require every other in others { other.overlaps(self) }
+  claim every address: Int {
+    result.any(gap => gap.has(address))
+      == (@has(address) and not (old others).any(other => other.has(address)))
+  }
+
+  // A gap only starts and ends where one of the spans does.
+  claim every gap in result {
+    gap.is_within(self)
+      and (gap.start == @start or any other in old others { gap.start == other.end })
+      and (gap.end == @end or any other in old others { gap.end == other.start })
+  }
+
+  others.sort_by_int(other => other.start)
+  var gaps = List<Span>(), at = @start
+  for index, other in others {
+    invariant at >= @start and (at == @start or any done in others { at == done.end })
+    invariant every done in others[..index] { done.end <= at }
+    invariant every address: Int {
+      gaps.any(gap => gap.has(address))
+        == (@has(address) and address < at and not others.any(each => each.has(address)))
+    }
+
+    invariant every gap in gaps {
+      gap.is_within(self)
+        and (gap.start == @start or any each in others { gap.start == each.end })
+        and any each in others { gap.end == each.start }
+    }
+
+    if at < other.start { gaps.push(Span { start: at, end: other.start }) }
+    at = max(at, other.end)
+  }
+
+  if at < @end { gaps.push(Span { start: at, end: @end }) }
+  gaps
+}
+
 pub spec fn Span.has(self, address: Int) -> Bool { @start <= address < @end }
+
+internal spec fn Span.is_within(self, other: Span) -> Bool {
+  other.start <= @start and @end <= other.end
+}
 
 pub fn Span.overlaps(self, other: Span) -> Bool { max(@start, other.start) < min(@end, other.end) }
 
-// How many of its two ends are strictly between these addresses.
-pub spec fn Span.edges_between(self, low: Int, high: Int) -> Int {
-  Int(low < @start < high) + Int(low < @end < high)
+// The addresses that are strictly between two others, as those inside a line are.
+internal spec data Window { low: Int, high: Int }
+
+internal spec fn Window.splits(self, address: Int) -> Bool { @low < address < @high }
+
+// How many of its two ends are in the window.
+internal spec fn Span.edges_in(self, window: Window) -> Int {
+  Int(window.splits(@start)) + Int(window.splits(@end))
 }

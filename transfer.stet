@@ -20,11 +20,20 @@ pub table start_of(direction: Direction) -> Action {
   :update => :start_update
 }
 
+pub table release_of(direction: Direction) -> Action {
+  :read             => :end_read
+  :write or :update => :release_write
+}
+
 // A transfer holds the bytes of its span. An older one has a lower number.
 pub data Transfer { device: Text, direction: Direction, span: Span, number: Int }
 
 pub spec fn Transfer.holds(self, loan: Loan, address: Int) -> Bool {
   loan_for(@direction) == loan and @span.has(address)
+}
+
+pub spec fn Transfer.holds_any(self, loan: Loan, bytes: Span) -> Bool {
+  loan_for(@direction) == loan and @span.overlaps(bytes)
 }
 
 pub inline fn older(a: read Transfer?, b: read Transfer?) -> read Transfer? {
@@ -35,17 +44,39 @@ pub inline fn older(a: read Transfer?, b: read Transfer?) -> read Transfer? {
 
 // Transfers, oldest first.
 pub type Queue { transfers: Deque<Transfer> = Deque() }
+  claim is_oldest_first(@transfers.items())
 
-pub fn Queue.new() -> Queue { Queue {} }
+pub fn Queue.new() -> Queue {
+  claim every transfer: Transfer { not result.has(transfer) }
 
-pub inline fn Queue.is_empty(self) -> Bool { @transfers.is_empty() }
+  Queue {}
+}
 
-pub inline fn Queue.push(edit self, take transfer: Transfer) { @transfers.push_back(transfer) }
+pub inline fn Queue.is_empty(self) -> Bool {
+  claim result == every transfer: Transfer { not @has(transfer) }
+
+  @transfers.is_empty()
+}
+
+pub inline fn Queue.push(edit self, take transfer: Transfer) {
+  proved require every other: Transfer { not @has(other) or other.number < transfer.number }
+  claim every other: Transfer {
+    @has(other) == (other == old transfer or (old self).has(other))
+  }
+
+  @transfers.push_back(transfer)
+}
 
 // Removes the transfer that has this number, which has to be there.
 pub inline fn Queue.remove(edit self, number: Int) -> Transfer {
+  claim (old self).has(result) and result.number == number
+  claim every other: Transfer { @has(other) == (other != result and (old self).has(other)) }
+
   for index in 0..@transfers.size {
-    if @transfers[index].number == number { return @transfers.remove(index) }
+    if @transfers[index].number == number {
+      proof removal_keeps_order(@transfers.items(), index)
+      return @transfers.remove(index)
+    }
   }
 
   panic("that transfer is running")
@@ -53,6 +84,10 @@ pub inline fn Queue.remove(edit self, number: Int) -> Transfer {
 
 pub inline fn Queue.oldest_of(self, device: Str) -> read Transfer? {
   from self
+  claim if result is some(oldest) { @has(oldest) and oldest.device == device }
+  claim every other: Transfer {
+    if @has(other) and other.device == device { is_as_old(result, other) }
+  }
 
   for transfer in @transfers {
     if transfer.device == device { return transfer }
@@ -62,9 +97,35 @@ pub inline fn Queue.oldest_of(self, device: Str) -> read Transfer? {
 }
 
 pub inline fn Queue.oldest_with(self, loan: Loan) -> read Transfer? {
+  claim if result is some(oldest) { @has(oldest) and loan_for(oldest.direction) == loan }
+  claim every other: Transfer {
+    if @has(other) and loan_for(other.direction) == loan { is_as_old(result, other) }
+  }
+
   for transfer in @transfers {
     if loan_for(transfer.direction) == loan { return transfer }
   }
 
   none
+}
+
+pub spec fn Queue.has(self, transfer: Transfer) -> Bool { @transfers.items().has(transfer) }
+
+// Whether a transfer was found, and is no younger than the other.
+pub spec fn is_as_old(found: Transfer?, other: Transfer) -> Bool {
+  found is some(transfer) and transfer.number <= other.number
+}
+
+pub spec fn is_oldest_first(transfers: [Transfer]) -> Bool {
+  every later in 0..transfers.size {
+    every earlier in 0..later { transfers[earlier].number < transfers[later].number }
+  }
+}
+
+pub proof fn removal_keeps_order(transfers: [Transfer], index: Int) {
+  require is_oldest_first(transfers), 0 <= index < transfers.size
+  claim is_oldest_first(transfers.without(index))
+  claim every other: Transfer {
+    transfers.without(index).has(other) == (other != transfers[index] and transfers.has(other))
+  }
 }
