@@ -300,7 +300,6 @@ fn Checker.start(
   // This comes last, so that a report names a device that had the bytes first.
   @buffers.start_transfer(buffer, device, direction, bytes)
   proof {
-    prove counts_edges(edged, @buffers)
     start_keeps_loans(old self, edged, @monitor.shadow, @buffers, buffer, device, direction, bytes)
     start_is_complete(old self, self, device, direction, buffer, offset, size, bytes)
   }

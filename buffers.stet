@@ -258,7 +258,6 @@ pub proof fn edges_have_buffers(buffers: Buffers, window: Window) {
         == any address: Int { window.splits(address) and entry.has_edge_at(address) }
   } by {
     transfers.edges_have_parts(entry.transfers, window)
-    prove entry.has_edge_at(entry.span.start) and entry.has_edge_at(entry.span.end)
   }
 }
 

@@ -98,9 +98,6 @@ pub inline fn Monitor.release(edit self, ended: Transfer, moved: Span, others: T
   }
 
   if direction.writes { @end(:mark_written, moved) }
-  prove every index: Int {
-    @shadow.line_at(index) == line_once_written(old @shadow, index, ended, moved, others.whole)
-  }
 
   proof nothing_is_released(old @shadow, @shadow, ended, moved, others.whole)
   gaps = others.gaps(loan_for(direction), span)
@@ -108,7 +105,6 @@ pub inline fn Monitor.release(edit self, ended: Transfer, moved: Span, others: T
     invariant @step == old @step
       and @reports == old @reports
       and @shadow.has_same_edges(old @shadow)
-    invariant is_released(@shadow, old @shadow, ended, moved, others.whole)
     invariant every loan: Loan {
       every address: Int {
         @shadow.is_lent(loan, address)
@@ -118,6 +114,8 @@ pub inline fn Monitor.release(edit self, ended: Transfer, moved: Span, others: T
     }
 
     spec before = @shadow
+
+    // A gap ends where a transfer does, so a line that has only some of it has masks.
     prove gap.size() == 0 or (before.can_cut(gap.start) and before.can_cut(gap.end))
     @end(release_of(direction), gap)
     proof gap_is_released(old @shadow, before, @shadow, ended, moved, others.whole, gap)

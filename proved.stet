@@ -30,6 +30,7 @@ pub fn forget_to_flush(start: Line, whole: Mask, stored: Mask, steps: [Step], re
   if has_error(start, :store, stored) { return true }
   var line = start.after(:store, stored), has_forgotten = false
   for step in steps {
+    // The stored bytes are still dirty, or known to be discarded.
     invariant remembers(line, stored & whole, has_forgotten)
 
     match step {

@@ -224,11 +224,9 @@ proof fn finish_is_followed(before: Checker, now: Checker, call: Call) {
   claim has_followed(before, now, call)
 }
 
-// A transfer that ends was running, and moved some of its first bytes.
-pub proof fn ending_was_running(before: Checker, call: Call) {
-  claim if ending(before, call) is some(Ending { buffer, transfer, moved }) {
-    before.transfers(buffer).has(transfer) and moved.is_within(transfer.span)
-  }
+pub proof fn line_is_followed(before: Checker, now: Checker, call: Call, index: Int) {
+  require has_followed(before, now, call)
+  claim now.lines().line_at(index) == now.lines().kept(index, next_line(before, now, call, index))
 }
 
 // Lets a device start to write a buffer or a part, and makes any calls, mistakes included. Returns

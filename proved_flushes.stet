@@ -87,7 +87,6 @@ pub fn clean_and_write(
   if not follow(edit checker, write) { return proof_only(true) }
   proof {
     nothing_is_left(start, cleaned, if is_flush { :flush } else { :invalidate }, bytes)
-    prove access(cleaned, write).bytes == bytes
     prove checker.has_found(cleaned, :start_write, bytes)
   }
 
@@ -180,7 +179,6 @@ proof fn store_is_owed(before: Checker, now: Checker, debt: Debt) {
   shadow.spans_meet(grid, debt.stored, debt.bytes, debt.index, first)
   bufcheck.only_writes_are_marked(before, debt.bytes, debt.index)
   store_makes_debt(line, stored, own, byte_mask(0, grid.line_size), debt.direction)
-  prove next_line(before, now, :store(debt.stored), debt.index) == line.after(:store, stored)
   storing_keeps_debt(before, now, :store(debt.stored), debt)
 }
 
@@ -235,7 +233,6 @@ proof fn finish_keeps_debt(before: Checker, now: Checker, call: Call, debt: Debt
   whole = byte_mask(0, grid.line_size)
   own = grid.bytes_in(debt.bytes, index)
   owed = grid.bytes_in(debt.stored, index) & own
-  proved_calls.ending_was_running(before, call)
   if ending(before, call) is some(Ending { buffer, transfer, moved }) {
     held = grid.bytes_in(transfer.span, index)
     lent = now.lines().line_at(index)

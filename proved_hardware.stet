@@ -223,6 +223,7 @@ pub fn run_until_danger(contents: Values, events: [Event]) -> Bool {
 
   var line = Line {}, real = Hardware { newest: contents, memory: contents }
   for event in events {
+    // Every old byte in the cache or in memory is one that the line has marked.
     invariant describes(line, real)
 
     if is_impossible(line, real, event) { continue }

@@ -127,7 +127,7 @@ proof fn move_is_safe(before: Checker, now: Checker, move: Move, index: Int, rea
     }
 
     // Naming the line's new state first keeps the search short.
-    prove now.lines().line_at(index) == now.lines().kept(index, next)
+    proved_calls.line_is_followed(before, now, call, index)
     packing_is_safe(next, after(real, event), byte_mask(0, before.lines().line_size))
   } else if event is some(happened) {
     proved_hardware.every_event_is_safe(before.lines().line_at(index), real, happened)
@@ -198,8 +198,8 @@ proof fn action_is_safe(
 
   line_stays_within(line, action, bytes, whole)
   if event_for(action, bytes, values) is some(event) {
-    prove not is_dangerous(line, event) by { cases action }
-    prove watch(line, event) == line.after(action, bytes) by { cases action }
+    prove not is_dangerous(line, event)
+    prove watch(line, event) == line.after(action, bytes)
     proved_hardware.every_event_is_safe(line, real, event)
   }
 }
@@ -221,7 +221,6 @@ proof fn finish_is_safe(
   line = before.lines().line_at(index)
   lent = now.lines().line_at(index)
   shadow.line_is_within(before.lines(), index)
-  proved_calls.ending_was_running(before, call)
   if ending(before, call) is some(Ending { buffer, transfer, moved }) {
     held = grid.bytes_in(transfer.span, index)
     pinned = line.pinned_if(monitor.pins(grid, index, transfer, moved, span_of(before, buffer)))
@@ -262,8 +261,6 @@ proof fn write_ends_safely(
 
   prove not is_impossible(line, real, event) by bits
   proved_hardware.every_event_is_safe(line, real, event)
-  line_stays_within(line, :mark_written, moved, whole)
-  line_stays_within(line.after(:mark_written, moved), :release_write, held & ~still_lent, whole)
 }
 
 proof fn packing_is_safe(line: Line, real: Hardware, whole: Mask) {

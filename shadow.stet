@@ -76,7 +76,6 @@ pub fn Shadow.remove_edges(edit self, span: Span) {
 
   proof lines_are_kept(self)
   @remove_edge(span.start)
-  proof lines_are_kept(self)
   @remove_edge(span.end)
 }
 

@@ -42,12 +42,6 @@ internal fn Span.without(self, take others: List<Span>) -> List<Span> {
         == (@has(address) and address < at and not others.any(each => each.has(address)))
     }
 
-    invariant every gap in gaps {
-      gap.is_within(self)
-        and (gap.start == @start or any each in others { gap.start == each.end })
-        and any each in others { gap.end == each.start }
-    }
-
     if at < other.start { gaps.push(Span { start: at, end: other.start }) }
     at = max(at, other.end)
   }

@@ -45,17 +45,7 @@ pub fn SpanSet.search(self, latest_start: Int, earliest_end: Int) -> List<Span> 
   }
 
   var found = List<Span>()
-  for index, band in @bands {
-    invariant every span: Span {
-      found.has(span)
-        == (band_of(span.size()) < index
-          and @has(span)
-          and span.start <= latest_start
-          and span.end >= earliest_end)
-    }
-
-    band.search(latest_start, earliest_end, edit found)
-  }
+  for band in @bands { band.search(latest_start, earliest_end, edit found) }
 
   found
 }

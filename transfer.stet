@@ -73,10 +73,7 @@ pub inline fn Queue.remove(edit self, number: Int) -> Transfer {
   claim every other: Transfer { @has(other) == (other != result and (old self).has(other)) }
 
   for index in 0..@transfers.size {
-    if @transfers[index].number == number {
-      proof removal_keeps_order(@transfers.items(), index)
-      return @transfers.remove(index)
-    }
+    if @transfers[index].number == number { return @transfers.remove(index) }
   }
 
   panic("that transfer is running")

@@ -37,7 +37,6 @@ pub fn Transfers.new(whole: Span) -> Transfers {
 pub inline fn Transfers.is_empty(self) -> Bool {
   claim result == @all.is_empty()
 
-  prove @all.is_empty() or @has(@all[0])
   @wholes.is_empty() and not (@parts is some(parts) and not parts.is_empty())
 }
 
@@ -199,10 +198,4 @@ pub proof fn edges_have_parts(transfers: Transfers, window: Window) {
   claim transfers.edges_in(window) >= 0
   claim (transfers.edges_in(window) > 0)
     == any address: Int { window.splits(address) and transfers.has_end_at(address) }
-
-  prove every transfer in transfers.all {
-    if part_edges(transfers.whole, transfer.span, window) > 0 {
-      transfers.has_end_at(transfer.span.start) and transfers.has_end_at(transfer.span.end)
-    }
-  }
 }

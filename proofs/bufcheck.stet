@@ -86,10 +86,6 @@ proof fn loans_need_edges(buffers: Buffers, window: span.Window) {
         not (window.splits(transfer.span.start)) and not (window.splits(transfer.span.end))
       }
     }
-  } by {
-    if buffers.entry(id) is some(entry) and entry.transfers.has(transfer) {
-      transfer_has_edges(buffers, id, transfer)
-    }
   }
 }
 
@@ -148,9 +144,6 @@ proof fn start_keeps_loans(
   if before.buffers.entry(buffer.key()) is some(was)
       and buffers.entry(buffer.key()) is some(entry) {
     started = entry.transfers.all[was.transfers.all.size]
-    prove every other: Transfer {
-      entry.transfers.has(other) == (other == started or was.transfers.has(other))
-    }
 
     transfer_has_edges(buffers, buffer.key(), started)
     loans_follow(before.buffers, buffers, buffer, started)
@@ -159,7 +152,6 @@ proof fn start_keeps_loans(
   edges_can_cut(edged, buffers)
   shadow.same_loans(edged, lines)
   shadow.loans_after(edged, now, action, bytes)
-  shadow.lines_are_kept(edged)
 }
 
 // Proving `has_started` a part at a time keeps the search short.

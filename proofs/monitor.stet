@@ -31,9 +31,6 @@ proof fn nothing_is_released(
 
 proof fn only_loans_are_released(line: Line, direction: Direction, bytes: Mask) {
   claim line == line.after(release_of(direction), bytes & ~line.lent(loan_for(direction)))
-
-  prove line == line.after(:end_read, bytes & ~line.reading) by bits
-  prove line == line.after(:release_write, bytes & ~line.writing) by bits
 }
 
 proof fn gap_is_released(

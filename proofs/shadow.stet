@@ -171,7 +171,6 @@ proof fn loan_after(
   bit_after(line, action, bytes, loan, offset)
   if bytes != 0 and before.edges_in(index) == 0 and not line.after(action, bytes).is_pinned {
     whole_after(line, action, bytes, loan, whole)
-    prove now.line_at(index).lent(loan) == line.after(action, bytes).lent(loan)
   }
 }
 
@@ -285,7 +284,6 @@ proof fn first_loan(shadow: Shadow, index: Int, loan: Loan, bytes: Mask) {
   claim bytes & lent != 0 or not shadow.is_lent(loan, address)
 
   one_line(shadow.grid(), address, index, shadow.grid().index_of(address))
-  unfold shadow.is_lent(loan, address)
 }
 
 // Taking bytes back loses nothing in a line that has no masks, since it's done to all of them.
@@ -395,5 +393,5 @@ pub proof fn spans_meet(grid: Grid, a: Span, b: Span, index: Int, address: Int) 
 
   // Both masks have that address's bit.
   bytes_in_has(grid, a, index, address - grid.start_of(index))
-  bytes_in_has(grid, b, index, address - grid.start_of(index))
+  bytes_in_has(grid, b, index, address - grid.start_of(index))  // The same goes for b.
 }
