@@ -42,9 +42,12 @@ pub inline fn older(a: read Transfer?, b: read Transfer?) -> read Transfer? {
   if first.number < second.number { first } else { second }
 }
 
-// Transfers, oldest first.
-pub type Queue { transfers: Deque<Transfer> = Deque() }
-  claim is_oldest_first(@transfers.items())
+// Transfers, oldest first. There's seldom more than one, and `first` holds that with no allocation.
+pub type Queue { first: Transfer? = none, rest: Deque<Transfer> = Deque() }
+  claim is_oldest_first(@rest.items())
+  claim if @first is some(first) {
+    every other in @rest.items() { first.number < other.number }
+  }
 
 pub fn Queue.new() -> Queue {
   claim every transfer: Transfer { not result.has(transfer) }
@@ -55,7 +58,7 @@ pub fn Queue.new() -> Queue {
 pub inline fn Queue.is_empty(self) -> Bool {
   claim result == every transfer: Transfer { not @has(transfer) }
 
-  @transfers.is_empty()
+  @first is none and @rest.is_empty()
 }
 
 pub inline fn Queue.push(edit self, take transfer: Transfer) {
@@ -64,7 +67,7 @@ pub inline fn Queue.push(edit self, take transfer: Transfer) {
     @has(other) == (other == old transfer or (old self).has(other))
   }
 
-  @transfers.push_back(transfer)
+  if @is_empty() { @first = transfer } else { @rest.push_back(transfer) }
 }
 
 // Removes the transfer that has this number, which has to be there.
@@ -72,8 +75,9 @@ pub inline fn Queue.remove(edit self, number: Int) -> Transfer {
   claim (old self).has(result) and result.number == number
   claim every other: Transfer { @has(other) == (other != result and (old self).has(other)) }
 
-  for index in 0..@transfers.size {
-    if @transfers[index].number == number { return @transfers.remove(index) }
+  if @first?.number == number and @first.take() is some(first) { return first }
+  for index in 0..@rest.size {
+    if @rest[index].number == number { return @rest.remove(index) }
   }
 
   panic("that transfer is running")
@@ -86,7 +90,8 @@ pub inline fn Queue.oldest_of(self, device: Str) -> read Transfer? {
     if @has(other) and other.device == device { is_as_old(result, other) }
   }
 
-  for transfer in @transfers {
+  if @first is some(first) and first.device == device { return first }
+  for transfer in @rest {
     if transfer.device == device { return transfer }
   }
 
@@ -99,14 +104,17 @@ pub inline fn Queue.oldest_with(self, loan: Loan) -> read Transfer? {
     if @has(other) and loan_for(other.direction) == loan { is_as_old(result, other) }
   }
 
-  for transfer in @transfers {
+  if @first is some(first) and loan_for(first.direction) == loan { return first }
+  for transfer in @rest {
     if loan_for(transfer.direction) == loan { return transfer }
   }
 
   none
 }
 
-pub spec fn Queue.has(self, transfer: Transfer) -> Bool { @transfers.items().has(transfer) }
+pub spec fn Queue.has(self, transfer: Transfer) -> Bool {
+  @first == transfer or @rest.items().has(transfer)
+}
 
 // Whether a transfer was found, and is no younger than the other.
 pub spec fn is_as_old(found: Transfer?, other: Transfer) -> Bool {
