@@ -286,11 +286,26 @@ fn keep_writing(edit checker: Checker, call: Call, _buffer: Buffer, _write: Proo
   was_made = make(edit checker, call)
   proof if was_made and call is :finish(_, _, _) {
     finish_leaves_others(old checker, checker, call, _buffer, _write)
+  } else if was_made and call is :start(device, direction, buffer, part) {
+    start_leaves_others(old checker, checker, device, direction, buffer, part, _buffer)
   } else {
     prove (old checker).transfers(_buffer).is_prefix_of(checker.transfers(_buffer)) by {
       cases call
     }
   }
+}
+
+proof fn start_leaves_others(
+  before: Checker,
+  now: Checker,
+  device: Str,
+  direction: Direction,
+  started: Buffer,
+  part: Part?,
+  buffer: Buffer,
+) {
+  require has_started(before, now, device, direction, started, part)
+  claim before.transfers(buffer).is_prefix_of(now.transfers(buffer))
 }
 
 proof fn finish_leaves_others(
