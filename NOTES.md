@@ -23,12 +23,11 @@ What these say of a transfer's buffer goes for its part, within the limits that 
 - A flush or an invalidation of 0 bytes does nothing, and isn't reported. Nor is a needless invalidation.
 - A flush or an invalidation doesn't touch a buffer, so a whole cache can be flushed while transfers run. Loads, stores, other transfers and removing the buffer do.
 - A load, a store or a part of 0 bytes touches nothing, even while a device is writing the buffer. Such a part holds nothing, so removing its buffer gets no report, but the buffer stays until it's finished.
-- Parts may overlap. Reads may share bytes, and any other overlap is reported for just the common bytes. A byte is held until the last transfer that has it finishes.
-- A missing wait names the device of the oldest read, or of the oldest write or update, that holds the report's first byte. A removal's report runs from the first byte that's held in that way to the last.
-- A missing invalidation names no device if several have written the buffer since it was last written whole, counting that write. A write counts once it finishes, and for just the bytes that it moved, so one of 0 bytes doesn't count.
+- A removal's report runs from the first byte that's being read, or written, to the last.
+- A write only counts toward the device that a missing invalidation names once it finishes, and for just the bytes that it moved. So one of 0 bytes doesn't count, and one that stops short hasn't written its buffer whole.
 - While a write holds a byte, touching it gets `touched_while_written`, and nothing about what it held before. If the write stops short of it, a missing invalidation, a discarded store and `flushed_by_neighbor` are reported again. A flush during the write doesn't excuse the last.
-- If an invalidation discards a store in a line that has no masks, reading any of the line is an error. Once part of the line has been stored again, it's the warning `maybe_discarded_read`, until a device writes the line or one store covers all of it.
-- An operation gets one report for each problem in each buffer, however many lines that covers. The next operation gets its own.
-- If one device has several transfers of a buffer, `finish` ends the oldest, and `finish_part` the oldest that starts at its offset. If its size is more than that one's, it's refused, even if a later one there is long enough.
+- If an invalidation discards a store in a line that has no masks, reading any of the line is an error. Once part of the line has been stored again, it's the warning `maybe_discarded_read`, until a device has written the line or one store covers all of it. A write of just some of it leaves the warning too, once the line loses its masks.
+- A problem that one operation was told of is reported again for the next.
+- If `finish_part`'s size is more than that of the device's oldest transfer at its offset, it's refused, even if a later one there is long enough.
 - A buffer that's removed during a transfer keeps its bytes until its transfers finish, and no other can be added over them.
 - When a line gets masks, what was true of the line counts for each of its bytes. When it loses them, what was true of any byte counts for all, with two exceptions. What the two warnings about neighbors need is forgotten. And if only some bytes were discarded, reading any gets `maybe_discarded_read`.

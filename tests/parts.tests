@@ -219,3 +219,32 @@ test "a write that stops short doesn't undo what another wrote in its bytes" {
     (6, :uninvalidated_load, 1024, 1028, "nic"),
   ]
 }
+
+// These two are README.md's.
+fn play(edit checker: Checker) {
+  ring = checker.add_buffer("ring", 0x1000, 4096)
+  for period in 0..100 {
+    offset = period % 2 * 2048
+    if period >= 2 { checker.finish("codec", ring) }  // It has played this half.
+    checker.store(ring.address + offset, 2048)
+    checker.flush(ring.address + offset, 2048)
+    checker.start_read_part("codec", ring, offset, 2048)
+  }
+
+  for _ in 0..2 { checker.finish("codec", ring) }
+}
+
+fn receive(edit checker: Checker) {
+  rx = checker.add_buffer("rx", 0x2000, 1500)
+  checker.start_write("nic", rx)
+  checker.finish_part("nic", rx, 0, 60)  // All of rx is released.
+  checker.invalidate(rx.address, 60)     // Only what came needs this.
+  checker.load(rx.address, 60)
+}
+
+test "a ring and a short receive get no report" {
+  var checker = Checker.new(0, 1 << 20)
+  play(edit checker)
+  receive(edit checker)
+  expect checker.reports().is_empty()
+}
