@@ -1,7 +1,7 @@
 # Notes
 
 ## Open questions
-- Does a running part of 0 bytes, or a write that finished with 0, "start or end inside a line"? It has no bytes to tell apart, so for now it gives no line masks.
+- Should a stretch of loads and stores leave out repeats of `touched_while_written` too? The ticket on repeats makes no exception for it, but doesn't name rule 2 ("every time") or SPEC.md's "always reported". So for now it's never left out, and a loop over a buffer that a device is still writing gets a report for each word.
 
 ## Rules that must always hold
 What these say of a transfer's buffer goes for its part, within the limits that README.md gives for a line with no masks.
@@ -14,6 +14,9 @@ What these say of a transfer's buffer goes for its part, within the limits that 
 6. If a flush is called needless, I can delete it.
 7. A line costs a few bits. It has byte masks only while a buffer or a running part starts or ends inside it, or from the end of a write whose bytes did, other than at an end of their buffer, until it's next invalidated.
 8. A call on a part takes time for that part, and not for the rest of its buffer.
+9. If I forget one invalidation and then read the packet word by word, I get one report.
+10. Whenever I take the reports, each buffer has a report of every problem that it would have if no repeats were left out.
+11. Leaving out repeats doesn't slow a correct driver, and a load or a store takes no longer as its stretch's reports pile up.
 
 ## Other rules
 - Memory that's in no buffer counts as a neighbor, so a lone buffer that ends inside a line gives it masks.
@@ -27,7 +30,8 @@ What these say of a transfer's buffer goes for its part, within the limits that 
 - A write only counts toward the device that a missing invalidation names once it finishes, and for just the bytes that it moved. So one of 0 bytes doesn't count, and one that stops short hasn't written its buffer whole.
 - While a write holds a byte, touching it gets `touched_while_written`, and nothing about what it held before. If the write stops short of it, a missing invalidation, a discarded store and `flushed_by_neighbor` are reported again. A flush during the write doesn't excuse the last.
 - If an invalidation discards a store in a line that has no masks, reading any of the line is an error. Once part of the line has been stored again, it's the warning `maybe_discarded_read`, until a device has written the line or one store covers all of it. A write of just some of it leaves the warning too, once the line loses its masks.
-- A problem that one operation was told of is reported again for the next.
+- A problem that one operation was told of is reported again for the next, unless it's a repeat within a stretch of loads and stores, as README.md says.
+- A part of 0 bytes, or a write that finishes with 0, gives no line masks.
 - If `finish_part`'s size is more than that of the device's oldest transfer at its offset, it's refused, even if a later one there is long enough.
 - A buffer that's removed during a transfer keeps its bytes until its transfers finish, and no other can be added over them.
 - When a line gets masks, what was true of the line counts for each of its bytes. When it loses them, what was true of any byte counts for all, with two exceptions. What the two warnings about neighbors need is forgotten. And if only some bytes were discarded, reading any gets `maybe_discarded_read`.
