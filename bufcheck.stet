@@ -89,6 +89,7 @@ pub fn Checker.add_buffer(edit self, name: Str, address: Int, size: Int) -> Buff
 
   bytes = @span_of(address, size)
   buffer = @buffers.add(name, bytes)
+  @monitor.end_stretch()
   @monitor.shadow.add_edges(bytes)
   proof shadow.same_loans(old @monitor.shadow, @monitor.shadow)
   buffer
@@ -103,11 +104,14 @@ pub fn Checker.remove_buffer(edit self, buffer: Buffer) fails Refusal {
   entry = @buffers.get(buffer) else fail :unknown_buffer
   if entry.is_removed { fail :unknown_buffer }
   @monitor.step += 1
+  @monitor.end_stretch()
   @monitor.report_removal(entry)
   proof shadow.lines_are_kept(@monitor.shadow)
   if entry.transfers.is_empty() { @forget(buffer) } else { @buffers.mark_removed(buffer) }
 }
 
+// A series of loads and stores is a stretch, which any other call that edits the checker ends. It
+// only gets its first report of each problem, buffer and device, but every `touched_while_written`.
 pub fn Checker.load(edit self, address: Int, size: Int) fails Refusal {
   claim succeeds == (old self).has_bytes(address, size)
   claim if succeeds {
@@ -115,11 +119,10 @@ pub fn Checker.load(edit self, address: Int, size: Int) fails Refusal {
   }
 
   bytes = @span_of(address, size)
-  @monitor.step += 1
-  _ = @monitor.apply(:load, bytes, @buffers, () => :load(bytes))
-  proof shadow.loans_after(old @monitor.shadow, @monitor.shadow, :load, bytes)
+  @load_or_store(:load, bytes, () => :load(bytes))
 }
 
+// It leaves out repeated reports, as `load` does.
 pub fn Checker.store(edit self, address: Int, size: Int) fails Refusal {
   claim succeeds == (old self).has_bytes(address, size)
   claim if succeeds {
@@ -127,9 +130,7 @@ pub fn Checker.store(edit self, address: Int, size: Int) fails Refusal {
   }
 
   bytes = @span_of(address, size)
-  @monitor.step += 1
-  _ = @monitor.apply(:store, bytes, @buffers, () => :store(bytes))
-  proof shadow.loans_after(old @monitor.shadow, @monitor.shadow, :store, bytes)
+  @load_or_store(:store, bytes, () => :store(bytes))
 }
 
 // Writes back each dirty line that has any of these bytes. The lines stay in the cache.
@@ -141,6 +142,7 @@ pub fn Checker.flush(edit self, address: Int, size: Int) fails Refusal {
 
   bytes = @span_of(address, size)
   @monitor.step += 1
+  @monitor.end_stretch()
   was_needed = @monitor.apply(:flush, bytes, @buffers, () => :flush(bytes))
   proof shadow.loans_after(old @monitor.shadow, @monitor.shadow, :flush, bytes)
   if size > 0 and not was_needed { @monitor.report_needless_flush(bytes, @buffers) }
@@ -156,6 +158,7 @@ pub fn Checker.invalidate(edit self, address: Int, size: Int) fails Refusal {
 
   bytes = @span_of(address, size)
   @monitor.step += 1
+  @monitor.end_stretch()
   @monitor.mark(:invalidate, bytes)
   proof {
     lines_are_even(old @monitor.shadow, old @monitor.shadow, @buffers)
@@ -259,16 +262,30 @@ pub fn Checker.finish_part(edit self, device: Str, buffer: Buffer, offset: Int, 
 // The reports that haven't been taken yet, oldest first.
 pub fn Checker.reports(self) -> [Report] { @monitor.reports }
 
-// Returns the reports so far, oldest first, and forgets them.
+// Returns the reports so far, oldest first, and forgets them. That ends a stretch.
 pub fn Checker.take_reports(edit self) -> List<Report> {
   claim result == (old self).reports() and @reports().is_empty()
   claim identical(@lines(), (old self).lines()) and identical(@buffers, old @buffers)
 
+  @monitor.end_stretch()
   replace(edit @monitor.reports, [])
 }
 
 // The number of lines that have byte masks.
 pub fn Checker.masked_lines(self) -> Size { @monitor.shadow.masked_lines() }
+
+inline fn Checker.load_or_store(
+  edit self,
+  action: Action,
+  bytes: Span,
+  operation: fn() -> Operation,
+) {
+  @monitor.step += 1
+  first = @monitor.reports.size
+  _ = @monitor.apply(action, bytes, @buffers, operation)
+  proof shadow.loans_after(old @monitor.shadow, @monitor.shadow, action, bytes)
+  if @monitor.reports.size > first { @monitor.drop_repeats(first, @buffers) }
+}
 
 fn Checker.start(
   edit self,
@@ -288,6 +305,7 @@ fn Checker.start(
   if not 0 <= offset <= entry.span.size() { fail :outside_buffer }
   bytes = entry.span.part(entry.span.start + offset, size) else fail :outside_buffer
   @monitor.step += 1
+  @monitor.end_stretch()
 
   if entry.transfers.has_edges(bytes) { @monitor.shadow.add_edges(bytes) }
   spec edged = @monitor.shadow
@@ -321,6 +339,7 @@ fn Checker.end(edit self, buffer: Buffer, span: Span, number: Int, moved: Span) 
   }
 
   @monitor.step += 1
+  @monitor.end_stretch()
   ended = @buffers.end_transfer(buffer, span, number, moved)
   entry = @buffers.get(buffer) else panic("the caller found it")
   proof end_can_release(old self, buffer, entry.transfers, ended, moved)

@@ -10,7 +10,17 @@ import ./span { Span }
 import ./transfer { Direction, Transfer, loan_for, release_of }
 import ./transfers { Transfers }
 
-pub data Monitor { shadow: Shadow, step: Int = 0, reports: List<Report> = [] }
+pub data Monitor {
+  shadow: Shadow,
+  step: Int = 0,
+  reports: List<Report> = [],
+  // What the current stretch of loads and stores has been told of, and won't be again.
+  told: Set<Mistake> = Set(),
+}
+
+// What a report has in common with its repeats. No buffer comes or goes during a stretch, so each
+// buffer and each gap is known by where it starts.
+pub data Mistake { problem: Problem, region_start: Size, device: Text? }
 
 // Does an action and reports its problems. `operation` is only called for a report, since it may
 // copy names. Returns true if the action is a flush, and some line needed it.
@@ -45,6 +55,27 @@ pub inline fn Monitor.apply(
   prove has_gained(@reports, old @reports, old @step, found)
   prove every problem: Problem { found.has(problem) == before.finds(problem, action, bytes) }
   was_needed
+}
+
+// Drops those of a load's or a store's reports, which start at `first`, that its stretch has had.
+pub fn Monitor.drop_repeats(edit self, first: Size, buffers: Buffers) {
+  latest = @reports.split_off(first)
+  for report in take latest {
+    // A touch of bytes that a device is writing is reported every time.
+    if report.problem is :touched_while_written
+        or @told.put(mistake_of(report, buffers, @shadow.memory)) {
+      @reports.push(report)
+    }
+  }
+}
+
+pub inline fn Monitor.end_stretch(edit self) {
+  if not @told.is_empty() { @told.clear() }
+}
+
+fn mistake_of(report: Report, buffers: Buffers, memory: Span) -> Mistake {
+  region = buffers.region_at(report.bytes.start, memory)
+  Mistake { problem: report.problem, region_start: region.span.start, device: report.device }
 }
 
 // Does an action that's never a mistake.
