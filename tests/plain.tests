@@ -203,8 +203,14 @@ fn Plain.report(self, step: Step, problem: Problem, range: Range) -> Report {
   }
 }
 
-// Gives each problem's first and last byte, for each buffer and each gap. A gap is known by the
-// number of buffers before it.
+// This tells one gap from another.
+fn Plain.buffers_before(self, at: Int) -> Int {
+  var count = 0
+  for index, buffer in @layout.buffers { count += Int(@exists(index) and buffer.end <= at) }
+  count
+}
+
+// Gives each problem's first and last byte, for each buffer and each gap.
 fn Plain.reports(self, step: Step) -> List<Report> {
   range = @range_of(step)
   lines = @lines(range)
@@ -216,8 +222,7 @@ fn Plain.reports(self, step: Step) -> List<Report> {
     }
 
     for problem in @problems_at(step, at) {
-      var gap = 0
-      for index, buffer in @layout.buffers { gap += Int(@exists(index) and buffer.end <= at) }
+      gap = @buffers_before(at)
       spans.get_or_insert((problem, @owner(at), gap), Range { start: at, end: at }).end = at + 1
     }
   }
@@ -337,7 +342,7 @@ fn Plain.shared_lines(self) -> Int {
 
 // The order of one step's reports isn't specified.
 fn in_order(reports: [Report]) -> List<Report> {
-  reports.sorted_by(report => (report.bytes.start, Int(report.problem)))
+  reports.sorted_by(report => (report.step, report.bytes.start, Int(report.problem)))
 }
 
 fn compare(edit driver: Driver, edit plain: Plain, step: Step) {
@@ -375,6 +380,58 @@ test "it does so too when one mistake follows another in the same few bytes" (se
   for _ in 0..500 {
     step = traces.random_step(edit rng, driver)
     if step is not :add(_) | :remove(_) { compare(edit driver, edit plain, step) }
+  }
+}
+
+// Whether a load or a store leaves out a report, if its stretch has had the earlier one.
+fn Plain.repeats(self, report: Report, earlier: Report) -> Bool {
+  report.problem is not :touched_while_written
+    and report.problem == earlier.problem
+    and report.device == earlier.device
+    and report.buffer == earlier.buffer
+    and @buffers_before(report.bytes.start - base) == @buffers_before(earlier.bytes.start - base)
+}
+
+fn problems_by_buffer(reports: [Report]) -> Set<(Text?, Problem)> {
+  Set.of(reports.map(report => (report.buffer, report.problem)))
+}
+
+test "just a stretch's repeats are left out, and no buffer loses a problem" (seed: u64) {
+  set_time_limit(120s)
+  var rng = random.new(seed)
+  layout = traces.random_layout(edit rng, each(traces.line_sizes))
+  var driver = Driver.new(layout), plain = Plain.new(layout)
+  for _ in 0..4 {
+    var with_repeats = List<Report>(), expected = List<Report>(), stretch = List<Report>()
+    for _ in 0..30 {
+      step = if rng.below(2) == 0 {
+        traces.random_access(edit rng, layout)
+      } else {
+        traces.random_step(edit rng, driver)
+      }
+
+      if plain.refusal(step) is some(reason) {
+        expect driver.call(step) fails refusal and refusal == reason
+        continue
+      }
+
+      var reports = plain.reports(step)
+      with_repeats.extend(reports)
+      if step is :load(_) | :store(_) {
+        reports.retain(report => not stretch.any(earlier => plain.repeats(report, earlier)))
+        stretch.extend(reports)
+      } else {
+        stretch.clear()
+      }
+
+      expected.extend(reports)
+      driver.call(step)
+      plain.run(step)
+    }
+
+    taken = driver.take_reports()
+    expect in_order(taken) == in_order(expected)
+    expect problems_by_buffer(taken) == problems_by_buffer(with_repeats)
   }
 }
 

@@ -115,6 +115,14 @@ pub fn random_step(edit rng: Rng, driver: Driver) -> Step {
   }
 }
 
+// A load or a store, of a word at most or of any size.
+pub fn random_access(edit rng: Rng, layout: Layout) -> Step {
+  start = rng.below(layout.size)
+  longest = min([8, layout.size][rng.below(2)], layout.size - start)
+  range = Range { start, end: start + rng.below(longest + 1) }
+  if rng.below(2) == 0 { :load(range) } else { :store(range) }
+}
+
 // Where a buffer is or was, some of that, or anywhere.
 fn random_place(edit rng: Rng, layout: Layout) -> Range {
   earlier = layout.buffers[rng.below(layout.buffers.size)]
@@ -145,7 +153,15 @@ pub fn Driver.new(layout: Layout) -> Driver {
   driver
 }
 
+// Takes a step and then its reports, so that none is a repeat.
 pub fn Driver.run(edit self, step: Step) -> List<Report> {
+  @call(step)
+  @take_reports()
+}
+
+pub fn Driver.take_reports(edit self) -> List<Report> { @checker.take_reports() }
+
+pub fn Driver.call(edit self, step: Step) {
   match step {
     :load(range) => @checker.load(base + range.start, range.end - range.start)
     :store(range) => @checker.store(base + range.start, range.end - range.start)
@@ -170,7 +186,6 @@ pub fn Driver.run(edit self, step: Step) -> List<Report> {
   }
 
   if ended_by(step, @running) is some(index) { _ = @running.remove(index) }
-  @checker.take_reports()
 }
 
 fn Driver.start(edit self, transfer: Transfer) {
