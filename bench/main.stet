@@ -121,6 +121,23 @@ fn time_ring() {
   })
 }
 
+// Repeats one stale load, in a stretch that already has this many reports.
+fn time_repeats(reports: Int) {
+  var checker = Checker.new(0, memory_size)
+  for index in 0..packet_count {
+    packet = checker.add_buffer("packet", index * packet_size, packet_size)
+    checker.start_write("nic", packet)
+    checker.finish("nic", packet)
+  }
+
+  checker.load(0, reports * packet_size)
+  count = 50 * packet_count
+  title = "a load that repeats a mistake, after {reports.with_noun("report", "reports")}"
+  measure(edit checker, title, count, reports, (edit each) => {
+    for word in 0..count { each.load(4 * word % packet_size, 4) }
+  })
+}
+
 fn time_whole_memory() {
   var checker = Checker.new(0, memory_size)
   all = checker.add_buffer("all", 0, memory_size)
@@ -141,5 +158,6 @@ fn main() {
   time_packets()
   for are_parts in [false, true] { time_pool(are_parts) }
   time_ring()
+  for reports in [1, packet_count] { time_repeats(reports) }
   time_whole_memory()
 }

@@ -1,6 +1,6 @@
 // Runs the checker at a size that the other tests don't reach. Most of its time goes on a check
 // that IdMap makes of all its slots at each change, and only in a development build.
-import bufcheck { Checker, Span }
+import bufcheck { Buffer, Checker, Span }
 
 const memory_start = 0xe000_0000  // Memory crosses 2^32.
 const memory_size = 1 << 30
@@ -20,12 +20,30 @@ fn check_huge_buffer() {
   if checker.masked_lines() != 0 { panic("an aligned buffer has masks") }
 }
 
+// One stretch makes a mistake in each buffer, and then repeats them all. If a store looked through
+// its stretch's reports, this would take many minutes.
+fn check_long_stretch(edit checker: Checker, buffers: [Buffer]) {
+  for buffer in buffers { checker.start_read("disk", buffer) }
+  for offset in 0..16 by 4 {
+    for buffer in buffers { checker.store(buffer.address + offset, 4) }
+  }
+
+  for buffer in buffers { checker.finish("disk", buffer) }
+  checker.flush(memory_start, memory_size)
+  found = checker.take_reports().map(report => report.bytes)
+  if found != buffers.map(buffer => Span { start: buffer.address, end: buffer.address + 4 }) {
+    panic("the buffers didn't get just their first reports")
+  }
+}
+
 // One load across many buffers, most of which share lines, gets a report for each.
 fn check_many_buffers() {
   count = 200_000
   var checker = Checker.new(memory_start, memory_size)
   packets = List.filled_by(count, index => memory_start + 100 * index)
   buffers = packets.map(address => checker.add_buffer("{address}", address, 100))
+  check_long_stretch(edit checker, buffers)  // It shares these, since they're slow to add.
+
   for buffer in buffers { checker.start_write("nic", buffer) }
   checker.load(memory_start, 100 * count)
 
