@@ -11,7 +11,7 @@ part claims, proofs/bufcheck
 import idmap { Id }
 import ./buffers { Buffers, Entry, edges_have_buffers }
 import ./line { Action, Line, Loan }
-import ./monitor { Monitor, has_report, line_once_ended }
+import ./monitor { Mistake, Monitor, has_report, line_once_ended, tells_of }
 import ./problem
 import ./refusal
 import ./report
@@ -40,6 +40,12 @@ pub type Checker { monitor: Monitor, buffers: Buffers = Buffers.new() }
     every problem: Problem {
       step <= @monitor.step or not has_report(@monitor.reports, step, problem)
     }
+  }
+  // Whatever a stretch would leave out has a report that hasn't been taken.
+  claim every mistake in @monitor.told { tells_of(@monitor.reports, mistake, @buffers) }
+  // Any other call ends a stretch.
+  claim every method except [load, store, load_or_store] {
+    if succeeds { @monitor.told.is_empty() }
   }
   // A call that's refused changes nothing.
   claim every method except [take_reports, forget] {
@@ -116,6 +122,7 @@ pub fn Checker.load(edit self, address: Int, size: Int) fails Refusal {
   claim succeeds == (old self).has_bytes(address, size)
   claim if succeeds {
     @has_watched(old self, :load, Span { start: address, end: address + size })
+      and @has_continued_stretch(old self)
   }
 
   bytes = @span_of(address, size)
@@ -127,6 +134,7 @@ pub fn Checker.store(edit self, address: Int, size: Int) fails Refusal {
   claim succeeds == (old self).has_bytes(address, size)
   claim if succeeds {
     @has_watched(old self, :store, Span { start: address, end: address + size })
+      and @has_continued_stretch(old self)
   }
 
   bytes = @span_of(address, size)
@@ -280,11 +288,16 @@ inline fn Checker.load_or_store(
   bytes: Span,
   operation: fn() -> Operation,
 ) {
+  proved require action is :load | :store
+  claim @has_watched(old self, action, bytes) and @has_continued_stretch(old self)
+
   @monitor.step += 1
   first = @monitor.reports.size
   _ = @monitor.apply(action, bytes, @buffers, operation)
   proof shadow.loans_after(old @monitor.shadow, @monitor.shadow, action, bytes)
+  spec applied = @monitor
   if @monitor.reports.size > first { @monitor.drop_repeats(first, @buffers) }
+  proof only_repeats_are_dropped(old self, applied, @monitor)
 }
 
 fn Checker.start(
@@ -366,6 +379,7 @@ fn Checker.end(edit self, buffer: Buffer, span: Span, number: Int, moved: Span) 
 
 fn Checker.forget(edit self, buffer: Buffer) {
   proved require @buffers.entry(buffer.key()) is some(entry) and entry.transfers.all.is_empty()
+  proved require @monitor.told.is_empty()
   claim @monitor.step == old @monitor.step and @monitor.reports == old @monitor.reports
   claim @lines().has_same_loans((old self).lines())
   claim every index: Int {

@@ -188,6 +188,17 @@ pub fn Buffers.region_at(self, address: Int, memory: Span) -> Region {
   Region { span: Span { start, end }, owner: none }
 }
 
+// Returns where the region that has this address starts, or none if no buffer starts by then.
+pub fn Buffers.region_start(self, address: Int) -> Size? {
+  // No other region is taken for a buffer.
+  claim every id: Id<Entry> {
+    if @entry(id) is some(entry) { entry.span.has(address) == (result == entry.span.start) }
+  }
+
+  span = (try @last_starting_by(address)).span
+  if address < span.end { span.start } else { span.end }
+}
+
 fn Buffers.last_starting_by(self, address: Int) -> read Entry? {
   claim if result is some(last) {
     last.span.start <= address and any id: Id<Entry> { identical(@entry(id), some(last)) }

@@ -16,6 +16,11 @@ internal spec fn Checker.has_reported(self, problem: Problem) -> Bool {
   has_report(@reports(), @monitor.step, problem)
 }
 
+// Whether the current stretch would leave out some reports of this problem, as repeats.
+internal spec fn Checker.was_told(self, problem: Problem) -> Bool {
+  any mistake in @monitor.told { mistake.problem == problem }
+}
+
 spec fn can_exist(address: Int, size: Int, line_size: Int) -> Bool {
   line_size is 1 | 2 | 4 | 8 | 16 | 32 | 64
     and 0 <= address <= address + size <= 1 << 56
@@ -72,9 +77,21 @@ spec fn Checker.has_watched(self, before: Checker, action: Action, bytes: Span) 
     and identical(@buffers, before.buffers)
     and @has_applied(before, action, bytes)
     and every problem: Problem {
-      @has_reported(problem)
-        == (before.lines().finds(problem, action, bytes)
-          or (problem is :needless_flush and is_needless))
+      is_found =
+        before.lines().finds(problem, action, bytes) or (problem is :needless_flush and is_needless)
+      may_repeat = action is :load | :store and before.was_told(problem)
+      if @has_reported(problem) { is_found } else { may_repeat or not is_found }
+    }
+}
+
+// The earlier reports are as they were. No new one is a repeat, and any later one like it will be.
+spec fn Checker.has_continued_stretch(self, before: Checker) -> Bool {
+  if not before.reports().is_prefix_of(@reports()) { return false }
+  added = @reports()[before.reports().size..]
+  every report in added { not monitor.is_repeat(report, before.monitor.told, @buffers) }
+    and every mistake: Mistake {
+      @monitor.told.has(mistake)
+        == (before.monitor.told.has(mistake) or tells_of(added, mistake, @buffers))
     }
 }
 

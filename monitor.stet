@@ -20,7 +20,7 @@ pub data Monitor {
 
 // What a report has in common with its repeats. No buffer comes or goes during a stretch, so each
 // buffer and each gap is known by where it starts.
-pub data Mistake { problem: Problem, region_start: Size, device: Text? }
+pub data Mistake { problem: Problem, region_start: Size?, device: Text? }
 
 // Does an action and reports its problems. `operation` is only called for a report, since it may
 // copy names. Returns true if the action is a flush, and some line needed it.
@@ -34,6 +34,7 @@ pub inline fn Monitor.apply(
   spec before = old @shadow
   claim @step == old @step and @shadow.is_after(before, action, bytes)
   claim result == (action is :flush and before.needs_flush(bytes))
+  claim only_adds(@reports, old @reports, @step) and identical(@told, old @told)
   claim every step: Int {
     every problem: Problem {
       has_report(@reports, step, problem)
@@ -46,6 +47,7 @@ pub inline fn Monitor.apply(
   var found: Found = proof_only([])
   was_needed = @shadow.apply(action, bytes, edit found, touch => {
     invariant has_gained(@reports, old @reports, old @step, found)
+    invariant only_adds(@reports, old @reports, old @step)
 
     prove touch.line.is_within(first_bytes(touch.span.size()))
     report_line(edit @reports, @step, touch, action, buffers, memory, operation)
@@ -59,23 +61,40 @@ pub inline fn Monitor.apply(
 
 // Drops those of a load's or a store's reports, which start at `first`, that its stretch has had.
 pub fn Monitor.drop_repeats(edit self, first: Size, buffers: Buffers) {
-  latest = @reports.split_off(first)
-  for report in take latest {
-    // A touch of bytes that a device is writing is reported every time.
-    if report.problem is :touched_while_written
-        or @told.put(mistake_of(report, buffers, @shadow.memory)) {
-      @reports.push(report)
-    }
-  }
+  proved require first <= @reports.size
+  claim @step == old @step and identical(@shadow, old @shadow)
+  claim @has_dropped_repeats(old self, first, buffers)
+
+  found = @reports.split_off(first)
+  kept = without_repeats(found, edit @told, buffers)
+  @reports.append(kept)
 }
 
 pub inline fn Monitor.end_stretch(edit self) {
+  claim @told.is_empty() and identical(self, Monitor { ..old self, told: @told })
+
   if not @told.is_empty() { @told.clear() }
 }
 
-fn mistake_of(report: Report, buffers: Buffers, memory: Span) -> Mistake {
-  region = buffers.region_at(report.bytes.start, memory)
-  Mistake { problem: report.problem, region_start: region.span.start, device: report.device }
+fn without_repeats(
+  take found: List<Report>,
+  edit told: Set<Mistake>,
+  buffers: Buffers,
+) -> List<Report> {
+  claim has_sifted(result, told, old found, old told, buffers)
+
+  var kept = List<Report>()
+  for done, report in take found {
+    invariant has_sifted(kept, told, (old found)[..done], old told, buffers)
+
+    region_start = buffers.region_start(report.bytes.start)
+    mistake = Mistake { problem: report.problem, region_start, device: report.device }
+
+    // A touch of bytes that a device is writing is reported every time.
+    if report.problem is :touched_while_written or told.put(mistake) { kept.push(report) }
+  }
+
+  kept
 }
 
 // Does an action that's never a mistake.
@@ -228,6 +247,7 @@ fn report_line(
   memory: Span,
   operation: fn() -> Operation,
 ) {
+  claim only_adds(reports, old reports, step)
   claim if touch.line.is_within(first_bytes(touch.span.size())) {
     has_gained(reports, old reports, step, touch.line.problems(action, touch.bytes))
   }
@@ -236,6 +256,7 @@ fn report_line(
   while at < touch.span.end {
     spec done = first_bytes(at - touch.span.start)
 
+    invariant only_adds(reports, old reports, step)
     invariant every any_step: Int {
       every problem: Problem {
         has_report(reports, any_step, problem)
@@ -255,6 +276,7 @@ fn report_line(
 
     spec earlier = reports
     for index, problem in Problem.all {
+      invariant only_adds(reports, old reports, step)
       invariant every any_step: Int {
         every other: Problem {
           has_report(reports, any_step, other)
@@ -284,6 +306,7 @@ fn report_line(
 // A step's regions come in order of address, so only the last few reports can match.
 fn widen(edit reports: [Report], step: Int, problem: Problem, bytes: Span, region: Region) -> Bool {
   claim if result { has_report(reports, step, problem) }
+  claim only_adds(reports, old reports, step)
   claim every any_step: Int {
     every other: Problem {
       has_report(reports, any_step, other) == has_report(old reports, any_step, other)
@@ -337,6 +360,61 @@ fn device_involved(problem: Problem, entry: Entry, first_byte: Size) -> Text? {
 
 pub spec fn has_report(reports: [Report], step: Int, problem: Problem) -> Bool {
   any report in reports { report.step == step and report.problem == problem }
+}
+
+// Whether the reports of other steps are as they were, and any new ones are of this step.
+pub spec fn only_adds(reports: [Report], before: [Report], step: Int) -> Bool {
+  reports.size >= before.size and every index, report in reports {
+    if index < before.size and before[index].step != step {
+      report == before[index]
+    } else {
+      report.step == step
+    }
+  }
+}
+
+pub spec fn mistake_of(report: Report, buffers: Buffers) -> Mistake {
+  region_start = buffers.region_start(report.bytes.start)
+  Mistake { problem: report.problem, region_start, device: report.device }
+}
+
+// Whether one of these reports would make a later one of this mistake a repeat.
+pub spec fn tells_of(reports: [Report], mistake: Mistake, buffers: Buffers) -> Bool {
+  mistake.problem is not :touched_while_written
+    and any report in reports { mistake_of(report, buffers) == mistake }
+}
+
+pub spec fn is_repeat(report: Report, told: Set<Mistake>, buffers: Buffers) -> Bool {
+  report.problem is not :touched_while_written and told.has(mistake_of(report, buffers))
+}
+
+// Whether just the repeats are missing from the reports that were `found`, and the stretch has now
+// been told of the rest.
+pub spec fn has_sifted(
+  kept: [Report],
+  told: Set<Mistake>,
+  found: [Report],
+  told_before: Set<Mistake>,
+  buffers: Buffers,
+) -> Bool {
+  every report in kept {
+    found.has(report) and not is_repeat(report, told_before, buffers)
+  }
+    and every report in found { kept.has(report) or is_repeat(report, told, buffers) }
+    and every mistake: Mistake {
+      told.has(mistake) == (told_before.has(mistake) or tells_of(kept, mistake, buffers))
+    }
+}
+
+pub spec fn Monitor.has_dropped_repeats(
+  self,
+  before: Monitor,
+  first: Size,
+  buffers: Buffers,
+) -> Bool {
+  first <= before.reports.size
+    and before.reports[..first].is_prefix_of(@reports)
+    and has_sifted(@reports[first..], @told, before.reports[first..], before.told, buffers)
 }
 
 // The lines have masks wherever the transfer or one of the others starts or ends.

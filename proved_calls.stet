@@ -2,7 +2,7 @@
 // here for its proofs, and the package's users can't import it.
 import ./bufcheck { Buffer, Checker, Direction, Problem, Span }
 import ./line { Action, Line }
-import ./monitor { line_once_ended }
+import ./monitor { has_report, line_once_ended }
 import ./shadow
 import ./transfer { Transfer, start_of }
 
@@ -117,6 +117,13 @@ pub spec fn next_line(before: Checker, now: Checker, call: Call, index: Int) -> 
   }
 }
 
+// Whether the latest step has a report of this problem, or an earlier one may stand in for it.
+spec fn is_known(checker: Checker, problem: Problem) -> Bool {
+  checker.has_reported(problem)
+    or (problem is not :touched_while_written
+      and any step: Int { has_report(checker.reports(), step, problem) })
+}
+
 // Says in one way, for every kind of call, what bufcheck.stet claims that it does.
 pub spec fn has_followed(before: Checker, now: Checker, call: Call) -> Bool {
   checked = access(before, call)
@@ -125,7 +132,7 @@ pub spec fn has_followed(before: Checker, now: Checker, call: Call) -> Bool {
       now.lines().line_at(index) == now.lines().kept(index, next_line(before, now, call, index))
     }
     and every problem: Problem {
-      now.has_reported(problem) or not before.lines().finds(problem, checked.action, checked.bytes)
+      is_known(now, problem) or not before.lines().finds(problem, checked.action, checked.bytes)
     }
     and (call is not :start(_, _, _, _) or now.has_found(before, checked.action, checked.bytes))
     and every buffer: Buffer {
@@ -168,6 +175,7 @@ pub fn follow(edit checker: Checker, call: Call) -> Bool {
       }
       else => {
         shadow.lines_are_kept(checker.lines())
+        bufcheck.repeats_have_reports(old checker)
         prove has_followed(old checker, checker, call)
       }
     }
