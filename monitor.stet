@@ -256,7 +256,6 @@ fn report_line(
   while at < touch.span.end {
     spec done = first_bytes(at - touch.span.start)
 
-    invariant only_adds(reports, old reports, step)
     invariant every any_step: Int {
       every problem: Problem {
         has_report(reports, any_step, problem)
