@@ -1,8 +1,5 @@
 # Notes
 
-## Open questions
-- Should a stretch of loads and stores leave out repeats of `touched_while_written` too? The ticket on repeats makes no exception for it, but doesn't name rule 2 ("every time") or SPEC.md's "always reported". So for now it's never left out, and a loop over a buffer that a device is still writing gets a report for each word.
-
 ## Rules that must always hold
 What these say of a transfer's buffer goes for its part, within the limits that README.md gives for a line with no masks.
 
