@@ -14,6 +14,7 @@ What these say of a transfer's buffer goes for its part, within the limits that 
 9. If I forget one invalidation and then read the packet word by word, I get one report.
 10. Whenever I take the reports, each buffer has a report of every problem that it would have if no repeats were left out.
 11. Leaving out repeats doesn't slow a correct driver, and a load or a store takes no longer as its stretch's reports pile up.
+12. A program that just imports the package and calls it can be released.
 
 ## Other rules
 - Memory that's in no buffer counts as a neighbor, so a lone buffer that ends inside a line gives it masks.

@@ -105,7 +105,7 @@ pub inline fn Buffers.get(self, buffer: Buffer) -> read Entry? {
   if entry.span.start == buffer.address and entry.span.size() == buffer.size { entry } else { none }
 }
 
-pub inline fn Buffers.start_transfer(
+internal inline fn Buffers.start_transfer(
   edit self,
   buffer: Buffer,
   device: Str,

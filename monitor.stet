@@ -60,7 +60,7 @@ pub inline fn Monitor.apply(
 }
 
 // Drops those of a load's or a store's reports, which start at `first`, that its stretch has had.
-pub fn Monitor.drop_repeats(edit self, first: Size, buffers: Buffers) {
+internal fn Monitor.drop_repeats(edit self, first: Size, buffers: Buffers) {
   proved require first <= @reports.size
   claim @step == old @step and identical(@shadow, old @shadow)
   claim @has_dropped_repeats(old self, first, buffers)
@@ -108,7 +108,7 @@ pub inline fn Monitor.mark(edit self, action: Action, bytes: Span) {
 
 // Takes a finished transfer's bytes back, apart from those that one of the `others` still holds.
 // `moved` are those that it got to.
-pub inline fn Monitor.release(edit self, ended: Transfer, moved: Span, others: Transfers) {
+internal inline fn Monitor.release(edit self, ended: Transfer, moved: Span, others: Transfers) {
   proved require can_release(@shadow, ended, moved, others)
   claim @step == old @step and @reports == old @reports and @shadow.has_same_edges(old @shadow)
   claim is_released(@shadow, old @shadow, ended, moved, others.whole)
@@ -212,7 +212,7 @@ pub fn Monitor.report_needless_flush(edit self, bytes: Span, buffers: Buffers) {
 }
 
 // Reports the bytes that are still held as a buffer is removed.
-pub fn Monitor.report_removal(edit self, entry: Entry) {
+internal fn Monitor.report_removal(edit self, entry: Entry) {
   proved require entry.transfers.whole.size() > 0
   claim @step == old @step and identical(@shadow, old @shadow)
   claim every step: Int {

@@ -46,7 +46,7 @@ pub fn Parts.is_empty(self) -> Bool {
   @queues.is_empty()
 }
 
-pub fn Parts.add(edit self, take transfer: Transfer) {
+internal fn Parts.add(edit self, take transfer: Transfer) {
   proved require every other: Transfer { not @has(other) or other.number < transfer.number }
   claim every other: Transfer {
     @has(other) == (other == old transfer or (old self).has(other))

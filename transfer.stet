@@ -61,7 +61,7 @@ pub inline fn Queue.is_empty(self) -> Bool {
   @first is none and @rest.is_empty()
 }
 
-pub inline fn Queue.push(edit self, take transfer: Transfer) {
+internal inline fn Queue.push(edit self, take transfer: Transfer) {
   proved require every other: Transfer { not @has(other) or other.number < transfer.number }
   claim every other: Transfer {
     @has(other) == (other == old transfer or (old self).has(other))

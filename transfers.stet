@@ -43,7 +43,7 @@ pub inline fn Transfers.is_empty(self) -> Bool {
 // Whether a transfer of this span adds edges to the shadow. The buffer's own are there already.
 pub inline fn Transfers.has_edges(self, span: Span) -> Bool { span != @whole and span.size() > 0 }
 
-pub inline fn Transfers.add(edit self, device: Str, direction: Direction, span: Span) {
+internal inline fn Transfers.add(edit self, device: Str, direction: Direction, span: Span) {
   proved require span.is_within(@whole)
   claim @has_started(old self, device, direction, span)
 
@@ -113,7 +113,7 @@ pub fn Transfers.holder(self, loan: Loan, address: Size) -> Text? {
 }
 
 // Returns the bytes from the first that's held in this way to the last.
-pub fn Transfers.held(self, loan: Loan) -> Span? {
+internal fn Transfers.held(self, loan: Loan) -> Span? {
   proved require @whole.size() > 0
   claim (result is not none) == @has_lent(loan)
 
@@ -126,7 +126,7 @@ pub fn Transfers.held(self, loan: Loan) -> Span? {
 }
 
 // Returns the runs of these bytes of the buffer that no transfer holds in this way, in order.
-pub fn Transfers.gaps(self, loan: Loan, bytes: Span) -> List<Span> {
+internal fn Transfers.gaps(self, loan: Loan, bytes: Span) -> List<Span> {
   proved require bytes.is_within(@whole)
   claim every address: Int {
     result.any(gap => gap.has(address)) == (bytes.has(address) and not @is_lent(loan, address))
