@@ -1,0 +1,43 @@
+// Which device a report sends its reader to.
+import bufcheck { Buffer, Checker, Problem }
+
+// Takes the reports, and returns each one's step, its problem, its buffer, where its bytes start
+// and end, and its device.
+fn findings(edit checker: Checker) -> List<(Int, Problem, Text, Int, Int, Text)> {
+  checker.take_reports().map(report => {
+    (start, end) = (Int(report.bytes.start), Int(report.bytes.end))
+    (report.step, report.problem, report.buffer else "none", start, end, report.device else "none")
+  })
+}
+
+// Returns a checker and block, which was added over bytes that nic wrote and nobody invalidated.
+fn with_reused_block() -> (Checker, Buffer) {
+  var checker = Checker.new(0, 8192)
+  packet = checker.add_buffer("packet", 0, 2048)
+  checker.start_write("nic", packet)
+  checker.finish("nic", packet)
+  checker.remove_buffer(packet)
+  block = checker.add_buffer("block", 0, 2048)
+  (checker, block)
+}
+
+test "an invalidation that a buffer lacked when it was added isn't blamed on a later write" {
+  var (checker, block) = with_reused_block()
+  checker.start_write_part("disk", block, 0, each(512, 2048))
+  checker.finish_part("disk", block, 0, 512)
+  checker.invalidate(0, 512)
+  checker.load(1024, 4)
+  checker.store(1088, 4)
+  expect findings(edit checker) == [
+    (7, :uninvalidated_load, "block", 1024, 1028, "none"),
+    (8, :uninvalidated_store, "block", 1092, 1152, "none"),
+  ]
+}
+
+test "such a buffer names a device again once it's written whole" {
+  var (checker, block) = with_reused_block()
+  checker.start_write("disk", block)
+  checker.finish("disk", block)
+  checker.load(1024, 4)
+  expect findings(edit checker) == [(6, :uninvalidated_load, "block", 1024, 1028, "disk")]
+}
