@@ -460,3 +460,26 @@ test "a line's few bits leave no error unreported, even after other errors" (see
     plain.run(step)
   }
 }
+
+// This goes by who really wrote each byte, and not by the rule that picks a report's device.
+test "a missing invalidation only names the last device to write its first byte" (seed: u64) {
+  set_time_limit(120s)
+  var rng = random.new(seed)
+  layout = traces.random_layout(edit rng, each(traces.line_sizes))
+  var driver = Driver.new(layout), last_writers = Map<Int, Device>()
+  for _ in 0..400 {
+    step = traces.random_step(edit rng, driver)
+    ended = traces.ended_by(step, driver.running).map(index => driver.running[index])
+    reports = driver.run(step) catch _ { continue }
+    for report in reports {
+      if report.problem.missing == :invalidate and report.device is some(device) {
+        expect last_writers.get(report.bytes.start - base)?.name == device
+      }
+    }
+
+    if ended is some(transfer) and transfer.direction is not :read {
+      written = if step is :finish_part(_, _, moved) { moved } else { transfer.range }
+      for at in written.start..written.end { last_writers[at] = transfer.device }
+    }
+  }
+}
