@@ -9,7 +9,7 @@ pub module
 part claims, proofs/bufcheck
 
 import idmap { Id }
-import ./buffers { Buffers, Entry, edges_have_buffers }
+import ./buffers { Buffers, Entry, Writers, edges_have_buffers }
 import ./line { Action, Line, Loan }
 import ./monitor { Mistake, Monitor, has_report, line_once_ended, tells_of }
 import ./problem
@@ -94,7 +94,8 @@ pub fn Checker.add_buffer(edit self, name: Str, address: Int, size: Int) -> Buff
   }
 
   bytes = @span_of(address, size)
-  buffer = @buffers.add(name, bytes)
+  writers: Writers = if @monitor.shadow.lacks_invalidation(bytes) { :unknown } else { :nobody }
+  buffer = @buffers.add(name, bytes, writers)
   @monitor.end_stretch()
   @monitor.shadow.add_edges(bytes)
   proof shadow.same_loans(old @monitor.shadow, @monitor.shadow)

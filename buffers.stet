@@ -11,7 +11,8 @@ import ./transfers { Transfers, part_edges }
 pub type Buffer { id: Id<Entry>, pub readonly address: Size, pub readonly size: Size }
 
 // The devices that have written a buffer since it was last written whole, counting that write.
-pub type Writers = nobody | one(Text) | several
+// They're `unknown` if there are several, or if one may have been before the buffer was added.
+pub type Writers = nobody | one(Text) | unknown
 
 pub data Entry {
   name: Text,
@@ -25,7 +26,7 @@ pub data Entry {
 fn Writers.add(edit self, device: Str, is_whole: Bool) {
   match self {
     :one(other) if other == device => {}
-    :one(_) | :several if not is_whole => self = :several
+    :one(_) | :unknown if not is_whole => self = :unknown
     else => self = :one(device)
   }
 }
@@ -62,7 +63,8 @@ pub fn Buffers.new() -> Buffers {
   Buffers {}
 }
 
-pub fn Buffers.add(edit self, name: Str, span: Span) -> Buffer fails Refusal {
+pub fn Buffers.add(edit self, name: Str, span: Span, take writers: Writers = :nobody) -> Buffer
+    fails Refusal {
   claim fails
     == (span.size() == 0 or any id: Id<Entry> {
       (old self).entry(id) is some(entry) and entry.span.overlaps(span)
@@ -93,7 +95,7 @@ pub fn Buffers.add(edit self, name: Str, span: Span) -> Buffer fails Refusal {
     fail :overlaps(other.name)
   }
 
-  id = @entries.add(Entry { name, span, transfers: Transfers.new(span) })
+  id = @entries.add(Entry { name, span, transfers: Transfers.new(span), writers })
   _ = @by_start.put(span.start, id)
   Buffer { id, address: span.start, size: span.size() }
 }

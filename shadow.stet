@@ -60,6 +60,36 @@ pub fn Shadow.new(memory: Span, line_size: Int) -> Shadow {
 
 pub fn Shadow.masked_lines(self) -> Size { @shared_lines.size }
 
+// Whether a load of these bytes would get `uninvalidated_load`.
+pub fn Shadow.lacks_invalidation(self, span: Span) -> Bool {
+  claim result == @finds(:uninvalidated_load, :load, span)
+
+  if span.size() == 0 { return false }
+  first = @index_of(span.start)
+  last = @index_of(span.end - 1)
+  proof covered_lines(@grid(), span, first, last)
+  for index in first..last + 1 {
+    invariant every done in first..index { not @line_has(done, :uninvalidated_load, :load, span) }
+
+    if @states[index] & state.alarms(:load) == 0 {
+      proof calm_line(self, index, :load, span)
+      continue
+    }
+
+    line = @shared_lines.get(index)?.line else state.unpack(@states[index], @whole())
+    address = @memory.start + (index << @shift)
+    bytes = @mask_of(span, address)
+    prove address == @grid().start_of(index)
+    prove line == @line_at(index) and bytes == @grid().bytes_in(span, index)
+    if line.at_risk(:uninvalidated_load, :load, bytes) != 0 {
+      prove @line_has(index, :uninvalidated_load, :load, span)
+      return true
+    }
+  }
+
+  false
+}
+
 // Records the two ends of a buffer or a running part.
 pub fn Shadow.add_edges(edit self, span: Span) {
   claim @has_more_edges(old self, span, 1)

@@ -25,6 +25,8 @@ type Plain {
   removed: Set<Int> = Set(),
   // The devices that have written each buffer since it was last written whole, counting that write.
   writers: Map<Int, Set<Device>> = Map(),
+  // The buffers that lacked an invalidation when they were added, and haven't been written whole.
+  added_stale: Set<Int> = Set(),
   // Where finished writes started or ended, in lines that haven't been invalidated since.
   seams: List<Int> = [],
   steps_taken: Int = 0,
@@ -179,6 +181,7 @@ fn operation_of(step: Step) -> Operation {
 }
 
 fn Plain.only_writer(self, buffer: Int) -> Device? {
+  if @added_stale.has(buffer) { return none }
   [device] = (try @writers.get(buffer)).keys() else return none
   device
 }
@@ -238,7 +241,11 @@ fn Plain.reports(self, step: Step) -> List<Report> {
 fn Plain.note_write(edit self, transfer: Transfer, written: Range) {
   if written.start == written.end { return }
   whole = @layout.buffers[transfer.buffer]
-  if written == whole { @writers[transfer.buffer] = Set() }
+  if written == whole {
+    @writers[transfer.buffer] = Set()
+    _ = @added_stale.swap_remove(transfer.buffer)
+  }
+
   _ = @writers.get_or_insert(transfer.buffer, Set()).add(transfer.device)
   for at in [written.start, written.end] {
     if at != whole.start and at != whole.end { @seams.push(at) }
@@ -262,7 +269,15 @@ fn Plain.run(edit self, step: Step) {
     }
     :invalidate(_) => @seams.retain(at => not has(lines, at))
     :remove(buffer) => _ = @removed.add(buffer)
-    :add(_) => @layout.buffers.push(range)
+    :add(_) => {
+      if any at in range.start..range.end {
+        @problems_at(:load(range), at).has(:uninvalidated_load)
+      } {
+        _ = @added_stale.add(@layout.buffers.size)
+      }
+
+      @layout.buffers.push(range)
+    }
     :load(_) | :store(_) | :flush(_) => {}
   }
 
