@@ -41,3 +41,33 @@ test "such a buffer names a device again once it's written whole" {
   checker.load(1024, 4)
   expect findings(edit checker) == [(6, :uninvalidated_load, "block", 1024, 1028, "disk")]
 }
+
+test "a store that touches one buffer's write is told of another's in its line" {
+  var checker = Checker.new(0, 8192)
+  a = checker.add_buffer("a", 0, 32)
+  b = checker.add_buffer("b", 32, 32)
+  checker.start_write("nic", a)
+  checker.start_write("disk", b)
+  checker.store(0, 4)
+  checker.store(4, 4)
+  expect findings(edit checker) == [
+    (3, :touched_while_written, "a", 0, 4, "nic"),
+    (3, :store_beside_write, "b", 32, 64, "disk"),
+    (4, :touched_while_written, "a", 4, 8, "nic"),
+  ]
+
+  checker.store(28, 8)
+  expect findings(edit checker) == [
+    (5, :touched_while_written, "a", 28, 32, "nic"),
+    (5, :touched_while_written, "b", 32, 36, "disk"),
+  ]
+}
+
+test "it isn't told of another part of the same buffer" {
+  var checker = Checker.new(0, 8192)
+  pool = checker.add_buffer("pool", 0, 128)
+  checker.start_write_part("nic", pool, 0, 32)
+  checker.start_write_part("disk", pool, 32, 32)
+  checker.store(0, 4)
+  expect findings(edit checker) == [(3, :touched_while_written, "pool", 0, 4, "nic")]
+}
