@@ -498,3 +498,25 @@ test "a missing invalidation only names the last device to write its first byte"
     }
   }
 }
+
+// This asks which waits are missing, and not which problem stands for each.
+test "a store is told to wait for just the buffers that are being written in its lines" (
+  seed: u64,
+) {
+  set_time_limit(120s)
+  var rng = random.new(seed)
+  layout = traces.random_layout(edit rng, each(traces.line_sizes))
+  var driver = Driver.new(layout)
+  plain = Plain.new(layout)
+  for _ in 0..200 {
+    step = traces.random_step(edit rng, driver)
+    reports = driver.run(step) catch _ { continue }
+    :store(range) = step else continue
+    lines = span_of(plain.lines(range))
+    writes =
+      driver.running.filter(each => each.direction.writes and span_of(each.range).overlaps(lines))
+    told = reports.filter(each => each.problem is :touched_while_written | :store_beside_write)
+    expect Set.of(told.map(each => "{each.buffer else "none"}"))
+      == Set.of(writes.map(each => "{each.buffer}"))
+  }
+}
