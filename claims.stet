@@ -80,7 +80,8 @@ spec fn Checker.has_watched(self, before: Checker, action: Action, bytes: Span) 
       is_found =
         before.lines().finds(problem, action, bytes) or (problem is :needless_flush and is_needless)
       may_repeat = action is :load | :store and before.was_told(problem)
-      if @has_reported(problem) { is_found } else { may_repeat or not is_found }
+      may_come = before.lines().leaves_open(problem, action, bytes)
+      if @has_reported(problem) { is_found or may_come } else { may_repeat or not is_found }
     }
 }
 

@@ -181,6 +181,11 @@ pub spec fn Line.problems(self, action: Action, bytes: Mask) -> [Problem] {
   Problem.all.filter(problem => @at_risk(problem, action, bytes) != 0)
 }
 
+// A store that touches one write may be beside another buffer's too, which a line alone can't tell.
+pub spec fn depends_on_buffers(problem: Problem, action: Action, is_touch: Bool) -> Bool {
+  problem is :store_beside_write and action is :store and is_touch
+}
+
 // The two ways in which a device can have a byte.
 pub type Loan = reading | writing
 

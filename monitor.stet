@@ -2,7 +2,7 @@
 part proofs/monitor
 
 import ./buffers { Buffers, Entry, Region }
-import ./line { Action, Line, Loan, Mask, is_lent_after }
+import ./line { Action, Line, Loan, Mask, depends_on_buffers, is_lent_after }
 import ./problem { Problem }
 import ./report { Operation, Report }
 import ./shadow { Found, Grid, Shadow, Touch, byte_mask }
@@ -37,16 +37,17 @@ pub inline fn Monitor.apply(
   claim only_adds(@reports, old @reports, @step) and identical(@told, old @told)
   claim every step: Int {
     every problem: Problem {
-      has_report(@reports, step, problem)
-        == (has_report(old @reports, step, problem)
-          or (step == @step and before.finds(problem, action, bytes)))
+      is_due = has_report(old @reports, step, problem)
+        or (step == @step and before.finds(problem, action, bytes))
+      may_come = step == @step and before.leaves_open(problem, action, bytes)
+      if has_report(@reports, step, problem) { is_due or may_come } else { not is_due }
     }
   }
 
   memory = @shadow.memory
   var found: Found = proof_only([])
   was_needed = @shadow.apply(action, bytes, edit found, touch => {
-    invariant has_gained(@reports, old @reports, old @step, found)
+    invariant has_gained(@reports, old @reports, old @step, action, found)
     invariant only_adds(@reports, old @reports, old @step)
 
     prove touch.line.is_within(first_bytes(touch.span.size()))
@@ -54,7 +55,7 @@ pub inline fn Monitor.apply(
   })
 
   // Without these steps, the proof takes over a minute.
-  prove has_gained(@reports, old @reports, old @step, found)
+  prove has_gained(@reports, old @reports, old @step, action, found)
   prove every problem: Problem { found.has(problem) == before.finds(problem, action, bytes) }
   was_needed
 }
@@ -249,18 +250,20 @@ fn report_line(
 ) {
   claim only_adds(reports, old reports, step)
   claim if touch.line.is_within(first_bytes(touch.span.size())) {
-    has_gained(reports, old reports, step, touch.line.problems(action, touch.bytes))
+    has_gained(reports, old reports, step, action, touch.line.problems(action, touch.bytes))
   }
 
+  spec is_touch = touch.line.at_risk(:touched_while_written, action, touch.bytes) != 0
   var at = touch.span.start
   while at < touch.span.end {
     spec done = first_bytes(at - touch.span.start)
 
     invariant every any_step: Int {
       every problem: Problem {
-        has_report(reports, any_step, problem)
-          == (has_report(old reports, any_step, problem)
-            or (any_step == step and touch.line.at_risk(problem, action, touch.bytes) & done != 0))
+        is_due = has_report(old reports, any_step, problem)
+          or (any_step == step and touch.line.at_risk(problem, action, touch.bytes) & done != 0)
+        may_come = any_step == step and depends_on_buffers(problem, action, is_touch)
+        if has_report(reports, any_step, problem) { is_due or may_come } else { not is_due }
       }
     }
 
@@ -278,15 +281,19 @@ fn report_line(
       invariant only_adds(reports, old reports, step)
       invariant every any_step: Int {
         every other: Problem {
-          has_report(reports, any_step, other)
-            == (has_report(earlier, any_step, other)
-              or (any_step == step
-                and Int(other) < index
-                and touch.line.at_risk(other, action, touch.bytes) & inside != 0))
+          is_due = has_report(earlier, any_step, other)
+            or (any_step == step
+              and Int(other) < index
+              and touch.line.at_risk(other, action, touch.bytes) & inside != 0)
+          may_come = any_step == step and depends_on_buffers(other, action, is_touch)
+          if has_report(reports, any_step, other) { is_due or may_come } else { not is_due }
         }
       }
 
-      at_risk = touch.line.at_risk(problem, action, touch.bytes) & inside
+      // Only the region's own bytes count as touched, so that one buffer's write can't hide
+      // another's.
+      at_risk = touch.line.at_risk(problem, action, touch.bytes & inside) & inside
+      proof risks_of_region(touch.line, problem, action, touch.bytes, inside)
       if at_risk == 0 { continue }
       start = touch.span.start + at_risk.trailing_zeros()
       bytes = Span { start, end: touch.span.start + at_risk.bit_width() }
@@ -495,12 +502,31 @@ proof fn risks_are_within(line: Line, whole: Mask, action: Action, bytes: Mask) 
   }
 }
 
-// Whether the problems that have reports are those that had, and these problems of this step.
-spec fn has_gained(reports: [Report], before: [Report], step: Int, problems: [Problem]) -> Bool {
+proof fn risks_of_region(line: Line, problem: Problem, action: Action, bytes: Mask, inside: Mask) {
+  spec is_touch = line.at_risk(:touched_while_written, action, bytes) != 0
+  claim if depends_on_buffers(problem, action, is_touch) {
+    line.at_risk(problem, action, bytes) == 0
+  } else {
+    line.at_risk(problem, action, bytes & inside) & inside
+      == line.at_risk(problem, action, bytes) & inside
+  }
+}
+
+// Whether the problems that have reports are those that had, these problems of this step, and
+// perhaps one that they leave open.
+spec fn has_gained(
+  reports: [Report],
+  before: [Report],
+  step: Int,
+  action: Action,
+  problems: [Problem],
+) -> Bool {
   every any_step: Int {
     every problem: Problem {
-      has_report(reports, any_step, problem)
-        == (has_report(before, any_step, problem) or (any_step == step and problems.has(problem)))
+      is_due = has_report(before, any_step, problem) or (any_step == step and problems.has(problem))
+      may_come = any_step == step
+        and depends_on_buffers(problem, action, problems.has(:touched_while_written))
+      if has_report(reports, any_step, problem) { is_due or may_come } else { not is_due }
     }
   }
 }

@@ -152,10 +152,11 @@ fn Plain.problems_at(self, step: Step, at: Int) -> List<Problem> {
   } else if step is :store(_) {
     if byte.is_stale { found.push(:uninvalidated_store) }
 
-    // A store that touches such a buffer in this line has the graver report instead.
+    // A store that touches such a byte of this buffer in this line has the graver report instead.
     line = @line_at(at)
-    if @is_written(at)
-        and not any other in line.start..line.end { has(range, other) and @is_written(other) } {
+    if @is_written(at) and not any other in line.start..line.end {
+      has(range, other) and @is_written(other) and @owner(other) == @owner(at)
+    } {
       found.push(:store_beside_write)
     }
   }
