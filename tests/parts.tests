@@ -248,3 +248,18 @@ test "a ring and a short receive get no report" {
   receive(edit checker)
   expect checker.reports().is_empty()
 }
+
+test "a finish at the wrong offset is refused in words that allow for that" {
+  var checker = Checker.new(0, 8192)
+  pool = checker.add_buffer("pool", 0, 4096)
+  checker.start_write_part("disk", pool, 512, 512)
+  words =
+    "that device has no transfer of that buffer to finish, or none that starts at the given offset"
+  offset = each(1536, 513, -1, 4097)
+  expect checker.finish_part("disk", pool, offset, 512) fails refusal
+    and refusal is :no_transfer
+    and "{refusal}" == words
+  expect checker.finish("nic", pool) fails refusal and "{refusal}" == words
+  expect checker.finish_part("disk", pool, 512, 512) succeeds
+  expect checker.reports().is_empty()
+}
