@@ -22,7 +22,7 @@ pub Refusal is Shown {
       :empty_buffer => "a buffer needs at least one byte"
       :overlaps(name) => "those bytes overlap the buffer {name}"
       :unknown_buffer => "that buffer has been removed, or isn't this checker's"
-      :no_transfer => "that device has no transfer of that buffer to finish"
+      :no_transfer => "that device has no transfer of that buffer to finish, or none that starts at the given offset"
       :outside_transfer =>
         "a transfer can't move fewer than 0 bytes, or more than it was started with"
     }
