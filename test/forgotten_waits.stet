@@ -1,6 +1,7 @@
 // Runs drivers that never wait for some of their transfers, and checks that they don't slow down
 // as those pile up.
-import bufcheck { Checker, Report, Span }
+import bufcheck { Checker, Direction, Report, Span }
+import random { Rng }
 
 const batch_size = 100
 
@@ -59,7 +60,66 @@ fn check_whole_buffer() {
   })
 }
 
+const pool_size = 2048
+const half = pool_size / 2
+
+// Which bytes of the pool the unfinished transfers have. Only `whole` reaches its second half.
+type Shape = whole | same | mixed | same_start | same_end | empty
+
+fn random_span(edit rng: Rng, shape: Shape) -> Span {
+  (a, b) = (rng.below(half), rng.below(half))
+  match shape {
+    :whole => Span { start: 0, end: pool_size }
+    :same => Span { start: 0, end: half }
+    :mixed => Span { start: min(a, b), end: max(a, b) }
+    :same_start => Span { start: 0, end: a }
+    :same_end => Span { start: a, end: half }
+    :empty => Span { start: half, end: half }
+  }
+}
+
+// Each cycle leaves a transfer unfinished, and makes every kind of call. No finish overlaps a part
+// that's left running.
+fn check_every_call(shape: Shape, direction: Direction, devices: Int) {
+  var checker = Checker.new(0, pool_size), rng = random.new(1)
+  pool = checker.add_buffer("pool", 0, pool_size)
+  keep_pace("{shape}, {direction}, {devices.with_noun("device", "devices")}", 40_000, cycle => {
+    span = random_span(edit rng, shape)
+    device = "nic {cycle % devices}"
+    match direction {
+      :read => checker.start_read_part(device, pool, span.start, span.size())
+      :write => checker.start_write_part(device, pool, span.start, span.size())
+      :update => checker.start_update_part(device, pool, span.start, span.size())
+    }
+
+    checker.start_read_part("disk", pool, half, half)
+    checker.start_write_part("disk", pool, half, half)
+    for address in [rng.below(half), half] {
+      checker.load(address, 1)
+      checker.store(address, 1)
+      checker.flush(address, 1)
+      checker.invalidate(address, 1)
+    }
+
+    checker.finish_part("disk", pool, half, 60)
+    checker.finish("disk", pool)
+
+    // This device falls behind, so the read that it finishes is neither the oldest nor the newest.
+    if shape is :whole | :empty {
+      checker.start_read("gpu", pool)
+      if cycle % 2 == 0 { checker.finish("gpu", pool) }
+    }
+
+    _ = checker.take_reports()
+  })
+}
+
 fn main() {
   check_whole_buffer()
   check_ring()
+  for shape in Shape.all {
+    for direction in Direction.all {
+      for devices in [1, 10_000] { check_every_call(shape, direction, devices) }
+    }
+  }
 }
