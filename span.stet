@@ -52,7 +52,7 @@ internal fn Span.without(self, take others: List<Span>) -> List<Span> {
 
 pub spec fn Span.has(self, address: Int) -> Bool { @start <= address < @end }
 
-internal spec fn Span.is_within(self, other: Span) -> Bool {
+internal fn Span.is_within(self, other: Span) -> Bool {
   other.start <= @start and @end <= other.end
 }
 
