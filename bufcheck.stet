@@ -245,7 +245,7 @@ pub fn Checker.finish(edit self, device: Str, buffer: Buffer) fails Refusal {
 
   entry = @buffers.get(buffer) else fail :unknown_buffer
   transfer = entry.transfers.oldest(device) else fail :no_transfer
-  @end(buffer, transfer.span, transfer.number, transfer.span)
+  @end(buffer, device, transfer.span, transfer.number, transfer.span)
 }
 
 // Ends the device's oldest transfer that starts at `offset` in the buffer, and says that it only
@@ -265,7 +265,7 @@ pub fn Checker.finish_part(edit self, device: Str, buffer: Buffer, offset: Int, 
   start = entry.span.start + offset
   transfer = entry.transfers.oldest_at(device, start) else fail :no_transfer
   moved = transfer.span.part(start, size) else fail :outside_transfer
-  @end(buffer, transfer.span, transfer.number, moved)
+  @end(buffer, device, transfer.span, transfer.number, moved)
 }
 
 // The reports that haven't been taken yet, oldest first.
@@ -338,7 +338,7 @@ fn Checker.start(
 }
 
 // Ends the running transfer of this span that has this number.
-fn Checker.end(edit self, buffer: Buffer, span: Span, number: Int, moved: Span) {
+fn Checker.end(edit self, buffer: Buffer, device: Str, span: Span, number: Int, moved: Span) {
   proved require @entry(buffer) is not none, moved.start == span.start, moved.end <= span.end
   claim every ended: Transfer {
     if (old self).transfers(buffer).has(ended) and ended.number == number {
@@ -354,7 +354,7 @@ fn Checker.end(edit self, buffer: Buffer, span: Span, number: Int, moved: Span) 
 
   @monitor.step += 1
   @monitor.end_stretch()
-  ended = @buffers.end_transfer(buffer, span, number, moved)
+  ended = @buffers.end_transfer(buffer, device, span, number, moved)
   entry = @buffers.get(buffer) else panic("the caller found it")
   proof end_can_release(old self, buffer, entry.transfers, ended, moved)
   @monitor.release(ended, moved, entry.transfers)

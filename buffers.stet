@@ -129,6 +129,7 @@ internal inline fn Buffers.start_transfer(
 pub inline fn Buffers.end_transfer(
   edit self,
   buffer: Buffer,
+  device: Str,
   span: Span,
   number: Int,
   moved: Span,
@@ -142,7 +143,7 @@ pub inline fn Buffers.end_transfer(
     and now.is_removed == was.is_removed
 
   edit entry = @entries.at(buffer.id)
-  ended = entry.transfers.remove(span, number)
+  ended = entry.transfers.remove(device, span, number)
   if ended.direction.writes and moved.size() > 0 {
     entry.writers.add(ended.device, moved == entry.span)
   }

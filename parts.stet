@@ -1,37 +1,25 @@
-// The running transfers of parts of one buffer. No call visits a part that's far from the bytes
-// that it's about.
+// The running transfers of parts of one buffer. No call takes time for each of them, though a
+// removal may for those that overlap it.
 import sorted { SortedMap }
+import ./holders { Holders, is_run }
 import ./line { Loan }
 import ./span { Span }
-import ./span_set { SpanSet }
-import ./transfer { Queue, Transfer, is_as_old, loan_for, older }
+import ./transfer { Queue, Transfer, is_as_old, loan_for }
 
 pub type Parts {
-  // The transfers of each span that has any.
-  queues: Map<Span, Queue> = Map(),
-  spans: SpanSet = SpanSet.new(),
-  by_device: DeviceIndex = DeviceIndex {},
+  by_device: Map<Text, Backlog> = Map(),
+  readers: Holders = Holders.new(),
+  writers: Holders = Holders.new(),
 }
-  // The indexes have just the transfers that the queues do.
-  claim every span: Span { @spans.has(span) == @queues.has(span) }
-  claim every span, queue in @queues {
-    not queue.is_empty()
-      and every transfer: Transfer { not queue.has(transfer) or transfer.span == span }
+  claim every device, backlog in @by_device {
+    not backlog.is_empty()
+      and every transfer: Transfer { not backlog.has(transfer) or transfer.device == device }
   }
+  // The holders are just the transfers that have any bytes.
   claim every transfer: Transfer {
-    not @has(transfer) or @by_device.get(transfer.device, transfer.number) == transfer.span
-  }
-  claim every device: Text {
-    every number: Int {
-      if @by_device.get(device, number) is some(span) {
-        any transfer: Transfer {
-          @has(transfer)
-            and transfer.device == device
-            and transfer.number == number
-            and transfer.span == span
-        }
-      }
-    }
+    is_holder = @has(transfer) and transfer.span.size() > 0
+    @readers.has(transfer) == (is_holder and not transfer.direction.writes)
+      and @writers.has(transfer) == (is_holder and transfer.direction.writes)
   }
 
 pub fn Parts.new() -> Parts {
@@ -43,7 +31,7 @@ pub fn Parts.new() -> Parts {
 pub fn Parts.is_empty(self) -> Bool {
   claim result == every transfer: Transfer { not @has(transfer) }
 
-  @queues.is_empty()
+  @by_device.is_empty()
 }
 
 internal fn Parts.add(edit self, take transfer: Transfer) {
@@ -52,32 +40,20 @@ internal fn Parts.add(edit self, take transfer: Transfer) {
     @has(other) == (other == old transfer or (old self).has(other))
   }
 
-  span = transfer.span
-  @spans.add(span)
-  @by_device.add(transfer)
-  @queues.get_or_insert(span, Queue.new()).push(transfer)
-  prove every other: Transfer {
-    @has(other) == (other == old transfer or (old self).has(other))
-  }
-
-  prove @has(old transfer)
+  if transfer.direction.writes { @writers.add(transfer) } else { @readers.add(transfer) }
+  edit backlog = @by_device.get_or_insert(transfer.device, Backlog {})
+  backlog.add(transfer)
 }
 
-// Removes the transfer of this span that has this number, which has to be running.
-pub fn Parts.remove(edit self, span: Span, number: Int) -> Transfer {
-  claim (old self).has(result) and result.span == span and result.number == number
+// Removes the device's transfer that has this number, which has to be running.
+pub fn Parts.remove(edit self, device: Str, number: Int) -> Transfer {
+  claim (old self).has(result) and result.number == number
   claim every other: Transfer { @has(other) == (other != result and (old self).has(other)) }
 
-  edit queue = @queues.get(span) else panic("that transfer is running")
-  transfer = queue.remove(number)
-  prove (old self).has(transfer) and transfer.span == span
-  if queue.is_empty() {
-    _ = @queues.swap_remove(span)
-    @spans.remove(span)
-  }
-
-  @by_device.remove(transfer)
-  prove every other: Transfer { @has(other) == (other != transfer and (old self).has(other)) }
+  edit backlog = @by_device.get(device) else panic("that transfer is running")
+  transfer = backlog.remove(number)
+  if backlog.is_empty() { _ = @by_device.swap_remove(device) }
+  if transfer.direction.writes { @writers.remove(transfer) } else { @readers.remove(transfer) }
   transfer
 }
 
@@ -88,7 +64,7 @@ pub fn Parts.oldest(self, device: Str) -> read Transfer? {
     if @has(other) and other.device == device { is_as_old(result, other) }
   }
 
-  @queue(try @by_device.oldest(device)).oldest_of(device)
+  (try @by_device.get(device)).oldest()
 }
 
 pub fn Parts.oldest_at(self, device: Str, start: Size) -> read Transfer? {
@@ -103,106 +79,105 @@ pub fn Parts.oldest_at(self, device: Str, start: Size) -> read Transfer? {
     }
   }
 
-  var oldest: read Transfer? = none
-  spans = @spans.search(start, start)
-  for index, span in spans {
-    invariant if oldest is some(found) {
-      @has(found) and found.device == device and found.span.start == start
-    }
-
-    invariant every other: Transfer {
-      if @has(other)
-          and other.device == device
-          and other.span.start == start
-          and spans[..index].has(other.span) {
-        is_as_old(oldest, other)
-      }
-    }
-
-    if span.start == start { oldest = older(oldest, @queue(span).oldest_of(device)) }
-  }
-
-  oldest
+  (try @by_device.get(device)).oldest_at(start)
 }
 
-// Returns the transfers that hold any of these bytes in this way. Of those that have the same span,
-// it only returns the oldest.
-pub fn Parts.holders(self, loan: Loan, bytes: Span) -> List<read Transfer> {
-  claim every holder in result { @has(holder) and holder.holds_any(loan, bytes) }
-  claim every other: Transfer {
-    if @has(other) and other.holds_any(loan, bytes) {
-      any holder in result { holder.span == other.span and holder.number <= other.number }
-    }
-  }
-
-  var holders = List<read Transfer>()
-  spans = @spans.search(bytes.end - 1, bytes.start + 1)
-  for index, span in spans {
-    invariant every holder in holders { @has(holder) and holder.holds_any(loan, bytes) }
-    invariant every other: Transfer {
-      if @has(other) and other.holds_any(loan, bytes) and spans[..index].has(other.span) {
-        any holder in holders { holder.span == other.span and holder.number <= other.number }
-      }
-    }
-
-    if span.overlaps(bytes) and @queue(span).oldest_with(loan) is some(holder) {
-      holders.push(holder)
-    }
-  }
-
-  holders
+// Returns the oldest transfer that holds any of these bytes in this way.
+pub fn Parts.oldest_holding(self, loan: Loan, bytes: Span) -> read Transfer? {
+  @holders(loan).oldest_holding(bytes)
 }
 
-fn Parts.queue(self, span: Span) -> read Queue {
-  @queues.get(span) else panic("the indexes only list spans that have transfers")
+// Returns runs of bytes that are held in this way and overlap these, and between them have all of
+// these that are.
+pub fn Parts.held(self, loan: Loan, bytes: Span) -> List<Span> {
+  claim every run in result {
+    run.overlaps(bytes) and any first: Transfer {
+      any last: Transfer {
+        @lends(loan, first) and @lends(loan, last) and is_run(run, first.span, last.span)
+      }
+    }
+  }
+
+  claim every transfer: Transfer {
+    if @has(transfer) and transfer.holds_any(loan, bytes) {
+      any run in result { transfer.span.is_within(run) }
+    }
+  }
+
+  @holders(loan).held(bytes)
+}
+
+fn Parts.holders(self, loan: Loan) -> read Holders {
+  if loan is :writing { @writers } else { @readers }
 }
 
 pub spec fn Parts.has(self, transfer: Transfer) -> Bool {
-  @queues.get(transfer.span) is some(queue) and queue.has(transfer)
+  @by_device.get(transfer.device) is some(backlog) and backlog.has(transfer)
 }
 
-// The span of each of a device's transfers, by its number.
-type DeviceIndex { devices: Map<Text, SortedMap<Int, Span>> = Map() }
-  claim every _, own in @devices { own.is_valid() }
-
-fn DeviceIndex.add(edit self, transfer: Transfer) {
-  claim @has_set(old self, transfer, transfer.span)
-
-  _ = @devices.get_or_insert(transfer.device, SortedMap.new()).put(transfer.number, transfer.span)
+pub spec fn Parts.lends(self, loan: Loan, transfer: Transfer) -> Bool {
+  @has(transfer) and loan_for(transfer.direction) == loan
 }
 
-fn DeviceIndex.remove(edit self, transfer: Transfer) {
-  claim @has_set(old self, transfer, none)
-
-  edit own = @devices.get(transfer.device) else panic("each transfer is listed by its device")
-  _ = own.remove(transfer.number)
-  if own.is_empty() { _ = @devices.swap_remove(transfer.device) }
+// One device's transfers.
+type Backlog {
+  by_start: Map<Size, Queue> = Map(),
+  // Where each starts, by its number.
+  starts: SortedMap<Int, Size> = SortedMap.new(),
 }
-
-fn DeviceIndex.oldest(self, device: Str) -> Span? {
-  claim if result is some(span) {
-    any first: Int {
-      @get(device, first) == span
-        and every number: Int { number >= first or @get(device, number) is none }
-    }
-  } else {
-    every number: Int { @get(device, number) is none }
-  }
-
-  first = try (try @devices.get(device)).first()
-  prove @get(device, first.key) == first.value
-  first.value
-}
-
-spec fn DeviceIndex.get(self, device: Str, number: Int) -> Span? {
-  (try @devices.get(device)).get(number)
-}
-
-spec fn DeviceIndex.has_set(self, before: DeviceIndex, transfer: Transfer, span: Span?) -> Bool {
-  every device: Text {
-    every number: Int {
-      is_its = device == transfer.device and number == transfer.number
-      @get(device, number) == if is_its { span } else { before.get(device, number) }
+  claim @starts.is_valid()
+  claim every start, queue in @by_start {
+    every transfer: Transfer {
+      if queue.has(transfer) {
+        transfer.span.start == start and @starts.get(transfer.number) == start
+      }
     }
   }
+  claim every number: Int {
+    if @starts.has(number) {
+      any transfer: Transfer { @has(transfer) and transfer.number == number }
+    }
+  }
+
+fn Backlog.is_empty(self) -> Bool {
+  claim result == every transfer: Transfer { not @has(transfer) }
+
+  @starts.is_empty()
+}
+
+fn Backlog.add(edit self, take transfer: Transfer) {
+  proved require every other: Transfer { not @has(other) or other.number < transfer.number }
+  claim every other: Transfer {
+    @has(other) == (other == old transfer or (old self).has(other))
+  }
+
+  start = transfer.span.start
+  _ = @starts.put(transfer.number, start)
+  @by_start.get_or_insert(start, Queue.new()).push(transfer)
+}
+
+fn Backlog.remove(edit self, number: Int) -> Transfer {
+  claim (old self).has(result) and result.number == number
+  claim every other: Transfer { @has(other) == (other != result and (old self).has(other)) }
+
+  start = @starts.remove(number) else panic("that transfer is running")
+  edit queue = @by_start.get(start) else panic("each listed start has transfers")
+  transfer = queue.remove(number)
+  if queue.is_empty() { _ = @by_start.swap_remove(start) }
+  transfer
+}
+
+fn Backlog.oldest(self) -> read Transfer? {
+  claim if result is some(oldest) { @has(oldest) }
+  claim every other: Transfer { not @has(other) or is_as_old(result, other) }
+
+  first = try @starts.first()
+  prove @starts.get(first.key) == first.value
+  @oldest_at(first.value)
+}
+
+fn Backlog.oldest_at(self, start: Size) -> read Transfer? { (try @by_start.get(start)).oldest() }
+
+spec fn Backlog.has(self, transfer: Transfer) -> Bool {
+  @by_start.get(transfer.span.start) is some(queue) and queue.has(transfer)
 }

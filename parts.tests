@@ -5,7 +5,16 @@ test "nothing is kept of a part that has finished" {
     parts.add(Transfer { device, direction: :read, span, number })
   }
 
-  for number in 0..2 { _ = parts.remove(span, number) }
-  expect parts.queues.is_empty() and parts.by_device.devices.is_empty()
-  expect parts.spans.search(span.end, span.start) == []
+  parts.add(Transfer {
+    device: "nic",
+    direction: :read,
+    span: Span { start: 0, end: 8 },
+    number: 2,
+  })
+
+  for number, device in ["nic", "disk"] { _ = parts.remove(device, number) }
+  expect parts.by_device.keys() == ["nic"] and parts.by_device["nic"].by_start.keys() == [0]
+  expect parts.held(:reading, span) == []
+  _ = parts.remove("nic", 2)
+  expect parts.by_device.is_empty()
 }

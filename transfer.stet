@@ -1,4 +1,4 @@
-// One running transfer, and a queue of those that have the same bytes.
+// One running transfer, and a queue of those that start at the same byte.
 import ./line { Action, Loan }
 import ./span { Span }
 
@@ -81,6 +81,14 @@ pub inline fn Queue.remove(edit self, number: Int) -> Transfer {
   }
 
   panic("that transfer is running")
+}
+
+pub inline fn Queue.oldest(self) -> read Transfer? {
+  claim if result is some(oldest) { @has(oldest) }
+  claim every other: Transfer { not @has(other) or is_as_old(result, other) }
+
+  if @first is some(first) { return first }
+  @rest.first()
 }
 
 pub inline fn Queue.oldest_of(self, device: Str) -> read Transfer? {

@@ -61,14 +61,14 @@ internal inline fn Transfers.add(edit self, device: Str, direction: Direction, s
 }
 
 // Removes the transfer of this span that has this number, which has to be running.
-pub inline fn Transfers.remove(edit self, span: Span, number: Int) -> Transfer {
+pub inline fn Transfers.remove(edit self, device: Str, span: Span, number: Int) -> Transfer {
   claim result.span == span and result.number == number and @has_ended(old self, result)
 
   transfer = if span == @whole {
     @wholes.remove(number)
   } else {
     edit parts = @parts else panic("that transfer is running")
-    parts.remove(span, number)
+    parts.remove(device, number)
   }
 
   prove (old self).has(transfer)
@@ -104,9 +104,7 @@ pub fn Transfers.oldest_at(self, device: Str, start: Size) -> read Transfer? {
 pub fn Transfers.holder(self, loan: Loan, address: Size) -> Text? {
   var oldest = @wholes.oldest_with(loan)
   if @parts is some(parts) {
-    for part in parts.holders(loan, Span { start: address, end: address + 1 }) {
-      oldest = older(oldest, part)
-    }
+    oldest = older(oldest, parts.oldest_holding(loan, Span { start: address, end: address + 1 }))
   }
 
   oldest?.device
@@ -118,11 +116,8 @@ internal fn Transfers.held(self, loan: Loan) -> Span? {
   claim (result is not none) == @has_lent(loan)
 
   if @wholes.oldest_with(loan) is not none { return @whole }
-  holders = (try @parts).holders(loan, @whole)
-  Span {
-    start: try holders.map(holder => holder.span.start).min(),
-    end: try holders.map(holder => holder.span.end).max(),
-  }
+  runs = (try @parts).held(loan, @whole)
+  Span { start: try runs.map(run => run.start).min(), end: try runs.map(run => run.end).max() }
 }
 
 // Returns the runs of these bytes of the buffer that no transfer holds in this way, in order.
@@ -140,7 +135,7 @@ internal fn Transfers.gaps(self, loan: Loan, bytes: Span) -> List<Span> {
 
   if @wholes.oldest_with(loan) is not none { return [] }
   parts = @parts else return [bytes]
-  bytes.without(parts.holders(loan, bytes).map(holder => holder.span))
+  bytes.without(parts.held(loan, bytes))
 }
 
 // The rest of this file defines the words that the claims use.

@@ -46,7 +46,7 @@ test "the indexes give the answers that one list of the transfers does" (seed: u
   for _ in 0..60 {
     if rng.below(10) < plain.size {
       ended = plain.remove(rng.below(plain.size))
-      expect transfers.remove(ended.span, ended.number) == ended
+      expect transfers.remove(ended.device, ended.span, ended.number) == ended
     } else {
       device = devices[rng.below(2)]
       direction = Direction.all[rng.below(3)]
