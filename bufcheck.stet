@@ -245,7 +245,7 @@ pub fn Checker.finish(edit self, device: Str, buffer: Buffer) fails Refusal {
 
   entry = @buffers.get(buffer) else fail :unknown_buffer
   transfer = entry.transfers.oldest(device) else fail :no_transfer
-  @end(buffer, device, transfer.span, transfer.number, transfer.span)
+  @end(buffer, device, transfer.number, transfer.span)
 }
 
 // Ends the device's oldest transfer that starts at `offset` in the buffer, and says that it only
@@ -265,7 +265,7 @@ pub fn Checker.finish_part(edit self, device: Str, buffer: Buffer, offset: Int, 
   start = entry.span.start + offset
   transfer = entry.transfers.oldest_at(device, start) else fail :no_transfer
   moved = transfer.span.part(start, size) else fail :outside_transfer
-  @end(buffer, device, transfer.span, transfer.number, moved)
+  @end(buffer, device, transfer.number, moved)
 }
 
 // The reports that haven't been taken yet, oldest first.
@@ -337,9 +337,13 @@ fn Checker.start(
   }
 }
 
-// Ends the running transfer of this span that has this number.
-fn Checker.end(edit self, buffer: Buffer, device: Str, span: Span, number: Int, moved: Span) {
-  proved require @entry(buffer) is not none, moved.start == span.start, moved.end <= span.end
+// Ends the device's running transfer that has this number.
+fn Checker.end(edit self, buffer: Buffer, device: Str, number: Int, moved: Span) {
+  proved require @entry(buffer) is not none
+  proved require every ended in @transfers(buffer) {
+    ended.number != number or (moved.start == ended.span.start and moved.end <= ended.span.end)
+  }
+
   claim every ended: Transfer {
     if (old self).transfers(buffer).has(ended) and ended.number == number {
       @has_finished(old self, buffer, ended, moved)
@@ -354,7 +358,7 @@ fn Checker.end(edit self, buffer: Buffer, device: Str, span: Span, number: Int, 
 
   @monitor.step += 1
   @monitor.end_stretch()
-  ended = @buffers.end_transfer(buffer, device, span, number, moved)
+  ended = @buffers.end_transfer(buffer, device, number, moved)
   entry = @buffers.get(buffer) else panic("the caller found it")
   proof end_can_release(old self, buffer, entry.transfers, ended, moved)
   @monitor.release(ended, moved, entry.transfers)
@@ -362,7 +366,7 @@ fn Checker.end(edit self, buffer: Buffer, device: Str, span: Span, number: Int, 
   spec released = @monitor.shadow
   proof end_keeps_loans(old self, released, @buffers, buffer, ended)
   proof shadow.lines_are_kept(released)
-  if entry.transfers.has_edges(span) { @monitor.shadow.remove_edges(span) }
+  if entry.transfers.has_edges(ended.span) { @monitor.shadow.remove_edges(ended.span) }
   proof {
     prove counts_edges(@monitor.shadow, @buffers)
     packing_keeps_loans(released, @monitor.shadow, @buffers)

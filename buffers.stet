@@ -124,26 +124,22 @@ internal inline fn Buffers.start_transfer(
   @entries.at(buffer.id).transfers.add(device, direction, span)
 }
 
-// Ends and returns the transfer of this span that has this number, which has moved some of its
-// bytes.
+// Ends and returns the device's transfer that has this number, which has moved some of its bytes.
 pub inline fn Buffers.end_transfer(
   edit self,
   buffer: Buffer,
   device: Str,
-  span: Span,
   number: Int,
   moved: Span,
 ) -> Transfer {
-  claim result.span == span
-    and result.number == number
-    and @only_changed(old self, buffer, span, -1)
+  claim result.number == number and @only_changed(old self, buffer, result.span, -1)
   claim (old self).entry(buffer.key()) is some(was)
     and @entry(buffer.key()) is some(now)
     and now.transfers.has_ended(was.transfers, result)
     and now.is_removed == was.is_removed
 
   edit entry = @entries.at(buffer.id)
-  ended = entry.transfers.remove(device, span, number)
+  ended = entry.transfers.remove(device, number)
   if ended.direction.writes and moved.size() > 0 {
     entry.writers.add(ended.device, moved == entry.span)
   }

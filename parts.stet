@@ -1,5 +1,5 @@
-// The running transfers of parts of one buffer. No call takes time for each of them, though a
-// removal may for those that overlap it.
+// Running transfers of one buffer, which are mostly of its parts. No call takes time for each of
+// them, though a removal may for those that overlap it.
 import sorted { SortedMap }
 import ./holders { Holders, is_run }
 import ./line { Loan }
@@ -162,7 +162,7 @@ fn Backlog.remove(edit self, number: Int) -> Transfer {
 
   start = @starts.remove(number) else panic("that transfer is running")
   edit queue = @by_start.get(start) else panic("each listed start has transfers")
-  transfer = queue.remove(number)
+  transfer = queue.remove(number) else panic("each listed transfer is in its queue")
   if queue.is_empty() { _ = @by_start.swap_remove(start) }
   transfer
 }

@@ -27,7 +27,8 @@ internal fn Span.without(self, take others: List<Span>) -> List<Span> {
 
   // A gap only starts and ends where one of the spans does.
   claim every gap in result {
-    gap.is_within(self)
+    gap.size() > 0
+      and gap.is_within(self)
       and (gap.start == @start or any other in old others { gap.start == other.end })
       and (gap.end == @end or any other in old others { gap.end == other.start })
   }

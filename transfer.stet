@@ -70,17 +70,18 @@ internal inline fn Queue.push(edit self, take transfer: Transfer) {
   if @is_empty() { @first = transfer } else { @rest.push_back(transfer) }
 }
 
-// Removes the transfer that has this number, which has to be there.
-pub inline fn Queue.remove(edit self, number: Int) -> Transfer {
-  claim (old self).has(result) and result.number == number
-  claim every other: Transfer { @has(other) == (other != result and (old self).has(other)) }
+// Removes the transfer that has this number, if it's there. That takes time for the older ones.
+pub inline fn Queue.remove(edit self, number: Int) -> Transfer? {
+  claim if result is some(removed) { (old self).has(removed) and removed.number == number }
+  claim every other: Transfer { @has(other) == (result != other and (old self).has(other)) }
 
-  if @first?.number == number and @first.take() is some(first) { return first }
+  if @first?.number == number { return @first.take() }
   for index in 0..@rest.size {
+    if @rest[index].number > number { break }
     if @rest[index].number == number { return @rest.remove(index) }
   }
 
-  panic("that transfer is running")
+  none
 }
 
 pub inline fn Queue.oldest(self) -> read Transfer? {
@@ -89,35 +90,6 @@ pub inline fn Queue.oldest(self) -> read Transfer? {
 
   if @first is some(first) { return first }
   @rest.first()
-}
-
-pub inline fn Queue.oldest_of(self, device: Str) -> read Transfer? {
-  from self
-  claim if result is some(oldest) { @has(oldest) and oldest.device == device }
-  claim every other: Transfer {
-    if @has(other) and other.device == device { is_as_old(result, other) }
-  }
-
-  if @first is some(first) and first.device == device { return first }
-  for transfer in @rest {
-    if transfer.device == device { return transfer }
-  }
-
-  none
-}
-
-pub inline fn Queue.oldest_with(self, loan: Loan) -> read Transfer? {
-  claim if result is some(oldest) { @has(oldest) and loan_for(oldest.direction) == loan }
-  claim every other: Transfer {
-    if @has(other) and loan_for(other.direction) == loan { is_as_old(result, other) }
-  }
-
-  if @first is some(first) and loan_for(first.direction) == loan { return first }
-  for transfer in @rest {
-    if loan_for(transfer.direction) == loan { return transfer }
-  }
-
-  none
 }
 
 pub spec fn Queue.has(self, transfer: Transfer) -> Bool {

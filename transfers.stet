@@ -2,16 +2,16 @@
 import ./line { Loan }
 import ./parts { Parts }
 import ./span { Span, Window }
-import ./transfer {
-  Direction, Queue, Transfer, is_oldest_first, loan_for, older, removal_keeps_order,
-}
+import ./transfer { Direction, Transfer, is_oldest_first, loan_for, older, removal_keeps_order }
+import ./wholes { Wholes }
 
 pub type Transfers {
   // All of the buffer's bytes.
   pub readonly whole: Span,
   // The transfers of all of those. They're kept apart, so that a driver that has no parts doesn't
   // pay for the indexes.
-  wholes: Queue = Queue.new(),
+  wholes: Wholes = Wholes.new(),
+  // The rest, which includes any that `wholes` had no room for.
   parts: Box<Parts>? = none,
   next_number: Int = 0,
   // Every running transfer, oldest first.
@@ -21,11 +21,14 @@ pub type Transfers {
   claim every transfer in @all {
     transfer.number < @next_number and transfer.span.is_within(@whole)
   }
+  // Each is kept in just one place.
   claim every transfer: Transfer {
-    @wholes.has(transfer) == (@has(transfer) and transfer.span == @whole)
-  }
-  claim every transfer: Transfer {
-    (@parts is some(parts) and parts.has(transfer)) == (@has(transfer) and transfer.span != @whole)
+    is_part = @parts is some(parts) and parts.has(transfer)
+    if @wholes.has(transfer) {
+      @has(transfer) and transfer.span == @whole and not is_part
+    } else {
+      @has(transfer) == is_part
+    }
   }
 
 pub fn Transfers.new(whole: Span) -> Transfers {
@@ -47,26 +50,20 @@ internal inline fn Transfers.add(edit self, device: Str, direction: Direction, s
   proved require span.is_within(@whole)
   claim @has_started(old self, device, direction, span)
 
-  transfer = Transfer { device, direction, span, number: @next_number }
+  var transfer = Transfer { device, direction, span, number: @next_number }
   @next_number += 1
   @all = proof_only(@all + [transfer])
-  if span == @whole {
-    @wholes.push(transfer)
-    return
-  }
-
+  if span == @whole { transfer = @wholes.add(transfer) else return }
   if @parts is none { @parts = Box.of(Parts.new()) }
   edit parts = @parts else panic("it was just set")
   parts.add(transfer)
 }
 
-// Removes the transfer of this span that has this number, which has to be running.
-pub inline fn Transfers.remove(edit self, device: Str, span: Span, number: Int) -> Transfer {
-  claim result.span == span and result.number == number and @has_ended(old self, result)
+// Removes the device's transfer that has this number, which has to be running.
+pub inline fn Transfers.remove(edit self, device: Str, number: Int) -> Transfer {
+  claim result.number == number and @has_ended(old self, result)
 
-  transfer = if span == @whole {
-    @wholes.remove(number)
-  } else {
+  transfer = @wholes.remove(device, number) else {
     edit parts = @parts else panic("that transfer is running")
     parts.remove(device, number)
   }

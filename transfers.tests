@@ -1,7 +1,6 @@
 import random { Rng }
 
 const whole = Span { start: 100, end: 140 }
-const devices: List<Text> = ["nic", "disk"]
 
 // It's often the whole buffer, or has the start or all of the span of a running transfer.
 fn random_span(edit rng: Rng, running: [Transfer]) -> Span {
@@ -43,12 +42,15 @@ fn compare(transfers: Transfers, plain: [Transfer], device: Str, loan: Loan, byt
 test "the indexes give the answers that one list of the transfers does" (seed: u64) {
   var rng = random.new(seed), transfers = Transfers.new(whole), plain = List<Transfer>()
   var started = 0
-  for _ in 0..60 {
-    if rng.below(10) < plain.size {
+
+  // In a crowd, some transfers of the whole buffer have to be kept with the parts.
+  (devices, most) = each((2, 10), (12, 100))
+  for _ in 0..50 + most {
+    if rng.below(most) < plain.size {
       ended = plain.remove(rng.below(plain.size))
-      expect transfers.remove(ended.device, ended.span, ended.number) == ended
+      expect transfers.remove(ended.device, ended.number) == ended
     } else {
-      device = devices[rng.below(2)]
+      device = "device {rng.below(devices)}"
       direction = Direction.all[rng.below(3)]
       span = random_span(edit rng, plain)
       transfers.add(device, direction, span)
@@ -57,6 +59,6 @@ test "the indexes give the answers that one list of the transfers does" (seed: u
     }
 
     bytes = random_span(edit rng, plain)
-    compare(transfers, plain, devices[rng.below(2)], Loan.all[rng.below(2)], bytes)
+    compare(transfers, plain, "device {rng.below(devices)}", Loan.all[rng.below(2)], bytes)
   }
 }
