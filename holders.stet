@@ -1,4 +1,4 @@
-// Which transfers hold which bytes. A question about a byte looks at no more than 16 groups for
+// Which transfers hold which bytes. A question about a byte looks at no more than 8 groups for
 // each band of sizes, however many transfers are in them.
 import sorted { SortedMap }
 import ./pile { Pile }
@@ -36,14 +36,14 @@ internal fn Holders.remove(edit self, transfer: Transfer) {
   if transfer.span.size() > 0 { @bands[band_of(transfer.span)].remove(transfer) }
 }
 
-// Returns the oldest transfer that holds any of these bytes.
-pub fn Holders.oldest_holding(self, bytes: Span) -> read Transfer? {
+// Returns the oldest transfer that holds the byte at this address.
+pub fn Holders.oldest_holding(self, address: Size) -> read Transfer? {
   var oldest = Int.max_value(), group: read Group? = none
   for band in @bands {
     if band.groups.is_empty() { continue }
-    for item in band.groups.iter().greater_than(bytes.start - band.longest) {
-      if item.key >= bytes.end + band.shortest { break }
-      if item.value.oldest_holding(bytes) is some(number) and number < oldest {
+    for item in band.groups.iter().greater_than(address - band.longest) {
+      if item.key >= address + band.shortest { break }
+      if item.value.oldest_holding(address) is some(number) and number < oldest {
         oldest = number
         group = item.value
       }
@@ -67,8 +67,8 @@ pub fn Holders.held(self, bytes: Span) -> List<Span> {
   runs
 }
 
-// The sizes in a band are within 16 times of each other.
-const band_bits = 4
+// The sizes in a band are within 8 times of each other.
+const band_bits = 3
 
 fn band_of(span: Span) -> Int { (u64(span.size()).bit_width() - 1) / band_bits }
 
@@ -161,10 +161,14 @@ inline fn Group.held(self) -> Span? {
   }
 }
 
-inline fn Group.oldest_holding(self, bytes: Span) -> Int? {
+inline fn Group.oldest_holding(self, address: Size) -> Int? {
   match self {
-    :one(transfer) => if transfer.span.overlaps(bytes) { transfer.number } else { none }
-    :several(pile) => pile.oldest_holding(bytes)
+    :one(Transfer { span, number, .. }) => if span.start <= address < span.end {
+      number
+    } else {
+      none
+    }
+    :several(pile) => pile.oldest_holding(address)
   }
 }
 

@@ -19,8 +19,9 @@ test "a search finds just what a look at every span does" (seed: u64) {
 
     bytes = random_span(edit rng)
     overlapping = plain.filter(each => each.span.overlaps(bytes))
-    expect holders.oldest_holding(bytes) == overlapping.first()
     expect bytes.without(holders.held(bytes)) == bytes.without(overlapping.map(each => each.span))
+    expect holders.oldest_holding(bytes.end)
+      == plain.first_where(each => each.span.start <= bytes.end < each.span.end)
   }
 
   for transfer in plain { holders.remove(transfer) }

@@ -82,9 +82,9 @@ pub fn Parts.oldest_at(self, device: Str, start: Size) -> read Transfer? {
   (try @by_device.get(device)).oldest_at(start)
 }
 
-// Returns the oldest transfer that holds any of these bytes in this way.
-pub fn Parts.oldest_holding(self, loan: Loan, bytes: Span) -> read Transfer? {
-  @holders(loan).oldest_holding(bytes)
+// Returns the oldest transfer that holds the byte at this address in this way.
+pub fn Parts.oldest_holding(self, loan: Loan, address: Size) -> read Transfer? {
+  @holders(loan).oldest_holding(address)
 }
 
 // Returns runs of bytes that are held in this way and overlap these, and between them have all of

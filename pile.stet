@@ -83,9 +83,11 @@ pub inline fn Pile.held(self) -> Span? {
   @steps.last()?.reach
 }
 
-// Returns the number of the oldest transfer that holds any of these bytes.
-pub inline fn Pile.oldest_holding(self, bytes: Span) -> Int? {
-  @steps.get(@steps.partition_point(step => not step.reach.overlaps(bytes)))?.number
+// Returns the number of the oldest transfer that holds the byte at this address.
+pub inline fn Pile.oldest_holding(self, address: Size) -> Int? {
+  @steps.get(
+    @steps.partition_point(step => not step.reach.start <= address < step.reach.end)
+  )?.number
 }
 
 pub spec fn Pile.has(self, transfer: Transfer) -> Bool {

@@ -18,7 +18,7 @@ test "a pile gives the answers that a look at each of its spans does" (seed: u64
     expect pile.held()?.end == plain.map(each => each.span.end).max()
     for start in 0..=2 * width {
       byte = Span { start, end: start + 1 }
-      expect pile.oldest_holding(byte)
+      expect pile.oldest_holding(start)
         == plain.first_where(each => each.span.overlaps(byte))?.number
     }
   }

@@ -100,10 +100,7 @@ pub fn Transfers.oldest_at(self, device: Str, start: Size) -> read Transfer? {
 // way.
 pub fn Transfers.holder(self, loan: Loan, address: Size) -> Text? {
   var oldest = @wholes.oldest_with(loan)
-  if @parts is some(parts) {
-    oldest = older(oldest, parts.oldest_holding(loan, Span { start: address, end: address + 1 }))
-  }
-
+  if @parts is some(parts) { oldest = older(oldest, parts.oldest_holding(loan, address)) }
   oldest?.device
 }
 

@@ -45,7 +45,11 @@ internal inline fn Wholes.add(edit self, take transfer: Transfer) -> Transfer? {
     queue => queue.oldest() is some(oldest) and are_alike(oldest, transfer)
   ) else @queues.size
   if index == max_queues { return transfer }
-  if index == @queues.size { @queues.push(Queue.new()) }
+  if index == @queues.size {
+    @queues.reserve_exact(1)  // Most buffers never need a second.
+    @queues.push(Queue.new())
+  }
+
   @queues[index].push(transfer)
   none
 }
