@@ -133,7 +133,29 @@ fn Band.add_held(self, bytes: Span, edit runs: List<Span>) {
 
   if @groups.is_empty() { return }
   for item in @groups.iter().greater_than(bytes.start - @longest) {
+    invariant (old runs).is_prefix_of(runs)
+    invariant every later in _rest.entries() {
+      identical(@groups.get(later.key), some(later.value))
+    }
+
+    invariant every run in runs {
+      (old runs).has(run) or (run.overlaps(bytes) and @has_run(run))
+    }
+
+    invariant every transfer: Transfer {
+      if @has(transfer) and transfer.span.overlaps(bytes) {
+        any run in runs { transfer.span.is_within(run) }
+          or any later in _rest.entries() { later.key == anchor_of(transfer.span, @shortest) }
+      }
+    }
+
     if item.key >= bytes.end + @shortest { break }
+    prove identical(@groups.get(item.key), some(item.value))
+    prove every transfer: Transfer {
+      item.value.has(transfer)
+        == (@has(transfer) and anchor_of(transfer.span, @shortest) == item.key)
+    }
+
     if item.value.held() is some(run) and run.overlaps(bytes) { runs.push(run) }
   }
 }
@@ -155,6 +177,15 @@ fn Group.into_pile(take self) -> Pile {
 }
 
 inline fn Group.held(self) -> Span? {
+  claim every transfer: Transfer {
+    if @has(transfer) { result is some(run) and transfer.span.is_within(run) }
+  }
+
+  claim if result is some(run) {
+    any first: Transfer { @has(first) and first.span.start == run.start }
+      and any last: Transfer { @has(last) and last.span.end == run.end }
+  }
+
   match self {
     :one(transfer) => transfer.span
     :several(pile) => pile.held()

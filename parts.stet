@@ -142,6 +142,7 @@ type Backlog {
 fn Backlog.is_empty(self) -> Bool {
   claim result == every transfer: Transfer { not @has(transfer) }
 
+  prove if @starts.first() is some(first) { @starts.has(first.key) }
   @starts.is_empty()
 }
 

@@ -1,5 +1,7 @@
 // Transfers that all hold one byte. However many there are, the bytes that they hold are a single
 // run, and so are those of the oldest few.
+part proofs/pile
+
 import sorted { SortedMap }
 import ./span { Span }
 import ./transfer { Transfer }
@@ -7,11 +9,13 @@ import ./transfer { Transfer }
 // A transfer that holds a byte which no older one does. `reach` is what it and the older ones hold.
 data Step { number: Int, reach: Span }
 
-pub type Pile { by_number: SortedMap<Int, Transfer> = SortedMap.new(), steps: List<Step> = [] }
+type ByNumber = SortedMap<Int, Transfer>
+
+pub type Pile { by_number: ByNumber = SortedMap.new(), steps: List<Step> = [] }
   claim @by_number.is_valid()
   claim every item in @by_number.entries() { item.key == item.value.number }
   claim are_steps(@steps, @by_number)
-  claim every item in @by_number.entries() { is_reached(@steps, item.value) }
+  claim every number: Int { is_reached(@steps, @by_number, number) }
 
 pub fn Pile.new() -> Pile {
   claim every transfer: Transfer { not result.has(transfer) }
@@ -33,9 +37,17 @@ internal fn Pile.add(edit self, take transfer: Transfer) {
     @has(other) == (other == old transfer or (old self).has(other))
   }
 
-  number = transfer.number
-  climb(edit @steps, transfer)
+  (number, span) = (transfer.number, transfer.span)
   _ = @by_number.put(number, transfer)
+  proof {
+    prove every other: Int {
+      if (old @by_number).get(other) is some(each) { (old self).has(each) and other < number }
+    }
+
+    addition_keeps_steps(@steps, old @by_number, @by_number, number)
+  }
+
+  climb(edit @steps, number, span, @by_number)
 }
 
 // This may take time for each of the pile's younger transfers.
@@ -46,27 +58,62 @@ pub fn Pile.remove(edit self, number: Int) {
 
   span = @by_number.remove(number)?.span else panic("that transfer is running")
   index = @steps.partition_point(step => step.number < number)
-  if @steps.get(index)?.number != number { return }
+  if @steps.get(index)?.number != number {
+    proof other_removal_keeps_steps(@steps, old @by_number, @by_number, number)
+    return
+  }
 
   later = @steps.split_off(index)
+  proof earlier_steps_stay(old @steps, old @by_number, @by_number, number, index)
+  spec var done = number
   for younger in @by_number.iter().greater_than(number) {
+    invariant done >= number and are_steps_to(@steps, @by_number, done)
+    invariant _rest.is_valid() and not _rest.is_reversed()
+    invariant every item in _rest.entries() {
+      item.key > done and @by_number.get(item.key) == item.value
+    }
+
+    invariant every other: Int {
+      other <= done
+        or span_of(@by_number, other) is none
+        or any item in _rest.entries() { item.key == other }
+    }
+
+    prove are_steps_to(@steps, @by_number, younger.key - 1)
+
     // Once all of its bytes are held again, the remaining steps are as they were.
     if @steps.last() is some(last) and span.is_within(last.reach) {
-      @steps.extend(later[later.partition_point(step => step.number < younger.key)..])
+      first = later.partition_point(step => step.number < younger.key)
+      proof later_steps_stay(
+        old @steps,
+        @steps,
+        old @by_number,
+        @by_number,
+        number,
+        younger.key,
+        index + first,
+      )
+      prove later[first..] == (old @steps)[index + first..]
+      @steps.extend(later[first..])
       return
     }
 
-    climb(edit @steps, younger.value)
+    climb(edit @steps, younger.key, younger.value.span, @by_number)
+    spec done = younger.key
   }
 }
 
 // Adds a step for the next transfer, if it needs one.
-fn climb(edit steps: List<Step>, transfer: Transfer) {
-  span = transfer.span
+fn climb(edit steps: List<Step>, number: Int, span: Span, _transfers: ByNumber) {
+  proved require span_of(_transfers, number) == span, are_steps_to(steps, _transfers, number - 1)
+  claim are_steps_to(steps, _transfers, number)
+
   if steps.last() is some(last) and span.is_within(last.reach) { return }
   held = steps.last()?.reach else span
   reach = Span { start: min(held.start, span.start), end: max(held.end, span.end) }
-  steps.push(Step { number: transfer.number, reach })
+  proof last_step_has_all(steps, _transfers, number - 1)
+  prove is_step(Step { number, reach }, _transfers)
+  steps.push(Step { number, reach })
 }
 
 // Returns the bytes that any of the transfers holds.
@@ -80,6 +127,7 @@ pub inline fn Pile.held(self) -> Span? {
       and any last: Transfer { @has(last) and last.span.end == run.end }
   }
 
+  proof last_step_has_all(@steps, @by_number, Int.max_value())
   @steps.last()?.reach
 }
 
@@ -92,30 +140,4 @@ pub inline fn Pile.oldest_holding(self, address: Size) -> Int? {
 
 pub spec fn Pile.has(self, transfer: Transfer) -> Bool {
   @by_number.get(transfer.number) == transfer
-}
-
-// Whether the steps are oldest first, and each has the right reach.
-spec fn are_steps(steps: [Step], transfers: SortedMap<Int, Transfer>) -> Bool {
-  every later in 0..steps.size {
-    every earlier in 0..later { steps[earlier].number < steps[later].number }
-  } and every step in steps { is_step(step, transfers) }
-}
-
-spec fn is_step(step: Step, transfers: SortedMap<Int, Transfer>) -> Bool {
-  items = transfers.entries()
-  every item in items {
-    item.key > step.number or item.value.span.is_within(step.reach)
-  }
-    and any item in items {
-      item.key <= step.number and item.value.span.start == step.reach.start
-    }
-    and any item in items {
-      item.key <= step.number and item.value.span.end == step.reach.end
-    }
-}
-
-spec fn is_reached(steps: [Step], transfer: Transfer) -> Bool {
-  any step in steps {
-    step.number <= transfer.number and transfer.span.is_within(step.reach)
-  }
 }
