@@ -170,6 +170,13 @@ pub fn Buffers.remove(edit self, buffer: Buffer) -> Entry? {
   }
 
   entry = try @entries.remove(buffer.id)
+
+  // Without this step, an importer's search for this proof reaches its limit.
+  prove every window: Window {
+    @entries.values.sum(each => each.edges_in(window))
+      == (old @entries).values.sum(each => each.edges_in(window)) - entry.edges_in(window)
+  }
+
   _ = @by_start.remove(entry.span.start)
   entry
 }

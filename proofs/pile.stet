@@ -1,7 +1,9 @@
 // What a Pile's steps say of its transfers, and lemmas for the claims in pile.stet.
 part of pile
 
-spec fn span_of(transfers: ByNumber, number: Int) -> Span? { transfers.get(number)?.span }
+spec fn span_of(transfers: ByNumber, number: Int) -> Span? {
+  if Int.min_value() <= number <= Int.max_value() { transfers.get(number)?.span } else { none }
+}
 
 // Whether the step's reach runs from the first byte to the last that it and the older ones hold.
 spec fn is_step(step: Step, transfers: ByNumber) -> Bool {

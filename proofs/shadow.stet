@@ -5,6 +5,22 @@ proof fn only_splits(grid: Grid, address: Int, index: Int) {
   require grid.line_size >= 1, grid.memory.start % grid.line_size == 0
   require grid.has(index, address), address % grid.line_size != 0
   claim every other: Int { grid.splits(address, other) == (other == index) }
+
+  // Without these steps, an importer's search for this proof reaches its limit.
+  prove grid.start_of(index) == (grid.memory.start / grid.line_size + index) * grid.line_size
+
+  multiple_leaves_nothing(grid.memory.start / grid.line_size + index, grid.line_size)
+  prove grid.splits(address, index)
+  prove every other: Int {
+    if grid.has(other, address) { other == index }
+  } by {
+    one_line(grid, address, index, other)
+  }
+}
+
+proof fn multiple_leaves_nothing(count: Int, size: Int) {
+  require size >= 1
+  claim count * size % size == 0
 }
 
 // Whether `apply`, which started from `before`, has dealt with this line.

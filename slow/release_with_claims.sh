@@ -33,4 +33,4 @@ fn main() {
 }
 END
 stet add "$package" drivers/bufcheck
-stet release
+stet release --fresh
