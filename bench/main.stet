@@ -138,6 +138,31 @@ fn time_repeats(reports: Int) {
   })
 }
 
+// Repeats one early store, in a ring of 64 KiB whose reads were never waited for.
+fn time_forgotten_waits() {
+  var checker = Checker.new(0, memory_size), rng = random.new(1)
+  ring = checker.add_buffer("ring", 0, 64 << 10)
+  for _ in 0..packet_count {
+    checker.start_read_part(
+      "nic",
+      ring,
+      rng.below(ring.size - packet_size),
+      60 + rng.below(packet_size - 60),
+    )
+  }
+
+  count = 50 * packet_count
+  measure(
+    edit checker,
+    "a store that does, with 100,000 parts unfinished",
+    count,
+    1,
+    (edit each) => {
+      for word in 0..count { each.store(4 * word % ring.size, 4) }
+    },
+  )
+}
+
 fn time_whole_memory() {
   var checker = Checker.new(0, memory_size)
   all = checker.add_buffer("all", 0, memory_size)
@@ -159,5 +184,6 @@ fn main() {
   for are_parts in [false, true] { time_pool(are_parts) }
   time_ring()
   for reports in [1, packet_count] { time_repeats(reports) }
+  time_forgotten_waits()
   time_whole_memory()
 }
