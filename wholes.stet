@@ -6,13 +6,17 @@ import ./transfer { Queue, Transfer, is_as_old, loan_for, older }
 // Every call looks at each queue. A transfer that fits in none has to be kept elsewhere.
 const max_queues = 8
 
-pub type Wholes { queues: List<Queue> = [] }
+// There's seldom more than one transfer, and `single` holds that with no allocation.
+pub type Wholes { single: Transfer? = none, queues: List<Queue> = [] }
   claim every queue in @queues {
     not queue.is_empty() and every a: Transfer {
       every b: Transfer { not (queue.has(a) and queue.has(b)) or are_alike(a, b) }
     }
   }
-  // No transfer is in two queues.
+  // No transfer is in two places.
+  claim if @single is some(single) {
+    every queue in @queues { not queue.has(single) }
+  }
   claim every index, queue in @queues {
     every other in 0..@queues.size {
       every transfer: Transfer {
@@ -30,7 +34,7 @@ pub fn Wholes.new() -> Wholes {
 pub inline fn Wholes.is_empty(self) -> Bool {
   claim result == every transfer: Transfer { not @has(transfer) }
 
-  @queues.is_empty()
+  @single is none and @queues.is_empty()
 }
 
 // Gives the transfer back if there's no room for it.
@@ -41,15 +45,16 @@ internal inline fn Wholes.add(edit self, take transfer: Transfer) -> Transfer? {
     @has(other) == ((other == old transfer and result is none) or (old self).has(other))
   }
 
+  if @is_empty() {
+    @single = transfer
+    return none
+  }
+
   index = @queues.find_where(
     queue => queue.oldest() is some(oldest) and are_alike(oldest, transfer)
   ) else @queues.size
   if index == max_queues { return transfer }
-  if index == @queues.size {
-    @queues.reserve_exact(1)  // Most buffers never need a second.
-    @queues.push(Queue.new())
-  }
-
+  if index == @queues.size { @queues.push(Queue.new()) }
   @queues[index].push(transfer)
   none
 }
@@ -63,6 +68,7 @@ pub inline fn Wholes.remove(edit self, device: Str, number: Int) -> Transfer? {
   claim if result is some(removed) { (old self).has(removed) and removed.number == number }
   claim every other: Transfer { @has(other) == (result != other and (old self).has(other)) }
 
+  if @single?.number == number { return @single.take() }
   for index in 0..@queues.size {
     edit queue = @queues[index]
     if not (queue.oldest() is some(oldest) and oldest.device == device) { continue }
@@ -82,6 +88,7 @@ pub inline fn Wholes.oldest_of(self, device: Str) -> read Transfer? {
   }
 
   var oldest: read Transfer? = none
+  if @single is some(single) and single.device == device { oldest = single }
   for queue in @queues {
     if queue.oldest() is some(next) and next.device == device { oldest = older(oldest, next) }
   }
@@ -96,6 +103,7 @@ pub inline fn Wholes.oldest_with(self, loan: Loan) -> read Transfer? {
   }
 
   var oldest: read Transfer? = none
+  if @single is some(single) and loan_for(single.direction) == loan { oldest = single }
   for queue in @queues {
     if queue.oldest() is some(next) and loan_for(next.direction) == loan {
       oldest = older(oldest, next)
@@ -106,5 +114,5 @@ pub inline fn Wholes.oldest_with(self, loan: Loan) -> read Transfer? {
 }
 
 pub spec fn Wholes.has(self, transfer: Transfer) -> Bool {
-  any queue in @queues { queue.has(transfer) }
+  @single == transfer or any queue in @queues { queue.has(transfer) }
 }
