@@ -16,6 +16,7 @@ What these say of a transfer's buffer goes for its part, within the limits that 
 11. Leaving out repeats doesn't slow a correct driver, and a load or a store takes no longer as its stretch's reports pile up.
 12. A program that just imports the package and calls it can be released.
 13. If a missing invalidation names a device, that was the last device to write the report's first byte.
+14. However many transfers I leave unfinished, a load, a store or the start of a transfer takes hardly any longer.
 
 ## Other rules
 - Memory that's in no buffer counts as a neighbor, so a lone buffer that ends inside a line gives it masks.
