@@ -133,11 +133,6 @@ fn Band.add_held(self, bytes: Span, edit runs: List<Span>) {
 
   if @groups.is_empty() { return }
   for item in @groups.iter().greater_than(bytes.start - @longest) {
-    invariant (old runs).is_prefix_of(runs)
-    invariant every later in _rest.entries() {
-      identical(@groups.get(later.key), some(later.value))
-    }
-
     invariant every run in runs {
       (old runs).has(run) or (run.overlaps(bytes) and @has_run(run))
     }

@@ -39,14 +39,7 @@ internal fn Pile.add(edit self, take transfer: Transfer) {
 
   (number, span) = (transfer.number, transfer.span)
   _ = @by_number.put(number, transfer)
-  proof {
-    prove every other: Int {
-      if (old @by_number).get(other) is some(each) { (old self).has(each) and other < number }
-    }
-
-    addition_keeps_steps(@steps, old @by_number, @by_number, number)
-  }
-
+  proof addition_keeps_steps(@steps, old @by_number, @by_number, number)
   climb(edit @steps, number, span, @by_number)
 }
 
@@ -111,8 +104,6 @@ fn climb(edit steps: List<Step>, number: Int, span: Span, _transfers: ByNumber) 
   if steps.last() is some(last) and span.is_within(last.reach) { return }
   held = steps.last()?.reach else span
   reach = Span { start: min(held.start, span.start), end: max(held.end, span.end) }
-  proof last_step_has_all(steps, _transfers, number - 1)
-  prove is_step(Step { number, reach }, _transfers)
   steps.push(Step { number, reach })
 }
 
@@ -127,7 +118,6 @@ pub inline fn Pile.held(self) -> Span? {
       and any last: Transfer { @has(last) and last.span.end == run.end }
   }
 
-  proof last_step_has_all(@steps, @by_number, Int.max_value())
   @steps.last()?.reach
 }
 

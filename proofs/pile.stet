@@ -50,22 +50,11 @@ spec fn has_lost(now: ByNumber, before: ByNumber, number: Int) -> Bool {
   }
 }
 
-proof fn reach_grows(step: Step, later: Step, transfers: ByNumber) {
-  require is_step(step, transfers), is_step(later, transfers)
-  claim step.number > later.number or step.reach.is_within(later.reach)
-}
-
 proof fn last_step_has_all(steps: [Step], transfers: ByNumber, done: Int) {
   require are_steps_to(steps, transfers, done)
   claim every number: Int {
     if number <= done and span_of(transfers, number) is some(span) {
       steps.last() is some(last) and span.is_within(last.reach)
-    }
-  }
-
-  if steps.last() is some(last) {
-    prove every step in steps { step.reach.is_within(last.reach) } by {
-      reach_grows(step, last, transfers)
     }
   }
 }
@@ -75,8 +64,6 @@ proof fn addition_keeps_steps(steps: [Step], before: ByNumber, now: ByNumber, ad
   require every number: Int { is_reached(steps, before, number) }
   require every number: Int { number < added or span_of(before, number) is none }
   claim are_steps_to(steps, now, added - 1)
-
-  prove every step in steps { step.number < added and is_step(step, now) }
 }
 
 // Older transfers hold all the bytes of one that has no step.
@@ -85,24 +72,6 @@ proof fn other_removal_keeps_steps(steps: [Step], before: ByNumber, now: ByNumbe
   require every number: Int { is_reached(steps, before, number) }
   require every step in steps { step.number != removed }
   claim are_steps(steps, now) and every number: Int { is_reached(steps, now, number) }
-
-  if span_of(before, removed) is some(span)
-      and steps.first_where(step => step.number <= removed and span.is_within(step.reach))
-        is some(cover) {
-    prove is_step(cover, now)
-    prove every step in steps { is_step(step, now) } by {
-      step_stays(step, cover, before, now, removed)
-    }
-  }
-}
-
-proof fn step_stays(step: Step, cover: Step, before: ByNumber, now: ByNumber, removed: Int) {
-  require has_lost(now, before, removed), is_step(step, before), is_step(cover, now)
-  require span_of(before, removed) is some(span) and span.is_within(cover.reach)
-  require step.number < removed or (step.number > removed and step.number >= cover.number)
-  claim is_step(step, now)
-
-  prove step.number < cover.number or cover.reach.is_within(step.reach)
 }
 
 proof fn earlier_steps_stay(
@@ -116,9 +85,6 @@ proof fn earlier_steps_stay(
   require every number: Int { is_reached(steps, before, number) }
   require 0 <= index < steps.size and steps[index].number == removed
   claim are_steps_to(steps[..index], now, removed)
-
-  prove every step in steps[..index] { step.number < removed and is_step(step, now) }
-  prove every step in steps { step.number >= removed or steps[..index].has(step) }
 }
 
 // `rebuilt` are the steps before the transfer `next`, and `steps[first..]` are the old ones from it
@@ -146,12 +112,7 @@ proof fn later_steps_stay(
   cover = rebuilt[rebuilt.size - 1]
   joined = rebuilt + steps[first..]
   last_step_has_all(rebuilt, now, next - 1)
-  prove every step in steps[first..] { is_step(step, now) } by {
-    step_stays(step, cover, before, now, removed)
-  }
 
-  prove is_in_order(joined)
-  prove every step in rebuilt { joined.has(step) }
   prove every step in steps {
     if step.number < next { step.reach.is_within(cover.reach) } else { joined.has(step) }
   }

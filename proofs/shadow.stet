@@ -7,14 +7,15 @@ proof fn only_splits(grid: Grid, address: Int, index: Int) {
   claim every other: Int { grid.splits(address, other) == (other == index) }
 
   // Without these steps, an importer's search for this proof reaches its limit.
-  prove grid.start_of(index) == (grid.memory.start / grid.line_size + index) * grid.line_size
-
-  multiple_leaves_nothing(grid.memory.start / grid.line_size + index, grid.line_size)
-  prove grid.splits(address, index)
-  prove every other: Int {
-    if grid.has(other, address) { other == index }
-  } by {
-    one_line(grid, address, index, other)
+  proof {
+    prove grid.start_of(index) == (grid.memory.start / grid.line_size + index) * grid.line_size
+    multiple_leaves_nothing(grid.memory.start / grid.line_size + index, grid.line_size)
+    prove grid.splits(address, index)
+    prove every other: Int {
+      if grid.has(other, address) { other == index }
+    } by {
+      one_line(grid, address, index, other)
+    }
   }
 }
 
