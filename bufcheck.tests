@@ -1,7 +1,6 @@
-fn new_checker() -> Checker { Checker.new(0x1000, 0x1000) }
+import ./tests/helpers { findings, take_problems }
 
-// Takes the reports, and returns their problems.
-fn Checker.problems(edit self) -> List<Problem> { @take_reports().map(each => each.problem) }
+fn new_checker() -> Checker { Checker.new(0x1000, 0x1000) }
 
 test "a correct handover, either way, gets no report" {
   var checker = new_checker()
@@ -19,7 +18,7 @@ test "a correct handover, either way, gets no report" {
     checker.load(0x1010, 300)
   }
 
-  expect checker.problems() == []
+  expect take_problems(edit checker) == []
 }
 
 test "stores can be discarded before a device overwrites them" {
@@ -31,10 +30,8 @@ test "stores can be discarded before a device overwrites them" {
   checker.finish("nic", rx)
   checker.invalidate(0x1000, 100)
   checker.load(0x1000, 128)
-  expect checker.problems() == []
+  expect take_problems(edit checker) == []
 }
-
-fn Checker.errors(edit self) -> List<Problem> { @problems().filter(problem => problem.is_error) }
 
 test "a buffer whose stores were discarded can be filled again a word at a time, and sent" {
   var checker = new_checker()
@@ -48,7 +45,7 @@ test "a buffer whose stores were discarded can be filled again a word at a time,
 
   checker.flush(0x1000, 100)
   checker.start_read("nic", tx)
-  expect checker.errors() == []
+  expect take_problems(edit checker).filter(problem => problem.is_error) == []
 }
 
 test "a discarded store is an error until part of its line is stored again, and then a warning" {
@@ -58,17 +55,17 @@ test "a discarded store is an error until part of its line is stored again, and 
     checker.store(0x1000, 8)
     checker.invalidate(0x1000, 64)
     checker.load(0x1000, 8)
-    expect checker.problems() == [:discarded_read]
+    expect take_problems(edit checker) == [:discarded_read]
     checker.store(0x1000, 4)
     checker.flush(0x1000, 64)
     checker.start_read("nic", tx)
     checker.finish("nic", tx)
-    expect checker.problems() == [:maybe_discarded_read]
+    expect take_problems(edit checker) == [:maybe_discarded_read]
   }
 
   checker.store(0x1000, 64)
   checker.load(0x1000, 64)
-  expect checker.problems() == []
+  expect take_problems(edit checker) == []
 }
 
 test "a device's read of a lost store is a danger, even where it's only a warning" {
@@ -79,9 +76,9 @@ test "a device's read of a lost store is a danger, even where it's only a warnin
   checker.store(8, 4)
   checker.flush(0, 64)
   checker.start_read("nic", d)
-  report = checker.reports()[0]
-  expect report.buffer == "d" and report.problem.is_danger and not report.problem.is_error
-  expect checker.findings() == [(5, :maybe_discarded_read, 0, 64)]
+  problem = checker.reports()[0].problem
+  expect problem.is_danger and not problem.is_error
+  expect findings(checker) == [(5, :maybe_discarded_read, "d", 0, 64, "none")]
 }
 
 test "memory can be zeroed, made a buffer just to receive into, and then loaded" {
@@ -94,7 +91,7 @@ test "memory can be zeroed, made a buffer just to receive into, and then loaded"
   checker.invalidate(0x1000, 100)
   checker.remove_buffer(rx)
   checker.load(0x1000, 100)
-  expect checker.errors() == []
+  expect take_problems(edit checker).filter(problem => problem.is_error) == []
 }
 
 test "a store in a received buffer that's invalidated, and not flushed, is reported when it's read" {
@@ -105,10 +102,10 @@ test "a store in a received buffer that's invalidated, and not flushed, is repor
   checker.start_write("nic", packet)
   checker.finish("nic", packet)
   checker.store(0x1000, 4)
-  expect checker.problems() == [:uninvalidated_store]
+  expect take_problems(edit checker) == [:uninvalidated_store]
   checker.invalidate(0x1000, size)
   checker.start_read("nic", packet)
-  expect checker.problems() == [:discarded_read]
+  expect take_problems(edit checker) == [:discarded_read]
 }
 
 test "a store that a device has overwritten is no loss, though it needed a flush" {
@@ -119,12 +116,12 @@ test "a store that a device has overwritten is no loss, though it needed a flush
   for _ in 0..2 {
     checker.start_write("nic", rx)
     checker.finish("nic", rx)
-    expect checker.problems() == [:write_under_dirty]
+    expect take_problems(edit checker) == [:write_under_dirty]
   }
 
   checker.invalidate(0x1000, size)
   checker.load(0x1000, size)
-  expect checker.problems() == []
+  expect take_problems(edit checker) == []
 }
 
 test "a flush that stops short gets one report, of the bytes that it missed" {
@@ -168,7 +165,7 @@ test "every touch of every byte is reported while a device writes" {
     checker.load(address, 1)
     checker.store(address, 1)
     expect checker.reports().all(each => each.buffer == "rx" and each.device == "nic")
-    expect checker.problems() == [:touched_while_written, :touched_while_written]
+    expect take_problems(edit checker) == [:touched_while_written, :touched_while_written]
   }
 }
 
@@ -180,10 +177,10 @@ test "a buffer is held until its last reader finishes" {
   checker.finish("screen", frame)
   checker.store(0x1000, 1)
   expect checker.reports()[0].device == "encoder"
-  expect checker.problems() == [:changed_while_read]
+  expect take_problems(edit checker) == [:changed_while_read]
   checker.finish("encoder", frame)
   checker.store(0x1000, 1)
-  expect checker.problems() == []
+  expect take_problems(edit checker) == []
 }
 
 test "a finish ends that device's oldest transfer, and nobody else's" {
@@ -199,7 +196,7 @@ test "a finish ends that device's oldest transfer, and nobody else's" {
     checker.finish("screen", frame)
     checker.store(0x1000, 1)
     expect checker.reports()[0].device == "camera"
-    expect checker.problems() == [:touched_while_written]
+    expect take_problems(edit checker) == [:touched_while_written]
   }
 
   expect checker.finish("screen", frame) fails :no_transfer
@@ -217,7 +214,7 @@ test "a stale load names the device that wrote last" {
   checker.finish("nic", block)
   checker.load(0x1000, 1)
   expect checker.reports()[0].device == "cipher"
-  expect checker.problems() == [:uninvalidated_load]
+  expect take_problems(edit checker) == [:uninvalidated_load]
 }
 
 test "a store that may have been discarded isn't blamed on the device that wrote before it" {
@@ -230,8 +227,7 @@ test "a store that may have been discarded isn't blamed on the device that wrote
   checker.invalidate(0, 64)
   checker.store(8, 8)
   checker.load(0, 8)
-  expect checker.reports()[0].buffer == "d" and checker.reports()[0].device is none
-  expect checker.findings() == [(7, :maybe_discarded_read, 0, 8)]
+  expect findings(checker) == [(7, :maybe_discarded_read, "d", 0, 8, "none")]
 }
 
 test "every call but add_buffer is a step" {
@@ -272,12 +268,12 @@ test "two devices can read neighbors in one line at once, or write them" {
   checker.finish("nic", left)
   checker.invalidate(0x1000, 24)
   checker.load(0x1000, 24)
-  expect checker.problems() == []
+  expect take_problems(edit checker) == []
 
   // That load fetched the line while the disk was writing, so the invalidation didn't count for it.
   checker.finish("disk", right)
   checker.load(0x1018, 40)
-  expect checker.problems() == [:uninvalidated_load]
+  expect take_problems(edit checker) == [:uninvalidated_load]
 }
 
 test "one device can pass a buffer to another, but only once it has finished" {
@@ -285,12 +281,12 @@ test "one device can pass a buffer to another, but only once it has finished" {
   frame = checker.add_buffer("frame", 0x1000, 256)
   checker.start_write("camera", frame)
   checker.start_read("screen", frame)
-  expect checker.problems() == [:touched_while_written]
+  expect take_problems(edit checker) == [:touched_while_written]
   checker.finish("camera", frame)
   checker.start_read("encoder", frame)
-  expect checker.problems() == []
+  expect take_problems(edit checker) == []
   checker.start_write("camera", frame)
-  expect checker.problems() == [:changed_while_read]
+  expect take_problems(edit checker) == [:changed_while_read]
 }
 
 test "a device that reads part of a buffer needs just that flushed, and holds just that" {
@@ -299,14 +295,14 @@ test "a device that reads part of a buffer needs just that flushed, and holds ju
   checker.store(0x1000, 2048)
   checker.flush(0x1040, 60)
   checker.start_read_part("nic", tx, 0x40, 60)
-  expect checker.problems() == []
+  expect take_problems(edit checker) == []
   checker.store(0x1400, 4)
-  expect checker.problems() == []
+  expect take_problems(edit checker) == []
   checker.store(0x1078, 4)
-  expect checker.problems() == [:changed_while_read]
+  expect take_problems(edit checker) == [:changed_while_read]
   checker.flush(0x1040, 60)
   checker.start_read_part("nic", tx, 0x40, 65)
-  expect checker.problems() == [:unflushed_read]
+  expect take_problems(edit checker) == [:unflushed_read]
 
   (offset, size) = each((-1, 2), (2047, 2), (0, -1), (Int.max_value(), 1), (1, Int.max_value()))
   expect checker.start_read_part("nic", tx, offset, size) fails :outside_buffer
@@ -322,16 +318,16 @@ test "an update in place needs a flush before it, and an invalidation after it" 
     "flush" => {
       checker.flush(0x1000, 512)
       checker.start_update("cipher", block)
-      expect checker.problems() == []
+      expect take_problems(edit checker) == []
     }
     "invalidate" => {
       checker.invalidate(0x1000, 512)
       checker.start_update("cipher", block)
-      expect checker.problems() == [:discarded_read]
+      expect take_problems(edit checker) == [:discarded_read]
     }
     else => {
       checker.start_update("cipher", block)
-      expect checker.problems() == [:unflushed_read]
+      expect take_problems(edit checker) == [:unflushed_read]
     }
   }
 
@@ -340,7 +336,7 @@ test "an update in place needs a flush before it, and an invalidation after it" 
   checker.load(0x1000, 1)
   checker.invalidate(0x1000, 512)
   checker.load(0x1000, 512)
-  expect checker.problems() == [:touched_while_written, :uninvalidated_load]
+  expect take_problems(edit checker) == [:touched_while_written, :uninvalidated_load]
 }
 
 test "a report names the neighbor whose bytes are at risk" {
@@ -363,7 +359,7 @@ test "a flush that's missing before a device's write is reported, wherever the n
   checker.store(tx_address, 32)
   checker.flush(tx_address, 32)
   checker.start_write("nic", rx)
-  expect checker.problems().map(problem => problem.missing) == [Missing.flush]
+  expect take_problems(edit checker).map(problem => problem.missing) == [Missing.flush]
 }
 
 // Returns a checker in which rx, 32 bytes at 0, shares its line with tx, and rx.
@@ -381,11 +377,6 @@ fn with_tx_flushed() -> (Checker, Buffer) {
   checker.store(32, 32)
   checker.flush(32, 32)
   (checker, rx)
-}
-
-// Takes the reports, and returns each one's step, its problem, and where its bytes start and end.
-fn Checker.findings(edit self) -> List<(Int, Problem, Int, Int)> {
-  @take_reports().map(each => (each.step, each.problem, Int(each.bytes.start), Int(each.bytes.end)))
 }
 
 test "a write that only a neighbor's flush saved gets a warning, once" {
@@ -416,20 +407,21 @@ test "a later flush or invalidation settles just the bytes that it names" {
   size = each(32, 8)
   if each(true, false) { checker.flush(0, size) } else { checker.invalidate(0, size) }
   checker.start_write("nic", rx)
-  expect checker.findings() == if size < 32 { [(5, :cleaned_by_neighbor, size, 32)] } else { [] }
+  expect findings(checker)
+    == if size < 32 { [(5, :cleaned_by_neighbor, "rx", size, 32, "none")] } else { [] }
 }
 
 test "a neighbor's invalidation settles nothing, and counts as its flush does" {
   var (checker, rx) = with_tx_flushed()
   checker.invalidate(32, 32)
   checker.start_write("nic", rx)
-  expect checker.findings() == [(5, :cleaned_by_neighbor, 0, 32)]
+  expect findings(checker) == [(5, :cleaned_by_neighbor, "rx", 0, 32, "none")]
 
   (checker, rx) = with_neighbors()
   checker.store(0, 32)
   checker.invalidate(32, 32)
   checker.start_write("nic", rx)
-  expect checker.findings() == [(3, :cleaned_by_neighbor, 0, 32)]
+  expect findings(checker) == [(3, :cleaned_by_neighbor, "rx", 0, 32, "none")]
 }
 
 test "an update or a read gets the warning for reads, which an invalidation doesn't excuse" {
@@ -437,12 +429,12 @@ test "an update or a read gets the warning for reads, which an invalidation does
   checker.start_update("nic", rx)
   checker.finish("nic", rx)
   checker.start_write("nic", rx)
-  expect checker.findings() == [(4, :flushed_by_neighbor, 0, 32)]
+  expect findings(checker) == [(4, :flushed_by_neighbor, "rx", 0, 32, "none")]
 
   (checker, rx) = with_tx_flushed()
   checker.invalidate(0, 32)
   checker.start_read("nic", rx)
-  expect checker.findings() == [(5, :flushed_by_neighbor, 0, 32)]
+  expect findings(checker) == [(5, :flushed_by_neighbor, "rx", 0, 32, "none")]
 }
 
 test "a write gets an error for a new store, and the warning for just the other bytes" {
@@ -452,8 +444,10 @@ test "a write gets an error for a new store, and the warning for just the other 
   checker.flush(32, 32)
   checker.store(first, 16 - first)
   checker.start_write("nic", rx)
-  expect checker.findings()
-    == [(4, :write_under_dirty, first, 16), (4, :cleaned_by_neighbor, 0, first)]
+  expect findings(checker) == [
+    (4, :write_under_dirty, "rx", first, 16, "none"),
+    (4, :cleaned_by_neighbor, "rx", 0, first, "none"),
+  ]
 }
 
 test "a write gets no warning for a neighbor's stores" {
@@ -461,7 +455,7 @@ test "a write gets no warning for a neighbor's stores" {
   checker.store(32, 32)
   checker.flush(0, 32)
   checker.start_write("nic", rx)
-  expect checker.findings() == []
+  expect findings(checker) == []
 }
 
 test "ordinary memory is a neighbor, and a buffer gets one warning for both of its ends" {
@@ -471,8 +465,7 @@ test "ordinary memory is a neighbor, and a buffer gets one warning for both of i
   checker.flush(0, 16)
   checker.flush(112, 16)
   checker.start_write("nic", big)
-  expect checker.reports()[0].buffer == "big"
-  expect checker.findings() == [(4, :cleaned_by_neighbor, 16, 112)]
+  expect findings(checker) == [(4, :cleaned_by_neighbor, "big", 16, 112, "none")]
 }
 
 test "a forgotten flush is still reported after a write that got an error for it" {
@@ -484,10 +477,10 @@ test "a forgotten flush is still reported after a write that got an error for it
   checker.start_read("disk", rx)
   checker.finish("disk", rx)
   checker.start_write("disk", rx)
-  expect checker.findings() == [
-    (2, :write_under_dirty, 0, 32),
-    (5, :flushed_by_neighbor, 0, 32),
-    (7, :cleaned_by_neighbor, 0, 32),
+  expect findings(checker) == [
+    (2, :write_under_dirty, "rx", 0, 32, "none"),
+    (5, :flushed_by_neighbor, "rx", 0, 32, "none"),
+    (7, :cleaned_by_neighbor, "rx", 0, 32, "none"),
   ]
 }
 
@@ -498,7 +491,7 @@ test "a flush that avoids the warning isn't needless, even if its stores were dr
   checker.flush(0, 32)
   checker.flush(0, 32)
   checker.start_write("nic", rx)
-  expect checker.findings() == [(4, :needless_flush, 0, 32)]
+  expect findings(checker) == [(4, :needless_flush, "rx", 0, 32, "none")]
 }
 
 test "a flush is needless only if it has nothing at all to write back" {
@@ -506,9 +499,9 @@ test "a flush is needless only if it has nothing at all to write back" {
   checker.store(0x1100, 1)
   checker.flush(0x1000, 0x1000)
   checker.flush(0x1100, 0)
-  expect checker.problems() == []
+  expect take_problems(edit checker) == []
   checker.flush(0x1100, 1)
-  expect checker.problems() == [:needless_flush]
+  expect take_problems(edit checker) == [:needless_flush]
 }
 
 test "a buffer's unflushed stores outlive it, and its masks and its handle don't" {
@@ -522,7 +515,7 @@ test "a buffer's unflushed stores outlive it, and its masks and its handle don't
   expect checker.start_read("nic", first) fails :unknown_buffer
   expect checker.remove_buffer(first) fails :unknown_buffer
   checker.start_write("nic", second)
-  expect checker.problems() == [:write_under_dirty]
+  expect take_problems(edit checker) == [:write_under_dirty]
 }
 
 test "a buffer that's removed during a transfer is watched until that ends" {
@@ -534,7 +527,7 @@ test "a buffer that's removed during a transfer is watched until that ends" {
     "the removal of rx touches rx (0x1000..0x1040) while nic"
   )
   checker.store(0x1000, 1)
-  expect checker.problems() == [:touched_while_written, :touched_while_written]
+  expect take_problems(edit checker) == [:touched_while_written, :touched_while_written]
   expect checker.add_buffer("next", 0x1000, 64) fails :overlaps("rx")
   checker.finish("nic", rx)
   expect checker.add_buffer("next", 0x1000, 64) succeeds

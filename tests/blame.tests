@@ -1,14 +1,6 @@
 // Which device a report sends its reader to.
-import bufcheck { Buffer, Checker, Problem }
-
-// Takes the reports, and returns each one's step, its problem, its buffer, where its bytes start
-// and end, and its device.
-fn findings(edit checker: Checker) -> List<(Int, Problem, Text, Int, Int, Text)> {
-  checker.take_reports().map(report => {
-    (start, end) = (Int(report.bytes.start), Int(report.bytes.end))
-    (report.step, report.problem, report.buffer else "none", start, end, report.device else "none")
-  })
-}
+import bufcheck { Buffer, Checker }
+import ./helpers { findings }
 
 // Returns a checker and block, which was added over bytes that nic wrote and nobody invalidated.
 fn with_reused_block() -> (Checker, Buffer) {
@@ -28,7 +20,7 @@ test "an invalidation that a buffer lacked when it was added isn't blamed on a l
   checker.invalidate(0, 512)
   checker.load(1024, 4)
   checker.store(1088, 4)
-  expect findings(edit checker) == [
+  expect findings(checker) == [
     (7, :uninvalidated_load, "block", 1024, 1028, "none"),
     (8, :uninvalidated_store, "block", 1092, 1152, "none"),
   ]
@@ -39,7 +31,7 @@ test "such a buffer names a device again once it's written whole" {
   checker.start_write("disk", block)
   checker.finish("disk", block)
   checker.load(1024, 4)
-  expect findings(edit checker) == [(6, :uninvalidated_load, "block", 1024, 1028, "disk")]
+  expect findings(checker) == [(6, :uninvalidated_load, "block", 1024, 1028, "disk")]
 }
 
 test "a store that touches one buffer's write is told of another's in its line" {
@@ -50,14 +42,15 @@ test "a store that touches one buffer's write is told of another's in its line" 
   checker.start_write("disk", b)
   checker.store(0, 4)
   checker.store(4, 4)
-  expect findings(edit checker) == [
+  expect findings(checker) == [
     (3, :touched_while_written, "a", 0, 4, "nic"),
     (3, :store_beside_write, "b", 32, 64, "disk"),
     (4, :touched_while_written, "a", 4, 8, "nic"),
   ]
 
+  _ = checker.take_reports()
   checker.store(28, 8)
-  expect findings(edit checker) == [
+  expect findings(checker) == [
     (5, :touched_while_written, "a", 28, 32, "nic"),
     (5, :touched_while_written, "b", 32, 36, "disk"),
   ]
@@ -69,5 +62,5 @@ test "it isn't told of another part of the same buffer" {
   checker.start_write_part("nic", pool, 0, 32)
   checker.start_write_part("disk", pool, 32, 32)
   checker.store(0, 4)
-  expect findings(edit checker) == [(3, :touched_while_written, "pool", 0, 4, "nic")]
+  expect findings(checker) == [(3, :touched_while_written, "pool", 0, 4, "nic")]
 }

@@ -1,7 +1,6 @@
 // The limits that README.md gives, each with the ways to avoid it.
-import bufcheck { Checker, Problem }
-
-fn problems(checker: Checker) -> List<Problem> { checker.reports().map(report => report.problem) }
+import bufcheck { Checker }
+import ./helpers { take_problems }
 
 test "a part's read beside an unflushed store is an error, unless it's flushed, aligned or a buffer" {
   remedy = each("none", "flush", "align", "buffer")
@@ -10,7 +9,7 @@ test "a part's read beside an unflushed store is an error, unless it's flushed, 
   checker.store(if remedy == "align" { 64 } else { 8 }, 4)
   if remedy == "flush" { checker.flush(0, 8) }
   checker.start_read_part("nic", tx, 0, 8)
-  expect problems(checker) == if remedy == "none" { [:unflushed_read] } else { [] }
+  expect take_problems(edit checker) == if remedy == "none" { [:unflushed_read] } else { [] }
 }
 
 test "discarding a part's stores counts for its whole line, unless it's aligned or a buffer" {
@@ -24,7 +23,7 @@ test "discarding a part's stores counts for its whole line, unless it's aligned 
   checker.finish("nic", rx)
   checker.invalidate(0, 32)
   checker.load(0, 32)
-  expect problems(checker)
+  expect take_problems(edit checker)
     == if remedy == "none" { [:discarded_read, :maybe_discarded_read] } else { [] }
 }
 
@@ -37,7 +36,7 @@ test "another part's flush hides one that's missing, unless the part is aligned 
   checker.store(other, 32)
   checker.flush(other, 32)
   checker.start_read_part("nic", tx, 0, 32)
-  expect problems(checker) == match remedy {
+  expect take_problems(edit checker) == match remedy {
     "align" => [:unflushed_read]
     "buffer" => [:flushed_by_neighbor]
     else => []
@@ -52,7 +51,7 @@ test "a read of a buffer added beside an earlier store is an error, unless it's 
   if remedy == "add first" { checker.store(32, 8) }
   if remedy == "flush" { checker.flush(0, 32) }
   checker.start_read("nic", tx)
-  expect problems(checker) == if remedy == "none" { [:unflushed_read] } else { [] }
+  expect take_problems(edit checker) == if remedy == "none" { [:unflushed_read] } else { [] }
 }
 
 test "a load beside a removed buffer is an error, unless that was invalidated" {
@@ -64,7 +63,7 @@ test "a load beside a removed buffer is an error, unless that was invalidated" {
   if is_invalidated { checker.invalidate(0, 32) }
   checker.remove_buffer(rx)
   checker.load(32, 8)
-  expect problems(checker) == if is_invalidated { [] } else { [:uninvalidated_load] }
+  expect take_problems(edit checker) == if is_invalidated { [] } else { [:uninvalidated_load] }
 }
 
 test "a line that loses its masks forgets both warnings about a neighbor" {
@@ -80,6 +79,6 @@ test "a line that loses its masks forgets both warnings about a neighbor" {
   checker.start_read("nic", second)
   checker.finish("nic", second)
   checker.start_write("nic", second)
-  expect problems(checker)
+  expect take_problems(edit checker)
     == if keeps_masks { [:flushed_by_neighbor, :cleaned_by_neighbor] } else { [] }
 }

@@ -1,21 +1,12 @@
 // Transfers of part of a buffer.
-import bufcheck { Buffer, Checker, Problem }
+import bufcheck { Buffer, Checker }
+import ./helpers { findings }
 
 // Returns a new checker and its one buffer, which is 4,096 bytes at 1024.
 fn with_ring() -> (Checker, Buffer) {
   var checker = Checker.new(0, 8192)
   ring = checker.add_buffer("ring", 1024, 4096)
   (checker, ring)
-}
-
-// Each report's step, its problem, where its bytes start and end, and its device. All have to be of
-// the ring.
-fn findings(checker: Checker) -> List<(Int, Problem, Int, Int, Text)> {
-  expect checker.reports().all(report => report.buffer == "ring")
-  checker.reports().map(report => {
-    bytes = report.bytes
-    (report.step, report.problem, Int(bytes.start), Int(bytes.end), report.device else "none")
-  })
 }
 
 test "one slot of a line can be filled while a device reads the next" {
@@ -32,7 +23,7 @@ test "one slot of a line can be filled while a device reads the next" {
   checker.store(1036, 8)
   checker.finish("nic", ring)
   expect checker.masked_lines() == 0
-  expect findings(checker) == [(9, :changed_while_read, 1040, 1044, "nic")]
+  expect findings(checker) == [(9, :changed_while_read, "ring", 1040, 1044, "nic")]
 }
 
 test "a line that a write ended in has masks until it's invalidated" {
@@ -49,7 +40,7 @@ test "a line that a write ended in has masks until it's invalidated" {
   checker.invalidate(1124, 100)
   expect checker.masked_lines() == 0
   checker.load(1024, 200)
-  expect findings(checker) == [(8, :uninvalidated_load, 1124, 1224, "dma")]
+  expect findings(checker) == [(8, :uninvalidated_load, "ring", 1124, 1224, "dma")]
 }
 
 test "parts are neighbors as buffers are, and a removal reports the bytes that are held" {
@@ -63,10 +54,10 @@ test "parts are neighbors as buffers are, and a removal reports the bytes that a
   checker.start_write_part("disk", ring, 128, 64)
   checker.remove_buffer(ring)
   expect findings(checker) == [
-    (4, :store_beside_write, 1088, 1124, "nic"),
-    (5, :touched_while_written, 1120, 1124, "nic"),
-    (7, :write_under_dirty, 1152, 1216, "none"),
-    (8, :touched_while_written, 1024, 1280, "nic"),
+    (4, :store_beside_write, "ring", 1088, 1124, "nic"),
+    (5, :touched_while_written, "ring", 1120, 1124, "nic"),
+    (7, :write_under_dirty, "ring", 1152, 1216, "none"),
+    (8, :touched_while_written, "ring", 1024, 1280, "nic"),
   ]
 }
 
@@ -79,10 +70,10 @@ test "reads may share bytes, which are held until the last of them finishes" {
   checker.store(1024, 256)
   checker.start_update_part("gpu", ring, 128, 128)
   expect findings(checker) == [
-    (3, :changed_while_read, 1088, 1092, "nic"),
-    (5, :changed_while_read, 1088, 1216, "disk"),
-    (6, :unflushed_read, 1152, 1280, "none"),
-    (6, :changed_while_read, 1152, 1216, "disk"),
+    (3, :changed_while_read, "ring", 1088, 1092, "nic"),
+    (5, :changed_while_read, "ring", 1088, 1216, "disk"),
+    (6, :unflushed_read, "ring", 1152, 1280, "none"),
+    (6, :changed_while_read, "ring", 1152, 1216, "disk"),
   ]
 }
 
@@ -115,7 +106,7 @@ test "a device's parts can finish in any order" {
   checker.invalidate(1536, 512)
   checker.load(1536, 512)
   checker.load(1024, 4)
-  expect findings(checker) == [(6, :touched_while_written, 1024, 1028, "disk")]
+  expect findings(checker) == [(6, :touched_while_written, "ring", 1024, 1028, "disk")]
 }
 
 test "a finish of a part is refused for any other device, offset or size" {
@@ -154,8 +145,10 @@ test "a short receive only needs what came invalidated, and two writers get no n
   checker.start_write_part("disk", ring, 512, 512)
   checker.finish("disk", ring)
   checker.load(1536, 4)
-  expect findings(checker)
-    == [(3, :uninvalidated_load, 1024, 1084, "nic"), (9, :uninvalidated_load, 1536, 1540, "none")]
+  expect findings(checker) == [
+    (3, :uninvalidated_load, "ring", 1024, 1084, "nic"),
+    (9, :uninvalidated_load, "ring", 1536, 1540, "none"),
+  ]
 }
 
 test "a write only takes another's place in a report if it moved the whole buffer" {
@@ -166,7 +159,7 @@ test "a write only takes another's place in a report if it moved the whole buffe
   checker.start_write_part("disk", ring, 0, 4096)
   checker.finish_part("disk", ring, 0, size)
   checker.load(1024, 4)
-  expect findings(checker) == [(5, :uninvalidated_load, 1024, 1028, named)]
+  expect findings(checker) == [(5, :uninvalidated_load, "ring", 1024, 1028, named)]
 }
 
 test "bytes that a write stops short of still lack their invalidation" {
@@ -177,7 +170,7 @@ test "bytes that a write stops short of still lack their invalidation" {
   checker.finish_part("nic", ring, 0, 64)
   checker.invalidate(1024, 64)
   checker.load(1024, 128)
-  expect findings(checker) == [(6, :uninvalidated_load, 1088, 1152, "nic")]
+  expect findings(checker) == [(6, :uninvalidated_load, "ring", 1088, 1152, "nic")]
 }
 
 test "a discarded store is still lost if a write stops short of it" {
@@ -189,7 +182,8 @@ test "a discarded store is still lost if a write stops short of it" {
   if is_short { checker.finish_part("nic", ring, 0, 64) } else { checker.finish("nic", ring) }
   checker.invalidate(1024, 4096)
   checker.load(1024, 256)
-  expect findings(checker) == if is_short { [(6, :discarded_read, 1152, 1216, "none")] } else { [] }
+  expect findings(checker)
+    == if is_short { [(6, :discarded_read, "ring", 1152, 1216, "none")] } else { [] }
 }
 
 test "a store that only a neighbor flushed still lacks its flush if a write stops short of it" {
@@ -202,7 +196,7 @@ test "a store that only a neighbor flushed still lacks its flush if a write stop
   checker.finish_part("nic", ring, 0, 8)
   checker.invalidate(1024, 8)
   checker.start_read("disk", ring)
-  expect findings(checker) == [(7, :flushed_by_neighbor, 1032, 1056, "none")]
+  expect findings(checker) == [(7, :flushed_by_neighbor, "ring", 1032, 1056, "none")]
 }
 
 test "a write that stops short doesn't undo what another wrote in its bytes" {
@@ -214,9 +208,9 @@ test "a write that stops short doesn't undo what another wrote in its bytes" {
   checker.finish_part("disk", ring, 0, 0)
   checker.load(1024, 4)
   expect findings(checker) == [
-    (2, :touched_while_written, 1024, 1088, "nic"),
-    (4, :touched_while_written, 1024, 1028, "disk"),
-    (6, :uninvalidated_load, 1024, 1028, "nic"),
+    (2, :touched_while_written, "ring", 1024, 1088, "nic"),
+    (4, :touched_while_written, "ring", 1024, 1028, "disk"),
+    (6, :uninvalidated_load, "ring", 1024, 1028, "nic"),
   ]
 }
 

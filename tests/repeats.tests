@@ -1,5 +1,6 @@
 // Which reports a stretch of loads and stores leaves out.
-import bufcheck { Buffer, Checker, Problem }
+import bufcheck { Buffer, Checker }
+import ./helpers { findings }
 
 // Returns a new checker, rx, which is 2,048 bytes at 0, and tx, which is the next 2,048.
 fn with_buffers() -> (Checker, Buffer, Buffer) {
@@ -12,14 +13,6 @@ fn with_buffers() -> (Checker, Buffer, Buffer) {
 fn receive(edit checker: Checker, buffer: Buffer) {
   checker.start_write("nic", buffer)
   checker.finish("nic", buffer)
-}
-
-// Each report's step, its problem, its buffer, where its bytes start and end, and its device.
-fn findings(checker: Checker) -> List<(Int, Problem, Text, Int, Int, Text)> {
-  checker.reports().map(report => {
-    (start, end) = (Int(report.bytes.start), Int(report.bytes.end))
-    (report.step, report.problem, report.buffer else "none", start, end, report.device else "none")
-  })
 }
 
 test "a packet that's read word by word with no invalidation gets one report" {

@@ -1,0 +1,16 @@
+// Short forms of a checker's reports, for tests to compare.
+import bufcheck { Checker, Problem }
+
+// Each report's step, its problem, its buffer, where its bytes start and end, and its device. The
+// reports stay where they are, so this doesn't end a stretch.
+pub fn findings(checker: Checker) -> List<(Int, Problem, Text, Int, Int, Text)> {
+  checker.reports().map(report => {
+    (start, end) = (Int(report.bytes.start), Int(report.bytes.end))
+    (report.step, report.problem, report.buffer else "none", start, end, report.device else "none")
+  })
+}
+
+// Takes the reports, which ends a stretch, and returns their problems.
+pub fn take_problems(edit checker: Checker) -> List<Problem> {
+  checker.take_reports().map(report => report.problem)
+}
