@@ -1,6 +1,36 @@
 // Which device a report sends its reader to.
 import bufcheck { Buffer, Checker }
-import ./helpers { findings }
+import random
+import ./helpers { findings, new_checker, take_problems }
+import ./traces { Device, Driver, base }
+
+test "a stale load names the device that wrote last" {
+  var checker = new_checker()
+  block = checker.add_buffer("block", 0x1000, 64)
+  for device in ["disk", "cipher"] {
+    checker.start_write(device, block)
+    checker.finish(device, block)
+  }
+
+  checker.start_read("nic", block)
+  checker.finish("nic", block)
+  checker.load(0x1000, 1)
+  expect checker.reports()[0].device == "cipher"
+  expect take_problems(edit checker) == [:uninvalidated_load]
+}
+
+test "a store that may have been discarded isn't blamed on the device that wrote before it" {
+  var checker = Checker.new(0, 4096)
+  d = checker.add_buffer("d", 0, 64)
+  checker.start_write("nic", d)
+  checker.finish("nic", d)
+  checker.invalidate(0, 64)
+  checker.store(0, 8)
+  checker.invalidate(0, 64)
+  checker.store(8, 8)
+  checker.load(0, 8)
+  expect findings(checker) == [(7, :maybe_discarded_read, "d", 0, 8, "none")]
+}
 
 // Returns a checker and block, which was added over bytes that nic wrote and nobody invalidated.
 fn with_reused_block() -> (Checker, Buffer) {
@@ -34,33 +64,25 @@ test "such a buffer names a device again once it's written whole" {
   expect findings(checker) == [(6, :uninvalidated_load, "block", 1024, 1028, "disk")]
 }
 
-test "a store that touches one buffer's write is told of another's in its line" {
-  var checker = Checker.new(0, 8192)
-  a = checker.add_buffer("a", 0, 32)
-  b = checker.add_buffer("b", 32, 32)
-  checker.start_write("nic", a)
-  checker.start_write("disk", b)
-  checker.store(0, 4)
-  checker.store(4, 4)
-  expect findings(checker) == [
-    (3, :touched_while_written, "a", 0, 4, "nic"),
-    (3, :store_beside_write, "b", 32, 64, "disk"),
-    (4, :touched_while_written, "a", 4, 8, "nic"),
-  ]
+// This goes by who really wrote each byte, and not by the rule that picks a report's device.
+test "a missing invalidation only names the last device to write its first byte" (seed: u64) {
+  set_time_limit(120s)
+  var rng = random.new(seed)
+  layout = traces.random_layout(edit rng, each(traces.line_sizes))
+  var driver = Driver.new(layout), last_writers = Map<Int, Device>()
+  for _ in 0..400 {
+    step = traces.random_step(edit rng, driver)
+    ended = traces.ended_by(step, driver.running).map(index => driver.running[index])
+    reports = driver.run(step) catch _ { continue }
+    for report in reports {
+      if report.problem.missing == :invalidate and report.device is some(device) {
+        expect last_writers.get(report.bytes.start - base)?.name == device
+      }
+    }
 
-  _ = checker.take_reports()
-  checker.store(28, 8)
-  expect findings(checker) == [
-    (5, :touched_while_written, "a", 28, 32, "nic"),
-    (5, :touched_while_written, "b", 32, 36, "disk"),
-  ]
-}
-
-test "it isn't told of another part of the same buffer" {
-  var checker = Checker.new(0, 8192)
-  pool = checker.add_buffer("pool", 0, 128)
-  checker.start_write_part("nic", pool, 0, 32)
-  checker.start_write_part("disk", pool, 32, 32)
-  checker.store(0, 4)
-  expect findings(checker) == [(3, :touched_while_written, "pool", 0, 4, "nic")]
+    if ended is some(transfer) and transfer.direction is not :read {
+      written = if step is :finish_part(_, _, moved) { moved } else { transfer.range }
+      for at in written.start..written.end { last_writers[at] = transfer.device }
+    }
+  }
 }

@@ -1,7 +1,56 @@
 // Drivers that go by the book, which should get no report, and those that leave one thing out.
 import bufcheck { Direction }
 import random { Rng }
+import ./helpers { new_checker, take_problems }
 import ./traces { Device, Driver, Layout, Range, Step, Transfer }
+
+test "a correct handover, either way, gets no report" {
+  var checker = new_checker()
+  packet = checker.add_buffer("packet", 0x1010, 300)
+  for _ in 0..3 {
+    for offset in 0..300 by 4 { checker.store(0x1010 + offset, 4) }
+    checker.flush(0x1010, 300)
+    checker.start_read("nic", packet)
+    checker.load(0x1010, 300)
+    checker.finish("nic", packet)
+
+    checker.start_write("nic", packet)
+    checker.finish("nic", packet)
+    checker.invalidate(0x1010, 300)
+    checker.load(0x1010, 300)
+  }
+
+  expect take_problems(edit checker) == []
+}
+
+test "an update in place needs a flush before it, and an invalidation after it" {
+  var checker = new_checker()
+  block = checker.add_buffer("block", 0x1000, 512)
+  checker.store(0x1000, 512)
+  match each("flush", "invalidate", "nothing") {
+    "flush" => {
+      checker.flush(0x1000, 512)
+      checker.start_update("cipher", block)
+      expect take_problems(edit checker) == []
+    }
+    "invalidate" => {
+      checker.invalidate(0x1000, 512)
+      checker.start_update("cipher", block)
+      expect take_problems(edit checker) == [:discarded_read]
+    }
+    else => {
+      checker.start_update("cipher", block)
+      expect take_problems(edit checker) == [:unflushed_read]
+    }
+  }
+
+  checker.load(0x1000, 1)
+  checker.finish("cipher", block)
+  checker.load(0x1000, 1)
+  checker.invalidate(0x1000, 512)
+  checker.load(0x1000, 512)
+  expect take_problems(edit checker) == [:touched_while_written, :uninvalidated_load]
+}
 
 // Some stores of a few bytes each, anywhere in the buffer.
 fn random_stores(edit rng: Rng, buffer: Range) -> List<Step> {

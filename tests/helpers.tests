@@ -1,5 +1,8 @@
-// Short forms of a checker's reports, for tests to compare.
+// A checker to start from, and short forms of its reports for tests to compare.
 import bufcheck { Checker, Problem }
+
+// Watches 4 KiB at 0x1000.
+pub fn new_checker() -> Checker { Checker.new(0x1000, 0x1000) }
 
 // Each report's step, its problem, its buffer, where its bytes start and end, and its device. The
 // reports stay where they are, so this doesn't end a stretch.

@@ -1,12 +1,33 @@
 // Transfers of part of a buffer.
 import bufcheck { Buffer, Checker }
-import ./helpers { findings }
+import ./helpers { findings, new_checker, take_problems }
 
 // Returns a new checker and its one buffer, which is 4,096 bytes at 1024.
 fn with_ring() -> (Checker, Buffer) {
   var checker = Checker.new(0, 8192)
   ring = checker.add_buffer("ring", 1024, 4096)
   (checker, ring)
+}
+
+test "a device that reads part of a buffer needs just that flushed, and holds just that" {
+  var checker = new_checker()
+  tx = checker.add_buffer("tx", 0x1000, 2048)
+  checker.store(0x1000, 2048)
+  checker.flush(0x1040, 60)
+  checker.start_read_part("nic", tx, 0x40, 60)
+  expect take_problems(edit checker) == []
+  checker.store(0x1400, 4)
+  expect take_problems(edit checker) == []
+  checker.store(0x1078, 4)
+  expect take_problems(edit checker) == [:changed_while_read]
+  checker.flush(0x1040, 60)
+  checker.start_read_part("nic", tx, 0x40, 65)
+  expect take_problems(edit checker) == [:unflushed_read]
+
+  (offset, size) = each((-1, 2), (2047, 2), (0, -1), (Int.max_value(), 1), (1, Int.max_value()))
+  expect checker.start_read_part("nic", tx, offset, size) fails :outside_buffer
+  expect checker.start_write_part("nic", tx, offset, size) fails :outside_buffer
+  expect checker.start_update_part("nic", tx, offset, size) fails :outside_buffer
 }
 
 test "one slot of a line can be filled while a device reads the next" {

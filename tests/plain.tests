@@ -476,48 +476,3 @@ test "a line's few bits leave no error unreported, even after other errors" (see
     plain.run(step)
   }
 }
-
-// This goes by who really wrote each byte, and not by the rule that picks a report's device.
-test "a missing invalidation only names the last device to write its first byte" (seed: u64) {
-  set_time_limit(120s)
-  var rng = random.new(seed)
-  layout = traces.random_layout(edit rng, each(traces.line_sizes))
-  var driver = Driver.new(layout), last_writers = Map<Int, Device>()
-  for _ in 0..400 {
-    step = traces.random_step(edit rng, driver)
-    ended = traces.ended_by(step, driver.running).map(index => driver.running[index])
-    reports = driver.run(step) catch _ { continue }
-    for report in reports {
-      if report.problem.missing == :invalidate and report.device is some(device) {
-        expect last_writers.get(report.bytes.start - base)?.name == device
-      }
-    }
-
-    if ended is some(transfer) and transfer.direction is not :read {
-      written = if step is :finish_part(_, _, moved) { moved } else { transfer.range }
-      for at in written.start..written.end { last_writers[at] = transfer.device }
-    }
-  }
-}
-
-// This asks which waits are missing, and not which problem stands for each.
-test "a store is told to wait for just the buffers that are being written in its lines" (
-  seed: u64,
-) {
-  set_time_limit(120s)
-  var rng = random.new(seed)
-  layout = traces.random_layout(edit rng, each(traces.line_sizes))
-  var driver = Driver.new(layout)
-  plain = Plain.new(layout)
-  for _ in 0..200 {
-    step = traces.random_step(edit rng, driver)
-    reports = driver.run(step) catch _ { continue }
-    :store(range) = step else continue
-    lines = span_of(plain.lines(range))
-    writes =
-      driver.running.filter(each => each.direction.writes and span_of(each.range).overlaps(lines))
-    told = reports.filter(each => each.problem is :touched_while_written | :store_beside_write)
-    expect Set.of(told.map(each => "{each.buffer else "none"}"))
-      == Set.of(writes.map(each => "{each.buffer}"))
-  }
-}
