@@ -2,14 +2,8 @@
 # Releases a simulator that has a claim about its calls of the package. Its release then proves the
 # package's claims again, with no saved proofs. Run this from the package's folder.
 set -eu
-package=$PWD
-work=$(mktemp -d)
-trap 'rm -rf "$work"' EXIT
+. test/helpers/new_app.sh
 
-cd "$work"
-stet new app tool
-cd app
-rm -rf src/* test/*
 cat > src/main.stet <<'END'
 import drivers/bufcheck { Checker }
 
@@ -32,5 +26,4 @@ fn main() {
   for report in simulator.checker.take_reports() { Console.print("{report}") }
 }
 END
-stet add "$package" drivers/bufcheck
 stet release --fresh

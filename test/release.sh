@@ -1,9 +1,7 @@
 #!/bin/sh
 # Releases README.md's first example from a project of its own, as a user would.
 set -eu
-package=$PWD
-work=$(mktemp -d)
-trap 'rm -rf "$work"' EXIT
+. test/helpers/new_app.sh
 
 # Prints README.md's first block in this language.
 first_block() {
@@ -11,12 +9,7 @@ first_block() {
     "$package/README.md"
 }
 
-cd "$work"
-stet new app tool
-cd app
-rm -rf src/* test/*
 first_block stet > src/main.stet
-stet add "$package" drivers/bufcheck
 stet release
 test "$(out/main)" = "$(first_block text)"
 
