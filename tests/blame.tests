@@ -86,3 +86,35 @@ test "a missing invalidation only names the last device to write its first byte"
     }
   }
 }
+
+test "a buffer names no device if any of its lines lacked an invalidation when it was added" {
+  var checker = Checker.new(0, 8192)
+  packet = checker.add_buffer("packet", 1024, 64)
+  checker.start_write("nic", packet)
+  checker.finish("nic", packet)
+  checker.remove_buffer(packet)
+  block = checker.add_buffer("block", 0, 2048)
+  checker.start_write_part("disk", block, 0, 512)
+  checker.finish("disk", block)
+  checker.load(1024, 4)
+  expect findings(checker) == [(6, :uninvalidated_load, "block", 1024, 1028, "none")]
+}
+
+test "a missing wait names the oldest reader, however many devices read a buffer" {
+  var checker = Checker.new(0, 8192)
+  frame = checker.add_buffer("frame", 0, 128)
+  for number in 1..=12 { checker.start_read("d{number}", frame) }
+  for number in 1..=10 { checker.finish("d{number}", frame) }
+  checker.start_read("d1", frame)
+  for device in ["d11", "d12", "d1"] {
+    checker.store(0, 4)
+    checker.finish(device, frame)
+  }
+
+  checker.store(0, 4)
+  expect findings(checker) == [
+    (24, :changed_while_read, "frame", 0, 4, "d11"),
+    (26, :changed_while_read, "frame", 0, 4, "d12"),
+    (28, :changed_while_read, "frame", 0, 4, "d1"),
+  ]
+}
