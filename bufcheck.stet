@@ -18,7 +18,7 @@ import ./report
 import ./shadow { Shadow }
 import ./span
 import ./transfer { Transfer, start_of }
-import ./transfers { Transfers }
+import ./transfers { Place, Transfers }
 
 pub type Buffer = buffers.Buffer
 pub type Direction = transfer.Direction
@@ -112,9 +112,13 @@ pub fn Checker.remove_buffer(edit self, buffer: Buffer) fails Refusal {
   if entry.is_removed { fail :unknown_buffer }
   @monitor.step += 1
   @monitor.end_stretch()
-  @monitor.report_removal(entry)
   proof shadow.lines_are_kept(@monitor.shadow)
-  if entry.transfers.is_empty() { @forget(buffer) } else { @buffers.mark_removed(buffer) }
+  if entry.transfers.is_empty() {
+    @forget(buffer)
+  } else {
+    @monitor.report_removal(entry)
+    @buffers.mark_removed(buffer)
+  }
 }
 
 // A series of loads and stores is a stretch, which any other call that edits the checker ends. It
@@ -244,8 +248,8 @@ pub fn Checker.finish(edit self, device: Str, buffer: Buffer) fails Refusal {
   }
 
   entry = @buffers.get(buffer) else fail :unknown_buffer
-  transfer = entry.transfers.oldest(device) else fail :no_transfer
-  @end(buffer, device, transfer.number, transfer.span)
+  found = entry.transfers.oldest(device) else fail :no_transfer
+  @end(buffer, device, found.place, found.span)
 }
 
 // Ends the device's oldest transfer that starts at `offset` in the buffer, and says that it only
@@ -263,9 +267,9 @@ pub fn Checker.finish_part(edit self, device: Str, buffer: Buffer, offset: Int, 
   entry = @buffers.get(buffer) else fail :unknown_buffer
   if not 0 <= offset <= entry.span.size() { fail :no_transfer }
   start = entry.span.start + offset
-  transfer = entry.transfers.oldest_at(device, start) else fail :no_transfer
-  moved = transfer.span.part(start, size) else fail :outside_transfer
-  @end(buffer, device, transfer.number, moved)
+  found = entry.transfers.oldest_at(device, start) else fail :no_transfer
+  moved = found.span.part(start, size) else fail :outside_transfer
+  @end(buffer, device, found.place, moved)
 }
 
 // The reports that haven't been taken yet, oldest first.
@@ -337,18 +341,14 @@ fn Checker.start(
   }
 }
 
-// Ends the device's running transfer that has this number.
-fn Checker.end(edit self, buffer: Buffer, device: Str, number: Int, moved: Span) {
-  proved require @entry(buffer) is not none
-  proved require every ended in @transfers(buffer) {
-    ended.number != number or (moved.start == ended.span.start and moved.end <= ended.span.end)
-  }
+// Ends the device's running transfer that's kept at this place.
+inline fn Checker.end(edit self, buffer: Buffer, device: Str, place: Place, moved: Span) {
+  proved require @entry(buffer)?.transfers.at(device, place) is some(ended)
+    and moved.start == ended.span.start
+    and moved.end <= ended.span.end
 
-  claim every ended: Transfer {
-    if (old self).transfers(buffer).has(ended) and ended.number == number {
-      @has_finished(old self, buffer, ended, moved)
-    }
-  }
+  claim (old self).entry(buffer)?.transfers.at(device, place) is some(ended)
+    and @has_finished(old self, buffer, ended, moved)
 
   claim every step: Int {
     every problem: Problem {
@@ -358,7 +358,7 @@ fn Checker.end(edit self, buffer: Buffer, device: Str, number: Int, moved: Span)
 
   @monitor.step += 1
   @monitor.end_stretch()
-  ended = @buffers.end_transfer(buffer, device, number, moved)
+  ended = @buffers.end_transfer(buffer, device, place, moved)
   entry = @buffers.get(buffer) else panic("the caller found it")
   proof end_can_release(old self, buffer, entry.transfers, ended, moved)
   @monitor.release(ended, moved, entry.transfers)

@@ -5,7 +5,7 @@ import ./line { Loan }
 import ./refusal { Refusal }
 import ./span { Span, Window }
 import ./transfer { Direction, Transfer }
-import ./transfers { Transfers, part_edges }
+import ./transfers { Place, Transfers, part_edges }
 
 // Refers to a buffer. Use it only with the checker that it came from.
 pub type Buffer { id: Id<Entry>, pub readonly address: Size, pub readonly size: Size }
@@ -124,22 +124,24 @@ internal inline fn Buffers.start_transfer(
   @entries.at(buffer.id).transfers.add(device, direction, span)
 }
 
-// Ends and returns the device's transfer that has this number, which has moved some of its bytes.
-pub inline fn Buffers.end_transfer(
+// Ends and returns the device's transfer at this place, which has moved some of its bytes.
+internal inline fn Buffers.end_transfer(
   edit self,
   buffer: Buffer,
   device: Str,
-  number: Int,
+  place: Place,
   moved: Span,
 ) -> Transfer {
-  claim result.number == number and @only_changed(old self, buffer, result.span, -1)
+  proved require @entry(buffer.key())?.transfers.at(device, place) is not none
+  claim result == (old self).entry(buffer.key())?.transfers.at(device, place)
+  claim @only_changed(old self, buffer, result.span, -1)
   claim (old self).entry(buffer.key()) is some(was)
     and @entry(buffer.key()) is some(now)
     and now.transfers.has_ended(was.transfers, result)
     and now.is_removed == was.is_removed
 
   edit entry = @entries.at(buffer.id)
-  ended = entry.transfers.remove(device, number)
+  ended = entry.transfers.remove(device, place)
   if ended.direction.writes and moved.size() > 0 {
     entry.writers.add(ended.device, moved == entry.span)
   }

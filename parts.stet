@@ -45,13 +45,14 @@ internal fn Parts.add(edit self, take transfer: Transfer) {
   backlog.add(transfer)
 }
 
-// Removes the device's transfer that has this number, which has to be running.
-pub fn Parts.remove(edit self, device: Str, number: Int) -> Transfer {
-  claim (old self).has(result) and result.number == number
+// Removes the device's oldest transfer that starts at this address.
+internal fn Parts.remove(edit self, device: Str, start: Size) -> Transfer {
+  proved require @oldest_at(device, start) is not none
+  claim result == (old self).oldest_at(device, start)
   claim every other: Transfer { @has(other) == (other != result and (old self).has(other)) }
 
   edit backlog = @by_device.get(device) else panic("that transfer is running")
-  transfer = backlog.remove(number)
+  transfer = backlog.remove(start)
   if backlog.is_empty() { _ = @by_device.swap_remove(device) }
   if transfer.direction.writes { @writers.remove(transfer) } else { @readers.remove(transfer) }
   transfer
@@ -157,13 +158,14 @@ fn Backlog.add(edit self, take transfer: Transfer) {
   @by_start.get_or_insert(start, Queue.new()).push(transfer)
 }
 
-fn Backlog.remove(edit self, number: Int) -> Transfer {
-  claim (old self).has(result) and result.number == number
+fn Backlog.remove(edit self, start: Size) -> Transfer {
+  proved require @oldest_at(start) is not none
+  claim result == (old self).oldest_at(start)
   claim every other: Transfer { @has(other) == (other != result and (old self).has(other)) }
 
-  start = @starts.remove(number) else panic("that transfer is running")
-  edit queue = @by_start.get(start) else panic("each listed start has transfers")
-  transfer = queue.remove(number) else panic("each listed transfer is in its queue")
+  edit queue = @by_start.get(start) else panic("that transfer is running")
+  transfer = queue.pop()
+  _ = @starts.remove(transfer.number)
   if queue.is_empty() { _ = @by_start.swap_remove(start) }
   transfer
 }

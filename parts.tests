@@ -12,9 +12,9 @@ test "nothing is kept of a part that has finished" {
     number: 2,
   })
 
-  for number, device in ["nic", "disk"] { _ = parts.remove(device, number) }
+  for device in ["nic", "disk"] { _ = parts.remove(device, span.start) }
   expect parts.by_device.keys() == ["nic"] and parts.by_device["nic"].by_start.keys() == [0]
   expect parts.held(:reading, span) == []
-  _ = parts.remove("nic", 2)
+  _ = parts.remove("nic", 0)
   expect parts.by_device.is_empty()
 }

@@ -36,20 +36,15 @@ pub spec fn Transfer.holds_any(self, loan: Loan, bytes: Span) -> Bool {
   loan_for(@direction) == loan and @span.overlaps(bytes)
 }
 
-pub inline fn older(a: read Transfer?, b: read Transfer?) -> read Transfer? {
-  first = a else return b
-  second = b else return a
-  if first.number < second.number { first } else { second }
-}
-
-// Transfers, oldest first. There's seldom more than one, and `first` holds that with no allocation.
-pub type Queue { first: Transfer? = none, rest: Deque<Transfer> = Deque() }
-  claim is_oldest_first(@rest.items())
-  claim if @first is some(first) {
-    every other in @rest.items() { first.number < other.number }
+// Transfers, oldest first. There's seldom more than one, so `first` holds that with no allocation,
+// and `rest` is boxed to keep a queue small.
+pub type Queue { first: Transfer? = none, rest: Box<Deque<Transfer>>? = none }
+  claim if @rest is some(rest) {
+    is_oldest_first(rest.items())
+      and every other in rest.items() { @first is some(first) and first.number < other.number }
   }
 
-pub fn Queue.new() -> Queue {
+pub inline fn Queue.new() -> Queue {
   claim every transfer: Transfer { not result.has(transfer) }
 
   Queue {}
@@ -58,7 +53,7 @@ pub fn Queue.new() -> Queue {
 pub inline fn Queue.is_empty(self) -> Bool {
   claim result == every transfer: Transfer { not @has(transfer) }
 
-  @first is none and @rest.is_empty()
+  @oldest() is none
 }
 
 internal inline fn Queue.push(edit self, take transfer: Transfer) {
@@ -67,33 +62,35 @@ internal inline fn Queue.push(edit self, take transfer: Transfer) {
     @has(other) == (other == old transfer or (old self).has(other))
   }
 
-  if @is_empty() { @first = transfer } else { @rest.push_back(transfer) }
+  if @first is none {
+    @first = transfer
+  } else if edit @rest is some(rest) {
+    rest.push_back(transfer)
+  } else {
+    @rest = Box.of(Deque.of([transfer]))
+  }
 }
 
-// Removes the transfer that has this number, if it's there. That takes time for the older ones.
-pub inline fn Queue.remove(edit self, number: Int) -> Transfer? {
-  claim if result is some(removed) { (old self).has(removed) and removed.number == number }
-  claim every other: Transfer { @has(other) == (result != other and (old self).has(other)) }
+// Removes the oldest transfer.
+internal inline fn Queue.pop(edit self) -> Transfer {
+  proved require @oldest() is not none
+  claim result == (old self).oldest()
+  claim every other: Transfer { @has(other) == (other != result and (old self).has(other)) }
 
-  if @first?.number == number { return @first.take() }
-  for index in 0..@rest.size {
-    if @rest[index].number > number { break }
-    if @rest[index].number == number { return @rest.remove(index) }
-  }
-
-  none
+  oldest = @first.take() else panic("it has an oldest")
+  if edit @rest is some(rest) { @first = rest.pop_front() }
+  oldest
 }
 
 pub inline fn Queue.oldest(self) -> read Transfer? {
   claim if result is some(oldest) { @has(oldest) }
   claim every other: Transfer { not @has(other) or is_as_old(result, other) }
 
-  if @first is some(first) { return first }
-  @rest.first()
+  @first
 }
 
 pub spec fn Queue.has(self, transfer: Transfer) -> Bool {
-  @first == transfer or @rest.items().has(transfer)
+  @first == transfer or (@rest is some(rest) and rest.items().has(transfer))
 }
 
 // Whether a transfer was found, and is no younger than the other.

@@ -2,7 +2,7 @@
 import ./line { Loan }
 import ./parts { Parts }
 import ./span { Span, Window }
-import ./transfer { Direction, Transfer, is_oldest_first, loan_for, older, removal_keeps_order }
+import ./transfer { Direction, Transfer, is_oldest_first, loan_for, removal_keeps_order }
 import ./wholes { Wholes }
 
 pub type Transfers {
@@ -11,7 +11,7 @@ pub type Transfers {
   // The transfers of all of those. They're kept apart, so that a driver that has no parts doesn't
   // pay for the indexes.
   wholes: Wholes = Wholes.new(),
-  // The rest, which includes any that `wholes` had no room for.
+  // The rest, which includes any that `wholes` has no room for.
   parts: Box<Parts>? = none,
   next_number: Int = 0,
   // Every running transfer, oldest first.
@@ -31,7 +31,14 @@ pub type Transfers {
     }
   }
 
-pub fn Transfers.new(whole: Span) -> Transfers {
+// Where one of a device's transfers is kept, so that it can be removed with no second search. It's
+// the oldest in the queue at that position, or the device's oldest that starts at that address.
+pub type Place = in_wholes(Int) | in_parts(Size)
+
+// A transfer that can be finished, until the buffer's transfers next change.
+pub data Found { place: Place, span: Span }
+
+pub inline fn Transfers.new(whole: Span) -> Transfers {
   claim result.whole == whole and result.all.is_empty()
 
   Transfers { whole }
@@ -50,22 +57,29 @@ internal inline fn Transfers.add(edit self, device: Str, direction: Direction, s
   proved require span.is_within(@whole)
   claim @has_started(old self, device, direction, span)
 
-  var transfer = Transfer { device, direction, span, number: @next_number }
+  transfer = Transfer { device, direction, span, number: @next_number }
   @next_number += 1
   @all = proof_only(@all + [transfer])
-  if span == @whole { transfer = @wholes.add(transfer) else return }
+  if span == @whole and @wholes.position_for(device, direction) is some(position) {
+    @wholes.add(position, transfer)
+    return
+  }
+
   if @parts is none { @parts = Box.of(Parts.new()) }
   edit parts = @parts else panic("it was just set")
   parts.add(transfer)
 }
 
-// Removes the device's transfer that has this number, which has to be running.
-pub inline fn Transfers.remove(edit self, device: Str, number: Int) -> Transfer {
-  claim result.number == number and @has_ended(old self, result)
+internal inline fn Transfers.remove(edit self, device: Str, place: Place) -> Transfer {
+  proved require @at(device, place) is not none
+  claim result == (old self).at(device, place) and @has_ended(old self, result)
 
-  transfer = @wholes.remove(device, number) else {
-    edit parts = @parts else panic("that transfer is running")
-    parts.remove(device, number)
+  transfer = match place {
+    :in_wholes(position) => @wholes.remove(position)
+    :in_parts(start) => {
+      edit parts = @parts else panic("that transfer is running")
+      parts.remove(device, start)
+    }
   }
 
   prove (old self).has(transfer)
@@ -75,33 +89,53 @@ pub inline fn Transfers.remove(edit self, device: Str, number: Int) -> Transfer 
   transfer
 }
 
-// Returns the device's oldest transfer.
-pub inline fn Transfers.oldest(self, device: Str) -> read Transfer? {
-  from self
-  claim result == @all.first_where(transfer => transfer.device == device)
+// Finds the device's oldest transfer.
+pub inline fn Transfers.oldest(self, device: Str) -> Found? {
+  claim @has_found(device, result, @all.first_where(transfer => transfer.device == device))
 
-  whole = @wholes.oldest_of(device)
-  parts = @parts else return whole
-  older(whole, parts.oldest(device))
+  position = @wholes.find_oldest(each => each.device == device)
+  parts = @parts else return Found { place: :in_wholes(try position), span: @whole }
+  @older(position, parts.oldest(device))
 }
 
-// Returns the device's oldest transfer that starts at this address.
-pub fn Transfers.oldest_at(self, device: Str, start: Size) -> read Transfer? {
-  from self
-  claim result
-    == @all.first_where(transfer => transfer.device == device and transfer.span.start == start)
+// Finds the device's oldest transfer that starts at this address.
+pub fn Transfers.oldest_at(self, device: Str, start: Size) -> Found? {
+  claim @has_found(
+    device,
+    result,
+    @all.first_where(transfer => transfer.device == device and transfer.span.start == start),
+  )
 
-  whole = if start == @whole.start { @wholes.oldest_of(device) } else { none }
-  parts = @parts else return whole
-  older(whole, parts.oldest_at(device, start))
+  position = if start == @whole.start {
+    @wholes.find_oldest(each => each.device == device)
+  } else {
+    none
+  }
+
+  @older(position, @parts?.oldest_at(device, start))
+}
+
+// Chooses between one of the `wholes` and one of the rest.
+inline fn Transfers.older(self, position: Int?, other: read Transfer?) -> Found? {
+  if position is some(at) and is_older(@wholes.head(at), other) {
+    return Found { place: :in_wholes(at), span: @whole }
+  }
+
+  span = (try other).span
+  Found { place: :in_parts(span.start), span }
+}
+
+// Whether there's a first transfer, and it's older than any second.
+inline fn is_older(first: read Transfer?, second: read Transfer?) -> Bool {
+  first is some(a) and not (second is some(b) and b.number < a.number)
 }
 
 // Returns the device of the oldest transfer that holds the buffer's byte at this address in this
 // way.
 pub fn Transfers.holder(self, loan: Loan, address: Size) -> Text? {
-  var oldest = @wholes.oldest_with(loan)
-  if @parts is some(parts) { oldest = older(oldest, parts.oldest_holding(loan, address)) }
-  oldest?.device
+  whole = @oldest_whole(loan)
+  other = @parts?.oldest_holding(loan, address)
+  if is_older(whole, other) { whole?.device } else { other?.device }
 }
 
 // Returns the bytes from the first that's held in this way to the last.
@@ -109,7 +143,7 @@ internal fn Transfers.held(self, loan: Loan) -> Span? {
   proved require @whole.size() > 0
   claim (result is not none) == @has_lent(loan)
 
-  if @wholes.oldest_with(loan) is not none { return @whole }
+  if @oldest_whole(loan) is not none { return @whole }
   runs = (try @parts).held(loan, @whole)
   Span { start: try runs.map(run => run.start).min(), end: try runs.map(run => run.end).max() }
 }
@@ -127,14 +161,31 @@ internal fn Transfers.gaps(self, loan: Loan, bytes: Span) -> List<Span> {
       and (gap.end == bytes.end or @has_end_at(gap.end))
   }
 
-  if @wholes.oldest_with(loan) is not none { return [] }
+  if @oldest_whole(loan) is not none { return [] }
   parts = @parts else return [bytes]
   bytes.without(parts.held(loan, bytes))
+}
+
+inline fn Transfers.oldest_whole(self, loan: Loan) -> read Transfer? {
+  @wholes.head(try @wholes.find_oldest(each => loan_for(each.direction) == loan))
 }
 
 // The rest of this file defines the words that the claims use.
 
 pub spec fn Transfers.has(self, transfer: Transfer) -> Bool { @all.has(transfer) }
+
+pub spec fn Transfers.at(self, device: Str, place: Place) -> Transfer? {
+  match place {
+    :in_wholes(position) => @wholes.head(position)
+    :in_parts(start) => @parts?.oldest_at(device, start)
+  }
+}
+
+// Whether a search found just the transfer that it should have, if there is one.
+pub spec fn Transfers.has_found(self, device: Str, found: Found?, expected: Transfer?) -> Bool {
+  Found { place, span } = found else return expected is none
+  expected is some(transfer) and @at(device, place) == transfer and span == transfer.span
+}
 
 pub spec fn Transfers.is_lent(self, loan: Loan, address: Int) -> Bool {
   any transfer: Transfer { @has(transfer) and transfer.holds(loan, address) }

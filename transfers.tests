@@ -22,10 +22,22 @@ fn holds(transfer: Transfer, loan: Loan, address: Int) -> Bool {
 
 fn addresses(span: Span) -> List<Size> { List.filled_by(span.size(), at => span.start + at) }
 
+fn Transfers.look_up(self, device: Str, found: Found?) -> Transfer? {
+  Found { place, span } = try found
+  transfer: Transfer? = match place {
+    :in_wholes(position) => @wholes.head(position)
+    :in_parts(start) => @parts?.oldest_at(device, start)
+  }
+
+  expect transfer?.span == span
+  transfer
+}
+
 fn compare(transfers: Transfers, plain: [Transfer], device: Str, loan: Loan, bytes: Span) {
   expect transfers.is_empty() == plain.is_empty()
-  expect transfers.oldest(device) == plain.first_where(each => each.device == device)
-  expect transfers.oldest_at(device, bytes.start)
+  expect transfers.look_up(device, transfers.oldest(device))
+    == plain.first_where(each => each.device == device)
+  expect transfers.look_up(device, transfers.oldest_at(device, bytes.start))
     == plain.first_where(each => each.device == device and each.span.start == bytes.start)
   if bytes.start < whole.end {
     expect transfers.holder(loan, bytes.start)
@@ -47,8 +59,11 @@ test "the indexes give the answers that one list of the transfers does" (seed: u
   (devices, most) = each((2, 10), (12, 100))
   for _ in 0..50 + most {
     if rng.below(most) < plain.size {
-      ended = plain.remove(rng.below(plain.size))
-      expect transfers.remove(ended.device, ended.number) == ended
+      Transfer { device, span, .. } = copy plain[rng.below(plain.size)]
+      oldest = plain.find_where(each => each.device == device and each.span.start == span.start)
+      ended = plain.remove(oldest else panic("that one is running"))
+      found = transfers.oldest_at(device, span.start) else panic("that one is running")
+      expect transfers.remove(device, found.place) == ended
     } else {
       device = "device {rng.below(devices)}"
       direction = Direction.all[rng.below(3)]

@@ -1,31 +1,30 @@
 // Running transfers of all of one buffer, in a few queues. Each queue has one device and direction,
-// so only its oldest transfer has to be looked at.
-import ./line { Loan }
-import ./transfer { Queue, Transfer, is_as_old, loan_for, older }
+// so only its oldest transfer, its head, has to be looked at.
+import ./transfer { Direction, Queue, Transfer, is_as_old }
 
-// Every call looks at each queue. A transfer that fits in none has to be kept elsewhere.
-const max_queues = 8
+// Every call looks at each queue, so there's only room for this many besides the usual one.
+const max_others = 8
 
-// There's seldom more than one transfer, and `single` holds that with no allocation.
-pub type Wholes { single: Transfer? = none, queues: List<Queue> = [] }
-  claim every queue in @queues {
-    not queue.is_empty() and every a: Transfer {
-      every b: Transfer { not (queue.has(a) and queue.has(b)) or are_alike(a, b) }
+// A queue is known by its position, which is 0 for `usual`. Most buffers never need another.
+pub type Wholes { usual: Queue = Queue.new(), others: List<Queue> = [] }
+  claim every position: Int {
+    every transfer: Transfer {
+      if @has_in(position, transfer) {
+        @head(position) is some(head) and is_for(transfer, head.device, head.direction)
+      }
     }
   }
+  claim every queue in @others { not queue.is_empty() }
   // No transfer is in two places.
-  claim if @single is some(single) {
-    every queue in @queues { not queue.has(single) }
-  }
-  claim every index, queue in @queues {
-    every other in 0..@queues.size {
-      every transfer: Transfer {
-        other == index or not (queue.has(transfer) and @queues[other].has(transfer))
+  claim every transfer: Transfer {
+    every position: Int {
+      every other: Int {
+        other == position or not (@has_in(position, transfer) and @has_in(other, transfer))
       }
     }
   }
 
-pub fn Wholes.new() -> Wholes {
+pub inline fn Wholes.new() -> Wholes {
   claim every transfer: Transfer { not result.has(transfer) }
 
   Wholes {}
@@ -34,85 +33,91 @@ pub fn Wholes.new() -> Wholes {
 pub inline fn Wholes.is_empty(self) -> Bool {
   claim result == every transfer: Transfer { not @has(transfer) }
 
-  @single is none and @queues.is_empty()
+  @usual.is_empty() and @others.is_empty()
 }
 
-// Gives the transfer back if there's no room for it.
-internal inline fn Wholes.add(edit self, take transfer: Transfer) -> Transfer? {
+inline fn Wholes.queue(self, position: Int) -> edit Queue {
+  if position == 0 { @usual } else { @others[position - 1] }
+}
+
+// Returns the oldest transfer of the queue at this position.
+pub inline fn Wholes.head(self, position: Int) -> read Transfer? {
+  if 0 <= position <= @others.size { @queue(position).oldest() } else { none }
+}
+
+// Returns the position of a queue for this device and direction, or none if there's no room.
+pub inline fn Wholes.position_for(self, device: Str, direction: Direction) -> Int? {
+  claim if result is some(position) { @can_add(position, device, direction) }
+
+  var position = 0
+  while @head(position) is some(head) and not is_for(head, device, direction) { position += 1 }
+
+  if position <= max_others { position } else { none }
+}
+
+inline fn is_for(transfer: Transfer, device: Str, direction: Direction) -> Bool {
+  transfer.direction == direction and transfer.device == device
+}
+
+internal inline fn Wholes.add(edit self, position: Int, take transfer: Transfer) {
+  proved require @can_add(position, transfer.device, transfer.direction)
   proved require every other: Transfer { not @has(other) or other.number < transfer.number }
-  claim result is none or result == old transfer
   claim every other: Transfer {
-    @has(other) == ((other == old transfer and result is none) or (old self).has(other))
+    @has(other) == (other == old transfer or (old self).has(other))
   }
 
-  if @is_empty() {
-    @single = transfer
-    return none
-  }
-
-  index = @queues.find_where(
-    queue => queue.oldest() is some(oldest) and are_alike(oldest, transfer)
-  ) else @queues.size
-  if index == max_queues { return transfer }
-  if index == @queues.size { @queues.push(Queue.new()) }
-  @queues[index].push(transfer)
-  none
+  if position > @others.size { @others.push(Queue.new()) }
+  @queue(position).push(transfer)
 }
 
-fn are_alike(a: Transfer, b: Transfer) -> Bool {
-  a.direction == b.direction and a.device == b.device
+// Removes the head of the queue at this position.
+internal inline fn Wholes.remove(edit self, position: Int) -> Transfer {
+  proved require @head(position) is not none
+  claim result == (old self).head(position) and (old self).has(result)
+  claim every other: Transfer { @has(other) == (other != result and (old self).has(other)) }
+
+  transfer = @queue(position).pop()
+  if position > 0 and @queue(position).is_empty() { _ = @others.swap_remove(position - 1) }
+  transfer
 }
 
-// Removes the device's transfer that has this number, if it's here.
-pub inline fn Wholes.remove(edit self, device: Str, number: Int) -> Transfer? {
-  claim if result is some(removed) { (old self).has(removed) and removed.number == number }
-  claim every other: Transfer { @has(other) == (result != other and (old self).has(other)) }
-
-  if @single?.number == number { return @single.take() }
-  for index in 0..@queues.size {
-    edit queue = @queues[index]
-    if not (queue.oldest() is some(oldest) and oldest.device == device) { continue }
-    transfer = queue.remove(number) else continue
-    if queue.is_empty() { _ = @queues.swap_remove(index) }
-    return transfer
-  }
-
-  none
-}
-
-pub inline fn Wholes.oldest_of(self, device: Str) -> read Transfer? {
-  from self
-  claim if result is some(oldest) { @has(oldest) and oldest.device == device }
-  claim every other: Transfer {
-    if @has(other) and other.device == device { is_as_old(result, other) }
-  }
-
-  var oldest: read Transfer? = none
-  if @single is some(single) and single.device == device { oldest = single }
-  for queue in @queues {
-    if queue.oldest() is some(next) and next.device == device { oldest = older(oldest, next) }
-  }
-
-  oldest
-}
-
-pub inline fn Wholes.oldest_with(self, loan: Loan) -> read Transfer? {
-  claim if result is some(oldest) { @has(oldest) and loan_for(oldest.direction) == loan }
-  claim every other: Transfer {
-    if @has(other) and loan_for(other.direction) == loan { is_as_old(result, other) }
-  }
-
-  var oldest: read Transfer? = none
-  if @single is some(single) and loan_for(single.direction) == loan { oldest = single }
-  for queue in @queues {
-    if queue.oldest() is some(next) and loan_for(next.direction) == loan {
-      oldest = older(oldest, next)
+// Returns the position of the queue whose head is the oldest of those that are wanted.
+pub inline fn Wholes.find_oldest(self, is_wanted: pure fn(Transfer) -> Bool) -> Int? {
+  claim if result is some(position) { @head(position) is some(oldest) and is_wanted(oldest) }
+  claim every other: Int {
+    if @head(other) is some(head) and is_wanted(head) {
+      result is some(position) and is_as_old(@head(position), head)
     }
   }
 
-  oldest
+  var found: Int? = none, number = 0
+  for position in 0..@others.size + 1 {
+    invariant if found is some(at) {
+      @head(at) is some(oldest) and is_wanted(oldest) and oldest.number == number
+    }
+
+    invariant every other in 0..position {
+      if @head(other) is some(done) and is_wanted(done) { found is not none and number <= done.number }
+    }
+
+    head = @queue(position).oldest() else continue
+    if is_wanted(head) and (found is none or head.number < number) {
+      (found, number) = (position, head.number)
+    }
+  }
+
+  found
+}
+
+pub spec fn Wholes.can_add(self, position: Int, device: Str, direction: Direction) -> Bool {
+  0 <= position <= @others.size + 1
+    and if @head(position) is some(head) { is_for(head, device, direction) } else { true }
+}
+
+spec fn Wholes.has_in(self, position: Int, transfer: Transfer) -> Bool {
+  0 <= position <= @others.size and @queue(position).has(transfer)
 }
 
 pub spec fn Wholes.has(self, transfer: Transfer) -> Bool {
-  @single == transfer or any queue in @queues { queue.has(transfer) }
+  any position: Int { @has_in(position, transfer) }
 }

@@ -4,17 +4,27 @@ fn read_by(device: Int, number: Int) -> Transfer {
   Transfer { device: "{device}", direction: :read, span: Span { start: 0, end: 64 }, number }
 }
 
-test "a transfer is only given back if it needs a new queue, and there's no room for one" {
+fn Wholes.add_read(edit self, device: Int, number: Int) {
+  position = @position_for("{device}", :read) else panic("there's no room")
+  @add(position, read_by(device, number))
+}
+
+fn Wholes.oldest_of(self, device: Int) -> Int? { @find_oldest(each => each.device == "{device}") }
+
+test "a transfer only has no room if it needs a new queue, and they're all in use" {
+  queues = 1 + max_others
   var wholes = Wholes.new()
-  for number in 0..100 {
-    expect wholes.add(read_by(number % max_queues, number)) is none
+  for number in 0..100 { wholes.add_read(number % queues, number) }
+  expect wholes.position_for("{queues}", :read) is none and wholes.oldest_of(queues) is none
+
+  device = each(0, 1)
+  for number in device..100 by queues {
+    position = wholes.oldest_of(device) else panic("it has more")
+    expect wholes.remove(position) == read_by(device, number)
   }
 
-  late = read_by(max_queues, 100)
-  expect wholes.add(late) == late
-  expect wholes.remove(late.device, 100) is none
-
-  for number in 0..100 by max_queues { expect wholes.remove("0", number) == read_by(0, number) }
-  expect wholes.add(late) is none
-  expect wholes.oldest_of(late.device) == late and wholes.oldest_with(:reading) == read_by(1, 1)
+  wholes.add_read(queues, 100)
+  expect wholes.head(wholes.oldest_of(queues) else -1) == read_by(queues, 100)
+  oldest = wholes.find_oldest(each => each.direction is :read) else -1
+  expect wholes.head(oldest) == read_by(1 - device, 1 - device)
 }

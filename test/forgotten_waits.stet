@@ -60,6 +60,19 @@ fn check_whole_buffer() {
   })
 }
 
+// A device leaves a read of the whole buffer running before each part that it finishes.
+fn check_part_behind_wholes() {
+  var checker = Checker.new(0, 65536)
+  block = checker.add_buffer("block", 0, 2048)
+  keep_pace("a part behind whole reads", 100_000, _ => {
+    checker.start_read("nic", block)
+    checker.start_read_part("nic", block, 64, 64)
+    checker.finish_part("nic", block, 64, 64)
+  })
+
+  if not checker.reports().is_empty() { panic("reads got a report") }
+}
+
 const pool_size = 2048
 const half = pool_size / 2
 
@@ -117,6 +130,7 @@ fn check_every_call(shape: Shape, direction: Direction, devices: Int) {
 fn main() {
   check_whole_buffer()
   check_ring()
+  check_part_behind_wholes()
   for shape in Shape.all {
     for direction in Direction.all {
       for devices in [1, 10_000] { check_every_call(shape, direction, devices) }
