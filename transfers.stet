@@ -1,18 +1,29 @@
-// The running transfers of one buffer.
+// The running transfers of one buffer. A finish asks for a device's oldest, and a report asks who
+// holds a byte. Neither may take time for every transfer, since a driver that forgets its waits
+// leaves any number running. So each is kept in one of two places, and an answer is the older of
+// theirs. The files are in transfers/.
+//
+// Transfers
+//   Wholes (wholes.stet) is a shortcut for transfers of the whole buffer, by the first few devices.
+//     Queue (queue.stet) has those of one device and direction.
+//   Index (index.stet) has all the others, whether parts or whole. It lists each of them twice:
+//     Backlog (index.stet) finds one device's, with a Queue for each address that they start at.
+//     Holders (holders.stet) finds those that hold a byte, by their size and where they are.
+//       Pile (pile.stet) has those of about the same size that share a byte.
+part transfers/queue, transfers/wholes, transfers/index, transfers/holders, transfers/pile
+part proofs/pile
+
+import sorted { SortedMap }
 import ./line { Loan }
-import ./parts { Parts }
 import ./span { Span, Window }
-import ./transfer { Direction, Transfer, is_oldest_first, loan_for, removal_keeps_order }
-import ./wholes { Wholes }
+import ./transfer { Direction, Transfer, loan_for }
 
 pub type Transfers {
   // All of the buffer's bytes.
   pub readonly whole: Span,
-  // The transfers of all of those. They're kept apart, so that a driver that has no parts doesn't
-  // pay for the indexes.
   wholes: Wholes = Wholes.new(),
-  // The rest, which includes any that `wholes` has no room for.
-  parts: Box<Parts>? = none,
+  // It's only made once it's needed, so that most drivers without parts never pay for it.
+  index: Box<Index>? = none,
   next_number: Int = 0,
   // Every running transfer, oldest first.
   pub readonly all: ProofOnly<List<Transfer>> = proof_only([]),
@@ -23,20 +34,20 @@ pub type Transfers {
   }
   // Each is kept in just one place.
   claim every transfer: Transfer {
-    is_part = @parts is some(parts) and parts.has(transfer)
+    is_indexed = @index is some(index) and index.has(transfer)
     if @wholes.has(transfer) {
-      @has(transfer) and transfer.span == @whole and not is_part
+      @has(transfer) and transfer.span == @whole and not is_indexed
     } else {
-      @has(transfer) == is_part
+      @has(transfer) == is_indexed
     }
   }
 
 // Where one of a device's transfers is kept, so that it can be removed with no second search. It's
 // the oldest in the queue at that position, or the device's oldest that starts at that address.
-pub type Place = in_wholes(Int) | in_parts(Size)
+pub type Place = in_wholes(Int) | in_index(Size)
 
 // A transfer that can be finished, until the buffer's transfers next change.
-pub data Found { place: Place, span: Span }
+pub data Located { place: Place, span: Span }
 
 pub inline fn Transfers.new(whole: Span) -> Transfers {
   claim result.whole == whole and result.all.is_empty()
@@ -47,7 +58,7 @@ pub inline fn Transfers.new(whole: Span) -> Transfers {
 pub inline fn Transfers.is_empty(self) -> Bool {
   claim result == @all.is_empty()
 
-  @wholes.is_empty() and not (@parts is some(parts) and not parts.is_empty())
+  @wholes.is_empty() and not (@index is some(index) and not index.is_empty())
 }
 
 // Whether a transfer of this span adds edges to the shadow. The buffer's own are there already.
@@ -65,9 +76,9 @@ internal inline fn Transfers.add(edit self, device: Str, direction: Direction, s
     return
   }
 
-  if @parts is none { @parts = Box.of(Parts.new()) }
-  edit parts = @parts else panic("it was just set")
-  parts.add(transfer)
+  if @index is none { @index = Box.of(Index.new()) }
+  edit index = @index else panic("it was just set")
+  index.add(transfer)
 }
 
 internal inline fn Transfers.remove(edit self, device: Str, place: Place) -> Transfer {
@@ -76,31 +87,31 @@ internal inline fn Transfers.remove(edit self, device: Str, place: Place) -> Tra
 
   transfer = match place {
     :in_wholes(position) => @wholes.remove(position)
-    :in_parts(start) => {
-      edit parts = @parts else panic("that transfer is running")
-      parts.remove(device, start)
+    :in_index(start) => {
+      edit index = @index else panic("that transfer is running")
+      index.remove(device, start)
     }
   }
 
   prove (old self).has(transfer)
-  spec index = @all.find(transfer) else 0
-  proof removal_keeps_order(@all, index)
-  @all = proof_only(@all.without(index))
+  spec at = @all.find(transfer) else 0
+  proof removal_keeps_order(@all, at)
+  @all = proof_only(@all.without(at))
   transfer
 }
 
 // Finds the device's oldest transfer.
-pub inline fn Transfers.oldest(self, device: Str) -> Found? {
-  claim @has_found(device, result, @all.first_where(transfer => transfer.device == device))
+pub inline fn Transfers.oldest(self, device: Str) -> Located? {
+  claim @has_located(device, result, @all.first_where(transfer => transfer.device == device))
 
   position = @wholes.find_oldest(each => each.device == device)
-  parts = @parts else return Found { place: :in_wholes(try position), span: @whole }
-  @older(position, parts.oldest(device))
+  index = @index else return Located { place: :in_wholes(try position), span: @whole }
+  @older(position, index.oldest(device))
 }
 
 // Finds the device's oldest transfer that starts at this address.
-pub fn Transfers.oldest_at(self, device: Str, start: Size) -> Found? {
-  claim @has_found(
+pub fn Transfers.oldest_at(self, device: Str, start: Size) -> Located? {
+  claim @has_located(
     device,
     result,
     @all.first_where(transfer => transfer.device == device and transfer.span.start == start),
@@ -112,17 +123,17 @@ pub fn Transfers.oldest_at(self, device: Str, start: Size) -> Found? {
     none
   }
 
-  @older(position, @parts?.oldest_at(device, start))
+  @older(position, @index?.oldest_at(device, start))
 }
 
-// Chooses between one of the `wholes` and one of the rest.
-inline fn Transfers.older(self, position: Int?, other: read Transfer?) -> Found? {
+// Chooses between the head of a queue in `wholes` and a transfer in the index.
+inline fn Transfers.older(self, position: Int?, other: read Transfer?) -> Located? {
   if position is some(at) and is_older(@wholes.head(at), other) {
-    return Found { place: :in_wholes(at), span: @whole }
+    return Located { place: :in_wholes(at), span: @whole }
   }
 
   span = (try other).span
-  Found { place: :in_parts(span.start), span }
+  Located { place: :in_index(span.start), span }
 }
 
 // Whether there's a first transfer, and it's older than any second.
@@ -134,7 +145,7 @@ inline fn is_older(first: read Transfer?, second: read Transfer?) -> Bool {
 // way.
 pub fn Transfers.holder(self, loan: Loan, address: Size) -> Text? {
   whole = @oldest_whole(loan)
-  other = @parts?.oldest_holding(loan, address)
+  other = @index?.oldest_holding(loan, address)
   if is_older(whole, other) { whole?.device } else { other?.device }
 }
 
@@ -144,7 +155,7 @@ internal fn Transfers.held(self, loan: Loan) -> Span? {
   claim (result is not none) == @has_lent(loan)
 
   if @oldest_whole(loan) is not none { return @whole }
-  runs = (try @parts).held(loan, @whole)
+  runs = (try @index).held(loan, @whole)
   Span { start: try runs.map(run => run.start).min(), end: try runs.map(run => run.end).max() }
 }
 
@@ -162,8 +173,8 @@ internal fn Transfers.gaps(self, loan: Loan, bytes: Span) -> List<Span> {
   }
 
   if @oldest_whole(loan) is not none { return [] }
-  parts = @parts else return [bytes]
-  bytes.without(parts.held(loan, bytes))
+  index = @index else return [bytes]
+  bytes.without(index.held(loan, bytes))
 }
 
 inline fn Transfers.oldest_whole(self, loan: Loan) -> read Transfer? {
@@ -177,13 +188,13 @@ pub spec fn Transfers.has(self, transfer: Transfer) -> Bool { @all.has(transfer)
 pub spec fn Transfers.at(self, device: Str, place: Place) -> Transfer? {
   match place {
     :in_wholes(position) => @wholes.head(position)
-    :in_parts(start) => @parts?.oldest_at(device, start)
+    :in_index(start) => @index?.oldest_at(device, start)
   }
 }
 
 // Whether a search found just the transfer that it should have, if there is one.
-pub spec fn Transfers.has_found(self, device: Str, found: Found?, expected: Transfer?) -> Bool {
-  Found { place, span } = found else return expected is none
+pub spec fn Transfers.has_located(self, device: Str, found: Located?, expected: Transfer?) -> Bool {
+  Located { place, span } = found else return expected is none
   expected is some(transfer) and @at(device, place) == transfer and span == transfer.span
 }
 

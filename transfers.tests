@@ -22,11 +22,11 @@ fn holds(transfer: Transfer, loan: Loan, address: Int) -> Bool {
 
 fn addresses(span: Span) -> List<Size> { List.filled_by(span.size(), at => span.start + at) }
 
-fn Transfers.look_up(self, device: Str, found: Found?) -> Transfer? {
-  Found { place, span } = try found
+fn Transfers.look_up(self, device: Str, found: Located?) -> Transfer? {
+  Located { place, span } = try found
   transfer: Transfer? = match place {
     :in_wholes(position) => @wholes.head(position)
-    :in_parts(start) => @parts?.oldest_at(device, start)
+    :in_index(start) => @index?.oldest_at(device, start)
   }
 
   expect transfer?.span == span
@@ -55,7 +55,7 @@ test "the indexes give the answers that one list of the transfers does" (seed: u
   var rng = random.new(seed), transfers = Transfers.new(whole), plain = List<Transfer>()
   var started = 0
 
-  // In a crowd, some transfers of the whole buffer have to be kept with the parts.
+  // In a crowd, some transfers of the whole buffer have to be kept in the index.
   (devices, most) = each((2, 10), (12, 100))
   for _ in 0..50 + most {
     if rng.below(most) < plain.size {

@@ -1,12 +1,8 @@
-// Running transfers of one buffer, which are mostly of its parts. No call takes time for each of
-// them, though a removal may for those that overlap it.
-import sorted { SortedMap }
-import ./holders { Holders, is_run }
-import ./line { Loan }
-import ./span { Span }
-import ./transfer { Queue, Transfer, is_as_old, loan_for }
+// Any of a buffer's running transfers: its parts, and whole ones that Wholes has no room for. No
+// call takes time for each of them, though a removal may for those that overlap it.
+part of transfers
 
-pub type Parts {
+type Index {
   by_device: Map<Text, Backlog> = Map(),
   readers: Holders = Holders.new(),
   writers: Holders = Holders.new(),
@@ -22,19 +18,19 @@ pub type Parts {
       and @writers.has(transfer) == (is_holder and transfer.direction.writes)
   }
 
-pub fn Parts.new() -> Parts {
+fn Index.new() -> Index {
   claim every transfer: Transfer { not result.has(transfer) }
 
-  Parts {}
+  Index {}
 }
 
-pub fn Parts.is_empty(self) -> Bool {
+fn Index.is_empty(self) -> Bool {
   claim result == every transfer: Transfer { not @has(transfer) }
 
   @by_device.is_empty()
 }
 
-internal fn Parts.add(edit self, take transfer: Transfer) {
+fn Index.add(edit self, take transfer: Transfer) {
   proved require every other: Transfer { not @has(other) or other.number < transfer.number }
   claim every other: Transfer {
     @has(other) == (other == old transfer or (old self).has(other))
@@ -46,7 +42,7 @@ internal fn Parts.add(edit self, take transfer: Transfer) {
 }
 
 // Removes the device's oldest transfer that starts at this address.
-internal fn Parts.remove(edit self, device: Str, start: Size) -> Transfer {
+fn Index.remove(edit self, device: Str, start: Size) -> Transfer {
   proved require @oldest_at(device, start) is not none
   claim result == (old self).oldest_at(device, start)
   claim every other: Transfer { @has(other) == (other != result and (old self).has(other)) }
@@ -58,7 +54,7 @@ internal fn Parts.remove(edit self, device: Str, start: Size) -> Transfer {
   transfer
 }
 
-pub fn Parts.oldest(self, device: Str) -> read Transfer? {
+fn Index.oldest(self, device: Str) -> read Transfer? {
   from self
   claim if result is some(oldest) { @has(oldest) and oldest.device == device }
   claim every other: Transfer {
@@ -68,7 +64,7 @@ pub fn Parts.oldest(self, device: Str) -> read Transfer? {
   (try @by_device.get(device)).oldest()
 }
 
-pub fn Parts.oldest_at(self, device: Str, start: Size) -> read Transfer? {
+fn Index.oldest_at(self, device: Str, start: Size) -> read Transfer? {
   from self
   claim if result is some(oldest) {
     @has(oldest) and oldest.device == device and oldest.span.start == start
@@ -84,13 +80,13 @@ pub fn Parts.oldest_at(self, device: Str, start: Size) -> read Transfer? {
 }
 
 // Returns the oldest transfer that holds the byte at this address in this way.
-pub fn Parts.oldest_holding(self, loan: Loan, address: Size) -> read Transfer? {
+fn Index.oldest_holding(self, loan: Loan, address: Size) -> read Transfer? {
   @holders(loan).oldest_holding(address)
 }
 
 // Returns runs of bytes that are held in this way and overlap these, and between them have all of
 // these that are.
-pub fn Parts.held(self, loan: Loan, bytes: Span) -> List<Span> {
+fn Index.held(self, loan: Loan, bytes: Span) -> List<Span> {
   claim every run in result {
     run.overlaps(bytes) and any first: Transfer {
       any last: Transfer {
@@ -108,15 +104,15 @@ pub fn Parts.held(self, loan: Loan, bytes: Span) -> List<Span> {
   @holders(loan).held(bytes)
 }
 
-fn Parts.holders(self, loan: Loan) -> read Holders {
+fn Index.holders(self, loan: Loan) -> read Holders {
   if loan is :writing { @writers } else { @readers }
 }
 
-pub spec fn Parts.has(self, transfer: Transfer) -> Bool {
+spec fn Index.has(self, transfer: Transfer) -> Bool {
   @by_device.get(transfer.device) is some(backlog) and backlog.has(transfer)
 }
 
-pub spec fn Parts.lends(self, loan: Loan, transfer: Transfer) -> Bool {
+spec fn Index.lends(self, loan: Loan, transfer: Transfer) -> Bool {
   @has(transfer) and loan_for(transfer.direction) == loan
 }
 

@@ -1,5 +1,3 @@
-import ./span { Span }
-
 fn read_by(device: Int, number: Int) -> Transfer {
   Transfer { device: "{device}", direction: :read, span: Span { start: 0, end: 64 }, number }
 }

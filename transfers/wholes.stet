@@ -1,12 +1,12 @@
 // Running transfers of all of one buffer, in a few queues. Each queue has one device and direction,
 // so only its oldest transfer, its head, has to be looked at.
-import ./transfer { Direction, Queue, Transfer, is_as_old }
+part of transfers
 
 // Every call looks at each queue, so there's only room for this many besides the usual one.
 const max_others = 8
 
 // A queue is known by its position, which is 0 for `usual`. Most buffers never need another.
-pub type Wholes { usual: Queue = Queue.new(), others: List<Queue> = [] }
+type Wholes { usual: Queue = Queue.new(), others: List<Queue> = [] }
   claim every position: Int {
     every transfer: Transfer {
       if @has_in(position, transfer) {
@@ -24,13 +24,13 @@ pub type Wholes { usual: Queue = Queue.new(), others: List<Queue> = [] }
     }
   }
 
-pub inline fn Wholes.new() -> Wholes {
+inline fn Wholes.new() -> Wholes {
   claim every transfer: Transfer { not result.has(transfer) }
 
   Wholes {}
 }
 
-pub inline fn Wholes.is_empty(self) -> Bool {
+inline fn Wholes.is_empty(self) -> Bool {
   claim result == every transfer: Transfer { not @has(transfer) }
 
   @usual.is_empty() and @others.is_empty()
@@ -41,12 +41,12 @@ inline fn Wholes.queue(self, position: Int) -> edit Queue {
 }
 
 // Returns the oldest transfer of the queue at this position.
-pub inline fn Wholes.head(self, position: Int) -> read Transfer? {
+inline fn Wholes.head(self, position: Int) -> read Transfer? {
   if 0 <= position <= @others.size { @queue(position).oldest() } else { none }
 }
 
 // Returns the position of a queue for this device and direction, or none if there's no room.
-pub inline fn Wholes.position_for(self, device: Str, direction: Direction) -> Int? {
+inline fn Wholes.position_for(self, device: Str, direction: Direction) -> Int? {
   claim if result is some(position) { @can_add(position, device, direction) }
 
   var position = 0
@@ -59,7 +59,7 @@ inline fn is_for(transfer: Transfer, device: Str, direction: Direction) -> Bool 
   transfer.direction == direction and transfer.device == device
 }
 
-internal inline fn Wholes.add(edit self, position: Int, take transfer: Transfer) {
+inline fn Wholes.add(edit self, position: Int, take transfer: Transfer) {
   proved require @can_add(position, transfer.device, transfer.direction)
   proved require every other: Transfer { not @has(other) or other.number < transfer.number }
   claim every other: Transfer {
@@ -71,7 +71,7 @@ internal inline fn Wholes.add(edit self, position: Int, take transfer: Transfer)
 }
 
 // Removes the head of the queue at this position.
-internal inline fn Wholes.remove(edit self, position: Int) -> Transfer {
+inline fn Wholes.remove(edit self, position: Int) -> Transfer {
   proved require @head(position) is not none
   claim result == (old self).head(position) and (old self).has(result)
   claim every other: Transfer { @has(other) == (other != result and (old self).has(other)) }
@@ -82,7 +82,7 @@ internal inline fn Wholes.remove(edit self, position: Int) -> Transfer {
 }
 
 // Returns the position of the queue whose head is the oldest of those that are wanted.
-pub inline fn Wholes.find_oldest(self, is_wanted: pure fn(Transfer) -> Bool) -> Int? {
+inline fn Wholes.find_oldest(self, is_wanted: pure fn(Transfer) -> Bool) -> Int? {
   claim if result is some(position) { @head(position) is some(oldest) and is_wanted(oldest) }
   claim every other: Int {
     if @head(other) is some(head) and is_wanted(head) {
@@ -97,7 +97,9 @@ pub inline fn Wholes.find_oldest(self, is_wanted: pure fn(Transfer) -> Bool) -> 
     }
 
     invariant every other in 0..position {
-      if @head(other) is some(done) and is_wanted(done) { found is not none and number <= done.number }
+      if @head(other) is some(done) and is_wanted(done) {
+        found is not none and number <= done.number
+      }
     }
 
     head = @queue(position).oldest() else continue
@@ -109,7 +111,7 @@ pub inline fn Wholes.find_oldest(self, is_wanted: pure fn(Transfer) -> Bool) -> 
   found
 }
 
-pub spec fn Wholes.can_add(self, position: Int, device: Str, direction: Direction) -> Bool {
+spec fn Wholes.can_add(self, position: Int, device: Str, direction: Direction) -> Bool {
   0 <= position <= @others.size + 1
     and if @head(position) is some(head) { is_for(head, device, direction) } else { true }
 }
@@ -118,6 +120,6 @@ spec fn Wholes.has_in(self, position: Int, transfer: Transfer) -> Bool {
   0 <= position <= @others.size and @queue(position).has(transfer)
 }
 
-pub spec fn Wholes.has(self, transfer: Transfer) -> Bool {
+spec fn Wholes.has(self, transfer: Transfer) -> Bool {
   any position: Int { @has_in(position, transfer) }
 }

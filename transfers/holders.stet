@@ -1,23 +1,25 @@
-// Which transfers hold which bytes. A question about a byte looks at no more than 8 groups for
-// each band of sizes, however many transfers are in them.
-import sorted { SortedMap }
-import ./pile { Pile }
-import ./span { Span }
-import ./transfer { Transfer }
+// Which transfers hold which bytes. They're sorted into bands by their size, and each band into
+// groups by an anchor, which is a byte that all of the group's transfers hold.
+//
+// A question about a byte looks at no more than 9 groups in a band, however many transfers are in
+// them. Anchors are multiples of the band's shortest size, and a transfer is less than 8 times that
+// long. So one that holds the byte has its anchor less than 8 of those before it, or less than 1
+// after.
+part of transfers
 
-pub type Holders { bands: List<Band> = [] }
+type Holders { bands: List<Band> = [] }
   claim every index, band in @bands {
     every transfer: Transfer { not band.has(transfer) or band_of(transfer.span) == index }
   }
 
-pub fn Holders.new() -> Holders {
+fn Holders.new() -> Holders {
   claim every transfer: Transfer { not result.has(transfer) }
 
   Holders {}
 }
 
 // A transfer of 0 bytes holds nothing, so it's left out.
-internal fn Holders.add(edit self, transfer: Transfer) {
+fn Holders.add(edit self, transfer: Transfer) {
   proved require every other: Transfer { not @has(other) or other.number < transfer.number }
   claim every other: Transfer {
     @has(other) == ((other == transfer and other.span.size() > 0) or (old self).has(other))
@@ -29,7 +31,7 @@ internal fn Holders.add(edit self, transfer: Transfer) {
   @bands[index].add(transfer)
 }
 
-internal fn Holders.remove(edit self, transfer: Transfer) {
+fn Holders.remove(edit self, transfer: Transfer) {
   proved require transfer.span.size() == 0 or @has(transfer)
   claim every other: Transfer { @has(other) == (other != transfer and (old self).has(other)) }
 
@@ -37,7 +39,7 @@ internal fn Holders.remove(edit self, transfer: Transfer) {
 }
 
 // Returns the oldest transfer that holds the byte at this address.
-pub fn Holders.oldest_holding(self, address: Size) -> read Transfer? {
+fn Holders.oldest_holding(self, address: Size) -> read Transfer? {
   var oldest = Int.max_value(), group: read Group? = none
   for band in @bands {
     if band.groups.is_empty() { continue }
@@ -54,7 +56,7 @@ pub fn Holders.oldest_holding(self, address: Size) -> read Transfer? {
 }
 
 // Returns runs of held bytes that overlap these, and between them have all of these that are held.
-pub fn Holders.held(self, bytes: Span) -> List<Span> {
+fn Holders.held(self, bytes: Span) -> List<Span> {
   claim every run in result { run.overlaps(bytes) and @has_run(run) }
   claim every transfer: Transfer {
     if @has(transfer) and transfer.span.overlaps(bytes) {
@@ -218,12 +220,12 @@ spec fn Band.has(self, transfer: Transfer) -> Bool {
   @groups.get(anchor_of(transfer.span, @shortest)) is some(group) and group.has(transfer)
 }
 
-pub spec fn Holders.has(self, transfer: Transfer) -> Bool {
+spec fn Holders.has(self, transfer: Transfer) -> Bool {
   @bands.get(band_of(transfer.span)) is some(band) and band.has(transfer)
 }
 
 // Whether the run goes from the start of one span to the end of another that overlaps it.
-pub spec fn is_run(run: Span, first: Span, last: Span) -> Bool {
+spec fn is_run(run: Span, first: Span, last: Span) -> Bool {
   first.overlaps(last) and run.start == first.start and run.end == last.end
 }
 
@@ -235,7 +237,7 @@ spec fn Band.has_run(self, run: Span) -> Bool {
   }
 }
 
-pub spec fn Holders.has_run(self, run: Span) -> Bool {
+spec fn Holders.has_run(self, run: Span) -> Bool {
   any first: Transfer {
     any last: Transfer {
       @has(first) and @has(last) and is_run(run, first.span, last.span)
