@@ -11,9 +11,10 @@ part claims, proofs/bufcheck
 import idmap { Id }
 import ./buffers { Buffers, Entry, Writers, edges_have_buffers }
 import ./line { Action, Line, Loan }
-import ./monitor { Mistake, Monitor, has_report, line_once_ended, tells_of }
+import ./monitor { Mistake, Monitor, has_report, tells_of }
 import ./problem
 import ./refusal
+import ./release { line_once_ended, release }
 import ./report
 import ./shadow { Shadow }
 import ./span
@@ -172,7 +173,7 @@ pub fn Checker.invalidate(edit self, address: Int, size: Int) fails Refusal {
   bytes = @span_of(address, size)
   @monitor.step += 1
   @monitor.end_stretch()
-  @monitor.mark(:invalidate, bytes)
+  @monitor.shadow.mark(:invalidate, bytes)
   proof {
     lines_are_even(old @monitor.shadow, old @monitor.shadow, @buffers)
     shadow.loans_after(old @monitor.shadow, @monitor.shadow, :invalidate, bytes)
@@ -361,7 +362,7 @@ inline fn Checker.end(edit self, buffer: Buffer, device: Str, place: Place, move
   ended = @buffers.end_transfer(buffer, device, place, moved)
   entry = @buffers.get(buffer) else panic("the caller found it")
   proof end_can_release(old self, buffer, entry.transfers, ended, moved)
-  @monitor.release(ended, moved, entry.transfers)
+  release(edit @monitor.shadow, ended, moved, entry.transfers)
 
   spec released = @monitor.shadow
   proof end_keeps_loans(old self, released, @buffers, buffer, ended)

@@ -1,14 +1,10 @@
 // Runs actions on the shadow, and turns the masks of bytes at risk into reports about buffers.
-part proofs/monitor
-
 import ./buffers { Buffers, Entry, Region }
-import ./line { Action, Line, Loan, Mask, depends_on_buffers, is_lent_after }
+import ./line { Action, Line, Loan, Mask, depends_on_buffers }
 import ./problem { Problem }
 import ./report { Operation, Report }
-import ./shadow { Found, Grid, Shadow, Touch, byte_mask }
+import ./shadow { Found, Shadow, Touch, byte_mask }
 import ./span { Span }
-import ./transfer { Direction, Transfer, loan_for, release_of }
-import ./transfers { Transfers }
 
 pub data Monitor {
   shadow: Shadow,
@@ -96,104 +92,6 @@ fn without_repeats(
   }
 
   kept
-}
-
-// Does an action that's never a mistake.
-pub inline fn Monitor.mark(edit self, action: Action, bytes: Span) {
-  claim @shadow.is_after(old @shadow, action, bytes)
-  claim @step == old @step and @reports == old @reports
-
-  var found: Found = proof_only([])
-  _ = @shadow.apply(action, bytes, edit found, _ => panic("{action} has no problems"))
-}
-
-// Takes a finished transfer's bytes back, apart from those that one of the `others` still holds.
-// `moved` are those that it got to.
-internal inline fn Monitor.release(edit self, ended: Transfer, moved: Span, others: Transfers) {
-  proved require can_release(@shadow, ended, moved, others)
-  claim @step == old @step and @reports == old @reports and @shadow.has_same_edges(old @shadow)
-  claim is_released(@shadow, old @shadow, ended, moved, others.whole)
-  claim every loan: Loan {
-    every address: Int {
-      @shadow.is_lent(loan, address)
-        == ((old @shadow).is_lent(loan, address)
-          and (others.is_lent(loan, address) or not ended.holds(loan, address)))
-    }
-  }
-
-  Transfer { direction, span, .. } = ended
-  if direction.writes and moved.size() > 0 {
-    if moved.start != others.whole.start { @shadow.pin(moved.start) }
-    if moved.end != others.whole.end { @shadow.pin(moved.end) }
-  }
-
-  spec pinned = @shadow
-  prove every index: Int {
-    pinned.line_at(index) == (old @shadow).line_at(index)
-      .pinned_if(pins(pinned.grid(), index, ended, moved, others.whole))
-  }
-
-  proof shadow.same_loans(pinned, old @shadow)
-
-  // The usual case takes one pass over the lines.
-  if moved == span and others.is_empty() {
-    if direction.writes { @end(:end_write, span) } else { @end(:end_read, span) }
-    prove every index: Int {
-      @shadow.line_at(index)
-        == line_once_ended(old @shadow, index, ended, moved, others.whole, @shadow.line_at(index))
-    } by {
-      one_pass(pinned.line_at(index), direction, pinned.grid().bytes_in(span, index))
-    }
-
-    return
-  }
-
-  if direction.writes { @end(:mark_written, moved) }
-
-  proof nothing_is_released(old @shadow, @shadow, ended, moved, others.whole)
-  gaps = others.gaps(loan_for(direction), span)
-  for done, gap in gaps {
-    invariant @step == old @step
-      and @reports == old @reports
-      and @shadow.has_same_edges(old @shadow)
-    invariant every loan: Loan {
-      every address: Int {
-        @shadow.is_lent(loan, address)
-          == ((old @shadow).is_lent(loan, address)
-            and not (loan == loan_for(direction) and gaps[..done].any(each => each.has(address))))
-      }
-    }
-
-    spec before = @shadow
-
-    // A gap ends where a transfer does, so a line that has only some of it has masks.
-    prove gap.size() == 0 or (before.can_cut(gap.start) and before.can_cut(gap.end))
-    @end(release_of(direction), gap)
-    proof gap_is_released(old @shadow, before, @shadow, ended, moved, others.whole, gap)
-  }
-}
-
-// Does an action that ends a transfer.
-inline fn Monitor.end(edit self, action: Action, bytes: Span) {
-  proved require action is :end_read | :end_write | :mark_written | :release_write
-  proved require every index: Int { @shadow.can_apply(index, action, bytes) }
-  claim @step == old @step and @reports == old @reports and @shadow.has_same_edges(old @shadow)
-  claim every index: Int {
-    @shadow.line_at(index)
-      == (old @shadow).line_at(index).after(action, @shadow.grid().bytes_in(bytes, index))
-  }
-
-  claim every loan: Loan {
-    every address: Int {
-      was_lent = (old @shadow).is_lent(loan, address)
-      @shadow.is_lent(loan, address)
-        == if bytes.has(address) { is_lent_after(action, loan, was_lent) } else { was_lent }
-    }
-  }
-
-  @mark(action, bytes)
-  proof shadow.ends_exactly(old @shadow, @shadow, action, bytes)
-  proof shadow.loans_after(old @shadow, @shadow, action, bytes)
 }
 
 // The report only names a buffer if the flush stayed inside it.
@@ -421,68 +319,6 @@ pub spec fn Monitor.has_dropped_repeats(
   first <= before.reports.size
     and before.reports[..first].is_prefix_of(@reports)
     and has_sifted(@reports[first..], @told, before.reports[first..], before.told, buffers)
-}
-
-// The lines have masks wherever the transfer or one of the others starts or ends.
-pub spec fn can_release(shadow: Shadow, ended: Transfer, moved: Span, others: Transfers) -> Bool {
-  ended.span.is_within(others.whole)
-    and moved.start == ended.span.start
-    and moved.end <= ended.span.end
-    and (ended.span.size() == 0
-      or (shadow.can_cut(ended.span.start) and shadow.can_cut(ended.span.end)))
-    and every address: Int { not others.has_end_at(address) or shadow.can_cut(address) }
-}
-
-// Whether a finished write's bytes start or end inside this line, other than at an end of their
-// buffer.
-pub spec fn pins(grid: Grid, index: Int, ended: Transfer, moved: Span, whole: Span) -> Bool {
-  ended.direction.writes
-    and moved.size() > 0
-    and ((moved.start != whole.start and grid.splits(moved.start, index))
-      or (moved.end != whole.end and grid.splits(moved.end, index)))
-}
-
-pub spec fn line_once_written(
-  before: Shadow,
-  index: Int,
-  ended: Transfer,
-  moved: Span,
-  whole: Span,
-) -> Line {
-  grid = before.grid()
-  pinned = before.line_at(index).pinned_if(pins(grid, index, ended, moved, whole))
-  if ended.direction.writes {
-    pinned.after(:mark_written, grid.bytes_in(moved, index))
-  } else {
-    pinned
-  }
-}
-
-// What the rules make of a line when a transfer finishes. The bytes that it moved have been
-// written, and its bytes are released, apart from those that are still lent in the line as it is
-// `now`.
-pub spec fn line_once_ended(
-  before: Shadow,
-  index: Int,
-  ended: Transfer,
-  moved: Span,
-  whole: Span,
-  now: Line,
-) -> Line {
-  freed = before.grid().bytes_in(ended.span, index) & ~now.lent(loan_for(ended.direction))
-  line_once_written(before, index, ended, moved, whole).after(release_of(ended.direction), freed)
-}
-
-pub spec fn is_released(
-  now: Shadow,
-  before: Shadow,
-  ended: Transfer,
-  moved: Span,
-  whole: Span,
-) -> Bool {
-  every index: Int {
-    now.line_at(index) == line_once_ended(before, index, ended, moved, whole, now.line_at(index))
-  }
 }
 
 spec fn first_bytes(count: Int) -> Mask {

@@ -2,7 +2,8 @@
 // here for its proofs, and the package's users can't import it.
 import ./bufcheck { Buffer, Checker, Direction, Problem, Span }
 import ./line { Action, Line }
-import ./monitor { has_report, line_once_ended }
+import ./monitor { has_report }
+import ./release { line_once_ended }
 import ./shadow
 import ./transfer { Transfer, start_of }
 

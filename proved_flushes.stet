@@ -2,11 +2,11 @@
 // that was made isn't. This file is only here for its proofs.
 import ./bufcheck { Buffer, Checker, Direction, Problem, Span }
 import ./line { Action, Line, Mask, line_stays_within }
-import ./monitor
 import ./proved { without_masks }
 import ./proved_calls {
   Call, Ending, Part, access, ending, follow, has_followed, next_line, part_or_all, span_of,
 }
+import ./release
 import ./shadow { byte_mask }
 import ./transfer { start_of }
 
@@ -238,7 +238,7 @@ proof fn finish_keeps_debt(before: Checker, now: Checker, call: Call, debt: Debt
     lent = now.lines().line_at(index)
     pinned = before.lines()
       .line_at(index)
-      .pinned_if(monitor.pins(grid, index, transfer, moved, span_of(before, buffer)))
+      .pinned_if(release.pins(grid, index, transfer, moved, span_of(before, buffer)))
     if transfer.direction.writes {
       written = grid.bytes_in(moved, index)
       bufcheck.writes_are_marked(before, buffer, transfer, index)

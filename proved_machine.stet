@@ -3,10 +3,10 @@
 // may be any line of memory. It's only here for its proof.
 import ./bufcheck { Checker, Problem }
 import ./line { Action, Line, Mask, line_stays_within }
-import ./monitor
 import ./proved { has_danger, without_masks }
 import ./proved_calls { Call, Ending, access, ending, follow, has_followed, next_line, span_of }
 import ./proved_hardware { Event, Hardware, Values, describes, is_dangerous, is_impossible, watch }
+import ./release
 import ./shadow { byte_mask }
 
 // A call comes with the values that it would write in the line.
@@ -223,7 +223,7 @@ proof fn finish_is_safe(
   shadow.line_is_within(before.lines(), index)
   if ending(before, call) is some(Ending { buffer, transfer, moved }) {
     held = grid.bytes_in(transfer.span, index)
-    pinned = line.pinned_if(monitor.pins(grid, index, transfer, moved, span_of(before, buffer)))
+    pinned = line.pinned_if(release.pins(grid, index, transfer, moved, span_of(before, buffer)))
     if transfer.direction.writes {
       bufcheck.writes_are_marked(before, buffer, transfer, index)
       shadow.bytes_are_within(grid, moved, transfer.span)

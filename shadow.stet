@@ -268,6 +268,14 @@ pub inline fn Shadow.apply(
   was_needed
 }
 
+// Does an action that's never a mistake.
+pub inline fn Shadow.mark(edit self, action: Action, span: Span) {
+  claim @is_after(old self, action, span)
+
+  var found: Found = proof_only([])
+  _ = @apply(action, span, edit found, _ => panic("{action} has no problems"))
+}
+
 // Does an action to the calm lines, from `first` to `last`, of the group that starts at `at`.
 // Returns a mark for each of those lines that isn't calm, and whether a calm one was dirty.
 inline fn Shadow.step_calm(

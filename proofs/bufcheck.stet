@@ -218,7 +218,7 @@ proof fn end_can_release(
 ) {
   require before.buffers.entry(buffer.key()) is some(was) and others.has_ended(was.transfers, ended)
   require moved.start == ended.span.start, moved.end <= ended.span.end
-  claim monitor.can_release(before.lines(), ended, moved, others)
+  claim release.can_release(before.lines(), ended, moved, others)
 
   edges_can_cut(before.lines(), before.buffers)
   transfer_has_edges(before.buffers, buffer.key(), ended)

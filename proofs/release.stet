@@ -1,5 +1,5 @@
-// Lemmas for the claims of `Monitor.release`.
-part of monitor
+// Lemmas for the claims of `release`.
+part of release
 
 proof fn one_pass(line: Line, direction: Direction, bytes: Mask) {
   spec now = line.after(if direction.writes { :end_write } else { :end_read }, bytes)
