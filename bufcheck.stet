@@ -11,10 +11,11 @@ part claims, proofs/bufcheck
 import idmap { Id }
 import ./buffers { Buffers, Entry, Writers, edges_have_buffers }
 import ./line { Action, Line, Loan }
-import ./monitor { Mistake, Monitor, has_report, tells_of }
+import ./monitor { Monitor, has_report }
 import ./problem
 import ./refusal
 import ./release { line_once_ended, release }
+import ./repeats { Mistake, Stretch, tells_of }
 import ./report
 import ./shadow { Shadow }
 import ./span
@@ -43,10 +44,10 @@ pub type Checker { monitor: Monitor, buffers: Buffers = Buffers.new() }
     }
   }
   // Whatever a stretch would leave out has a report that hasn't been taken.
-  claim every mistake in @monitor.told { tells_of(@monitor.reports, mistake, @buffers) }
+  claim every mistake in @monitor.stretch.told { tells_of(@monitor.reports, mistake, @buffers) }
   // Any other call ends a stretch.
   claim every method except [load, store, load_or_store] {
-    if succeeds { @monitor.told.is_empty() }
+    if succeeds { @monitor.stretch.told.is_empty() }
   }
   // A call that's refused changes nothing.
   claim every method except [take_reports, forget] {
@@ -97,7 +98,7 @@ pub fn Checker.add_buffer(edit self, name: Str, address: Int, size: Int) -> Buff
   bytes = @span_of(address, size)
   writers: Writers = if @monitor.shadow.lacks_invalidation(bytes) { :unknown } else { :nobody }
   buffer = @buffers.add(name, bytes, writers)
-  @monitor.end_stretch()
+  @monitor.stretch.end()
   @monitor.shadow.add_edges(bytes)
   proof shadow.same_loans(old @monitor.shadow, @monitor.shadow)
   buffer
@@ -111,8 +112,7 @@ pub fn Checker.remove_buffer(edit self, buffer: Buffer) fails Refusal {
 
   entry = @buffers.get(buffer) else fail :unknown_buffer
   if entry.is_removed { fail :unknown_buffer }
-  @monitor.step += 1
-  @monitor.end_stretch()
+  @monitor.begin_step()
   proof shadow.lines_are_kept(@monitor.shadow)
   if entry.transfers.is_empty() {
     @forget(buffer)
@@ -155,8 +155,7 @@ pub fn Checker.flush(edit self, address: Int, size: Int) fails Refusal {
   }
 
   bytes = @span_of(address, size)
-  @monitor.step += 1
-  @monitor.end_stretch()
+  @monitor.begin_step()
   was_needed = @monitor.apply(:flush, bytes, @buffers, () => :flush(bytes))
   proof shadow.loans_after(old @monitor.shadow, @monitor.shadow, :flush, bytes)
   if size > 0 and not was_needed { @monitor.report_needless_flush(bytes, @buffers) }
@@ -171,8 +170,7 @@ pub fn Checker.invalidate(edit self, address: Int, size: Int) fails Refusal {
   }
 
   bytes = @span_of(address, size)
-  @monitor.step += 1
-  @monitor.end_stretch()
+  @monitor.begin_step()
   @monitor.shadow.mark(:invalidate, bytes)
   proof {
     lines_are_even(old @monitor.shadow, old @monitor.shadow, @buffers)
@@ -281,7 +279,7 @@ pub fn Checker.take_reports(edit self) -> List<Report> {
   claim result == (old self).reports() and @reports().is_empty()
   claim identical(@lines(), (old self).lines()) and identical(@buffers, old @buffers)
 
-  @monitor.end_stretch()
+  @monitor.stretch.end()
   replace(edit @monitor.reports, [])
 }
 
@@ -301,9 +299,13 @@ inline fn Checker.load_or_store(
   first = @monitor.reports.size
   _ = @monitor.apply(action, bytes, @buffers, operation)
   proof shadow.loans_after(old @monitor.shadow, @monitor.shadow, action, bytes)
-  spec applied = @monitor
-  if @monitor.reports.size > first { @monitor.drop_repeats(first, @buffers) }
-  proof only_repeats_are_dropped(old self, applied, @monitor)
+  spec applied = @monitor.reports
+  proof earlier_reports_stay(old self, applied)
+  if @monitor.reports.size > first {
+    @monitor.stretch.drop_repeats(edit @monitor.reports, first, @buffers)
+  }
+
+  proof stretch_goes_on(old self, applied, @monitor.reports, @monitor.stretch)
 }
 
 fn Checker.start(
@@ -323,8 +325,7 @@ fn Checker.start(
   if entry.is_removed { fail :unknown_buffer }
   if not 0 <= offset <= entry.span.size() { fail :outside_buffer }
   bytes = entry.span.part(entry.span.start + offset, size) else fail :outside_buffer
-  @monitor.step += 1
-  @monitor.end_stretch()
+  @monitor.begin_step()
 
   if entry.transfers.has_edges(bytes) { @monitor.shadow.add_edges(bytes) }
   spec edged = @monitor.shadow
@@ -357,8 +358,7 @@ inline fn Checker.end(edit self, buffer: Buffer, device: Str, place: Place, move
     }
   }
 
-  @monitor.step += 1
-  @monitor.end_stretch()
+  @monitor.begin_step()
   ended = @buffers.end_transfer(buffer, device, place, moved)
   entry = @buffers.get(buffer) else panic("the caller found it")
   proof end_can_release(old self, buffer, entry.transfers, ended, moved)
@@ -385,7 +385,7 @@ inline fn Checker.end(edit self, buffer: Buffer, device: Str, place: Place, move
 
 fn Checker.forget(edit self, buffer: Buffer) {
   proved require @buffers.entry(buffer.key()) is some(entry) and entry.transfers.all.is_empty()
-  proved require @monitor.told.is_empty()
+  proved require @monitor.stretch.told.is_empty()
   claim @monitor.step == old @monitor.step and @monitor.reports == old @monitor.reports
   claim @lines().has_same_loans((old self).lines())
   claim every index: Int {

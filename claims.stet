@@ -18,7 +18,7 @@ internal spec fn Checker.has_reported(self, problem: Problem) -> Bool {
 
 // Whether the current stretch would leave out some reports of this problem, as repeats.
 internal spec fn Checker.was_told(self, problem: Problem) -> Bool {
-  any mistake in @monitor.told { mistake.problem == problem }
+  any mistake in @monitor.stretch.told { mistake.problem == problem }
 }
 
 spec fn can_exist(address: Int, size: Int, line_size: Int) -> Bool {
@@ -89,10 +89,12 @@ spec fn Checker.has_watched(self, before: Checker, action: Action, bytes: Span) 
 spec fn Checker.has_continued_stretch(self, before: Checker) -> Bool {
   if not before.reports().is_prefix_of(@reports()) { return false }
   added = @reports()[before.reports().size..]
-  every report in added { not monitor.is_repeat(report, before.monitor.told, @buffers) }
+  every report in added {
+    not repeats.is_repeat(report, before.monitor.stretch.told, @buffers)
+  }
     and every mistake: Mistake {
-      @monitor.told.has(mistake)
-        == (before.monitor.told.has(mistake) or tells_of(added, mistake, @buffers))
+      @monitor.stretch.told.has(mistake)
+        == (before.monitor.stretch.told.has(mistake) or tells_of(added, mistake, @buffers))
     }
 }
 

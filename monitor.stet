@@ -1,7 +1,9 @@
-// Runs actions on the shadow, and turns the masks of bytes at risk into reports about buffers.
+// Counts the steps, runs their actions on the shadow, and turns the masks of bytes at risk into
+// reports about buffers. repeats.stet decides which of those to leave out.
 import ./buffers { Buffers, Entry, Region }
 import ./line { Action, Line, Loan, Mask, depends_on_buffers }
 import ./problem { Problem }
+import ./repeats { Stretch }
 import ./report { Operation, Report }
 import ./shadow { Found, Shadow, Touch, byte_mask }
 import ./span { Span }
@@ -10,13 +12,14 @@ pub data Monitor {
   shadow: Shadow,
   step: Int = 0,
   reports: List<Report> = [],
-  // What the current stretch of loads and stores has been told of, and won't be again.
-  told: Set<Mistake> = Set(),
+  stretch: Stretch = Stretch {},
 }
 
-// What a report has in common with its repeats. No buffer comes or goes during a stretch, so each
-// buffer and each gap is known by where it starts.
-pub data Mistake { problem: Problem, region_start: Size?, device: Text? }
+// Begins any step but a load or a store, and so ends their stretch.
+pub inline fn Monitor.begin_step(edit self) {
+  @step += 1
+  @stretch.end()
+}
 
 // Does an action and reports its problems. `operation` is only called for a report, since it may
 // copy names. Returns true if the action is a flush, and some line needed it.
@@ -30,7 +33,7 @@ pub inline fn Monitor.apply(
   spec before = old @shadow
   claim @step == old @step and @shadow.is_after(before, action, bytes)
   claim result == (action is :flush and before.needs_flush(bytes))
-  claim only_adds(@reports, old @reports, @step) and identical(@told, old @told)
+  claim only_adds(@reports, old @reports, @step) and identical(@stretch, old @stretch)
   claim every step: Int {
     every problem: Problem {
       is_due = has_report(old @reports, step, problem)
@@ -54,44 +57,6 @@ pub inline fn Monitor.apply(
   prove has_gained(@reports, old @reports, old @step, action, found)
   prove every problem: Problem { found.has(problem) == before.finds(problem, action, bytes) }
   was_needed
-}
-
-// Drops those of a load's or a store's reports, which start at `first`, that its stretch has had.
-internal fn Monitor.drop_repeats(edit self, first: Size, buffers: Buffers) {
-  proved require first <= @reports.size
-  claim @step == old @step and identical(@shadow, old @shadow)
-  claim @has_dropped_repeats(old self, first, buffers)
-
-  found = @reports.split_off(first)
-  kept = without_repeats(found, edit @told, buffers)
-  @reports.append(kept)
-}
-
-pub inline fn Monitor.end_stretch(edit self) {
-  claim @told.is_empty() and identical(self, Monitor { ..old self, told: @told })
-
-  if not @told.is_empty() { @told.clear() }
-}
-
-fn without_repeats(
-  take found: List<Report>,
-  edit told: Set<Mistake>,
-  buffers: Buffers,
-) -> List<Report> {
-  claim has_sifted(result, told, old found, old told, buffers)
-
-  var kept = List<Report>()
-  for done, report in take found {
-    invariant has_sifted(kept, told, (old found)[..done], old told, buffers)
-
-    region_start = buffers.region_start(report.bytes.start)
-    mistake = Mistake { problem: report.problem, region_start, device: report.device }
-
-    // A touch of bytes that a device is writing is reported every time.
-    if report.problem is :touched_while_written or told.put(mistake) { kept.push(report) }
-  }
-
-  kept
 }
 
 // The report only names a buffer if the flush stayed inside it.
@@ -275,50 +240,6 @@ pub spec fn only_adds(reports: [Report], before: [Report], step: Int) -> Bool {
       report.step == step
     }
   }
-}
-
-pub spec fn mistake_of(report: Report, buffers: Buffers) -> Mistake {
-  region_start = buffers.region_start(report.bytes.start)
-  Mistake { problem: report.problem, region_start, device: report.device }
-}
-
-// Whether one of these reports would make a later one of this mistake a repeat.
-pub spec fn tells_of(reports: [Report], mistake: Mistake, buffers: Buffers) -> Bool {
-  mistake.problem is not :touched_while_written
-    and any report in reports { mistake_of(report, buffers) == mistake }
-}
-
-pub spec fn is_repeat(report: Report, told: Set<Mistake>, buffers: Buffers) -> Bool {
-  report.problem is not :touched_while_written and told.has(mistake_of(report, buffers))
-}
-
-// Whether just the repeats are missing from the reports that were `found`, and the stretch has now
-// been told of the rest.
-pub spec fn has_sifted(
-  kept: [Report],
-  told: Set<Mistake>,
-  found: [Report],
-  told_before: Set<Mistake>,
-  buffers: Buffers,
-) -> Bool {
-  every report in kept {
-    found.has(report) and not is_repeat(report, told_before, buffers)
-  }
-    and every report in found { kept.has(report) or is_repeat(report, told, buffers) }
-    and every mistake: Mistake {
-      told.has(mistake) == (told_before.has(mistake) or tells_of(kept, mistake, buffers))
-    }
-}
-
-pub spec fn Monitor.has_dropped_repeats(
-  self,
-  before: Monitor,
-  first: Size,
-  buffers: Buffers,
-) -> Bool {
-  first <= before.reports.size
-    and before.reports[..first].is_prefix_of(@reports)
-    and has_sifted(@reports[first..], @told, before.reports[first..], before.told, buffers)
 }
 
 spec fn first_bytes(count: Int) -> Mask {

@@ -318,70 +318,54 @@ internal proof fn only_writes_are_marked(checker: Checker, bytes: Span, index: I
   shadow.span_is_not_lent(checker.lines(), :writing, bytes, index)
 }
 
+// `applied` has a load's or a store's reports, repeats included.
+proof fn earlier_reports_stay(before: Checker, applied: [Report]) {
+  spec was = before.monitor
+
+  require monitor.only_adds(applied, was.reports, was.step + 1)
+
+  claim was.reports.is_prefix_of(applied) and applied[..was.reports.size] == was.reports
+
+  prove every report in was.reports {
+    has_report(was.reports, report.step, report.problem) and report.step <= was.step
+  }
+}
+
 // What a load or a store does to the reports. `applied` still has its repeats, and `now` doesn't.
-proof fn only_repeats_are_dropped(before: Checker, applied: Monitor, now: Monitor) {
+proof fn stretch_goes_on(before: Checker, applied: [Report], now: [Report], stretch: Stretch) {
   spec was = before.monitor
   spec first = was.reports.size
   spec latest = was.step + 1
 
-  require monitor.only_adds(applied.reports, was.reports, latest), identical(applied.told, was.told)
-  require if applied.reports.size > first {
-    now.has_dropped_repeats(applied, first, before.buffers)
+  require monitor.only_adds(applied, was.reports, latest)
+  require if applied.size > first {
+    stretch.has_dropped_repeats(before.monitor.stretch, now, applied, first, before.buffers)
   } else {
-    identical(now, applied)
+    now == applied and identical(stretch, before.monitor.stretch)
   }
 
-  // No buffer loses a problem.
-  claim every report in applied.reports {
-    any other in now.reports {
-      other.problem == report.problem
-        and other.device == report.device
-        and has_same_buffer(other, report, before.buffers)
-    }
-  }
-
-  claim was.reports.is_prefix_of(now.reports)
-  claim every mistake in now.told { tells_of(now.reports, mistake, before.buffers) }
+  claim was.reports.is_prefix_of(now)
+  claim every mistake in stretch.told { tells_of(now, mistake, before.buffers) }
   claim every step: Int {
     every problem: Problem {
-      if has_report(now.reports, step, problem) {
-        has_report(applied.reports, step, problem)
+      if has_report(now, step, problem) {
+        has_report(applied, step, problem)
       } else {
-        not has_report(applied.reports, step, problem)
-          or (step == latest and before.was_told(problem))
+        not has_report(applied, step, problem) or (step == latest and before.was_told(problem))
       }
     }
   }
 
-  found = applied.reports[first..]
-  kept = now.reports[first..]
-  prove every report in was.reports {
-    has_report(was.reports, report.step, report.problem) and report.step < latest
-  }
-
-  prove was.reports.is_prefix_of(applied.reports)
-  prove applied.reports == was.reports + found
-  prove now.reports == was.reports + kept
+  found = applied[first..]
+  kept = now[first..]
+  earlier_reports_stay(before, applied)
+  prove applied == was.reports + found
+  prove now == was.reports + kept
   prove every report in found { report.step == latest }
-  prove monitor.has_sifted(kept, now.told, found, was.told, before.buffers)
+  prove repeats.has_sifted(kept, stretch.told, found, before.monitor.stretch.told, before.buffers)
   prove every report in kept { report.step == latest }
   prove every report in found {
     has_report(kept, latest, report.problem) or before.was_told(report.problem)
-  }
-
-  prove every mistake in now.told { tells_of(now.reports, mistake, before.buffers) }
-  prove every report in applied.reports {
-    any other in now.reports {
-      monitor.mistake_of(other, before.buffers) == monitor.mistake_of(report, before.buffers)
-    }
-  }
-}
-
-spec fn has_same_buffer(a: Report, b: Report, buffers: Buffers) -> Bool {
-  every id: Id<Entry> {
-    if buffers.entry(id) is some(entry) {
-      entry.span.has(a.bytes.start) == entry.span.has(b.bytes.start)
-    }
   }
 }
 
