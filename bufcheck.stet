@@ -10,7 +10,7 @@ part claims, proofs/bufcheck
 
 import idmap { Id }
 import ./buffers { Buffers, Entry, Writers, edges_have_buffers }
-import ./line { Action, Line, Loan }
+import ./line { Action, Line, Loan, agrees }
 import ./monitor { Monitor, has_report }
 import ./problem
 import ./refusal

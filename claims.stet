@@ -80,8 +80,9 @@ spec fn Checker.has_watched(self, before: Checker, action: Action, bytes: Span) 
       is_found =
         before.lines().finds(problem, action, bytes) or (problem is :needless_flush and is_needless)
       may_repeat = action is :load | :store and before.was_told(problem)
-      may_come = before.lines().leaves_open(problem, action, bytes)
-      if @has_reported(problem) { is_found or may_come } else { may_repeat or not is_found }
+      is_touch = before.lines().finds(:touched_while_written, action, bytes)
+      (may_repeat and not @has_reported(problem))
+        or agrees(@has_reported(problem), is_found, problem, action, is_touch)
     }
 }
 

@@ -7,6 +7,8 @@ import ./problem { Problem }
 // A set of a line's bytes. Bit i stands for the byte at offset i.
 pub type Mask = u64
 
+const all_bytes: Mask = u64.max_value()
+
 pub data Line {
   // Stored by the processor, and not yet flushed.
   dirty: Mask = 0,
@@ -56,13 +58,20 @@ pub inline fn Line.unflushed(self) -> Mask { @dirty | @overtaken }
 
 pub inline fn Line.discarded_or_maybe(self) -> Mask { @discarded | @maybe_discarded }
 
-// Returns the bytes that have this problem if the action is done to `bytes`. They may be other
-// bytes of the line, since the cache moves whole lines.
-pub inline fn Line.at_risk(self, problem: Problem, action: Action, bytes: Mask) -> Mask {
+// Returns the bytes of one buffer that have this problem if the action is done to `bytes`. They may
+// not be among those, since the cache moves whole lines. `own` has the buffer's bytes in the line,
+// or those of a gap between buffers. Without it, all of the line is taken for one buffer.
+pub inline fn Line.at_risk(
+  self,
+  problem: Problem,
+  action: Action,
+  bytes: Mask,
+  own: Mask = all_bytes,
+) -> Mask {
   is_device_read = action is :start_read | :start_update
   is_read = is_device_read or action is :load
   is_change = action is :store | :start_write | :start_update
-  match problem {
+  in_line = match problem {
     :unflushed_read if is_device_read => @unflushed() & bytes
     :discarded_read if is_read => @discarded & ~@writing & bytes
     :maybe_discarded_read if is_read => @maybe_discarded & ~(@discarded | @writing) & bytes
@@ -70,7 +79,9 @@ pub inline fn Line.at_risk(self, problem: Problem, action: Action, bytes: Mask) 
     :uninvalidated_load if action is :load => @stale & ~@writing & bytes
     :touched_while_written if is_read or is_change => @writing & bytes
     :changed_while_read if is_change => @reading & bytes
-    :store_beside_write if action is :store and @writing & bytes == 0 => @writing
+    // A store that touches this buffer's write is told of that instead. Touching another buffer's
+    // hides nothing.
+    :store_beside_write if action is :store and @writing & own & bytes == 0 => @writing
     :uninvalidated_store if action is :store => @stale & ~@writing & ~bytes
     :write_under_dirty if action is :start_write => @unflushed()
     // An update's own dirty bytes are reported as an unflushed read.
@@ -78,6 +89,8 @@ pub inline fn Line.at_risk(self, problem: Problem, action: Action, bytes: Mask) 
     :cleaned_by_neighbor if action is :start_write => @cleaned & bytes
     else => 0
   }
+
+  in_line & own
 }
 
 pub inline fn Line.has_problem(self, action: Action, bytes: Mask) -> Bool {
@@ -181,9 +194,26 @@ pub spec fn Line.problems(self, action: Action, bytes: Mask) -> [Problem] {
   Problem.all.filter(problem => @at_risk(problem, action, bytes) != 0)
 }
 
-// A store that touches one write may be beside another buffer's too, which a line alone can't tell.
-pub spec fn depends_on_buffers(problem: Problem, action: Action, is_touch: Bool) -> Bool {
-  problem is :store_beside_write and action is :store and is_touch
+// The claims take each line for one buffer, and find a problem due if `at_risk` does then. The
+// reports go buffer by buffer, and agree with that, with this one exception: a store that touches a
+// write may also be beside another buffer's.
+pub spec fn agrees(
+  is_reported: Bool,
+  is_due: Bool,
+  problem: Problem,
+  action: Action,
+  is_touch: Bool,
+) -> Bool {
+  may_come = problem is :store_beside_write and action is :store and is_touch
+  if is_reported { is_due or may_come } else { not is_due }
+}
+
+pub proof fn each_buffer_agrees(line: Line, action: Action, bytes: Mask, own: Mask) {
+  spec is_touch = line.at_risk(:touched_while_written, action, bytes) != 0
+  claim every problem: Problem {
+    is_reported = line.at_risk(problem, action, bytes, own) != 0
+    agrees(is_reported, line.at_risk(problem, action, bytes) & own != 0, problem, action, is_touch)
+  }
 }
 
 // The two ways in which a device can have a byte.

@@ -43,6 +43,14 @@ test "a line can't be dirty around a device's write, even in another buffer" {
   expect problems([start, (:load, right)]) == []
 }
 
+test "a store that touches one buffer's write is only beside the other's" {
+  line = Line {}.after(:start_write, left | right)
+  expect line.at_risk(:touched_while_written, :store, 0x01, own: left) == 0x01
+  expect line.at_risk(:store_beside_write, :store, 0x01, own: left) == 0
+  expect line.at_risk(:touched_while_written, :store, 0x01, own: right) == 0
+  expect line.at_risk(:store_beside_write, :store, 0x01, own: right) == right
+}
+
 test "an invalidation discards the stores of both buffers" {
   expect problems([(:store, right), (:invalidate, left), (:load, right)]) == [:discarded_read]
   expect problems([(:store, right), (:invalidate, left), (:store, right), (:load, right)]) == []

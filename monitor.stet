@@ -1,7 +1,7 @@
 // Counts the steps, runs their actions on the shadow, and turns the masks of bytes at risk into
 // reports about buffers. repeats.stet decides which of those to leave out.
 import ./buffers { Buffers, Entry, Region }
-import ./line { Action, Line, Loan, Mask, depends_on_buffers }
+import ./line { Action, Line, Loan, Mask, agrees, each_buffer_agrees }
 import ./problem { Problem }
 import ./repeats { Stretch }
 import ./report { Operation, Report }
@@ -38,8 +38,8 @@ pub inline fn Monitor.apply(
     every problem: Problem {
       is_due = has_report(old @reports, step, problem)
         or (step == @step and before.finds(problem, action, bytes))
-      may_come = step == @step and before.leaves_open(problem, action, bytes)
-      if has_report(@reports, step, problem) { is_due or may_come } else { not is_due }
+      is_touch = step == @step and before.finds(:touched_while_written, action, bytes)
+      agrees(has_report(@reports, step, problem), is_due, problem, action, is_touch)
     }
   }
 
@@ -100,8 +100,7 @@ internal fn Monitor.report_removal(edit self, entry: Entry) {
   }
 }
 
-// Reports each problem of each region in the touched line, in order of region, with the span from
-// its first byte at risk to its last.
+// Reports the problems of each region in the touched line, in order of address.
 fn report_line(
   edit reports: List<Report>,
   step: Int,
@@ -125,8 +124,8 @@ fn report_line(
       every problem: Problem {
         is_due = has_report(old reports, any_step, problem)
           or (any_step == step and touch.line.at_risk(problem, action, touch.bytes) & done != 0)
-        may_come = any_step == step and depends_on_buffers(problem, action, is_touch)
-        if has_report(reports, any_step, problem) { is_due or may_come } else { not is_due }
+        is_reported = has_report(reports, any_step, problem)
+        agrees(is_reported, is_due, problem, action, any_step == step and is_touch)
       }
     }
 
@@ -139,36 +138,54 @@ fn report_line(
       more_bytes(at - touch.span.start, end - touch.span.start)
     }
 
-    spec earlier = reports
-    for index, problem in Problem.all {
-      invariant only_adds(reports, old reports, step)
-      invariant every any_step: Int {
-        every other: Problem {
-          is_due = has_report(earlier, any_step, other)
-            or (any_step == step
-              and Int(other) < index
-              and touch.line.at_risk(other, action, touch.bytes) & inside != 0)
-          may_come = any_step == step and depends_on_buffers(other, action, is_touch)
-          if has_report(reports, any_step, other) { is_due or may_come } else { not is_due }
-        }
-      }
-
-      // Only the region's own bytes count as touched, so that one buffer's write can't hide
-      // another's.
-      at_risk = touch.line.at_risk(problem, action, touch.bytes & inside) & inside
-      proof risks_of_region(touch.line, problem, action, touch.bytes, inside)
-      if at_risk == 0 { continue }
-      start = touch.span.start + at_risk.trailing_zeros()
-      bytes = Span { start, end: touch.span.start + at_risk.bit_width() }
-      if not widen(edit reports, step, problem, bytes, region) {
-        reports.push(new_report(step, operation(), problem, bytes, region))
-      }
-    }
-
+    report_region(edit reports, step, touch, action, region, inside, operation)
+    proof each_buffer_agrees(touch.line, action, touch.bytes, inside)
     at = end
   }
 
   proof risks_are_within(touch.line, first_bytes(touch.span.size()), action, touch.bytes)
+}
+
+// Reports each problem of the region, which has the bytes `inside` of the touched line, with the
+// span from its first byte at risk to its last.
+inline fn report_region(
+  edit reports: List<Report>,
+  step: Int,
+  touch: Touch,
+  action: Action,
+  region: Region,
+  inside: Mask,
+  operation: fn() -> Operation,
+) {
+  claim only_adds(reports, old reports, step)
+  claim every any_step: Int {
+    every problem: Problem {
+      has_report(reports, any_step, problem)
+        == (has_report(old reports, any_step, problem)
+          or (any_step == step and touch.line.at_risk(problem, action, touch.bytes, inside) != 0))
+    }
+  }
+
+  for index, problem in Problem.all {
+    invariant only_adds(reports, old reports, step)
+    invariant every any_step: Int {
+      every other: Problem {
+        has_report(reports, any_step, other)
+          == (has_report(old reports, any_step, other)
+            or (any_step == step
+              and Int(other) < index
+              and touch.line.at_risk(other, action, touch.bytes, inside) != 0))
+      }
+    }
+
+    at_risk = touch.line.at_risk(problem, action, touch.bytes, inside)
+    if at_risk == 0 { continue }
+    start = touch.span.start + at_risk.trailing_zeros()
+    bytes = Span { start, end: touch.span.start + at_risk.bit_width() }
+    if not widen(edit reports, step, problem, bytes, region) {
+      reports.push(new_report(step, operation(), problem, bytes, region))
+    }
+  }
 }
 
 // If this step has already reported the problem in this region, extends that report over `bytes`.
@@ -259,18 +276,8 @@ proof fn risks_are_within(line: Line, whole: Mask, action: Action, bytes: Mask) 
   }
 }
 
-proof fn risks_of_region(line: Line, problem: Problem, action: Action, bytes: Mask, inside: Mask) {
-  spec is_touch = line.at_risk(:touched_while_written, action, bytes) != 0
-  claim if depends_on_buffers(problem, action, is_touch) {
-    line.at_risk(problem, action, bytes) == 0
-  } else {
-    line.at_risk(problem, action, bytes & inside) & inside
-      == line.at_risk(problem, action, bytes) & inside
-  }
-}
-
-// Whether the problems that have reports are those that had, these problems of this step, and
-// perhaps one that they leave open.
+// Whether the reports are those that there were, and those of this step for the problems that are
+// due.
 spec fn has_gained(
   reports: [Report],
   before: [Report],
@@ -281,9 +288,8 @@ spec fn has_gained(
   every any_step: Int {
     every problem: Problem {
       is_due = has_report(before, any_step, problem) or (any_step == step and problems.has(problem))
-      may_come = any_step == step
-        and depends_on_buffers(problem, action, problems.has(:touched_while_written))
-      if has_report(reports, any_step, problem) { is_due or may_come } else { not is_due }
+      is_touch = any_step == step and problems.has(:touched_while_written)
+      agrees(has_report(reports, any_step, problem), is_due, problem, action, is_touch)
     }
   }
 }

@@ -2,7 +2,7 @@
 // share.
 part proofs/shadow
 
-import ./line { Action, Line, Loan, Mask, depends_on_buffers, is_lent_after, line_stays_within }
+import ./line { Action, Line, Loan, Mask, is_lent_after, line_stays_within }
 import ./problem { Problem }
 import ./span { Span, Window }
 import ./state
@@ -526,11 +526,6 @@ pub spec fn Shadow.line_needs_flush(self, index: Int, span: Span) -> Bool {
 // Whether the rules find this problem in any line that the span reaches.
 pub spec fn Shadow.finds(self, problem: Problem, action: Action, span: Span) -> Bool {
   any index: Int { @line_has(index, problem, action, span) }
-}
-
-// Whether the action may get this problem even if the rules find it in no line.
-pub spec fn Shadow.leaves_open(self, problem: Problem, action: Action, span: Span) -> Bool {
-  depends_on_buffers(problem, action, @finds(:touched_while_written, action, span))
 }
 
 pub spec fn Shadow.needs_flush(self, span: Span) -> Bool {
