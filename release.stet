@@ -24,8 +24,8 @@ internal inline fn release(edit lines: Shadow, ended: Transfer, moved: Span, oth
 
   Transfer { direction, span, .. } = ended
   if direction.writes and moved.size() > 0 {
-    if moved.start != others.whole.start { lines.pin(moved.start) }
-    if moved.end != others.whole.end { lines.pin(moved.end) }
+    if moved.start != others.whole.start { lines.give_masks(moved.start, :pin) }
+    if moved.end != others.whole.end { lines.give_masks(moved.end, :pin) }
   }
 
   spec pinned = lines

@@ -95,8 +95,8 @@ pub fn Shadow.add_edges(edit self, span: Span) {
   claim @has_more_edges(old self, span, 1)
   claim every index: Int { @line_at(index) == (old self).line_at(index) }
 
-  @add_edge(span.start)
-  @add_edge(span.end)
+  @give_masks(span.start, :edge)
+  @give_masks(span.end, :edge)
 }
 
 // Undoes `add_edges`.
@@ -109,28 +109,43 @@ pub fn Shadow.remove_edges(edit self, span: Span) {
   @remove_edge(span.end)
 }
 
-// If this address is inside a line, that gets masks.
-fn Shadow.add_edge(edit self, address: Int) {
+// Why a line has masks. An edge keeps them until it's removed, and a pin until the line is next
+// invalidated.
+pub type Reason = edge | pin
+
+// If this address is inside a line, that has masks for one more reason.
+pub inline fn Shadow.give_masks(edit self, address: Int, reason: Reason) {
   claim @grid() == (old self).grid()
   claim every index: Int {
-    @edges_in(index) == (old self).edges_in(index) + Int(@grid().splits(address, index))
+    @edges_in(index)
+      == (old self).edges_in(index) + Int(reason is :edge and @grid().splits(address, index))
   }
 
-  claim every index: Int { @line_at(index) == (old self).line_at(index) }
+  claim every index: Int {
+    @line_at(index)
+      == (old self).line_at(index).pinned_if(reason is :pin and @grid().splits(address, index))
+  }
 
   if address % @line_size == 0 { return }
   index = @index_of(address)
   proof only_splits(@grid(), address, index)
   if edit @shared_lines.get(index) is some(entry) {
-    entry.edges += 1
+    if reason is :edge { entry.edges += 1 } else { entry.line.is_pinned = true }
     return
   }
 
-  @shared_lines[index] = SharedLine { line: state.unpack(@states[index], @whole()), edges: 1 }
+  line = Line { ..state.unpack(@states[index], @whole()), is_pinned: reason is :pin }
+  @shared_lines[index] = SharedLine { line, edges: Int(reason is :edge) }
   @states[index] = state.has_masks
 }
 
-// Undoes `add_edge`. A line's masks go with its last edge, unless it's pinned.
+// Takes a line's masks away, and keeps what its few bits can say of `line`.
+inline fn Shadow.take_masks(edit self, index: Int, line: Line) {
+  @states[index] = state.pack(line, @whole())
+  _ = @shared_lines.swap_remove(index)
+}
+
+// A line's masks go with its last edge, unless it's pinned.
 fn Shadow.remove_edge(edit self, address: Int) {
   claim @grid() == (old self).grid()
   claim every index: Int {
@@ -149,32 +164,12 @@ fn Shadow.remove_edge(edit self, address: Int) {
   if address % @line_size == 0 { return }
   index = @index_of(address)
   proof only_splits(@grid(), address, index)
-  whole = @whole()
   edit entry = @shared_lines.get(index) else panic("the edge was added")
-  entry.edges -= 1
-  if entry.edges > 0 or entry.line.is_pinned { return }
-  @states[index] = state.pack(entry.line, whole)
-  _ = @shared_lines.swap_remove(index)
-}
-
-// If this address is inside a line, gives that masks until it's next invalidated.
-pub fn Shadow.pin(edit self, address: Int) {
-  claim @has_same_edges(old self)
-  claim every index: Int {
-    @line_at(index) == (old self).line_at(index).pinned_if(@grid().splits(address, index))
+  if entry.edges > 1 or entry.line.is_pinned {
+    entry.edges -= 1
+  } else {
+    @take_masks(index, entry.line)
   }
-
-  if address % @line_size == 0 { return }
-  index = @index_of(address)
-  proof only_splits(@grid(), address, index)
-  if edit @shared_lines.get(index) is some(entry) {
-    entry.line.is_pinned = true
-    return
-  }
-
-  line = Line { ..state.unpack(@states[index], @whole()), is_pinned: true }
-  @shared_lines[index] = SharedLine { line, edges: 0 }
-  @states[index] = state.has_masks
 }
 
 // Does an action to a span of memory, and calls `on_problem` for each line where that's a mistake,
@@ -194,6 +189,7 @@ pub inline fn Shadow.apply(
 
   claim result == (action is :flush and (old self).needs_flush(span))
 
+  proof lines_are_kept(self)
   found = proof_only([])
   if span.size() == 0 { return false }
   first = @index_of(span.start)
@@ -314,6 +310,7 @@ inline fn Shadow.step_calm(
   calm = covered & ~alarmed
   @states.store_le64(at, (group & ~calm) | (state.after_calm(group, action) & calm))
   proof {
+    lines_are_kept(old self)
     loaded_word_has_bytes((old self).states, at)
     stepped_group(group, max(first - at, 0), min(last + 1 - at, 8), action)
     prove every index in at..at + 8 {
@@ -361,13 +358,14 @@ inline fn Shadow.step(edit self, index: Int, action: Action, bytes: Mask) -> Lin
   }
 
   if @states[index] == state.has_masks {
-    whole = @whole()
-    proof line_stays_within(@line_at(index), action, bytes, whole)
+    proof line_stays_within(@line_at(index), action, bytes, @whole())
     edit entry = @shared_lines.get(index) else panic("a line that has masks is listed")
-    line = replace(edit entry.line, entry.line.after(action, bytes))
+    line = entry.line
+    next = line.after(action, bytes)
     if action is :invalidate and entry.edges == 0 {
-      @states[index] = state.pack(entry.line, whole)
-      _ = @shared_lines.swap_remove(index)
+      @take_masks(index, next)
+    } else {
+      entry.line = next
     }
 
     return line
@@ -485,12 +483,7 @@ pub spec fn Shadow.can_apply(self, index: Int, action: Action, span: Span) -> Bo
 }
 
 // What the rules make of a line, when an action is done to a span that may or may not reach it.
-pub spec fn Shadow.line_after(self, index: Int, action: Action, span: Span) -> Line {
-  bytes = @grid().bytes_in(span, index)
-  if bytes == 0 { @line_at(index) } else { @kept(index, @line_at(index).after(action, bytes)) }
-}
-
-// The same, before the line is stored.
+// That's before it's stored, which `kept` stands for.
 pub spec fn Shadow.line_by_rules(self, index: Int, action: Action, span: Span) -> Line {
   bytes = @grid().bytes_in(span, index)
   if bytes == 0 { @line_at(index) } else { @line_at(index).after(action, bytes) }
@@ -504,7 +497,7 @@ pub spec fn Shadow.follows_rules(
   span: Span,
 ) -> Bool {
   not before.can_apply(index, action, span)
-    or @line_at(index) == before.line_after(index, action, span)
+    or @line_at(index) == before.kept(index, before.line_by_rules(index, action, span))
 }
 
 pub spec fn Shadow.line_has(

@@ -23,15 +23,15 @@ test "an action reaches each line that its span overlaps, and no other" {
 
 test "only an edge inside a line gives it masks" {
   var shadow = small_shadow()
-  for address in [0x100, 0x110, 0x200] { shadow.add_edge(address) }
+  for address in [0x100, 0x110, 0x200] { shadow.give_masks(address, :edge) }
   expect shadow.masked_lines() == 0
-  for address in [0x114, 0x118] { shadow.add_edge(address) }
+  for address in [0x114, 0x118] { shadow.give_masks(address, :edge) }
   expect shadow.masked_lines() == 1
 }
 
 test "a line with masks tells its bytes apart" {
   var shadow = small_shadow()
-  shadow.add_edge(0x118)
+  shadow.give_masks(0x118, :edge)
   _ = shadow.run(:store, 0x118, 0x120)
   expect shadow.run(:start_read, 0x110, 0x118) == []
   expect shadow.run(:start_read, 0x110, 0x119) == [(0x110, 0x01ff)]
@@ -40,7 +40,7 @@ test "a line with masks tells its bytes apart" {
 test "a store from before a line had masks may have been to any of its bytes" {
   var shadow = small_shadow()
   _ = shadow.run(:store, 0x118, 0x120)
-  shadow.add_edge(0x118)
+  shadow.give_masks(0x118, :edge)
   expect shadow.run(:start_read, 0x110, 0x118) == [(0x110, 0x00ff)]
 }
 
