@@ -186,7 +186,8 @@ proof fn loan_after(
   bytes_in_has(grid, span, index, offset)
   prove now.line_at(index) == before.kept(index, before.line_by_rules(index, action, span))
   line_is_kept(before, index)
-  prove now.line_at(index) == if bytes == 0 { line } else { before.kept(index, line.after(action, bytes)) }
+  prove now.line_at(index)
+    == if bytes == 0 { line } else { before.kept(index, line.after(action, bytes)) }
   bit_after(line, action, bytes, loan, offset)
   if bytes != 0 and before.edges_in(index) == 0 and not line.after(action, bytes).is_pinned {
     whole_after(line, action, bytes, loan, whole)

@@ -1,14 +1,14 @@
 // A forgotten flush is reported by a whole Checker, whatever else is flushed meanwhile, and one
-// that was made isn't. This file is only here for its proofs.
-import ./bufcheck { Buffer, Checker, Direction, Problem, Span }
-import ./line { Action, Line, Mask, line_stays_within }
-import ./proved { without_masks }
-import ./proved_calls {
+// that was made isn't.
+import ../bufcheck { Buffer, Checker, Direction, Problem, Span }
+import ../line { Action, Line, Mask, line_stays_within }
+import ./one_line { without_masks }
+import ./calls {
   Call, Ending, Part, access, ending, follow, has_followed, next_line, part_or_all, span_of,
 }
-import ./release
-import ./shadow { byte_mask }
-import ./transfer { start_of }
+import ../release
+import ../shadow { byte_mask }
+import ../transfer { start_of }
 
 // Stores some bytes, of which some are in a buffer, or in a part that shares no line with the rest
 // of its buffer. No device is writing that. Then makes any calls, and starts a transfer of it. The
@@ -361,4 +361,33 @@ proof fn debt_is_found(checker: Checker, debt: Debt) {
     or checker.lines().line_has(index, :flushed_by_neighbor, action, bytes)
     or checker.lines().line_has(index, :write_under_dirty, action, bytes)
     or checker.lines().line_has(index, :cleaned_by_neighbor, action, bytes)
+
+  grid = checker.lines().grid()
+  own = grid.bytes_in(bytes, index)
+  line_debt_is_found(
+    checker.lines().line_at(index),
+    grid.bytes_in(debt.stored, index) & own,
+    own,
+    own != byte_mask(0, grid.line_size),
+    debt.direction,
+  )
+}
+
+proof fn line_debt_is_found(
+  line: Line,
+  stored: Mask,
+  own: Mask,
+  is_shared: Bool,
+  direction: Direction,
+) {
+  require stored != 0, stored & ~own == 0, own & line.writing == 0
+  require stored & ~debts(line, is_shared, direction) == 0
+
+  spec action = start_of(direction)
+  claim line.at_risk(:unflushed_read, action, own) != 0
+    or line.at_risk(:discarded_read, action, own) != 0
+    or line.at_risk(:maybe_discarded_read, action, own) != 0
+    or line.at_risk(:flushed_by_neighbor, action, own) != 0
+    or line.at_risk(:write_under_dirty, action, own) != 0
+    or line.at_risk(:cleaned_by_neighbor, action, own) != 0
 }

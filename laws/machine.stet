@@ -1,13 +1,13 @@
 // The harm that must never happen, for a whole Checker: someone reads an old byte, and no report
-// was a danger. This file runs any calls beside the real cache line of proved_hardware.stet, which
-// may be any line of memory. It's only here for its proof.
-import ./bufcheck { Checker, Problem }
-import ./line { Action, Line, Mask, line_stays_within }
-import ./proved { has_danger, without_masks }
-import ./proved_calls { Call, Ending, access, ending, follow, has_followed, next_line, span_of }
-import ./proved_hardware { Event, Hardware, Values, describes, is_dangerous, is_impossible, watch }
-import ./release
-import ./shadow { byte_mask }
+// was a danger. This file runs any calls beside the real cache line of hardware.stet, which
+// may be any line of memory.
+import ../bufcheck { Checker, Problem }
+import ../line { Action, Line, Mask, line_stays_within }
+import ./one_line { has_danger, without_masks }
+import ./calls { Call, Ending, access, ending, follow, has_followed, next_line, span_of }
+import ./hardware { Event, Hardware, Values, describes, is_dangerous, is_impossible, watch }
+import ../release
+import ../shadow { byte_mask }
 
 // A call comes with the values that it would write in the line.
 pub type Move = call(Call, Values) | fetch | evict | device_reads | device_writes(Mask, Values)
@@ -127,10 +127,10 @@ proof fn move_is_safe(before: Checker, now: Checker, move: Move, index: Int, rea
     }
 
     // Naming the line's new state first keeps the search short.
-    proved_calls.line_is_followed(before, now, call, index)
+    calls.line_is_followed(before, now, call, index)
     packing_is_safe(next, after(real, event), byte_mask(0, before.lines().line_size))
   } else if event is some(happened) {
-    proved_hardware.every_event_is_safe(before.lines().line_at(index), real, happened)
+    hardware.every_event_is_safe(before.lines().line_at(index), real, happened)
   }
 }
 
@@ -200,7 +200,7 @@ proof fn action_is_safe(
   if event_for(action, bytes, values) is some(event) {
     prove not is_dangerous(line, event)
     prove watch(line, event) == line.after(action, bytes)
-    proved_hardware.every_event_is_safe(line, real, event)
+    hardware.every_event_is_safe(line, real, event)
   }
 }
 
@@ -238,7 +238,7 @@ proof fn finish_is_safe(
       )
     } else {
       line_stays_within(pinned, :end_read, held & ~lent.reading, whole)
-      proved_hardware.every_event_is_safe(pinned, real, :end_read(held & ~lent.reading))
+      hardware.every_event_is_safe(pinned, real, :end_read(held & ~lent.reading))
     }
   }
 }
@@ -260,7 +260,7 @@ proof fn write_ends_safely(
   claim describes(watch(line, event), real.after(event)) and watch(line, event).is_within(whole)
 
   prove not is_impossible(line, real, event) by bits
-  proved_hardware.every_event_is_safe(line, real, event)
+  hardware.every_event_is_safe(line, real, event)
 }
 
 proof fn packing_is_safe(line: Line, real: Hardware, whole: Mask) {
@@ -272,5 +272,5 @@ proof fn packing_is_safe(line: Line, real: Hardware, whole: Mask) {
     == 0
   prove watch(line, :lose_masks(whole)) == without_masks(line, whole)
 
-  proved_hardware.every_event_is_safe(line, real, :lose_masks(whole))
+  hardware.every_event_is_safe(line, real, :lose_masks(whole))
 }

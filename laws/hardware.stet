@@ -1,7 +1,8 @@
 // The harm that must never happen: someone reads an old byte, and no danger was reported. This file
-// runs one line's rules beside a real cache line, and is only here for its proof.
-import ./line { Action, Line, Mask }
-import ./proved { has_danger, without_masks }
+// runs one line's rules beside a real cache line. machine.stet carries that over to a whole
+// Checker.
+import ../line { Action, Line, Mask }
+import ./one_line { has_danger, without_masks }
 
 // One bit stands for the value of each byte, since the machine treats all eight alike.
 pub type Values = u64
@@ -218,7 +219,7 @@ proof fn rounding_is_safe(line: Line, rounded: Line, real: Hardware) {
 
 // Runs any events up to the first danger. Returns whether every read got the newest bytes, and
 // every flush that the rules call needless had nothing to write back.
-pub fn run_until_danger(contents: Values, events: [Event]) -> Bool {
+pub fn run_line_until_danger(contents: Values, events: [Event]) -> Bool {
   claim result
 
   var line = Line {}, real = Hardware { newest: contents, memory: contents }
