@@ -171,16 +171,21 @@ pub fn Buffers.remove(edit self, buffer: Buffer) -> Entry? {
     }
   }
 
-  entry = try @entries.remove(buffer.id)
+  if not @entries.has(buffer.id) { return none }
 
   // Without this step, an importer's search for this proof reaches its limit.
-  prove every window: Window {
-    @entries.values.sum(each => each.edges_in(window))
-      == (old @entries).values.sum(each => each.edges_in(window)) - entry.edges_in(window)
-  }
-
+  proof removal_takes_its_edges(@entries.values, @entries.position_of(buffer.id))
+  entry = try remove_entry(edit @entries, buffer.id)
   _ = @by_start.remove(entry.span.start)
   entry
+}
+
+// An importer can only prove this claim in a function of its own.
+inline fn remove_entry(edit entries: IdMap<Entry>, id: Id<Entry>) -> Entry? {
+  require entries.has(id)
+  claim identical(entries.values, (old entries).values.swap_removed((old entries).position_of(id)))
+
+  entries.remove(id)
 }
 
 // Returns the region that has this address. The first and last gaps end where `memory` does.
@@ -260,6 +265,16 @@ pub spec fn Buffers.only_changed(
     and every window: Window {
       @edges_in(window) == before.edges_in(window) + more * part_edges(whole, span, window)
     }
+}
+
+proof fn removal_takes_its_edges(entries: [Entry], position: Int) {
+  require 0 <= position < entries.size
+  claim every window: Window {
+    entries.swap_removed(position).sum(entry => entry.edges_in(window))
+      == entries.sum(entry => entry.edges_in(window)) - entries[position].edges_in(window)
+  } by {
+    sum_swapped_out(entries, position, entry => entry.edges_in(window))
+  }
 }
 
 pub proof fn edges_have_buffers(buffers: Buffers, window: Window) {

@@ -144,9 +144,13 @@ inline fn is_older(first: read Transfer?, second: read Transfer?) -> Bool {
 // Returns the device of the oldest transfer that holds the buffer's byte at this address in this
 // way.
 pub fn Transfers.holder(self, loan: Loan, address: Size) -> Text? {
-  whole = @oldest_whole(loan)
-  other = @index?.oldest_holding(loan, address)
-  if is_older(whole, other) { whole?.device } else { other?.device }
+  var oldest = @oldest_whole(loan)
+  if @index is some(index) {
+    other = index.oldest_holding(loan, address)
+    if is_older(other, oldest) { oldest = other }
+  }
+
+  oldest?.device
 }
 
 // Returns the bytes from the first that's held in this way to the last.
