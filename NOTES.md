@@ -21,6 +21,9 @@ What these say of a transfer's buffer goes for its part, within the limits that 
 - A flush or an invalidation doesn't touch a buffer, so a whole cache can be flushed while transfers run. A needless invalidation isn't reported.
 - A load, a store, a flush, an invalidation or a part of 0 bytes touches nothing, gives no line masks and gets no report, even while a device is writing the buffer. Removing a buffer gets no report for such a part. A write that finishes with 0 bytes leaves no masks.
 - A buffer that's removed during a transfer, even one of 0 bytes, keeps its bytes until its transfers finish, and no other can be added over them. The removal's report runs from the first byte that's being read, or written, to the last.
-- A write only counts toward the device that a missing invalidation names once it finishes, and for just the bytes that it moved, if any. So one that stops short hasn't written its buffer whole.
+- A missing wait names the device of the oldest transfer of that kind that holds the report's first byte.
+- A missing invalidation names no device if several have written the buffer since it was last written whole, counting that write. A write only counts once it finishes, and for just the bytes that it moved, if any. So one that stops short hasn't written its buffer whole.
+- A store gets `store_beside_write` for a buffer's bytes that a write or an update holds in one of the store's lines, unless in that line it touches such a byte of that same buffer. So a store that touches one write is told of another buffer's, but not of another part of the same buffer.
+- For repeats, two buffers with one name are different, each gap between buffers counts as a buffer, and two reports that name no device have the same device. A load or a store whose report is left out still takes a step, has its usual effect, and gets its other reports.
 - While a write holds a byte, touching it gets `touched_while_written`, and nothing about what it held before. If the write stops short of it, `flushed_by_neighbor` is reported again, even if it was flushed during the write.
 - When a line gets masks, what was true of the line counts for each of its bytes. When it loses them, what was true of any byte counts for all, with two exceptions. What the two warnings about neighbors need is forgotten. And if only some bytes were still discarded, as after a device wrote the others, reading any gets `maybe_discarded_read`.
