@@ -272,8 +272,6 @@ proof fn removal_takes_its_edges(entries: [Entry], position: Int) {
   claim every window: Window {
     entries.swap_removed(position).sum(entry => entry.edges_in(window))
       == entries.sum(entry => entry.edges_in(window)) - entries[position].edges_in(window)
-  } by {
-    sum_swapped_out(entries, position, entry => entry.edges_in(window))
   }
 }
 

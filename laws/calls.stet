@@ -166,8 +166,6 @@ pub fn follow(edit checker: Checker, call: Call) -> Bool {
         start_is_followed(old checker, checker, device, direction, buffer, part)
       :finish(_, _, _) => finish_is_followed(old checker, checker, call)
       :add_buffer(_, _, _) => {
-        shadow.lines_are_kept(checker.lines())
-
         prove every buffer: Buffer {
           if (old checker).entry(buffer) is some(entry) {
             identical(checker.entry(buffer), some(entry))

@@ -359,9 +359,6 @@ proof fn stretch_goes_on(before: Checker, applied: [Report], now: [Report], stre
   found = applied[first..]
   kept = now[first..]
   earlier_reports_stay(before, applied)
-  prove applied == was.reports + found
-  prove now == was.reports + kept
-  prove every report in found { report.step == latest }
   prove repeats.has_sifted(kept, stretch.told, found, before.monitor.stretch.told, before.buffers)
   prove every report in kept { report.step == latest }
   prove every report in found {

@@ -154,8 +154,6 @@ pub proof fn loans_after(before: Shadow, now: Shadow, action: Action, span: Span
   claim every index: Int {
     now.line_at(index) == now.kept(index, before.line_by_rules(index, action, span))
   }
-
-  lines_are_kept(before)
 }
 
 proof fn loan_after(

@@ -135,6 +135,7 @@ fn Band.add_held(self, bytes: Span, edit runs: List<Span>) {
 
   if @groups.is_empty() { return }
   for item in @groups.iter().greater_than(bytes.start - @longest) {
+    // Each new run is a group's.
     invariant every run in runs {
       (old runs).has(run) or (run.overlaps(bytes) and @has_run(run))
     }
@@ -147,6 +148,8 @@ fn Band.add_held(self, bytes: Span, edit runs: List<Span>) {
     }
 
     if item.key >= bytes.end + @shortest { break }
+
+    // A group has just the band's transfers that have its anchor.
     prove identical(@groups.get(item.key), some(item.value))
     prove every transfer: Transfer {
       item.value.has(transfer)
